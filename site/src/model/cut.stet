@@ -1,0 +1,48 @@
+// A cut is a string of coupled vehicles that stands on a track. With a locomotive, it's a train.
+import json { Json }
+import ./track { Name, TrackId }
+
+pub const max_vehicles = 40
+
+pub type CutId = distinct Int
+pub CutId is Json
+
+pub type Offset = Int where 0 <= it <= 9999, "A distance is 0 to 9999 m."
+pub type VehicleLength = Int where 3 <= it <= 40, "A vehicle is 3 to 40 m long."
+
+pub table Kind | label: Str   | usual_length: VehicleLength {
+  locomotive   | "Locomotive" | 12
+  van          | "Van"        | 14
+  hopper       | "Hopper"     | 15
+  tank         | "Tank"       | 13
+  flat         | "Flat"       | 20
+}
+
+pub Kind is Json
+
+// The number is painted on the vehicle, and tells it from the others in the yard.
+pub data Vehicle is Json { number: u32, kind: Kind, length: VehicleLength }
+
+pub fn Vehicle.title(self) -> Text { "{@kind.label} {@number}" }
+
+pub data Cut is Json {
+  name: Name,
+  vehicles: List<Vehicle>,  // These are in coupled order, from the front.
+  track: TrackId,
+  offset: Offset,              // This many meters lie between the track's `from` end and the cut.
+  faces_forward: Bool = true,  // If so, its front is toward the track's `to` end.
+} where 1 <= vehicles.size <= max_vehicles
+
+pub fn Cut.length(self) -> Int {
+  claim result > 0
+
+  @vehicles.sum(vehicle => Int(vehicle.length))
+}
+
+pub fn Cut.end_offset(self) -> Int { @offset + @length() }
+
+pub fn Cut.is_train(self) -> Bool { @vehicles[0].kind == :locomotive }
+
+pub fn Cut.overlaps(self, other: Cut) -> Bool {
+  @track == other.track and @offset < other.end_offset() and other.offset < @end_offset()
+}

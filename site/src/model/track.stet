@@ -1,0 +1,32 @@
+// The fixed parts of a yard: sections of track, and the points where they end.
+import json { Json }
+
+pub type PointId = distinct Int
+pub type TrackId = distinct Int
+pub PointId is Json
+pub TrackId is Json
+
+pub type Name = Text where 1 <= it.char_count() <= 30, "A name has 1 to 30 characters."
+pub type TrackLength = Int where 1 <= it <= 9999, "A track is 1 to 9999 m long."
+pub type GridLine = Int where -500 <= it <= 500
+
+// A place on the schematic's grid. It decides how things are drawn, and never how long they are.
+pub data Spot is Json { x: GridLine, y: GridLine }
+
+// One track ends here at a buffer stop, two at a joint and three at a switch. Every way through a
+// point is between its toe and one of its other tracks, which are its branches.
+pub data Point is Json { spot: Spot, toe: TrackId? = none, name: Name? = none }
+
+pub data Track is Json {
+  name: Name,
+  from: PointId,
+  to: PointId,
+  length: TrackLength,
+  is_quay: Bool = false,
+} where from != to
+
+pub fn Track.touches(self, point: PointId) -> Bool { @from == point or @to == point }
+
+pub fn Track.other_end(self, point: PointId) -> PointId {
+  if @from == point { @to } else { @from }
+}

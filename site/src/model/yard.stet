@@ -1,0 +1,109 @@
+// A yard, and the few changes from which every edit is made. None of them can leave it in a state
+// that couldn't exist on the ground.
+import json { Json }
+import ./cut { Cut, CutId }
+import ./track { Name, Point, PointId, Spot, Track, TrackId }
+
+pub type Clearance = Int where 1 <= it <= 50, "The clearance is 1 to 50 m."
+
+// Why an edit wasn't made.
+pub table Refusal | reason: Str {
+  missing         | "That is no longer in the yard."
+  point_is_full   | "A switch joins three tracks at most. Branch off a little further along."
+  does_not_fit    | "The vehicles wouldn't fit on that track."
+  place_is_taken  | "Other vehicles are standing there."
+}
+
+pub type Yard {
+  pub name: Name,
+  // A train that stops keeps this far from the switch behind it, and from whatever is ahead.
+  pub clearance: Clearance = 5,
+  pub readonly points: Map<PointId, Point> = Map(),
+  pub readonly tracks: Map<TrackId, Track> = Map(),
+  pub readonly cuts: Map<CutId, Cut> = Map(),
+}
+  claim every _, track in @tracks { @points.has(track.from) and @points.has(track.to) }
+  // No switch has a third branch.
+  claim every id, _ in @points { @tracks.values().count(track => track.touches(id)) <= 3 }
+  // Every cut stands wholly on its track, and no two stand on the same rails.
+  claim every _, cut in @cuts {
+    @tracks.get(cut.track) is some(track) and fits_on(cut, track)
+  }
+  // allow(slow-guard): A yard has tens of cuts.
+  claim every id, cut in @cuts {
+    every other_id, other in @cuts { id == other_id or not cut.overlaps(other) }
+  }
+
+pub Yard is Json
+
+fn fits_on(cut: Cut, track: Track) -> Bool { cut.end_offset() <= track.length }
+
+pub fn Yard.new(name: Name) -> Yard { Yard { name } }
+
+pub fn Yard.tracks_at(self, point: PointId) -> List<TrackId> {
+  @tracks.filter_map((id, track) => if track.touches(point) { some(id) } else { none })
+}
+
+pub fn Yard.is_switch(self, point: PointId) -> Bool {
+  @tracks.count((_, track) => track.touches(point)) == 3
+}
+
+pub fn Yard.point_at(self, spot: Spot) -> PointId? {
+  @points.keys().first_where(id => @points[id].spot == spot)
+}
+
+pub fn Yard.cuts_on(self, track: TrackId) -> List<CutId> {
+  @cuts.keys().filter(id => @cuts[id].track == track).sorted_by(id => @cuts[id].offset)
+}
+
+pub fn Yard.put_point(edit self, id: PointId, point: Point) { @points[id] = point }
+
+// Adds a track, or replaces the one that has this id.
+pub fn Yard.put_track(edit self, id: TrackId, track: Track) {
+  claim if fails { identical(self, old self) } else { @tracks.get(id) == track }
+
+  if not @points.has(track.from) or not @points.has(track.to) { fail Refusal.missing }
+  if @cuts.any((_, cut) => cut.track == id and not fits_on(cut, track)) {
+    fail Refusal.does_not_fit
+  }
+
+  var tracks = @tracks
+  tracks[id] = track
+  if is_overfull(tracks, track.from) or is_overfull(tracks, track.to) { fail Refusal.point_is_full }
+  @tracks = tracks
+}
+
+fn is_overfull(tracks: Map<TrackId, Track>, point: PointId) -> Bool {
+  tracks.values().count(track => track.touches(point)) > 3
+}
+
+// Whatever stands on the track goes with it, and so does an end that nothing else is joined to.
+pub fn Yard.remove_track(edit self, id: TrackId) {
+  @cuts.retain((_, cut) => cut.track != id)
+  track = @tracks.swap_remove(id) else return
+  @release(track.from, id)
+  @release(track.to, id)
+}
+
+fn Yard.release(edit self, id: PointId, removed: TrackId) {
+  if not @tracks.any((_, track) => track.touches(id)) {
+    _ = @points.swap_remove(id)
+  } else if edit @points.get(id) is some(point) and point.toe == removed {
+    point.toe = none
+  }
+}
+
+// Parks a cut, or replaces the one that has this id.
+pub fn Yard.put_cut(edit self, id: CutId, cut: Cut) {
+  claim if fails { identical(self, old self) } else { @cuts.get(id) == cut }
+
+  track = @tracks.get(cut.track) else fail Refusal.missing
+  if not fits_on(cut, track) { fail Refusal.does_not_fit }
+  if @cuts.any((other_id, other) => other_id != id and cut.overlaps(other)) {
+    fail Refusal.place_is_taken
+  }
+
+  @cuts[id] = cut
+}
+
+pub fn Yard.remove_cut(edit self, id: CutId) { _ = @cuts.swap_remove(id) }
