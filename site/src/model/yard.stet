@@ -7,11 +7,16 @@ import ./track { Name, Point, PointId, Spot, Track, TrackId }
 pub type Clearance = Int where 1 <= it <= 50, "The clearance is 1 to 50 m."
 
 // Why an edit wasn't made.
-pub table Refusal | reason: Str {
-  missing         | "That is no longer in the yard."
-  point_is_full   | "A switch joins three tracks at most. Branch off a little further along."
-  does_not_fit    | "The vehicles wouldn't fit on that track."
-  place_is_taken  | "Other vehicles are standing there."
+pub table Refusal    | reason: Str {
+  missing            | "That is no longer in the yard."
+  point_is_full      | "A switch joins three tracks at most. Branch off a little further along."
+  does_not_fit       | "The vehicles wouldn't fit on that track."
+  place_is_taken     | "Other vehicles are standing there."
+  spot_is_taken      | "Another track already ends there."
+  already_joined     | "A track already joins those two points. For a loop, lay it in two pieces."
+  too_short_to_split | "That track is too short to branch off there."
+  under_wagons       | "Vehicles are standing there. Move them before you cut into the track."
+  name_is_taken      | "That name is taken. Two alike would confuse the crew."
 }
 
 pub type Yard {
@@ -88,8 +93,9 @@ pub fn Yard.remove_track(edit self, id: TrackId) {
 fn Yard.release(edit self, id: PointId, removed: TrackId) {
   if not @tracks.any((_, track) => track.touches(id)) {
     _ = @points.swap_remove(id)
-  } else if edit @points.get(id) is some(point) and point.toe == removed {
-    point.toe = none
+  } else if edit @points.get(id) is some(point) {
+    point.name = none  // Only a switch has a name.
+    if point.toe == removed { point.toe = none }
   }
 }
 

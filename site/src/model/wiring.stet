@@ -1,0 +1,132 @@
+// The edits that a foreman makes to the tracks. One that fails may leave the yard half changed, so
+// make it on a copy.
+import unicode
+import ./cut { Cut }
+import ./track { Name, Point, PointId, Spot, Track, TrackId }
+import ./vector { Vector }
+import ./yard { Refusal, Yard }
+
+// A new track's length is guessed from the drawing, until the foreman enters the real one.
+const meters_per_square = 10.0
+
+// Lays a track, and joins it to whatever already ends at those spots.
+pub fn lay(edit yard: Yard, start: Spot, end: Spot) -> TrackId {
+  if start == end { fail Refusal.spot_is_taken }
+  from = point_for(edit yard, start)
+  to = point_for(edit yard, end)
+  if yard.tracks.any((_, track) => track.touches(from) and track.touches(to)) {
+    fail Refusal.already_joined
+  }
+
+  id = unused_track_id(yard)
+  squares = Vector.of(start).distance_to(Vector.of(end))
+  length = (squares * meters_per_square).round().to_int_clamped(1, 9999)
+  yard.put_track(id, Track { name: unused_track_name(yard), from, to, length })
+  wire(edit yard, from, id)
+  wire(edit yard, to, id)
+  id
+}
+
+// Makes a joint at `spot`, this many meters along a track. Whatever is parked stays where it is.
+pub fn split(edit yard: Yard, id: TrackId, meters: Int, spot: Spot) {
+  whole = copy yard.tracks.get(id) else fail Refusal.missing
+  if not 0 < meters < whole.length { fail Refusal.too_short_to_split }
+  if yard.point_at(spot) is not none { fail Refusal.spot_is_taken }
+
+  parked = yard.cuts_on(id).map(cut_id => (cut_id, copy yard.cuts[cut_id]))
+  beyond = parked.filter(((_, cut)) => cut.end_offset() > meters)
+  if beyond.any(((_, cut)) => cut.offset < meters) { fail Refusal.under_wagons }
+  for (cut_id, _) in beyond { yard.remove_cut(cut_id) }
+
+  joint = point_for(edit yard, spot)
+  rest = unused_track_id(yard)
+  yard.put_track(id, Track { ..whole, to: joint, length: meters })
+  name = unused_track_name(yard)
+  yard.put_track(rest, Track { ..whole, name, from: joint, length: whole.length - meters })
+  set_toe(edit yard, joint, id)
+  if yard.points[whole.to].toe == id { set_toe(edit yard, whole.to, rest) }
+
+  for (cut_id, cut) in beyond {
+    yard.put_cut(cut_id, Cut { ..cut, track: rest, offset: cut.offset - meters })
+  }
+}
+
+pub fn move_point(edit yard: Yard, id: PointId, spot: Spot) {
+  if yard.point_at(spot) is some(other) and other != id { fail Refusal.spot_is_taken }
+  yard.put_point(id, Point { ..yard.points[id], spot })
+}
+
+pub fn set_toe(edit yard: Yard, id: PointId, toe: TrackId?) {
+  yard.put_point(id, Point { ..yard.points[id], toe })
+}
+
+// A move card goes by names, so no two tracks may share one, and nor may two switches.
+pub fn rename_track(edit yard: Yard, id: TrackId, name: Name) {
+  if yard.tracks.any((other, track) => other != id and are_alike(track.name, name)) {
+    fail Refusal.name_is_taken
+  }
+
+  yard.put_track(id, Track { ..yard.tracks[id], name })
+}
+
+pub fn rename_switch(edit yard: Yard, id: PointId, name: Name) {
+  if yard.points.any((other, point) => other != id and are_alike(point.name else "", name)) {
+    fail Refusal.name_is_taken
+  }
+
+  yard.put_point(id, Point { ..yard.points[id], name })
+}
+
+fn are_alike(a: Str, b: Str) -> Bool { unicode.lower(a) == unicode.lower(b) }
+
+fn point_for(edit yard: Yard, spot: Spot) -> PointId {
+  if yard.point_at(spot) is some(existing) { return existing }
+  id = PointId((yard.points.keys().map(used => Int(used)).max() else 0) + 1)
+  yard.put_point(id, Point { spot })
+  id
+}
+
+// Works out how trains pass through a point that has gained a track, and numbers a new switch.
+fn wire(edit yard: Yard, id: PointId, added: TrackId) {
+  set_toe(edit yard, id, likely_toe(yard, id, added))
+  if yard.is_switch(id) {
+    name = first_unused("", yard.points.filter_map((_, point) => point.name))
+    yard.put_point(id, Point { ..yard.points[id], name })
+  }
+}
+
+// The toe is the track that leads most nearly away from the others.
+fn likely_toe(yard: Yard, id: PointId, added: TrackId) -> TrackId? {
+  tracks = yard.tracks_at(id)
+  if tracks is [a, b] {
+    // Two tracks that meet in a sharp V are the branches of a switch that has no toe yet.
+    return if bearing(yard, id, a).dot(bearing(yard, id, b)) > 0.0 { none } else { some(a) }
+  }
+
+  // A new track never cuts a line that already runs through.
+  was_joint = yard.points[id].toe is not none
+  candidates = tracks.filter(track => not (was_joint and track == added))
+  candidates.min_by(
+    toe => tracks.sum(other => bearing(yard, id, toe).dot(bearing(yard, id, other)))
+  )
+}
+
+// The direction from a point to the other end of one of its tracks.
+pub fn bearing(yard: Yard, from: PointId, track: TrackId) -> Vector {
+  far = yard.points[yard.tracks[track].other_end(from)].spot
+  Vector.of(far).minus(Vector.of(yard.points[from].spot)).unit()
+}
+
+fn unused_track_id(yard: Yard) -> TrackId {
+  TrackId((yard.tracks.keys().map(used => Int(used)).max() else 0) + 1)
+}
+
+fn unused_track_name(yard: Yard) -> Name {
+  first_unused("Track ", yard.tracks.map((_, track) => track.name))
+}
+
+pub fn first_unused(prefix: Str, taken: [Name]) -> Name {
+  var number = 1
+  while taken.any(name => are_alike(name, "{prefix}{number}")) { number += 1 }
+  "{prefix}{number}"
+}
