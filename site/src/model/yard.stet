@@ -12,6 +12,7 @@ pub table Refusal    | reason: Str {
   point_is_full      | "A switch joins three tracks at most. Branch off a little further along."
   does_not_fit       | "The vehicles wouldn't fit on that track."
   place_is_taken     | "Other vehicles are standing there."
+  cut_is_full        | "No more than 40 vehicles can be coupled together."
   spot_is_taken      | "Another track already ends there."
   already_joined     | "A track already joins those two points. For a loop, lay it in two pieces."
   too_short_to_split | "That track is too short to branch off there."
