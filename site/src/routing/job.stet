@@ -1,0 +1,61 @@
+// One train in a yard, and what that train may do there.
+import /site/src/model/cut { Cut, CutId }
+import /site/src/model/yard { Yard }
+import ./move { Move, Run, Span, length_of }
+
+pub data Job { yard: Yard, train_id: CutId } where yard.cuts.has(train_id)
+
+pub fn Job.train(self) -> read Cut { @yard.cuts[@train_id] }
+
+// To stop beyond a switch, the train needs its own length and the clearance at each end.
+pub fn Job.room_needed(self) -> Int { @train().length() + 2 * @yard.clearance }
+
+// How far along its path a move leaves the train's tail.
+pub fn Job.stop(self, move: Move) -> Int { length_of(move.path[..move.stand]) + @yard.clearance }
+
+pub fn Job.distance(self, move: Move) -> Int { @stop(move) - move.start }
+
+// Whether nothing but the train itself is parked on this part of a run.
+pub fn Job.is_free(self, run: Run, part: Span) -> Bool {
+  @yard.cuts.all((id, cut) => {
+    if id == @train_id or cut.track != run.track { return true }
+    parked = run.span_of(cut)
+    parked.far <= part.near or parked.near >= part.far
+  })
+}
+
+pub fn Job.can_cross(self, before: Run, after: Run) -> Bool {
+  toe = @yard.points.get(before.to)?.toe
+  before.to == after.from
+    and before.track != after.track
+    and (toe == before.track or toe == after.track)
+    and not @is_fouled(before, after)
+}
+
+// Wagons that stand close to a switch on its third track would be struck by a passing train.
+fn Job.is_fouled(self, before: Run, after: Run) -> Bool {
+  @yard.cuts.any((id, cut) => {
+    if id == @train_id or cut.track == before.track or cut.track == after.track { return false }
+    track = @yard.tracks[cut.track]
+    outward = Run.of(cut.track, track, track.from == before.to)
+    track.touches(before.to) and outward.span_of(cut).near < @yard.clearance
+  })
+}
+
+pub fn Job.fits_in(self, berth: [Run]) -> Bool {
+  last = berth.last() else return false
+  rest = @room_needed() - length_of(berth[..berth.size - 1])
+  rest <= last.length and @is_free(last, Span { near: 0, far: rest })
+}
+
+// The meters of free track from the start of a berth, as far as its last run goes.
+pub fn Job.room_in(self, berth: [Run]) -> Int {
+  last = berth[berth.size - 1]
+  free = @first_parked(last).map(cut => last.span_of(cut).near) else last.length
+  length_of(berth[..berth.size - 1]) + free
+}
+
+pub fn Job.first_parked(self, run: Run) -> Cut? {
+  parked = @yard.cuts_on(run.track).filter(id => id != @train_id)
+  @yard.cuts[try parked.min_by(id => run.span_of(@yard.cuts[id]).near)]
+}

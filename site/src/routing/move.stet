@@ -1,0 +1,48 @@
+// A move takes a train in one direction, from one stop to the next.
+import /site/src/model/cut { Cut }
+import /site/src/model/track { PointId, Track, TrackId, TrackLength }
+
+// A stretch of rails, in meters from the start of a run or a path.
+pub data Span { near: Int, far: Int }
+
+// One track, taken in one direction.
+pub data Run { track: TrackId, from: PointId, to: PointId, length: TrackLength, is_forward: Bool }
+
+pub fn Run.of(id: TrackId, track: Track, is_forward: Bool) -> Run {
+  (from, to) = if is_forward { (track.from, track.to) } else { (track.to, track.from) }
+  Run { track: id, from, to, length: track.length, is_forward }
+}
+
+pub fn Run.turned(self) -> Run {
+  Run { ..self, from: @to, to: @from, is_forward: not @is_forward }
+}
+
+// Where a cut that's on this track stands, as seen from the start of the run.
+pub fn Run.span_of(self, cut: Cut) -> Span {
+  near = if @is_forward { Int(cut.offset) } else { @length - cut.end_offset() }
+  Span { near, far: near + cut.length() }
+}
+
+pub fn length_of(path: [Run]) -> Int { path.sum(run => Int(run.length)) }
+
+pub fn retraced(path: [Run]) -> List<Run> { path.reversed().map(run => run.turned()) }
+
+// The front of a train is its locomotive.
+pub type End = front | rear
+
+pub fn End.other(self) -> End {
+  if self == :front { :rear } else { :front }
+}
+
+pub data Move {
+  path: List<Run>,  // This begins under the train's tail, and ends ahead of where its head stops.
+  start: Int,       // The tail sets off this many meters along the path.
+  lead: End,
+  stand: Size,  // The train stops just beyond the start of the run that has this index.
+} where 0 < stand < path.size
+
+// The runs on which the train comes to rest.
+pub fn Move.berth(self) -> [Run] { @path[@stand..] }
+
+// The point that the train has to clear before it stops.
+pub fn Move.cleared_point(self) -> PointId { @path[@stand].from }

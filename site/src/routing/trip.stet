@@ -1,0 +1,133 @@
+// A trip is a route in the making. Its methods refuse any step that breaks a rule, and they're the
+// only way to make a Route. So the search can try anything, and needs no proof of its own.
+import /site/src/model/track { TrackId }
+import ./job { Job }
+import ./move { End, Move, Run, Span, length_of, retraced }
+import ./rules
+
+pub type Route { pub readonly job: Frozen<Job>, pub readonly moves: List<Move> }
+  claim @moves.size > 0 and rules.are_sound(@job, @moves)
+
+// After the moves that it has finished, the train's head has just entered the last run of `path`.
+pub type Trip {
+  job: Frozen<Job>,
+  moves: List<Move>,
+  path: List<Run>,
+  start: Int,
+  pub readonly lead: End,
+}
+  claim @path.size > 0
+  claim rules.are_sound(@job, @moves)
+  claim rules.keeps_to_the_rails(@job, @path)
+  claim every i in 0..@path.size - 1 { @job.is_free(@path[i], swept(@path, i, @start)) }
+  claim if @moves.last() is some(last) {
+    rules.sets_back(@job, last, @path, @start, @lead)
+  } else {
+    rules.sets_off(@job, @path, @start, @lead)
+  }
+
+// The part of one of its runs that a train covers on the way to the next.
+fn swept(path: [Run], index: Size, start: Int) -> Span {
+  Span { near: if index == 0 { start } else { 0 }, far: path[index].length }
+}
+
+pub fn Trip.new(job: Frozen<Job>, lead: End) -> Trip {
+  train = job.train()
+  run = Run.of(train.track, job.yard.tracks[train.track], (lead == :front) == train.faces_forward)
+  Trip { job, moves: [], path: [run], start: run.span_of(train).near, lead }
+}
+
+pub fn Trip.head(self) -> Run { @path[@path.size - 1] }
+
+// Goes on to the end of the track that the head is on, and into the next.
+pub fn Trip.enter(self, id: TrackId) -> Trip? {
+  track = try @job.yard.tracks.get(id)
+  run = Run.of(id, track, track.from == @head().to)
+  if not @job.can_cross(@head(), run) or @meets_own_tail() { return none }
+  if not @job.is_free(@head(), swept(@path, @path.size - 1, @start)) { return none }
+  Trip { ..self, path: @path + [run] }
+}
+
+// On a short loop, the head would come back to a point before the tail had cleared it.
+fn Trip.meets_own_tail(self) -> Bool {
+  for i in @first_stand()..@path.size {
+    if @path[i].from == @head().to and length_of(@path[i..]) < @job.room_needed() { return true }
+  }
+
+  false
+}
+
+// Stops beyond the switch at which the run with this index starts, and sets back onto that switch's
+// other branch.
+fn Trip.reverse(self, stand: Size) -> Trip? {
+  move = try @stop(stand)
+  switch = move.cleared_point()
+  (branch, toe) = (@path[stand - 1].track, @path[stand].track)
+  if @job.yard.points[switch].toe != toe or not @job.yard.is_switch(switch) { return none }
+
+  path = retraced(move.berth())
+  start = length_of(move.berth()) - @job.yard.clearance - @job.train().length()
+
+  // The way back is free, because the train has just come that way.
+  prove every i, run in path { run == @path[@path.size - 1 - i].turned() }
+  prove @job.is_free(path[0], swept(path, 0, start))
+  prove every i in 1..path.size { @job.is_free(path[i], swept(path, i, start)) }
+
+  back = Trip { job: @job, moves: @moves + [move], path, start, lead: @lead.other() }
+  back.enter(try @job.yard.tracks_at(switch).first_where(id => id != branch and id != toe))
+}
+
+// Each way to reverse for which the train needs the track that its head is on.
+pub fn Trip.reversals(self) -> List<Trip> {
+  var found = List<Trip>()
+  for stand in @first_stand()..@path.size {
+    if @reverse(stand) is some(trip) { found.push(trip) }
+  }
+
+  found
+}
+
+// Ends the trip, if its head is on this track and the whole train fits there.
+pub fn Trip.arrive(self, destination: TrackId) -> Route? {
+  claim if result is some(route) {
+    route.moves.last() is some(last) and last.berth() is [run] and run.track == destination
+  }
+
+  if @head().track != destination { return none }
+  Route { job: @job, moves: @moves + [try @stop(@path.size - 1)] }
+}
+
+fn Trip.stop(self, stand: Size) -> Move? {
+  claim if result is some(move) { rules.is_safe(@job, move) }
+
+  if not 0 < stand < @path.size or not @job.fits_in(@path[stand..]) { return none }
+  Move { path: @path, start: @start, lead: @lead, stand }
+}
+
+// The earliest run whose start the train hasn't yet left far enough behind to stop.
+fn Trip.first_stand(self) -> Size {
+  needed = @job.room_needed()
+  var stand = @path.size - 1, behind = 0
+  while stand > 1 and behind + @path[stand - 1].length < needed {
+    stand -= 1
+    behind += @path[stand].length
+  }
+
+  max(stand, 1)
+}
+
+// The runs that the train may still be on. What it can do next depends on these alone.
+pub fn Trip.trail(self) -> [Run] { @path[@first_stand() - 1..] }
+
+pub fn Trip.reversal_count(self) -> Int { @moves.size }
+
+pub fn Trip.distance(self) -> Int {
+  under_way = length_of(@path[..@path.size - 1]) - @start - @job.train().length()
+  @moves.sum(move => @job.distance(move)) + under_way
+}
+
+pub fn Route.reversal_count(self) -> Int { @moves.size - 1 }
+
+pub fn Route.distance(self) -> Int { @moves.sum(move => @job.distance(move)) }
+
+pub fn Route.arriving_end(self) -> End { @moves[@moves.size - 1].lead }

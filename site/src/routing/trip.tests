@@ -1,0 +1,55 @@
+import /site/src/model/sketch { Sketch, track_named }
+import ./yards { job_in, one_switch, with_loop }
+
+fn drive(sketch: Sketch, tracks: [Str]) -> Trip? {
+  var trip = Trip(Frozen.of(job_in(sketch)), :front)
+  for name in tracks { trip = try trip.enter(track_named(sketch.yard, name)) }
+  trip
+}
+
+fn can_reverse(sketch: Sketch, tracks: [Str]) -> Bool {
+  drive(sketch, tracks) is some(trip) and not trip.reversals().is_empty()
+}
+
+test "a train can't go from one branch to the other" {
+  expect drive(one_switch(100), ["Neck"]) is not none
+  expect drive(one_switch(100), ["Quay"]) is none
+}
+
+test "a train reverses only where it fits, to the meter" {
+  expect can_reverse(one_switch(62), ["Neck"])
+  expect not can_reverse(one_switch(61), ["Neck"])
+}
+
+test "parked wagons shorten the room to reverse" {
+  offset = each(61, 62)
+  var sketch = one_switch(200)
+  sketch.cut("Vans", [:van], "Neck", offset)
+  expect can_reverse(sketch, ["Neck"]) == (offset == 62)
+}
+
+test "the room to reverse may be made up of several tracks" {
+  length = each(31, 32)
+  var sketch = one_switch(30)
+  sketch.track("Spur", (30, 0), (20, 0), length)
+  expect can_reverse(sketch, ["Neck", "Spur"]) == (length == 32)
+}
+
+test "wagons on the train's own track block it if they're ahead" {
+  var sketch = one_switch(100)
+  sketch.cut("Vans", [:van], "Siding", 70)
+  expect drive(sketch, ["Neck"]) is none
+}
+
+test "wagons on the other branch foul a switch, unless they keep the clearance" {
+  gap = each(4, 5)
+  var sketch = one_switch(100)
+  sketch.cut("Flat", [:flat], "Quay", 80 - gap)
+  expect (drive(sketch, ["Neck"]) is none) == (gap == 4)
+}
+
+test "a train doesn't run into its own tail" {
+  lap = ["Neck", "North", "Curve", "Rest", "South", "Neck"]
+  expect drive(with_loop(10, 62), lap) is not none
+  expect drive(with_loop(10, 61), lap) is none
+}
