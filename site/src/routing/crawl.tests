@@ -1,0 +1,164 @@
+// Checks the search against a slow model, which moves a train one meter at a time through random
+// yards. The model shares no code with the search, and has to stay that way.
+import random
+import /site/src/model/cut { Cut, CutId, Vehicle }
+import /site/src/model/track { Point, PointId, Spot, Track, TrackId }
+import /site/src/model/wiring
+import /site/src/model/yard { Yard }
+import ./job { Job }
+import ./move { End }
+import ./search { Goal }
+
+const train = CutId(0)
+
+// One meter of track, and the way that the train is crossing it.
+data Meter { track: TrackId, at: Int, step: Int }
+
+// `body` is the latest meters that the train has claimed. The last ones are its clearance ahead.
+data Crawler { body: List<Meter>, is_front_first: Bool }
+
+fn random_yard(seed: Int) -> Yard {
+  var rng = random.new(seed), yard = Yard("Random")
+  yard.clearance = 1 + rng.below(2)
+  count = 4 + rng.below(7)
+  for n in 0..count {
+    yard.put_point(PointId(n), Point { spot: Spot { x: n, y: 0 } })
+  }
+
+  for n in 0..count + 3 {
+    from = rng.below(count)
+    to = (from + 1 + rng.below(count - 1)) % count
+    length = if n == 0 {
+      12
+    } else {
+      1 + rng.below(if n % 2 == 0 { 18 } else { 6 })
+    }
+
+    track = Track { name: "Track", from: PointId(from), to: PointId(to), length }
+    yard.put_track(TrackId(n), track) catch _ { continue }
+  }
+
+  for n in 0..count {
+    tracks = yard.tracks_at(PointId(n))
+    if tracks.size > 0 {
+      wiring.set_toe(edit yard, PointId(n), tracks[rng.below(tracks.size)])
+    }
+  }
+
+  for n in 0..4 {
+    vehicle = Vehicle { number: 1, kind: :locomotive, length: 3 + rng.below(4) }
+    track = TrackId(if n == 0 { 0 } else { rng.below(count) })
+    offset = rng.below(if n == 0 { 7 } else { 14 })
+    cut = Cut { name: "Cut", vehicles: [vehicle], track, offset, faces_forward: rng.below(2) == 0 }
+    yard.put_cut(CutId(n), cut) catch _ { continue }
+  }
+
+  yard
+}
+
+fn is_taken(yard: Yard, track: TrackId, at: Int) -> Bool {
+  yard.cuts.any(
+    (id, cut) => id != train and cut.track == track and cut.offset <= at < cut.end_offset()
+  )
+}
+
+fn first_meter(yard: Yard, point: PointId, id: TrackId) -> Meter {
+  track = yard.tracks[id]
+  if track.from == point { return Meter { track: id, at: 0, step: 1 } }
+  Meter { track: id, at: track.length - 1, step: -1 }
+}
+
+fn point_ahead(yard: Yard, meter: Meter) -> PointId {
+  if meter.step > 0 { yard.tracks[meter.track].to } else { yard.tracks[meter.track].from }
+}
+
+fn meters_ahead(yard: Yard, body: [Meter]) -> List<Meter> {
+  head = body[body.size - 1]
+  if 0 <= head.at + head.step < yard.tracks[head.track].length {
+    return [Meter { ..head, at: head.at + head.step }]
+  }
+
+  point = point_ahead(yard, head)
+  for i in 1..body.size {
+    if body[i - 1].track != body[i].track and point_ahead(yard, body[i - 1]) == point { return [] }
+  }
+
+  exits =
+    yard.tracks_at(point).filter(id => id != head.track).map(id => first_meter(yard, point, id))
+  fouling = exits.filter(exit => is_fouling(yard, exit))
+  toe = yard.points[point].toe
+  exits.filter(exit => (toe == head.track or toe == exit.track) and fouling.all(it => it == exit))
+}
+
+fn is_fouling(yard: Yard, exit: Meter) -> Bool {
+  List
+    .filled_by(yard.clearance, n => exit.at + n * exit.step)
+    .any(at => is_taken(yard, exit.track, at))
+}
+
+fn turn(body: [Meter]) -> List<Meter> { body.reversed().map(it => Meter { ..it, step: -it.step }) }
+
+// For each track and leading end, the fewest reversals and then the least distance to stop there.
+fn crawl(yard: Yard) -> Map<(TrackId, Bool), (Int, Int)> {
+  cut = yard.cuts[train]
+  room = cut.length() + 2 * yard.clearance
+  parked =
+    List.filled_by(cut.length(), n => Meter { track: cut.track, at: cut.offset + n, step: 1 })
+  var best = Map<(TrackId, Bool), (Int, Int)>(), seen = Set<Crawler>()
+  var open: List<((Int, Int), Crawler)> = [
+    ((0, -yard.clearance), Crawler { body: parked, is_front_first: cut.faces_forward }),
+    ((0, -yard.clearance), Crawler { body: turn(parked), is_front_first: not cut.faces_forward }),
+  ]
+
+  while not open.is_empty() {
+    open.sort_by(entry => entry.0)
+    (cost, crawler) = open.remove(0)
+    if not seen.add(crawler) { continue }
+
+    body = crawler.body[max(0, crawler.body.size - room)..]
+    if crawler.body[0].track != body[0].track {
+      if body.all(meter => meter.track == body[0].track) {
+        _ = best.get_or_insert((body[0].track, crawler.is_front_first), cost)
+      }
+
+      if yard.is_switch(point_ahead(yard, crawler.body[0])) {
+        back = Crawler { body: turn(body), is_front_first: not crawler.is_front_first }
+        open.push(((cost.0 + 1, cost.1), back))
+      }
+    }
+
+    for meter in meters_ahead(yard, body).filter(it => not is_taken(yard, it.track, it.at)) {
+      open.push(((cost.0, cost.1 + 1), Crawler { ..crawler, body: body + [meter] }))
+    }
+  }
+
+  best
+}
+
+fn cost_of(yard: Yard, goal: Goal) -> (Int, Int)? {
+  :found(route) = search.find(Job { yard, train_id: train }, goal) else return none
+  (route.reversal_count(), route.distance())
+}
+
+test "the search finds what the model does" {
+  set_time_limit(120s)
+  var hard_routes = 0
+  for seed in 0..8000 {
+    yard = random_yard(seed)
+    best = crawl(yard)
+    for id, track in yard.tracks {
+      if id == yard.cuts[train].track { continue }
+      (front, rear) = (copy best.get((id, true)), copy best.get((id, false)))
+      either = [front, rear].filter_map(cost => cost).min()
+      expect (seed, cost_of(yard, Goal { track: id })) == (seed, either)
+      if either is some((reversals, _)) and reversals >= 2 { hard_routes += 1 }
+
+      // The model would run right through a track and back in, which doesn't turn the train.
+      if yard.tracks_at(track.from).size > 1 and yard.tracks_at(track.to).size > 1 { continue }
+      expect (seed, cost_of(yard, Goal { track: id, lead: :front })) == (seed, front)
+      expect (seed, cost_of(yard, Goal { track: id, lead: :rear })) == (seed, rear)
+    }
+  }
+
+  expect hard_routes >= 20
+}
