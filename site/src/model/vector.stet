@@ -20,3 +20,9 @@ pub fn Vector.unit(self) -> Vector {
   length = @length()
   if length == 0.0 { Vector { x: 1.0, y: 0.0 } } else { @times(1.0 / length) }
 }
+
+// This is positive if `other` points to the right of this direction.
+pub fn Vector.cross(self, other: Vector) -> F64 { @x * other.y - @y * other.x }
+
+// The turn from this direction to another, in radians to the right.
+pub fn Vector.turn_to(self, other: Vector) -> F64 { @cross(other).atan2(@dot(other)) }

@@ -54,6 +54,10 @@ pub fn Yard.is_switch(self, point: PointId) -> Bool {
   @tracks.count((_, track) => track.touches(point)) == 3
 }
 
+pub fn Yard.is_dead_end(self, point: PointId) -> Bool {
+  @points[point].toe is none or @tracks_at(point).size < 2
+}
+
 pub fn Yard.point_at(self, spot: Spot) -> PointId? {
   @points.keys().first_where(id => @points[id].spot == spot)
 }

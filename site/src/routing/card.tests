@@ -1,0 +1,43 @@
+import /site/src/model/sketch { Sketch, track_named }
+import ./search { Goal }
+import ./yards { job_in, one_switch, with_loop }
+
+fn steps_to_quay(sketch: Sketch) -> List<Step> {
+  goal = Goal { track: track_named(sketch.yard, "Quay") }
+  :found(route) = search.find(job_in(sketch), goal) else panic("there should be a route")
+  steps(route)
+}
+
+fn written(yard: Yard, step: Step) -> List<Text> {
+  step.settings.map(
+    it => "{yard.points[it.switch].label()} {it.side.name} {yard.tracks[it.branch].name}"
+  )
+}
+
+test "a switch's sides are as seen from its toe, whichever way the train goes" {
+  // Looking west from the neck, the quay is to the south, on the left.
+  sketch = one_switch(80)
+  [out, back] = steps_to_quay(sketch) else panic("there should be two moves")
+  expect written(sketch.yard, out) == ["1 right Siding"]
+  expect written(sketch.yard, back) == ["1 left Quay"]
+  expect out.stop == "Stop on Neck, with the tail 5 m past switch 1."
+  expect out.room == "Needs 62 m, and has 80 m up to the buffer stop."
+}
+
+test "the room is measured up to the nearest parked wagons" {
+  var sketch = one_switch(30)
+  sketch.track("Spur", (30, 0), (20, 0), 100)
+  sketch.cut("Far flat", [:flat], "Spur", 0)
+  sketch.cut("Near flat", [:flat], "Spur", 35)
+  out = steps_to_quay(sketch)[0]
+  expect out.stop == "Stop on Neck and Spur, with the tail 5 m past switch 1."
+  expect out.room == "Needs 62 m, and has 75 m up to Near flat."
+}
+
+test "a switch that's passed twice in one move is listed twice" {
+  sketch = with_loop(20, 100)
+  [only] = steps_to_quay(sketch) else panic("there should be one move")
+  expect only.settings.map(it => it.is_repeat) == [false, false, true, true]
+  expect written(sketch.yard, only)[3] == "1 left Quay"
+  expect only.settings[1].side != only.settings[2].side
+}

@@ -1,0 +1,53 @@
+// Where each vehicle is while its train moves. Nothing is ever uncoupled on the way.
+import /site/src/model/cut { Vehicle }
+import ./move { End, Span }
+
+fn total_length(vehicles: [Vehicle]) -> Int { vehicles.sum(vehicle => Int(vehicle.length)) }
+
+// The place of the vehicle that has this index, in meters ahead of the train's tail.
+pub fn place_of(vehicles: [Vehicle], index: Size, lead: End) -> Span {
+  require index < vehicles.size
+
+  behind = if lead == :front { vehicles[index + 1..] } else { vehicles[..index] }
+  near = total_length(behind)
+  Span { near, far: near + vehicles[index].length }
+}
+
+// The vehicles in the order that they pass someone who's standing by the track.
+pub fn passing_order(vehicles: [Vehicle], lead: End) -> List<Vehicle> {
+  claim result.size == vehicles.size
+  claim every i, vehicle in vehicles {
+    result[if lead == :front { i } else { vehicles.size - 1 - i }] == vehicle
+  }
+
+  if lead == :front { vehicles } else { vehicles.reversed() }
+}
+
+// Whichever end leads, each vehicle touches the one that it's coupled to, on the same side.
+pub proof fn stay_coupled(vehicles: [Vehicle], index: Size, lead: End) {
+  require index + 1 < vehicles.size
+
+  spec first = place_of(vehicles, index, lead)
+  spec second = place_of(vehicles, index + 1, lead)
+  claim if lead == :front { second.far == first.near } else { first.far == second.near }
+
+  add_up(vehicles, index)
+  add_up(vehicles, index + 1)
+}
+
+// When a train reverses, each vehicle is as far from the new tail as it was from the old head.
+pub proof fn stay_put(vehicles: [Vehicle], index: Size, lead: End) {
+  require index < vehicles.size
+
+  spec stopped = place_of(vehicles, index, lead)
+  claim place_of(vehicles, index, lead.other()).near == total_length(vehicles) - stopped.far
+
+  add_up(vehicles, index)
+}
+
+proof fn add_up(vehicles: [Vehicle], index: Size) {
+  require index < vehicles.size
+
+  spec others = total_length(vehicles[..index]) + total_length(vehicles[index + 1..])
+  claim total_length(vehicles) == others + vehicles[index].length
+}
