@@ -25,28 +25,28 @@ pub fn Example.yard(self) -> Yard {
 }
 
 fn draw_harbor(edit sketch: Sketch) {
-  sketch.track("West neck", (0, 11), (10, 11), 100)
-  sketch.track("Harbor line", (10, 11), (25, 11), 150)
-  sketch.track("Ladder", (10, 11), (14, 7), 50)
-  sketch.track("Siding 1", (14, 7), (26, 7), 120)
-  sketch.track("Siding 2", (14, 7), (27, 3), 140)
-  sketch.track("Middle road", (25, 11), (33, 11), 80)
-  sketch.track("West curve", (25, 11), (29, 7), 60)
-  sketch.track("East curve", (29, 7), (33, 11), 60)
-  sketch.track("Turning spur", (29, 7), (29, 1), 60)
-  sketch.track("Gate", (33, 11), (36, 11), 30)
-  sketch.track("East neck", (36, 11), (46, 11), 110)
-  sketch.track("Quay lead", (19, 16), (36, 11), 190)
-  sketch.track("Dock road", (15, 16), (19, 16), 40)
-  sketch.track("Container quay", (19, 16), (40, 21), 220)
-  sketch.track("Cold store", (3, 16), (15, 16), 120)
-  sketch.track("Grain quay", (0, 21), (15, 16), 160)
+  sketch.track("West neck", (0, 11), (9, 11), 100)
+  sketch.track("Harbor line", (9, 11), (22, 11), 150)
+  sketch.track("Ladder", (9, 11), (13, 7), 50)
+  sketch.track("Siding 1", (13, 7), (24, 7), 120)
+  sketch.track("Siding 2", (13, 7), (25, 3), 140)
+  sketch.track("Middle road", (22, 11), (32, 11), 100)
+  sketch.track("West curve", (22, 11), (27, 6), 75)
+  sketch.track("East curve", (27, 6), (32, 11), 75)
+  sketch.track("Turning spur", (27, 6), (27, 0), 60)
+  sketch.track("Gate", (32, 11), (37, 11), 50)
+  sketch.track("East neck", (37, 11), (46, 11), 100)
+  sketch.track("Quay lead", (19, 16), (37, 11), 190)
+  sketch.track("Dock road", (14, 16), (19, 16), 40)
+  sketch.track("Container quay", (19, 16), (43, 20), 220)
+  sketch.track("Cold store", (2, 16), (14, 16), 120)
+  sketch.track("Grain quay", (0, 20), (14, 16), 160)
 
   sketch.cut("Grain train", [:locomotive, :hopper, :hopper, :van, :tank], "Siding 2", 66)
   sketch.cut("Harbor pilot", [:locomotive, :flat, :van], "Siding 1", 35, faces_forward: false)
   sketch.cut("Empty tanks", [:tank, :tank], "Siding 1", 92)
   sketch.cut("Fish vans", [:van, :van, :van], "Cold store", 25)
-  sketch.cut("Spare flat", [:flat], "East neck", 88)
+  sketch.cut("Spare flat", [:flat], "East neck", 80)
 }
 
 fn draw_oil_terminal(edit sketch: Sketch) {

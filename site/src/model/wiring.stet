@@ -22,8 +22,8 @@ pub fn lay(edit yard: Yard, start: Spot, end: Spot) -> TrackId {
   squares = Vector.of(start).distance_to(Vector.of(end))
   length = (squares * meters_per_square).round().to_int_clamped(1, 9999)
   yard.put_track(id, Track { name: unused_track_name(yard), from, to, length })
-  wire(edit yard, from, id)
-  wire(edit yard, to, id)
+  wire(edit yard, from)
+  wire(edit yard, to)
   id
 }
 
@@ -87,8 +87,8 @@ fn point_for(edit yard: Yard, spot: Spot) -> PointId {
 }
 
 // Works out how trains pass through a point that has gained a track, and numbers a new switch.
-fn wire(edit yard: Yard, id: PointId, added: TrackId) {
-  set_toe(edit yard, id, likely_toe(yard, id, added))
+fn wire(edit yard: Yard, id: PointId) {
+  set_toe(edit yard, id, likely_toe(yard, id))
   if yard.is_switch(id) {
     name = first_unused("", yard.points.filter_map((_, point) => point.name))
     yard.put_point(id, Point { ..yard.points[id], name })
@@ -96,19 +96,14 @@ fn wire(edit yard: Yard, id: PointId, added: TrackId) {
 }
 
 // The toe is the track that leads most nearly away from the others.
-fn likely_toe(yard: Yard, id: PointId, added: TrackId) -> TrackId? {
+fn likely_toe(yard: Yard, id: PointId) -> TrackId? {
   tracks = yard.tracks_at(id)
   if tracks is [a, b] {
     // Two tracks that meet in a sharp V are the branches of a switch that has no toe yet.
     return if bearing(yard, id, a).dot(bearing(yard, id, b)) > 0.0 { none } else { some(a) }
   }
 
-  // A new track never cuts a line that already runs through.
-  was_joint = yard.points[id].toe is not none
-  candidates = tracks.filter(track => not (was_joint and track == added))
-  candidates.min_by(
-    toe => tracks.sum(other => bearing(yard, id, toe).dot(bearing(yard, id, other)))
-  )
+  tracks.min_by(toe => tracks.sum(other => bearing(yard, id, toe).dot(bearing(yard, id, other))))
 }
 
 // The direction from a point to the other end of one of its tracks.
