@@ -11,6 +11,7 @@
   --apron: light-dark(#ddd6c4, #2b3743);
   --water: light-dark(#a9d3e0, #16445c);
   --wave: light-dark(#d6edf3, #27627f);
+  --route: #f7a823;
   --stop: light-dark(#c0362c, #f0776c);
 }
 
@@ -43,3 +44,10 @@
 }
 
 .top h1 svg { color: #f5b840 }
+
+.side-panel {
+  width: 25.5rem;
+  padding: 0.9rem;
+  overflow-y: auto;
+  border-left: 1px solid var(--border);
+}

@@ -1,4 +1,5 @@
 import icons { Icon }
+import ./views/planner { Planner }
 import ./views/schematic { Schematic }
 
 view Page() {
@@ -8,6 +9,7 @@ view Page() {
     </header>
     <main>
       <section class="board" aria-label="Yard"><Schematic/></section>
+      <aside class="side-panel"><div class="stack"><Planner/></div></aside>
     </main>
   </div>
 }

@@ -1,4 +1,5 @@
 // What the move card tells the crew about a route.
+import /site/src/model/cut { Cut }
 import /site/src/model/track { PointId, TrackId }
 import /site/src/model/wiring { Side }
 import /site/src/model/yard { Yard }
@@ -15,9 +16,19 @@ pub data Setting {
 
 pub data Step { lead: End, distance: Int, settings: List<Setting>, stop: Text, room: Text }
 
-pub table leader(end: End) -> Str {
-  :front => "Locomotive first"
-  :rear  => "Wagons first"
+pub fn direction(train: Cut, lead: End) -> Text {
+  if train.vehicles.size == 1 {
+    return if lead == :front { "Forward" } else { "Backward" }
+  }
+
+  if lead == :front { "Locomotive first" } else { "Wagons first" }
+}
+
+pub fn arrival(train: Cut, lead: End) -> Text {
+  if train.vehicles.size == 1 { return "The locomotive arrives {lead.name} first" }
+
+  if lead == :front { return "The locomotive arrives first" }
+  "The wagons arrive first, led by {train.vehicles[train.vehicles.size - 1].title()}"
 }
 
 pub fn steps(route: Route) -> List<Step> {

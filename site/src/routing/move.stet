@@ -1,4 +1,5 @@
 // A move takes a train in one direction, from one stop to the next.
+import json { Json }
 import /site/src/model/cut { Cut }
 import /site/src/model/track { PointId, Track, TrackId, TrackLength }
 
@@ -29,6 +30,7 @@ pub fn retraced(path: [Run]) -> List<Run> { path.reversed().map(run => run.turne
 
 // The front of a train is its locomotive.
 pub type End = front | rear
+pub End is Json
 
 pub fn End.other(self) -> End {
   if self == :front { :rear } else { :front }

@@ -131,3 +131,5 @@ pub fn Route.reversal_count(self) -> Int { @moves.size - 1 }
 pub fn Route.distance(self) -> Int { @moves.sum(move => @job.distance(move)) }
 
 pub fn Route.arriving_end(self) -> End { @moves[@moves.size - 1].lead }
+
+pub fn Route.destination(self) -> TrackId { @moves[@moves.size - 1].berth()[0].track }

@@ -1,0 +1,77 @@
+// The card that the crew takes with them.
+import icons { Icon }
+import /site/src/model/cut { Cut }
+import /site/src/model/yard { Yard }
+import /site/src/routing/card { Setting, Step }
+import /site/src/routing/coupling
+import /site/src/routing/move { End }
+import /site/src/routing/trip { Route }
+
+pub view MoveCard(route: Route) {
+  yard = route.job.yard
+  train = route.job.train()
+
+  <article class="move-card" aria-label="Move card">
+    <header>
+      <small>"Move card · {yard.name}"</small>
+      <h2>"{train.name} to {yard.tracks[route.destination()].name}"</h2>
+      <p class="summary" role="status">
+        "From {yard.tracks[train.track].name} · "
+        <b>{route.reversal_count().with_noun("reversal", "reversals")}</b>
+        " · {route.distance().with_commas()} m"
+      </p>
+    </header>
+    <Arrival train={train} lead={route.arriving_end()}/>
+    <ol class="steps">
+      for index, step in card.steps(route) key index {
+        <StepRow route={route} index={index} step={step}/>
+      }
+    </ol>
+    <footer>"Left and right are as seen from a switch's toe, facing its two branches."</footer>
+  </article>
+}
+
+view Arrival(train: Cut, lead: End) {
+  <section class="arrives">
+    <h3>{card.arrival(train, lead)}</h3>
+    <div>
+      <Icon name={icons.chevrons_left}/>
+      <ol aria-label="Order of arrival">
+        for i, vehicle in coupling.passing_order(train.vehicles, lead) key i {
+          <li class="kind-{vehicle.kind.name}">{vehicle.title()}</li>
+        }
+      </ol>
+    </div>
+  </section>
+}
+
+view StepRow(route: Route, index: Int, step: Step) {
+  is_last = index == route.reversal_count()
+
+  <li>
+    <span class="step-number">"{index + 1}"</span>
+    <div>
+      <h3>"{card.direction(route.job.train(), step.lead)}, {step.distance.with_commas()} m"</h3>
+      <ul class="settings">
+        for i, setting in step.settings key i {
+          <SettingRow yard={route.job.yard} setting={setting}/>
+        }
+      </ul>
+      <p class="stop">
+        {step.stop} if not is_last { " " <b>"Reverse."</b> }
+      </p>
+      <p class="room">{step.room}</p>
+    </div>
+  </li>
+}
+
+view SettingRow(yard: Yard, setting: Setting) {
+  <li>
+    <Icon name={if setting.side == :left { icons.arrow_up_left } else { icons.arrow_up_right }}/>
+    <span>
+      "Switch {yard.points[setting.switch].label()} " <b>{setting.side.name}</b>
+      ", for {yard.tracks[setting.branch].name}"
+      if setting.is_repeat { <em>", once the tail has cleared it"</em> }
+    </span>
+  </li>
+}

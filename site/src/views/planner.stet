@@ -1,0 +1,82 @@
+// The side panel in which a move is asked for and read.
+import /site/src/model/cut { CutId }
+import /site/src/model/track { TrackId }
+import /site/src/routing/move { End }
+import /site/src/state/document
+import /site/src/state/plan
+import ./move_card { MoveCard }
+
+pub view Planner() {
+  if plan.train is some(train) {
+    <Request train={train}/>
+    <Answer/>
+  } else {
+    <p class="empty">
+      "There's no train yet. Edit the yard, lay some track and park a locomotive."
+    </p>
+  }
+}
+
+view Answer() {
+  match plan.outcome {
+    none => <p class="empty">"This yard has no quay. Choose any track as the destination."</p>
+    some(:found(route)) => <MoveCard route={route}/>
+    some(:already_there) => <p class="alert success">"The train is already standing there."</p>
+    some(:no_route) => <p class="alert warning">"There's no route."</p>
+    some(:gave_up) => <p class="alert warning">
+      "This yard has too many ways through it to try them all. A route may exist, but none was found."
+    </p>
+  }
+}
+
+view Request(train: CutId) {
+  <div class="request">
+    <label>
+      "Train"
+      <select value={Int(train)} on.change={plan.choose_train(CutId(value))}>
+        for id in plan.trains key Int(id) {
+          cut = document.yard.cuts[id]
+          <option value={Int(id)}>"{cut.name}, {cut.length()} m"</option>
+        }
+      </select>
+    </label>
+    <Destination/>
+    <div class="arrival">
+      <span id="arrival">"Arriving first"</span>
+      <div class="segmented" role="group" aria-labelledby="arrival">
+        <LeadButton end={none} label="Either end"/>
+        <LeadButton end={End.front} label="Locomotive"/>
+        <LeadButton end={End.rear} label="Wagons"/>
+      </div>
+    </div>
+  </div>
+}
+
+view Destination() {
+  others = document.yard.tracks.keys().filter(id => not plan.quays.has(id))
+
+  <label>
+    "Destination"
+    <select
+      value={plan.destination.map(id => Int(id))}
+      on.change={if value is some(id) { plan.choose_destination(TrackId(id)) }}
+    >
+      if plan.destination is none { <option value="">"Choose a track"</option> }
+      <TrackOptions label="Quays" ids={plan.quays}/>
+      <TrackOptions label="Other tracks" ids={others}/>
+    </select>
+  </label>
+}
+
+view TrackOptions(label: Str, ids: [TrackId]) {
+  if ids.is_empty() { return }
+  <optgroup label={label}>
+    for id in ids key Int(id) {
+      <option value={Int(id)}>{document.yard.tracks[id].name}</option>
+    }
+  </optgroup>
+}
+
+view LeadButton(end: End?, label: Str) {
+  <button aria-pressed={plan.lead == end} on.click={plan.choose_lead(end)}>{label}</button>
+}

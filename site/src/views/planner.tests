@@ -1,0 +1,67 @@
+import test_tabs { css, open_tab }
+
+with test_tabs
+
+test "the card for the grain train matches a route that was worked out by hand" {
+  tab = open_tab("/")
+  expect tab.texts(css(".move-card h2")) == ["Grain train to Container quay"]
+  tab.type("Destination", "Grain quay")
+
+  // The train is 69 m long. It goes 66 + 50 + 74, then 5 + 150 + 100 + 50 + 74, then 5 + 190 +
+  // 40 + 74.
+  expect tab.texts(css(".steps h3"))
+    == ["Wagons first, 190 m", "Locomotive first, 379 m", "Wagons first, 309 m"]
+  expect tab.texts(css(".summary")) == ["From Siding 2 · 2 reversals · 878 m"]
+  expect tab.texts(css(".settings li")) == [
+    "Switch 2 left, for Siding 2",
+    "Switch 1 left, for Ladder",
+    "Switch 1 right, for Harbor line",
+    "Switch 3 right, for Middle road",
+    "Switch 5 left, for Middle road",
+    "Switch 6 right, for Gate",
+    "Switch 6 left, for Quay lead",
+    "Switch 7 left, for Quay lead",
+    "Switch 8 left, for Grain quay",
+  ]
+  expect tab.texts(css(".stop")) == [
+    "Stop on West neck, with the tail 5 m past switch 1. Reverse.",
+    "Stop on East neck, with the tail 5 m past switch 6. Reverse.",
+    "Stop on Grain quay, with the tail 5 m past switch 8.",
+  ]
+  expect tab.texts(css(".room")) == [
+    "Needs 79 m, and has 100 m up to the buffer stop.",
+    "Needs 79 m, and has 80 m up to Spare flat.",
+    "Needs 79 m, and has 160 m up to the buffer stop.",
+  ]
+}
+
+test "the card says which end arrives first, and the wagons keep their order" {
+  tab = open_tab("/")
+  coupled: List<Text> = ["Locomotive 1", "Hopper 2", "Hopper 3", "Van 4", "Tank 5"]
+  expect tab.texts(css(".arrives h3")) == ["The locomotive arrives first"]
+  expect tab.texts(css(".arrives li")) == coupled
+
+  tab.type("Destination", "Grain quay")
+  expect tab.texts(css(".arrives h3")) == ["The wagons arrive first, led by Tank 5"]
+  expect tab.texts(css(".arrives li")).reversed() == coupled
+}
+
+test "a short train is turned on the triangle if the other end has to arrive first" {
+  tab = open_tab("/")
+  tab.type("Train", "Harbor pilot, 46 m")
+  tab.type("Destination", "Grain quay")
+  expect tab.texts(css(".arrives h3")) == ["The locomotive arrives first"]
+
+  tab.click("Wagons")
+  tab.reload()
+  expect tab.texts(css(".arrives h3")) == ["The wagons arrive first, led by Van 8"]
+  expect tab.texts(css(".stop"))[1]
+    == "Stop on Turning spur, with the tail 5 m past switch 4. Reverse."
+}
+
+test "a train that's at its destination needs no card" {
+  tab = open_tab("/")
+  tab.type("Destination", "Siding 2")
+  expect tab.is_visible("The train is already standing there.")
+    and tab.count(css(".move-card")) == 0
+}
