@@ -51,3 +51,13 @@
   overflow-y: auto;
   border-left: 1px solid var(--border);
 }
+
+.under-board {
+  display: flex;
+  flex-wrap: wrap;
+  align-items: center;
+  gap: 0.4rem 0.9rem;
+  min-height: 3.6rem;
+  padding: 0.6rem 1rem;
+  border-top: 1px solid var(--border);
+}

@@ -26,7 +26,7 @@ fn Piece.after(self, distance: F64) -> Vector { @from.plus(@heading.times(distan
 
 pub type Curve { pieces: List<Piece>, pub readonly length: F64 }
 
-fn Curve.through(corners: [Vector]) -> Curve {
+pub fn Curve.through(corners: [Vector]) -> Curve {
   var pieces = List<Piece>(), length = 0.0
   for i in 1..corners.size {
     step = corners[i].minus(corners[i - 1])

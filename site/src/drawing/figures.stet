@@ -1,11 +1,13 @@
 // Where the things that stand on or beside the tracks are drawn.
 import /site/src/model/cut { Cut, Vehicle }
-import /site/src/model/track { PointId }
+import /site/src/model/track { PointId, TrackId }
 import /site/src/model/vector { Vector }
 import /site/src/model/wiring
 import /site/src/model/yard { Yard }
 import /site/src/routing/coupling
-import /site/src/routing/move { End, Run }
+import /site/src/routing/job { Job }
+import /site/src/routing/move { End, Move, Run }
+import /site/src/routing/trip { Route }
 import ./curve { Curve, Pose }
 import ./layout { Layout, pose_of }
 
@@ -29,15 +31,49 @@ pub fn parked_cars(yard: Yard, layout: Layout, cut: Cut) -> List<Car> {
   cars_on(layout, cut, [run], F64(run.span_of(cut).near), :front)
 }
 
+// The line that the train stands on at the end of a move.
+pub fn stand_of(layout: Layout, job: Job, move: Move) -> List<Vector> {
+  layout.trace(move.path, F64(job.stop(move)), F64(job.stop(move) + job.train().length()))
+}
+
+// Each move's flag goes below the place where it ends, and below any flag that's already there.
+pub fn flags_of(layout: Layout, route: Route) -> List<Vector> {
+  var flags = List<Vector>()
+  for move in route.moves {
+    pose = Curve.through(stand_of(layout, route.job, move)).pose(0.5)
+    gap = 1.1 + 1.3 * pose.heading.y.abs()
+    var at = pose.beside(if is_upright(pose) { gap } else { -gap })
+    while flags.any(it => (it.x - at.x).abs() < 3.4 and (it.y - at.y).abs() < 0.9) { at.y += 1.0 }
+    flags.push(at)
+  }
+
+  flags
+}
+
+// Whether a pose's left is up the screen. One that points straight down counts too.
+fn is_upright(pose: Pose) -> Bool { pose.heading.x + 0.01 * pose.heading.y > 0.0 }
+
 pub type Anchor = start | middle | end
 pub data Caption { at: Vector, anchor: Anchor }
 
-// A track's name goes above it where it's level, and beside it where it's steep.
-pub fn caption_of(curve: Curve) -> Caption {
+// A track's name goes beside it where it's steep. Where it's level, the name goes above it, or
+// below if a neighboring track would run through the words.
+pub fn caption_of(yard: Yard, layout: Layout, id: TrackId) -> Caption {
+  curve = layout.curves[id]
   pose = curve.straight().map(straight => straight.0) else curve.pose(0.5)
-  at = pose.beside(if pose.heading.x > 0.0 { -0.8 } else { 0.8 })
-  if pose.heading.y.abs() < 0.3 { return Caption { at, anchor: :middle } }
-  Caption { at, anchor: if at.x > pose.at.x { :start } else { :end } }
+  gap = if is_upright(pose) { -0.92 } else { 0.92 }
+  above = pose.beside(gap)
+  if pose.heading.y.abs() > 0.3 {
+    return Caption { at: above, anchor: if above.x > pose.at.x { :start } else { :end } }
+  }
+
+  neighbors = yard.tracks_at(yard.tracks[id].from) + yard.tracks_at(yard.tracks[id].to)
+  is_crowded = [-2.5, 0.0, 2.5].any(across => {
+    letter = Vector { ..above, x: above.x + across }
+    neighbors.any(other => layout.curves[other].nearest(letter).distance < 0.6)
+  })
+
+  Caption { at: if is_crowded { pose.beside(-gap) } else { above }, anchor: :middle }
 }
 
 // A switch's number goes on the side that its branches lean away from.

@@ -36,11 +36,13 @@ fn draw_harbor(edit sketch: Sketch) {
   sketch.track("Turning spur", (27, 6), (27, 0), 60)
   sketch.track("Gate", (32, 11), (37, 11), 50)
   sketch.track("East neck", (37, 11), (46, 11), 100)
-  sketch.track("Quay lead", (19, 16), (37, 11), 190)
-  sketch.track("Dock road", (14, 16), (19, 16), 40)
-  sketch.track("Container quay", (19, 16), (43, 20), 220)
-  sketch.track("Cold store", (2, 16), (14, 16), 120)
-  sketch.track("Grain quay", (0, 20), (14, 16), 160)
+  sketch.track("Quay lead", (23, 17), (37, 11), 160)
+  sketch.track("Dock road", (17, 17), (23, 17), 50)
+  sketch.track("East ramp", (23, 17), (30, 23), 90)
+  sketch.track("Container quay", (30, 23), (43, 23), 110)
+  sketch.track("Cold store", (5, 17), (17, 17), 120)
+  sketch.track("West ramp", (11, 23), (17, 17), 70)
+  sketch.track("Grain quay", (0, 23), (11, 23), 95)
 
   sketch.cut("Grain train", [:locomotive, :hopper, :hopper, :van, :tank], "Siding 2", 66)
   sketch.cut("Harbor pilot", [:locomotive, :flat, :van], "Siding 1", 35, faces_forward: false)

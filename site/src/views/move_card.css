@@ -30,7 +30,10 @@ footer, .arrives, .steps > li { border-top: 1px dashed var(--border) }
 
 .steps > li { display: grid; grid-template-columns: auto 1fr; gap: 0.65rem; break-inside: avoid }
 
+.steps > .current { background: color-mix(in srgb, var(--route) 12%, transparent) }
+
 .step-number {
+  padding: 0;
   display: grid;
   place-items: center;
   width: 1.5rem;

@@ -6,6 +6,7 @@ import /site/src/routing/card { Setting, Step }
 import /site/src/routing/coupling
 import /site/src/routing/move { End }
 import /site/src/routing/trip { Route }
+import /site/src/state/playback
 
 pub view MoveCard(route: Route) {
   yard = route.job.yard
@@ -45,11 +46,17 @@ view Arrival(train: Cut, lead: End) {
   </section>
 }
 
-view StepRow(route: Route, index: Int, step: Step) {
+view StepRow(route: Route, index: Size, step: Step) {
   is_last = index == route.reversal_count()
 
-  <li>
-    <span class="step-number">"{index + 1}"</span>
+  <li class.current={playback.move_index == index}>
+    <button
+      class="step-number plain"
+      aria-label="Show move {index + 1}"
+      on.click={playback.go_to_move(index)}
+    >
+      "{index + 1}"
+    </button>
     <div>
       <h3>"{card.direction(route.job.train(), step.lead)}, {step.distance.with_commas()} m"</h3>
       <ul class="settings">

@@ -10,3 +10,16 @@
   gap: 0.3rem;
   font-weight: 500;
 }
+
+.no-route {
+  display: grid;
+  gap: 0.5rem;
+  padding: 0.9rem;
+  border: 1px solid var(--border);
+  border-top: 5px solid var(--stop);
+  border-radius: var(--radius);
+}
+
+.no-route > * { margin: 0 }
+.no-route h2 { font-size: 1.2rem }
+.no-route h3 { margin-top: 0.4rem; font-size: 0.95rem }

@@ -1,6 +1,7 @@
 // The side panel in which a move is asked for and read.
 import /site/src/model/cut { CutId }
 import /site/src/model/track { TrackId }
+import /site/src/routing/advice { advise }
 import /site/src/routing/move { End }
 import /site/src/state/document
 import /site/src/state/plan
@@ -22,11 +23,33 @@ view Answer() {
     none => <p class="empty">"This yard has no quay. Choose any track as the destination."</p>
     some(:found(route)) => <MoveCard route={route}/>
     some(:already_there) => <p class="alert success">"The train is already standing there."</p>
-    some(:no_route) => <p class="alert warning">"There's no route."</p>
+    some(:no_route) => <NoRoute/>
     some(:gave_up) => <p class="alert warning">
       "This yard has too many ways through it to try them all. A route may exist, but none was found."
     </p>
   }
+}
+
+view NoRoute() {
+  (some(job), some(goal)) = (plan.work, plan.goal) else return
+  found = advise(job, goal)
+
+  <section class="no-route" role="status">
+    <h2>"No route to {job.yard.tracks[goal.track].name}"</h2>
+    <p>{found.cause}</p>
+    if not found.remedies.is_empty() {
+      <h3>
+        if found.remedies.size == 1 {
+          "This would open one"
+        } else {
+          "Either of these would open one"
+        }
+      </h3>
+      <ul>
+        for remedy in found.remedies { <li>{remedy}</li> }
+      </ul>
+    }
+  </section>
 }
 
 view Request(train: CutId) {

@@ -7,11 +7,11 @@ test "the card for the grain train matches a route that was worked out by hand" 
   expect tab.texts(css(".move-card h2")) == ["Grain train to Container quay"]
   tab.type("Destination", "Grain quay")
 
-  // The train is 69 m long. It goes 66 + 50 + 74, then 5 + 150 + 100 + 50 + 74, then 5 + 190 +
-  // 40 + 74.
+  // The train is 69 m long, so its head stops 74 m past a point. It goes 66 + 50 + 74, then
+  // 5 + 150 + 100 + 50 + 74, and then 5 + 160 + 50 + 70 + 74.
   expect tab.texts(css(".steps h3"))
-    == ["Wagons first, 190 m", "Locomotive first, 379 m", "Wagons first, 309 m"]
-  expect tab.texts(css(".summary")) == ["From Siding 2 · 2 reversals · 878 m"]
+    == ["Wagons first, 190 m", "Locomotive first, 379 m", "Wagons first, 359 m"]
+  expect tab.texts(css(".summary")) == ["From Siding 2 · 2 reversals · 928 m"]
   expect tab.texts(css(".settings li")) == [
     "Switch 2 left, for Siding 2",
     "Switch 1 left, for Ladder",
@@ -21,17 +21,17 @@ test "the card for the grain train matches a route that was worked out by hand" 
     "Switch 6 right, for Gate",
     "Switch 6 left, for Quay lead",
     "Switch 7 left, for Quay lead",
-    "Switch 8 left, for Grain quay",
+    "Switch 8 left, for West ramp",
   ]
   expect tab.texts(css(".stop")) == [
     "Stop on West neck, with the tail 5 m past switch 1. Reverse.",
     "Stop on East neck, with the tail 5 m past switch 6. Reverse.",
-    "Stop on Grain quay, with the tail 5 m past switch 8.",
+    "Stop on Grain quay, with the tail 5 m past the joint.",
   ]
   expect tab.texts(css(".room")) == [
     "Needs 79 m, and has 100 m up to the buffer stop.",
     "Needs 79 m, and has 80 m up to Spare flat.",
-    "Needs 79 m, and has 160 m up to the buffer stop.",
+    "Needs 79 m, and has 95 m up to the buffer stop.",
   ]
 }
 
@@ -64,4 +64,13 @@ test "a train that's at its destination needs no card" {
   tab.type("Destination", "Siding 2")
   expect tab.is_visible("The train is already standing there.")
     and tab.count(css(".move-card")) == 0
+}
+
+test "with no route, the page says why and draws none" {
+  tab = open_tab("/")
+  tab.click("Wagons")
+  expect tab.texts(css(".no-route p")) == ["It can get there, but only with its other end first."]
+  expect tab.texts(css(".no-route li"))
+    == ["Take 2 wagons away from the rear, to make the train 42 m long."]
+  expect tab.count(css(".way")) == 0 and tab.is_disabled("Play")
 }

@@ -62,7 +62,7 @@ pub view Points() {
 
 pub view Captions() {
   for id, track in document.yard.tracks key Int(id) {
-    caption = figures.caption_of(document.drawn.curves[id])
+    caption = figures.caption_of(document.yard, document.drawn, id)
     <text
       class="caption"
       transform="translate({coordinates(caption.at)})"

@@ -1,0 +1,99 @@
+// When there's no route, finds out why by searching again with one thing changed.
+import /site/src/model/cut { Cut, CutId, Vehicle }
+import ./card { listed }
+import ./job { Job }
+import ./search { Goal }
+
+pub data Advice { cause: Text, remedies: List<Text> }
+
+pub fn advise(job: Job, goal: Goal) -> Advice {
+  var trials = Trials { budget: search.usual_budget }
+  cause = trials.cause(job, goal)
+  remedies = [trials.clear_the_way(job, goal), trials.shorten(job, goal)]
+  Advice { cause, remedies: remedies.filter_map(remedy => remedy) }
+}
+
+// The searches share one budget.
+type Trials { budget: Int }
+
+fn Trials.works(edit self, job: Job, goal: Goal) -> Bool {
+  search.find_within(job, goal, edit @budget) is :found(_)
+}
+
+fn Trials.cause(edit self, job: Job, goal: Goal) -> Text {
+  track = job.yard.tracks[goal.track]
+  need = "the train needs {job.room_needed()} m"
+  either_end = Goal { track: goal.track }
+  alone = without(job, job.yard.cuts.keys())
+
+  if track.length < job.room_needed() {
+    return "{track.name} is {track.length} m long, and {need}."
+  }
+
+  if @works(job, either_end) {
+    return "It can get there, but only with its other end first."
+  }
+
+  if @works(alone, either_end) {
+    return "Parked vehicles are in the way, or leave too little room."
+  }
+
+  if @works(shrunk(alone), either_end) {
+    return "There's too little room to reverse or turn: {need}."
+  }
+
+  if @budget <= 0 {
+    "No way through was found."
+  } else {
+    "The tracks don't lead there from the train."
+  }
+}
+
+fn Trials.clear_the_way(edit self, job: Job, goal: Goal) -> Text? {
+  var names = List<Text>()
+  for id, cut in job.yard.cuts {
+    if id != job.train_id and @works(without(job, [id]), goal) {
+      names.push("{cut.name} off {job.yard.tracks[cut.track].name}")
+    }
+  }
+
+  if names.is_empty() { none } else { "Clear {listed(names, last_word: "or")}." }
+}
+
+fn Trials.shorten(edit self, job: Job, goal: Goal) -> Text? {
+  vehicles = job.train().vehicles
+  for kept in reverse 1..vehicles.size {
+    shorter = made_of(job, vehicles[..kept])
+    if @works(shorter, goal) {
+      count = (vehicles.size - kept).with_noun("wagon", "wagons")
+      return "Take {count} away from the rear, to make the train {shorter.train().length()} m long."
+    }
+  }
+
+  none
+}
+
+fn without(job: Job, cuts: [CutId]) -> Job {
+  var yard = job.yard
+  for id in cuts {
+    if id != job.train_id { yard.remove_cut(id) }
+  }
+
+  Job { ..job, yard }
+}
+
+fn made_of(job: Job, vehicles: [Vehicle]) -> Job {
+  var yard = job.yard
+  yard.put_cut(job.train_id, Cut { ..job.train(), vehicles }) catch _ {
+    panic("a shorter train fits where a longer one did")
+  }
+
+  Job { ..job, yard }
+}
+
+// The same job for the smallest train that there can be.
+fn shrunk(job: Job) -> Job {
+  var tiny = made_of(job, [Vehicle { ..job.train().vehicles[0], length: 3 }])
+  tiny.yard.clearance = 1
+  tiny
+}

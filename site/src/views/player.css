@@ -1,0 +1,3 @@
+.play { min-width: 6rem }
+input { flex: 1; min-width: 4rem }
+.readout { min-width: 13rem; font-variant-numeric: tabular-nums }
