@@ -47,7 +47,7 @@
 
 .side-panel {
   width: 25.5rem;
-  padding: 0.9rem;
+  padding: 0.3rem 0.9rem 0.9rem;
   overflow-y: auto;
   border-left: 1px solid var(--border);
 }
@@ -61,3 +61,10 @@
   padding: 0.6rem 1rem;
   border-top: 1px solid var(--border);
 }
+
+.side-panel [role="tab"] { flex: 1; justify-content: center }
+.side-panel .stack { --gap: 0.9rem }
+.side-panel td { padding-block: 0.2rem }
+input.short { width: 4.2rem; text-align: end }
+.hint { color: var(--muted-foreground); font-size: 0.85rem }
+label + .hint { margin-top: -0.5rem }

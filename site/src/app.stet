@@ -1,16 +1,41 @@
-import icons { Icon }
+import widgets/tabs
+import widgets/toasts
+import widgets/tooltips
+import ./state/editor { Mode }
+import ./views/inspector { Inspector }
 import ./views/planner { Planner }
 import ./views/player { Player }
 import ./views/schematic { Schematic }
+import ./views/top_bar { TopBar }
 
 view Page() {
   <div class="app">
-    <header class="top">
-      <h1><Icon name={icons.train_track}/><span>"Port Siding Move Finder"</span></h1>
-    </header>
+    <TopBar/>
     <main>
       <section class="board" aria-label="Yard"><Schematic/><Player/></section>
-      <aside class="side-panel"><div class="stack"><Planner/></div></aside>
+      <SidePanel/>
     </main>
+    <toasts.ToastList/>
+    <tooltips.Tooltips/>
+  </div>
+}
+
+view SidePanel() {
+  <div class="side-panel">
+    <tabs.Tabs
+      id="mode"
+      aria-label="Mode"
+      items={Mode.all}
+      selected={editor.mode}
+      on.select={editor.set_mode(value)}
+    >
+      view label(mode) { {mode.label} }
+    </tabs.Tabs>
+    <tabs.Panel id="mode" class="stack">
+      match editor.mode {
+        :planning => <Planner/>
+        :editing => <Inspector/>
+      }
+    </tabs.Panel>
   </div>
 }

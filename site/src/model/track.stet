@@ -17,7 +17,7 @@ pub data Spot is Json { x: GridLine, y: GridLine }
 // point is between its toe and one of its other tracks, which are its branches.
 pub data Point is Json { spot: Spot, toe: TrackId? = none, name: Name? = none }
 
-pub fn Point.label(self) -> Text { @name else "?" }
+pub fn Point.label(self) -> Name { @name else "?" }
 
 pub data Track is Json {
   name: Name,

@@ -6,6 +6,8 @@ import ./track { Name, Point, PointId, Spot, Track, TrackId }
 
 pub type Clearance = Int where 1 <= it <= 50, "The clearance is 1 to 50 m."
 
+pub type Thing = point(PointId) | track(TrackId) | cut(CutId)
+
 // Why an edit wasn't made.
 pub table Refusal    | reason: Str {
   missing            | "That is no longer in the yard."
@@ -45,6 +47,14 @@ pub Yard is Json
 fn fits_on(cut: Cut, track: Track) -> Bool { cut.end_offset() <= track.length }
 
 pub fn Yard.new(name: Name) -> Yard { Yard { name } }
+
+pub fn Yard.has(self, thing: Thing) -> Bool {
+  match thing {
+    :point(id) => @points.has(id)
+    :track(id) => @tracks.has(id)
+    :cut(id) => @cuts.has(id)
+  }
+}
 
 pub fn Yard.tracks_at(self, point: PointId) -> List<TrackId> {
   @tracks.filter_map((id, track) => if track.touches(point) { some(id) } else { none })

@@ -1,0 +1,27 @@
+// The page's title, and the commands for the whole yard.
+import icons { Icon }
+import /site/src/state/document
+
+pub view TopBar() {
+  <header class="top dark">
+    <h1><Icon name={icons.train_track}/><span>"Port Siding Move Finder"</span></h1>
+    <button
+      class="ghost icon"
+      aria-label="Undo"
+      data-tip="Undo"
+      disabled={not document.can_undo}
+      on.click={document.step_back()}
+    >
+      <Icon name={icons.undo_2}/>
+    </button>
+    <button
+      class="ghost icon"
+      aria-label="Redo"
+      data-tip="Redo"
+      disabled={not document.can_redo}
+      on.click={document.step_forward()}
+    >
+      <Icon name={icons.redo_2}/>
+    </button>
+  </header>
+}
