@@ -12,6 +12,7 @@
   --water: light-dark(#a9d3e0, #16445c);
   --wave: light-dark(#d6edf3, #27627f);
   --route: #f7a823;
+  --mark: light-dark(#1f7ae0, #5eb0ff);
   --stop: light-dark(#c0362c, #f0776c);
 }
 

@@ -4,6 +4,9 @@ import /site/src/model/yard { Yard }
 import ./curve { coordinates }
 import ./layout { Layout }
 
+const narrowest = 8.0
+const widest = 1200.0
+
 pub data Frame { middle: Vector, size: Vector }
 
 // Shows the whole yard, with room round it for labels and water.
@@ -18,4 +21,30 @@ pub fn Frame.around(yard: Yard) -> Frame {
 
 pub fn Frame.view_box(self) -> Text {
   "{coordinates(@middle.minus(@size.times(0.5)))} {coordinates(@size)}"
+}
+
+// The size of a pixel in grid squares, in an element that's `screen` pixels in size.
+fn Frame.pixel(self, screen: Vector) -> F64 {
+  max(@size.x / max(screen.x, 1.0), @size.y / max(screen.y, 1.0))
+}
+
+pub fn Frame.under(self, pointer: Vector, screen: Vector) -> Vector {
+  @middle.plus(pointer.minus(screen.times(0.5)).times(@pixel(screen)))
+}
+
+pub fn Frame.can_zoom_in(self) -> Bool { @size.x > narrowest + 0.01 }
+
+// Zooms, and moves so that what was under `from` is under `to`.
+pub fn Frame.follow(edit self, from: Vector, to: Vector, zoom: F64, screen: Vector) {
+  held = @under(from, screen)
+  @size = @size.times((@size.x / zoom).clamp(narrowest, widest) / @size.x)
+  @middle = @middle.plus(held.minus(@under(to, screen)))
+}
+
+test "what's under the pointer stays under it through a zoom" {
+  var frame = Frame { middle: Vector { x: 5.0, y: 5.0 }, size: Vector { x: 40.0, y: 20.0 } }
+  (screen, pointer) = (Vector { x: 400.0, y: 400.0 }, Vector { x: 300.0, y: 100.0 })
+  expect frame.under(pointer, screen) == Vector { x: 15.0, y: -5.0 }
+  frame.follow(pointer, pointer, 2.0, screen)
+  expect frame.under(pointer, screen) == Vector { x: 15.0, y: -5.0 } and frame.size.x == 20.0
 }

@@ -1,6 +1,9 @@
 // What the foreman is doing, and to what.
+import /site/src/drawing/picking
+import /site/src/model/vector { Vector }
 import /site/src/model/yard { Thing }
 import ./document
+import ./plan
 
 pub table Mode | label: Str {
   planning     | "Plan a move"
@@ -15,6 +18,28 @@ pub live selected = if @chosen is some(thing) and document.yard.has(thing) {
   some(thing)
 } else {
   none
+}
+
+// Where the pointer is on the schematic.
+pub var cursor: Vector? = none
+pub live hovered = if @cursor is some(at) { target_at(at) } else { none }
+
+pub fn aim(at: Vector?) { @cursor = at }
+
+// While a move is being planned, only trains and tracks can be chosen.
+fn target_at(at: Vector) -> Thing? {
+  thing = try picking.thing_at(document.yard, document.drawn, at)
+  if @mode == :editing or (thing is :cut(id) and document.yard.cuts[id].is_train()) { return thing }
+  :track((try picking.track_near(document.yard, document.drawn, at, picking.track_reach)).track)
+}
+
+pub fn tap(at: Vector) {
+  if @mode == :editing { return select(target_at(at)) }
+  match target_at(at) {
+    some(:cut(id)) => plan.choose_train(id)
+    some(:track(id)) => plan.choose_destination(id)
+    else => {}
+  }
 }
 
 pub fn set_mode(next: Mode) {

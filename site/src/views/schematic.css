@@ -6,4 +6,7 @@
   width: 100%;
   height: 100%;
   user-select: none;
+  touch-action: none;
 }
+
+.over-thing { cursor: pointer }

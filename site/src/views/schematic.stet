@@ -1,11 +1,15 @@
 // The drawing of the yard, layer by layer.
+import extra/zoomable/buttons
 import /site/src/drawing/figures
-import /site/src/drawing/frame { Frame }
 import /site/src/model/cut { Cut, CutId }
+import /site/src/state/camera
 import /site/src/state/document
+import /site/src/state/editor
 import /site/src/state/plan
 import /site/src/state/playback
+import /site/src/state/pointer
 import ./cars { Cars }
+import ./marks { Glows }
 import ./route_layer { RouteLine, StopFlags }
 import ./tracks { Captions, Points, Quays, Rails }
 
@@ -15,10 +19,18 @@ pub view Schematic() {
       id="schematic"
       role="img"
       aria-label="Schematic"
-      viewBox={Frame.around(document.yard).view_box()}
+      viewBox={camera.shown.view_box()}
+      class.over-thing={editor.hovered is not none}
+      on.pointerdown={pointer.press(event)}
+      on.pointermove={pointer.move(event)}
+      on.pointerup={pointer.lift(event)}
+      on.pointercancel={pointer.cancel(event)}
+      on.pointerleave={editor.aim(none)}
+      on.wheel={pointer.turn_wheel(event)}
     >
       <Quays/>
       if plan.route is some(route) { <RouteLine route={route}/> }
+      <Glows/>
       <Rails/>
       <Points/>
       <Captions/>
@@ -27,6 +39,11 @@ pub view Schematic() {
       }
       if plan.route is some(route) { <StopFlags route={route}/> }
     </svg>
+    <buttons.Buttons
+      can_zoom_in={camera.shown.can_zoom_in()}
+      can_zoom_out={true}
+      on.zoom={camera.zoom(value)}
+    />
   </div>
 }
 

@@ -19,3 +19,26 @@ pub fn answer(tab: BrowserTab) -> Text {
   tab.click("Edit the yard")
   text
 }
+
+// Places are in grid squares.
+pub fn aim_at(tab: BrowserTab, x: F64, y: F64) {
+  tab.point_at(css("#schematic"), x * 20.0, y * 20.0)
+}
+
+pub fn click_at(tab: BrowserTab, x: F64, y: F64) {
+  aim_at(tab, x, y)
+  tab.pointer_down()
+  tab.pointer_up()
+}
+
+// Leaves the button down.
+pub fn pull(tab: BrowserTab, from: (F64, F64), to: (F64, F64)) {
+  aim_at(tab, from.0, from.1)
+  tab.pointer_down()
+  aim_at(tab, to.0, to.1)
+}
+
+pub fn drag(tab: BrowserTab, from: (F64, F64), to: (F64, F64)) {
+  pull(tab, from, to)
+  tab.pointer_up()
+}

@@ -1,0 +1,20 @@
+// Pans and zooms the schematic.
+import extra/gestures { Motion }
+import /site/src/drawing/frame { Frame }
+import /site/src/model/vector { Vector }
+import ./document
+
+// This doesn't follow the yard, or the picture would shift under the pointer at each edit.
+pub var shown = Frame.around(document.yard)
+
+pub fn show_all() { @shown = Frame.around(document.yard) }
+
+pub fn follow(motion: Motion, screen: Vector) {
+  to = Vector { x: motion.x, y: motion.y }
+  @shown.follow(to.minus(Vector { x: motion.dx, y: motion.dy }), to, motion.scale, screen)
+}
+
+pub fn zoom(factor: F64) {
+  if factor == 0.0 { return show_all() }
+  follow(Motion { x: 1.0, y: 1.0, scale: factor }, Vector { x: 2.0, y: 2.0 })
+}
