@@ -6,13 +6,17 @@ import ./views/inspector { Inspector }
 import ./views/planner { Planner }
 import ./views/player { Player }
 import ./views/schematic { Schematic }
+import ./views/toolbar { Toolbar }
 import ./views/top_bar { TopBar }
 
 view Page() {
   <div class="app">
     <TopBar/>
     <main>
-      <section class="board" aria-label="Yard"><Schematic/><Player/></section>
+      <section class="board" aria-label="Yard">
+        <Schematic/>
+        if editor.mode == :editing { <Toolbar/> } else { <Player/> }
+      </section>
       <SidePanel/>
     </main>
     <toasts.ToastList/>

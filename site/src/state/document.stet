@@ -17,11 +17,11 @@ pub live can_undo = @history.can_undo()
 pub live can_redo = @history.can_redo()
 
 // Makes an edit as one step of the history. If it's refused, nothing changes and a toast says why.
-pub fn change(make_edit: fn(edit Yard) fails Refusal) -> ignorable Bool {
+pub fn make<R: Owned>(make_edit: fn(edit Yard) -> R fails Refusal) -> R? {
   var edited = copy @saved.value
-  make_edit(edit edited) catch refusal {
+  made = make_edit(edit edited) catch refusal {
     toasts.show(refusal.reason, kind: :warning)
-    return false
+    return none
   }
 
   if edited != @saved.value {
@@ -29,7 +29,15 @@ pub fn change(make_edit: fn(edit Yard) fails Refusal) -> ignorable Bool {
     @saved.set(edited)
   }
 
-  true
+  made
+}
+
+// The same, for an edit that has no result.
+pub fn change(make_edit: fn(edit Yard) fails Refusal) {
+  _ = make(it => {
+    make_edit(edit it)
+    true
+  })
 }
 
 pub fn step_back() {

@@ -1,5 +1,6 @@
 // A rehearsal of the route on the schematic. It never changes the yard.
 import /site/src/routing/timeline
+import ./editor
 import ./plan
 
 const pause_to_reverse = 600ms
@@ -11,8 +12,8 @@ pub live total = F64(plan.route.map(route => route.distance()) else 0)
 pub live progress = plan.route.map(route => timeline.progress(route, @traveled))
 pub live move_index = @progress?.index
 
-task rewind_for_new_route {
-  restart on plan.route
+task rewind {
+  restart on plan.route, editor.mode
 
   seek(0.0)
 }

@@ -24,3 +24,23 @@ fn outline(thing: Thing) -> Text {
     }
   }
 }
+
+pub view Grid() {
+  <pattern id="grid" x="-10" y="-10" width="20" height="20" patternUnits="userSpaceOnUse">
+    <circle class="dot" cx="10" cy="10" r="1"/>
+  </pattern>
+  <rect x="-10010" y="-10010" width="20020" height="20020" fill="url(#grid)"/>
+}
+
+// The track that the next click would lay.
+pub view Chalk() {
+  end = editor.cursor.map(at => Vector.of(at.nearest_spot()))
+
+  if editor.anchor is some(spot) {
+    <path class="chalk" d={svg_path([Vector.of(spot), end else Vector.of(spot)])}/>
+    <circle class="peg" r="5" transform="translate({coordinates(Vector.of(spot))})"/>
+  }
+  if end is some(at) {
+    <circle class="peg" r="5" transform="translate({coordinates(at)})"/>
+  }
+}

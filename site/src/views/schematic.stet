@@ -9,7 +9,7 @@ import /site/src/state/plan
 import /site/src/state/playback
 import /site/src/state/pointer
 import ./cars { Cars }
-import ./marks { Glows }
+import ./marks { Chalk, Glows, Grid }
 import ./route_layer { RouteLine, StopFlags }
 import ./tracks { Captions, Points, Quays, Rails }
 
@@ -28,6 +28,7 @@ pub view Schematic() {
       on.pointerleave={editor.aim(none)}
       on.wheel={pointer.turn_wheel(event)}
     >
+      if editor.mode == :editing { <Grid/> }
       <Quays/>
       if plan.route is some(route) { <RouteLine route={route}/> }
       <Glows/>
@@ -38,6 +39,7 @@ pub view Schematic() {
         <Stock id={id} cut={cut}/>
       }
       if plan.route is some(route) { <StopFlags route={route}/> }
+      if editor.tool == :track { <Chalk/> }
     </svg>
     <buttons.Buttons
       can_zoom_in={camera.shown.can_zoom_in()}
