@@ -1,5 +1,5 @@
 // The edits that a foreman makes to the vehicles.
-import ./cut { Cut, CutId, Kind, Offset, Vehicle, max_vehicles }
+import ./cut { Cut, CutId, Kind, Offset, Vehicle, VehicleLength, max_vehicles }
 import ./track { TrackId }
 import ./wiring
 import ./yard { Refusal, Yard }
@@ -32,6 +32,12 @@ pub fn uncouple(edit yard: Yard, id: CutId, number: u32) {
   cut = copy yard.cuts.get(id) else fail Refusal.missing
   vehicles = cut.vehicles.filter(vehicle => vehicle.number != number)
   if vehicles.is_empty() { yard.remove_cut(id) } else { yard.put_cut(id, Cut { ..cut, vehicles }) }
+}
+
+pub fn resize(edit yard: Yard, id: CutId, number: u32, length: VehicleLength) {
+  cut = copy yard.cuts.get(id) else fail Refusal.missing
+  vehicles = cut.vehicles.map(it => if it.number == number { Vehicle { ..it, length } } else { it })
+  settle(edit yard, id, Cut { ..cut, vehicles }, cut.offset)
 }
 
 // Puts a cut in the free place on its track that's nearest to the offset that's wanted.

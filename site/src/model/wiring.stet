@@ -112,6 +112,16 @@ pub fn bearing(yard: Yard, from: PointId, track: TrackId) -> Vector {
   Vector.of(far).minus(Vector.of(yard.points[from].spot)).unit()
 }
 
+// Which end of a track's drawing its distances are measured from.
+pub fn starting_end(yard: Yard, track: TrackId) -> Text {
+  onward = bearing(yard, yard.tracks[track].from, track)
+  if onward.x.abs() >= onward.y.abs() {
+    return if onward.x > 0.0 { "left" } else { "right" }
+  }
+
+  if onward.y > 0.0 { "top" } else { "bottom" }
+}
+
 pub type Side = left | right
 
 // Which way a branch goes, for someone who stands on the toe and looks at the switch.

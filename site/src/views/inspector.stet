@@ -1,6 +1,7 @@
 // The side panel while the yard is being edited.
 import icons { Icon }
 import /site/src/state/editor
+import ./cut_form { CutForm }
 import ./track_form { PointForm, TrackForm }
 import ./yard_form { YardForm }
 
@@ -20,6 +21,7 @@ pub view Inspector() {
   match editor.selected {
     some(:track(id)) => <TrackForm key={Int(id)} id={id}/>
     some(:point(id)) => <PointForm key={Int(id)} id={id}/>
-    else => <YardForm/>
+    some(:cut(id)) => <CutForm key={Int(id)} id={id}/>
+    none => <YardForm/>
   }
 }
