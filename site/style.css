@@ -64,7 +64,7 @@
 }
 
 .side-panel [role="tab"] { flex: 1; justify-content: center }
-.side-panel .stack { --gap: 0.9rem }
+.side-panel .stack { --gap: 0.9rem; margin-top: 0.9rem }
 .side-panel td { padding-block: 0.2rem }
 input.short { width: 4.2rem; text-align: end }
 .hint { color: var(--muted-foreground); font-size: 0.85rem }

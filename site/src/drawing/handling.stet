@@ -1,10 +1,12 @@
 // Turns what's done on the schematic into edits of the yard.
+import /site/src/model/cut { Cut, CutId }
+import /site/src/model/parking
 import /site/src/model/track { Spot, TrackId }
 import /site/src/model/vector { Vector }
 import /site/src/model/wiring
-import /site/src/model/yard { Yard }
+import /site/src/model/yard { Refusal, Yard }
 import ./layout { Layout }
-import ./picking
+import ./picking { Hit }
 
 // Every place on a curve is this near to some spot, and the next row of the grid is further off.
 const joining_reach = 0.72
@@ -18,4 +20,15 @@ pub fn lay_track(edit yard: Yard, from: Spot, to: Spot) -> TrackId {
   }
 
   wiring.lay(edit yard, from, to)
+}
+
+// Moves a cut that was picked up at one place to the track that's nearest another. It stays under
+// the hand, and goes on facing the same way across the screen.
+pub fn carry_cut(edit yard: Yard, layout: Layout, id: CutId, from: Hit, to: Vector) {
+  cut = copy yard.cuts.get(id) else fail Refusal.missing
+  hit = picking.track_near(yard, layout, to, F64.infinity()) else fail Refusal.missing
+  is_flipped = hit.track != from.track and hit.heading.dot(from.heading) < 0.0
+  held_at = if is_flipped { cut.end_offset() - from.meters } else { from.meters - cut.offset }
+  carried = Cut { ..cut, track: hit.track, faces_forward: cut.faces_forward != is_flipped }
+  parking.settle(edit yard, id, carried, hit.meters - held_at)
 }

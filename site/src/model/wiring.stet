@@ -53,7 +53,8 @@ pub fn split(edit yard: Yard, id: TrackId, meters: Int, spot: Spot) {
 
 pub fn move_point(edit yard: Yard, id: PointId, spot: Spot) {
   if yard.point_at(spot) is some(other) and other != id { fail Refusal.spot_is_taken }
-  yard.put_point(id, Point { ..yard.points[id], spot })
+  point = copy yard.points.get(id) else fail Refusal.missing
+  yard.put_point(id, Point { ..point, spot })
 }
 
 pub fn set_toe(edit yard: Yard, id: PointId, toe: TrackId?) {

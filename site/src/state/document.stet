@@ -8,10 +8,12 @@ import /site/src/model/yard { Refusal, Yard }
 
 var history = History<Yard>.new(max_steps: 200)
 
-// Undo mustn't erase what another tab has done.
-live saved = storage.slot("yard", Example.harbor.yard(), on.outside_change: @history.clear())
+// The yard as it would be if the drag that's under way ended now.
+var draft: Yard? = none
 
-pub live yard = @saved.value
+live saved = storage.slot("yard", Example.harbor.yard(), on.outside_change: forget_edits())
+
+pub live yard = @draft else @saved.value
 pub live drawn = Layout(@yard)
 pub live can_undo = @history.can_undo()
 pub live can_redo = @history.can_redo()
@@ -38,6 +40,26 @@ pub fn change(make_edit: fn(edit Yard) fails Refusal) {
     make_edit(edit it)
     true
   })
+}
+
+// Shows an edit without making it. If it's refused, the last one that wasn't stays on show.
+pub fn preview(make_edit: fn(edit Yard) fails Refusal) {
+  var edited = @saved.value
+  make_edit(edit edited) catch _ { return }
+  if edited != @yard { @draft = edited }
+}
+
+pub fn keep_preview() {
+  edited = @draft.take() else return
+  change(it => it = edited)
+}
+
+pub fn drop_preview() { @draft = none }
+
+// Neither Undo nor the end of a drag may erase what another tab has done.
+fn forget_edits() {
+  @history.clear()
+  @draft = none
 }
 
 pub fn step_back() {

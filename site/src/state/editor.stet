@@ -16,7 +16,7 @@ pub table Mode | label: Str {
 }
 
 pub table Tool | label: Str   | hint: Str {
-  select       | "Select"     | "Click anything to edit it."
+  select       | "Select"     | "Click anything to edit it. Drag vehicles, switches and the ends of tracks."
   track        | "Lay track"  | "Drag, or click each end. Begin on a track to make a switch."
   wagon        | "Park wagon" | "Click a track to park a wagon there."
   locomotive   | "Park loco"  | "Click a track to start a new train there."

@@ -1,12 +1,19 @@
 // Turns presses on the schematic into taps, drags and pans.
 import extra/gestures
-import /site/src/model/track { Spot }
+import /site/src/drawing/handling
+import /site/src/drawing/picking { Hit }
+import /site/src/model/cut { CutId }
+import /site/src/model/track { PointId, Spot }
 import /site/src/model/vector { Vector }
+import /site/src/model/wiring
 import ./camera
+import ./document
 import ./editor
+import ./plan
+import ./playback
 
 // What a press will do if it turns into a drag.
-type Grip = pan | lay(from: Spot)
+type Grip = pan | lay(from: Spot) | carry(CutId, Hit) | shift(PointId)
 
 var pointers = gestures.Pointers.new()
 var grip: Grip? = none
@@ -28,7 +35,13 @@ pub fn press(event: PointerEvent) {
 
 fn grip_at(at: Vector) -> Grip {
   if editor.tool == :track { return :lay(at.nearest_spot()) }
-  :pan
+  hit = picking.track_near(document.yard, document.drawn, at, F64.infinity()) else return :pan
+  match picking.thing_at(document.yard, document.drawn, at) {
+    // A train that's out on a rehearsal isn't drawn where it's parked.
+    some(:cut(id)) if plan.train != id or playback.traveled == 0.0 => :carry(id, hit)
+    some(:point(id)) if editor.mode == :editing => :shift(id)
+    else => :pan
+  }
 }
 
 pub fn move(event: PointerEvent) {
@@ -39,6 +52,9 @@ pub fn move(event: PointerEvent) {
   match held {
     :pan => camera.follow(motion, screen_of(event))
     :lay(from) => editor.set_anchor(from)
+    :shift(id) => document.preview(yard => wiring.move_point(edit yard, id, at.nearest_spot()))
+    :carry(id, from) =>
+      document.preview(yard => handling.carry_cut(edit yard, document.drawn, id, from, at))
   }
 }
 
@@ -48,6 +64,7 @@ pub fn lift(event: PointerEvent) {
   held = @grip.take() else return
   if is_tap { return editor.tap(place_of(event)) }
 
+  document.keep_preview()
   if held is :lay(_) and editor.tool == :track {
     editor.extend_line(place_of(event).nearest_spot())
     editor.set_anchor(none)
@@ -62,6 +79,7 @@ pub fn cancel(event: PointerEvent) {
 // Drops whatever is half done.
 pub fn abandon() {
   @grip = none
+  document.drop_preview()
   editor.set_anchor(none)
 }
 

@@ -1,7 +1,7 @@
 .placing { display: grid; grid-template-columns: 1fr auto; align-items: end; gap: 0.7rem }
 .placing input { min-width: 0 }
 .vehicle { display: flex; flex: 1; align-items: center; gap: 0.4rem }
-.engine { margin-bottom: 0.3rem; padding-inline: 2.4rem 0.55rem }
+.engine { margin-bottom: 0.3rem; padding-inline: 2.53rem 0.8rem }
 
 .plate {
   margin-right: auto;

@@ -10,3 +10,7 @@
 }
 
 .over-thing { cursor: pointer }
+
+.cartouche { position: absolute; inset: 1.1rem 1.3rem auto; pointer-events: none }
+.cartouche h2 { font: italic 600 1.7rem Georgia, "Liberation Serif", serif }
+.cartouche p { color: var(--muted-foreground) }

@@ -41,6 +41,7 @@ pub view Schematic() {
       if plan.route is some(route) { <StopFlags route={route}/> }
       if editor.tool == :track { <Chalk/> }
     </svg>
+    <Cartouche/>
     <buttons.Buttons
       can_zoom_in={camera.shown.can_zoom_in()}
       can_zoom_out={true}
@@ -60,4 +61,23 @@ view Stock(id: CutId, cut: Cut) {
   } else {
     <Cars name={cut.name} cars={figures.parked_cars(document.yard, document.drawn, cut)}/>
   }
+}
+
+// The yard's name, and a line that keeps the route in sight while the yard is being edited.
+view Cartouche() {
+  <div class="cartouche">
+    <h2>{document.yard.name}</h2>
+    <p>
+      if document.yard.tracks.is_empty() {
+        "There's no track yet. Choose Lay track in the editor, and drag across the grid."
+      } else if editor.mode == :planning {
+        "Click a train, then where it should go. Drag parked wagons, and the route follows."
+      } else if plan.route is some(route) {
+        "{route.job.train().name} to {route.job.yard.tracks[route.destination()].name}: "
+        {route.reversal_count().with_noun("reversal", "reversals")}
+      } else {
+        "No route at the moment"
+      }
+    </p>
+  </div>
 }
