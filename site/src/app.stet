@@ -1,7 +1,9 @@
+import widgets/dialog
 import widgets/tabs
 import widgets/toasts
 import widgets/tooltips
 import ./state/editor { Mode }
+import ./state/files
 import ./views/inspector { Inspector }
 import ./views/planner { Planner }
 import ./views/player { Player }
@@ -12,13 +14,14 @@ import ./views/top_bar { TopBar }
 view Page() {
   <div class="app">
     <TopBar/>
-    <main>
+    <main on.drop={for file in event.files { files.open_file(file) }}>
       <section class="board" aria-label="Yard">
         <Schematic/>
         if editor.mode == :editing { <Toolbar/> } else { <Player/> }
       </section>
       <SidePanel/>
     </main>
+    <dialog.ConfirmDialog/>
     <toasts.ToastList/>
     <tooltips.Tooltips/>
   </div>

@@ -55,7 +55,8 @@ fn draw_oil_terminal(edit sketch: Sketch) {
   sketch.track("Arrival road", (0, 3), (16, 7), 180)
   sketch.track("Wagon works", (3, 7), (16, 7), 130)
   sketch.track("Throat", (16, 7), (21, 7), 50)
-  sketch.track("Oil quay", (1, 14), (21, 7), 230)
+  sketch.track("Jetty road", (14, 13), (21, 7), 90)
+  sketch.track("Oil quay", (1, 13), (14, 13), 120)
   sketch.track("Loop neck", (21, 7), (26, 7), 50)
   sketch.track("Loop north", (26, 7), (34, 3), 90)
   sketch.track("Loop south", (26, 7), (34, 11), 90)
@@ -72,7 +73,8 @@ fn draw_cliff(edit sketch: Sketch) {
   sketch.track("Middle neck", (1, 5), (9, 5), 80)
   sketch.track("Lower incline", (9, 5), (28, 11), 210)
   sketch.track("Bottom neck", (28, 11), (39, 11), 110)
-  sketch.track("Stone quay", (8, 16), (28, 11), 220)
+  sketch.track("Ramp", (21, 16), (28, 11), 80)
+  sketch.track("Stone quay", (10, 16), (21, 16), 100)
 
   sketch.cut("Stone train", [:locomotive, :hopper, :hopper, :hopper], "Quarry", 70)
   sketch.cut("Loaded hoppers", [:hopper, :hopper, :hopper], "Quarry", 3)

@@ -8,6 +8,7 @@ import ./yard { Refusal, Yard }
 
 // A new track's length is guessed from the drawing, until the foreman enters the real one.
 const meters_per_square = 10.0
+const sharpest_joint_degrees = 50.0
 
 // Lays a track, and joins it to whatever already ends at those spots.
 pub fn lay(edit yard: Yard, start: Spot, end: Spot) -> TrackId {
@@ -101,7 +102,8 @@ fn likely_toe(yard: Yard, id: PointId) -> TrackId? {
   tracks = yard.tracks_at(id)
   if tracks is [a, b] {
     // Two tracks that meet in a sharp V are the branches of a switch that has no toe yet.
-    return if bearing(yard, id, a).dot(bearing(yard, id, b)) > 0.0 { none } else { some(a) }
+    angle = bearing(yard, id, a).turn_to(bearing(yard, id, b)).abs().to_degrees()
+    return if angle < sharpest_joint_degrees { none } else { some(a) }
   }
 
   tracks.min_by(toe => tracks.sum(other => bearing(yard, id, toe).dot(bearing(yard, id, other))))

@@ -35,3 +35,4 @@ fn answer(job: Job?, wanted: Goal?) -> search.Outcome? { search.find(try job, tr
 pub fn choose_train(id: CutId) { @request.change(it => it.train = id) }
 pub fn choose_destination(id: TrackId) { @request.change(it => it.destination = id) }
 pub fn choose_lead(end: End?) { @request.change(it => it.lead = end) }
+pub fn start_over() { @request.set(Request {}) }

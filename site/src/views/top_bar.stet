@@ -1,10 +1,28 @@
 // The page's title, and the commands for the whole yard.
 import icons { Icon }
+import uploads
+import widgets/menus
+import /site/src/model/examples { Example }
+import /site/src/model/yard { Yard }
 import /site/src/state/document
+import /site/src/state/files
 
 pub view TopBar() {
   <header class="top dark">
     <h1><Icon name={icons.train_track}/><span>"Port Siding Move Finder"</span></h1>
+    <YardMenu/>
+    <uploads.FileButton
+      class="ghost"
+      aria-label="Open"
+      accept=".json"
+      multiple={false}
+      on.files={for file in value { files.open_file(file) }}
+    >
+      <Icon name={icons.folder_open}/><span class="wide-only">"Open"</span>
+    </uploads.FileButton>
+    <button class="ghost" aria-label="Save" on.click={files.save_file()}>
+      <Icon name={icons.download}/><span class="wide-only">"Save"</span>
+    </button>
     <button
       class="ghost icon"
       aria-label="Undo"
@@ -24,4 +42,19 @@ pub view TopBar() {
       <Icon name={icons.redo_2}/>
     </button>
   </header>
+}
+
+view YardMenu() {
+  <menus.Menu class="ghost" aria-label="New">
+    view label() {
+      <Icon name={icons.map}/><span class="wide-only">"New"</span>
+    }
+    <menus.MenuItem on.click={files.open(Yard("My yard"))}>"Empty yard"</menus.MenuItem>
+    <hr/>
+    for example in Example.all {
+      <menus.MenuItem aria-label={example.title} on.click={files.open(example.yard())}>
+        <span>{example.title}<br/><small class="muted">{example.summary}</small></span>
+      </menus.MenuItem>
+    }
+  </menus.Menu>
 }

@@ -1,0 +1,49 @@
+// Opens other yards, and saves this one as a file.
+import browser
+import json
+import widgets/dialog
+import widgets/toasts
+import /site/src/model/examples { Example }
+import /site/src/model/yard { Yard }
+import ./camera
+import ./document
+import ./editor
+import ./plan
+
+pub action open(yard: Yard) {
+  skip if running
+
+  // The browser keeps just one yard, and Undo doesn't outlast a reload.
+  is_own_work =
+    not document.yard.tracks.is_empty() and Example.all.all(it => it.yard() != document.yard)
+  detail = "Only one yard is kept in this browser. To keep this one, save it to a file first."
+  if is_own_work
+      and not await dialog.confirm(
+        "Replace {document.yard.name}?",
+        detail: detail,
+        accept: "Replace",
+      ) {
+    return
+  }
+
+  document.change(it => it = yard)
+  plan.start_over()
+  camera.show_all()
+  editor.set_mode(:planning)
+  if yard.tracks.is_empty() { editor.pick_up(:track) }
+}
+
+pub action open_file(file: File) {
+  queue if running
+
+  text = await Files.read_text(file)
+  if text is some(written) and json.try_decode<Yard>(written) is some(yard) {
+    open(yard)
+  } else {
+    toasts.show("That file isn't a yard that was saved from this page.", kind: :error)
+  }
+}
+
+pub fn save_file() {
+  Files.download(File([json.encode(document.yard)], "{document.yard.name}.json"))
+}

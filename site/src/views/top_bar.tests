@@ -1,0 +1,59 @@
+import test_tabs { BrowserTab, css, open_tab }
+import ./steps { click_at, drag, enter, open_editor }
+
+with test_tabs
+
+fn open_file(tab: BrowserTab, text: Str) {
+  tab.add_file("yard.json", "application/json", text.bytes)
+  tab.drop_files(css(".board"), ["yard.json"])
+}
+
+test "a foreman builds a yard from nothing, and gets a move card" {
+  tab = open_tab("/")
+  tab.click("New")
+  tab.click("Empty yard")
+  drag(tab, (-10.0, 0.0), (10.0, 0.0))
+  drag(tab, (0.0, 0.0), (-12.0, 5.0))
+  enter(tab, "Name", "Pier")
+  tab.click("It runs along a quay")
+  tab.click("Plan a move")
+  expect tab.has_text(css(".empty"), "There's no train yet.")
+
+  tab.click("Edit the yard")
+  tab.click("Park loco")
+  click_at(tab, -5.0, 0.0)
+  tab.click("Add a tank")
+  tab.click("Plan a move")
+
+  // The train is 25 m long. It goes 44 + 30 m, and then 5 + 30 m.
+  expect tab.texts(css(".steps h3")) == ["Locomotive first, 74 m", "Wagons first, 35 m"]
+  expect tab.texts(css(".settings li"))
+    == ["Switch 1 right, for Track 1", "Switch 1 left, for Pier"]
+  expect tab.texts(css(".arrives li")) == ["Tank 2", "Locomotive 1"]
+}
+
+test "the page asks before it replaces a yard that has been edited" {
+  tab = open_editor()
+  enter(tab, "Yard name", "Mine")
+  for (button, name) in [("Cancel", "Mine"), ("Replace", "Oil Terminal")] {
+    tab.click("New")
+    tab.click("Oil Terminal")
+    tab.click(button)
+    expect tab.texts(css(".cartouche h2")) == [name]
+  }
+
+  expect tab.texts(css(".summary b")) == ["0 reversals"]
+}
+
+test "a saved file opens in another browser, but not if its yard is impossible" {
+  tab = open_editor()
+  enter(tab, "Yard name", "Mine")
+  tab.click("Save")
+  saved = tab.downloads()[0].text()
+
+  other = open_tab("/", browser: "other")
+  open_file(other, saved.replace(`"offset":66`, `"offset":100`))
+  expect other.has_text(css(".toast"), "isn't a yard")
+  open_file(other, saved)
+  expect other.texts(css(".cartouche h2")) == ["Mine"]
+}
