@@ -4,6 +4,8 @@ import widgets/toasts
 import widgets/tooltips
 import ./state/editor { Mode }
 import ./state/files
+import ./state/keys
+import ./views/help { Help }
 import ./views/inspector { Inspector }
 import ./views/planner { Planner }
 import ./views/player { Player }
@@ -12,7 +14,7 @@ import ./views/toolbar { Toolbar }
 import ./views/top_bar { TopBar }
 
 view Page() {
-  <div class="app">
+  <div class="app" on.keydown={keys.press(event)}>
     <TopBar/>
     <main on.drop={for file in event.files { files.open_file(file) }}>
       <section class="board" aria-label="Yard">
@@ -21,6 +23,7 @@ view Page() {
       </section>
       <SidePanel/>
     </main>
+    if keys.shows_help { <Help/> }
     <dialog.ConfirmDialog/>
     <toasts.ToastList/>
     <tooltips.Tooltips/>

@@ -41,6 +41,13 @@ pub fn Frame.follow(edit self, from: Vector, to: Vector, zoom: F64, screen: Vect
   @middle = @middle.plus(held.minus(@under(to, screen)))
 }
 
+// Moves just far enough for a place to be in view.
+pub fn Frame.take_in(edit self, at: Vector) {
+  reach = @size.times(0.47)
+  @middle.x = @middle.x.clamp(at.x - reach.x, at.x + reach.x)
+  @middle.y = @middle.y.clamp(at.y - reach.y, at.y + reach.y)
+}
+
 test "what's under the pointer stays under it through a zoom" {
   var frame = Frame { middle: Vector { x: 5.0, y: 5.0 }, size: Vector { x: 40.0, y: 20.0 } }
   (screen, pointer) = (Vector { x: 400.0, y: 400.0 }, Vector { x: 300.0, y: 100.0 })

@@ -18,3 +18,5 @@ pub fn zoom(factor: F64) {
   if factor == 0.0 { return show_all() }
   follow(Motion { x: 1.0, y: 1.0, scale: factor }, Vector { x: 2.0, y: 2.0 })
 }
+
+pub fn keep_in_view(at: Vector) { @shown.take_in(at) }

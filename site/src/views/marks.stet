@@ -44,3 +44,10 @@ pub view Chalk() {
     <circle class="peg" r="5" transform="translate({coordinates(at)})"/>
   }
 }
+
+// This shows only while the schematic has the keyboard's focus.
+pub view Crosshair() {
+  at = editor.cursor else return
+
+  <path class="crosshair" d="M{coordinates(at)}m-9 0h18m-9 -9v18"/>
+}

@@ -6,6 +6,7 @@
   width: 100%;
   height: 100%;
   user-select: none;
+  outline-offset: -3px;
   touch-action: none;
 }
 

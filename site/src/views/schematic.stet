@@ -5,11 +5,12 @@ import /site/src/model/cut { Cut, CutId }
 import /site/src/state/camera
 import /site/src/state/document
 import /site/src/state/editor
+import /site/src/state/keys
 import /site/src/state/plan
 import /site/src/state/playback
 import /site/src/state/pointer
 import ./cars { Cars }
-import ./marks { Chalk, Glows, Grid }
+import ./marks { Chalk, Crosshair, Glows, Grid }
 import ./route_layer { RouteLine, StopFlags }
 import ./tracks { Captions, Points, Quays, Rails }
 
@@ -17,7 +18,8 @@ pub view Schematic() {
   <div class="schematic">
     <svg
       id="schematic"
-      role="img"
+      role="application"
+      tabindex="0"
       aria-label="Schematic"
       viewBox={camera.shown.view_box()}
       class.over-thing={editor.hovered is not none}
@@ -26,6 +28,7 @@ pub view Schematic() {
       on.pointerup={pointer.lift(event)}
       on.pointercancel={pointer.cancel(event)}
       on.pointerleave={editor.aim(none)}
+      on.keydown={keys.press_on_schematic(event)}
       on.wheel={pointer.turn_wheel(event)}
     >
       if editor.mode == :editing { <Grid/> }
@@ -39,7 +42,7 @@ pub view Schematic() {
         <Stock id={id} cut={cut}/>
       }
       if plan.route is some(route) { <StopFlags route={route}/> }
-      if editor.tool == :track { <Chalk/> }
+      if editor.tool == :track { <Chalk/> } else { <Crosshair/> }
     </svg>
     <Cartouche/>
     <buttons.Buttons

@@ -6,6 +6,7 @@ import /site/src/model/examples { Example }
 import /site/src/model/yard { Yard }
 import /site/src/state/document
 import /site/src/state/files
+import /site/src/state/keys
 
 pub view TopBar() {
   <header class="top dark">
@@ -28,7 +29,7 @@ pub view TopBar() {
       aria-label="Undo"
       data-tip="Undo"
       disabled={not document.can_undo}
-      on.click={document.step_back()}
+      on.click={keys.perform(:step_back)}
     >
       <Icon name={icons.undo_2}/>
     </button>
@@ -37,9 +38,12 @@ pub view TopBar() {
       aria-label="Redo"
       data-tip="Redo"
       disabled={not document.can_redo}
-      on.click={document.step_forward()}
+      on.click={keys.perform(:step_forward)}
     >
       <Icon name={icons.redo_2}/>
+    </button>
+    <button class="ghost icon" aria-label="Help" data-tip="Help" on.click={keys.perform(:help)}>
+      <Icon name={icons.circle_question_mark}/>
     </button>
   </header>
 }
