@@ -44,6 +44,7 @@
   font-size: 1.1rem;
 }
 
+.top .example { padding-block: 0.3rem }
 .top h1 svg { color: #f5b840 }
 
 .side-panel {
@@ -69,3 +70,17 @@
 input.short { width: 4.2rem; text-align: end }
 .hint { color: var(--muted-foreground); font-size: 0.85rem }
 label + .hint { margin-top: -0.5rem }
+
+/* On a phone and on paper, the side panel goes under the schematic. */
+@media print, (width < 50rem) {
+  .app, .app > main { display: block; height: auto }
+  .side-panel { width: auto; overflow: visible; border-left: none }
+  .top { gap: 0; padding-inline: 0.7rem 0.3rem }
+  .top h1 { font-size: 0.85rem; line-height: 1.15 }
+  .top button { padding-inline: 0.55rem }
+}
+
+@media print {
+  .top, .under-board, .side-panel [role="tablist"] { display: none }
+  .app { print-color-adjust: exact }
+}

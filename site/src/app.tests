@@ -16,3 +16,19 @@ test "parked wagons are drawn where they stand, in order" {
     expect tab.attribute(css(".car text", text: number), "transform") == "translate({x} 340)"
   }
 }
+
+test "the page fits a phone" {
+  tab = open_tab("/")
+  tab.resize(360, 740)
+  expect not tab.overflows_horizontally(css("html"))
+  tab.click("Edit the yard")
+  expect not tab.overflows_horizontally(css("html"))
+}
+
+test "a printout has the schematic and the card, and no controls" {
+  tab = open_tab("/")
+  expect tab.is_visible("Print") and tab.is_visible("Play")
+  tab.set_printing(true)
+  expect tab.is_visible(css("#schematic")) and tab.is_visible(css(".move-card"))
+  expect not tab.is_visible("Print") and not tab.is_visible("Play")
+}

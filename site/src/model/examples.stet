@@ -57,10 +57,10 @@ fn draw_oil_terminal(edit sketch: Sketch) {
   sketch.track("Throat", (16, 7), (21, 7), 50)
   sketch.track("Jetty road", (14, 13), (21, 7), 90)
   sketch.track("Oil quay", (1, 13), (14, 13), 120)
-  sketch.track("Loop neck", (21, 7), (26, 7), 50)
-  sketch.track("Loop north", (26, 7), (34, 3), 90)
-  sketch.track("Loop south", (26, 7), (34, 11), 90)
-  sketch.track("Loading rack", (34, 3), (34, 11), 130)
+  sketch.track("Loop neck", (21, 7), (28, 7), 50)
+  sketch.track("Loop north", (28, 7), (35, 3), 90)
+  sketch.track("Loop south", (28, 7), (35, 11), 90)
+  sketch.track("Loading rack", (35, 3), (35, 11), 130)
 
   sketch.cut("Fuel train", [:locomotive, :van, :tank, :tank, :tank, :tank], "Arrival road", 20)
   sketch.cut("For repair", [:tank, :hopper], "Wagon works", 5)

@@ -66,7 +66,7 @@ pub fn settings(job: Job, move: Move) -> List<Setting> {
 fn describe_stop(job: Job, move: Move) -> Text {
   yard = job.yard
   tracks = listed(move.berth().map(run => "{yard.tracks[run.track].name}"))
-  "Stop on {tracks}, with the tail {yard.clearance} m past {landmark(yard, move.cleared_point())}."
+  "Stop on {tracks}, tail {yard.clearance} m past {landmark(yard, move.cleared_point())}."
 }
 
 fn describe_room(job: Job, berth: [Run]) -> Text {

@@ -20,7 +20,7 @@ test "a switch's sides are as seen from its toe, whichever way the train goes" {
   [out, back] = steps_to_quay(sketch) else panic("there should be two moves")
   expect written(sketch.yard, out) == ["1 right Siding"]
   expect written(sketch.yard, back) == ["1 left Quay"]
-  expect out.stop == "Stop on Neck, with the tail 5 m past switch 1."
+  expect out.stop == "Stop on Neck, tail 5 m past switch 1."
   expect out.room == "Needs 62 m, and has 80 m up to the buffer stop."
 }
 
@@ -30,7 +30,7 @@ test "the room is measured up to the nearest parked wagons" {
   sketch.cut("Far flat", [:flat], "Spur", 0)
   sketch.cut("Near flat", [:flat], "Spur", 35)
   out = steps_to_quay(sketch)[0]
-  expect out.stop == "Stop on Neck and Spur, with the tail 5 m past switch 1."
+  expect out.stop == "Stop on Neck and Spur, tail 5 m past switch 1."
   expect out.room == "Needs 62 m, and has 75 m up to Near flat."
 }
 

@@ -46,3 +46,11 @@ footer, .arrives, .steps > li { border-top: 1px dashed var(--border) }
 
 .settings { margin: 0.25rem 0 }
 .settings li { display: flex; align-items: center; gap: 0.35rem }
+.stop { text-wrap: pretty }
+.print { float: right }
+
+@media print {
+  .print { display: none }
+  .steps > .current { background: none }
+  .steps { display: grid; grid-template-columns: 1fr 1fr }
+}

@@ -14,6 +14,9 @@ pub view MoveCard(route: Route) {
 
   <article class="move-card" aria-label="Move card">
     <header>
+      <button class="ghost small print" on.click={Window.print()}>
+        <Icon name={icons.printer}/>"Print"
+      </button>
       <small>"Move card · {yard.name}"</small>
       <h2>"{train.name} to {yard.tracks[route.destination()].name}"</h2>
       <p class="summary" role="status">

@@ -23,3 +23,7 @@
 .no-route > * { margin: 0 }
 .no-route h2 { font-size: 1.2rem }
 .no-route h3 { margin-top: 0.4rem; font-size: 0.95rem }
+
+@media print {
+  .request { display: none }
+}

@@ -24,9 +24,9 @@ test "the card for the grain train matches a route that was worked out by hand" 
     "Switch 8 left, for West ramp",
   ]
   expect tab.texts(css(".stop")) == [
-    "Stop on West neck, with the tail 5 m past switch 1. Reverse.",
-    "Stop on East neck, with the tail 5 m past switch 6. Reverse.",
-    "Stop on Grain quay, with the tail 5 m past the joint.",
+    "Stop on West neck, tail 5 m past switch 1. Reverse.",
+    "Stop on East neck, tail 5 m past switch 6. Reverse.",
+    "Stop on Grain quay, tail 5 m past the joint.",
   ]
   expect tab.texts(css(".room")) == [
     "Needs 79 m, and has 100 m up to the buffer stop.",
@@ -55,8 +55,7 @@ test "a short train is turned on the triangle if the other end has to arrive fir
   tab.click("Wagons")
   tab.reload()
   expect tab.texts(css(".arrives h3")) == ["The wagons arrive first, led by Van 8"]
-  expect tab.texts(css(".stop"))[1]
-    == "Stop on Turning spur, with the tail 5 m past switch 4. Reverse."
+  expect tab.texts(css(".stop"))[1] == "Stop on Turning spur, tail 5 m past switch 4. Reverse."
 }
 
 test "a train that's at its destination needs no card" {

@@ -1,4 +1,4 @@
-path { fill: none; stroke-linejoin: round }
+path { --route: light-dark(#f7a823, #9a6410); fill: none; stroke-linejoin: round }
 .stand { stroke: var(--route); stroke-opacity: 0.4; stroke-width: 21 }
 .way { stroke: color-mix(in srgb, var(--route) 42%, var(--land)); stroke-width: 11 }
 .way.current { stroke: var(--route) }

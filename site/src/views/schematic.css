@@ -1,17 +1,38 @@
-.schematic { position: relative; flex: 1; min-height: 0; background: var(--land) }
+.schematic {
+  position: relative;
+  display: grid;
+  flex: 1;
+  grid-template: auto minmax(0, 1fr) / minmax(0, 1fr);
+  min-height: 0;
+  background: var(--land);
+}
 
 #schematic {
-  position: absolute;
-  inset: 0;
   width: 100%;
   height: 100%;
-  user-select: none;
   outline-offset: -3px;
+  user-select: none;
   touch-action: none;
 }
 
 .over-thing { cursor: pointer }
 
-.cartouche { position: absolute; inset: 1.1rem 1.3rem auto; pointer-events: none }
-.cartouche h2 { font: italic 600 1.7rem Georgia, "Liberation Serif", serif }
-.cartouche p { color: var(--muted-foreground) }
+.cartouche {
+  display: flex;
+  flex-wrap: wrap;
+  align-items: baseline;
+  gap: 0 1.2rem;
+  padding: 0.9rem 1.2rem 0.4rem;
+}
+
+.cartouche h2 { margin: 0; font: italic 600 1.7rem Georgia, serif }
+.cartouche p { margin: 0; color: var(--muted-foreground) }
+
+@media print, (width < 50rem) {
+  #schematic { height: min(75vw, 27rem) }
+  .cartouche h2 { font-size: 1.3rem }
+}
+
+@media print {
+  .cartouche, .schematic :global(button) { display: none }
+}

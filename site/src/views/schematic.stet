@@ -16,6 +16,7 @@ import ./tracks { Captions, Points, Quays, Rails }
 
 pub view Schematic() {
   <div class="schematic">
+    <Cartouche/>
     <svg
       id="schematic"
       role="application"
@@ -44,7 +45,6 @@ pub view Schematic() {
       if plan.route is some(route) { <StopFlags route={route}/> }
       if editor.tool == :track { <Chalk/> } else { <Crosshair/> }
     </svg>
-    <Cartouche/>
     <buttons.Buttons
       can_zoom_in={camera.shown.can_zoom_in()}
       can_zoom_out={true}

@@ -57,7 +57,9 @@ view YardMenu() {
     <hr/>
     for example in Example.all {
       <menus.MenuItem aria-label={example.title} on.click={files.open(example.yard())}>
-        <span>{example.title}<br/><small class="muted">{example.summary}</small></span>
+        <span class="example">
+          {example.title}<br/><small class="muted">{example.summary}</small>
+        </span>
       </menus.MenuItem>
     }
   </menus.Menu>

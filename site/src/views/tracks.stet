@@ -24,7 +24,7 @@ pub view Quays() {
 }
 
 view Ship() {
-  <g transform="translate(0 39)">
+  <g transform="translate(0 46)">
     <path class="hull" d="M-54 -13H30Q50 -12 60 0Q50 12 30 13H-54Q-60 0 -54 -13Z"/>
     <rect class="bridge" x="-50" y="-9" width="13" height="18" rx="2"/>
     for x in [-31, -9, 13] {
