@@ -2,7 +2,9 @@
 import /site/src/model/cut { Cut, CutId, Vehicle }
 import ./card { listed }
 import ./job { Job }
+import ./move { Run }
 import ./search { Goal }
+import ./trip { Route }
 
 pub data Advice { cause: Text, remedies: List<Text> }
 
@@ -38,8 +40,8 @@ fn Trials.cause(edit self, job: Job, goal: Goal) -> Text {
     return "Parked vehicles are in the way, or leave too little room."
   }
 
-  if @works(shrunk(alone), either_end) {
-    return "There's too little room to reverse or turn: {need}."
+  if search.find_within(shrunk(alone), either_end, edit @budget) is :found(route) {
+    return "{tight_spot(alone, route)}, and {need}."
   }
 
   if @budget <= 0 {
@@ -71,6 +73,35 @@ fn Trials.shorten(edit self, job: Job, goal: Goal) -> Text? {
   }
 
   none
+}
+
+// Names a place on a smaller train's route that's too tight for this one.
+fn tight_spot(job: Job, route: Route) -> Text {
+  for move in route.moves[..route.reversal_count()] {
+    room = room_from(job, move.berth()[0])
+    if room < job.room_needed() {
+      return "Switch {job.yard.points[move.cleared_point()].label()} has {room} m to reverse in"
+    }
+  }
+
+  "A loop on the way is too short"
+}
+
+// The length of the longest line that begins with this run. It stops counting at the room needed.
+fn room_from(job: Job, first: Run) -> Int {
+  var longest = Map<Run, Int>()
+  var open: List<(Run, Int)> = [(first, first.length)]
+  while open.pop() is some((run, room)) {
+    if room >= job.room_needed() { return room }
+    if room <= (longest.get(run) else 0) { continue }
+    longest[run] = room
+    for id in job.yard.tracks_at(run.to) {
+      next = Run.of(id, job.yard.tracks[id], job.yard.tracks[id].from == run.to)
+      if job.can_cross(run, next) { open.push((next, room + next.length)) }
+    }
+  }
+
+  longest.values().max() else first.length
 }
 
 fn without(job: Job, cuts: [CutId]) -> Job {

@@ -10,7 +10,7 @@ test "a new length changes the route, is saved, and can be undone and redone" {
   enter(tab, "Length of West neck", "79")
   expect answer(tab) == usual
   enter(tab, "Length of West neck", "78")
-  expect answer(tab) == "There's too little room to reverse or turn: the train needs 79 m."
+  expect answer(tab) == "Switch 1 has 78 m to reverse in, and the train needs 79 m."
   tab.click("Undo")
   expect answer(tab) == usual
   tab.click("Redo")

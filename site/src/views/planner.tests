@@ -72,4 +72,5 @@ test "with no route, the page says why and draws none" {
   expect tab.texts(css(".no-route li"))
     == ["Take 2 wagons away from the rear, to make the train 42 m long."]
   expect tab.count(css(".way")) == 0 and tab.is_disabled("Play")
+  expect tab.attribute(css(".out-of-reach"), "d") == "M600 460L860 460"
 }

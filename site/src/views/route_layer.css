@@ -1,5 +1,6 @@
 path { --route: light-dark(#f7a823, #9a6410); fill: none; stroke-linejoin: round }
 .stand { stroke: var(--route); stroke-opacity: 0.4; stroke-width: 21 }
+.out-of-reach { stroke: var(--stop); stroke-opacity: 0.35; stroke-width: 14 }
 .way { stroke: color-mix(in srgb, var(--route) 42%, var(--land)); stroke-width: 11 }
 .way.current { stroke: var(--route) }
 

@@ -1,6 +1,7 @@
 // The route, as it's drawn on the schematic.
 import /site/src/drawing/curve { coordinates, svg_path }
 import /site/src/drawing/figures
+import /site/src/model/track { TrackId }
 import /site/src/routing/move { Move }
 import /site/src/routing/trip { Route }
 import /site/src/state/document
@@ -34,4 +35,10 @@ pub view StopFlags(route: Route) {
       </text>
     </g>
   }
+}
+
+pub view OutOfReach(track: TrackId) {
+  line = document.drawn.curves.get(track) else return
+
+  <path class="out-of-reach" d={svg_path(line.part(0.0, 1.0))}/>
 }

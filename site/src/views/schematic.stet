@@ -11,7 +11,7 @@ import /site/src/state/playback
 import /site/src/state/pointer
 import ./cars { Cars }
 import ./marks { Chalk, Crosshair, Glows, Grid }
-import ./route_layer { RouteLine, StopFlags }
+import ./route_layer { OutOfReach, RouteLine, StopFlags }
 import ./tracks { Captions, Points, Quays, Rails }
 
 pub view Schematic() {
@@ -35,6 +35,9 @@ pub view Schematic() {
       if editor.mode == :editing { <Grid/> }
       <Quays/>
       if plan.route is some(route) { <RouteLine route={route}/> }
+      if plan.outcome is some(:no_route) and plan.destination is some(track) {
+        <OutOfReach track={track}/>
+      }
       <Glows/>
       <Rails/>
       <Points/>
