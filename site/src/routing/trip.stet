@@ -1,5 +1,6 @@
 // A trip is a route in the making. Its methods refuse any step that breaks a rule, and they're the
 // only way to make a Route. So the search can try anything, and needs no proof of its own.
+import /site/src/model/cut { Cut }
 import /site/src/model/track { TrackId }
 import ./job { Job }
 import ./move { End, Move, Run, Span, length_of, retraced }
@@ -133,3 +134,14 @@ pub fn Route.distance(self) -> Int { @moves.sum(move => @job.distance(move)) }
 pub fn Route.arriving_end(self) -> End { @moves[@moves.size - 1].lead }
 
 pub fn Route.destination(self) -> TrackId { @moves[@moves.size - 1].berth()[0].track }
+
+// The train, as it stands once the route has been driven.
+pub fn Route.parked_train(self) -> Cut {
+  claim result.vehicles == @job.train().vehicles
+
+  run = @moves[@moves.size - 1].berth()[0]
+  (train, clearance) = (@job.train(), @job.yard.clearance)
+  offset = if run.is_forward { Int(clearance) } else { run.length - clearance - train.length() }
+  faces_forward = run.is_forward == (@arriving_end() == :front)
+  Cut { ..train, track: run.track, offset, faces_forward }
+}

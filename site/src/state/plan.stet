@@ -36,3 +36,9 @@ pub fn choose_train(id: CutId) { @request.change(it => it.train = id) }
 pub fn choose_destination(id: TrackId) { @request.change(it => it.destination = id) }
 pub fn choose_lead(end: End?) { @request.change(it => it.lead = end) }
 pub fn start_over() { @request.set(Request {}) }
+
+// Leaves the train at its destination, so that the next move can be planned from there.
+pub fn carry_out() {
+  driven = @route else return
+  document.change(yard => yard.put_cut(driven.job.train_id, driven.parked_train()))
+}

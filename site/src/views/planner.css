@@ -25,5 +25,5 @@
 .no-route h3 { margin-top: 0.4rem; font-size: 0.95rem }
 
 @media print {
-  .request { display: none }
+  .request, .done { display: none }
 }

@@ -61,7 +61,7 @@ test "a short train is turned on the triangle if the other end has to arrive fir
 test "a train that's at its destination needs no card" {
   tab = open_tab("/")
   tab.type("Destination", "Siding 2")
-  expect tab.is_visible("The train is already standing there.")
+  expect tab.is_visible("The train is standing at its destination.")
     and tab.count(css(".move-card")) == 0
 }
 

@@ -58,3 +58,14 @@ test "choosing another route puts the train back" {
   tab.type("Destination", "West neck")
   expect place_of(tab, "1") == parked and tab.is_visible("Play")
 }
+
+test "a move that's done parks each vehicle just where the rehearsal ended" {
+  tab = open_tab("/")
+  (quay, meters) = each(("Grain quay", "928"), ("Container quay", "977"), ("West neck", "190"))
+  tab.type("Destination", quay)
+  tab.type("Meters traveled", meters)
+  rehearsed = ["1", "3", "5"].map(number => place_of(tab, number))
+  tab.click("Mark as done, and park the train there")
+  expect tab.is_visible("The train is standing at its destination.")
+  expect ["1", "3", "5"].map(number => place_of(tab, number)) == rehearsed
+}
