@@ -1,5 +1,8 @@
 // What a route must never get wrong. These definitions never run. trip.stet proves that every route
 // meets them, so they're kept apart from the tests that job.stet makes.
+import /site/src/model/cut { Cut }
+import /site/src/model/track { PointId }
+import /site/src/model/yard { Yard }
 import ./job { Job }
 import ./move { End, Move, Run, length_of, retraced }
 
@@ -15,6 +18,34 @@ pub spec fn keeps_to_the_rails(job: Job, path: [Run]) -> Bool {
         and job.yard.points.get(path[i].from) is some(point)
         and (point.toe == path[i - 1].track) != (point.toe == path[i].track)
     })
+}
+
+// Nothing that's parked on a switch's third track is within the clearance as the train goes by.
+pub spec fn passes_clear(job: Job, path: [Run]) -> Bool {
+  every i in 1..path.size {
+    every id, cut in job.yard.cuts {
+      if id != job.train_id and cut.track != path[i - 1].track and cut.track != path[i].track {
+        keeps_back(job.yard, cut, path[i].from)
+      }
+    }
+  }
+}
+
+spec fn keeps_back(yard: Yard, cut: Cut, point: PointId) -> Bool {
+  yard.tracks.get(cut.track) is some(track)
+    and (track.from != point or cut.offset >= yard.clearance)
+    and (track.to != point or track.length - cut.end_offset() >= yard.clearance)
+}
+
+// The head never comes back to a point until the tail is well clear of it.
+pub spec fn misses_own_tail(job: Job, path: [Run]) -> Bool {
+  every later in 1..path.size {
+    every earlier in 1..later {
+      if path[earlier].from == path[later].from {
+        length_of(path[earlier..later]) >= job.train().length() + job.yard.clearance
+      }
+    }
+  }
 }
 
 // Where the head of the train stops, with the clearance that it keeps ahead.
@@ -41,7 +72,11 @@ pub spec fn hits_nothing(job: Job, move: Move) -> Bool {
 }
 
 pub spec fn is_safe(job: Job, move: Move) -> Bool {
-  keeps_to_the_rails(job, move.path) and stops_clear(job, move) and hits_nothing(job, move)
+  keeps_to_the_rails(job, move.path)
+    and stops_clear(job, move)
+    and hits_nothing(job, move)
+    and passes_clear(job, move.path)
+    and misses_own_tail(job, move.path)
 }
 
 // A path starts where the train is parked, and is led by the end that faces that way.

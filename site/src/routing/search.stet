@@ -25,7 +25,8 @@ fn is_better(a: Candidate, b: Candidate) -> Bool {
 // Each position that's tried takes one from the budget.
 pub fn find_within(job: Job, goal: Goal, edit budget: Int) -> Outcome {
   claim if result is :found(route) {
-    route.moves.last() is some(last)
+    identical(route.job, Frozen.of(job))
+      and route.moves.last() is some(last)
       and last.berth() is [run]
       and run.track == goal.track
       and (goal.lead is none or goal.lead == last.lead)
@@ -39,6 +40,8 @@ pub fn find_within(job: Job, goal: Goal, edit budget: Int) -> Outcome {
   for lead in End.all { queue.push(Candidate(Trip(shared, lead)), is_better) }
 
   while queue.pop(is_better) is some(Candidate { trip, .. }) {
+    invariant every waiting in queue.items() { identical(waiting.trip.job, shared) }
+
     if not seen.add(position_of(trip)) { continue }
     if budget <= 0 { return :gave_up }
     budget -= 1

@@ -11,7 +11,7 @@ pub type Route { pub readonly job: Frozen<Job>, pub readonly moves: List<Move> }
 
 // After the moves that it has finished, the train's head has just entered the last run of `path`.
 pub type Trip {
-  job: Frozen<Job>,
+  pub readonly job: Frozen<Job>,
   moves: List<Move>,
   path: List<Run>,
   start: Int,
@@ -20,6 +20,8 @@ pub type Trip {
   claim @path.size > 0
   claim rules.are_sound(@job, @moves)
   claim rules.keeps_to_the_rails(@job, @path)
+  claim rules.passes_clear(@job, @path)
+  claim rules.misses_own_tail(@job, @path)
   claim every i in 0..@path.size - 1 { @job.is_free(@path[i], swept(@path, i, @start)) }
   claim if @moves.last() is some(last) {
     rules.sets_back(@job, last, @path, @start, @lead)
@@ -51,7 +53,7 @@ pub fn Trip.enter(self, id: TrackId) -> Trip? {
 
 // On a short loop, the head would come back to a point before the tail had cleared it.
 fn Trip.meets_own_tail(self) -> Bool {
-  for i in @first_stand()..@path.size {
+  for i in 1..@path.size {
     if @path[i].from == @head().to and length_of(@path[i..]) < @job.room_needed() { return true }
   }
 
@@ -73,13 +75,39 @@ fn Trip.reverse(self, stand: Size) -> Trip? {
   prove every i, run in path { run == @path[@path.size - 1 - i].turned() }
   prove @job.is_free(path[0], swept(path, 0, start))
   prove every i in 1..path.size { @job.is_free(path[i], swept(path, i, start)) }
+  proof retracing_misses_own_tail(@job, @path, stand, path)
 
   back = Trip { job: @job, moves: @moves + [move], path, start, lead: @lead.other() }
   back.enter(try @job.yard.tracks_at(switch).first_where(id => id != branch and id != toe))
 }
 
+// Each stretch of the way back is a stretch of the way out, and is just as long.
+proof fn retracing_misses_own_tail(job: Job, out: [Run], stand: Size, back: [Run]) {
+  require stand < out.size and back == retraced(out[stand..]) and rules.misses_own_tail(job, out)
+  require rules.keeps_to_the_rails(job, out)
+  claim rules.misses_own_tail(job, back)
+
+  prove every i in 1..back.size { back[i].from == out[out.size - i].from }
+  prove every later in 1..back.size {
+    every earlier in 1..later {
+      length_of(back[earlier..later]) == length_of(out[out.size - later..out.size - earlier])
+    }
+  } by {
+    mirrored_lengths(back[earlier..later], out[out.size - later..out.size - earlier])
+  }
+}
+
+proof fn mirrored_lengths(a: [Run], b: [Run]) {
+  require a.size == b.size and every i, run in a { run.length == b[b.size - 1 - i].length }
+  claim length_of(a) == length_of(b)
+
+  if a.size > 0 { mirrored_lengths(a[1..], b[..b.size - 1]) }
+}
+
 // Each way to reverse for which the train needs the track that its head is on.
 pub fn Trip.reversals(self) -> List<Trip> {
+  claim every trip in result { identical(trip.job, @job) }
+
   var found = List<Trip>()
   for stand in @first_stand()..@path.size {
     if @reverse(stand) is some(trip) { found.push(trip) }

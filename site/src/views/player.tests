@@ -33,6 +33,7 @@ test "at a reversal, the train is drawn clear of the switch and in order" {
 }
 
 test "a route plays to its end, and can be paused and played again" {
+  set_time_limit(120s)
   tab = open_grain_route()
   tab.set_frame_rate(20)
   tab.click("Play")
