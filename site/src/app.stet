@@ -2,6 +2,7 @@ import widgets/dialog
 import widgets/tabs
 import widgets/toasts
 import widgets/tooltips
+import ./state/document
 import ./state/editor { Mode }
 import ./state/files
 import ./state/keys
@@ -42,6 +43,9 @@ view SidePanel() {
       view label(mode) { {mode.label} }
     </tabs.Tabs>
     <tabs.Panel id="mode" class="stack">
+      if document.is_unreadable {
+        <p class="alert warning">"Your saved yard couldn't be read, so this is an example."</p>
+      }
       match editor.mode {
         :planning => <Planner/>
         :editing => <Inspector/>

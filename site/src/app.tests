@@ -32,3 +32,16 @@ test "a printout has the schematic and the card, and no controls" {
   expect tab.is_visible(css("#schematic")) and tab.is_visible(css(".move-card"))
   expect not tab.is_visible("Print") and not tab.is_visible("Play")
 }
+
+test "the page says if the saved yard is damaged" {
+  tab = open_tab("/")
+  tab.store(:local, "yard", "not a yard")
+  tab.reload()
+  expect tab.is_visible("Your saved yard couldn't be read, so this is an example.")
+}
+
+test "no run of clicks and keys makes the page panic" {
+  set_time_limit(180s)
+  tab = open_tab("/")
+  tab.run_random_steps(40)
+}

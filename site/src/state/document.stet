@@ -15,6 +15,7 @@ live saved = storage.slot("yard", Example.harbor.yard(), on.outside_change: forg
 
 pub live yard = @draft else @saved.value
 pub live drawn = Layout(@yard)
+pub live is_unreadable = @saved.is_unreadable
 pub live can_undo = @history.can_undo()
 pub live can_redo = @history.can_redo()
 

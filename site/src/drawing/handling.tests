@@ -1,0 +1,73 @@
+import /site/src/model/cut { Kind }
+import /site/src/model/examples { Example }
+import /site/src/model/sketch { Sketch, cut_named }
+import /site/src/routing/advice
+import /site/src/routing/card
+import /site/src/routing/job { Job }
+import /site/src/routing/search { Goal }
+import ./figures
+
+test "a train that's carried to a track laid the other way still faces east" {
+  var sketch = Sketch("Test")
+  sketch.track("Eastward", (0, 0), (10, 0), 100)
+  sketch.track("Westward", (10, 3), (0, 3), 100)
+  sketch.cut("Train", [:locomotive, :flat], "Eastward", 10)
+  (id, layout) = (cut_named(sketch.yard, "Train"), Layout(sketch.yard))
+  from =
+    picking.track_near(sketch.yard, layout, Vector { x: 2.0, y: 0.0 }, 1.0) else panic("no track")
+
+  carry_cut(edit sketch.yard, layout, id, from, Vector { x: 2.0, y: 3.0 })
+  cars = figures.parked_cars(sketch.yard, layout, sketch.yard.cuts[id])
+  expect cars.map(car => (car.pose.at.x.round_to(2), car.pose.at.y)) == [(3.6, 3.0), (2.0, 3.0)]
+}
+
+type Column = Int where 0 <= it <= 46
+type Row = Int where 0 <= it <= 23
+data Place { x: Column, y: Row }
+type Edit = lay(Place, Place) | shift(Place, Place) | remove(Place) | park(Place, Kind)
+
+fn Place.spot(self) -> Spot { Spot { x: @x, y: @y } }
+
+fn Place.hit(self, yard: Yard) -> Hit {
+  picking.track_near(yard, Layout(yard), Vector.of(@spot()), 99.0) else fail Refusal.missing
+}
+
+fn edited(take yard: Yard, step: Edit) -> Yard {
+  match step {
+    :lay(from, to) => _ = lay_track(edit yard, from.spot(), to.spot())
+    :shift(from, to) =>
+      wiring.move_point(edit yard, yard.tracks[from.hit(yard).track].to, to.spot())
+    :remove(place) => yard.remove_track(place.hit(yard).track)
+    :park(place, kind) => {
+      hit = place.hit(yard)
+      _ = parking.park(edit yard, kind, hit.track, hit.meters)
+    }
+  }
+
+  yard
+}
+
+test "after any edits, each route can be written out, drawn and carried out" (steps: List<Edit>) {
+  var yard = Example.harbor.yard()
+  for step in steps {
+    yard = edited(yard, step) catch _ { continue }
+  }
+
+  expect yard.points.all((id, point) => yard.is_switch(id) == (point.name is not none))
+
+  train_id = yard.cuts.keys().first_where(id => yard.cuts[id].is_train()) else return
+  (job, layout) = (Job { yard, train_id }, Layout(yard))
+  for track in yard.tracks.keys() {
+    match search.find(job, Goal { track }) {
+      :found(route) => {
+        expect card.steps(route).all(step => step.distance > 0)
+        expect figures.flags_of(layout, route).all(at => at.length().is_finite())
+        var after = copy yard
+        after.put_cut(train_id, route.parked_train())
+      }
+      :no_route => _ = advice.advise(job, Goal { track })
+      :already_there => expect job.train().track == track
+      :gave_up => panic("a yard this small should be searched in full")
+    }
+  }
+}

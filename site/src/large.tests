@@ -1,0 +1,47 @@
+// Tries the page on a yard that's far larger than the examples.
+import json
+import test_tabs { BrowserTab, css, open_blank_tab }
+import ./model/cut { Kind }
+import ./model/sketch { Sketch }
+import ./model/track { TrackLength }
+
+// Four long lines, with crossovers all along them. The train is 292 m long.
+fn lattice(section: TrackLength, quay: TrackLength) -> Sketch {
+  var sketch = Sketch("Lattice")
+  for line in 0..4 {
+    for n in 0..30 {
+      sketch.track("Line {line}.{n}", (5 * n, 3 * line), (5 * n + 5, 3 * line), section)
+    }
+  }
+
+  for line in 0..3 {
+    for n in 0..7 {
+      x = 5 + 20 * n + 10 * (line % 2)
+      (from, to) = if n % 2 == 0 { (line, line + 1) } else { (line + 1, line) }
+      sketch.track("Link {line}.{n}", (x, 3 * from), (x + 5, 3 * to), section)
+    }
+  }
+
+  sketch.track("Siding", (-10, 0), (0, 0), 400)
+  sketch.track("Quay", (-10, 9), (0, 9), quay)
+  sketch.cut("Train", [Kind.locomotive] + List.filled(20, Kind.van), "Siding", 10)
+  sketch
+}
+
+fn open_yard(sketch: Sketch) -> BrowserTab {
+  tab = open_blank_tab()
+  tab.store(:local, "yard", json.encode(sketch.yard))
+  tab.visit("/")
+  tab
+}
+
+test "a yard of 143 tracks gets its route" with test_tabs {
+  set_time_limit(120s)
+  expect open_yard(lattice(40, 400)).texts(css(".summary b")) == ["1 reversal"]
+}
+
+test "the whole of that yard is searched when there's no route" with test_tabs {
+  set_time_limit(120s)
+  expect open_yard(lattice(40, 100)).texts(css(".no-route li"))
+    == ["Take 15 wagons away from the rear, to make the train 82 m long."]
+}
