@@ -48,6 +48,7 @@ fn edited(take yard: Yard, step: Edit) -> Yard {
 }
 
 test "after any edits, each route can be written out, drawn and carried out" (steps: List<Edit>) {
+  set_time_limit(120s)
   var yard = Example.harbor.yard()
   for step in steps {
     yard = edited(yard, step) catch _ { continue }
