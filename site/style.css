@@ -69,6 +69,7 @@
 .side-panel td { padding-block: 0.2rem }
 input.short { width: 4.2rem; text-align: end }
 .hint { color: var(--muted-foreground); font-size: 0.85rem }
+.under-board .hint { flex: 1 1 15rem }
 label + .hint { margin-top: -0.5rem }
 
 /* On a phone and on paper, the side panel goes under the schematic. */

@@ -54,7 +54,11 @@ pub fn flags_of(layout: Layout, route: Route) -> List<Vector> {
 fn is_upright(pose: Pose) -> Bool { pose.heading.x + 0.01 * pose.heading.y > 0.0 }
 
 pub type Anchor = start | middle | end
-pub data Caption { at: Vector, anchor: Anchor }
+
+// A caption that's split has the name above the track, and the length below it.
+pub data Caption { at: Vector, anchor: Anchor, is_split: Bool = false }
+
+const squares_per_letter = 0.3
 
 // A track's name goes beside it where it's steep. Where it's level, the name goes above it, or
 // below if a neighboring track would run through the words.
@@ -65,6 +69,12 @@ pub fn caption_of(yard: Yard, layout: Layout, id: TrackId) -> Caption {
   above = pose.beside(gap)
   if pose.heading.y.abs() > 0.3 {
     return Caption { at: above, anchor: if above.x > pose.at.x { :start } else { :end } }
+  }
+
+  // The track's length and a gap at each end take about eight more letters.
+  width = F64(yard.tracks[id].name.char_count() + 8) * squares_per_letter
+  if width > curve.length {
+    return Caption { at: above, anchor: :middle, is_split: true }
   }
 
   neighbors = yard.tracks_at(yard.tracks[id].from) + yard.tracks_at(yard.tracks[id].to)

@@ -2,6 +2,7 @@
 import /site/src/model/vector { Vector }
 import /site/src/model/yard { Yard }
 import ./curve { coordinates }
+import ./figures
 import ./layout { Layout }
 
 const narrowest = 8.0
@@ -9,13 +10,20 @@ const widest = 1200.0
 
 pub data Frame { middle: Vector, size: Vector }
 
-// Shows the whole yard, with room round it for labels and water.
+// Shows the whole yard and its water, with room round it for labels.
 pub fn Frame.around(yard: Yard) -> Frame {
-  corners = Layout(yard).curves.values().flat_map(curve => curve.part(0.0, 1.0))
+  var corners = List<Vector>()
+  for id, curve in Layout(yard).curves {
+    corners += curve.part(0.0, 1.0)
+    if yard.tracks[id].is_quay {
+      corners.push(figures.waterfront_of(yard, curve).0.beside(3.5))
+    }
+  }
+
   (xs, ys) = (corners.map(corner => corner.x), corners.map(corner => corner.y))
   low = Vector { x: xs.min() else 0.0, y: ys.min() else 0.0 }
   high = Vector { x: xs.max() else 0.0, y: ys.max() else 0.0 }
-  size = Vector { x: max(high.x - low.x + 4.0, 36.0), y: max(high.y - low.y + 9.0, 22.0) }
+  size = Vector { x: max(high.x - low.x + 4.0, 36.0), y: max(high.y - low.y + 3.5, 22.0) }
   Frame { middle: low.plus(high).times(0.5), size }
 }
 

@@ -46,7 +46,6 @@ footer, .arrives, .steps > li { border-top: 1px dashed var(--border) }
 
 .settings { margin: 0.25rem 0 }
 .settings li { display: flex; align-items: center; gap: 0.35rem }
-.stop { text-wrap: pretty }
 .print { float: right }
 
 @media print {

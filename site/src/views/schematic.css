@@ -10,11 +10,12 @@
 #schematic {
   width: 100%;
   height: 100%;
-  outline-offset: -3px;
+  outline: none;
   user-select: none;
   touch-action: none;
 }
 
+#schematic:focus-visible { outline: 2px solid var(--mark); outline-offset: -2px }
 .over-thing { cursor: pointer }
 
 .cartouche {

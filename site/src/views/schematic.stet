@@ -40,8 +40,8 @@ pub view Schematic() {
       }
       <Glows/>
       <Rails/>
-      <Points/>
       <Captions/>
+      <Points/>
       for id, cut in document.yard.cuts key Int(id) {
         <Stock id={id} cut={cut}/>
       }

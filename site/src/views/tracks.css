@@ -29,3 +29,4 @@ text { dominant-baseline: central }
 }
 
 .caption tspan { fill: var(--muted-foreground); font-weight: 400 }
+.caption.two-lines { font-size: 9px }

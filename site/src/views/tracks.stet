@@ -65,10 +65,16 @@ pub view Captions() {
     caption = figures.caption_of(document.yard, document.drawn, id)
     <text
       class="caption"
+      class.two-lines={caption.is_split}
       transform="translate({coordinates(caption.at)})"
       text-anchor={caption.anchor.name}
     >
-      "{track.name} " <tspan>"{track.length} m"</tspan>
+      "{track.name} "
+      if caption.is_split {
+        <tspan x="0" y="33">"{track.length} m"</tspan>
+      } else {
+        <tspan>"{track.length} m"</tspan>
+      }
     </text>
   }
 }
