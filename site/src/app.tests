@@ -17,6 +17,12 @@ test "parked wagons are drawn where they stand, in order" {
   }
 }
 
+test "a locomotive's nose points away from its wagons" {
+  tab = open_tab("/")
+  place = tab.attribute(css("[data-name='Grain train'] .kind-locomotive g"), "transform") else ""
+  expect place.ends_with("rotate(0.0)")
+}
+
 test "the page fits a phone" {
   tab = open_tab("/")
   tab.resize(360, 740)

@@ -65,8 +65,20 @@ pub fn settings(job: Job, move: Move) -> List<Setting> {
 
 fn describe_stop(job: Job, move: Move) -> Text {
   yard = job.yard
-  tracks = listed(move.berth().map(run => "{yard.tracks[run.track].name}"))
+  tracks = listed(under_train(job, move.berth()).map(run => "{yard.tracks[run.track].name}"))
   "Stop on {tracks}, tail {yard.clearance} m past {landmark(yard, move.cleared_point())}."
+}
+
+// This leaves out a run that holds nothing but the clearance at one end of the train.
+fn under_train(job: Job, berth: [Run]) -> List<Run> {
+  tail = job.yard.clearance
+  var runs = List<Run>(), begins = 0
+  for run in berth {
+    if begins + run.length > tail and begins < tail + job.train().length() { runs.push(run) }
+    begins += run.length
+  }
+
+  runs
 }
 
 fn describe_room(job: Job, berth: [Run]) -> Text {

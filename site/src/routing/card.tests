@@ -41,3 +41,16 @@ test "a switch that's passed twice in one move is listed twice" {
   expect written(sketch.yard, only)[3] == "1 left Quay"
   expect only.settings[1].side != only.settings[2].side
 }
+
+test "a train isn't said to stop on a track that only its clearance reaches" {
+  var sketch = one_switch(57)
+  sketch.track("Spur", (20, 0), (30, 0), 10)
+  expect steps_to_quay(sketch)[0].stop == "Stop on Neck, tail 5 m past switch 1."
+}
+
+test "a switch that the train is parked right up against is listed" {
+  var sketch = one_switch(80)
+  job = job_in(sketch)
+  sketch.yard.put_cut(job.train_id, Cut { ..job.train(), offset: 48 })
+  expect written(sketch.yard, steps_to_quay(sketch)[0]) == ["1 right Siding"]
+}

@@ -49,3 +49,11 @@ test "wagons are a train just while they have a locomotive" {
   expect tab.texts(css(".request label:first-child option"))
     == ["Harbor pilot, 46 m", "Fish vans, 54 m"]
 }
+
+test "a locomotive by itself goes forward or backward" {
+  tab = open_grain_train()
+  for wagon in ["Hopper 2", "Hopper 3", "Van 4", "Tank 5"] { tab.click("Remove {wagon}") }
+  tab.click("Plan a move")
+  expect tab.texts(css(".steps h3"))[..2] == ["Backward, 133 m", "Forward, 322 m"]
+  expect tab.texts(css(".arrives h3")) == ["The locomotive arrives front first"]
+}

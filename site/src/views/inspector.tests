@@ -1,5 +1,5 @@
 import test_tabs { css }
-import ./steps { answer, enter, open_editor }
+import ./steps { answer, click_at, enter, open_editor }
 
 with test_tabs
 
@@ -67,4 +67,11 @@ test "an edit in another tab shows here, and can't be undone from here" {
   enter(first, "Length of Gate", "60")
   enter(second, "Length of Ladder", "55")
   expect answer(first) == "From Siding 2 · 3 reversals · 992 m" and first.is_disabled("Undo")
+}
+
+test "a joint can be closed" {
+  tab = open_editor()
+  click_at(tab, 30.0, 23.0)
+  tab.click("Trains can run through")
+  expect answer(tab) == "The tracks don't lead there from the train."
 }
