@@ -61,6 +61,8 @@ These are **only tested**:
 
 - That a route is found if there is one, and that it's the best. The search is compared with a slow
   model, which moves a meter at a time, on 8,000 random yards.
+- The small helpers that the claims share with the code: a train's length, where parked wagons stand
+  as seen from either end of their track, and whether two strings of wagons overlap.
 - The move card's switch settings, figures and words, and the advice when there's no route.
 - Guessing a switch's toe, and where a train is parked once its move is done.
 - Everything that's drawn, including where the vehicles are shown, and all the controls.
