@@ -57,7 +57,7 @@ test "after any edits, each route can be written out, drawn and carried out" (st
   expect yard.points.all((id, point) => yard.is_switch(id) == (point.name is not none))
 
   train_id = yard.cuts.keys().first_where(id => yard.cuts[id].is_train()) else return
-  (job, layout) = (Job { yard, train_id }, Layout(yard))
+  (job, layout) = (Job(yard, train_id), Layout(yard))
   for track in yard.tracks.keys() {
     match search.find(job, Goal { track }) {
       :found(route) => {

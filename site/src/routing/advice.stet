@@ -110,7 +110,7 @@ fn without(job: Job, cuts: [CutId]) -> Job {
     if id != job.train_id { yard.remove_cut(id) }
   }
 
-  Job { ..job, yard }
+  Job(yard, job.train_id)
 }
 
 fn made_of(job: Job, vehicles: [Vehicle]) -> Job {
@@ -119,12 +119,12 @@ fn made_of(job: Job, vehicles: [Vehicle]) -> Job {
     panic("a shorter train fits where a longer one did")
   }
 
-  Job { ..job, yard }
+  Job(yard, job.train_id)
 }
 
 // The same job for the smallest train that there can be.
 fn shrunk(job: Job) -> Job {
-  var tiny = made_of(job, [Vehicle { ..job.train().vehicles[0], length: 3 }])
-  tiny.yard.clearance = 1
-  tiny
+  var yard = made_of(job, [Vehicle { ..job.train().vehicles[0], length: 3 }]).yard
+  yard.clearance = 1
+  Job(yard, job.train_id)
 }

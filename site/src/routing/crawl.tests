@@ -72,28 +72,36 @@ fn point_ahead(yard: Yard, meter: Meter) -> PointId {
   if meter.step > 0 { yard.tracks[meter.track].to } else { yard.tracks[meter.track].from }
 }
 
+// The meters that come after this one, whether or not a train could get to them.
+fn next_meters(yard: Yard, meter: Meter) -> List<Meter> {
+  if 0 <= meter.at + meter.step < yard.tracks[meter.track].length {
+    return [Meter { ..meter, at: meter.at + meter.step }]
+  }
+
+  point = point_ahead(yard, meter)
+  yard.tracks_at(point).filter(id => id != meter.track).map(id => first_meter(yard, point, id))
+}
+
 fn meters_ahead(yard: Yard, body: [Meter]) -> List<Meter> {
   head = body[body.size - 1]
-  if 0 <= head.at + head.step < yard.tracks[head.track].length {
-    return [Meter { ..head, at: head.at + head.step }]
-  }
+  exits = next_meters(yard, head)
+  if exits.all(exit => exit.track == head.track) { return exits }
 
   point = point_ahead(yard, head)
   for i in 1..body.size {
     if body[i - 1].track != body[i].track and point_ahead(yard, body[i - 1]) == point { return [] }
   }
 
-  exits =
-    yard.tracks_at(point).filter(id => id != head.track).map(id => first_meter(yard, point, id))
-  fouling = exits.filter(exit => is_fouling(yard, exit))
+  fouling = exits.filter(exit => is_fouling(yard, exit, yard.clearance))
   toe = yard.points[point].toe
   exits.filter(exit => (toe == head.track or toe == exit.track) and fouling.all(it => it == exit))
 }
 
-fn is_fouling(yard: Yard, exit: Meter) -> Bool {
-  List
-    .filled_by(yard.clearance, n => exit.at + n * exit.step)
-    .any(at => is_taken(yard, exit.track, at))
+// Whether a wagon stands on any line of this many meters that begins with `first`.
+fn is_fouling(yard: Yard, first: Meter, meters: Int) -> Bool {
+  if meters == 0 { return false }
+  is_taken(yard, first.track, first.at)
+    or next_meters(yard, first).any(next => is_fouling(yard, next, meters - 1))
 }
 
 fn turn(body: [Meter]) -> List<Meter> { body.reversed().map(it => Meter { ..it, step: -it.step }) }
@@ -136,7 +144,7 @@ fn crawl(yard: Yard) -> Map<(TrackId, Bool), (Int, Int)> {
 }
 
 fn cost_of(yard: Yard, goal: Goal) -> (Int, Int)? {
-  :found(route) = search.find(Job { yard, train_id: train }, goal) else return none
+  :found(route) = search.find(Job(yard, train), goal) else return none
   (route.reversal_count(), route.distance())
 }
 

@@ -1,9 +1,16 @@
 // One train in a yard, and what that train may do there.
 import /site/src/model/cut { Cut, CutId }
 import /site/src/model/yard { Yard }
+import ./fouling { Gap }
 import ./move { Move, Run, Span, length_of }
 
-pub data Job { yard: Yard, train_id: CutId } where yard.cuts.has(train_id)
+pub type Job { pub readonly yard: Yard, pub readonly train_id: CutId, gaps: List<Gap> }
+  where yard.cuts.has(train_id)
+  claim fouling.misses_none(@yard, @train_id, @gaps)
+
+pub fn Job.new(take yard: Yard, train_id: CutId) -> Job {
+  Job { gaps: fouling.short_gaps(yard, train_id), yard, train_id }
+}
 
 pub fn Job.train(self) -> read Cut { @yard.cuts[@train_id] }
 
@@ -32,14 +39,11 @@ pub fn Job.can_cross(self, before: Run, after: Run) -> Bool {
     and not @is_fouled(before, after)
 }
 
-// Wagons that stand close to a switch on its third track would be struck by a passing train.
+// Wagons that stand close to a switch, down its third track, would be struck by a passing train.
 fn Job.is_fouled(self, before: Run, after: Run) -> Bool {
-  @yard.cuts.any((id, cut) => {
-    if id == @train_id or cut.track == before.track or cut.track == after.track { return false }
-    track = @yard.tracks[cut.track]
-    outward = Run.of(cut.track, track, track.from == before.to)
-    track.touches(before.to) and outward.span_of(cut).near < @yard.clearance
-  })
+  @gaps.any(
+    gap => gap.point == before.to and gap.track != before.track and gap.track != after.track
+  )
 }
 
 pub fn Job.fits_in(self, berth: [Run]) -> Bool {

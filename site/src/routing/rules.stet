@@ -1,7 +1,7 @@
 // What a route must never get wrong. These definitions never run. trip.stet proves that every route
 // meets them, so they're kept apart from the tests that job.stet makes.
-import /site/src/model/cut { Cut }
-import /site/src/model/track { PointId }
+import /site/src/model/cut { CutId }
+import /site/src/model/track { PointId, TrackId }
 import /site/src/model/yard { Yard }
 import ./job { Job }
 import ./move { End, Move, Run, length_of, retraced }
@@ -20,21 +20,44 @@ pub spec fn keeps_to_the_rails(job: Job, path: [Run]) -> Bool {
     })
 }
 
-// Nothing that's parked on a switch's third track is within the clearance as the train goes by.
+// As the train goes by a switch, nothing is parked within the clearance down its third track.
 pub spec fn passes_clear(job: Job, path: [Run]) -> Bool {
   every i in 1..path.size {
-    every id, cut in job.yard.cuts {
-      if id != job.train_id and cut.track != path[i - 1].track and cut.track != path[i].track {
-        keeps_back(job.yard, cut, path[i].from)
+    every third, _ in job.yard.tracks {
+      if third != path[i - 1].track and third != path[i].track {
+        is_clear_for(job.yard, job.train_id, path[i].from, third, job.yard.clearance)
       }
     }
   }
 }
 
-spec fn keeps_back(yard: Yard, cut: Cut, point: PointId) -> Bool {
-  yard.tracks.get(cut.track) is some(track)
-    and (track.from != point or cut.offset >= yard.clearance)
-    and (track.to != point or track.length - cut.end_offset() >= yard.clearance)
+// Someone who leaves a point by this track can walk this far, and come to no cut but the train.
+// Where the track ends sooner they go on by any other, whichever is the toe.
+pub spec fn is_clear_for(
+  yard: Yard,
+  train_id: CutId,
+  point: PointId,
+  way: TrackId,
+  meters: Int,
+) -> Bool {
+  decreases max(meters, 0)
+
+  track = yard.tracks.get(way) else return true
+  if meters <= 0 or (track.from != point and track.to != point) { return true }
+
+  far_end = if track.from == point { track.to } else { track.from }
+  (every id, cut in yard.cuts {
+    if id != train_id and cut.track == way {
+      if track.from == point {
+        cut.offset >= meters
+      } else {
+        track.length - cut.end_offset() >= meters
+      }
+    }
+  })
+    and (every next, _ in yard.tracks {
+      next == way or is_clear_for(yard, train_id, far_end, next, meters - track.length)
+    })
 }
 
 // The head never comes back to a point until the tail is well clear of it.

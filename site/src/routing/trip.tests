@@ -53,3 +53,38 @@ test "a train doesn't run into its own tail" {
   expect drive(with_loop(10, 62), lap) is not none
   expect drive(with_loop(10, 61), lap) is none
 }
+
+// The switch's other branch is a stub of 3 m, which ends at (7, 2).
+fn with_stub() -> Sketch {
+  var sketch = one_switch(100)
+  sketch.yard.remove_track(track_named(sketch.yard, "Quay"))
+  sketch.track("Stub", (10, 0), (7, 2), 3)
+  sketch
+}
+
+test "wagons beyond a joint foul a switch, unless they keep the clearance" {
+  offset = each(0, 1, 2)
+  var sketch = with_stub()
+  sketch.track("Spur", (7, 2), (0, 4), 100)
+  sketch.cut("Van", [:van], "Spur", offset)
+  expect (drive(sketch, ["Neck"]) is none) == (offset < 2)
+}
+
+test "wagons beyond a joint and another switch foul it too, on either of that one's tracks" {
+  (spur, offset) = (each("Upper", "Lower"), each(85, 86))
+  var sketch = with_stub()
+  sketch.track("Link", (5, 3), (7, 2), 1)
+  sketch.track("Upper", (0, 3), (5, 3), 100)
+  sketch.track("Lower", (each(0, 12), 6), (5, 3), 100)
+  sketch.cut("Van", [:van], spur, offset)
+  expect (drive(sketch, ["Neck"]) is none) == (offset == 86)
+}
+
+test "a train may pull away from wagons that are behind it, however near the switch they are" {
+  var sketch = with_stub()
+  sketch.yard.clearance = 20
+  sketch.yard.remove_cut(job_in(sketch).train_id)
+  sketch.cut("Train", [:locomotive], "Siding", 88)
+  sketch.cut("Van", [:van], "Siding", 74)
+  expect drive(sketch, ["Neck"]) is not none
+}

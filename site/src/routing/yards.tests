@@ -26,6 +26,4 @@ pub fn with_loop(neck: TrackLength, length: Int) -> Sketch {
   sketch
 }
 
-pub fn job_in(sketch: Sketch) -> Job {
-  Job { yard: sketch.yard, train_id: cut_named(sketch.yard, "Train") }
-}
+pub fn job_in(sketch: Sketch) -> Job { Job(sketch.yard, cut_named(sketch.yard, "Train")) }

@@ -25,7 +25,7 @@ pub live destination = document.yard.tracks.keys()
 
 pub live lead = @request.value.lead
 
-pub live work = @train.map(train_id => Job { yard: document.yard, train_id })
+pub live work = @train.map(train_id => Job(document.yard, train_id))
 pub live goal = @destination.map(track => Goal { track, lead: @lead })
 pub live outcome = answer(@work, @goal)
 pub live route = if @outcome is some(:found(found)) { some(found) } else { none }
