@@ -1,15 +1,11 @@
 // Checks the search against a slow model, which moves a train one meter at a time through random
 // yards. The model shares no code with the search, and has to stay that way.
-import random
-import /site/src/model/cut { Cut, CutId, Vehicle }
-import /site/src/model/track { Point, PointId, Spot, Track, TrackId }
-import /site/src/model/wiring
+import /site/src/model/track { PointId, TrackId }
 import /site/src/model/yard { Yard }
 import ./job { Job }
 import ./move { End }
+import ./random_yards { small_yard, varied_yard, train }
 import ./search { Goal }
-
-const train = CutId(0)
 
 // One meter of track, and the way that the train is crossing it.
 data Meter { track: TrackId, at: Int, step: Int }
@@ -17,44 +13,8 @@ data Meter { track: TrackId, at: Int, step: Int }
 // `body` is the latest meters that the train has claimed. The last ones are its clearance ahead.
 data Crawler { body: List<Meter>, is_front_first: Bool }
 
-fn random_yard(seed: Int) -> Yard {
-  var rng = random.new(seed), yard = Yard("Random")
-  yard.clearance = 1 + rng.below(2)
-  count = 4 + rng.below(7)
-  for n in 0..count {
-    yard.put_point(PointId(n), Point { spot: Spot { x: n, y: 0 } })
-  }
-
-  for n in 0..count + 3 {
-    from = rng.below(count)
-    to = (from + 1 + rng.below(count - 1)) % count
-    length = if n == 0 {
-      12
-    } else {
-      1 + rng.below(if n % 2 == 0 { 18 } else { 6 })
-    }
-
-    track = Track { name: "Track", from: PointId(from), to: PointId(to), length }
-    yard.put_track(TrackId(n), track) catch _ { continue }
-  }
-
-  for n in 0..count {
-    tracks = yard.tracks_at(PointId(n))
-    if tracks.size > 0 {
-      wiring.set_toe(edit yard, PointId(n), tracks[rng.below(tracks.size)])
-    }
-  }
-
-  for n in 0..4 {
-    vehicle = Vehicle { number: 1, kind: :locomotive, length: 3 + rng.below(4) }
-    track = TrackId(if n == 0 { 0 } else { rng.below(count) })
-    offset = rng.below(if n == 0 { 7 } else { 14 })
-    cut = Cut { name: "Cut", vehicles: [vehicle], track, offset, faces_forward: rng.below(2) == 0 }
-    yard.put_cut(CutId(n), cut) catch _ { continue }
-  }
-
-  yard
-}
+// Where a train may go once it has stopped beyond a switch. README.md allows only the other branch.
+type SettingBack = other_branch | any_way
 
 fn is_taken(yard: Yard, track: TrackId, at: Int) -> Bool {
   yard.cuts.any(
@@ -97,6 +57,10 @@ fn meters_ahead(yard: Yard, body: [Meter]) -> List<Meter> {
   exits.filter(exit => (toe == head.track or toe == exit.track) and fouling.all(it => it == exit))
 }
 
+fn free_meters(yard: Yard, body: [Meter]) -> List<Meter> {
+  meters_ahead(yard, body).filter(it => not is_taken(yard, it.track, it.at))
+}
+
 // Whether a wagon stands on any line of this many meters that begins with `first`.
 fn is_fouling(yard: Yard, first: Meter, meters: Int) -> Bool {
   if meters == 0 { return false }
@@ -107,7 +71,7 @@ fn is_fouling(yard: Yard, first: Meter, meters: Int) -> Bool {
 fn turn(body: [Meter]) -> List<Meter> { body.reversed().map(it => Meter { ..it, step: -it.step }) }
 
 // For each track and leading end, the fewest reversals and then the least distance to stop there.
-fn crawl(yard: Yard) -> Map<(TrackId, Bool), (Int, Int)> {
+fn crawl(yard: Yard, setting_back: SettingBack) -> Map<(TrackId, Bool), (Int, Int)> {
   cut = yard.cuts[train]
   room = cut.length() + 2 * yard.clearance
   parked =
@@ -129,13 +93,23 @@ fn crawl(yard: Yard) -> Map<(TrackId, Bool), (Int, Int)> {
         _ = best.get_or_insert((body[0].track, crawler.is_front_first), cost)
       }
 
-      if yard.is_switch(point_ahead(yard, crawler.body[0])) {
-        back = Crawler { body: turn(body), is_front_first: not crawler.is_front_first }
-        open.push(((cost.0 + 1, cost.1), back))
+      switch = point_ahead(yard, crawler.body[0])
+      is_on_toe = yard.points[switch].toe == body[0].track
+      if yard.tracks_at(switch).size == 3 {
+        for meter in free_meters(yard, turn(body)) {
+          if setting_back == :any_way or (is_on_toe and meter.track != crawler.body[0].track) {
+            back = Crawler {
+              body: turn(body) + [meter],
+              is_front_first: not crawler.is_front_first,
+            }
+
+            open.push(((cost.0 + 1, cost.1 + 1), back))
+          }
+        }
       }
     }
 
-    for meter in meters_ahead(yard, body).filter(it => not is_taken(yard, it.track, it.at)) {
+    for meter in free_meters(yard, body) {
       open.push(((cost.0, cost.1 + 1), Crawler { ..crawler, body: body + [meter] }))
     }
   }
@@ -144,29 +118,57 @@ fn crawl(yard: Yard) -> Map<(TrackId, Bool), (Int, Int)> {
 }
 
 fn cost_of(yard: Yard, goal: Goal) -> (Int, Int)? {
-  :found(route) = search.find(Job(yard, train), goal) else return none
-  (route.reversal_count(), route.distance())
+  match search.find(Job(yard, train), goal) {
+    :found(route) => (route.reversal_count(), route.distance())
+    :no_route => none
+    else => panic("the search should give an answer")
+  }
 }
 
-test "the search finds what the model does" {
+// Asks for each track with each end first, and counts the routes that need two reversals or more.
+fn compare(seed: Int, yard: Yard, setting_back: SettingBack) -> Int {
+  best = crawl(yard, setting_back)
+  var hard_routes = 0
+  for id, track in yard.tracks {
+    if id == yard.cuts[train].track { continue }
+    (front, rear) = (copy best.get((id, true)), copy best.get((id, false)))
+    either = [front, rear].filter_map(cost => cost).min()
+    expect (seed, cost_of(yard, Goal { track: id })) == (seed, either)
+    if either is some((reversals, _)) and reversals >= 2 { hard_routes += 1 }
+
+    // Such a train could run right through a track and back in, with its other end first.
+    is_open = yard.tracks_at(track.from).size > 1 and yard.tracks_at(track.to).size > 1
+    if is_open and setting_back == :any_way { continue }
+    expect (seed, cost_of(yard, Goal { track: id, lead: :front })) == (seed, front)
+    expect (seed, cost_of(yard, Goal { track: id, lead: :rear })) == (seed, rear)
+  }
+
+  hard_routes
+}
+
+test "the search finds what the model does, for every request" {
   set_time_limit(120s)
   var hard_routes = 0
   for seed in 0..8000 {
-    yard = random_yard(seed)
-    best = crawl(yard)
-    for id, track in yard.tracks {
-      if id == yard.cuts[train].track { continue }
-      (front, rear) = (copy best.get((id, true)), copy best.get((id, false)))
-      either = [front, rear].filter_map(cost => cost).min()
-      expect (seed, cost_of(yard, Goal { track: id })) == (seed, either)
-      if either is some((reversals, _)) and reversals >= 2 { hard_routes += 1 }
-
-      // The model would run right through a track and back in, which doesn't turn the train.
-      if yard.tracks_at(track.from).size > 1 and yard.tracks_at(track.to).size > 1 { continue }
-      expect (seed, cost_of(yard, Goal { track: id, lead: :front })) == (seed, front)
-      expect (seed, cost_of(yard, Goal { track: id, lead: :rear })) == (seed, rear)
-    }
+    hard_routes += compare(seed, small_yard(seed), :other_branch)
   }
 
+  expect hard_routes >= 20
+}
+
+test "it does so with longer trains, closed joints and any clearance" {
+  set_time_limit(180s)
+  var hard_routes = 0
+  for seed in 0..8000 {
+    hard_routes += compare(seed, varied_yard(seed), :other_branch)
+  }
+
+  expect hard_routes >= 20
+}
+
+test "a train that could set back any way would get nowhere sooner" {
+  set_time_limit(120s)
+  var hard_routes = 0
+  for seed in 0..8000 { hard_routes += compare(seed, small_yard(seed), :any_way) }
   expect hard_routes >= 20
 }

@@ -1,0 +1,107 @@
+// Yards that are drawn from a seed, for the tests of routing.
+import random
+import /site/src/model/cut { Cut, CutId, Kind, Vehicle }
+import /site/src/model/track { Point, PointId, Spot, Track, TrackId }
+import /site/src/model/wiring
+import /site/src/model/yard { Yard }
+
+pub const train = CutId(0)
+
+// A single locomotive, short tracks and a clearance of 1 or 2 m.
+pub fn small_yard(seed: Int) -> Yard {
+  var rng = random.new(seed), yard = Yard("Random")
+  yard.clearance = 1 + rng.below(2)
+  count = 4 + rng.below(7)
+  for n in 0..count {
+    yard.put_point(PointId(n), Point { spot: Spot { x: n, y: 0 } })
+  }
+
+  for n in 0..count + 3 {
+    from = rng.below(count)
+    to = (from + 1 + rng.below(count - 1)) % count
+    length = if n == 0 {
+      12
+    } else {
+      1 + rng.below(if n % 2 == 0 { 18 } else { 6 })
+    }
+
+    track = Track { name: "Track {n}", from: PointId(from), to: PointId(to), length }
+    yard.put_track(TrackId(n), track) catch _ { continue }
+  }
+
+  for n in 0..count {
+    tracks = yard.tracks_at(PointId(n))
+    if tracks.size > 0 {
+      wiring.set_toe(edit yard, PointId(n), tracks[rng.below(tracks.size)])
+    }
+  }
+
+  for n in 0..4 {
+    vehicle = Vehicle { number: 1, kind: :locomotive, length: 3 + rng.below(4) }
+    track = TrackId(if n == 0 { 0 } else { rng.below(count) })
+    offset = rng.below(if n == 0 { 7 } else { 14 })
+    cut = Cut { name: "Cut", vehicles: [vehicle], track, offset, faces_forward: rng.below(2) == 0 }
+    yard.put_cut(CutId(n), cut) catch _ { continue }
+  }
+
+  yard
+}
+
+// A train of up to four vehicles, in a yard that the editor could have made. Every fifth has a
+// clearance of up to 50 m. A third of the tracks are no longer than the clearance.
+pub fn varied_yard(seed: Int) -> Yard {
+  var rng = random.new(seed), yard = Yard("Random")
+  clearance = 1 + rng.below(if seed % 5 == 0 { 50 } else { 8 })
+  yard.clearance = clearance
+  consists = List.filled_by(4, n => List.filled_by(1 + rng.below(if n == 0 { 4 } else { 2 }), i => {
+    kind = if n == 0 and i == 0 { Kind.locomotive } else { Kind.van }
+    Vehicle { number: u32(10 * n + i), kind, length: 3 + rng.below(4) }
+  }))
+
+  room = consists[0].sum(vehicle => Int(vehicle.length)) + 2 * clearance
+
+  count = 5 + rng.below(9)
+  spots = List.filled_by(count, n => Spot { x: n * 7 % 13, y: rng.below(13) })
+  for n in 1..count + 5 {
+    // The first tracks make a tree, and the rest close loops in it.
+    (a, b) = if n < count { (n, rng.below(n)) } else { (rng.below(count), rng.below(count)) }
+    (from, to) = if rng.below(2) == 0 { (a, b) } else { (b, a) }
+    length = match if n == 1 { 2 } else { rng.below(3) } {
+      0 => 1 + rng.below(clearance)
+      1 => 1 + rng.below(room + 2)
+      else => room - 1 + rng.below(12)
+    }
+
+    var laid = copy yard
+    id = wiring.lay(edit laid, spots[from], spots[to]) catch _ { continue }
+    laid.put_track(id, Track { ..laid.tracks[id], length })
+    yard = laid
+  }
+
+  for id in yard.points.keys() {
+    tracks = yard.tracks_at(id)
+    is_closed = tracks.size == 2 and rng.below(10) == 0
+    wiring.set_toe(
+      edit yard,
+      id,
+      if is_closed { none } else { some(tracks[rng.below(tracks.size)]) },
+    )
+  }
+
+  for n, vehicles in consists {
+    track = yard.tracks.keys()[if n == 0 { 0 } else { rng.below(yard.tracks.size) }]
+    spare = yard.tracks[track].length - vehicles.sum(vehicle => Int(vehicle.length))
+    if spare < 0 { continue }
+    cut = Cut {
+      name: "Cut {n}",
+      vehicles,
+      track,
+      offset: rng.below(spare + 1),
+      faces_forward: rng.below(2) == 0,
+    }
+
+    yard.put_cut(CutId(n), cut) catch _ { continue }
+  }
+
+  yard
+}
