@@ -60,12 +60,12 @@ pub spec fn is_clear_for(
     })
 }
 
-// The head never comes back to a point until the tail is well clear of it.
+// When the head comes back to within the clearance of a point, the tail is that far past it.
 pub spec fn misses_own_tail(job: Job, path: [Run]) -> Bool {
   every later in 1..path.size {
     every earlier in 1..later {
       if path[earlier].from == path[later].from {
-        length_of(path[earlier..later]) >= job.train().length() + job.yard.clearance
+        length_of(path[earlier..later]) >= job.train().length() + 2 * job.yard.clearance
       }
     }
   }
@@ -110,10 +110,13 @@ pub spec fn sets_off(job: Job, path: [Run], start: Int, lead: End) -> Bool {
     and (lead == :front) == (run.is_forward == job.train().faces_forward)
 }
 
-// A path starts exactly where the last move stopped, beyond a switch, and the other end now leads.
+// A path starts exactly where the last move stopped, on the toe side of a switch. It leaves that
+// switch by the other branch, and the other end now leads.
 pub spec fn sets_back(job: Job, last: Move, path: [Run], start: Int, lead: End) -> Bool {
   job.yard.is_switch(last.cleared_point())
-    and path.size >= last.berth().size
+    and job.yard.points.get(last.cleared_point())?.toe == last.path[last.stand].track
+    and path.size > last.berth().size
+    and path[last.berth().size].track != last.path[last.stand - 1].track
     and path[..last.berth().size] == retraced(last.berth())
     and start == length_of(last.path) - job.stop(last) - job.train().length()
     and lead != last.lead

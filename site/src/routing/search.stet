@@ -32,6 +32,8 @@ pub fn find_within(job: Job, goal: Goal, edit budget: Int) -> Outcome {
       and (goal.lead is none or goal.lead == last.lead)
   }
 
+  claim (result is :already_there) == (job.train().track == goal.track)
+
   if job.train().track == goal.track { return :already_there }
 
   shared = Frozen.of(job)

@@ -17,12 +17,8 @@ pub type Trip {
   start: Int,
   pub readonly lead: End,
 }
-  claim @path.size > 0
   claim rules.are_sound(@job, @moves)
-  claim rules.keeps_to_the_rails(@job, @path)
-  claim rules.passes_clear(@job, @path)
-  claim rules.misses_own_tail(@job, @path)
-  claim every i in 0..@path.size - 1 { @job.is_free(@path[i], swept(@path, i, @start)) }
+  claim is_open(@job, @path, @start)
   claim if @moves.last() is some(last) {
     rules.sets_back(@job, last, @path, @start, @lead)
   } else {
@@ -44,17 +40,41 @@ pub fn Trip.head(self) -> Run { @path[@path.size - 1] }
 
 // Goes on to the end of the track that the head is on, and into the next.
 pub fn Trip.enter(self, id: TrackId) -> Trip? {
-  track = try @job.yard.tracks.get(id)
-  run = Run.of(id, track, track.from == @head().to)
-  if not @job.can_cross(@head(), run) or @meets_own_tail() { return none }
-  if not @job.is_free(@head(), swept(@path, @path.size - 1, @start)) { return none }
-  Trip { ..self, path: @path + [run] }
+  Trip { ..self, path: try extended(@job, @path, @start, id) }
+}
+
+// The train can follow this path until its head has just entered the last run.
+spec fn is_open(job: Job, path: [Run], start: Int) -> Bool {
+  path.size > 0
+    and rules.keeps_to_the_rails(job, path)
+    and rules.passes_clear(job, path)
+    and rules.misses_own_tail(job, path)
+    and every i in 0..path.size - 1 { job.is_free(path[i], swept(path, i, start)) }
+}
+
+fn extended(job: Job, path: [Run], start: Int, id: TrackId) -> List<Run>? {
+  proved require is_open(job, path, start)
+  claim if result is some(longer) {
+    is_open(job, longer, start)
+      and longer.size == path.size + 1
+      and longer[..path.size] == path
+      and longer[path.size].track == id
+  }
+
+  head = path[path.size - 1]
+  track = try job.yard.tracks.get(id)
+  run = Run.of(id, track, track.from == head.to)
+  if not job.can_cross(head, run) or meets_own_tail(job, path) { return none }
+  if not job.is_free(head, swept(path, path.size - 1, start)) { return none }
+  path + [run]
 }
 
 // On a short loop, the head would come back to a point before the tail had cleared it.
-fn Trip.meets_own_tail(self) -> Bool {
-  for i in 1..@path.size {
-    if @path[i].from == @head().to and length_of(@path[i..]) < @job.room_needed() { return true }
+fn meets_own_tail(job: Job, path: [Run]) -> Bool {
+  for i in 1..path.size {
+    if path[i].from == path[path.size - 1].to and length_of(path[i..]) < job.room_needed() {
+      return true
+    }
   }
 
   false
@@ -77,8 +97,9 @@ fn Trip.reverse(self, stand: Size) -> Trip? {
   prove every i in 1..path.size { @job.is_free(path[i], swept(path, i, start)) }
   proof retracing_misses_own_tail(@job, @path, stand, path)
 
-  back = Trip { job: @job, moves: @moves + [move], path, start, lead: @lead.other() }
-  back.enter(try @job.yard.tracks_at(switch).first_where(id => id != branch and id != toe))
+  other = try @job.yard.tracks_at(switch).first_where(id => id != branch and id != toe)
+  back = try extended(@job, path, start, other)
+  Trip { job: @job, moves: @moves + [move], path: back, start, lead: @lead.other() }
 }
 
 // Each stretch of the way back is a stretch of the way out, and is just as long.
