@@ -34,15 +34,31 @@ pub data Cut is Json {
 } where 1 <= vehicles.size <= max_vehicles
 
 pub fn Cut.length(self) -> Int {
-  claim result > 0
+  claim result > 0 and result == @vehicles.map(vehicle => Int(vehicle.length)).sum()
 
   @vehicles.sum(vehicle => Int(vehicle.length))
 }
 
-pub fn Cut.end_offset(self) -> Int { @offset + @length() }
+// The cut stands on the meter of its track that begins this far from the `from` end.
+pub spec fn covers(cut: Cut, meter: Int) -> Bool { cut.offset <= meter < cut.offset + cut.length() }
+
+pub fn Cut.end_offset(self) -> Int {
+  claim covers(self, result - 1) and not covers(self, result)
+
+  @offset + @length()
+}
 
 pub fn Cut.is_train(self) -> Bool { @vehicles[0].kind == :locomotive }
 
 pub fn Cut.overlaps(self, other: Cut) -> Bool {
+  claim result
+    == (@track == other.track and any meter: Int { covers(self, meter) and covers(other, meter) })
+
+  // If they share any meter, they share the first one of the cut that begins later.
+  spec first = max(@offset, other.offset)
+  prove if first < min(@end_offset(), other.end_offset()) {
+    covers(self, first) and covers(other, first)
+  }
+
   @track == other.track and @offset < other.end_offset() and other.offset < @end_offset()
 }

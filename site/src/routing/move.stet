@@ -1,6 +1,6 @@
 // A move takes a train in one direction, from one stop to the next.
 import json { Json }
-import /site/src/model/cut { Cut }
+import /site/src/model/cut { Cut, covers }
 import /site/src/model/track { PointId, Track, TrackId, TrackLength }
 
 // A stretch of rails, in meters from the start of a run or a path.
@@ -10,6 +10,10 @@ pub data Span { near: Int, far: Int }
 pub data Run { track: TrackId, from: PointId, to: PointId, length: TrackLength, is_forward: Bool }
 
 pub fn Run.of(id: TrackId, track: Track, is_forward: Bool) -> Run {
+  claim result.track == id and result.length == track.length and result.is_forward == is_forward
+  claim track.touches(result.from) and track.touches(result.to) and result.from != result.to
+  claim is_forward == (result.from == track.from)
+
   (from, to) = if is_forward { (track.from, track.to) } else { (track.to, track.from) }
   Run { track: id, from, to, length: track.length, is_forward }
 }
@@ -20,13 +24,26 @@ pub fn Run.turned(self) -> Run {
 
 // Where a cut that's on this track stands, as seen from the start of the run.
 pub fn Run.span_of(self, cut: Cut) -> Span {
+  claim every meter: Int {
+    (result.near <= meter < result.far)
+      == covers(cut, if @is_forward { meter } else { @length - 1 - meter })
+  }
+
   near = if @is_forward { Int(cut.offset) } else { @length - cut.end_offset() }
   Span { near, far: near + cut.length() }
 }
 
 pub fn length_of(path: [Run]) -> Int { path.sum(run => Int(run.length)) }
 
-pub fn retraced(path: [Run]) -> List<Run> { path.reversed().map(run => run.turned()) }
+pub fn retraced(path: [Run]) -> List<Run> {
+  claim result.size == path.size
+  claim every i, run in path {
+    result.get(path.size - 1 - i) is some(back)
+      and (back.track, back.from, back.to) == (run.track, run.to, run.from)
+  }
+
+  path.reversed().map(run => run.turned())
+}
 
 // The front of a train is its locomotive.
 pub type End = front | rear

@@ -76,9 +76,11 @@ pub spec fn reach(job: Job, move: Move) -> Int {
   job.stop(move) + job.train().length() + job.yard.clearance
 }
 
-// The tail stops clear of the point behind it, and the rails go on for the whole train and more.
+// The train goes forward, and its tail stops clear of the point behind it. The rails go on for the
+// whole train and more.
 pub spec fn stops_clear(job: Job, move: Move) -> Bool {
-  job.stop(move) >= length_of(move.path[..move.stand]) + job.yard.clearance
+  job.stop(move) > move.start
+    and job.stop(move) >= length_of(move.path[..move.stand]) + job.yard.clearance
     and reach(job, move) <= length_of(move.path)
 }
 

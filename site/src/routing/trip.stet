@@ -148,10 +148,11 @@ pub fn Trip.arrive(self, destination: TrackId) -> Route? {
 }
 
 fn Trip.stop(self, stand: Size) -> Move? {
-  claim if result is some(move) { rules.is_safe(@job, move) }
+  claim if result is some(made) { rules.is_safe(@job, made) }
 
   if not 0 < stand < @path.size or not @job.fits_in(@path[stand..]) { return none }
-  Move { path: @path, start: @start, lead: @lead, stand }
+  move = Move { path: @path, start: @start, lead: @lead, stand }
+  if @job.distance(move) > 0 { some(move) } else { none }
 }
 
 // The earliest run whose start the train hasn't yet left far enough behind to stop.
