@@ -2,6 +2,7 @@ import /site/src/model/cut { Kind }
 import /site/src/model/examples { Example }
 import /site/src/model/sketch { Sketch, cut_named }
 import /site/src/routing/advice
+import /site/src/routing/arrival
 import /site/src/routing/card
 import /site/src/routing/job { Job }
 import /site/src/routing/search { Goal }
@@ -64,7 +65,7 @@ test "after any edits, each route can be written out, drawn and carried out" (st
         expect card.steps(route).all(step => step.distance > 0)
         expect figures.flags_of(layout, route).all(at => at.length().is_finite())
         var after = copy yard
-        after.put_cut(train_id, route.parked_train())
+        arrival.carry_out(edit after, route)
       }
       :no_route => _ = advice.advise(job, Goal { track })
       :already_there => expect job.train().track == track

@@ -1,6 +1,5 @@
 // A trip is a route in the making. Its methods refuse any step that breaks a rule, and they're the
 // only way to make a Route. So the search can try anything, and needs no proof of its own.
-import /site/src/model/cut { Cut }
 import /site/src/model/track { TrackId }
 import ./job { Job }
 import ./move { End, Move, Run, Span, length_of, retraced }
@@ -8,6 +7,7 @@ import ./rules
 
 pub type Route { pub readonly job: Frozen<Job>, pub readonly moves: List<Move> }
   claim @moves.size > 0 and rules.are_sound(@job, @moves)
+  claim @moves.last() is some(last) and last.berth().size == 1
 
 // After the moves that it has finished, the train's head has just entered the last run of `path`.
 pub type Trip {
@@ -118,7 +118,7 @@ proof fn retracing_misses_own_tail(job: Job, out: [Run], stand: Size, back: [Run
   }
 }
 
-proof fn mirrored_lengths(a: [Run], b: [Run]) {
+pub proof fn mirrored_lengths(a: [Run], b: [Run]) {
   require a.size == b.size and every i, run in a { run.length == b[b.size - 1 - i].length }
   claim length_of(a) == length_of(b)
 
@@ -184,14 +184,3 @@ pub fn Route.distance(self) -> Int { @moves.sum(move => @job.distance(move)) }
 pub fn Route.arriving_end(self) -> End { @moves[@moves.size - 1].lead }
 
 pub fn Route.destination(self) -> TrackId { @moves[@moves.size - 1].berth()[0].track }
-
-// The train, as it stands once the route has been driven.
-pub fn Route.parked_train(self) -> Cut {
-  claim result.vehicles == @job.train().vehicles
-
-  run = @moves[@moves.size - 1].berth()[0]
-  (train, clearance) = (@job.train(), @job.yard.clearance)
-  offset = if run.is_forward { Int(clearance) } else { run.length - clearance - train.length() }
-  faces_forward = run.is_forward == (@arriving_end() == :front)
-  Cut { ..train, track: run.track, offset, faces_forward }
-}

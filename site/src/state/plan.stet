@@ -3,6 +3,7 @@ import json { Json }
 import storage
 import /site/src/model/cut { CutId }
 import /site/src/model/track { TrackId }
+import /site/src/routing/arrival
 import /site/src/routing/job { Job }
 import /site/src/routing/move { End }
 import /site/src/routing/search { Goal }
@@ -40,5 +41,5 @@ pub fn start_over() { @request.set(Request {}) }
 // Leaves the train at its destination, so that the next move can be planned from there.
 pub fn carry_out() {
   driven = @route else return
-  document.change(yard => yard.put_cut(driven.job.train_id, driven.parked_train()))
+  document.change(yard => arrival.carry_out(edit yard, driven))
 }

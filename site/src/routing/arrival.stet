@@ -1,0 +1,84 @@
+// Where a route leaves its train, once the move is marked as done.
+import /site/src/model/cut { Cut, CutId }
+import /site/src/model/yard { Yard }
+import ./move { length_of }
+import ./rules
+import ./trip { Route }
+
+// The train, as it stands once the route has been driven.
+pub fn parked_train(route: Route) -> Cut {
+  spec job = route.job
+  spec last = route.moves[route.moves.size - 1]
+  spec entry = last.path[last.stand]
+
+  // It's the same train, in the same order.
+  claim result.name == job.train().name and result.vehicles == job.train().vehicles
+
+  // It stands on just the rails where the last move stopped.
+  claim result.track == entry.track
+    and length_of(last.path[..last.stand]) + entry.span_of(result).near == job.stop(last)
+
+  // Its locomotive points the way that the train went if it led, and the way that it came if not.
+  claim job.yard.tracks.get(result.track) is some(track)
+    and (if result.faces_forward { track.to } else { track.from })
+      == (if last.lead == :front { entry.to } else { entry.from })
+  claim is_out_of_the_way(job.yard, job.train_id, result)
+
+  proof entry_is_free(route)
+
+  run = route.moves[route.moves.size - 1].berth()[0]
+  (train, clearance) = (route.job.train(), route.job.yard.clearance)
+  offset = if run.is_forward { Int(clearance) } else { run.length - clearance - train.length() }
+  faces_forward = run.is_forward == (route.arriving_end() == :front)
+  Cut { ..train, track: run.track, offset, faces_forward }
+}
+
+// The last move sets off before it comes to the destination, so nothing there is behind the train.
+proof fn entry_is_free(route: Route) {
+  spec job = route.job
+  spec last = route.moves[route.moves.size - 1]
+  spec entry = last.path[last.stand]
+  claim every id, cut in job.yard.cuts {
+    if id != job.train_id and cut.track == entry.track {
+      entry.span_of(cut).near >= job.room_needed()
+    }
+  }
+
+  if route.moves.size > 1 {
+    spec before = route.moves[route.moves.size - 2]
+    trip.mirrored_lengths(last.path[..before.berth().size], before.berth())
+    prove length_of(last.path[..before.berth().size]) <= length_of(last.path[..last.stand])
+  }
+
+  prove last.start <= length_of(last.path[..last.stand])
+  prove rules.hits_nothing(job, last)
+}
+
+// The train keeps the clearance from both ends of its track, so it blocks no switch, and from
+// whatever else is parked there.
+spec fn is_out_of_the_way(yard: Yard, train_id: CutId, train: Cut) -> Bool {
+  yard.tracks.get(train.track) is some(track)
+    and train.offset >= yard.clearance
+    and train.end_offset() + yard.clearance <= track.length
+    and every id, other in yard.cuts {
+      if id != train_id and other.track == train.track {
+        train.end_offset() + yard.clearance <= other.offset
+          or other.end_offset() + yard.clearance <= train.offset
+      }
+    }
+}
+
+pub fn carry_out(edit yard: Yard, route: Route) {
+  // The yard that the route was found in never refuses it.
+  claim if identical(old yard, route.job.yard) { succeeds }
+  claim if succeeds { yard.cuts.get(route.job.train_id) == parked_train(route) }
+
+  // Nothing else moves.
+  claim every id: CutId {
+    id == route.job.train_id or yard.cuts.get(id) == (old yard).cuts.get(id)
+  }
+
+  claim identical(yard.tracks, old yard.tracks) and identical(yard.points, old yard.points)
+
+  yard.put_cut(route.job.train_id, parked_train(route))
+}

@@ -1,0 +1,22 @@
+import /site/src/model/sketch { Sketch, track_named }
+import ./move { End }
+import ./search { Goal }
+import ./yards { job_in, with_loop }
+
+// The train's offset afterward, and whether it faces east.
+fn shunt(edit sketch: Sketch, track: Str, lead: End) -> (Int, Bool) {
+  goal = Goal { track: track_named(sketch.yard, track), lead }
+  :found(route) = search.find(job_in(sketch), goal) else panic("there should be a route")
+  carry_out(edit sketch.yard, route)
+  train = sketch.yard.cuts[route.job.train_id]
+  expect train.track == goal.track
+  (train.offset, train.faces_forward)
+}
+
+test "a train faces the same way after any reversals, and the other way after a loop" {
+  var sketch = with_loop(100, 200)
+  expect shunt(edit sketch, "Quay", :rear) == (100 - 5 - 52, true)
+  expect shunt(edit sketch, "Neck", :front) == (5, true)
+  expect shunt(edit sketch, "Siding", :front) == (100 - 5 - 52, false)
+  expect shunt(edit sketch, "Neck", :rear) == (5, false)
+}
