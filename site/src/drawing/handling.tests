@@ -3,7 +3,7 @@ import /site/src/model/examples { Example }
 import /site/src/model/sketch { Sketch, cut_named }
 import /site/src/routing/advice
 import /site/src/routing/arrival
-import /site/src/routing/card
+import /site/src/routing/card { Card }
 import /site/src/routing/job { Job }
 import /site/src/routing/search { Goal }
 import ./figures
@@ -62,7 +62,7 @@ test "after any edits, each route can be written out, drawn and carried out" (st
   for track in yard.tracks.keys() {
     match search.find(job, Goal { track }) {
       :found(route) => {
-        expect card.steps(route).all(step => step.distance > 0)
+        expect Card(route).steps.all(step => step.distance > 0)
         expect figures.flags_of(layout, route).all(at => at.length().is_finite())
         var after = copy yard
         arrival.carry_out(edit after, route)

@@ -1,20 +1,41 @@
 // What the move card tells the crew about a route.
-import /site/src/model/cut { Cut }
+import /site/src/model/cut { Cut, Vehicle }
 import /site/src/model/track { PointId, TrackId }
 import /site/src/model/wiring { Side }
 import /site/src/model/yard { Yard }
+import ./card_rules
+import ./coupling
 import ./job { Job }
 import ./move { End, Move, Run, length_of }
+import ./rules
 import ./trip { Route }
 
 pub data Setting {
+  at: Size,  // The switch is at the start of the run that has this index in the move's path.
   switch: PointId,
   branch: TrackId,
   side: Side,
   is_repeat: Bool,  // The train has been over this switch earlier in the same move.
 }
 
-pub data Step { lead: End, distance: Int, settings: List<Setting>, stop: Text, room: Text }
+pub data Step { direction: Text, distance: Int, settings: List<Setting>, stop: Text, room: Text }
+
+// `order` has the vehicles as they come onto the destination.
+pub data Card { arrival: Text, order: List<Vehicle>, steps: List<Step> }
+
+pub fn Card.new(route: Route) -> Card {
+  claim result.steps.size == route.moves.size
+  claim every i, move in route.moves { card_rules.describes(route.job, move, result.steps[i]) }
+  claim route.moves.last() is some(last)
+    and card_rules.announces(route.job.train().vehicles, last.lead, result)
+
+  (train, lead) = (route.job.train(), route.arriving_end())
+  Card {
+    arrival: arrival(train, lead),
+    order: coupling.passing_order(train.vehicles, lead),
+    steps: route.moves.map(move => step_for(route.job, move)),
+  }
+}
 
 pub fn direction(train: Cut, lead: End) -> Text {
   if train.vehicles.size == 1 {
@@ -24,28 +45,42 @@ pub fn direction(train: Cut, lead: End) -> Text {
   if lead == :front { "Locomotive first" } else { "Wagons first" }
 }
 
-pub fn arrival(train: Cut, lead: End) -> Text {
+fn arrival(train: Cut, lead: End) -> Text {
   if train.vehicles.size == 1 { return "The locomotive arrives {lead.name} first" }
 
   if lead == :front { return "The locomotive arrives first" }
   "The wagons arrive first, led by {train.vehicles[train.vehicles.size - 1].title()}"
 }
 
-pub fn steps(route: Route) -> List<Step> {
-  route.moves.map(move => Step {
-    lead: move.lead,
-    distance: route.job.distance(move),
-    settings: settings(route.job, move),
-    stop: describe_stop(route.job, move),
-    room: describe_room(route.job, move.berth()),
-  })
+fn step_for(job: Job, move: Move) -> Step {
+  proved require rules.keeps_to_the_rails(job, move.path)
+  claim card_rules.describes(job, move, result)
+
+  Step {
+    direction: direction(job.train(), move.lead),
+    distance: job.distance(move),
+    settings: settings(job, move),
+    stop: describe_stop(job, move),
+    room: describe_room(job, move.berth()),
+  }
 }
 
 // The switches that are ahead of the train when it sets off, in the order that it comes to them.
-pub fn settings(job: Job, move: Move) -> List<Setting> {
+fn settings(job: Job, move: Move) -> List<Setting> {
+  proved require rules.keeps_to_the_rails(job, move.path)
+  claim card_rules.sets_the_way(job, move, result)
+
   head = move.start + job.train().length()
   var found = List<Setting>()
   for i in 1..move.path.size {
+    invariant every setting in found { setting.at < i and card_rules.is_right(job, move, setting) }
+    invariant every k in 1..found.size { found[k - 1].at < found[k].at }
+    invariant every at in 1..i {
+      if card_rules.is_switch_ahead(job, move, at) {
+        any setting in found { setting.at == at }
+      }
+    }
+
     (before, after) = (move.path[i - 1], move.path[i])
     switch = after.from
     if not job.yard.is_switch(switch) or length_of(move.path[..i]) < head { continue }
@@ -53,6 +88,7 @@ pub fn settings(job: Job, move: Move) -> List<Setting> {
     branch = if job.yard.points[switch].toe == before.track { after.track } else { before.track }
     is_repeat = move.path[1..i].any(run => run.from == switch)
     found.push(Setting {
+      at: i,
       switch,
       branch,
       side: wiring.side_of(job.yard, switch, branch),

@@ -5,7 +5,7 @@ import ./yards { job_in, one_switch, with_loop }
 fn steps_to_quay(sketch: Sketch) -> List<Step> {
   goal = Goal { track: track_named(sketch.yard, "Quay") }
   :found(route) = search.find(job_in(sketch), goal) else panic("there should be a route")
-  steps(route)
+  Card(route).steps
 }
 
 fn written(yard: Yard, step: Step) -> List<Text> {

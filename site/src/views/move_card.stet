@@ -1,16 +1,14 @@
 // The card that the crew takes with them.
 import icons { Icon }
-import /site/src/model/cut { Cut }
 import /site/src/model/yard { Yard }
-import /site/src/routing/card { Setting, Step }
-import /site/src/routing/coupling
-import /site/src/routing/move { End }
+import /site/src/routing/card { Card, Setting, Step }
 import /site/src/routing/trip { Route }
 import /site/src/state/playback
 
 pub view MoveCard(route: Route) {
   yard = route.job.yard
   train = route.job.train()
+  written = Card(route)
 
   <article class="move-card" aria-label="Move card">
     <header>
@@ -25,9 +23,9 @@ pub view MoveCard(route: Route) {
         " · {route.distance().with_commas()} m"
       </p>
     </header>
-    <Arrival train={train} lead={route.arriving_end()}/>
+    <Arrival written={written}/>
     <ol class="steps">
-      for index, step in card.steps(route) key index {
+      for index, step in written.steps key index {
         <StepRow route={route} index={index} step={step}/>
       }
     </ol>
@@ -35,13 +33,13 @@ pub view MoveCard(route: Route) {
   </article>
 }
 
-view Arrival(train: Cut, lead: End) {
+view Arrival(written: Card) {
   <section class="arrives">
-    <h3>{card.arrival(train, lead)}</h3>
+    <h3>{written.arrival}</h3>
     <div>
       <Icon name={icons.chevrons_left}/>
       <ol aria-label="Order of arrival">
-        for i, vehicle in coupling.passing_order(train.vehicles, lead) key i {
+        for i, vehicle in written.order key i {
           <li class="kind-{vehicle.kind.name}">{vehicle.title()}</li>
         }
       </ol>
@@ -61,7 +59,7 @@ view StepRow(route: Route, index: Size, step: Step) {
       "{index + 1}"
     </button>
     <div>
-      <h3>"{card.direction(route.job.train(), step.lead)}, {step.distance.with_commas()} m"</h3>
+      <h3>"{step.direction}, {step.distance.with_commas()} m"</h3>
       <ul class="settings">
         for i, setting in step.settings key i {
           <SettingRow yard={route.job.yard} setting={setting}/>

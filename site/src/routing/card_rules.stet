@@ -1,0 +1,78 @@
+// What a move card must never get wrong about its route. These definitions never run, and card.stet
+// proves that every card meets them.
+import /site/src/model/cut { Vehicle }
+import /site/src/model/track { PointId, TrackId }
+import /site/src/model/wiring { Side }
+import ./card { Card, Setting, Step }
+import ./job { Job }
+import ./move { End, Move, length_of }
+
+// The run that has this index starts at a switch, which is ahead of the train as it sets off.
+pub spec fn is_switch_ahead(job: Job, move: Move, at: Int) -> Bool {
+  0 < at < move.path.size
+    and job.yard.is_switch(move.path[at].from)
+    and length_of(move.path[..at]) >= move.start + job.train().length()
+}
+
+// The result is optional so that a proof needn't show that side_of returns.
+fn drawn_side(job: Job, switch: PointId, branch: TrackId) -> Side? {
+  wiring.side_of(job.yard, switch, branch)
+}
+
+// A switch that's set this way joins the very two tracks that the train takes there.
+pub spec fn is_right(job: Job, move: Move, setting: Setting) -> Bool {
+  if not is_switch_ahead(job, move, setting.at) { return false }
+
+  (before, after) = (move.path[setting.at - 1], move.path[setting.at])
+  toe = job.yard.points.get(setting.switch)?.toe
+  setting.switch == after.from
+    and ((toe == before.track and setting.branch == after.track)
+      or (toe == after.track and setting.branch == before.track))
+    and toe != setting.branch
+    and drawn_side(job, setting.switch, setting.branch) == setting.side
+    and setting.is_repeat
+      == any earlier in 1..setting.at { move.path[earlier].from == setting.switch }
+}
+
+// Each switch that's ahead is listed once for each time that the train comes to it, in that order.
+pub spec fn sets_the_way(job: Job, move: Move, settings: [Setting]) -> Bool {
+  (every setting in settings { is_right(job, move, setting) })
+    and (every i in 1..settings.size { settings[i - 1].at < settings[i].at })
+    and every at in 1..move.path.size {
+      if is_switch_ahead(job, move, at) {
+        any setting in settings { setting.at == at }
+      }
+    }
+}
+
+// The step sends the train off with the right end first, along the move's path, and to its stop.
+pub spec fn describes(job: Job, move: Move, step: Step) -> Bool {
+  sets_the_way(job, move, step.settings)
+    and move.start + step.distance == job.stop(move)
+    and match move.lead {
+      :front => step.direction == "Locomotive first" or step.direction == "Forward"
+      :rear => step.direction == "Wagons first" or step.direction == "Backward"
+    }
+}
+
+// The card says that this end arrives first, and lists the vehicles from that end.
+pub spec fn announces(vehicles: [Vehicle], lead: End, written: Card) -> Bool {
+  last = vehicles.last() else return false
+  is_alone = vehicles.size == 1
+  match lead {
+    :front => written.order == vehicles
+      and written.arrival
+        == if is_alone {
+          "The locomotive arrives front first"
+        } else {
+          "The locomotive arrives first"
+        }
+    :rear => written.order == vehicles.reversed()
+      and written.arrival
+        == if is_alone {
+          "The locomotive arrives rear first"
+        } else {
+          "The wagons arrive first, led by {last.title()}"
+        }
+  }
+}
