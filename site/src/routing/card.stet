@@ -86,7 +86,7 @@ fn settings(job: Job, move: Move) -> List<Setting> {
     if not job.yard.is_switch(switch) or length_of(move.path[..i]) < head { continue }
 
     branch = if job.yard.points[switch].toe == before.track { after.track } else { before.track }
-    is_repeat = move.path[1..i].any(run => run.from == switch)
+    is_repeat = has_been_over(move, i)
     found.push(Setting {
       at: i,
       switch,
@@ -97,6 +97,19 @@ fn settings(job: Job, move: Move) -> List<Setting> {
   }
 
   found
+}
+
+// A path may begin with a switch that the train stopped just short of, and that doesn't count.
+fn has_been_over(move: Move, at: Size) -> Bool {
+  claim result == card_rules.is_passed_again(move, at)
+
+  for i in 1..at {
+    if move.path[i].from == move.path[at].from and length_of(move.path[..i]) > move.start {
+      return true
+    }
+  }
+
+  false
 }
 
 fn describe_stop(job: Job, move: Move) -> Text {

@@ -54,3 +54,17 @@ test "a switch that the train is parked right up against is listed" {
   sketch.yard.put_cut(job.train_id, Cut { ..job.train(), offset: 48 })
   expect written(sketch.yard, steps_to_quay(sketch)[0]) == ["1 right Siding"]
 }
+
+test "a switch that the train stopped short of isn't one that it has been over" {
+  // The head stops 57 m along the neck. The train sets back round a loop, to the neck's far end.
+  neck = each(56, 57, 60)
+  var sketch = one_switch(neck)
+  sketch.track("Pier", (20, 0), (30, 0), 100)
+  sketch.track("Bend", (0, 4), (0, 8), 100)
+  sketch.track("Return", (0, 8), (20, 0), 100)
+  goal = Goal { track: track_named(sketch.yard, "Pier"), lead: :rear }
+  :found(route) = search.find(job_in(sketch), goal) else panic("there should be a route")
+  [_, back] = Card(route).steps else panic("there should be two moves")
+  expect written(sketch.yard, back) == ["1 left Quay", "2 left Return"]
+  expect back.settings[1].is_repeat == (neck == 56)
+}

@@ -30,8 +30,14 @@ pub spec fn is_right(job: Job, move: Move, setting: Setting) -> Bool {
       or (toe == after.track and setting.branch == before.track))
     and toe != setting.branch
     and drawn_side(job, setting.switch, setting.branch) == setting.side
-    and setting.is_repeat
-      == any earlier in 1..setting.at { move.path[earlier].from == setting.switch }
+    and setting.is_repeat == is_passed_again(move, setting.at)
+}
+
+// The tail has gone over this run's starting point earlier in the move.
+pub spec fn is_passed_again(move: Move, at: Size) -> Bool {
+  at < move.path.size and any earlier in 1..at {
+    move.path[earlier].from == move.path[at].from and length_of(move.path[..earlier]) > move.start
+  }
 }
 
 // Each switch that's ahead is listed once for each time that the train comes to it, in that order.

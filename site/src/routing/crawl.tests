@@ -8,7 +8,7 @@ import ./random_yards { small_yard, varied_yard, train }
 import ./search { Goal }
 
 // One meter of track, and the way that the train is crossing it.
-data Meter { track: TrackId, at: Int, step: Int }
+pub data Meter { track: TrackId, at: Int, step: Int }
 
 // `body` is the latest meters that the train has claimed. The last ones are its clearance ahead.
 data Crawler { body: List<Meter>, is_front_first: Bool }
@@ -16,7 +16,7 @@ data Crawler { body: List<Meter>, is_front_first: Bool }
 // Where a train may go once it has stopped beyond a switch. README.md allows only the other branch.
 type SettingBack = other_branch | any_way
 
-fn is_taken(yard: Yard, track: TrackId, at: Int) -> Bool {
+pub fn is_taken(yard: Yard, track: TrackId, at: Int) -> Bool {
   yard.cuts.any(
     (id, cut) => id != train and cut.track == track and cut.offset <= at < cut.end_offset()
   )
@@ -28,12 +28,12 @@ fn first_meter(yard: Yard, point: PointId, id: TrackId) -> Meter {
   Meter { track: id, at: track.length - 1, step: -1 }
 }
 
-fn point_ahead(yard: Yard, meter: Meter) -> PointId {
+pub fn point_ahead(yard: Yard, meter: Meter) -> PointId {
   if meter.step > 0 { yard.tracks[meter.track].to } else { yard.tracks[meter.track].from }
 }
 
 // The meters that come after this one, whether or not a train could get to them.
-fn next_meters(yard: Yard, meter: Meter) -> List<Meter> {
+pub fn next_meters(yard: Yard, meter: Meter) -> List<Meter> {
   if 0 <= meter.at + meter.step < yard.tracks[meter.track].length {
     return [Meter { ..meter, at: meter.at + meter.step }]
   }
@@ -62,13 +62,15 @@ fn free_meters(yard: Yard, body: [Meter]) -> List<Meter> {
 }
 
 // Whether a wagon stands on any line of this many meters that begins with `first`.
-fn is_fouling(yard: Yard, first: Meter, meters: Int) -> Bool {
+pub fn is_fouling(yard: Yard, first: Meter, meters: Int) -> Bool {
   if meters == 0 { return false }
   is_taken(yard, first.track, first.at)
     or next_meters(yard, first).any(next => is_fouling(yard, next, meters - 1))
 }
 
-fn turn(body: [Meter]) -> List<Meter> { body.reversed().map(it => Meter { ..it, step: -it.step }) }
+pub fn turn(body: [Meter]) -> List<Meter> {
+  body.reversed().map(it => Meter { ..it, step: -it.step })
+}
 
 // For each track and leading end, the fewest reversals and then the least distance to stop there.
 fn crawl(yard: Yard, setting_back: SettingBack) -> Map<(TrackId, Bool), (Int, Int)> {

@@ -1,0 +1,153 @@
+// Has a crew drive a train by its card alone, a meter at a time. They never see the route. A switch
+// stays as they last set it, which is how the ones that are under the train at a reversal are left.
+import /site/src/model/cut { Cut }
+import /site/src/model/track { PointId, TrackId }
+import /site/src/model/wiring { Side }
+import /site/src/model/yard { Yard }
+import ./arrival
+import ./card { Card, Step }
+import ./crawl { Meter, is_fouling, is_taken, next_meters, point_ahead, turn }
+import ./job { Job }
+import ./move { End }
+import ./random_yards { train, varied_yard }
+import ./search { Goal }
+
+// `body` has the meters under the train, from its tail, and `numbers` has the vehicle on each.
+data Crew {
+  body: List<Meter>,
+  numbers: List<u32>,
+  is_front_first: Bool = true,
+  lies_for: Map<PointId, TrackId> = Map(),
+}
+
+fn Crew.new(cut: Cut) -> Crew {
+  numbers = cut.vehicles.flat_map(it => List.filled(it.length, it.number)).reversed()
+  body = List.filled_by(numbers.size, n => Meter { track: cut.track, at: cut.offset + n, step: 1 })
+  Crew { body: if cut.faces_forward { body } else { turn(body) }, numbers }
+}
+
+fn Crew.face(edit self, is_front_first: Bool) {
+  if is_front_first == @is_front_first { return }
+  @body = turn(@body)
+  @numbers.reverse()
+  @is_front_first = is_front_first
+}
+
+// They set the switches as they come to them, and look as far as the clearance beyond the stop.
+fn Crew.follow(edit self, yard: Yard, step: Step) {
+  @face(step.direction == "Locomotive first" or step.direction == "Forward")
+  var line = copy @body, settings = step.settings.reversed()
+  for _ in 0..step.distance + yard.clearance {
+    head = copy line[line.size - 1]
+    var ways = next_meters(yard, head)
+    if ways.size == 2 {
+      switch = point_ahead(yard, head)
+      setting = settings.pop() else panic("the card leaves out a switch")
+      expect setting.switch == switch
+        and setting.is_repeat == switches_on(yard, line).any(it => it.0 == switch)
+      expect (seen_from_toe(yard, switch, setting.branch) else setting.side) == setting.side
+      @lies_for[switch] = setting.branch
+      expect ways.all(
+        way => @joins(yard, switch, head, way) or not is_fouling(yard, way, yard.clearance)
+      )
+      ways.retain(way => @joins(yard, switch, head, way))
+    }
+
+    [next] = ways else panic("the train is off the rails")
+    expect not is_taken(yard, next.track, next.at)
+    line.push(next)
+
+    // No switch lies against the train, or has been thrown under it.
+    under = switches_on(yard, line[line.size - @numbers.size - 1..])
+    expect under.all(((point, before, after)) => @joins(yard, point, before, after))
+  }
+
+  expect settings.is_empty()
+  @body = line[step.distance..step.distance + @numbers.size]
+}
+
+fn Crew.joins(self, yard: Yard, switch: PointId, a: Meter, b: Meter) -> Bool {
+  (toe, branch) = (yard.points[switch].toe, copy @lies_for.get(switch))
+  (toe == a.track and branch == b.track) or (toe == b.track and branch == a.track)
+}
+
+// Each switch along a line, with the meters on either side of it.
+fn switches_on(yard: Yard, line: [Meter]) -> List<(PointId, Meter, Meter)> {
+  var found = List<(PointId, Meter, Meter)>()
+  for i in 1..line.size {
+    if line[i - 1].track != line[i].track and next_meters(yard, line[i - 1]).size == 2 {
+      found.push((point_ahead(yard, line[i - 1]), line[i - 1], line[i]))
+    }
+  }
+
+  found
+}
+
+// Going clockwise round a switch, the left branch comes next after the toe. It's none if two of the
+// tracks leave in just the same direction.
+fn seen_from_toe(yard: Yard, switch: PointId, branch: TrackId) -> Side? {
+  toe = yard.points[switch].toe else panic("a switch has a toe")
+  tracks = [toe, branch] + yard.tracks_at(switch).filter(id => id != toe and id != branch)
+  here = yard.points[switch].spot
+  ends = tracks.map(id => yard.points[yard.tracks[id].other_end(switch)].spot)
+  rays = ends.map(end => (end.x - here.x, end.y - here.y))
+  var clockwise = 0
+  for i, a in rays {
+    b = rays[(i + 1) % 3]
+    cross = a.0 * b.1 - a.1 * b.0
+    if cross == 0 and a.0 * b.0 + a.1 * b.1 > 0 { return none }
+    clockwise += cross.clamp(-1, 1)
+  }
+
+  if clockwise > 0 { Side.left } else { Side.right }
+}
+
+// The names of the tracks under the train, from its tail.
+fn Crew.stands_on(self, yard: Yard) -> Text {
+  var tracks = List<TrackId>()
+  for meter in @body {
+    if tracks.last() != meter.track { tracks.push(meter.track) }
+  }
+
+  tracks.map(id => "{yard.tracks[id].name}").join(", ")
+}
+
+fn drive(yard: Yard, written: Card) -> Crew {
+  var crew = Crew(yard.cuts[train])
+  for step in written.steps {
+    crew.follow(yard, step)
+    expect step.stop.replace(" and ", ", ").starts_with("Stop on {crew.stands_on(yard)}, tail")
+  }
+
+  crew
+}
+
+test "a crew that follows the card arrives as it says, just where the page then parks the train" {
+  set_time_limit(180s)
+  var reversals = 0, repeats = 0
+  for seed in 0..8000 {
+    yard = varied_yard(seed)
+    for track in yard.tracks.keys() {
+      for lead in End.all {
+        :found(route) = search.find(Job(yard, train), Goal { track, lead }) else continue
+        written = Card(route)
+        var crew = drive(yard, written)
+        expect crew.body.all(meter => meter.track == track)
+        expect crew.is_front_first == (lead == :front)
+        expect written.order.flat_map(it => List.filled(it.length, it.number))
+          == crew.numbers.reversed()
+
+        var after = copy yard
+        arrival.carry_out(edit after, route)
+        parked = Crew(after.cuts[train])
+        crew.face(true)
+        expect (crew.body, crew.numbers) == (parked.body, parked.numbers)
+
+        reversals += written.steps.size - 1
+        repeats += written.steps.sum(step => step.settings.count(it => it.is_repeat))
+      }
+    }
+  }
+
+  expect reversals >= 2000 and repeats >= 400
+}
