@@ -15,7 +15,8 @@ experimental.
 for one end to arrive first. The move card lists each move's switch settings, where it stops and how
 much room there is, and says which end arrives first. You can play the route, print the card, or
 mark the move as done. Drag some parked wagons, and the route follows. If there's no route, the page
-says why, and looks for wagons to clear or leave behind that would open one.
+says why, and looks for parked wagons to clear, or the fewest to uncouple, that would open one. It
+says whether uncoupled wagons can be left where they stand, or have to be cleared off the track.
 
 **Edit the yard.** Lay track by dragging. Where three tracks meet there's a switch, and its toe is
 guessed from the shape until you choose another. Enter the real lengths, mark the quays, park wagons

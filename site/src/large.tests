@@ -43,5 +43,5 @@ test "a yard of 143 tracks gets its route" with test_tabs {
 test "the whole of that yard is searched when there's no route" with test_tabs {
   set_time_limit(120s)
   expect open_yard(lattice(40, 100)).texts(css(".no-route li"))
-    == ["Take 15 wagons away from the rear, to make the train 82 m long."]
+    == ["Leave 15 wagons from the rear standing on Siding, to make the train 82 m long."]
 }

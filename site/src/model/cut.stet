@@ -50,6 +50,27 @@ pub fn Cut.end_offset(self) -> Int {
 
 pub fn Cut.is_train(self) -> Bool { @vehicles[0].kind == :locomotive }
 
+// The front and the rear of a cut that's uncoupled behind this many vehicles. None of them moves.
+pub fn Cut.divided(self, kept: Size) -> (Cut, Cut) {
+  require 0 < kept < @vehicles.size
+
+  spec near = if @faces_forward { result.1 } else { result.0 }
+  spec far = if @faces_forward { result.0 } else { result.1 }
+  claim result.0.vehicles == @vehicles[..kept] and result.1.vehicles == @vehicles[kept..]
+  claim every part in [near, far] {
+    part.track == @track and part.faces_forward == @faces_forward
+  }
+
+  claim near.offset == @offset
+    and far.offset == near.end_offset()
+    and far.end_offset() == @end_offset()
+
+  var front = Cut { ..self, vehicles: @vehicles[..kept] }
+  var rear = Cut { ..self, vehicles: @vehicles[kept..] }
+  if @faces_forward { front.offset = rear.end_offset() } else { rear.offset = front.end_offset() }
+  (front, rear)
+}
+
 pub fn Cut.overlaps(self, other: Cut) -> Bool {
   claim result
     == (@track == other.track and any meter: Int { covers(self, meter) and covers(other, meter) })

@@ -62,14 +62,22 @@ fn Trials.clear_the_way(edit self, job: Job, goal: Goal) -> Text? {
   if names.is_empty() { none } else { "Clear {listed(names, last_word: "or")}." }
 }
 
+// Uncoupled wagons are often in the way, so this says whether they may be left standing.
 fn Trials.shorten(edit self, job: Job, goal: Goal) -> Text? {
-  vehicles = job.train().vehicles
-  for kept in reverse 1..vehicles.size {
-    shorter = made_of(job, vehicles[..kept])
-    if @works(shorter, goal) {
-      count = (vehicles.size - kept).with_noun("wagon", "wagons")
-      return "Take {count} away from the rear, to make the train {shorter.train().length()} m long."
+  for kept in reverse 1..job.train().vehicles.size {
+    (front, rear) = job.train().divided(kept)
+    shorter = with_cut(job, job.train_id, front)
+    if not @works(shorter, goal) { continue }
+
+    wagons = rear.vehicles.size.with_noun("wagon", "wagons")
+    track = job.yard.tracks[rear.track].name
+    aim = "to make the train {front.length()} m long"
+    if @works(with_cut(shorter, spare_id(job), rear), goal) {
+      return "Leave {wagons} from the rear standing on {track}, {aim}."
     }
+
+    them = if rear.vehicles.size == 1 { "it" } else { "them" }
+    return "Uncouple {wagons} from the rear and clear {them} off {track}, {aim}."
   }
 
   none
@@ -113,18 +121,23 @@ fn without(job: Job, cuts: [CutId]) -> Job {
   Job(yard, job.train_id)
 }
 
-fn made_of(job: Job, vehicles: [Vehicle]) -> Job {
+// The cut has to stand on rails that the whole train stood on.
+fn with_cut(job: Job, id: CutId, cut: Cut) -> Job {
   var yard = job.yard
-  yard.put_cut(job.train_id, Cut { ..job.train(), vehicles }) catch _ {
-    panic("a shorter train fits where a longer one did")
-  }
-
+  yard.put_cut(id, cut) catch _ { panic("a part of a train fits where all of it did") }
   Job(yard, job.train_id)
+}
+
+fn spare_id(job: Job) -> CutId {
+  var number = 0
+  while job.yard.cuts.has(CutId(number)) { number += 1 }
+  CutId(number)
 }
 
 // The same job for the smallest train that there can be.
 fn shrunk(job: Job) -> Job {
-  var yard = made_of(job, [Vehicle { ..job.train().vehicles[0], length: 3 }]).yard
+  tiny = Cut { ..job.train(), vehicles: [Vehicle { ..job.train().vehicles[0], length: 3 }] }
+  var yard = with_cut(job, job.train_id, tiny).yard
   yard.clearance = 1
   Job(yard, job.train_id)
 }

@@ -1,4 +1,6 @@
 import /site/src/model/sketch { Sketch, track_named }
+import /site/src/model/yard { Yard }
+import ./random_yards { train, varied_yard }
 import ./yards { job_in, one_switch, with_loop }
 
 fn advice_for(sketch: Sketch, track: Str) -> Advice {
@@ -8,8 +10,9 @@ fn advice_for(sketch: Sketch, track: Str) -> Advice {
 test "a short neck calls for as few wagons to go as will do" {
   advice = advice_for(one_switch(42), "Quay")
   expect advice.cause == "Switch 1 has 42 m to reverse in, and the train needs 62 m."
-  expect advice.remedies == ["Take 1 wagon away from the rear, to make the train 32 m long."]
-  expect advice_for(one_switch(41), "Quay").remedies[0].starts_with("Take 2 wagons")
+  expect advice.remedies
+    == ["Leave 1 wagon from the rear standing on Siding, to make the train 32 m long."]
+  expect advice_for(one_switch(41), "Quay").remedies[0].starts_with("Leave 2 wagons")
   expect advice_for(one_switch(21), "Quay").remedies.is_empty()
 }
 
@@ -40,4 +43,59 @@ test "the room beyond a switch is that of its longest line" {
 test "a loop can be too short for the train" {
   sketch = with_loop(5, 40)
   expect advice_for(sketch, "Quay").cause.starts_with("A loop on the way is too short")
+}
+
+test "wagons that would bar the way out have to be cleared, and not just left behind" {
+  var sketch = one_switch(42)
+  job = job_in(sketch)
+  sketch.yard.put_cut(job.train_id, Cut { ..job.train(), faces_forward: false })
+  expect advice_for(sketch, "Quay").remedies
+    == ["Uncouple 1 wagon from the rear and clear it off Siding, to make the train 32 m long."]
+}
+
+// Each yard that a foreman could be left with, who does just what the words say.
+fn followed(yard: Yard, remedy: Str) -> List<Yard> {
+  words = remedy.words().list()
+  if words[0] == "Clear" {
+    return yard.cuts.filter_map((id, cut) => {
+      if not remedy.contains("{cut.name} off {yard.tracks[cut.track].name}") { return none }
+      var cleared = copy yard
+      cleared.remove_cut(id)
+      some(cleared)
+    })
+  }
+
+  whole = yard.cuts[train]
+  kept = whole.vehicles.size - (words[1].to_int() else panic("it should say how many"))
+  var front = Cut { ..whole, vehicles: whole.vehicles[..kept] }
+  var rear = Cut { ..whole, vehicles: whole.vehicles[kept..] }
+  if whole.faces_forward { front.offset += rear.length() } else { rear.offset += front.length() }
+  expect remedy.ends_with("the train {front.length()} m long.")
+
+  var after = copy yard
+  after.put_cut(train, front)
+  if not remedy.contains(" off {yard.tracks[whole.track].name},") { after.put_cut(CutId(99), rear) }
+  [after]
+}
+
+test "every remedy opens a route, if it's followed to the letter" {
+  set_time_limit(180s)
+  var given = Map<Text, Int>()
+  for seed in 0..1500 {
+    yard = varied_yard(seed)
+    for track in yard.tracks.keys() {
+      for goal in [Goal { track }, Goal { track, lead: :front }, Goal { track, lead: :rear }] {
+        if search.find(Job(yard, train), goal) is not :no_route { continue }
+        for remedy in advise(Job(yard, train), goal).remedies {
+          results = followed(yard, remedy)
+          works =
+            results.size > 0 and results.all(it => search.find(Job(it, train), goal) is :found(_))
+          expect (seed, remedy, works) == (seed, remedy, true)
+          given.get_or_insert(remedy.cut(' ').0, 0) += 1
+        }
+      }
+    }
+  }
+
+  expect ["Clear", "Leave", "Uncouple"].all(verb => (given.get(verb) else 0) >= 100)
 }

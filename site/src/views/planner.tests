@@ -70,7 +70,7 @@ test "with no route, the page says why and draws none" {
   tab.click("Wagons")
   expect tab.texts(css(".no-route p")) == ["It can get there, but only with its other end first."]
   expect tab.texts(css(".no-route li"))
-    == ["Take 2 wagons away from the rear, to make the train 42 m long."]
+    == ["Uncouple 2 wagons from the rear and clear them off Siding 2, to make the train 42 m long."]
   expect tab.count(css(".way")) == 0 and tab.is_disabled("Play")
   expect tab.attribute(css(".out-of-reach"), "d") == "M600 460L860 460"
 }
