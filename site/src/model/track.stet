@@ -1,5 +1,6 @@
 // The fixed parts of a yard: sections of track, and the points where they end.
 import json { Json }
+import unicode
 
 pub type PointId = distinct Int
 pub type TrackId = distinct Int
@@ -10,6 +11,11 @@ pub type Name = Text where 1 <= it.char_count() <= 30, "A name has 1 to 30 chara
 pub type TrackLength = Int where 1 <= it <= 9999, "A track is 1 to 9999 m long."
 pub type GridLine = Int where -500 <= it <= 500
 
+// Case doesn't tell one name from another.
+pub fn folded(name: Str) -> Text { unicode.lower(name) }
+
+pub fn are_alike(a: Str, b: Str) -> Bool { folded(a) == folded(b) }
+
 // A place on the schematic's grid. It decides how things are drawn, and never how long they are.
 pub data Spot is Json { x: GridLine, y: GridLine }
 
@@ -18,6 +24,10 @@ pub data Spot is Json { x: GridLine, y: GridLine }
 pub data Point is Json { spot: Spot, toe: TrackId? = none, name: Name? = none }
 
 pub fn Point.label(self) -> Name { @name else "?" }
+
+pub fn Point.is_named_like(self, other: Point) -> Bool {
+  @name is some(own) and other.name is some(theirs) and are_alike(own, theirs)
+}
 
 pub data Track is Json {
   name: Name,

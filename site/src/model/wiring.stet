@@ -1,8 +1,7 @@
 // The edits that a foreman makes to the tracks. One that fails may leave the yard half changed, so
 // make it on a copy.
-import unicode
 import ./cut { Cut }
-import ./track { Name, Point, PointId, Spot, Track, TrackId }
+import ./track { Name, Point, PointId, Spot, Track, TrackId, are_alike }
 import ./vector { Vector }
 import ./yard { Refusal, Yard }
 
@@ -39,13 +38,16 @@ pub fn split(edit yard: Yard, id: TrackId, meters: Int, spot: Spot) {
   if beyond.any(((_, cut)) => cut.offset < meters) { fail Refusal.under_wagons }
   for (cut_id, _) in beyond { yard.remove_cut(cut_id) }
 
+  was_toe = yard.points[whole.to].toe == id
+  if was_toe { set_toe(edit yard, whole.to, none) }
+
   joint = point_for(edit yard, spot)
   rest = unused_track_id(yard)
   yard.put_track(id, Track { ..whole, to: joint, length: meters })
   name = unused_track_name(yard)
   yard.put_track(rest, Track { ..whole, name, from: joint, length: whole.length - meters })
   set_toe(edit yard, joint, id)
-  if yard.points[whole.to].toe == id { set_toe(edit yard, whole.to, rest) }
+  if was_toe { set_toe(edit yard, whole.to, rest) }
 
   for (cut_id, cut) in beyond {
     yard.put_cut(cut_id, Cut { ..cut, track: rest, offset: cut.offset - meters })
@@ -62,24 +64,13 @@ pub fn set_toe(edit yard: Yard, id: PointId, toe: TrackId?) {
   yard.put_point(id, Point { ..yard.points[id], toe })
 }
 
-// A move card goes by names, so no two tracks may share one, and nor may two switches.
 pub fn rename_track(edit yard: Yard, id: TrackId, name: Name) {
-  if yard.tracks.any((other, track) => other != id and are_alike(track.name, name)) {
-    fail Refusal.name_is_taken
-  }
-
   yard.put_track(id, Track { ..yard.tracks[id], name })
 }
 
 pub fn rename_switch(edit yard: Yard, id: PointId, name: Name) {
-  if yard.points.any((other, point) => other != id and are_alike(point.name else "", name)) {
-    fail Refusal.name_is_taken
-  }
-
   yard.put_point(id, Point { ..yard.points[id], name })
 }
-
-fn are_alike(a: Str, b: Str) -> Bool { unicode.lower(a) == unicode.lower(b) }
 
 fn point_for(edit yard: Yard, spot: Spot) -> PointId {
   if yard.point_at(spot) is some(existing) { return existing }

@@ -2,7 +2,7 @@
 // that couldn't exist on the ground.
 import json { Json }
 import ./cut { Cut, CutId }
-import ./track { Name, Point, PointId, Spot, Track, TrackId }
+import ./track { Name, Point, PointId, Spot, Track, TrackId, are_alike, folded }
 
 pub type Clearance = Int where 1 <= it <= 50, "The clearance is 1 to 50 m."
 
@@ -20,6 +20,7 @@ pub table Refusal    | reason: Str {
   too_short_to_split | "That track is too short to branch off there."
   under_wagons       | "Vehicles are standing there. Move them before you cut into the track."
   name_is_taken      | "That name is taken. Two alike would confuse the crew."
+  toe_is_elsewhere   | "A switch's toe has to be one of its own tracks."
 }
 
 pub type Yard {
@@ -33,6 +34,20 @@ pub type Yard {
   claim every _, track in @tracks { @points.has(track.from) and @points.has(track.to) }
   // No switch has a third branch.
   claim every id, _ in @points { @tracks.values().count(track => track.touches(id)) <= 3 }
+  // A point's toe is one of its own tracks.
+  claim every id, point in @points {
+    if point.toe is some(toe) { @tracks.get(toe) is some(track) and track.touches(id) }
+  }
+  // A move card goes by names, so no two tracks may share one, and nor may two switches.
+  // allow(slow-guard): Each pair is compared once, which takes milliseconds for 150 tracks.
+  claim every id, track in @tracks {
+    name = folded(track.name)
+    every other_id, other in @tracks { Int(other_id) >= Int(id) or folded(other.name) != name }
+  }
+  // allow(slow-guard): Only switches have names to compare, and a yard has tens of those.
+  claim every id, point in @points {
+    every other_id, other in @points { id == other_id or not point.is_named_like(other) }
+  }
   // Every cut stands wholly on its track, and no two stand on the same rails.
   claim every _, cut in @cuts {
     @tracks.get(cut.track) is some(track) and fits_on(cut, track)
@@ -76,7 +91,20 @@ pub fn Yard.cuts_on(self, track: TrackId) -> List<CutId> {
   @cuts.keys().filter(id => @cuts[id].track == track).sorted_by(id => @cuts[id].offset)
 }
 
-pub fn Yard.put_point(edit self, id: PointId, point: Point) { @points[id] = point }
+// Adds a point, or replaces the one that has this id.
+pub fn Yard.put_point(edit self, id: PointId, point: Point) {
+  claim if fails { identical(self, old self) } else { @points.get(id) == point }
+
+  if point.toe is some(toe) and not (@tracks.get(toe) is some(track) and track.touches(id)) {
+    fail Refusal.toe_is_elsewhere
+  }
+
+  if @points.any((other_id, other) => other_id != id and point.is_named_like(other)) {
+    fail Refusal.name_is_taken
+  }
+
+  @points[id] = point
+}
 
 // Adds a track, or replaces the one that has this id.
 pub fn Yard.put_track(edit self, id: TrackId, track: Track) {
@@ -85,6 +113,14 @@ pub fn Yard.put_track(edit self, id: TrackId, track: Track) {
   if not @points.has(track.from) or not @points.has(track.to) { fail Refusal.missing }
   if @cuts.any((_, cut) => cut.track == id and not fits_on(cut, track)) {
     fail Refusal.does_not_fit
+  }
+
+  if @tracks.any((other_id, other) => other_id != id and are_alike(track.name, other.name)) {
+    fail Refusal.name_is_taken
+  }
+
+  if @points.any((point_id, point) => point.toe == id and not track.touches(point_id)) {
+    fail Refusal.toe_is_elsewhere
   }
 
   var tracks = @tracks
@@ -101,16 +137,17 @@ fn is_overfull(tracks: Map<TrackId, Track>, point: PointId) -> Bool {
 pub fn Yard.remove_track(edit self, id: TrackId) {
   @cuts.retain((_, cut) => cut.track != id)
   track = @tracks.swap_remove(id) else return
-  @release(track.from, id)
-  @release(track.to, id)
+  if @points[track.from].toe == id { @points[track.from].toe = none }
+  if @points[track.to].toe == id { @points[track.to].toe = none }
+  @release(track.from)
+  @release(track.to)
 }
 
-fn Yard.release(edit self, id: PointId, removed: TrackId) {
+fn Yard.release(edit self, id: PointId) {
   if not @tracks.any((_, track) => track.touches(id)) {
     _ = @points.swap_remove(id)
   } else if edit @points.get(id) is some(point) {
     point.name = none  // Only a switch has a name.
-    if point.toe == removed { point.toe = none }
   }
 }
 

@@ -13,7 +13,7 @@ fn one_switch() -> Yard {
 }
 
 fn spoke(n: Int) -> Track {
-  Track { name: "Spoke", from: PointId(0), to: PointId(n), length: 100 }
+  Track { name: "Spoke {n}", from: PointId(0), to: PointId(n), length: 100 }
 }
 
 fn flat_at(offset: Int) -> Cut {
@@ -49,4 +49,30 @@ test "a track that's removed takes its wagons and its loose end with it" {
   yard.remove_track(TrackId(1))
   expect yard.cuts.is_empty() and not yard.points.has(PointId(1))
   expect yard.points[PointId(0)].toe is none
+}
+
+test "a toe can't be another point's track, or be laid somewhere else" {
+  var yard = one_switch()
+  end = Point { ..yard.points[PointId(2)], toe: TrackId(each(1, 9)) }
+  expect yard.put_point(PointId(2), end) fails Refusal.toe_is_elsewhere
+  expect yard.put_track(TrackId(1), Track {
+    ..spoke(1),
+    from: PointId(4),
+  }) fails Refusal.toe_is_elsewhere
+}
+
+test "no two tracks have the same name in any case, and nor do two switches" {
+  var yard = one_switch()
+  name: Name = each("Café", "CAFÉ", "café")
+  yard.put_track(TrackId(1), Track { ..spoke(1), name: "Café" })
+  expect yard.put_track(TrackId(2), Track { ..spoke(2), name }) fails Refusal.name_is_taken
+  yard.put_track(TrackId(2), Track { ..spoke(2), name: "Cafe" })
+
+  yard.put_point(PointId(0), Point { ..yard.points[PointId(0)], name: "Café" })
+  expect yard.put_point(PointId(1), Point {
+    ..yard.points[PointId(1)],
+    name,
+  }) fails Refusal.name_is_taken
+
+  yard.put_point(PointId(0), Point { ..yard.points[PointId(0)], name })
 }
