@@ -1,5 +1,7 @@
-import /site/src/model/cut { Kind }
+import json
+import /site/src/model/cut { CutId, Kind }
 import /site/src/model/examples { Example }
+import /site/src/model/inspection
 import /site/src/model/sketch { Sketch, cut_named }
 import /site/src/routing/advice
 import /site/src/routing/arrival
@@ -71,5 +73,51 @@ test "after any edits, each route can be written out, drawn and carried out" (st
       :already_there => expect job.train().track == track
       :gave_up => panic("a yard this small should be searched in full")
     }
+  }
+}
+
+type Number = Int where 1 <= it <= 9
+
+type FormEdit =
+  | draw(Edit)
+  | name_track(Place, Number)
+  | name_switch(Place, Number)
+  | make_toe(Place)
+  | couple(Number, Kind)
+  | uncouple(Number, Number)
+
+// It does only what the forms offer.
+fn filled_in(take yard: Yard, step: FormEdit) -> Yard {
+  match step {
+    :draw(drawn) => return edited(yard, drawn)
+    :name_track(place, n) => wiring.rename_track(edit yard, place.hit(yard).track, "TRACK {n}")
+    :name_switch(place, n) => {
+      end = yard.tracks[place.hit(yard).track].to
+      if yard.is_switch(end) { wiring.rename_switch(edit yard, end, "{n + 4}") }
+    }
+    :make_toe(place) => {
+      track = place.hit(yard).track
+      wiring.set_toe(edit yard, yard.tracks[track].to, track)
+    }
+    :couple(id, kind) => if yard.cuts.get(CutId(id)) is some(cut)
+        and not (kind == :locomotive and cut.is_train()) {
+      parking.couple(edit yard, CutId(id), kind)
+    }
+    :uncouple(id, number) => parking.uncouple(edit yard, CutId(id), u32(number))
+  }
+
+  yard
+}
+
+test "after any edits, a yard that's saved can be opened" (steps: List<FormEdit>) {
+  set_time_limit(120s)
+  var yard = Example.harbor.yard()
+  for step in steps {
+    yard = filled_in(yard, step) catch refusal {
+      expect refusal != :toe_is_elsewhere
+      continue
+    }
+
+    expect inspection.read_yard(json.encode(yard)) == yard
   }
 }

@@ -4,6 +4,7 @@ import json
 import widgets/dialog
 import widgets/toasts
 import /site/src/model/examples { Example }
+import /site/src/model/inspection
 import /site/src/model/yard { Yard }
 import ./camera
 import ./document
@@ -37,11 +38,12 @@ pub action open_file(file: File) {
   queue if running
 
   text = await Files.read_text(file)
-  if text is some(written) and json.try_decode<Yard>(written) is some(yard) {
-    open(yard)
-  } else {
-    toasts.show("That file isn't a yard that was saved from this page.", kind: :error)
+  yard = inspection.read_yard(text else "") catch flaw {
+    toasts.show(flaw.reason, kind: :error)
+    return
   }
+
+  open(yard)
 }
 
 pub fn save_file() {

@@ -57,3 +57,17 @@ test "a saved file opens in another browser, but not if its yard is impossible" 
   open_file(other, saved)
   expect other.texts(css(".cartouche h2")) == ["Mine"]
 }
+
+test "a file with a wrong toe or a shared name is refused, and the open yard stays" {
+  tab = open_editor()
+  tab.click("Save")
+  saved = tab.downloads()[0].text().replace("North Harbor", "Other")
+  (from, to, reason) = each(
+    (`"toe":1,"name":"1"`, `"toe":10,"name":"1"`, "isn't a yard"),
+    (`"toe":1,"name":"1"`, `"name":"1"`, "has no toe"),
+    (`"Gate"`, `"Ladder"`, "isn't a yard"),
+  )
+  open_file(tab, saved.replace(from, to))
+  expect tab.has_text(css(".toast"), reason)
+  expect tab.texts(css(".cartouche h2")) == ["North Harbor"]
+}

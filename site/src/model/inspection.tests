@@ -1,0 +1,42 @@
+import ./examples { Example }
+import ./sketch { track_named }
+import ./track { Point, Track, TrackId }
+
+// Why the harbor's file is refused, once this has been changed in it.
+fn flaw_after(from: Str, to: Str) -> Flaw? {
+  saved = json.encode(Example.harbor.yard())
+  expect saved.contains(from)
+  _ = read_yard(saved.replace(from, to)) catch flaw { return flaw }
+  none
+}
+
+test flaw_after {
+  `"toe":1,"name":"1"`, `"toe":2,"name":"1"`  => none
+  `"toe":1,"name":"1"`, `"toe":10,"name":"1"` => some(:not_a_yard)
+  `"toe":1,"name":"1"`, `"toe":99,"name":"1"` => some(:not_a_yard)
+  `"toe":1,"name":"1"`, `"name":"1"`          => some(:switch_has_no_toe)
+  `"toe":1,"name":"1"`, `"toe":1`             => some(:name_is_missing)
+  `"name":"1"`, `"name":"2"`                  => some(:not_a_yard)
+  `"Gate"`, `"Customs"`                       => none
+  `"Gate"`, `"Ladder"`                        => some(:not_a_yard)
+  `"Ladder"`, `"GATE"`                        => some(:not_a_yard)
+  `"Ladder"`, `"Gate "`                       => some(:name_is_missing)
+  `"x":0,"y":11`, `"x":9,"y":11`              => some(:spot_is_shared)
+  `"number":2,`, `"number":9,`                => some(:number_is_shared)
+  `"hopper"`, `"locomotive"`                  => some(:locomotive_is_inside)
+  `"offset":92`, `"offset":80`                => some(:not_a_yard)
+}
+
+test "two tracks can't join the same two points, even in opposite directions" {
+  var yard = Example.harbor.yard()
+  quay = copy yard.tracks[track_named(yard, "Grain quay")]
+  yard.put_track(TrackId(99), Track { ..quay, name: "Twin", from: quay.to, to: quay.from })
+  yard.put_point(quay.to, Point { ..yard.points[quay.to], name: "9" })
+  expect read_yard(json.encode(yard)) fails Flaw.tracks_coincide
+}
+
+test "an empty yard and each example are read back as they were saved" {
+  for yard in Example.all.map(it => it.yard()) + [Yard("Empty")] {
+    expect read_yard(json.encode(yard)) == yard
+  }
+}
