@@ -29,44 +29,88 @@ for the keys.
 - A yard has one *clearance*, which starts at 5 m. A train stops that far past the switch, and at
   least that far short of wagons or a buffer stop. So it needs its length and twice the clearance.
 - The room to reverse may take in several tracks and other switches. A train always sets back onto
-  the other branch. The destination is one track, which has to have all of that room by itself.
-- Wagons within the clearance of a switch block it. Other trains count as parked wagons.
+  the other branch, so it never runs right through its destination and backs in to arrive with the
+  other end first. The destination is one track, which has to have all of that room by itself.
+- Wagons block a switch if they're within its clearance down the branch that the train doesn't take.
+  That's measured along the rails, through any joints and other switches, whichever way those face.
+  Other trains count as parked wagons.
 - Nothing is coupled, uncoupled or pushed aside on the way. A locomotive is at one end of its train.
 - A parked train or string of wagons stands on one track. Lengths are whole meters, and the drawing
   isn't to scale. Tracks that only cross in the drawing don't meet, as at a bridge.
 - Left and right are as seen from a switch's toe, and come from the drawing.
 - The search stops after 20,000 positions, and then says that a route may still exist.
+- No two tracks have the same name, whatever its case, and nor do two switches. Two trains may.
+- Open refuses a file that breaks a yard's rules, which are below. It also refuses a switch with no
+  toe or no name, blanks around a track's or a switch's name, two points in one place, two tracks
+  between the same points, two vehicles with one number, and a locomotive that isn't at the front.
 
 ## The rules
 
-These are **proved** of every route that the search returns. The first four are stated in
-[rules.stet](site/src/routing/rules.stet), and the last in
-[coupling.stet](site/src/routing/coupling.stet).
+### Proved
+
+Of every **route** that the search returns ([rules.stet](site/src/routing/rules.stet), and
+[search.stet](site/src/routing/search.stet) for the last):
 
 - A train keeps to the yard's tracks, and never passes directly between the two branches of a switch.
-- It reverses only beyond a switch, where its whole length fits clear of that switch and of parked
-  wagons.
-- It never runs into parked wagons, passes a switch that they block, or comes back to a switch or a
-  joint before its own tail has cleared it.
+- It reverses only on the toe side of a switch, where its whole length fits clear of that switch and
+  of parked wagons, and it sets back onto the other branch.
+- It never runs into parked wagons, or passes a switch that they block, however many tracks away
+  they stand.
+- If it passes a switch or a joint twice in one move, its own tail has cleared it first.
 - The first move starts where the train is parked, and each other one starts where the last stopped,
-  with the other end leading.
+  with the other end leading. Each move goes forward.
 - The route is for the train that was asked about, and ends with all of it on the chosen track. If
   one end was asked for, that end arrives first.
-- The wagons keep their coupled order. Each one touches the next whichever end leads, and a reversal
-  moves none of them within the train.
 
-It's also proved that a yard never has two vehicles on the same rails, a vehicle that overhangs its
-track, or more than three tracks at a point. A saved yard is checked for those as it's read.
+Of the **wagons' order** ([coupling.stet](site/src/routing/coupling.stet)):
 
-These are **only tested**:
+- Each vehicle touches the next whichever end leads, and a reversal moves none of them within the
+  train.
 
-- That a route is found if there is one, and that it's the best. The search is compared with a slow
-  model, which moves a meter at a time, on 8,000 random yards.
-- The small helpers that the claims share with the code: a train's length, where parked wagons stand
-  as seen from either end of their track, and whether two strings of wagons overlap.
-- The move card's switch settings, figures and words, and the advice when there's no route.
-- Guessing a switch's toe, and where a train is parked once its move is done.
-- Everything that's drawn, including where the vehicles are shown, and all the controls.
+Of every **move card** ([card_rules.stet](site/src/routing/card_rules.stet)):
+
+- It has a step for each move, with that move's leading end and distance.
+- A step lists just the switches that are ahead of the train in that move, in order, and sets each
+  for the two tracks that the route takes there. It marks those that the train has already been over
+  in that move.
+- It names the end that leads in the last move as arriving first, and lists the vehicles in coupled
+  order from that end.
+
+Of a move that's **marked as done** ([arrival.stet](site/src/routing/arrival.stet)):
+
+- The train stands just where the route stopped, in the same order, and faces the way that it did
+  there. It keeps the clearance from both ends of its track and from other wagons on it.
+- The yard that the route was found in never refuses this, and nothing else in it moves.
+
+Of every **yard** ([yard.stet](site/src/model/yard.stet)). One that's read from a file or from the
+browser is checked for these at run time:
+
+- No two vehicles are on the same rails, and none overhangs its track.
+- No more than three tracks meet at a point, and if it has a toe, that's one of them.
+- No two tracks have the same name, and nor do two switches.
+
+### Only tested
+
+The proofs are about calls that return, so it's only tested that the page doesn't panic or hang. So
+are these:
+
+- That a route is found if there is one, and that it's the best, and so that no switch is blocked
+  needlessly. The search is compared with a slow model, which moves a meter at a time, on 16,000
+  random yards with clearances of 1 to 50 m, for every destination and each end first.
+- Which branch is left and which is right, that the switches under a reversing train still lie as it
+  needs them, and the tracks that the card says it stops on. A simulated crew drives by the card
+  alone in 8,000 random yards. The card's totals, room and other words have worked examples.
+- The advice when there's no route. Each remedy is followed to the letter in 1,500 random yards, and
+  has to open one. The cause that it gives has worked examples.
+- Open's other refusals, and that it accepts whatever the editor can save.
+- The one-line definitions that the claims share with the code, such as what counts as a switch and
+  when two names are the same. A train's length, where parked wagons stand and whether they overlap
+  have claims of their own.
+- Guessing a switch's toe.
+- Everything that's drawn, including the card and the names on it, and all the controls.
+
+No rule covers a train that fouls a switch with both its own ends as it first sets off, which takes
+a loop that it almost fills.
 
 ## The code
 
