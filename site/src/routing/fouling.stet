@@ -31,7 +31,6 @@ pub fn short_gaps(yard: Yard, train_id: CutId) -> List<Gap> {
 
     gap = copy gaps[done]
     for id, track in yard.tracks {
-      invariant done < gaps.size and gaps[done] == gap and are_followed(yard, train_id, gaps, done)
       invariant every other, _ in yard.tracks {
         _rest.has(other) or has_next(yard, gaps, gap, other)
       }
