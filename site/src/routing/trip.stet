@@ -99,6 +99,11 @@ fn Trip.reverse(self, stand: Size) -> Trip? {
 
   other = try @job.yard.tracks_at(switch).first_where(id => id != branch and id != toe)
   back = try extended(@job, path, start, other)
+
+  // The new tail is where the old head stopped.
+  prove start == length_of(move.path) - @job.stop(move) - @job.train().length()
+  prove rules.sets_back(@job, move, back, start, @lead.other())
+
   Trip { job: @job, moves: @moves + [move], path: back, start, lead: @lead.other() }
 }
 
