@@ -32,3 +32,26 @@ test "a search that runs out of budget doesn't say that there's no route" {
   goal = Goal { track: track_named(sketch.yard, "Quay") }
   expect find_within(job_in(sketch), goal, edit budget) is :gave_up
 }
+
+// The train stands on a balloon loop of this length, this far along from its switch. The quay is on
+// the toe, and there's a joint 2 m from the switch on each branch.
+fn parked_on_loop(length: Int, gap: Int) -> Sketch {
+  var sketch = Sketch("Test")
+  sketch.track("Quay", (0, 0), (10, 0), 100)
+  sketch.track("North", (10, 0), (16, -3), 2)
+  sketch.track("South", (10, 0), (16, 3), 2)
+  sketch.track("Loop", (16, -3), (16, 3), length - 4)
+  sketch.cut("Train", [:locomotive, :flat, :flat], "Loop", gap - 2)
+  sketch
+}
+
+test "a train that's parked on a loop doesn't come round into its own tail" {
+  // The tail has to be 5 m from the switch by the time that the head is within 5 m of it.
+  (length, gap, has_route) = each((61, 2, false), (62, 2, true), (61, 4, false), (61, 5, true))
+  expect (to_quay(parked_on_loop(length, gap), lead: :front) is not none) == has_route
+}
+
+test "a train that fouls a switch with both its ends can't leave by it" {
+  expect to_quay(parked_on_loop(60, 4)) is none
+  expect to_quay(parked_on_loop(61, 4)) == (0, 4 + 57, :rear)
+}
