@@ -4,7 +4,7 @@ import /site/src/model/track { PointId, TrackId }
 import /site/src/model/yard { Yard }
 import ./job { Job }
 import ./move { End }
-import ./random_yards { small_yard, varied_yard, train }
+import ./random_yards { looped_yard, small_yard, varied_yard, train }
 import ./search { Goal }
 
 // One meter of track, and the way that the train is crossing it.
@@ -52,9 +52,28 @@ fn meters_ahead(yard: Yard, body: [Meter]) -> List<Meter> {
     if body[i - 1].track != body[i].track and point_ahead(yard, body[i - 1]) == point { return [] }
   }
 
+  // A train that has only just set off may have been parked close behind this point.
+  unclaimed = yard.cuts[train].length() + 2 * yard.clearance - body.size
+  if comes_to(yard, turn(body[..1])[0], point, min(unclaimed, yard.clearance)) { return [] }
+
   fouling = exits.filter(exit => is_fouling(yard, exit, yard.clearance))
   toe = yard.points[point].toe
   exits.filter(exit => (toe == head.track or toe == exit.track) and fouling.all(it => it == exit))
+}
+
+// Whether a train could get from this meter to the point by crossing fewer than `meters` others.
+fn comes_to(yard: Yard, from: Meter, point: PointId, meters: Int) -> Bool {
+  if meters <= 0 { return false }
+
+  ahead = point_ahead(yard, from)
+  nexts = next_meters(yard, from)
+  if ahead == point and not nexts.any(next => next.track == from.track) { return true }
+
+  toe = yard.points[ahead].toe
+  nexts.any(next => {
+    (next.track == from.track or toe == from.track or toe == next.track)
+      and comes_to(yard, next, point, meters - 1)
+  })
 }
 
 fn free_meters(yard: Yard, body: [Meter]) -> List<Meter> {
@@ -166,6 +185,11 @@ test "it does so with longer trains, closed joints and any clearance" {
   }
 
   expect hard_routes >= 20
+}
+
+test "it does so for a train that's parked on a loop that it almost fills" {
+  set_time_limit(120s)
+  for seed in 0..4000 { _ = compare(seed, looped_yard(seed), :other_branch) }
 }
 
 test "a train that could set back any way would get nowhere sooner" {

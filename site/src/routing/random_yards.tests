@@ -105,3 +105,48 @@ pub fn varied_yard(seed: Int) -> Yard {
 
   yard
 }
+
+// A locomotive on a loop that it almost fills. Most of the loop's points have a spur that can hold
+// it, or a short cut to another point.
+pub fn looped_yard(seed: Int) -> Yard {
+  var rng = random.new(seed), yard = Yard("Random")
+  (clearance, length, count) = (1 + rng.below(8), 3 + rng.below(6), 3 + rng.below(4))
+  yard.clearance = clearance
+
+  var ways = List<(Spot, Spot, Int)>()
+  for n in 0..count {
+    meters = if n == 0 { length + rng.below(2 * clearance) } else { 1 + rng.below(3) }
+    ways.push((Spot { x: n, y: 0 }, Spot { x: (n + 1) % count, y: 0 }, meters))
+  }
+
+  for n in 0..count {
+    match rng.below(4) {
+      0 => {}
+      1 => ways.push((Spot { x: n, y: 0 }, Spot { x: rng.below(count), y: 0 }, 1 + rng.below(4)))
+      else => ways.push((Spot { x: n, y: 0 }, Spot { x: n, y: 5 }, length + 2 * clearance))
+    }
+  }
+
+  for (from, to, meters) in ways {
+    var laid = copy yard
+    id = wiring.lay(edit laid, from, to) catch _ { continue }
+    laid.put_track(id, Track { ..laid.tracks[id], length: meters })
+    yard = laid
+  }
+
+  for id in yard.points.keys() {
+    tracks = yard.tracks_at(id)
+    wiring.set_toe(edit yard, id, tracks[rng.below(tracks.size)])
+  }
+
+  track = yard.tracks.keys()[0]
+  yard.put_cut(train, Cut {
+    name: "Train",
+    vehicles: [Vehicle { number: 1, kind: :locomotive, length }],
+    track,
+    offset: rng.below(yard.tracks[track].length - length + 1),
+    faces_forward: rng.below(2) == 0,
+  })
+
+  yard
+}

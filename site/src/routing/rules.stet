@@ -71,6 +71,38 @@ pub spec fn misses_own_tail(job: Job, path: [Run]) -> Bool {
   }
 }
 
+// The same goes for a point that the train was parked just beyond, whichever way it had come.
+pub spec fn misses_parked_tail(job: Job, path: [Run], start: Int) -> Bool {
+  every later in 1..path.size {
+    clearance = job.yard.clearance
+    head_to_go = length_of(path[..later]) - start - job.train().length() - clearance
+    fouled_within = clearance - max(head_to_go, 0)
+    is_no_nearer(job.yard, path[0].from, path[0].track, path[later].from, fouled_within - start)
+  }
+}
+
+// Someone who comes to a point by this track, and walks on by any way that a train could take, has
+// to go at least this far to reach the target.
+pub spec fn is_no_nearer(
+  yard: Yard,
+  point: PointId,
+  way: TrackId,
+  target: PointId,
+  meters: Int,
+) -> Bool {
+  decreases max(meters, 0)
+
+  if meters <= 0 { return true }
+
+  toe = yard.points.get(point)?.toe
+  point != target and every next, track in yard.tracks {
+    if next != way and (toe == way or toe == next) and (track.from == point or track.to == point) {
+      far_end = if track.from == point { track.to } else { track.from }
+      is_no_nearer(yard, far_end, next, target, meters - track.length)
+    }
+  }
+}
+
 // Where the head of the train stops, with the clearance that it keeps ahead.
 pub spec fn reach(job: Job, move: Move) -> Int {
   job.stop(move) + job.train().length() + job.yard.clearance
@@ -130,6 +162,7 @@ pub spec fn are_sound(job: Job, moves: [Move]) -> Bool {
     is_safe(job, move)
       and if i == 0 {
         sets_off(job, move.path, move.start, move.lead)
+          and misses_parked_tail(job, move.path, move.start)
       } else {
         sets_back(job, moves[i - 1], move.path, move.start, move.lead)
       }

@@ -22,7 +22,7 @@ pub type Trip {
   claim if @moves.last() is some(last) {
     rules.sets_back(@job, last, @path, @start, @lead)
   } else {
-    rules.sets_off(@job, @path, @start, @lead)
+    rules.sets_off(@job, @path, @start, @lead) and rules.misses_parked_tail(@job, @path, @start)
   }
 
 // The part of one of its runs that a train covers on the way to the next.
