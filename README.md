@@ -56,7 +56,8 @@ Of every **route** that the search returns ([rules.stet](site/src/routing/rules.
   of parked wagons, and it sets back onto the other branch.
 - It never runs into parked wagons, or passes a switch that they block, however many tracks away
   they stand.
-- If it passes a switch or a joint twice in one move, its own tail has cleared it first.
+- If it passes a switch or a joint twice in one move, its own tail has cleared it first. The same
+  goes for one that it was parked just beyond, and comes round to on a loop.
 - The first move starts where the train is parked, and each other one starts where the last stopped,
   with the other end leading. Each move goes forward.
 - The route is for the train that was asked about, and ends with all of it on the chosen track. If
@@ -95,7 +96,7 @@ The proofs are about calls that return, so it's only tested that the page doesn'
 are these:
 
 - That a route is found if there is one, and that it's the best, and so that no switch is blocked
-  needlessly. The search is compared with a slow model, which moves a meter at a time, on 16,000
+  needlessly. The search is compared with a slow model, which moves a meter at a time, on 20,000
   random yards with clearances of 1 to 50 m, for every destination and each end first.
 - Which branch is left and which is right, that the switches under a reversing train still lie as it
   needs them, and the tracks that the card says it stops on. A simulated crew drives by the card
@@ -109,8 +110,8 @@ are these:
 - Guessing a switch's toe.
 - Everything that's drawn, including the card and the names on it, and all the controls.
 
-No rule covers a train that fouls a switch with both its own ends as it first sets off, which takes
-a loop that it almost fills.
+No rule covers a train that, once it's under way, curls round and is on two switches at once which a
+track shorter than the clearance joins. Parked wagons on one would block the other, and its own don't.
 
 ## The code
 

@@ -4,6 +4,7 @@ import /site/src/model/track { TrackId }
 import ./job { Job }
 import ./move { End, Move, Run, Span, length_of, retraced }
 import ./rules
+import ./walking { Walk }
 
 pub type Route { pub readonly job: Frozen<Job>, pub readonly moves: List<Move> }
   claim @moves.size > 0 and rules.are_sound(@job, @moves)
@@ -40,7 +41,9 @@ pub fn Trip.head(self) -> Run { @path[@path.size - 1] }
 
 // Goes on to the end of the track that the head is on, and into the next.
 pub fn Trip.enter(self, id: TrackId) -> Trip? {
-  Trip { ..self, path: try extended(@job, @path, @start, id) }
+  path = try extended(@job, @path, @start, id)
+  if @moves.is_empty() and meets_parked_tail(@job, @path, @start) { return none }
+  Trip { ..self, path }
 }
 
 // The train can follow this path until its head has just entered the last run.
@@ -78,6 +81,13 @@ fn meets_own_tail(job: Job, path: [Run]) -> Bool {
   }
 
   false
+}
+
+// The same can happen the first time that it comes to a point, if it was parked just beyond that.
+fn meets_parked_tail(job: Job, path: [Run], start: Int) -> Bool {
+  meters = min(job.yard.clearance - start, job.room_needed() - length_of(path))
+  behind = Walk { point: path[0].from, way: path[0].track, meters }
+  walking.reaches(job.yard, behind, path[path.size - 1].to)
 }
 
 // Stops beyond the switch at which the run with this index starts, and sets back onto that switch's
