@@ -33,3 +33,25 @@ test "a cut goes when its last vehicle does" {
   uncouple(edit yard, id, 1)
   expect yard.cuts.is_empty()
 }
+
+test "taking a vehicle off either end leaves the others where they were" {
+  // From the track's start there are 20 m of flat, 14 of van and 12 of locomotive, as above.
+  (number, span) = each((3, (30, 56)), (2, (10, 44)))
+  var yard = small_yard()
+  id = park(edit yard, :van, siding, 37)
+  couple(edit yard, id, :locomotive)
+  couple(edit yard, id, :flat)
+  uncouple(edit yard, id, u32(number))
+  expect (yard.cuts[id].offset, yard.cuts[id].end_offset()) == span
+}
+
+test "a cut that outgrows its place isn't lifted over its neighbor" {
+  // The van has the first 16 m, and there are 31 m free beyond the tank.
+  var yard = small_yard()
+  id = park(edit yard, :van, siding, 7)
+  _ = park(edit yard, :tank, siding, 22)
+  expect couple(edit yard, id, :van) fails Refusal.does_not_fit
+  expect resize(edit yard, id, 1, 17) fails Refusal.does_not_fit
+  resize(edit yard, id, 1, 16)
+  expect yard.cuts[id].offset == 0
+}
