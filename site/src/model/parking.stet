@@ -16,6 +16,8 @@ pub fn park(edit yard: Yard, kind: Kind, track: TrackId, middle: Int) -> CutId {
 
 // A locomotive is coupled to the front of a cut, and a wagon to its rear.
 pub fn couple(edit yard: Yard, id: CutId, kind: Kind) {
+  claim passes_none(old yard, yard, id)
+
   var cut = copy yard.cuts.get(id) else fail Refusal.missing
   if cut.vehicles.size == max_vehicles { fail Refusal.cut_is_full }
 
@@ -28,16 +30,47 @@ pub fn couple(edit yard: Yard, id: CutId, kind: Kind) {
   settle(edit yard, id, cut, if grows_forward { cut.offset } else { cut.offset - vehicle.length })
 }
 
+// The vehicles ahead of the one that goes stay put. If there are none, those behind it do.
 pub fn uncouple(edit yard: Yard, id: CutId, number: u32) {
+  claim passes_none(old yard, yard, id)
+  claim if succeeds and (old yard).cuts.get(id) is some(was) and yard.cuts.get(id) is some(now) {
+    if was.vehicles[0].number == number {
+      rear_of(now) == rear_of(was)
+    } else {
+      front_of(now) == front_of(was)
+    }
+  }
+
   cut = copy yard.cuts.get(id) else fail Refusal.missing
   vehicles = cut.vehicles.filter(vehicle => vehicle.number != number)
   if vehicles.is_empty() { yard.remove_cut(id) } else { yard.put_cut(id, Cut { ..cut, vehicles }) }
 }
 
 pub fn resize(edit yard: Yard, id: CutId, number: u32, length: VehicleLength) {
+  claim passes_none(old yard, yard, id)
+
   cut = copy yard.cuts.get(id) else fail Refusal.missing
   vehicles = cut.vehicles.map(it => if it.number == number { Vehicle { ..it, length } } else { it })
   settle(edit yard, id, Cut { ..cut, vehicles }, cut.offset)
+}
+
+spec fn front_of(cut: Cut) -> Int {
+  if cut.faces_forward { cut.end_offset() } else { cut.offset }
+}
+
+spec fn rear_of(cut: Cut) -> Int {
+  if cut.faces_forward { cut.offset } else { cut.end_offset() }
+}
+
+// The cut is on the same track, and on the same side of everything else there. Nothing else moves.
+spec fn passes_none(before: Yard, after: Yard, id: CutId) -> Bool {
+  (some(was), some(now)) = (before.cuts.get(id), after.cuts.get(id)) else return true
+  now.track == was.track and every other_id, other in before.cuts {
+    other_id == id
+      or (after.cuts.get(other_id) == other
+        and (other.track != was.track
+          or (other.offset < was.offset) == (other.offset < now.offset)))
+  }
 }
 
 // Puts a cut in the free place on its track that's nearest to the offset that's wanted.
