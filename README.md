@@ -35,8 +35,11 @@ for the keys.
   That's measured along the rails, through any joints and other switches, whichever way those face.
   Other trains count as parked wagons.
 - Nothing is coupled, uncoupled or pushed aside on the way. A locomotive is at one end of its train.
-- A parked train or string of wagons stands on one track. Lengths are whole meters, and the drawing
-  isn't to scale. Tracks that only cross in the drawing don't meet, as at a bridge.
+- A parked train or string of wagons, which is a *cut*, stands on one track. Lengths are whole
+  meters, and the drawing isn't to scale. Tracks that only cross in the drawing don't meet, as at a
+  bridge.
+- A cut that gets longer shifts along its track if it has to, and the edit is refused if there's no
+  room between its neighbors.
 - Left and right are as seen from a switch's toe, and come from the drawing.
 - The search stops after 20,000 positions, and then says that a route may still exist.
 - No two tracks have the same name, whatever its case, and nor do two switches. Two trains may.
@@ -82,6 +85,11 @@ Of a move that's **marked as done** ([arrival.stet](site/src/routing/arrival.ste
 - The train stands just where the route stopped, in the same order, and faces the way that it did
   there. It keeps the clearance from both ends of its track and from other wagons on it.
 - The yard that the route was found in never refuses this, and nothing else in it moves.
+
+Of an **edit to a cut's vehicles** ([parking.stet](site/src/model/parking.stet)):
+
+- Adding, removing or measuring a vehicle never takes its cut past another, or moves any other.
+- Removing one leaves the cut's front where it was, or its rear if it was the front one that went.
 
 Of every **yard** ([yard.stet](site/src/model/yard.stet)). One that's read from a file or from the
 browser is checked for these at run time:

@@ -27,7 +27,7 @@ pub fn couple(edit yard: Yard, id: CutId, kind: Kind) {
 
   // The vehicles that were there stay put, if there's room.
   grows_forward = is_at_front == cut.faces_forward
-  settle(edit yard, id, cut, if grows_forward { cut.offset } else { cut.offset - vehicle.length })
+  refit(edit yard, id, cut, if grows_forward { cut.offset } else { cut.offset - vehicle.length })
 }
 
 // The vehicles ahead of the one that goes stay put. If there are none, those behind it do.
@@ -43,7 +43,12 @@ pub fn uncouple(edit yard: Yard, id: CutId, number: u32) {
 
   cut = copy yard.cuts.get(id) else fail Refusal.missing
   vehicles = cut.vehicles.filter(vehicle => vehicle.number != number)
-  if vehicles.is_empty() { yard.remove_cut(id) } else { yard.put_cut(id, Cut { ..cut, vehicles }) }
+  if vehicles.is_empty() { return yard.remove_cut(id) }
+
+  var rest = Cut { ..cut, vehicles }
+  is_at_front = cut.vehicles[0].number == number
+  if is_at_front != cut.faces_forward { rest.offset = cut.end_offset() - rest.length() }
+  yard.put_cut(id, rest)
 }
 
 pub fn resize(edit yard: Yard, id: CutId, number: u32, length: VehicleLength) {
@@ -51,7 +56,33 @@ pub fn resize(edit yard: Yard, id: CutId, number: u32, length: VehicleLength) {
 
   cut = copy yard.cuts.get(id) else fail Refusal.missing
   vehicles = cut.vehicles.map(it => if it.number == number { Vehicle { ..it, length } } else { it })
-  settle(edit yard, id, Cut { ..cut, vehicles }, cut.offset)
+  refit(edit yard, id, Cut { ..cut, vehicles }, cut.offset)
+}
+
+// Puts a cut whose length has changed as near to the offset that's wanted as its neighbors allow.
+fn refit(edit yard: Yard, id: CutId, cut: Cut, wanted: Int) {
+  proved require yard.cuts.get(id) is some(was)
+    and (was.track, was.offset) == (cut.track, cut.offset)
+  claim passes_none(old yard, yard, id)
+
+  var low = 0, high = Int(yard.tracks[cut.track].length)
+  for other_id, other in yard.cuts {
+    invariant every seen_id, seen in yard.cuts {
+      if seen_id != id and seen.track == cut.track and not _rest.has(seen_id) {
+        if seen.offset < cut.offset { seen.offset < low } else { high <= seen.offset }
+      }
+    }
+
+    if other_id == id or other.track != cut.track { continue }
+    if other.offset < cut.offset {
+      low = max(low, other.end_offset())
+    } else {
+      high = min(high, other.offset)
+    }
+  }
+
+  if high - low < cut.length() { fail Refusal.does_not_fit }
+  yard.put_cut(id, Cut { ..cut, offset: wanted.clamp(low, high - cut.length()) })
 }
 
 spec fn front_of(cut: Cut) -> Int {

@@ -54,6 +54,8 @@ test "a locomotive by itself goes forward or backward" {
   tab = open_grain_train()
   for wagon in ["Hopper 2", "Hopper 3", "Van 4", "Tank 5"] { tab.click("Remove {wagon}") }
   tab.click("Plan a move")
-  expect tab.texts(css(".steps h3"))[..2] == ["Backward, 133 m", "Forward, 322 m"]
+
+  // Its nose is still 135 m along the siding, so it goes 135 + 50 + 5.
+  expect tab.texts(css(".steps h3"))[..2] == ["Backward, 190 m", "Forward, 322 m"]
   expect tab.texts(css(".arrives h3")) == ["The locomotive arrives front first"]
 }
