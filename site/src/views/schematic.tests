@@ -63,3 +63,13 @@ test "a second finger drops the wagons where they were" {
   tab.finger_up(finger: 2)
   expect tab.count(css(".no-route")) == 0 and tab.is_disabled("Undo")
 }
+
+test "a length that's been typed is kept when a finger chooses the next track" {
+  tab = open_editor()
+  tab.click("Gate")
+  tab.type("Length in meters", "77")
+  tab.finger_down(css("#schematic"), 300.0, 220.0)
+  tab.finger_up()
+  expect tab.value("Name") == "Harbor line"
+  expect tab.texts(css(".caption")).has("Gate 77 m")
+}
