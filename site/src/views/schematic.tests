@@ -1,4 +1,4 @@
-import test_tabs { css, open_tab }
+import test_tabs { BrowserTab, css, open_tab }
 import ./steps { aim_at, click_at, drag, open_editor, pull }
 
 with test_tabs
@@ -72,4 +72,33 @@ test "a length that's been typed is kept when a finger chooses the next track" {
   tab.finger_up()
   expect tab.value("Name") == "Harbor line"
   expect tab.texts(css(".caption")).has("Gate 77 m")
+}
+
+// Presses at one place and lets go at another, which may be the same.
+fn stroke(tab: BrowserTab, is_finger: Bool, from: (F64, F64), to: (F64, F64)) {
+  if not is_finger { return drag(tab, from, to) }
+  tab.finger_down(css("#schematic"), from.0 * 20.0, from.1 * 20.0)
+  if from != to { tab.finger_move(css("#schematic"), to.0 * 20.0, to.1 * 20.0) }
+  tab.finger_up()
+}
+
+test "what's typed in any form is saved, whatever is done next on the schematic" {
+  set_time_limit(180s)
+  (place, field, entry, saved) = each(
+    ((40.0, 3.0), "Yard name", "Mine", `"name":"Mine"`),
+    ((34.0, 11.0), "Length in meters", "77", `"length":77`),
+    ((22.0, 12.0), "Number or name", "W3", `"name":"W3"`),
+    ((9.5, 17.0), "Meters from the left end", "7", `"offset":7,`),
+  )
+  (tool, from, to) = each(
+    ("Select", (15.0, 11.0), (15.0, 11.0)),
+    ("Lay track", (33.0, 3.0), (38.0, 3.0)),
+    ("Park wagon", (15.0, 11.0), (15.0, 11.0)),
+  )
+  tab = open_editor()
+  click_at(tab, place.0, place.1)
+  tab.click(tool)
+  tab.type(field, entry)
+  stroke(tab, each(false, true), from, to)
+  expect (tab.stored(:local, "yard") else "").contains(saved)
 }
