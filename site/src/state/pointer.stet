@@ -1,4 +1,5 @@
 // Turns presses on the schematic into taps, drags and pans.
+import browser
 import extra/gestures
 import /site/src/drawing/handling
 import /site/src/drawing/picking { Hit }
@@ -27,6 +28,10 @@ fn place_of(event: PointerEvent) -> Vector {
 pub fn press(event: PointerEvent) {
   if event.button != 0 { return }
   @pointers.press(event)
+
+  // A finger only takes the focus once it's lifted, and by then its tap may have replaced the form.
+  // So this enters whatever is being typed. Focusing the schematic could scroll the page.
+  if event.touch or event.pen { browser.document.active_element?.blur() }
 
   // A second finger turns whatever the first was doing into a pinch.
   if @pointers.count() > 1 { abandon() }
