@@ -68,3 +68,14 @@ test "a switch that the train stopped short of isn't one that it has been over" 
   expect written(sketch.yard, back) == ["1 left Quay", "2 left Return"]
   expect back.settings[1].is_repeat == (neck == 56)
 }
+
+test "a branch that's drawn on the left is called left, even if the other crosses it later" {
+  // The ramp bends north at once. The spur makes a wider turn, and then runs north over the quay.
+  var sketch = Sketch("Test")
+  sketch.track("Neck", (0, 0), (10, 0), 100)
+  sketch.track("Ramp", (10, 0), (13, -3), 50)
+  sketch.track("Spur", (10, 0), (13, -5), 50)
+  sketch.track("Quay", (13, -3), (23, -3), 100)
+  sketch.cut("Train", [:locomotive], "Neck", 10)
+  expect written(sketch.yard, steps_to_quay(sketch)[0]) == ["1 left Ramp"]
+}
