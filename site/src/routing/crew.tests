@@ -1,5 +1,7 @@
 // Has a crew drive a train by its card alone, a meter at a time. They never see the route. A switch
 // stays as they last set it, which is how the ones that are under the train at a reversal are left.
+import /site/src/drawing/curve { Curve }
+import /site/src/drawing/layout { Layout }
 import /site/src/model/cut { Cut }
 import /site/src/model/track { PointId, TrackId }
 import /site/src/model/wiring { Side }
@@ -45,7 +47,6 @@ fn Crew.follow(edit self, yard: Yard, step: Step) {
       setting = settings.pop() else panic("the card leaves out a switch")
       expect setting.switch == switch
         and setting.is_repeat == switches_on(yard, line).any(it => it.0 == switch)
-      expect (seen_from_toe(yard, switch, setting.branch) else setting.side) == setting.side
       @lies_for[switch] = setting.branch
       expect ways.all(
         way => @joins(yard, switch, head, way) or not is_fouling(yard, way, yard.clearance)
@@ -83,23 +84,44 @@ fn switches_on(yard: Yard, line: [Meter]) -> List<(PointId, Meter, Meter)> {
   found
 }
 
-// Going clockwise round a switch, the left branch comes next after the toe. It's none if two of the
-// tracks leave in just the same direction.
-fn seen_from_toe(yard: Yard, switch: PointId, branch: TrackId) -> Side? {
-  toe = yard.points[switch].toe else panic("a switch has a toe")
-  tracks = [toe, branch] + yard.tracks_at(switch).filter(id => id != toe and id != branch)
-  here = yard.points[switch].spot
-  ends = tracks.map(id => yard.points[yard.tracks[id].other_end(switch)].spot)
-  rays = ends.map(end => (end.x - here.x, end.y - here.y))
-  var clockwise = 0
-  for i, a in rays {
-    b = rays[(i + 1) % 3]
-    cross = a.0 * b.1 - a.1 * b.0
-    if cross == 0 and a.0 * b.0 + a.1 * b.1 > 0 { return none }
-    clockwise += cross.clamp(-1, 1)
+// The side that each branch of each switch is drawn on, where the drawing leaves no doubt.
+fn drawn_sides(yard: Yard) -> Map<(PointId, TrackId), Side> {
+  drawn = Layout(yard)
+  var sides = Map<(PointId, TrackId), Side>()
+  for id, point in yard.points {
+    [a, b] = yard.tracks_at(id).filter(track => point.toe != track) else continue
+    if not yard.is_switch(id) { continue }
+    lines = [a, b].map(track => {
+      corners = drawn.curves[track].part(0.0, 1.0)
+      Curve.through(if yard.tracks[track].from == id { corners } else { corners.reversed() })
+    })
+
+    (some(first), some(second)) =
+      (veers(lines[0], lines[1]), veers(lines[1], lines[0])) else continue
+    if first == second { continue }
+    sides[(id, a)] = first
+    sides[(id, b)] = second
   }
 
-  if clockwise > 0 { Side.left } else { Side.right }
+  sides
+}
+
+// The side of another line that this one moves off to. It's none if it strays to both.
+fn veers(line: Curve, other: Curve) -> Side? {
+  var side: Side? = none
+  for tenths in 1..(line.length * 10.0).to_int_clamped() {
+    at = line.pose(F64(tenths) / 10.0 / line.length).at
+    nearest = other.nearest(at)
+    if nearest.distance < 0.05 { continue }
+
+    rail = other.pose(nearest.fraction)
+    now = if rail.heading.cross(at.minus(rail.at)) < 0.0 { Side.left } else { Side.right }
+    if (side else now) != now { return none }
+    if nearest.distance > 0.5 { return now }
+    side = now
+  }
+
+  none
 }
 
 // The names of the tracks under the train, from its tail.
@@ -124,9 +146,10 @@ fn drive(yard: Yard, written: Card) -> Crew {
 
 test "a crew that follows the card arrives as it says, just where the page then parks the train" {
   set_time_limit(180s)
-  var reversals = 0, repeats = 0
+  var reversals = 0, repeats = 0, sides_seen = 0
   for seed in 0..8000 {
     yard = varied_yard(seed)
+    sides = drawn_sides(yard)
     for track in yard.tracks.keys() {
       for lead in End.all {
         :found(route) = search.find(Job(yard, train), Goal { track, lead }) else continue
@@ -136,6 +159,12 @@ test "a crew that follows the card arrives as it says, just where the page then 
         expect crew.is_front_first == (lead == :front)
         expect written.order.flat_map(it => List.filled(it.length, it.number))
           == crew.numbers.reversed()
+
+        for setting in written.steps.flat_map(step => step.settings) {
+          side = sides.get((setting.switch, setting.branch)) else continue
+          expect (seed, setting.side) == (seed, side)
+          sides_seen += 1
+        }
 
         var after = copy yard
         arrival.carry_out(edit after, route)
@@ -149,5 +178,5 @@ test "a crew that follows the card arrives as it says, just where the page then 
     }
   }
 
-  expect reversals >= 2000 and repeats >= 400
+  expect reversals >= 2000 and repeats >= 400 and sides_seen >= 10_000
 }
