@@ -40,7 +40,8 @@ for the keys.
   bridge.
 - A cut that gets longer shifts along its track if it has to, and the edit is refused if there's no
   room between its neighbors.
-- Left and right are as seen from a switch's toe, and come from the drawing.
+- Left and right are as seen from a switch's toe, and go by where the two branches first part in the
+  drawing.
 - The search stops after 20,000 positions, and then says that a route may still exist.
 - No two tracks have the same name, whatever its case, and nor do two switches. Two trains may.
 - Open refuses a file that breaks a yard's rules, which are below. It also refuses a switch with no

@@ -35,7 +35,7 @@ fn departure(yard: Yard, point: PointId, track: TrackId) -> Pose {
   }
 }
 
-fn curve_of(yard: Yard, id: TrackId) -> Curve {
+pub fn curve_of(yard: Yard, id: TrackId) -> Curve {
   track = yard.tracks[id]
   (start, end) = (departure(yard, track.from, id), departure(yard, track.to, id))
   (start_run, end_run) = (straight_run(start, end), straight_run(end, start))

@@ -116,17 +116,6 @@ pub fn starting_end(yard: Yard, track: TrackId) -> Text {
   if onward.y > 0.0 { "top" } else { "bottom" }
 }
 
-pub type Side = left | right
-
-// Which way a branch goes, for someone who stands on the toe and looks at the switch.
-pub fn side_of(yard: Yard, switch: PointId, branch: TrackId) -> Side {
-  toe = yard.points[switch].toe else return :left
-  ahead = bearing(yard, switch, toe).times(-1.0)
-  branches = yard.tracks_at(switch).filter(id => id != toe)
-  leftmost = branches.min_by(id => ahead.turn_to(bearing(yard, switch, id)))
-  if leftmost == branch { :left } else { :right }
-}
-
 fn unused_track_id(yard: Yard) -> TrackId {
   TrackId((yard.tracks.keys().map(used => Int(used)).max() else 0) + 1)
 }

@@ -1,7 +1,7 @@
 // What the move card tells the crew about a route.
+import /site/src/drawing/sides { Side }
 import /site/src/model/cut { Cut, Vehicle }
 import /site/src/model/track { PointId, TrackId }
-import /site/src/model/wiring { Side }
 import /site/src/model/yard { Yard }
 import ./card_rules
 import ./coupling
@@ -91,7 +91,7 @@ fn settings(job: Job, move: Move) -> List<Setting> {
       at: i,
       switch,
       branch,
-      side: wiring.side_of(job.yard, switch, branch),
+      side: sides.side_of(job.yard, switch, branch),
       is_repeat,
     })
   }

@@ -1,8 +1,8 @@
 // What a move card must never get wrong about its route. These definitions never run, and card.stet
 // proves that every card meets them.
+import /site/src/drawing/sides { Side }
 import /site/src/model/cut { Vehicle }
 import /site/src/model/track { PointId, TrackId }
-import /site/src/model/wiring { Side }
 import ./card { Card, Setting, Step }
 import ./job { Job }
 import ./move { End, Move, length_of }
@@ -16,7 +16,7 @@ pub spec fn is_switch_ahead(job: Job, move: Move, at: Int) -> Bool {
 
 // The result is optional so that a proof needn't show that side_of returns.
 fn drawn_side(job: Job, switch: PointId, branch: TrackId) -> Side? {
-  wiring.side_of(job.yard, switch, branch)
+  sides.side_of(job.yard, switch, branch)
 }
 
 // A switch that's set this way joins the very two tracks that the train takes there.

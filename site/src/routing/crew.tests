@@ -1,10 +1,10 @@
 // Has a crew drive a train by its card alone, a meter at a time. They never see the route. A switch
 // stays as they last set it, which is how the ones that are under the train at a reversal are left.
-import /site/src/drawing/curve { Curve }
+import /site/src/drawing/curve { Curve, Pose }
 import /site/src/drawing/layout { Layout }
+import /site/src/drawing/sides { Side }
 import /site/src/model/cut { Cut }
 import /site/src/model/track { PointId, TrackId }
-import /site/src/model/wiring { Side }
 import /site/src/model/yard { Yard }
 import ./arrival
 import ./card { Card, Step }
@@ -87,7 +87,7 @@ fn switches_on(yard: Yard, line: [Meter]) -> List<(PointId, Meter, Meter)> {
 // The side that each branch of each switch is drawn on, where the drawing leaves no doubt.
 fn drawn_sides(yard: Yard) -> Map<(PointId, TrackId), Side> {
   drawn = Layout(yard)
-  var sides = Map<(PointId, TrackId), Side>()
+  var found = Map<(PointId, TrackId), Side>()
   for id, point in yard.points {
     [a, b] = yard.tracks_at(id).filter(track => point.toe != track) else continue
     if not yard.is_switch(id) { continue }
@@ -99,18 +99,22 @@ fn drawn_sides(yard: Yard) -> Map<(PointId, TrackId), Side> {
     (some(first), some(second)) =
       (veers(lines[0], lines[1]), veers(lines[1], lines[0])) else continue
     if first == second { continue }
-    sides[(id, a)] = first
-    sides[(id, b)] = second
+    found[(id, a)] = first
+    found[(id, b)] = second
   }
 
-  sides
+  found
 }
 
-// The side of another line that this one moves off to. It's none if it strays to both.
+// The side of another line that this one moves off to. It's none if it strays to both, or doubles
+// straight back on itself, as a branch does that ends directly behind its switch.
 fn veers(line: Curve, other: Curve) -> Side? {
-  var side: Side? = none
+  var side: Side? = none, last_heading = other.pose(0.0).heading
   for tenths in 1..(line.length * 10.0).to_int_clamped() {
-    at = line.pose(F64(tenths) / 10.0 / line.length).at
+    Pose { at, heading } = line.pose(F64(tenths) / 10.0 / line.length)
+    if heading.dot(last_heading) < 0.0 { return none }
+    last_heading = heading
+
     nearest = other.nearest(at)
     if nearest.distance < 0.05 { continue }
 
@@ -149,7 +153,7 @@ test "a crew that follows the card arrives as it says, just where the page then 
   var reversals = 0, repeats = 0, sides_seen = 0
   for seed in 0..8000 {
     yard = varied_yard(seed)
-    sides = drawn_sides(yard)
+    drawn = drawn_sides(yard)
     for track in yard.tracks.keys() {
       for lead in End.all {
         :found(route) = search.find(Job(yard, train), Goal { track, lead }) else continue
@@ -161,7 +165,7 @@ test "a crew that follows the card arrives as it says, just where the page then 
           == crew.numbers.reversed()
 
         for setting in written.steps.flat_map(step => step.settings) {
-          side = sides.get((setting.switch, setting.branch)) else continue
+          side = drawn.get((setting.switch, setting.branch)) else continue
           expect (seed, setting.side) == (seed, side)
           sides_seen += 1
         }

@@ -1,4 +1,5 @@
 // The forms for a track, and for the point at which tracks end.
+import /site/src/drawing/sides
 import /site/src/model/track { PointId, Track, TrackId }
 import /site/src/model/wiring
 import /site/src/state/document
@@ -87,7 +88,7 @@ view SwitchForm(id: PointId) {
   <ul class="list branches">
     for track in tracks.filter(it => point.toe != it) key Int(track) {
       <li>
-        "{document.yard.tracks[track].name} is the {wiring.side_of(document.yard, id, track).name} branch."
+        "{document.yard.tracks[track].name} is the {sides.side_of(document.yard, id, track).name} branch."
       </li>
     }
   </ul>
