@@ -75,3 +75,10 @@ test "a joint can be closed" {
   tab.click("Trains can run through")
   expect answer(tab) == "The tracks don't lead there from the train."
 }
+
+test "a track can't be given a name that would look like another's, or like none, on the card" {
+  tab = open_editor()
+  tab.click("Gate")
+  enter(tab, "Name", each("West  neck", "West neck\u{a0}", "\u{a0}", "\u{200b}"))
+  expect tab.value("Name") == "Gate"
+}
