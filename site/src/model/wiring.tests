@@ -1,3 +1,4 @@
+import unicode
 import ./cut { CutId, Vehicle }
 
 fn at(x: Int, y: Int) -> Spot { Spot { x, y } }
@@ -45,4 +46,48 @@ test "a split keeps the length, the wagons' places and the switch at the far end
   cut = yard.cuts[CutId(1)]
   expect (yard.tracks[toe].length, yard.tracks[cut.track].length, cut.offset) == (30, 70, 20)
   expect point(yard, 10, 0).toe == cut.track and point(yard, 3, 0).toe == toe
+}
+
+// Ways to spell a name that leave it looking the same.
+type Disguise = capitals | wide_gap | hard_space | padded | hidden_mark | split_accent
+
+fn disguised(name: Name, disguises: [Disguise]) -> Name? {
+  var text: Text = name
+  for disguise in disguises {
+    text = match disguise {
+      :capitals => unicode.upper(text)
+      :wide_gap => text.replace(" ", "  ")
+      :hard_space => text.replace(" ", "\u{a0}")
+      :padded => "\u{2003}{text}"
+      :hidden_mark => "{text}\u{200b}"
+      :split_accent => unicode.nfd(text)
+    }
+  }
+
+  Name.of(text)
+}
+
+test "no edit gives two tracks or two switches names that look the same" (
+  disguises: List<Disguise>,
+) {
+  var yard = Yard("Test")
+  ids = [(0, 0), (10, 0), (20, 0)].map(((x, y)) => lay(edit yard, at(x, y), at(x + 10, y)))
+  for x in [10, 20] { _ = lay(edit yard, at(x, 0), at(x + 9, 4)) }
+  switches = yard.points.keys().filter(id => yard.is_switch(id))
+
+  // The disguise may be on either name.
+  other = disguised("Café 2", disguises) else return
+  (first, second): (Name, Name) = each((other, "Café 2"), ("Café 2", other))
+  rename_track(edit yard, ids[0], first)
+  rename_switch(edit yard, switches[0], first)
+  expect rename_track(edit yard, ids[1], second) fails Refusal.name_is_taken
+  expect rename_switch(edit yard, switches[1], second) fails Refusal.name_is_taken
+
+  // Its own track may take the other spelling, and a name that looks different is free.
+  rename_track(edit yard, ids[0], second)
+  rename_track(edit yard, ids[1], "Café2")
+
+  rename_track(edit yard, ids[0], disguised("Track 1", disguises) else return)
+  next = lay(edit yard, at(0, 9), at(9, 9))
+  expect yard.tracks[next].name == "Track 2"
 }
