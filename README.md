@@ -43,7 +43,8 @@ for the keys.
 - Left and right are as seen from a switch's toe, and go by where the two branches first part in the
   drawing.
 - The search stops after 20,000 positions, and then says that a route may still exist.
-- No two tracks have the same name, whatever its case, and nor do two switches. Two trains may.
+- No two tracks have the same name, whatever its case, and nor do two switches. Two trains may. The
+  editor also refuses a name that differs only in blanks, invisible marks or how an accent was typed.
 - Open refuses a file that breaks a yard's rules, which are below. It also refuses a switch with no
   toe or no name, blanks around a track's or a switch's name, two points in one place, two tracks
   between the same points, two vehicles with one number, and a locomotive that isn't at the front.
@@ -112,6 +113,7 @@ are these:
   alone in 8,000 random yards. The card's totals, room and other words have worked examples.
 - The advice when there's no route. Each remedy is followed to the letter in 1,500 random yards, and
   has to open one. The cause that it gives has worked examples.
+- That the editor refuses names that only look the same.
 - Open's other refusals, and that it accepts whatever the editor can save.
 - The one-line definitions that the claims share with the code, such as what counts as a switch and
   when two names are the same. A train's length, where parked wagons stand and whether they overlap

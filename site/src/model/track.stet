@@ -16,6 +16,17 @@ pub fn folded(name: Str) -> Text { unicode.lower(name) }
 
 pub fn are_alike(a: Str, b: Str) -> Bool { folded(a) == folded(b) }
 
+// What's left of a name once it's been read off a card, where blanks and hidden marks don't show.
+// New names are told apart by this. A saved yard needn't be, since the editor didn't always do so.
+pub fn as_read(name: Str) -> Text {
+  var visible = ""
+  for letter in name.chars {
+    if not unicode.is_default_ignorable(letter) { visible.push_char(letter) }
+  }
+
+  unicode.name_key(unicode.words(visible).join(" "))
+}
+
 // A place on the schematic's grid. It decides how things are drawn, and never how long they are.
 pub data Spot is Json { x: GridLine, y: GridLine }
 

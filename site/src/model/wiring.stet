@@ -1,7 +1,7 @@
 // The edits that a foreman makes to the tracks. One that fails may leave the yard half changed, so
 // make it on a copy.
 import ./cut { Cut }
-import ./track { Name, Point, PointId, Spot, Track, TrackId, are_alike }
+import ./track { Name, Point, PointId, Spot, Track, TrackId, as_read }
 import ./vector { Vector }
 import ./yard { Refusal, Yard }
 
@@ -65,10 +65,18 @@ pub fn set_toe(edit yard: Yard, id: PointId, toe: TrackId?) {
 }
 
 pub fn rename_track(edit yard: Yard, id: TrackId, name: Name) {
+  if yard.tracks.any((other, track) => other != id and as_read(track.name) == as_read(name)) {
+    fail Refusal.name_is_taken
+  }
+
   yard.put_track(id, Track { ..yard.tracks[id], name })
 }
 
 pub fn rename_switch(edit yard: Yard, id: PointId, name: Name) {
+  if yard.points.any((other, point) => other != id and point.name.map(as_read) == as_read(name)) {
+    fail Refusal.name_is_taken
+  }
+
   yard.put_point(id, Point { ..yard.points[id], name })
 }
 
@@ -125,7 +133,8 @@ fn unused_track_name(yard: Yard) -> Name {
 }
 
 pub fn first_unused(prefix: Str, taken: [Name]) -> Name {
+  readings = Set.of(taken.map(as_read))
   var number = 1
-  while taken.any(name => are_alike(name, "{prefix}{number}")) { number += 1 }
+  while readings.has(as_read("{prefix}{number}")) { number += 1 }
   "{prefix}{number}"
 }

@@ -51,10 +51,10 @@ test "a split keeps the length, the wagons' places and the switch at the far end
 // Ways to spell a name that leave it looking the same.
 type Disguise = capitals | wide_gap | hard_space | padded | hidden_mark | split_accent
 
-fn disguised(name: Name, disguises: [Disguise]) -> Name? {
-  var text: Text = name
+fn disguised(name: Name, disguises: [Disguise]) -> Name {
+  var text = name
   for disguise in disguises {
-    text = match disguise {
+    next = match disguise {
       :capitals => unicode.upper(text)
       :wide_gap => text.replace(" ", "  ")
       :hard_space => text.replace(" ", "\u{a0}")
@@ -62,9 +62,11 @@ fn disguised(name: Name, disguises: [Disguise]) -> Name? {
       :hidden_mark => "{text}\u{200b}"
       :split_accent => unicode.nfd(text)
     }
+
+    text = Name.of(next) else break
   }
 
-  Name.of(text)
+  text
 }
 
 test "no edit gives two tracks or two switches names that look the same" (
@@ -76,7 +78,7 @@ test "no edit gives two tracks or two switches names that look the same" (
   switches = yard.points.keys().filter(id => yard.is_switch(id))
 
   // The disguise may be on either name.
-  other = disguised("Café 2", disguises) else return
+  other = disguised("Café 2", disguises)
   (first, second): (Name, Name) = each((other, "Café 2"), ("Café 2", other))
   rename_track(edit yard, ids[0], first)
   rename_switch(edit yard, switches[0], first)
@@ -87,7 +89,7 @@ test "no edit gives two tracks or two switches names that look the same" (
   rename_track(edit yard, ids[0], second)
   rename_track(edit yard, ids[1], "Café2")
 
-  rename_track(edit yard, ids[0], disguised("Track 1", disguises) else return)
+  rename_track(edit yard, ids[0], disguised("Track 1", disguises))
   next = lay(edit yard, at(0, 9), at(9, 9))
   expect yard.tracks[next].name == "Track 2"
 }

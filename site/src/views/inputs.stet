@@ -1,6 +1,11 @@
 // Fields that report a value once it's entered and valid, and then show whatever the yard has.
-import /site/src/model/track { Name, Track, TrackId }
+import unicode
+import /site/src/model/track { Name, Track, TrackId, as_read }
 import /site/src/state/document
+
+fn entered_name(text: Str) -> Name? {
+  if as_read(text).is_empty() { none } else { Name.of(unicode.trim(text)) }
+}
 
 pub view NameField(label: Str, name: Name, on.enter: Name) {
   <label>
@@ -8,7 +13,7 @@ pub view NameField(label: Str, name: Name, on.enter: Name) {
     <input
       maxlength="30"
       value={name}
-      on.change={if Name.of(value.trim()) is some(trimmed) { on.enter(trimmed) }}
+      on.change={if entered_name(value) is some(entered) { on.enter(entered) }}
     />
   </label>
 }
