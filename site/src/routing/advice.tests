@@ -25,6 +25,13 @@ test "only the wagons that are in the way are named" {
   expect advice.remedies == ["Clear Vans off Neck."]
 }
 
+test "wagons that share a name and a track with others are told apart by a number" {
+  var sketch = one_switch(100)
+  sketch.cut("Vans", [:van], "Neck", 80)
+  sketch.cut("vans", [:van], "Neck", 10)
+  expect advice_for(sketch, "Quay").remedies == ["Clear vans (with Van 5) off Neck."]
+}
+
 test "a destination may be too short, or not joined at all" {
   var sketch = one_switch(100)
   sketch.track("Stub", (20, 0), (25, 0), 61)
