@@ -60,12 +60,20 @@ test "wagons that would bar the way out have to be cleared, and not just left be
     == ["Uncouple 1 wagon from the rear and clear it off Siding, to make the train 32 m long."]
 }
 
+// The words give the cut's name and its track, and any vehicle that they name is one of its own.
+fn could_mean(yard: Yard, words: Str, cut: Cut) -> Bool {
+  words.starts_with(cut.name)
+    and words.ends_with(" off {yard.tracks[cut.track].name}")
+    and (not words.contains("Van ") or cut.vehicles.any(it => words.contains("{it.title()})")))
+}
+
 // Each yard that a foreman could be left with, who does just what the words say.
 fn followed(yard: Yard, remedy: Str) -> List<Yard> {
   words = remedy.words().list()
   if words[0] == "Clear" {
+    choices = remedy["Clear ".size..remedy.size - 1].replace(" or ", ", ").split_text(", ").list()
     return yard.cuts.filter_map((id, cut) => {
-      if not remedy.contains("{cut.name} off {yard.tracks[cut.track].name}") { return none }
+      if id == train or not choices.any(choice => could_mean(yard, choice, cut)) { return none }
       var cleared = copy yard
       cleared.remove_cut(id)
       some(cleared)
@@ -89,7 +97,11 @@ test "every remedy opens a route, if it's followed to the letter" {
   set_time_limit(180s)
   var given = Map<Text, Int>()
   for seed in 0..1500 {
-    yard = varied_yard(seed)
+    var yard = varied_yard(seed)
+    if seed % 2 == 0 {
+      for id in yard.cuts.keys() { yard.put_cut(id, Cut { ..yard.cuts[id], name: "Empties" }) }
+    }
+
     for track in yard.tracks.keys() {
       for goal in [Goal { track }, Goal { track, lead: :front }, Goal { track, lead: :rear }] {
         if search.find(Job(yard, train), goal) is not :no_route { continue }
