@@ -43,8 +43,9 @@ for the keys.
 - Left and right are as seen from a switch's toe, and go by where the two branches first part in the
   drawing.
 - The search stops after 20,000 positions, and then says that a route may still exist.
-- No two tracks have the same name, whatever its case, and nor do two switches. Two trains may. The
-  editor also refuses a name that differs only in blanks, invisible marks or how an accent was typed.
+- No two tracks have the same name, whatever its case, and nor do two switches. The editor also
+  refuses a name that differs only in blanks, invisible marks or how an accent was typed.
+- Cuts may share a name. If they share a track too, the advice gives a vehicle's number as well.
 - Open refuses a file that breaks a yard's rules, which are below. It also refuses a switch with no
   toe or no name, blanks around a track's or a switch's name, two points in one place, two tracks
   between the same points, two vehicles with one number, and a locomotive that isn't at the front.

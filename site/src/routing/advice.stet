@@ -1,5 +1,7 @@
 // When there's no route, finds out why by searching again with one thing changed.
 import /site/src/model/cut { Cut, CutId, Vehicle }
+import /site/src/model/track { as_read }
+import /site/src/model/yard { Yard }
 import ./card { listed }
 import ./job { Job }
 import ./move { Run }
@@ -55,11 +57,17 @@ fn Trials.clear_the_way(edit self, job: Job, goal: Goal) -> Text? {
   var names = List<Text>()
   for id, cut in job.yard.cuts {
     if id != job.train_id and @works(without(job, [id]), goal) {
-      names.push("{cut.name} off {job.yard.tracks[cut.track].name}")
+      names.push("{name_on_track(job.yard, cut)} off {job.yard.tracks[cut.track].name}")
     }
   }
 
   if names.is_empty() { none } else { "Clear {listed(names, last_word: "or")}." }
+}
+
+// Cuts may share a name, but no two vehicles share a number.
+fn name_on_track(yard: Yard, cut: Cut) -> Text {
+  alike = yard.cuts_on(cut.track).count(id => as_read(yard.cuts[id].name) == as_read(cut.name))
+  if alike > 1 { "{cut.name} (with {cut.vehicles[0].title()})" } else { cut.name }
 }
 
 // Uncoupled wagons are often in the way, so this says whether they may be left standing.

@@ -1,5 +1,4 @@
 import /site/src/model/sketch { Sketch, track_named }
-import /site/src/model/yard { Yard }
 import ./random_yards { train, varied_yard }
 import ./yards { job_in, one_switch, with_loop }
 
