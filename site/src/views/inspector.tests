@@ -82,3 +82,11 @@ test "a track can't be given a name that would look like another's, or like none
   enter(tab, "Name", each("West  neck", "West neck\u{a0}", "\u{a0}", "\u{200b}"))
   expect tab.value("Name") == "Gate"
 }
+
+test "removing a track that the route doesn't use leaves the card for the same quay" {
+  tab = open_editor()
+  tab.click("Turning spur")
+  tab.click("Remove")
+  tab.click("Plan a move")
+  expect tab.texts(css(".move-card h2")) == ["Grain train to Container quay"]
+}
