@@ -1,4 +1,7 @@
+import json
 import test_tabs { css, open_tab }
+import /site/src/model/examples { Example }
+import /site/src/model/track { Point }
 
 with test_tabs
 
@@ -73,4 +76,29 @@ test "with no route, the page says why and draws none" {
     == ["Uncouple 2 wagons from the rear and clear them off Siding 2, to make the train 42 m long."]
   expect tab.count(css(".way")) == 0 and tab.is_disabled("Play")
   expect tab.attribute(css(".out-of-reach"), "d") == "M600 460L860 460"
+}
+
+test "the choices and the card don't depend on the order in which the yard keeps things" {
+  set_time_limit(120s)
+  harbor = Example.harbor.yard()
+
+  // Taking a track out, with whatever goes with it, and putting it all back changes only that
+  // order.
+  var yard = copy harbor
+  id = harbor.tracks.keys()[each(0..18)]
+  yard.remove_track(id)
+  for point_id, point in harbor.points {
+    if not yard.points.has(point_id) { yard.put_point(point_id, Point { spot: point.spot }) }
+  }
+
+  yard.put_track(id, harbor.tracks[id])
+  for point_id, point in harbor.points { yard.put_point(point_id, point) }
+  for cut_id, cut in harbor.cuts { yard.put_cut(cut_id, cut) }
+  expect yard == harbor
+
+  tab = open_tab("/")
+  shown = tab.texts(css(".request option, .move-card"))
+  tab.store(:local, "yard", json.encode(yard))
+  tab.reload()
+  expect tab.texts(css(".request option, .move-card")) == shown
 }
