@@ -71,8 +71,13 @@ pub fn Yard.has(self, thing: Thing) -> Bool {
   }
 }
 
+// These are oldest first. The maps' own order changes whenever an entry is removed.
+pub fn Yard.track_ids(self) -> List<TrackId> { @tracks.keys().sorted_by(id => Int(id)) }
+pub fn Yard.cut_ids(self) -> List<CutId> { @cuts.keys().sorted_by(id => Int(id)) }
+
 pub fn Yard.tracks_at(self, point: PointId) -> List<TrackId> {
-  @tracks.filter_map((id, track) => if track.touches(point) { some(id) } else { none })
+  ids = @tracks.filter_map((id, track) => if track.touches(point) { some(id) } else { none })
+  ids.sorted_by(id => Int(id))
 }
 
 pub fn Yard.is_switch(self, point: PointId) -> Bool {

@@ -13,8 +13,8 @@ data Request is Json { train: CutId? = none, destination: TrackId? = none, lead:
 
 live request = storage.slot("request", Request {})
 
-pub live trains = document.yard.cuts.keys().filter(id => document.yard.cuts[id].is_train())
-pub live quays = document.yard.tracks.keys().filter(id => document.yard.tracks[id].is_quay)
+pub live trains = document.yard.cut_ids().filter(id => document.yard.cuts[id].is_train())
+pub live quays = document.yard.track_ids().filter(id => document.yard.tracks[id].is_quay)
 
 // Until something is chosen, or once it's been removed, the first train and the first quay stand
 // in.

@@ -81,7 +81,7 @@ view Request(train: CutId) {
 }
 
 view Destination() {
-  others = document.yard.tracks.keys().filter(id => not plan.quays.has(id))
+  others = document.yard.track_ids().filter(id => not plan.quays.has(id))
 
   <label>
     "Destination"

@@ -30,8 +30,11 @@ pub view YardForm() {
 }
 
 view TrackTable() {
-  live rows =
-    document.yard.tracks.map((id, it) => TrackRow { id: Int(id), name: it.name, length: it.length })
+  live rows = document.yard.track_ids().map(id => {
+    track = document.yard.tracks[id]
+    TrackRow { id: Int(id), name: track.name, length: track.length }
+  })
+
   live columns = [
     data_table.column("name", "Track"),
     data_table.column("length", "Meters", numeric: true),
