@@ -1,4 +1,6 @@
+import ./cut { CutId }
 import ./examples { Example }
+import ./parking
 import ./sketch { track_named }
 import ./track { Point, Track, TrackId }
 
@@ -39,4 +41,11 @@ test "an empty yard and each example are read back as they were saved" {
   for yard in Example.all.map(it => it.yard()) + [Yard("Empty")] {
     expect read_yard(json.encode(yard)) == yard
   }
+}
+
+test "a yard whose file has the largest id can still be edited" {
+  saved = json.encode(Example.harbor.yard())
+  var yard = read_yard(saved.replace(`[5,{"name":"Spare`, `[9223372036854775807,{"name":"Spare`))
+  expect yard.cuts.has(CutId(Int.max_value()))
+  expect parking.park(edit yard, :van, track_named(yard, "Gate"), 20) succeeds
 }
