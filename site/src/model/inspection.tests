@@ -1,8 +1,9 @@
-import ./cut { CutId }
+import ./cut { Cut, CutId, Vehicle }
 import ./examples { Example }
 import ./parking
 import ./sketch { track_named }
-import ./track { Point, Track, TrackId }
+import ./track { Point, PointId, Spot, Track, TrackId }
+import ./wiring
 
 // Why the harbor's file is refused, once this has been changed in it.
 fn flaw_after(from: Str, to: Str) -> Flaw? {
@@ -48,4 +49,22 @@ test "a yard whose file has the largest id can still be edited" {
   var yard = read_yard(saved.replace(`[5,{"name":"Spare`, `[9223372036854775807,{"name":"Spare`))
   expect yard.cuts.has(CutId(Int.max_value()))
   expect parking.park(edit yard, :van, track_named(yard, "Gate"), 20) succeeds
+}
+
+test "whatever its ids are, a yard can be added to, and loses nothing" (drawn: Int) {
+  id = each(drawn, Int.max_value(), Int.max_value() - 1, Int.min_value())
+  (near, far) = (PointId(id), PointId(if id == 1 { 2 } else { 1 }))
+  var yard = Yard("Test")
+  yard.put_point(near, Point { spot: Spot { x: 0, y: 0 } })
+  yard.put_point(far, Point { spot: Spot { x: 9, y: 0 } })
+  yard.put_track(TrackId(id), Track { name: "Old", from: near, to: far, length: 90 })
+  van = Vehicle { number: 1, kind: :van, length: 14 }
+  yard.put_cut(CutId(id), Cut { name: "Old", vehicles: [van], track: TrackId(id), offset: 0 })
+
+  for y in 1..=3 {
+    track = wiring.lay(edit yard, Spot { x: 0, y }, Spot { x: 9, y })
+    _ = parking.park(edit yard, :van, track, 20)
+  }
+
+  expect (yard.points.size, yard.tracks.size, yard.cuts.size) == (8, 4, 4)
 }
