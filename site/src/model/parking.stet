@@ -6,7 +6,7 @@ import ./yard { Refusal, Yard }
 
 // Parks one new vehicle, with its middle as near as it can be to this many meters along a track.
 pub fn park(edit yard: Yard, kind: Kind, track: TrackId, middle: Int) -> CutId {
-  id = CutId((yard.cuts.keys().map(used => Int(used)).max() else 0) + 1)
+  id = CutId(wiring.unused_id(yard.cuts.keys().map(used => Int(used))))
   prefix = if kind == :locomotive { "Train " } else { "Wagons " }
   name = wiring.first_unused(prefix, yard.cuts.map((_, cut) => cut.name))
   cut = Cut { name, vehicles: [new_vehicle(yard, kind)], track, offset: 0 }

@@ -82,7 +82,7 @@ pub fn rename_switch(edit yard: Yard, id: PointId, name: Name) {
 
 fn point_for(edit yard: Yard, spot: Spot) -> PointId {
   if yard.point_at(spot) is some(existing) { return existing }
-  id = PointId((yard.points.keys().map(used => Int(used)).max() else 0) + 1)
+  id = PointId(unused_id(yard.points.keys().map(used => Int(used))))
   yard.put_point(id, Point { spot })
   id
 }
@@ -125,7 +125,14 @@ pub fn starting_end(yard: Yard, track: TrackId) -> Text {
 }
 
 fn unused_track_id(yard: Yard) -> TrackId {
-  TrackId((yard.tracks.keys().map(used => Int(used)).max() else 0) + 1)
+  TrackId(unused_id(yard.tracks.keys().map(used => Int(used))))
+}
+
+// The one after the largest, unless a file has used the last that there is.
+pub fn unused_id(taken: [Int]) -> Int {
+  var id = (taken.max() else 0).checked_add(1) else 1
+  while taken.has(id) { id += 1 }
+  id
 }
 
 fn unused_track_name(yard: Yard) -> Name {

@@ -1,6 +1,7 @@
 // When there's no route, finds out why by searching again with one thing changed.
 import /site/src/model/cut { Cut, CutId, Vehicle }
 import /site/src/model/track { as_read }
+import /site/src/model/wiring
 import /site/src/model/yard { Yard }
 import ./card { listed }
 import ./job { Job }
@@ -137,9 +138,7 @@ fn with_cut(job: Job, id: CutId, cut: Cut) -> Job {
 }
 
 fn spare_id(job: Job) -> CutId {
-  var number = 0
-  while job.yard.cuts.has(CutId(number)) { number += 1 }
-  CutId(number)
+  CutId(wiring.unused_id(job.yard.cuts.keys().map(id => Int(id))))
 }
 
 // The same job for the smallest train that there can be.
