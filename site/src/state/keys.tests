@@ -1,5 +1,5 @@
 import test_tabs { css, open_tab }
-import /site/src/views/steps { aim_at, pull }
+import /site/src/views/steps { aim_at, enter, open_editor, press_button, pull }
 
 with test_tabs
 
@@ -41,4 +41,26 @@ test "the help opens and closes" {
   expect tab.is_visible("Right branch")
   tab.click("Close")
   expect not tab.is_visible("Right branch")
+}
+
+test "wagons that stand between the cursor's stops can be chosen and moved with the keys alone" {
+  // The cursor stops every 105 m along the neck, and the flat is 80 to 100 m along it.
+  tab = open_editor()
+  enter(tab, "Length of East neck", "945")
+  press_button(tab, "East neck")
+  press_button(tab, "Spare flat")
+  tab.type("Track", "Turning spur")
+  expect tab.texts(css(".side-panel h2")) == ["Wagons of 20 m, on Turning spur"]
+  expect tab.value("Meters from the bottom end") == "40"
+}
+
+test "the end of a track can be moved with the keys alone, but not onto another" {
+  tab = open_editor()
+  press_button(tab, "West neck")
+  press_button(tab, "Buffer stop at the left end")
+  enter(tab, "Column", "9")
+  expect tab.has_text(css(".toast"), "Another track already ends there.")
+  enter(tab, "Column", "-4")
+  enter(tab, "Row", "12")
+  expect tab.attribute(css(".glow.selected"), "d") == "M-80 240h0"
 }

@@ -42,3 +42,8 @@ pub fn drag(tab: BrowserTab, from: (F64, F64), to: (F64, F64)) {
   pull(tab, from, to)
   tab.pointer_up()
 }
+
+pub fn press_button(tab: BrowserTab, label: Str) {
+  tab.focus(label)
+  tab.press("enter")
+}
