@@ -1,4 +1,5 @@
 import test_tabs { css, open_tab }
+import /site/src/model/examples { Example }
 import /site/src/views/steps { aim_at, enter, open_editor, press_button, pull }
 
 with test_tabs
@@ -63,4 +64,34 @@ test "the end of a track can be moved with the keys alone, but not onto another"
   enter(tab, "Column", "-4")
   enter(tab, "Row", "12")
   expect tab.attribute(css(".glow.selected"), "d") == "M-80 240h0"
+}
+
+test "the side panel leads to every point and cut, and has the fields that stand in for a drag" {
+  set_time_limit(180s)
+  yard = Example.oil_terminal.yard()
+  tab = open_tab("/")
+  tab.click("New")
+  tab.click("Oil Terminal")
+  tab.click("Edit the yard")
+
+  var spots = Set<Text>(), names = Set<Text>()
+  for _, track in yard.tracks {
+    press_button(tab, track.name)
+    labels = tab.texts(css(".neighbors button"))
+    press_button(tab, "Whole yard")
+    for label in labels {
+      press_button(tab, track.name)
+      press_button(tab, label)
+      if tab.is_visible("Turn around") {
+        _ = names.add("{tab.value("Name")} {tab.value("Track")}")
+      } else {
+        _ = spots.add("{tab.value("Column")} {tab.value("Row")}")
+      }
+
+      press_button(tab, "Whole yard")
+    }
+  }
+
+  expect spots == Set.of(yard.points.map((_, point) => "{point.spot.x} {point.spot.y}"))
+  expect names == Set.of(yard.cuts.map((_, cut) => "{cut.name} {Int(cut.track)}"))
 }
