@@ -21,7 +21,8 @@ says whether uncoupled wagons can be left where they stand, or have to be cleare
 **Edit the yard.** Lay track by dragging. Where three tracks meet there's a switch, and its toe is
 guessed from the shape until you choose another. Enter the real lengths, mark the quays, park wagons
 and make up trains. New has an empty yard and three examples, and Save and Open use a file. Press `?`
-for the keys.
+for the keys. A track's form leads to its ends and to what's parked on it, and their forms can move
+them without a drag.
 
 ## What the brief left open
 

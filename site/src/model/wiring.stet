@@ -114,9 +114,9 @@ pub fn bearing(yard: Yard, from: PointId, track: TrackId) -> Vector {
   Vector.of(far).minus(Vector.of(yard.points[from].spot)).unit()
 }
 
-// Which end of a track's drawing its distances are measured from.
-pub fn starting_end(yard: Yard, track: TrackId) -> Text {
-  onward = bearing(yard, yard.tracks[track].from, track)
+// Which end of a track's drawing one of its points is at.
+pub fn end_name(yard: Yard, track: TrackId, end: PointId) -> Text {
+  onward = bearing(yard, end, track)
   if onward.x.abs() >= onward.y.abs() {
     return if onward.x > 0.0 { "left" } else { "right" }
   }

@@ -3,6 +3,7 @@ import icons { Icon }
 import extra/sortable { Sortable }
 import /site/src/model/cut { Cut, CutId, Kind, Vehicle }
 import /site/src/model/parking
+import /site/src/model/track { TrackId }
 import /site/src/model/wiring
 import /site/src/state/document
 import ./inputs { NameField }
@@ -13,6 +14,11 @@ fn alter(id: CutId, make_edit: fn(edit Cut)) {
   document.change(yard => yard.put_cut(id, cut))
 }
 
+fn carry(id: CutId, track: TrackId) {
+  cut = copy document.yard.cuts.get(id) else return
+  document.change(yard => parking.settle(edit yard, id, Cut { ..cut, track }, cut.offset))
+}
+
 pub view CutForm(id: CutId) {
   cut = document.yard.cuts.get(id) else return
   track = document.yard.tracks[cut.track]
@@ -21,9 +27,17 @@ pub view CutForm(id: CutId) {
     if cut.is_train() { "Train" } else { "Wagons" } " of {cut.length()} m, on {track.name}"
   </h2>
   <NameField label="Name" name={cut.name} on.enter={alter(id, it => it.name = value)}/>
+  <label>
+    "Track"
+    <select value={Int(cut.track)} on.change={carry(id, TrackId(value))}>
+      for choice in document.yard.track_ids() key Int(choice) {
+        <option value={Int(choice)}>{document.yard.tracks[choice].name}</option>
+      }
+    </select>
+  </label>
   <div class="placing">
     <label>
-      "Meters from the {wiring.starting_end(document.yard, cut.track)} end"
+      "Meters from the {wiring.end_name(document.yard, cut.track, track.from)} end"
       <input inputmode="numeric" value={cut.offset} on.change={alter(id, it => it.offset = value)}/>
     </label>
     <button on.click={alter(id, it => it.faces_forward = not it.faces_forward)}>

@@ -59,3 +59,11 @@ test "a locomotive by itself goes forward or backward" {
   expect tab.texts(css(".steps h3"))[..2] == ["Backward, 190 m", "Forward, 322 m"]
   expect tab.texts(css(".arrives h3")) == ["The locomotive arrives front first"]
 }
+
+test "a train isn't moved to a track that can't hold it" {
+  tab = open_grain_train()
+  was = tab.value("Track")
+  tab.type("Track", "Gate")
+  expect tab.has_text(css(".toast"), "wouldn't fit")
+  expect tab.value("Track") == was and tab.is_disabled("Undo")
+}

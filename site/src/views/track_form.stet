@@ -1,6 +1,6 @@
 // The forms for a track, and for the point at which tracks end.
 import /site/src/drawing/sides
-import /site/src/model/track { PointId, Track, TrackId }
+import /site/src/model/track { PointId, Spot, Track, TrackId }
 import /site/src/model/wiring
 import /site/src/state/document
 import /site/src/state/editor
@@ -24,19 +24,29 @@ pub view TrackForm(id: TrackId) {
     <input type="checkbox" role="switch" checked={track.is_quay} on.change={set_quay(checked)}/>
     "It runs along a quay"
   </label>
-  <div class="row">
+  <div class="row neighbors">
     for end in [track.from, track.to] key Int(end) {
-      if document.yard.is_switch(end) {
-        <button on.click={editor.select(:point(end))}>
-          "Switch {document.yard.points[end].label()}"
-        </button>
-      }
+      <button on.click={editor.select(:point(end))}>{title_of_end(id, end)}</button>
+    }
+    for cut in document.yard.cuts_on(id) key Int(cut) {
+      <button on.click={editor.select(:cut(cut))}>{document.yard.cuts[cut].name}</button>
     }
   </div>
 }
 
+fn title_of_end(track: TrackId, end: PointId) -> Text {
+  if document.yard.is_switch(end) { return "Switch {document.yard.points[end].label()}" }
+  kind = if document.yard.tracks_at(end).size == 2 { "Joint" } else { "Buffer stop" }
+  "{kind} at the {wiring.end_name(document.yard, track, end)} end"
+}
+
 pub view PointForm(id: PointId) {
-  if not document.yard.points.has(id) { return }
+  fn move_to(spot: Spot) {
+    document.change(yard => wiring.move_point(edit yard, id, spot))
+  }
+
+  point = document.yard.points.get(id) else return
+
   if document.yard.is_switch(id) {
     <SwitchForm id={id}/>
   } else if document.yard.tracks_at(id) is [first, _] {
@@ -57,6 +67,16 @@ pub view PointForm(id: PointId) {
     <h2>"Buffer stop"</h2>
     <p class="hint">"Lay another track from here to carry the line on."</p>
   }
+  <div class="spot">
+    <label>
+      "Column"
+      <input value={point.spot.x} on.change={move_to(Spot { ..point.spot, x: value })}/>
+    </label>
+    <label>
+      "Row"
+      <input value={point.spot.y} on.change={move_to(Spot { ..point.spot, y: value })}/>
+    </label>
+  </div>
 }
 
 view SwitchForm(id: PointId) {
