@@ -9,6 +9,8 @@ pub type Job { pub readonly yard: Yard, pub readonly train_id: CutId, gaps: List
   claim fouling.misses_none(@yard, @train_id, @gaps)
 
 pub fn Job.new(take yard: Yard, train_id: CutId) -> Job {
+  claim identical(result.yard, yard) and result.train_id == train_id
+
   Job { gaps: fouling.short_gaps(yard, train_id), yard, train_id }
 }
 

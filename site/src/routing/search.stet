@@ -22,16 +22,16 @@ fn is_better(a: Candidate, b: Candidate) -> Bool {
   (a.reversals, a.distance) < (b.reversals, b.distance)
 }
 
+spec fn meets(route: Route, goal: Goal) -> Bool {
+  route.moves.last() is some(last)
+    and last.berth() is [run]
+    and run.track == goal.track
+    and (goal.lead is none or goal.lead == last.lead)
+}
+
 // Each position that's tried takes one from the budget.
 pub fn find_within(job: Job, goal: Goal, edit budget: Int) -> Outcome {
-  claim if result is :found(route) {
-    identical(route.job, Frozen.of(job))
-      and route.moves.last() is some(last)
-      and last.berth() is [run]
-      and run.track == goal.track
-      and (goal.lead is none or goal.lead == last.lead)
-  }
-
+  claim if result is :found(route) { identical(route.job, Frozen.of(job)) and meets(route, goal) }
   claim (result is :already_there) == (job.train().track == goal.track)
 
   if job.train().track == goal.track { return :already_there }
@@ -60,6 +60,8 @@ pub fn find_within(job: Job, goal: Goal, edit budget: Int) -> Outcome {
 }
 
 pub fn find(job: Job, goal: Goal) -> Outcome {
+  claim if result is :found(route) { identical(route.job, Frozen.of(job)) and meets(route, goal) }
+
   var budget = usual_budget
   find_within(job, goal, edit budget)
 }
