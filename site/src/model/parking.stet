@@ -93,15 +93,19 @@ spec fn rear_of(cut: Cut) -> Int {
   if cut.faces_forward { cut.offset } else { cut.end_offset() }
 }
 
-// The cut is on the same track, and on the same side of everything else there. Nothing else moves.
+// Nothing else moves. If any of the cut is left, it's on the same track, and on the same side of
+// everything else there.
 spec fn passes_none(before: Yard, after: Yard, id: CutId) -> Bool {
-  (some(was), some(now)) = (before.cuts.get(id), after.cuts.get(id)) else return true
-  now.track == was.track and every other_id, other in before.cuts {
-    other_id == id
-      or (after.cuts.get(other_id) == other
-        and (other.track != was.track
-          or (other.offset < was.offset) == (other.offset < now.offset)))
-  }
+  (every other_id: CutId {
+    other_id == id or after.cuts.get(other_id) == before.cuts.get(other_id)
+  })
+    and if before.cuts.get(id) is some(was) and after.cuts.get(id) is some(now) {
+      now.track == was.track and every other_id, other in before.cuts {
+        if other_id != id and other.track == was.track {
+          (other.offset < was.offset) == (other.offset < now.offset)
+        }
+      }
+    }
 }
 
 // Puts a cut in the free place on its track that's nearest to the offset that's wanted.
