@@ -15,6 +15,8 @@ pub fn reaches(yard: Yard, first: Walk, target: PointId) -> Bool {
   note(edit walks, first)
   while done < walks.size {
     invariant done <= walks.size and is_noted(walks, first.point, first.way, first.meters)
+
+    // Once every walk has been followed, the list has everywhere that they can get to.
     invariant are_followed(yard, target, walks, done)
 
     walk = copy walks[done]
