@@ -9,6 +9,21 @@ experimental.
     stet prove
     stet release        # writes the site to site/dist
 
+## Questions for the owner
+
+- **Should a train's own wagons block a switch by way of a track that it doesn't take?** Once it's
+  under way they don't, though parked ones would. So it may curl round a tight loop and be on both
+  ends of a crossover that's shorter than the clearance. No rule covers that.
+- **May a train run through its destination and back in?** It never does. At Cliff Wharf, the page
+  says that the Stone train can't come onto the Upper incline locomotive first, though a crew could
+  run down it and reverse on the Middle neck.
+- **Should a track that's laid off a line always be a branch?** The toe is guessed from the shape, so
+  on a tight curve the new track may become the toe. Trains then can't run along the old line until
+  another toe is chosen.
+- **Should the page offer a saved yard that it can't read as a file?** It shows an example with a
+  warning. At the next edit the text is moved to "yard.unread" in the browser's storage, where only
+  a developer can get it.
+
 ## Using it
 
 **Plan a move.** Click a train and then a track, or choose them in the side panel. You can also ask
@@ -42,7 +57,8 @@ them without a drag.
 - A cut that gets longer shifts along its track if it has to, and the edit is refused if there's no
   room between its neighbors.
 - Left and right are as seen from a switch's toe, and go by where the two branches first part in the
-  drawing.
+  drawing. If one is drawn on top of the other they mean nothing, and the switch's form says which
+  the card will use.
 - The search stops after 20,000 positions, and then says that a route may still exist.
 - No two tracks have the same name, whatever its case, and nor do two switches. The editor also
   refuses a name that differs only in blanks, invisible marks or how an accent was typed.
@@ -110,7 +126,7 @@ are these:
 - That a route is found if there is one, and that it's the best, and so that no switch is blocked
   needlessly. The search is compared with a slow model, which moves a meter at a time, on 20,000
   random yards with clearances of 1 to 50 m, for every destination and each end first.
-- Which branch is left and which is right, that the switches under a reversing train still lie as it
+- That left and right are as they're drawn, that the switches under a reversing train still lie as it
   needs them, and the tracks that the card says it stops on. A simulated crew drives by the card
   alone in 8,000 random yards. The card's totals, room and other words have worked examples.
 - The advice when there's no route. Each remedy is followed to the letter in 1,500 random yards, and
@@ -120,11 +136,9 @@ are these:
 - The one-line definitions that the claims share with the code, such as what counts as a switch and
   when two names are the same. A train's length, where parked wagons stand and whether they overlap
   have claims of their own.
-- Guessing a switch's toe.
+- Guessing a switch's toe, and that an edit to a cut's vehicles gives it the right ones, and is only
+  refused if there's no room.
 - Everything that's drawn, including the card and the names on it, and all the controls.
-
-No rule covers a train that, once it's under way, curls round and is on two switches at once which a
-track shorter than the clearance joins. Parked wagons on one would block the other, and its own don't.
 
 ## The code
 
