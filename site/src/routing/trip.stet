@@ -104,7 +104,10 @@ fn Trip.reverse(self, stand: Size) -> Trip? {
   // The way back is free, because the train has just come that way.
   prove every i, run in path { run == @path[@path.size - 1 - i].turned() }
   prove @job.is_free(path[0], swept(path, 0, start))
-  prove every i in 1..path.size { @job.is_free(path[i], swept(path, i, start)) }
+  prove every i in 1..path.size { @job.is_free(path[i], swept(path, i, start)) } by {
+    free_both_ways(@job, @path[@path.size - 1 - i])
+  }
+
   proof retracing_misses_own_tail(@job, @path, stand, path)
 
   other = try @job.yard.tracks_at(switch).first_where(id => id != branch and id != toe)
@@ -115,6 +118,13 @@ fn Trip.reverse(self, stand: Size) -> Trip? {
   prove rules.sets_back(@job, move, back, start, @lead.other())
 
   Trip { job: @job, moves: @moves + [move], path: back, start, lead: @lead.other() }
+}
+
+// A whole track that's free one way is free the other.
+proof fn free_both_ways(job: Job, run: Run) {
+  claim if job.is_free(run, Span { near: 0, far: run.length }) {
+    job.is_free(run.turned(), Span { near: 0, far: run.length })
+  }
 }
 
 // Each stretch of the way back is a stretch of the way out, and is just as long.
