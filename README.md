@@ -11,12 +11,6 @@ experimental.
 
 ## Questions for the owner
 
-- **Should a train's own wagons block a switch by way of a track that it doesn't take?** Once it's
-  under way they don't, though parked ones would. So it may curl round a tight loop and be on both
-  ends of a crossover that's shorter than the clearance. No rule covers that.
-- **May a train run through its destination and back in?** It never does. At Cliff Wharf, the page
-  says that the Stone train can't come onto the Upper incline locomotive first, though a crew could
-  run down it and reverse on the Middle neck.
 - **Should a track that's laid off a line always be a branch?** The toe is guessed from the shape, so
   on a tight curve the new track may become the toe. Trains then can't run along the old line until
   another toe is chosen.
@@ -44,12 +38,16 @@ them without a drag.
 - The best route has the fewest reversals, and then the fewest meters. Setting off either way is free.
 - A yard has one *clearance*, which starts at 5 m. A train stops that far past the switch, and at
   least that far short of wagons or a buffer stop. So it needs its length and twice the clearance.
-- The room to reverse may take in several tracks and other switches. A train always sets back onto
-  the other branch, so it never runs right through its destination and backs in to arrive with the
-  other end first. The destination is one track, which has to have all of that room by itself.
+- The room to reverse may take in several tracks and other switches, and a train always sets back
+  onto the other branch. The destination is one track, which has to have all of that room by itself.
+- A train never runs through its destination and backs in. That would cost a reversal, and leave it
+  standing the same way round.
 - Wagons block a switch if they're within its clearance down the branch that the train doesn't take.
   That's measured along the rails, through any joints and other switches, whichever way those face.
   Other trains count as parked wagons.
+- Under way, a train's own wagons don't block a switch by way of a track that it doesn't take. That
+  needs a link shorter than the clearance between two parts of one tight loop, which no real yard
+  has. The page doesn't check for it.
 - Nothing is coupled, uncoupled or pushed aside on the way. A locomotive is at one end of its train.
 - A parked train or string of wagons, which is a *cut*, stands on one track. Lengths are whole
   meters, and the drawing isn't to scale. Tracks that only cross in the drawing don't meet, as at a
