@@ -24,6 +24,15 @@ test "a train that's carried to a track laid the other way still faces east" {
   expect cars.map(car => (car.pose.at.x.round_to(2), car.pose.at.y)) == [(3.6, 3.0), (2.0, 3.0)]
 }
 
+test "a track that's laid to a joint that's already there may become its toe" {
+  var yard = Yard("Test")
+  joint = Spot { x: 5, y: -5 }
+  _ = lay_track(edit yard, Spot { x: 0, y: 0 }, joint)
+  _ = lay_track(edit yard, joint, Spot { x: 10, y: 0 })
+  third = lay_track(edit yard, joint, Spot { x: 5, y: -10 })
+  expect yard.points[yard.tracks[third].from].toe == third
+}
+
 type Column = Int where 0 <= it <= 46
 type Row = Int where 0 <= it <= 23
 data Place { x: Column, y: Row }

@@ -1,4 +1,4 @@
-import test_tabs { css }
+import test_tabs { css, open_tab }
 import ./steps { answer, click_at, drag, enter, open_editor }
 
 with test_tabs
@@ -49,4 +49,33 @@ test "a wagon that's parked on the line blocks it" {
   click_at(tab, 15.0, 11.0)
   tab.click("Plan a move")
   expect tab.texts(css(".no-route li")) == ["Clear Wagons 1 off Harbor line."]
+}
+
+test "a spur off the Loading rack leaves the loop whole, whichever way it's dragged" {
+  (from, to) = each(((39.0, 7.0), (44.0, 7.0)), ((44.0, 7.0), (39.0, 7.0)))
+  tab = open_tab("/")
+  tab.click("New")
+  tab.click("Oil Terminal")
+  tab.click("Locomotive")
+  tab.click("Zoom out")
+  expect answer(tab) == "From Arrival road · 0 reversals · 715 m"
+
+  tab.click("Lay track")
+  drag(tab, from, to)
+  expect answer(tab) == "From Arrival road · 0 reversals · 715 m"
+
+  // Track 1 is the rest of the rack, and Track 2 is the spur.
+  tab.click("Select")
+  click_at(tab, 39.0, 7.0)
+  expect tab.texts(css(".branches li")).any(line => line.starts_with("Track 2 is the"))
+}
+
+test "a spur that leans to the right off the Harbor line has the line's left part as its toe" {
+  tab = open_editor()
+  tab.click("Lay track")
+  drag(tab, (15.0, 11.0), (20.0, 14.0))
+  expect answer(tab) == "From Siding 2 · 3 reversals · 977 m"
+  click_at(tab, 15.0, 11.0)
+  expect tab.texts(css(".branches li"))
+    == ["Track 1 is the left branch.", "Track 2 is the right branch."]
 }
