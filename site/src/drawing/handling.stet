@@ -13,6 +13,15 @@ const joining_reach = 0.72
 
 // Lays a track. An end that falls on the middle of another track cuts a switch into that one.
 pub fn lay_track(edit yard: Yard, from: Spot, to: Spot) -> TrackId {
+  // Trains can only run along the old line if one of its two parts is the new switch's toe.
+  claim if succeeds {
+    every id, point in yard.points {
+      if not (old yard).points.has(id) and yard.is_switch(id) {
+        point.toe is some(toe) and toe != result
+      }
+    }
+  }
+
   for spot in [from, to] {
     if yard.point_at(spot) is not none { continue }
     hit = picking.track_near(yard, Layout(yard), Vector.of(spot), joining_reach) else continue

@@ -1,8 +1,10 @@
 import json
+import random
 import /site/src/model/cut { CutId, Kind }
 import /site/src/model/examples { Example }
 import /site/src/model/inspection
 import /site/src/model/sketch { Sketch, cut_named }
+import /site/src/model/track { PointId }
 import /site/src/routing/advice
 import /site/src/routing/arrival
 import /site/src/routing/card { Card }
@@ -31,6 +33,62 @@ test "a track that's laid to a joint that's already there may become its toe" {
   _ = lay_track(edit yard, joint, Spot { x: 10, y: 0 })
   third = lay_track(edit yard, joint, Spot { x: 5, y: -10 })
   expect yard.points[yard.tracks[third].from].toe == third
+}
+
+// Half of these spots are on a track, and the rest are up to six squares off one.
+fn spot_by_a_track(yard: Yard, edit rng: random.Rng) -> Spot {
+  line = layout.curve_of(yard, yard.track_ids()[rng.below(yard.tracks.size)])
+  spot = line.pose(rng.float()).at.nearest_spot()
+  if rng.below(2) == 0 { return spot }
+  Spot { x: spot.x + rng.below(13) - 6, y: spot.y + rng.below(13) - 6 }
+}
+
+// The way that a track's drawing leaves one of its ends.
+fn drawn_heading(yard: Yard, point: PointId, track: TrackId) -> Vector {
+  line = layout.curve_of(yard, track)
+  if yard.tracks[track].from == point { return line.pose(0.0).heading }
+  line.pose(1.0).heading.times(-1.0)
+}
+
+fn expect_whole_line(before: Yard, after: Yard, switch: PointId, spur: TrackId) {
+  parts = after.tracks_at(switch).filter(id => id != spur)
+  toe = after.points[switch].toe else panic("a switch has a toe")
+  expect parts.has(toe)
+
+  other = parts[if parts[0] == toe { 1 } else { 0 }]
+  outward = wiring.bearing(after, switch, spur)
+  turns = [toe, other].map(id => outward.turn_to(wiring.bearing(after, switch, id)).abs())
+  expect turns[0] >= turns[1] - 0.000001
+  expect drawn_heading(after, switch, toe).dot(drawn_heading(after, switch, other)) < -0.9
+
+  // Each part takes the old track's place at its far end, unless the spur was laid to that too.
+  for part in parts {
+    end = after.tracks[part].other_end(switch)
+    if after.tracks[spur].touches(end) { continue }
+    expect (after.points[end].toe == part) == (before.points[end].toe == parts[0])
+  }
+}
+
+test "wherever a track is laid off the middle of a line, the line runs through the new switch" {
+  set_time_limit(120s)
+  var rng = random.new(1), switches = 0
+  for round in 0..300 {
+    var yard = Example.all[round % 3].yard()
+    for _ in 0..8 {
+      (from, to) = (spot_by_a_track(yard, edit rng), spot_by_a_track(yard, edit rng))
+      var after = copy yard
+      spur = lay_track(edit after, from, to) catch _ { continue }
+      for end in [after.tracks[spur].from, after.tracks[spur].to] {
+        if yard.points.has(end) or not after.is_switch(end) { continue }
+        expect_whole_line(yard, after, end, spur)
+        switches += 1
+      }
+
+      yard = after
+    }
+  }
+
+  expect switches > 1000
 }
 
 type Column = Int where 0 <= it <= 46
