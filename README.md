@@ -11,9 +11,6 @@ experimental.
 
 ## Questions for the owner
 
-- **Should a track that's laid off a line always be a branch?** The toe is guessed from the shape, so
-  on a tight curve the new track may become the toe. Trains then can't run along the old line until
-  another toe is chosen.
 - **Should the page offer a saved yard that it can't read as a file?** It shows an example with a
   warning. At the next edit the text is moved to "yard.unread" in the browser's storage, where only
   a developer can get it.
@@ -27,11 +24,11 @@ mark the move as done. Drag some parked wagons, and the route follows. If there'
 says why, and looks for parked wagons to clear, or the fewest to uncouple, that would open one. It
 says whether uncoupled wagons can be left where they stand, or have to be cleared off the track.
 
-**Edit the yard.** Lay track by dragging. Where three tracks meet there's a switch, and its toe is
-guessed from the shape until you choose another. Enter the real lengths, mark the quays, park wagons
-and make up trains. New has an empty yard and three examples, and Save and Open use a file. Press `?`
-for the keys. A track's form leads to its ends and to what's parked on it, and their forms can move
-them without a drag.
+**Edit the yard.** Lay track by dragging. Where three tracks meet there's a switch, and you can
+choose any of them as its toe. Enter the real lengths, mark the quays, park wagons and make up
+trains. New has an empty yard and three examples, and Save and Open use a file. Press `?` for the
+keys. A track's form leads to its ends and to what's parked on it, and their forms can move them
+without a drag.
 
 ## What the brief left open
 
@@ -54,6 +51,12 @@ them without a drag.
   bridge.
 - A cut that gets longer shifts along its track if it has to, and the edit is refused if there's no
   room between its neighbors.
+- A track that starts or ends in the middle of another is a branch of the new switch, so trains
+  still run both ways along the old line. The toe is the part of the old track that leads more nearly
+  away from the new one, going by where their far ends are.
+- Where a track is laid to a joint or an end that's already there, the shape can't settle the toe,
+  so it's a guess: the track that leads most nearly away from the others. That may be the new one,
+  and then trains can't run along the old line until you choose another toe.
 - Left and right are as seen from a switch's toe, and go by where the two branches first part in the
   drawing. If one is drawn on top of the other they mean nothing, and the switch's form says which
   the card will use.
@@ -109,6 +112,10 @@ Of an **edit to a cut's vehicles** ([parking.stet](site/src/model/parking.stet))
 - Adding, removing or measuring a vehicle never takes its cut past another, or moves any other.
 - Removing one leaves the cut's front where it was, or its rear if it was the front one that went.
 
+Of a **track that's laid** ([handling.stet](site/src/drawing/handling.stet)):
+
+- A switch that it cuts into another track has a toe, and that's never the new track.
+
 Of every **yard** ([yard.stet](site/src/model/yard.stet)). One that's read from a file or from the
 browser is checked for these at run time:
 
@@ -134,8 +141,10 @@ are these:
 - The one-line definitions that the claims share with the code, such as what counts as a switch and
   when two names are the same. A train's length, where parked wagons stand and whether they overlap
   have claims of their own.
-- Guessing a switch's toe, and that an edit to a cut's vehicles gives it the right ones, and is only
-  refused if there's no room.
+- That a track which is laid off a line cuts a switch into it, which part becomes the toe, and that
+  the line stays joined at its far ends. That's tried on over 1,000 random switches. The guess at a
+  joint or an end has worked examples.
+- That an edit to a cut's vehicles gives it the right ones, and is only refused if there's no room.
 - Everything that's drawn, including the card and the names on it, and all the controls.
 
 ## The code

@@ -11,7 +11,8 @@ import ./picking { Hit }
 // Every place on a curve is this near to some spot, and the next row of the grid is further off.
 const joining_reach = 0.72
 
-// Lays a track. An end that falls on the middle of another track cuts a switch into that one.
+// Lays a track. An end that falls on the middle of another track cuts a switch into that one,
+// and is a branch of it.
 pub fn lay_track(edit yard: Yard, from: Spot, to: Spot) -> TrackId {
   // Trains can only run along the old line if one of its two parts is the new switch's toe.
   claim if succeeds {
@@ -22,13 +23,26 @@ pub fn lay_track(edit yard: Yard, from: Spot, to: Spot) -> TrackId {
     }
   }
 
+  old_points = Set.of(yard.points.keys())
   for spot in [from, to] {
     if yard.point_at(spot) is not none { continue }
     hit = picking.track_near(yard, Layout(yard), Vector.of(spot), joining_reach) else continue
     wiring.split(edit yard, hit.track, hit.meters, spot)
   }
 
-  wiring.lay(edit yard, from, to)
+  laid = wiring.lay(edit yard, from, to)
+  switches = yard.points.keys().filter(id => not old_points.has(id) and yard.is_switch(id))
+  for at, switch in switches {
+    invariant every id, point in yard.points {
+      if not old_points.has(id) and yard.is_switch(id) {
+        switches[at..].has(id) or (point.toe is some(toe) and toe != laid)
+      }
+    }
+
+    wiring.make_branch(edit yard, switch, laid)
+  }
+
+  laid
 }
 
 // Moves a cut that was picked up at one place to the track that's nearest another. It stays under

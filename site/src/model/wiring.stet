@@ -64,6 +64,21 @@ pub fn set_toe(edit yard: Yard, id: PointId, toe: TrackId?) {
   yard.put_point(id, Point { ..yard.points[id], toe })
 }
 
+// Lets the line that a switch's other two tracks make run through it. Its toe is the one of them
+// that leads more nearly away from the branch.
+pub fn make_branch(edit yard: Yard, switch: PointId, branch: TrackId) {
+  claim if succeeds { yard.points.get(switch)?.toe is some(toe) and toe != branch }
+  claim identical(yard.tracks, old yard.tracks)
+  claim every id: PointId {
+    id == switch or yard.points.get(id) == (old yard).points.get(id)
+  }
+
+  line = yard.tracks_at(switch).filter(track => track != branch)
+  toe = line.min_by(track => bearing(yard, switch, track).dot(bearing(yard, switch, branch)))
+    else panic("a switch has three tracks")
+  set_toe(edit yard, switch, toe)
+}
+
 pub fn rename_track(edit yard: Yard, id: TrackId, name: Name) {
   if yard.tracks.any((other, track) => other != id and as_read(track.name) == as_read(name)) {
     fail Refusal.name_is_taken
