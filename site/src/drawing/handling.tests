@@ -35,6 +35,14 @@ test "a track that's laid to a joint that's already there may become its toe" {
   expect yard.points[yard.tracks[third].from].toe == third
 }
 
+test "a link between Cliff Wharf's inclines is joined to both, whichever way it's dragged" {
+  (upper, lower) = (Spot { x: 11, y: 5 }, Spot { x: 18, y: 8 })
+  (from, to) = each((upper, lower), (lower, upper))
+  var yard = Example.cliff.yard()
+  id = lay_track(edit yard, from, to)
+  expect yard.is_switch(yard.tracks[id].from) and yard.is_switch(yard.tracks[id].to)
+}
+
 // Half of these spots are on a track, and the rest are up to six squares off one.
 fn spot_by_a_track(yard: Yard, edit rng: random.Rng) -> Spot {
   line = layout.curve_of(yard, yard.track_ids()[rng.below(yard.tracks.size)])
