@@ -99,6 +99,30 @@ test "wherever a track is laid off the middle of a line, the line runs through t
   expect switches > 1000
 }
 
+test "each end of a new track joins just the track that was drawn under it, if any" {
+  set_time_limit(120s)
+  var rng = random.new(2), links = 0
+  for example in Example.all {
+    yard = example.yard()
+    drawn = Layout(yard)
+    for _ in 0..700 {
+      spots = [spot_by_a_track(yard, edit rng), spot_by_a_track(yard, edit rng)]
+      var after = copy yard
+      _ = lay_track(edit after, spots[0], spots[1]) catch _ { continue }
+      for spot in spots {
+        if yard.point_at(spot) is not none { continue }
+        under = picking.track_near(yard, drawn, Vector.of(spot), joining_reach)
+        end = after.point_at(spot) else panic("the track ends there")
+        expect after.tracks_at(end).first_where(id => yard.tracks.has(id)) == under?.track
+      }
+
+      if after.tracks.size == yard.tracks.size + 3 { links += 1 }
+    }
+  }
+
+  expect links > 200
+}
+
 type Column = Int where 0 <= it <= 46
 type Row = Int where 0 <= it <= 23
 data Place { x: Column, y: Row }
