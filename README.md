@@ -141,9 +141,9 @@ are these:
 - The one-line definitions that the claims share with the code, such as what counts as a switch and
   when two names are the same. A train's length, where parked wagons stand and whether they overlap
   have claims of their own.
-- That a track which is laid off a line cuts a switch into it, which part becomes the toe, and that
-  the line stays joined at its far ends. That's tried on over 1,000 random switches. The guess at a
-  joint or an end has worked examples.
+- That each end of a new track cuts a switch into the track that was drawn under it, which part
+  becomes the toe, and that the line stays joined at its far ends. That's tried on over 1,000 random
+  switches. The guess at a joint or an end has worked examples.
 - That an edit to a cut's vehicles gives it the right ones, and is only refused if there's no room.
 - Everything that's drawn, including the card and the names on it, and all the controls.
 

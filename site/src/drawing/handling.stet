@@ -24,11 +24,13 @@ pub fn lay_track(edit yard: Yard, from: Spot, to: Spot) -> TrackId {
   }
 
   old_points = Set.of(yard.points.keys())
-  for spot in [from, to] {
-    if yard.point_at(spot) is not none { continue }
-    hit = picking.track_near(yard, Layout(yard), Vector.of(spot), joining_reach) else continue
-    wiring.split(edit yard, hit.track, hit.meters, spot)
-  }
+
+  // Both ends go by the drawing that the foreman saw, which the first split would change.
+  drawn = Layout(yard)
+  (first, second) = (track_under(yard, drawn, from), track_under(yard, drawn, to))
+  if first is some(hit) and second?.track == hit.track { fail Refusal.already_joined }
+  if first is some(hit) { wiring.split(edit yard, hit.track, hit.meters, from) }
+  if second is some(hit) { wiring.split(edit yard, hit.track, hit.meters, to) }
 
   laid = wiring.lay(edit yard, from, to)
   switches = yard.points.keys().filter(id => not old_points.has(id) and yard.is_switch(id))
@@ -43,6 +45,12 @@ pub fn lay_track(edit yard: Yard, from: Spot, to: Spot) -> TrackId {
   }
 
   laid
+}
+
+// The track that has this spot in its middle.
+fn track_under(yard: Yard, drawn: Layout, spot: Spot) -> Hit? {
+  if yard.point_at(spot) is not none { return none }
+  picking.track_near(yard, drawn, Vector.of(spot), joining_reach)
 }
 
 // Moves a cut that was picked up at one place to the track that's nearest another. It stays under

@@ -43,6 +43,15 @@ test "a link between Cliff Wharf's inclines is joined to both, whichever way it'
   expect yard.is_switch(yard.tracks[id].from) and yard.is_switch(yard.tracks[id].to)
 }
 
+test "a track can't begin and end in the middle of the same one" {
+  var yard = Example.oil_terminal.yard()
+  expect lay_track(
+    edit yard,
+    Spot { x: 38, y: 4 },
+    Spot { x: 38, y: 10 },
+  ) fails Refusal.already_joined
+}
+
 // Half of these spots are on a track, and the rest are up to six squares off one.
 fn spot_by_a_track(yard: Yard, edit rng: random.Rng) -> Spot {
   line = layout.curve_of(yard, yard.track_ids()[rng.below(yard.tracks.size)])
