@@ -1,6 +1,8 @@
 import json
-import test_tabs { BrowserTab, css, open_blank_tab }
+import random
+import test_tabs { BrowserTab, css, open_blank_tab, open_tab, wait }
 import /site/src/model/examples { Example }
+import ./steps { enter }
 
 with test_tabs
 
@@ -60,4 +62,61 @@ test "a damaged yard that's discarded before any edit is still gone after a relo
 
 test "a yard that an earlier version of the page put aside is offered" {
   expect offered(open_with("yard.unread", shortened_yard())) == shortened_yard()
+}
+
+type Step = damage | rename | new | open | undo | reload | fill_storage | keep | discard
+
+// A new or an opened yard may have to be confirmed.
+fn replace_yard(tab: BrowserTab) {
+  if tab.is_visible("Replace") { tab.click("Replace") }
+}
+
+fn on_show(tab: BrowserTab) -> List<Text> { tab.texts(css(".cartouche h2, .caption")) }
+
+test "whatever is done, the newest unreadable yard is offered until it's discarded" {
+  set_time_limit(180s)
+  var rng = random.new(each(0..4)), newest: Text? = none, is_full = false
+  tab = open_tab("/")
+  for n in 0..50 {
+    step = if newest is none { Step.damage } else { Step.all[rng.below(Step.all.size)] }
+    before = on_show(tab)
+    match step {
+      :damage => {
+        newest = "\u{feff} \{\"name\":\"Café {n}\",\r\n"
+        tab.store(:local, "yard", newest)
+      }
+      :rename => {
+        tab.click("Edit the yard")
+        enter(tab, "Yard name", "Mine {n}")
+      }
+      :new => {
+        tab.click("New")
+        tab.click("Oil Terminal")
+        replace_yard(tab)
+      }
+      :open => {
+        tab.add_file("{n}.json", "application/json", json.encode(Example.cliff.yard()).bytes)
+        tab.drop_files(css(".board"), ["{n}.json"])
+        replace_yard(tab)
+      }
+      :undo => if tab.is_enabled("Undo") { tab.click("Undo") }
+      :reload => tab.reload()
+      :fill_storage => {
+        is_full = not is_full
+        tab.set_storage_full(is_full)
+      }
+      :keep => discard(tab, answer: "Cancel")
+      :discard => {
+        discard(tab)
+        newest = none
+      }
+    }
+
+    if step is :keep | :discard { expect on_show(tab) == before }
+    shown = on_show(tab)
+    wait(1s)  // A browser only begins so many downloads in a second.
+    expect offered(tab) == newest
+    expect on_show(tab) == shown
+    if tab.count(css(".unreadable", showing: "example")) > 0 { expect shown[0] == "North Harbor" }
+  }
 }
