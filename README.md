@@ -9,12 +9,6 @@ experimental.
     stet prove
     stet release        # writes the site to site/dist
 
-## Questions for the owner
-
-- **Should the page offer a saved yard that it can't read as a file?** It shows an example with a
-  warning. At the next edit the text is moved to "yard.unread" in the browser's storage, where only
-  a developer can get it.
-
 ## Using it
 
 **Plan a move.** Click a train and then a track, or choose them in the side panel. You can also ask
@@ -29,6 +23,11 @@ choose any of them as its toe. Enter the real lengths, mark the quays, park wago
 trains. New has an empty yard and three examples, and Save and Open use a file. Press `?` for the
 keys. A track's form leads to its ends and to what's parked on it, and their forms can move them
 without a drag.
+
+**If the saved yard can't be read,** the page shows an example and a warning, which isn't printed.
+"Save it as a file" gives the saved text exactly as it was, for someone to mend and Open. The offer
+stays until you choose "Discard it" and confirm, and neither changes the yard on show. If a second
+yard becomes unreadable, only the newer is offered, and discarding it discards the older too.
 
 ## What the brief left open
 
@@ -123,6 +122,12 @@ browser is checked for these at run time:
 - No more than three tracks meet at a point, and if it has a toe, that's one of them.
 - No two tracks have the same name, and nor do two switches.
 
+Of a **saved yard that can't be read** ([app.stet](site/src/app.stet) and
+[salvage.stet](site/src/state/salvage.stet)):
+
+- The code that discards it only runs after a question has been answered with yes, and saving it as
+  a file writes nothing to the browser's storage.
+
 ### Only tested
 
 The proofs are about calls that return, so it's only tested that the page doesn't panic or hang. So
@@ -136,6 +141,8 @@ are these:
   alone in 8,000 random yards. The card's totals, room and other words have worked examples.
 - The advice when there's no route. Each remedy is followed to the letter in 1,500 random yards, and
   has to open one. The cause that it gives has worked examples.
+- That an unreadable yard stays on offer, that its file is exact, and that saving or discarding it
+  leaves the yard on show alone. Random sessions mix those with edits, reloads and a full storage.
 - That the editor refuses names that only look the same.
 - Open's other refusals, and that it accepts whatever the editor can save.
 - The one-line definitions that the claims share with the code, such as what counts as a switch and

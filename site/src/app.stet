@@ -6,6 +6,7 @@ import ./state/document
 import ./state/editor { Mode }
 import ./state/files
 import ./state/keys
+import ./state/salvage
 import ./views/help { Help }
 import ./views/inspector { Inspector }
 import ./views/planner { Planner }
@@ -13,6 +14,11 @@ import ./views/player { Player }
 import ./views/schematic { Schematic }
 import ./views/toolbar { Toolbar }
 import ./views/top_bar { TopBar }
+import ./views/unreadable { Unreadable }
+
+// A yard that couldn't be read is only discarded once the foreman has confirmed it.
+claim before salvage.discard() { dialog.confirm returned true }
+claim before document.save_afresh() { dialog.confirm returned true }
 
 view Page() {
   <div class="app" on.keydown={keys.press(event)}>
@@ -43,9 +49,7 @@ view SidePanel() {
       view label(mode) { {mode.label} }
     </tabs.Tabs>
     <tabs.Panel id="mode" class="stack">
-      if document.is_unreadable {
-        <p class="alert warning">"Your saved yard couldn't be read, so this is an example."</p>
-      }
+      if salvage.is_offered { <Unreadable/> }
       match editor.mode {
         :planning => <Planner/>
         :editing => <Inspector/>

@@ -6,18 +6,22 @@ import /site/src/drawing/layout { Layout }
 import /site/src/model/examples { Example }
 import /site/src/model/yard { Refusal, Yard }
 
+pub const storage_key = "yard"
+
 var history = History<Yard>.new(max_steps: 200)
 
 // The yard as it would be if the drag that's under way ended now.
 var draft: Yard? = none
 
-live saved = storage.slot("yard", Example.harbor.yard(), on.outside_change: forget_edits())
+live saved = storage.slot(storage_key, Example.harbor.yard(), on.outside_change: forget_edits())
 
 pub live yard = @draft else @saved.value
 pub live drawn = Layout(@yard)
-pub live is_unreadable = @saved.is_unreadable
 pub live can_undo = @history.can_undo()
 pub live can_redo = @history.can_redo()
+
+// Whether the example is on show in place of a saved yard that can't be read.
+pub live is_stand_in = @saved.is_unreadable and @saved.found is none
 
 // Makes an edit as one step of the history. If it's refused, nothing changes and a toast says why.
 pub fn make<R: Owned>(make_edit: fn(edit Yard) -> R fails Refusal) -> R? {
@@ -56,6 +60,13 @@ pub fn keep_preview() {
 }
 
 pub fn drop_preview() { @draft = none }
+
+// Erases the saved text, so that no copy of it is put aside, and saves the yard that's on show.
+pub fn save_afresh() {
+  shown = copy @saved.value
+  _ = Storage.set(:local, storage_key, none)
+  @saved.set(shown)
+}
 
 // Neither Undo nor the end of a drag may erase what another tab has done.
 fn forget_edits() {

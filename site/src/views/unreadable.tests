@@ -64,6 +64,75 @@ test "a yard that an earlier version of the page put aside is offered" {
   expect offered(open_with("yard.unread", shortened_yard())) == shortened_yard()
 }
 
+test "the newest of many is offered, and the question says that the older ones go too" {
+  set_time_limit(60s)
+  tab = open_tab("/")
+  tab.click("Edit the yard")
+  for n in 1..=11 {
+    tab.store(:local, "yard", "damaged {n}")
+    enter(tab, "Yard name", "Mine {n}")
+  }
+
+  tab.reload()
+  expect offered(tab) == "damaged 11"
+  tab.click("Discard it")
+  expect tab.has_text(css("dialog"), "Any older ones that couldn't be read go with it.")
+  tab.click("Discard")
+  expect tab.stored_keys(:local) == ["yard"]
+}
+
+test "the warning stops calling the yard an example at the first edit, even one that isn't saved" {
+  tab = open_with("yard", shortened_yard())
+  tab.set_storage_full(each(false, true))
+  tab.click("Mark as done, and park the train there")
+  expect tab.texts(css(".unreadable p")) == ["A yard that you saved earlier couldn't be read."]
+  discard(tab)
+  expect offered(tab) is none and is_train_on_quay(tab)
+}
+
+test "a move can still be undone after the unreadable yard is discarded" {
+  tab = open_with("yard", shortened_yard())
+  tab.click("Mark as done, and park the train there")
+  discard(tab)
+  tab.click("Undo")
+  expect offered(tab) is none and not is_train_on_quay(tab)
+}
+
+test "a yard that's damaged while it's on show is saved again when the damage is discarded" {
+  tab = open_with("yard", json.encode(Example.cliff.yard()))
+  tab.store(:local, "yard", shortened_yard())
+  discard(tab)
+  tab.reload()
+  expect offered(tab) is none and tab.texts(css(".cartouche h2")) == ["Cliff Wharf"]
+}
+
+test "another tab's edit outlasts a discard that was asked about before it" {
+  tab = open_with("yard", shortened_yard())
+  other = open_tab("/")
+  tab.click("Discard it")
+  other.click("Mark as done, and park the train there")
+  tab.click("Discard")
+  other.reload()
+  for either in [tab, other] { expect offered(either) is none and is_train_on_quay(either) }
+}
+
+test "a discard spares whatever has been saved since it was asked about, heard of or not" {
+  (text, offer) = each<(Text, Text?)>(("newer", "newer"), (json.encode(Example.cliff.yard()), none))
+  tab = open_with("yard", shortened_yard())
+  tab.click("Discard it")
+  tab.store(:local, "yard", text, is_heard: each(true, false))
+  tab.click("Discard")
+  expect tab.stored(:local, "yard") == text and offered(tab) == offer
+}
+
+test "the warning fits a phone, and isn't printed with the card" {
+  tab = open_with("yard", shortened_yard())
+  tab.resize(320, 740)
+  expect tab.is_visible(css(".unreadable")) and not tab.overflows_horizontally(css("html"))
+  tab.set_printing(true)
+  expect tab.is_visible(css(".move-card")) and not tab.is_visible(css(".unreadable"))
+}
+
 type Step = damage | rename | new | open | undo | reload | fill_storage | keep | discard
 
 // A new or an opened yard may have to be confirmed.
