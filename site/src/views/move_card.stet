@@ -66,9 +66,9 @@ view StepRow(route: Route, index: Size, step: Step) {
         }
       </ul>
       <p class="stop">
-        {step.stop} if not is_last { " " <b>"Reverse."</b> }
+        <Phrases text={step.stop}/> if not is_last { " " <b>"Reverse."</b> }
       </p>
-      <p class="room">{step.room}</p>
+      <p class="room"><Phrases text={step.room}/></p>
     </div>
   </li>
 }
@@ -77,9 +77,23 @@ view SettingRow(yard: Yard, setting: Setting) {
   <li>
     <Icon name={if setting.side == :left { icons.arrow_up_left } else { icons.arrow_up_right }}/>
     <span>
-      "Switch {yard.points[setting.switch].label()} " <b>{setting.side.name}</b>
+      <Phrases text="Switch {yard.points[setting.switch].label()}"/> " " <b>{setting.side.name}</b>
       ", for {yard.tracks[setting.branch].name}"
       if setting.is_repeat { <em>", once the tail has cleared it"</em> }
     </span>
   </li>
+}
+
+view Phrases(text: Str) {
+  for i, phrase in phrases(text) key i {
+    if i > 0 { " " }
+    <span class="phrase">{phrase}</span>
+  }
+}
+
+// The pieces between which a line may break.
+fn phrases(text: Str) -> List<Text> {
+  var found = List<Text>()
+  for word in text.words() { found.push(word) }
+  found
 }
