@@ -59,6 +59,8 @@ yard becomes unreadable, only the newer is offered, and discarding it discards t
 - Left and right are as seen from a switch's toe, and go by where the two branches first part in the
   drawing. If one is drawn on top of the other they mean nothing, and the switch's form says which
   the card will use.
+- No line of the card begins with a switch's number, which would read as a step. The number stays
+  with the word before it, unless the two are too long for one line.
 - The search stops after 20,000 positions, and then says that a route may still exist.
 - No two tracks have the same name, whatever its case, and nor do two switches. The editor also
   refuses a name that differs only in blanks, invisible marks or how an accent was typed.

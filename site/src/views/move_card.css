@@ -4,12 +4,13 @@
   border-radius: var(--radius);
   background: light-dark(#fffdf6, #1a2530);
   box-shadow: 0 2px 8px #10293b14;
+  overflow-wrap: anywhere;
 }
 
 header, footer, .arrives, .steps > li { padding: 0.7rem 0.9rem }
 h2, h3, p, ol, ul, li { margin: 0 }
 ol, ul { padding: 0; list-style: none }
-h2 { font-size: 1.2rem; overflow-wrap: anywhere }
+h2 { font-size: 1.2rem }
 h3 { font-size: 0.95rem }
 header small { letter-spacing: 0.08em; text-transform: uppercase; font-size: 0.7rem }
 header small, footer, .room { color: var(--muted-foreground) }
@@ -47,6 +48,9 @@ footer, .arrives, .steps > li { border-top: 1px dashed var(--border) }
 .settings { margin: 0.25rem 0 }
 .settings li { display: flex; align-items: center; gap: 0.35rem }
 .print { float: right }
+
+/* A phrase goes to the next line whole, and only breaks if it's longer than a line. */
+.phrase { display: inline-block }
 
 @media print {
   .print { display: none }

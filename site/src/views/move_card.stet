@@ -91,9 +91,17 @@ view Phrases(text: Str) {
   }
 }
 
-// The pieces between which a line may break.
+// The pieces between which a line may break. A line that began with "1." or "A." would read as a
+// step, so a word with a digit or a full stop stays with the one before it.
 fn phrases(text: Str) -> List<Text> {
   var found = List<Text>()
-  for word in text.words() { found.push(word) }
+  for word in text.words() {
+    if not found.is_empty() and word.bytes.any(c => c.is_digit() or c == '.') {
+      found[found.size - 1].add(" {word}")
+    } else {
+      found.push(word)
+    }
+  }
+
   found
 }
