@@ -37,7 +37,7 @@ yard becomes unreadable, only the newer is offered, and discarding it discards t
 - The room to reverse may take in several tracks and other switches, and a train always sets back
   onto the other branch. The destination is one track, which has to have all of that room by itself.
 - A train never runs through its destination and backs in. That would cost a reversal, and leave it
-  standing the same way round.
+  standing the same way round. It may still pass through on its way to be turned, as on a loop.
 - Wagons block a switch if they're within its clearance down the branch that the train doesn't take.
   That's measured along the rails, through any joints and other switches, whichever way those face.
   Other trains count as parked wagons.
@@ -154,7 +154,8 @@ are these:
   becomes the toe, and that the line stays joined at its far ends. That's tried on over 1,000 random
   switches. The guess at a joint or an end has worked examples.
 - That an edit to a cut's vehicles gives it the right ones, and is only refused if there's no room.
-- Everything that's drawn, including the card and the names on it, and all the controls.
+- Everything that's drawn, including the card, the names on it and where its lines break, and all
+  the controls.
 
 ## The code
 
