@@ -18,6 +18,11 @@ mark the move as done. Drag some parked wagons, and the route follows. If there'
 says why, and looks for parked wagons to clear, or the fewest to uncouple, that would open one. It
 says whether uncoupled wagons can be left where they stand, or have to be cleared off the track.
 
+**Deliver or fetch wagons.** Deliver leaves some or all of a train's wagons at the destination, and
+Fetch couples to a cut and takes it there. One card gives the whole job, with where to couple and
+uncouple, and the train's order afterwards. Marking it as done is one step for Undo. If there's no
+route, the page says which part can't be done.
+
 **Edit the yard.** Lay track by dragging. Where three tracks meet there's a switch, and you can
 choose any of them as its toe. Enter the real lengths, mark the quays, park wagons and make up
 trains. New has an empty yard and three examples, and Save and Open use a file. Press `?` for the
@@ -28,6 +33,29 @@ without a drag.
 "Save it as a file" gives the saved text exactly as it was, for someone to mend and Open. The offer
 stays until you choose "Discard it" and confirm, and neither changes the yard on show. If a second
 yard becomes unreadable, only the newer is offered, and discarding it discards the older too.
+
+## The three jobs
+
+- **Move** takes the whole train to the destination.
+- **Deliver** leaves wagons, counted from the rear. The train arrives wagons first, unless you ask
+  for the locomotive, and needs the room that a Move does. It goes on until it's the clearance short
+  of the first parked vehicle or the track's end, and uncouples. The wagons become a new cut. A train
+  that's already there only uncouples.
+- If there's no route otherwise, and all the wagons are to be left, Deliver may use one
+  **run-round**. The train stays where it's parked, or stops as a Move would on any track but the
+  destination. That may be the track that it set off from. The locomotive goes alone to the wagons'
+  other end, and meanwhile they count as parked.
+- **Fetch** comes up to either end of a cut that has no locomotive, wagons first, until they touch.
+  They may be touching already, even across a joint or a switch. The longer train keeps its name, and
+  goes on as in a Move, to any track but the cut's own. More than 40 vehicles are refused.
+- A lone locomotive couples by either end, and its free end becomes its front.
+- As it couples, a train may stand over several tracks and switches. It sets off either way along
+  those rails, and no switch is changed under it.
+- Setting off after coupling or uncoupling isn't a reversal. Every other rule of a route holds, for
+  the train as it's then made up. The best job has the fewest reversals, and then the fewest meters,
+  over all that the locomotive does.
+- A card warns that the locomotive will be shut in if it leads wagons onto a destination with a
+  buffer stop or parked vehicles ahead. Those may be beyond a joint, but not beyond a switch.
 
 ## What the brief left open
 
@@ -44,7 +72,8 @@ yard becomes unreadable, only the newer is offered, and discarding it discards t
 - Under way, a train's own wagons don't block a switch by way of a track that it doesn't take. That
   needs a link shorter than the clearance between two parts of one tight loop, which no real yard
   has. The page doesn't check for it.
-- Nothing is coupled, uncoupled or pushed aside on the way. A locomotive is at one end of its train.
+- Nothing is pushed aside on the way, and nothing is coupled or uncoupled but as the card says. A
+  locomotive is at one end of its train.
 - A parked train or string of wagons, which is a *cut*, stands on one track. Lengths are whole
   meters, and the drawing isn't to scale. Tracks that only cross in the drawing don't meet, as at a
   bridge.
@@ -61,6 +90,8 @@ yard becomes unreadable, only the newer is offered, and discarding it discards t
   the card will use.
 - No line of the card begins with a switch's number, which would read as a step. The number stays
   with the word before it, unless the two are too long for one line.
+- The names of tracks and switches on the schematic are at least 9 pixels high. Where they'd collide,
+  some are left out until you zoom in, and the route's switches are kept first.
 - The search stops after 20,000 positions, and then says that a route may still exist.
 - No two tracks have the same name, whatever its case, and nor do two switches. The editor also
   refuses a name that differs only in blanks, invisible marks or how an accent was typed.
