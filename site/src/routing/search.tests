@@ -1,4 +1,5 @@
 import /site/src/model/sketch { Sketch, track_named }
+import ./random_yards { train, varied_yard }
 import ./yards { job_in, one_switch, with_loop }
 
 fn to_quay(sketch: Sketch, lead: End? = none) -> (Int, Int, End)? {
@@ -54,4 +55,25 @@ test "a train that's parked on a loop doesn't come round into its own tail" {
 test "a train that fouls a switch with both its ends can't leave by it" {
   expect to_quay(parked_on_loop(60, 4)) is none
   expect to_quay(parked_on_loop(61, 4)) == (0, 4 + 57, :rear)
+}
+
+test "where several routes are as good, a Move keeps to the one that it has always given" {
+  set_time_limit(120s)
+  var count = 0, digest = 0
+  for seed in 0..3000 {
+    yard = varied_yard(seed)
+    for track in yard.tracks.keys() {
+      for lead in [none, some(End.front), some(End.rear)] {
+        :found(route) = find(Job(yard, train), Goal { track, lead }) else continue
+        count += 1
+        for move in route.moves {
+          for run in move.path {
+            digest = (digest * 31 + Int(run.track) + Int(move.lead) + move.stand) % 1_000_000_007
+          }
+        }
+      }
+    }
+  }
+
+  expect (count, digest) == (8805, 666_289_442)
 }
