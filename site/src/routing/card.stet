@@ -21,7 +21,7 @@ pub data Setting {
 pub data Step { direction: Text, distance: Int, settings: List<Setting>, stop: Text, room: Text }
 
 // `order` has the vehicles as they come onto the destination.
-pub data Card { arrival: Text, order: List<Vehicle>, steps: List<Step> }
+pub data Card { arrival: Text, order: List<Vehicle>, steps: List<Step>, warning: Text? }
 
 pub fn Card.new(route: Route) -> Card {
   claim result.steps.size == route.moves.size
@@ -34,6 +34,24 @@ pub fn Card.new(route: Route) -> Card {
     arrival: arrival(train, lead),
     order: coupling.passing_order(train.vehicles, lead),
     steps: route.moves.map(move => step_for(route.job, move)),
+    warning: warning(route),
+  }
+}
+
+fn warning(route: Route) -> Text? {
+  job = route.job
+  if route.arriving_end() == :rear or job.train().vehicles.size == 1 { return none }
+
+  // A joint gives no way out, so this looks on as far as the next switch, or once round a ring.
+  var run = route.moves[route.moves.size - 1].berth()[0]
+  loop {
+    if job.first_parked(run) is not none or job.yard.is_dead_end(run.to) {
+      return "The locomotive will be shut in between its wagons and {limit_of(job, run)}."
+    }
+
+    [next] = job.yard.tracks_at(run.to).filter(id => id != run.track) else return none
+    if next == route.destination() { return none }
+    run = Run.of(next, job.yard.tracks[next], job.yard.tracks[next].from == run.to)
   }
 }
 
@@ -131,9 +149,13 @@ fn under_train(job: Job, berth: [Run]) -> List<Run> {
 }
 
 fn describe_room(job: Job, berth: [Run]) -> Text {
-  last = berth[berth.size - 1]
-  limit = job.first_parked(last).map(cut => "{cut.name}") else landmark(job.yard, last.to)
+  limit = limit_of(job, berth[berth.size - 1])
   "Needs {job.room_needed()} m, and has {job.room_in(berth)} m up to {limit}."
+}
+
+// The first thing that a train comes to on this run.
+fn limit_of(job: Job, run: Run) -> Text {
+  job.first_parked(run).map(cut => "{cut.name}") else landmark(job.yard, run.to)
 }
 
 fn landmark(yard: Yard, point: PointId) -> Text {

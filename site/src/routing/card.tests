@@ -79,3 +79,44 @@ test "a branch that's drawn on the left is called left, even if the other crosse
   sketch.cut("Train", [:locomotive], "Neck", 10)
   expect written(sketch.yard, steps_to_quay(sketch)[0]) == ["1 left Ramp"]
 }
+
+fn warning_for(sketch: Sketch, track: Str, lead: End) -> Text? {
+  goal = Goal { track: track_named(sketch.yard, track), lead }
+  :found(route) = search.find(job_in(sketch), goal) else panic("there should be a route")
+  Card(route).warning
+}
+
+const shut_in = "The locomotive will be shut in between its wagons and"
+
+test "a locomotive is shut in if it leads wagons up to a buffer stop or parked vehicles" {
+  var sketch = with_loop(100, 200)
+  expect warning_for(sketch, "Quay", :front) == "{shut_in} the buffer stop."
+  expect warning_for(sketch, "Quay", :rear) is none
+  expect warning_for(sketch, "Neck", :front) is none
+
+  sketch.cut("Vans", [:van], "Neck", 80)
+  expect warning_for(sketch, "Neck", :front) == "{shut_in} Vans."
+}
+
+test "a joint doesn't let a locomotive out, but a switch does" {
+  var sketch = one_switch(100)
+  sketch.track("Spur", (20, 0), (30, 0), 100)
+  expect warning_for(sketch, "Neck", :front) == "{shut_in} the buffer stop."
+
+  sketch.track("Other spur", (20, 0), (30, 4), 100)
+  expect warning_for(sketch, "Neck", :front) is none
+}
+
+test "a lone locomotive isn't shut in, and nor is one on a ring" {
+  var lone = one_switch(100)
+  lone.yard.remove_cut(job_in(lone).train_id)
+  lone.cut("Train", [:locomotive], "Siding", 10)
+  expect warning_for(lone, "Neck", :front) is none
+
+  var ring = Sketch("Ring")
+  ring.track("Top", (0, 0), (10, 0), 100)
+  ring.track("Right", (10, 0), (5, 8), 100)
+  ring.track("Left", (5, 8), (0, 0), 100)
+  ring.cut("Train", [:locomotive, :van], "Top", 10)
+  expect warning_for(ring, "Right", :front) is none
+}

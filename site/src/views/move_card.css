@@ -18,6 +18,7 @@ footer, .room { font-size: 0.8rem }
 footer, .arrives, .steps > li { border-top: 1px dashed var(--border) }
 
 .arrives > div { display: flex; align-items: center; gap: 0.2rem; margin-top: 0.35rem }
+.arrives .warning { display: block; margin-top: 0.6rem }
 .arrives ol { display: flex; flex-wrap: wrap; gap: 2px }
 
 .arrives li {

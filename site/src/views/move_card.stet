@@ -44,6 +44,9 @@ view Arrival(written: Card) {
         }
       </ol>
     </div>
+    if written.warning is some(warning) {
+      <p class="alert warning"><Phrases text={warning}/></p>
+    }
   </section>
 }
 

@@ -102,3 +102,13 @@ test "the choices and the card don't depend on the order in which the yard keeps
   tab.reload()
   expect tab.texts(css(".request option, .move-card")) == shown
 }
+
+test "the card warns if the locomotive will be shut in" {
+  tab = open_tab("/")
+  expect tab.texts(css(".summary")) == ["From Siding 2 · 3 reversals · 977 m"]
+  expect tab.texts(css(".move-card .warning"))
+    == ["The locomotive will be shut in between its wagons and the buffer stop."]
+
+  tab.type("Destination", "Grain quay")
+  expect tab.count(css(".move-card .warning")) == 0
+}
