@@ -178,7 +178,7 @@ test "after any edits, each route can be written out, drawn and carried out" (st
         arrival.carry_out(edit after, route)
       }
       :no_route => _ = advice.advise(job, Goal { track })
-      :already_there => expect job.train().track == track
+      :already_there => expect job.cut().track == track
       :gave_up => panic("a yard this small should be searched in full")
     }
   }

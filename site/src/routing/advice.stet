@@ -73,8 +73,8 @@ fn name_on_track(yard: Yard, cut: Cut) -> Text {
 
 // Uncoupled wagons are often in the way, so this says whether they may be left standing.
 fn Trials.shorten(edit self, job: Job, goal: Goal) -> Text? {
-  for kept in reverse 1..job.train().vehicles.size {
-    (front, rear) = job.train().divided(kept)
+  for kept in reverse 1..job.cut().vehicles.size {
+    (front, rear) = job.cut().divided(kept)
     shorter = with_cut(job, job.train_id, front)
     if not @works(shorter, goal) { continue }
 
@@ -143,7 +143,7 @@ fn spare_id(job: Job) -> CutId {
 
 // The same job for the smallest train that there can be.
 fn shrunk(job: Job) -> Job {
-  tiny = Cut { ..job.train(), vehicles: [Vehicle { ..job.train().vehicles[0], length: 3 }] }
+  tiny = Cut { ..job.cut(), vehicles: [Vehicle { ..job.cut().vehicles[0], length: 3 }] }
   var yard = with_cut(job, job.train_id, tiny).yard
   yard.clearance = 1
   Job(yard, job.train_id)

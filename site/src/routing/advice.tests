@@ -54,7 +54,7 @@ test "a loop can be too short for the train" {
 test "wagons that would bar the way out have to be cleared, and not just left behind" {
   var sketch = one_switch(42)
   job = job_in(sketch)
-  sketch.yard.put_cut(job.train_id, Cut { ..job.train(), faces_forward: false })
+  sketch.yard.put_cut(job.train_id, Cut { ..job.cut(), faces_forward: false })
   expect advice_for(sketch, "Quay").remedies
     == ["Uncouple 1 wagon from the rear and clear it off Siding, to make the train 32 m long."]
 }

@@ -12,7 +12,7 @@ pub fn parked_train(route: Route) -> Cut {
   spec entry = last.path[last.stand]
 
   // It's the same train, in the same order.
-  claim result.name == job.train().name and result.vehicles == job.train().vehicles
+  claim result.name == job.train.name and result.vehicles == job.train.vehicles
 
   // It stands on just the rails where the last move stopped.
   claim result.track == entry.track
@@ -27,10 +27,10 @@ pub fn parked_train(route: Route) -> Cut {
   proof entry_is_free(route)
 
   run = route.moves[route.moves.size - 1].berth()[0]
-  (train, clearance) = (route.job.train(), route.job.yard.clearance)
+  (train, clearance) = (route.job.train, route.job.yard.clearance)
   offset = if run.is_forward { Int(clearance) } else { run.length - clearance - train.length() }
   faces_forward = run.is_forward == (route.arriving_end() == :front)
-  Cut { ..train, track: run.track, offset, faces_forward }
+  Cut { name: train.name, vehicles: train.vehicles, track: run.track, offset, faces_forward }
 }
 
 // The last move sets off before it comes to the destination, so nothing there is behind the train.

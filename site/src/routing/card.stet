@@ -1,6 +1,6 @@
 // What the move card tells the crew about a route.
 import /site/src/drawing/sides { Side }
-import /site/src/model/cut { Cut, Vehicle }
+import /site/src/model/cut { Vehicle }
 import /site/src/model/track { PointId, TrackId }
 import /site/src/model/yard { Yard }
 import ./card_rules
@@ -8,6 +8,7 @@ import ./coupling
 import ./job { Job }
 import ./move { End, Move, Run, length_of }
 import ./rules
+import ./train { Train }
 import ./trip { Route }
 
 pub data Setting {
@@ -27,9 +28,9 @@ pub fn Card.new(route: Route) -> Card {
   claim result.steps.size == route.moves.size
   claim every i, move in route.moves { card_rules.describes(route.job, move, result.steps[i]) }
   claim route.moves.last() is some(last)
-    and card_rules.announces(route.job.train().vehicles, last.lead, result)
+    and card_rules.announces(route.job.train.vehicles, last.lead, result)
 
-  (train, lead) = (route.job.train(), route.arriving_end())
+  (train, lead) = (route.job.train, route.arriving_end())
   Card {
     arrival: arrival(train, lead),
     order: coupling.passing_order(train.vehicles, lead),
@@ -40,7 +41,7 @@ pub fn Card.new(route: Route) -> Card {
 
 fn warning(route: Route) -> Text? {
   job = route.job
-  if route.arriving_end() == :rear or job.train().vehicles.size == 1 { return none }
+  if route.arriving_end() == :rear or job.train.vehicles.size == 1 { return none }
 
   // A joint gives no way out, so this looks on as far as the next switch, or once round a ring.
   var run = route.moves[route.moves.size - 1].berth()[0]
@@ -55,7 +56,7 @@ fn warning(route: Route) -> Text? {
   }
 }
 
-pub fn direction(train: Cut, lead: End) -> Text {
+pub fn direction(train: Train, lead: End) -> Text {
   if train.vehicles.size == 1 {
     return if lead == :front { "Forward" } else { "Backward" }
   }
@@ -63,7 +64,7 @@ pub fn direction(train: Cut, lead: End) -> Text {
   if lead == :front { "Locomotive first" } else { "Wagons first" }
 }
 
-fn arrival(train: Cut, lead: End) -> Text {
+fn arrival(train: Train, lead: End) -> Text {
   if train.vehicles.size == 1 { return "The locomotive arrives {lead.name} first" }
 
   if lead == :front { return "The locomotive arrives first" }
@@ -75,7 +76,7 @@ fn step_for(job: Job, move: Move) -> Step {
   claim card_rules.describes(job, move, result)
 
   Step {
-    direction: direction(job.train(), move.lead),
+    direction: direction(job.train, move.lead),
     distance: job.distance(move),
     settings: settings(job, move),
     stop: describe_stop(job, move),
@@ -88,7 +89,7 @@ fn settings(job: Job, move: Move) -> List<Setting> {
   proved require rules.keeps_to_the_rails(job, move.path)
   claim card_rules.sets_the_way(job, move, result)
 
-  head = move.start + job.train().length()
+  head = move.start + job.train.length()
   var found = List<Setting>()
   for i in 1..move.path.size {
     invariant every setting in found { setting.at < i and card_rules.is_right(job, move, setting) }
@@ -141,7 +142,7 @@ fn under_train(job: Job, berth: [Run]) -> List<Run> {
   tail = job.yard.clearance
   var runs = List<Run>(), begins = 0
   for run in berth {
-    if begins + run.length > tail and begins < tail + job.train().length() { runs.push(run) }
+    if begins + run.length > tail and begins < tail + job.train.length() { runs.push(run) }
     begins += run.length
   }
 

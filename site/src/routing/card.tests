@@ -1,3 +1,4 @@
+import /site/src/model/cut { Cut }
 import /site/src/model/sketch { Sketch, track_named }
 import ./search { Goal }
 import ./yards { job_in, one_switch, with_loop }
@@ -51,7 +52,7 @@ test "a train isn't said to stop on a track that only its clearance reaches" {
 test "a switch that the train is parked right up against is listed" {
   var sketch = one_switch(80)
   job = job_in(sketch)
-  sketch.yard.put_cut(job.train_id, Cut { ..job.train(), offset: 48 })
+  sketch.yard.put_cut(job.train_id, Cut { ..job.cut(), offset: 48 })
   expect written(sketch.yard, steps_to_quay(sketch)[0]) == ["1 right Siding"]
 }
 

@@ -11,7 +11,7 @@ import ./move { End, Move, length_of }
 pub spec fn is_switch_ahead(job: Job, move: Move, at: Int) -> Bool {
   0 < at < move.path.size
     and job.yard.is_switch(move.path[at].from)
-    and length_of(move.path[..at]) >= move.start + job.train().length()
+    and length_of(move.path[..at]) >= move.start + job.train.length()
 }
 
 // The result is optional so that a proof needn't show that side_of returns.

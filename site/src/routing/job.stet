@@ -3,21 +3,40 @@ import /site/src/model/cut { Cut, CutId }
 import /site/src/model/yard { Yard }
 import ./fouling { Gap }
 import ./move { Move, Run, Span, length_of }
+import ./train { Train }
 
-pub type Job { pub readonly yard: Yard, pub readonly train_id: CutId, gaps: List<Gap> }
-  where yard.cuts.has(train_id)
+// The yard has the train where it was last parked, under `train_id`. That cut is in nobody's way.
+pub type Job {
+  pub readonly yard: Yard,
+  pub readonly train_id: CutId,
+  pub readonly train: Train,
+  gaps: List<Gap>,
+} where yard.cuts.has(train_id)
   claim fouling.misses_none(@yard, @train_id, @gaps)
 
 pub fn Job.new(take yard: Yard, train_id: CutId) -> Job {
   claim identical(result.yard, yard) and result.train_id == train_id
+  claim result.is_parked()
 
-  Job { gaps: fouling.short_gaps(yard, train_id), yard, train_id }
+  cut = yard.cuts[train_id]
+  train = Train.parked(cut, yard.tracks[cut.track])
+  Job.standing(yard, train_id, train)
 }
 
-pub fn Job.train(self) -> read Cut { @yard.cuts[@train_id] }
+// The job of a train that isn't where it was parked.
+pub fn Job.standing(take yard: Yard, train_id: CutId, take train: Train) -> Job {
+  claim identical(result.yard, yard) and result.train_id == train_id and result.train == train
+
+  Job { gaps: fouling.short_gaps(yard, train_id), yard, train_id, train }
+}
+
+// The train as it was last parked.
+pub fn Job.cut(self) -> read Cut { @yard.cuts[@train_id] }
+
+pub fn Job.is_parked(self) -> Bool { @train == Train.parked(@cut(), @yard.tracks[@cut().track]) }
 
 // To stop beyond a switch, the train needs its own length and the clearance at each end.
-pub fn Job.room_needed(self) -> Int { @train().length() + 2 * @yard.clearance }
+pub fn Job.room_needed(self) -> Int { @train.length() + 2 * @yard.clearance }
 
 // How far along its path a move leaves the train's tail.
 pub fn Job.stop(self, move: Move) -> Int { length_of(move.path[..move.stand]) + @yard.clearance }

@@ -65,7 +65,7 @@ pub spec fn misses_own_tail(job: Job, path: [Run]) -> Bool {
   every later in 1..path.size {
     every earlier in 1..later {
       if path[earlier].from == path[later].from {
-        length_of(path[earlier..later]) >= job.train().length() + 2 * job.yard.clearance
+        length_of(path[earlier..later]) >= job.train.length() + 2 * job.yard.clearance
       }
     }
   }
@@ -75,7 +75,7 @@ pub spec fn misses_own_tail(job: Job, path: [Run]) -> Bool {
 pub spec fn misses_parked_tail(job: Job, path: [Run], start: Int) -> Bool {
   every later in 1..path.size {
     clearance = job.yard.clearance
-    head_to_go = length_of(path[..later]) - start - job.train().length() - clearance
+    head_to_go = length_of(path[..later]) - start - job.train.length() - clearance
     fouled_within = clearance - max(head_to_go, 0)
     is_no_nearer(job.yard, path[0].from, path[0].track, path[later].from, fouled_within - start)
   }
@@ -105,7 +105,7 @@ pub spec fn is_no_nearer(
 
 // Where the head of the train stops, with the clearance that it keeps ahead.
 pub spec fn reach(job: Job, move: Move) -> Int {
-  job.stop(move) + job.train().length() + job.yard.clearance
+  job.stop(move) + job.train.length() + job.yard.clearance
 }
 
 // The train goes forward, and its tail stops clear of the point behind it. The rails go on for the
@@ -136,12 +136,17 @@ pub spec fn is_safe(job: Job, move: Move) -> Bool {
     and misses_own_tail(job, move.path)
 }
 
-// A path starts where the train is parked, and is led by the end that faces that way.
+// A path starts where the train stands, and is led by the end that faces that way. It keeps to all
+// the rails that the train is on, so no switch is changed under it.
 pub spec fn sets_off(job: Job, path: [Run], start: Int, lead: End) -> Bool {
-  path.first() is some(run)
-    and run.track == job.train().track
-    and start == run.span_of(job.train()).near
-    and (lead == :front) == (run.is_forward == job.train().faces_forward)
+  runs = job.train.runs
+  path.size >= runs.size
+    and if lead == job.train.lead {
+      path[..runs.size] == runs and start == job.train.start
+    } else {
+      path[..runs.size] == retraced(runs)
+        and start == length_of(runs) - job.train.start - job.train.length()
+    }
 }
 
 // A path starts exactly where the last move stopped, on the toe side of a switch. It leaves that
@@ -152,7 +157,7 @@ pub spec fn sets_back(job: Job, last: Move, path: [Run], start: Int, lead: End) 
     and path.size > last.berth().size
     and path[last.berth().size].track != last.path[last.stand - 1].track
     and path[..last.berth().size] == retraced(last.berth())
-    and start == length_of(last.path) - job.stop(last) - job.train().length()
+    and start == length_of(last.path) - job.stop(last) - job.train.length()
     and lead != last.lead
 }
 

@@ -32,14 +32,16 @@ spec fn meets(route: Route, goal: Goal) -> Bool {
 // Each position that's tried takes one from the budget.
 pub fn find_within(job: Job, goal: Goal, edit budget: Int) -> Outcome {
   claim if result is :found(route) { identical(route.job, Frozen.of(job)) and meets(route, goal) }
-  claim (result is :already_there) == (job.train().track == goal.track)
+  claim (result is :already_there) == (job.cut().track == goal.track)
 
-  if job.train().track == goal.track { return :already_there }
+  if job.cut().track == goal.track { return :already_there }
 
   shared = Frozen.of(job)
   tracks_at = Map.of(job.yard.points.keys(), point => (point, job.yard.tracks_at(point)))
   var queue = Heap<Candidate>(), seen = Set<Text>()
-  for lead in End.all { queue.push(Candidate(Trip(shared, lead)), is_better) }
+  for lead in End.all {
+    if Trip.set_off(shared, lead) is some(trip) { queue.push(Candidate(trip), is_better) }
+  }
 
   while queue.pop(is_better) is some(Candidate { trip, .. }) {
     invariant every waiting in queue.items() { identical(waiting.trip.job, shared) }

@@ -31,10 +31,22 @@ fn swept(path: [Run], index: Size, start: Int) -> Span {
   Span { near: if index == 0 { start } else { 0 }, far: path[index].length }
 }
 
-pub fn Trip.new(job: Frozen<Job>, lead: End) -> Trip {
-  train = job.train()
-  run = Run.of(train.track, job.yard.tracks[train.track], (lead == :front) == train.faces_forward)
-  Trip { job, moves: [], path: [run], start: run.span_of(train).near, lead }
+// The rules hold for the points that the train stands over, just as for those that it comes to.
+pub fn Trip.set_off(job: Frozen<Job>, lead: End) -> Trip? {
+  claim if result is some(trip) { identical(trip.job, job) }
+
+  (runs, start) = job.train.led_by(lead)
+  track = try job.yard.tracks.get(runs[0].track)
+  var path: List<Run> = [Run.of(runs[0].track, track, runs[0].is_forward)]
+  for run in runs[1..] {
+    invariant is_open(job, path, start) and rules.misses_parked_tail(job, path, start)
+
+    path = try extended(job, path, start, run.track)
+    if meets_parked_tail(job, path, start) { return none }
+  }
+
+  if path != runs { return none }
+  Trip { job, moves: [], path, start, lead }
 }
 
 pub fn Trip.head(self) -> Run { @path[@path.size - 1] }
@@ -99,7 +111,7 @@ fn Trip.reverse(self, stand: Size) -> Trip? {
   if @job.yard.points[switch].toe != toe or not @job.yard.is_switch(switch) { return none }
 
   path = retraced(move.berth())
-  start = length_of(move.berth()) - @job.yard.clearance - @job.train().length()
+  start = length_of(move.berth()) - @job.yard.clearance - @job.train.length()
 
   // The way back is free, because the train has just come that way.
   prove every i, run in path { run == @path[@path.size - 1 - i].turned() }
@@ -114,7 +126,7 @@ fn Trip.reverse(self, stand: Size) -> Trip? {
   back = try extended(@job, path, start, other)
 
   // The new tail is where the old head stopped.
-  prove start == length_of(move.path) - @job.stop(move) - @job.train().length()
+  prove start == length_of(move.path) - @job.stop(move) - @job.train.length()
   prove rules.sets_back(@job, move, back, start, @lead.other())
 
   Trip { job: @job, moves: @moves + [move], path: back, start, lead: @lead.other() }
@@ -198,7 +210,7 @@ pub fn Trip.trail(self) -> [Run] { @path[@first_stand() - 1..] }
 pub fn Trip.reversal_count(self) -> Int { @moves.size }
 
 pub fn Trip.distance(self) -> Int {
-  under_way = length_of(@path[..@path.size - 1]) - @start - @job.train().length()
+  under_way = length_of(@path[..@path.size - 1]) - @start - @job.train.length()
   @moves.sum(move => @job.distance(move)) + under_way
 }
 

@@ -1,8 +1,9 @@
 import /site/src/model/sketch { Sketch, track_named }
+import ./train { Train }
 import ./yards { job_in, one_switch, with_loop }
 
 fn drive(sketch: Sketch, tracks: [Str]) -> Trip? {
-  var trip = Trip(Frozen.of(job_in(sketch)), :front)
+  var trip = try Trip.set_off(Frozen.of(job_in(sketch)), :front)
   for name in tracks { trip = try trip.enter(track_named(sketch.yard, name)) }
   trip
 }
@@ -87,4 +88,31 @@ test "a train may pull away from wagons that are behind it, however near the swi
   sketch.cut("Train", [:locomotive], "Siding", 88)
   sketch.cut("Van", [:van], "Siding", 74)
   expect drive(sketch, ["Neck"]) is not none
+}
+
+// The train stands over the switch, with its rear on the siding and 20 m of it on the neck.
+fn over_the_switch(sketch: Sketch) -> Frozen<Job> {
+  job = job_in(sketch)
+  ids = ["Siding", "Neck"].map(name => track_named(sketch.yard, name))
+  runs = ids.map(id => Run.of(id, sketch.yard.tracks[id], true))
+  Frozen.of(Job.standing(job.yard, job.train_id, Train { ..job.train, runs, start: 68 }))
+}
+
+test "a train that stands over a switch sets off either way along the rails that it's on" {
+  sketch = one_switch(100)
+  (some(ahead), some(back)) = (
+    Trip.set_off(over_the_switch(sketch), :front),
+    Trip.set_off(over_the_switch(sketch), :rear),
+  ) else panic("it should set off")
+
+  expect ahead.arrive(track_named(sketch.yard, "Neck"))?.distance() == 32 + 5
+  expect back.arrive(track_named(sketch.yard, "Siding"))?.distance() == 20 + 5
+  expect back.enter(track_named(sketch.yard, "Quay")) is none
+}
+
+test "it has to draw clear of that switch before it can take the other branch" {
+  sketch = one_switch(100)
+  ahead = Trip.set_off(over_the_switch(sketch), :front) else panic("it should set off")
+  [back] = ahead.reversals() else panic("it should reverse")
+  expect back.arrive(track_named(sketch.yard, "Quay"))?.distance() == 37 + 5 + 52 + 5
 }

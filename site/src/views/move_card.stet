@@ -7,7 +7,7 @@ import /site/src/state/playback
 
 pub view MoveCard(route: Route) {
   yard = route.job.yard
-  train = route.job.train()
+  train = route.job.cut()
   written = Card(route)
 
   <article class="move-card" aria-label="Move card">

@@ -27,7 +27,7 @@ pub view Player() {
     if plan.route is some(route) and playback.move_index is some(index) {
       <span class="readout">
         <b>"Move {index + 1} of {route.moves.size}"</b>
-        " · {card.direction(route.job.train(), route.moves[index].lead)}"
+        " · {card.direction(route.job.train, route.moves[index].lead)}"
       </span>
     }
   </div>

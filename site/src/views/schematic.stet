@@ -79,7 +79,7 @@ view Cartouche() {
       } else if editor.mode == :planning {
         "Click a train, then where it should go. Drag parked wagons, and the route follows."
       } else if plan.route is some(route) {
-        "{route.job.train().name} to {route.job.yard.tracks[route.destination()].name}: "
+        "{route.job.train.name} to {route.job.yard.tracks[route.destination()].name}: "
         {route.reversal_count().with_noun("reversal", "reversals")}
       } else {
         "No route at the moment"
