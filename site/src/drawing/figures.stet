@@ -33,7 +33,7 @@ pub fn parked_cars(yard: Yard, layout: Layout, cut: Cut) -> List<Car> {
 
 // The line that the train stands on at the end of a move.
 pub fn stand_of(layout: Layout, job: Job, move: Move) -> List<Vector> {
-  layout.trace(move.path, F64(job.stop(move)), F64(job.stop(move) + job.train.length()))
+  layout.trace(move.path, F64(move.stop()), F64(move.stop() + job.train.length()))
 }
 
 // Each move's flag goes below the place where it ends, and below any flag that's already there.

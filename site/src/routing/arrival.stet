@@ -7,6 +7,8 @@ import ./trip { Route }
 
 // The train, as it stands once the route has been driven.
 pub fn parked_train(route: Route) -> Cut {
+  proved require route.last_move().couples_to is none
+
   spec job = route.job
   spec last = route.moves[route.moves.size - 1]
   spec entry = last.path[last.stand]
@@ -16,7 +18,7 @@ pub fn parked_train(route: Route) -> Cut {
 
   // It stands on just the rails where the last move stopped.
   claim result.track == entry.track
-    and length_of(last.path[..last.stand]) + entry.span_of(result).near == job.stop(last)
+    and length_of(last.path[..last.stand]) + entry.span_of(result).near == last.stop()
 
   // Its locomotive points the way that the train went if it led, and the way that it came if not.
   claim job.yard.tracks.get(result.track) is some(track)
@@ -26,21 +28,22 @@ pub fn parked_train(route: Route) -> Cut {
 
   proof entry_is_free(route)
 
-  run = route.moves[route.moves.size - 1].berth()[0]
-  (train, clearance) = (route.job.train, route.job.yard.clearance)
-  offset = if run.is_forward { Int(clearance) } else { run.length - clearance - train.length() }
+  (run, past, train) = (route.last_move().berth()[0], route.last_move().past, route.job.train)
+  offset = if run.is_forward { past } else { run.length - past - train.length() }
   faces_forward = run.is_forward == (route.arriving_end() == :front)
   Cut { name: train.name, vehicles: train.vehicles, track: run.track, offset, faces_forward }
 }
 
 // The last move sets off before it comes to the destination, so nothing there is behind the train.
 proof fn entry_is_free(route: Route) {
+  require route.last_move().couples_to is none
+
   spec job = route.job
   spec last = route.moves[route.moves.size - 1]
   spec entry = last.path[last.stand]
   claim every id, cut in job.yard.cuts {
     if id != job.train_id and cut.track == entry.track {
-      entry.span_of(cut).near >= job.room_needed()
+      entry.span_of(cut).near >= last.past + job.train.length() + job.yard.clearance
     }
   }
 
@@ -69,6 +72,8 @@ spec fn is_out_of_the_way(yard: Yard, train_id: CutId, train: Cut) -> Bool {
 }
 
 pub fn carry_out(edit yard: Yard, route: Route) {
+  proved require route.last_move().couples_to is none
+
   // The yard that the route was found in never refuses it.
   claim if identical(old yard, route.job.yard) { succeeds }
   claim if succeeds { yard.cuts.get(route.job.train_id) == parked_train(route) }

@@ -44,7 +44,7 @@ fn warning(route: Route) -> Text? {
   if route.arriving_end() == :rear or job.train.vehicles.size == 1 { return none }
 
   // A joint gives no way out, so this looks on as far as the next switch, or once round a ring.
-  var run = route.moves[route.moves.size - 1].berth()[0]
+  var run = route.last_move().berth()[0]
   loop {
     if job.first_parked(run) is not none or job.yard.is_dead_end(run.to) {
       return "The locomotive will be shut in between its wagons and {limit_of(job, run)}."
@@ -77,7 +77,7 @@ fn step_for(job: Job, move: Move) -> Step {
 
   Step {
     direction: direction(job.train, move.lead),
-    distance: job.distance(move),
+    distance: move.distance(),
     settings: settings(job, move),
     stop: describe_stop(job, move),
     room: describe_room(job, move.berth()),

@@ -54,7 +54,7 @@ pub spec fn sets_the_way(job: Job, move: Move, settings: [Setting]) -> Bool {
 // The step sends the train off with the right end first, along the move's path, and to its stop.
 pub spec fn describes(job: Job, move: Move, step: Step) -> Bool {
   sets_the_way(job, move, step.settings)
-    and move.start + step.distance == job.stop(move)
+    and move.start + step.distance == move.stop()
     and match move.lead {
       :front => step.direction == "Locomotive first" or step.direction == "Forward"
       :rear => step.direction == "Wagons first" or step.direction == "Backward"

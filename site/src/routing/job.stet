@@ -2,7 +2,7 @@
 import /site/src/model/cut { Cut, CutId }
 import /site/src/model/yard { Yard }
 import ./fouling { Gap }
-import ./move { Move, Run, Span, length_of }
+import ./move { Run, Span, length_of }
 import ./train { Train }
 
 // The yard has the train where it was last parked, under `train_id`. That cut is in nobody's way.
@@ -38,11 +38,6 @@ pub fn Job.is_parked(self) -> Bool { @train == Train.parked(@cut(), @yard.tracks
 // To stop beyond a switch, the train needs its own length and the clearance at each end.
 pub fn Job.room_needed(self) -> Int { @train.length() + 2 * @yard.clearance }
 
-// How far along its path a move leaves the train's tail.
-pub fn Job.stop(self, move: Move) -> Int { length_of(move.path[..move.stand]) + @yard.clearance }
-
-pub fn Job.distance(self, move: Move) -> Int { @stop(move) - move.start }
-
 // Whether nothing but the train itself is parked on this part of a run.
 pub fn Job.is_free(self, run: Run, part: Span) -> Bool {
   @yard.cuts.all((id, cut) => {
@@ -67,9 +62,10 @@ fn Job.is_fouled(self, before: Run, after: Run) -> Bool {
   )
 }
 
-pub fn Job.fits_in(self, berth: [Run]) -> Bool {
+// Whether the train can stop with its tail this far into a berth, and keep the clearance ahead.
+pub fn Job.fits_in(self, berth: [Run], past: Int) -> Bool {
   last = berth.last() else return false
-  rest = @room_needed() - length_of(berth[..berth.size - 1])
+  rest = past + @train.length() + @yard.clearance - length_of(berth[..berth.size - 1])
   rest <= last.length and @is_free(last, Span { near: 0, far: rest })
 }
 

@@ -1,6 +1,6 @@
 // A move takes a train in one direction, from one stop to the next.
 import json { Json }
-import /site/src/model/cut { Cut, covers }
+import /site/src/model/cut { Cut, CutId, covers }
 import /site/src/model/track { PointId, Track, TrackId, TrackLength }
 
 // A stretch of rails, in meters from the start of a run or a path.
@@ -57,8 +57,15 @@ pub data Move {
   path: List<Run>,  // This begins under the train's tail, and ends ahead of where its head stops.
   start: Int,       // The tail sets off this many meters along the path.
   lead: End,
-  stand: Size,  // The train stops just beyond the start of the run that has this index.
-} where 0 < stand < path.size
+  stand: Size,  // The stop is measured from the start of the run that has this index.
+  past: Int,    // The tail stops this far past that. As a train couples, it may be short of it.
+  couples_to: CutId? = none,
+} where stand < path.size
+
+// How far along its path a move leaves the train's tail.
+pub fn Move.stop(self) -> Int { length_of(@path[..@stand]) + @past }
+
+pub fn Move.distance(self) -> Int { @stop() - @start }
 
 // The runs on which the train comes to rest.
 pub fn Move.berth(self) -> [Run] { @path[@stand..] }

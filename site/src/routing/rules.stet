@@ -103,17 +103,39 @@ pub spec fn is_no_nearer(
   }
 }
 
-// Where the head of the train stops, with the clearance that it keeps ahead.
+// Where the head of the train stops, with the clearance that it keeps ahead unless it's coupling.
 pub spec fn reach(job: Job, move: Move) -> Int {
-  job.stop(move) + job.train.length() + job.yard.clearance
+  move.stop() + job.train.length() + if move.couples_to is none { job.yard.clearance } else { 0 }
 }
 
 // The train goes forward, and its tail stops clear of the point behind it. The rails go on for the
 // whole train and more.
 pub spec fn stops_clear(job: Job, move: Move) -> Bool {
-  job.stop(move) > move.start
-    and job.stop(move) >= length_of(move.path[..move.stand]) + job.yard.clearance
+  move.stand > 0
+    and move.stop() > move.start
+    and move.stop() >= length_of(move.path[..move.stand]) + job.yard.clearance
     and reach(job, move) <= length_of(move.path)
+}
+
+// The head stops just where this cut begins, and the train may have been there already. It comes up
+// wagons first, unless it's a lone locomotive.
+pub spec fn stops_touching(job: Job, move: Move, id: CutId) -> Bool {
+  id != job.train_id
+    and job.yard.cuts.get(id) is some(cut)
+    and move.berth() is [run]
+    and run.track == cut.track
+    and move.past + job.train.length() == run.span_of(cut).near
+    and move.stop() >= move.start
+    and (move.lead == :rear or job.train.vehicles.size == 1)
+}
+
+// The head stops just the clearance short of its track's end, or of a cut that's parked there.
+pub spec fn goes_all_the_way(job: Job, move: Move) -> Bool {
+  ahead = move.past + job.train.length() + job.yard.clearance
+  move.berth() is [run]
+    and (ahead == run.length or any id, cut in job.yard.cuts {
+      id != job.train_id and cut.track == run.track and run.span_of(cut).near == ahead
+    })
 }
 
 // Whatever is parked on the path is behind the train when it sets off, or beyond its reach.
@@ -130,7 +152,11 @@ pub spec fn hits_nothing(job: Job, move: Move) -> Bool {
 
 pub spec fn is_safe(job: Job, move: Move) -> Bool {
   keeps_to_the_rails(job, move.path)
-    and stops_clear(job, move)
+    and (if move.couples_to is some(id) {
+      stops_touching(job, move, id)
+    } else {
+      stops_clear(job, move)
+    })
     and hits_nothing(job, move)
     and passes_clear(job, move.path)
     and misses_own_tail(job, move.path)
@@ -152,12 +178,14 @@ pub spec fn sets_off(job: Job, path: [Run], start: Int, lead: End) -> Bool {
 // A path starts exactly where the last move stopped, on the toe side of a switch. It leaves that
 // switch by the other branch, and the other end now leads.
 pub spec fn sets_back(job: Job, last: Move, path: [Run], start: Int, lead: End) -> Bool {
-  job.yard.is_switch(last.cleared_point())
+  last.couples_to is none
+    and last.stand > 0
+    and job.yard.is_switch(last.cleared_point())
     and job.yard.points.get(last.cleared_point())?.toe == last.path[last.stand].track
     and path.size > last.berth().size
     and path[last.berth().size].track != last.path[last.stand - 1].track
     and path[..last.berth().size] == retraced(last.berth())
-    and start == length_of(last.path) - job.stop(last) - job.train.length()
+    and start == length_of(last.path) - last.stop() - job.train.length()
     and lead != last.lead
 }
 

@@ -23,10 +23,7 @@ fn is_better(a: Candidate, b: Candidate) -> Bool {
 }
 
 spec fn meets(route: Route, goal: Goal) -> Bool {
-  route.moves.last() is some(last)
-    and last.berth() is [run]
-    and run.track == goal.track
-    and (goal.lead is none or goal.lead == last.lead)
+  trip.ends_on(route, goal.track) and (goal.lead is none or goal.lead == route.arriving_end())
 }
 
 // Each position that's tried takes one from the budget.

@@ -1,5 +1,6 @@
 // A trip is a route in the making. Its methods refuse any step that breaks a rule, and they're the
 // only way to make a Route. So the search can try anything, and needs no proof of its own.
+import /site/src/model/cut { CutId }
 import /site/src/model/track { TrackId }
 import ./job { Job }
 import ./move { End, Move, Run, Span, length_of, retraced }
@@ -105,7 +106,7 @@ fn meets_parked_tail(job: Job, path: [Run], start: Int) -> Bool {
 // Stops beyond the switch at which the run with this index starts, and sets back onto that switch's
 // other branch.
 fn Trip.reverse(self, stand: Size) -> Trip? {
-  move = try @stop(stand)
+  move = try @stop(stand, @job.yard.clearance)
   switch = move.cleared_point()
   (branch, toe) = (@path[stand - 1].track, @path[stand].track)
   if @job.yard.points[switch].toe != toe or not @job.yard.is_switch(switch) { return none }
@@ -126,7 +127,7 @@ fn Trip.reverse(self, stand: Size) -> Trip? {
   back = try extended(@job, path, start, other)
 
   // The new tail is where the old head stopped.
-  prove start == length_of(move.path) - @job.stop(move) - @job.train.length()
+  prove start == length_of(move.path) - move.stop() - @job.train.length()
   prove rules.sets_back(@job, move, back, start, @lead.other())
 
   Trip { job: @job, moves: @moves + [move], path: back, start, lead: @lead.other() }
@@ -176,20 +177,53 @@ pub fn Trip.reversals(self) -> List<Trip> {
 
 // Ends the trip, if its head is on this track and the whole train fits there.
 pub fn Trip.arrive(self, destination: TrackId) -> Route? {
+  claim if result is some(route) { ends_on(route, destination) }
+
+  if @head().track != destination { return none }
+  Route { job: @job, moves: @moves + [try @stop(@path.size - 1, @job.yard.clearance)] }
+}
+
+// The same, but the train goes on along that track for as far as it may.
+pub fn Trip.draw_up(self, destination: TrackId) -> Route? {
   claim if result is some(route) {
-    route.moves.last() is some(last) and last.berth() is [run] and run.track == destination
+    ends_on(route, destination) and rules.goes_all_the_way(@job, route.last_move())
   }
 
   if @head().track != destination { return none }
-  Route { job: @job, moves: @moves + [try @stop(@path.size - 1)] }
+  past = @job.room_in([@head()]) - @job.yard.clearance - @job.train.length()
+  Route { job: @job, moves: @moves + [try @stop(@path.size - 1, past)] }
 }
 
-fn Trip.stop(self, stand: Size) -> Move? {
+pub spec fn ends_on(route: Route, track: TrackId) -> Bool {
+  route.moves.last() is some(last)
+    and last.couples_to is none
+    and last.berth() is [run]
+    and run.track == track
+}
+
+// Ends the trip against this cut, if that's the next thing on the track that the head is on.
+pub fn Trip.touch(self, id: CutId) -> Route? {
+  claim if result is some(route) { route.last_move().couples_to == id }
+
+  cut = try @job.yard.cuts.get(id)
+  if id == @job.train_id or cut.track != @head().track { return none }
+  if @lead == :front and @job.train.vehicles.size > 1 { return none }
+
+  stand = @path.size - 1
+  way = Span { ..swept(@path, stand, @start), far: @head().span_of(cut).near }
+  past = way.far - @job.train.length()
+  move = Move { path: @path, start: @start, lead: @lead, stand, past, couples_to: id }
+  if move.distance() < 0 or not @job.is_free(@head(), way) { return none }
+  Route { job: @job, moves: @moves + [move] }
+}
+
+fn Trip.stop(self, stand: Size, past: Int) -> Move? {
   claim if result is some(made) { rules.is_safe(@job, made) }
 
-  if not 0 < stand < @path.size or not @job.fits_in(@path[stand..]) { return none }
-  move = Move { path: @path, start: @start, lead: @lead, stand }
-  if @job.distance(move) > 0 { some(move) } else { none }
+  if not 0 < stand < @path.size or past < @job.yard.clearance { return none }
+  if not @job.fits_in(@path[stand..], past) { return none }
+  move = Move { path: @path, start: @start, lead: @lead, stand, past }
+  if move.distance() > 0 { some(move) } else { none }
 }
 
 // The earliest run whose start the train hasn't yet left far enough behind to stop.
@@ -211,13 +245,15 @@ pub fn Trip.reversal_count(self) -> Int { @moves.size }
 
 pub fn Trip.distance(self) -> Int {
   under_way = length_of(@path[..@path.size - 1]) - @start - @job.train.length()
-  @moves.sum(move => @job.distance(move)) + under_way
+  @moves.sum(move => move.distance()) + under_way
 }
 
 pub fn Route.reversal_count(self) -> Int { @moves.size - 1 }
 
-pub fn Route.distance(self) -> Int { @moves.sum(move => @job.distance(move)) }
+pub fn Route.distance(self) -> Int { @moves.sum(move => move.distance()) }
 
-pub fn Route.arriving_end(self) -> End { @moves[@moves.size - 1].lead }
+pub fn Route.last_move(self) -> read Move { @moves[@moves.size - 1] }
 
-pub fn Route.destination(self) -> TrackId { @moves[@moves.size - 1].berth()[0].track }
+pub fn Route.arriving_end(self) -> End { @last_move().lead }
+
+pub fn Route.destination(self) -> TrackId { @last_move().berth()[0].track }

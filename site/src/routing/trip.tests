@@ -1,4 +1,5 @@
-import /site/src/model/sketch { Sketch, track_named }
+import /site/src/model/cut { Cut }
+import /site/src/model/sketch { Sketch, cut_named, track_named }
 import ./train { Train }
 import ./yards { job_in, one_switch, with_loop }
 
@@ -115,4 +116,46 @@ test "it has to draw clear of that switch before it can take the other branch" {
   ahead = Trip.set_off(over_the_switch(sketch), :front) else panic("it should set off")
   [back] = ahead.reversals() else panic("it should reverse")
   expect back.arrive(track_named(sketch.yard, "Quay"))?.distance() == 37 + 5 + 52 + 5
+}
+
+test "a train draws up to the clearance short of the first parked vehicle, or the track's end" {
+  (offset, meters) = each((none, 38 + 195), (some(100), 38 + 95), (some(62), 38 + 57))
+  var sketch = one_switch(200)
+  if offset is some(at) {
+    sketch.cut("Far van", [:van], "Neck", 150)
+    sketch.cut("Van", [:van], "Neck", at)
+  }
+
+  expect drive(sketch, ["Neck"])?.draw_up(track_named(sketch.yard, "Neck"))?.distance() == meters
+}
+
+test "it needs as much room to draw up as to arrive" {
+  sketch = one_switch(61)
+  expect drive(sketch, ["Neck"])?.draw_up(track_named(sketch.yard, "Neck")) is none
+}
+
+// The meters that the train goes along its own track to touch the vans.
+fn to_vans(sketch: Sketch, lead: End) -> Int? {
+  Trip.set_off(Frozen.of(job_in(sketch)), lead)?.touch(cut_named(sketch.yard, "Vans"))?.distance()
+}
+
+test "a train touches a cut with its wagons, and may be touching it already" {
+  gap = each(0, 2)
+  var sketch = one_switch(100)
+  sketch.yard.put_cut(job_in(sketch).train_id, Cut { ..job_in(sketch).cut(), offset: 14 + gap })
+  sketch.cut("Vans", [:van], "Siding", 0)
+  expect to_vans(sketch, :rear) == gap and to_vans(sketch, :front) is none
+}
+
+test "a locomotive only touches a cut if it's alone, and nothing stands between them" {
+  var sketch = one_switch(100)
+  sketch.cut("Vans", [:van], "Siding", 85)
+  expect to_vans(sketch, :front) is none and to_vans(sketch, :rear) is none
+
+  job = job_in(sketch)
+  sketch.yard.put_cut(job.train_id, job.cut().divided(1).0)
+  expect to_vans(sketch, :front) == 85 - 62
+
+  sketch.cut("Between", [:van], "Siding", 71)
+  expect to_vans(sketch, :front) is none
 }

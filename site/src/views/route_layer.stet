@@ -9,7 +9,7 @@ import /site/src/state/playback
 
 // All the rails that the train covers in a move.
 fn swept_line(route: Route, move: Move) -> Text {
-  head = route.job.stop(move) + route.job.train.length()
+  head = move.stop() + route.job.train.length()
   svg_path(document.drawn.trace(move.path, F64(move.start), F64(head)))
 }
 
