@@ -42,8 +42,8 @@ pub fn Trip.set_off(job: Frozen<Job>, lead: End) -> Trip? {
   for run in runs[1..] {
     invariant is_open(job, path, start) and rules.misses_parked_tail(job, path, start)
 
-    path = try extended(job, path, start, run.track)
     if meets_parked_tail(job, path, start) { return none }
+    path = try extended(job, path, start, run.track)
   }
 
   if path != runs { return none }
