@@ -50,6 +50,8 @@ pub fn Cut.end_offset(self) -> Int {
 
 pub fn Cut.is_train(self) -> Bool { @vehicles[0].kind == :locomotive }
 
+pub fn Cut.has_locomotive(self) -> Bool { @vehicles.any(vehicle => vehicle.kind == :locomotive) }
+
 // The front and the rear of a cut that's uncoupled behind this many vehicles. None of them moves.
 pub fn Cut.divided(self, kept: Size) -> (Cut, Cut) {
   require 0 < kept < @vehicles.size

@@ -1,17 +1,27 @@
 // The edits that a foreman makes to the vehicles.
 import ./cut { Cut, CutId, Kind, Offset, Vehicle, VehicleLength, max_vehicles }
-import ./track { TrackId }
+import ./track { Name, TrackId }
 import ./wiring
 import ./yard { Refusal, Yard }
 
 // Parks one new vehicle, with its middle as near as it can be to this many meters along a track.
 pub fn park(edit yard: Yard, kind: Kind, track: TrackId, middle: Int) -> CutId {
-  id = CutId(wiring.unused_id(yard.cuts.keys().map(used => Int(used))))
-  prefix = if kind == :locomotive { "Train " } else { "Wagons " }
-  name = wiring.first_unused(prefix, yard.cuts.map((_, cut) => cut.name))
+  (id, name) = (unused_id(yard), unused_name(yard, kind))
   cut = Cut { name, vehicles: [new_vehicle(yard, kind)], track, offset: 0 }
   settle(edit yard, id, cut, middle - cut.length() / 2)
   id
+}
+
+pub fn unused_id(yard: Yard) -> CutId {
+  claim not yard.cuts.has(result)
+
+  CutId(wiring.unused_id(yard.cuts.keys().map(used => Int(used))))
+}
+
+// The name for a new cut that has this kind of vehicle at its front.
+pub fn unused_name(yard: Yard, kind: Kind) -> Name {
+  prefix = if kind == :locomotive { "Train " } else { "Wagons " }
+  wiring.first_unused(prefix, yard.cuts.map((_, cut) => cut.name))
 }
 
 // A locomotive is coupled to the front of a cut, and a wagon to its rear.

@@ -1,7 +1,7 @@
 // When there's no route, finds out why by searching again with one thing changed.
 import /site/src/model/cut { Cut, CutId, Vehicle }
+import /site/src/model/parking
 import /site/src/model/track { as_read }
-import /site/src/model/wiring
 import /site/src/model/yard { Yard }
 import ./card { listed }
 import ./job { Job }
@@ -81,7 +81,7 @@ fn Trials.shorten(edit self, job: Job, goal: Goal) -> Text? {
     wagons = rear.vehicles.size.with_noun("wagon", "wagons")
     track = job.yard.tracks[rear.track].name
     aim = "to make the train {front.length()} m long"
-    if @works(with_cut(shorter, spare_id(job), rear), goal) {
+    if @works(with_cut(shorter, parking.unused_id(job.yard), rear), goal) {
       return "Leave {wagons} from the rear standing on {track}, {aim}."
     }
 
@@ -135,10 +135,6 @@ fn with_cut(job: Job, id: CutId, cut: Cut) -> Job {
   var yard = job.yard
   yard.put_cut(id, cut) catch _ { panic("a part of a train fits where all of it did") }
   Job(yard, job.train_id)
-}
-
-fn spare_id(job: Job) -> CutId {
-  CutId(wiring.unused_id(job.yard.cuts.keys().map(id => Int(id))))
 }
 
 // The same job for the smallest train that there can be.

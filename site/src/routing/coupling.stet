@@ -1,4 +1,4 @@
-// Where each vehicle is while its train moves. Nothing is ever uncoupled on the way.
+// Where each vehicle is while its train moves.
 import /site/src/model/cut { Vehicle }
 import ./move { End, Span }
 

@@ -1,0 +1,82 @@
+// A stage is one part of a job: a route to a stop or to a coupling, or an uncoupling. These
+// functions are the only way to make one.
+import /site/src/model/cut { Cut, CutId, max_vehicles }
+import /site/src/model/parking
+import ./arrival
+import ./job { Job }
+import ./move { Run, length_of }
+import ./stage_rules
+import ./train { Train }
+import ./trip { Route }
+
+pub type Action = park(Route) | couple(Route) | uncouple(wagons: CutId)
+
+pub type Stage {
+  pub readonly before: Frozen<Job>,
+  pub readonly action: Action,
+  pub readonly after: Frozen<Job>,
+}
+  claim stage_rules.does_just(@before, @action, @after)
+  claim stage_rules.keeps_every_vehicle(@before, @after)
+
+pub fn Stage.park(take route: Route) -> Stage {
+  proved require route.last_move().couples_to is none
+
+  var yard = route.job.yard
+  arrival.carry_out(edit yard, route) catch _ { panic("a route's own yard never refuses it") }
+  Stage { before: route.job, after: Frozen.of(Job(yard, route.job.train_id)), action: :park(route) }
+}
+
+// Couples to the cut that the route ends against.
+pub fn Stage.couple(take route: Route) -> Stage? {
+  (job, last) = (copy route.job, copy route.last_move())
+  id = try last.couples_to
+  cut = job.yard.cuts[id]
+  if cut.has_locomotive() or job.train.vehicles.size + cut.vehicles.size > max_vehicles {
+    return none
+  }
+
+  meets_rear = last.berth()[0].is_forward == cut.faces_forward
+  vehicles = job.train.vehicles + if meets_rear { cut.vehicles.reversed() } else { cut.vehicles }
+
+  // The end that came last is the front, even if that was the rear of a lone locomotive.
+  first = run_under(last.path, last.stop())
+  start = last.stop() - length_of(last.path[..first])
+  train = Train { name: job.train.name, vehicles, runs: last.path[first..], start, lead: :rear }
+
+  var yard = job.yard
+  yard.remove_cut(id)
+  after = Frozen.of(Job.standing(yard, job.train_id, train))
+  Stage { before: job, action: :couple(route), after }
+}
+
+// The index of the run that has the meter which begins this far along a path.
+fn run_under(path: [Run], meters: Int) -> Size {
+  var index: Size = 0
+  while length_of(path[..index + 1]) <= meters { index += 1 }
+  index
+}
+
+// Makes a new cut of this many wagons from the rear of a parked train.
+pub fn Stage.uncouple(job: Frozen<Job>, wagons: Int) -> Stage? {
+  if not job.is_parked() or not 0 < wagons < job.train.vehicles.size { return none }
+
+  (front, rear) = job.cut().divided(job.train.vehicles.size - wagons)
+  var yard = job.yard
+  id = parking.unused_id(yard)
+  {
+    yard.put_cut(job.train_id, front)
+    yard.put_cut(id, Cut { ..rear, name: parking.unused_name(yard, rear.vehicles[0].kind) })
+  } catch _ {
+    panic("the parts of a train fit where all of it did")
+  }
+
+  Stage { before: job, action: :uncouple(id), after: Frozen.of(Job(yard, job.train_id)) }
+}
+
+pub fn Stage.route(self) -> read Route? {
+  match @action {
+    :park(route) | :couple(route) => route
+    :uncouple(_) => none
+  }
+}

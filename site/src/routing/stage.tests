@@ -1,0 +1,69 @@
+import /site/src/model/cut { Kind, Vehicle }
+import /site/src/model/sketch { Sketch, cut_named, track_named }
+import ./move { End }
+import ./trip { Trip }
+import ./yards { job_in, one_switch }
+
+fn numbers(vehicles: [Vehicle]) -> List<Int> { vehicles.map(vehicle => Int(vehicle.number)) }
+
+// The train comes out of the siding, and up to the vans on the neck.
+fn coupled(sketch: Sketch, lead: End) -> Stage? {
+  trip = Trip.set_off(Frozen.of(job_in(sketch)), lead)?.enter(track_named(sketch.yard, "Neck"))
+  Stage.couple(try trip?.touch(cut_named(sketch.yard, "Vans")))
+}
+
+fn with_train(kinds: [Kind], faces_forward: Bool) -> Sketch {
+  var sketch = one_switch(600)
+  sketch.yard.remove_cut(job_in(sketch).train_id)
+  sketch.cut("Train", kinds, "Siding", 10, faces_forward: faces_forward)
+  sketch
+}
+
+test "wagons are coupled behind the train, beginning with the one that it touches" {
+  (faces_forward, order) = each((false, [1, 2, 3, 4]), (true, [1, 2, 4, 3]))
+  var sketch = with_train([:locomotive, :flat], false)
+  sketch.cut("Vans", [:van, :van], "Neck", 50, faces_forward: faces_forward)
+  stage = coupled(sketch, :rear) else panic("it should couple")
+  expect numbers(stage.after.train.vehicles) == order and stage.after.train.name == "Train"
+  expect stage.after.yard.cuts.size == 1
+}
+
+test "the longer train stands on just the tracks that it's over" {
+  // The train is 32 m long.
+  (offset, tracks, start) = each((31, 2, 99), (32, 1, 0), (0, 2, 68))
+  var sketch = with_train([:locomotive, :flat], false)
+  sketch.cut("Vans", [:van], "Neck", offset)
+  train = coupled(sketch, :rear)?.after.train else panic("it should couple")
+  expect (train.runs.size, train.start) == (tracks, start)
+}
+
+test "a lone locomotive's free end becomes its front" {
+  (faces_forward, lead) = each((true, End.front), (false, End.rear))
+  var sketch = with_train([:locomotive], faces_forward)
+  sketch.cut("Vans", [:van], "Neck", 50)
+  train = coupled(sketch, lead)?.after.train else panic("it should couple")
+  expect train.lead == :rear and train.runs[0].is_forward and train.start == 38
+}
+
+test "a train doesn't couple to a locomotive, or to make more than 40 vehicles" {
+  (first, count, couples) =
+    each((Kind.van, 38, true), (Kind.van, 39, false), (Kind.locomotive, 1, false))
+  var sketch = with_train([:locomotive, :flat], false)
+  sketch.cut("Vans", [first] + List.filled(count - 1, Kind.van), "Neck", 10)
+  expect (coupled(sketch, :rear) is not none) == couples
+}
+
+test "uncoupled wagons stay where they are, and are named as usual" {
+  (faces_forward, train_at, wagons_at) = each((true, 44, 10), (false, 10, 36))
+  var sketch = with_train([:locomotive, :van, :flat, :van], faces_forward)
+  sketch.cut("Wagons 1", [:van], "Neck", 50)
+  after = Stage.uncouple(Frozen.of(job_in(sketch)), 2)?.after else panic("it should uncouple")
+  wagons = after.yard.cuts[cut_named(after.yard, "Wagons 2")]
+  expect (numbers(after.cut().vehicles), after.cut().offset) == ([1, 2], train_at)
+  expect (numbers(wagons.vehicles), wagons.offset) == ([3, 4], wagons_at)
+}
+
+test "the locomotive is never left as a wagon" {
+  job = Frozen.of(job_in(one_switch(100)))
+  expect Stage.uncouple(job, 0) is none and Stage.uncouple(job, 3) is none
+}
