@@ -1,7 +1,9 @@
 // Finds the route with the fewest reversals, and among those the shortest, by Dijkstra's method.
-import /site/src/model/track { TrackId }
+import /site/src/model/cut { CutId }
+import /site/src/model/track { PointId, TrackId }
 import ./job { Job }
 import ./move { End }
+import ./rules
 import ./trip { Route, Trip }
 
 // A real yard takes a few hundred steps. The limit keeps a maze from freezing the page.
@@ -12,50 +14,99 @@ pub data Goal { track: TrackId, lead: End? = none }
 
 pub type Outcome = found(Route) | already_there | no_route | gave_up
 
-data Candidate { trip: Trip, reversals: Int, distance: Int }
+pub type OutOfBudget {}
 
-fn Candidate.new(take trip: Trip) -> Candidate {
-  Candidate { reversals: trip.reversal_count(), distance: trip.distance(), trip }
+// A train may set off from here, once it has made these reversals and gone this many meters.
+pub data Start { job: Frozen<Job>, reversals: Int = 0, distance: Int = 0 }
+
+// `origin` is the index of the trip's start.
+data Candidate { trip: Trip, origin: Size, reversals: Int, distance: Int }
+
+fn Candidate.new(take trip: Trip, starts: [Start], origin: Size) -> Candidate {
+  reversals = starts[origin].reversals + trip.reversal_count()
+  Candidate { reversals, distance: starts[origin].distance + trip.distance(), trip, origin }
 }
 
 fn is_better(a: Candidate, b: Candidate) -> Bool {
   (a.reversals, a.distance) < (b.reversals, b.distance)
 }
 
-spec fn meets(route: Route, goal: Goal) -> Bool {
+// The trips that are yet to be followed. Their trains are all as long, and have the same cuts in
+// their way, so it doesn't matter which start a position is reached from.
+type Frontier {
+  starts: List<Start>,
+  tracks_at: Map<PointId, List<TrackId>>,
+  queue: Heap<Candidate>,
+  seen: Set<Text>,
+}
+  claim every waiting in @queue.items() { comes_from(waiting, @starts) }
+
+spec fn comes_from(candidate: Candidate, starts: [Start]) -> Bool {
+  candidate.origin < starts.size and identical(candidate.trip.job, starts[candidate.origin].job)
+}
+
+fn Frontier.new(starts: [Start]) -> Frontier {
+  claim identical(result.starts[..], starts)
+
+  var queue = Heap<Candidate>()
+  for origin, start in starts {
+    for lead in End.all {
+      trip = Trip.set_off(start.job, lead) else continue
+      queue.push(Candidate(trip, starts, origin), is_better)
+    }
+  }
+
+  Frontier { starts, tracks_at: Map(), queue, seen: Set() }
+}
+
+// The best trip to a position that hasn't been tried. Each takes one from the budget.
+fn Frontier.next(edit self, edit budget: Int) -> Candidate? {
+  claim identical(@starts, old @starts)
+  claim if succeeds and result is some(candidate) { comes_from(candidate, @starts) }
+
+  while @queue.pop(is_better) is some(candidate) {
+    Candidate { trip, origin, .. } = candidate
+    if not @seen.add(position_of(trip)) { continue }
+    if budget <= 0 { fail OutOfBudget {} }
+    budget -= 1
+
+    point = trip.head().to
+    if not @tracks_at.has(point) { @tracks_at[point] = trip.job.yard.tracks_at(point) }
+    onward = @tracks_at[point].filter_map(track => trip.enter(track))
+    for next in onward + trip.reversals() {
+      @queue.push(Candidate(next, @starts, origin), is_better)
+    }
+
+    return candidate
+  }
+
+  none
+}
+
+// Two trips that are in the same position have the same ways on, so only the better is followed.
+fn position_of(trip: Trip) -> Text {
+  runs = trip.trail().map(run => "{Int(run.track)}>{Int(run.to)}")
+  "{trip.lead.name} {runs.join(" ")} {trip.recent_start() else -1}"
+}
+
+pub spec fn meets(route: Route, goal: Goal) -> Bool {
   trip.ends_on(route, goal.track) and (goal.lead is none or goal.lead == route.arriving_end())
 }
 
-// Each position that's tried takes one from the budget.
 pub fn find_within(job: Job, goal: Goal, edit budget: Int) -> Outcome {
   claim if result is :found(route) { identical(route.job, Frozen.of(job)) and meets(route, goal) }
   claim (result is :already_there) == (job.cut().track == goal.track)
 
   if job.cut().track == goal.track { return :already_there }
 
-  shared = Frozen.of(job)
-  tracks_at = Map.of(job.yard.points.keys(), point => (point, job.yard.tracks_at(point)))
-  var queue = Heap<Candidate>(), seen = Set<Text>()
-  for lead in End.all {
-    if Trip.set_off(shared, lead) is some(trip) { queue.push(Candidate(trip), is_better) }
-  }
-
-  while queue.pop(is_better) is some(Candidate { trip, .. }) {
-    invariant every waiting in queue.items() { identical(waiting.trip.job, shared) }
-
-    if not seen.add(position_of(trip)) { continue }
-    if budget <= 0 { return :gave_up }
-    budget -= 1
-
+  var frontier = Frontier([Start { job: Frozen.of(job) }])
+  loop {
+    next = frontier.next(edit budget) catch _ { return :gave_up }
+    Candidate { trip, .. } = next else return :no_route
     if (goal.lead else trip.lead) == trip.lead and trip.arrive(goal.track) is some(route) {
       return :found(route)
     }
-
-    onward = tracks_at[trip.head().to].filter_map(track => trip.enter(track))
-    for next in onward + trip.reversals() { queue.push(Candidate(next), is_better) }
   }
-
-  :no_route
 }
 
 pub fn find(job: Job, goal: Goal) -> Outcome {
@@ -65,8 +116,45 @@ pub fn find(job: Job, goal: Goal) -> Outcome {
   find_within(job, goal, edit budget)
 }
 
-// Two trips that are in the same position have the same ways on, so only the better is followed.
-fn position_of(trip: Trip) -> Text {
-  runs = trip.trail().map(run => "{Int(run.track)}>{Int(run.to)}")
-  "{trip.lead.name} {runs.join(" ")}"
+// The best route from any of the starts, and that start's index. If the train `draws_up`, it goes
+// on along its destination, and how far depends on the end that it comes in by.
+pub fn best_from(starts: [Start], goal: Goal, draws_up: Bool, edit budget: Int) -> (Size, Route)? {
+  claim if succeeds and result is some((origin, route)) {
+    origin < starts.size
+      and identical(route.job, starts[origin].job)
+      and meets(route, goal)
+      and (not draws_up or rules.goes_all_the_way(route.job, route.last_move()))
+  }
+
+  var frontier = Frontier(starts), best: (Size, Route)? = none, least = (Int.max_value(), 0)
+  while frontier.next(edit budget) is some(Candidate { trip, origin, reversals, distance }) {
+    if (reversals, distance) >= least { break }
+    if (goal.lead else trip.lead) != trip.lead { continue }
+
+    route =
+      (if draws_up { trip.draw_up(goal.track) } else { trip.arrive(goal.track) }) else continue
+    cost = (reversals, starts[origin].distance + route.distance())
+    if cost < least {
+      least = cost
+      best = (origin, route)
+    }
+  }
+
+  best
+}
+
+// The best route up to a cut for each way in which the train could then be standing.
+pub fn ways_up_to(job: Frozen<Job>, cut: CutId, edit budget: Int) -> List<Route> {
+  claim if succeeds {
+    every route in result {
+      identical(route.job, job) and route.last_move().couples_to == cut
+    }
+  }
+
+  var frontier = Frontier([Start { job }]), routes = List<Route>()
+  while frontier.next(edit budget) is some(Candidate { trip, .. }) {
+    if trip.touch(cut) is some(route) { routes.push(route) }
+  }
+
+  routes
 }

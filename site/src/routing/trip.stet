@@ -238,8 +238,14 @@ fn Trip.first_stand(self) -> Size {
   max(stand, 1)
 }
 
-// The runs that the train may still be on. What it can do next depends on these alone.
+// The runs that the train may still be on. What it can do next depends on these alone, once it's
+// well under way.
 pub fn Trip.trail(self) -> [Run] { @path[@first_stand() - 1..] }
+
+// Until then, it also matters just where it set off: for the cuts ahead, and for its own tail.
+pub fn Trip.recent_start(self) -> Int? {
+  if @path.size == 1 or length_of(@path) < @job.room_needed() { @start } else { none }
+}
 
 pub fn Trip.reversal_count(self) -> Int { @moves.size }
 

@@ -1,0 +1,32 @@
+// A shunt is a whole job, or as much of one as has been planned: its stages, end to end.
+import ./job { Job }
+import ./stage { Stage }
+import ./stage_rules
+
+pub type Shunt {
+  pub readonly first: Frozen<Job>,
+  pub readonly stages: List<Frozen<Stage>>,
+  pub readonly last: Frozen<Job>,
+}
+  // Each stage begins just as the one before it left the yard and the train.
+  claim every i, stage in @stages {
+    identical(stage.before, if i == 0 { @first } else { @stages[i - 1].after })
+  }
+  claim identical(@last, if @stages.last() is some(stage) { stage.after } else { @first })
+  // However many stages there are, no vehicle is lost or doubled.
+  claim stage_rules.keeps_every_vehicle(@first, @last)
+
+pub fn Shunt.new(job: Frozen<Job>) -> Shunt { Shunt { first: job, stages: [], last: job } }
+
+pub fn Shunt.then(self, take stage: Stage) -> Shunt {
+  proved require identical(stage.before, @last)
+
+  Shunt { first: @first, last: stage.after, stages: @stages + [Frozen.of(stage)] }
+}
+
+// Setting off after coupling or uncoupling begins a new route, so it isn't a reversal.
+pub fn Shunt.reversal_count(self) -> Int {
+  @stages.sum(stage => stage.route()?.reversal_count() else 0)
+}
+
+pub fn Shunt.distance(self) -> Int { @stages.sum(stage => stage.route()?.distance() else 0) }
