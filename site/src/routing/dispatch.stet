@@ -1,20 +1,24 @@
 // Plans a whole job, by joining the routes that the search finds with couplings and uncouplings.
 import /site/src/model/cut { CutId, max_vehicles }
+import /site/src/model/parking
 import ./job { Job }
 import ./search { Goal, OutOfBudget, Start }
 import ./shunt { Shunt }
 import ./stage { Stage }
+import ./trip { Route }
 
-pub type Errand = move | fetch(CutId)
+// Wagons that are to be delivered are counted from the train's rear.
+pub type Errand = move | deliver(wagons: Int) | fetch(CutId)
 
 // Why an errand isn't one that can be asked for.
 pub table Objection | reason: Str {
+  no_wagons         | "This train has no wagons to deliver."
   not_wagons        | "Only wagons that have no locomotive can be fetched."
   same_track        | "Those wagons are on that track already. Choose another destination."
   too_many          | "That would make a train of more than 40 vehicles, and no more than 40 can be coupled together."
 }
 
-// The part of a job that can't be done.
+// The part of a job that can't be done: coming up to wagons, or going on to the destination.
 pub type Hitch = coming_up | going_on
 
 pub type Verdict = found(Shunt) | already_there | refused(Objection) | no_route(Hitch) | gave_up
@@ -29,6 +33,7 @@ pub fn plan_within(job: Job, errand: Errand, goal: Goal, edit budget: Int) -> Ve
   {
     match errand {
       :move => move(start, goal, edit budget)
+      :deliver(wagons) => deliver(start, wagons, goal, edit budget)
       :fetch(cut) => fetch(start, cut, goal, edit budget)
     }
   } catch OutOfBudget(_) {
@@ -45,6 +50,42 @@ fn move(start: Shunt, goal: Goal, edit budget: Int) -> Verdict {
   }
 }
 
+fn deliver(start: Shunt, wagons: Int, wanted: Goal, edit budget: Int) -> Verdict {
+  all = start.last.train.vehicles.size - 1
+  if not 0 < wagons <= all { return :refused(:no_wagons) }
+  if start.last.cut().track == wanted.track { return :found(leave(start, wagons)) }
+
+  goal = Goal { ..wanted, lead: wanted.lead else :rear }
+  if go_on([start], goal, true, edit budget) is some(there) { return :found(leave(there, wagons)) }
+  if wagons < all { return :no_route(:going_on) }
+
+  var turned = run_round(start, edit budget)
+  for route in search.ways_to_stop(start.last, edit budget) {
+    if route.destination() == goal.track { continue }
+    turned.append(run_round(start.then(Stage.park(route)), edit budget))
+  }
+
+  if turned.is_empty() { return :no_route(:coming_up) }
+  there = go_on(turned, goal, true, edit budget) else return :no_route(:going_on)
+  :found(leave(there, wagons))
+}
+
+fn leave(shunt: Shunt, wagons: Int) -> Shunt {
+  shunt.then(Stage.uncouple(shunt.last, wagons) else panic("a parked train can leave its wagons"))
+}
+
+// Each way for the locomotive of a parked train to couple to the other end of its wagons.
+fn run_round(parked: Shunt, edit budget: Int) -> List<Shunt> {
+  alone = leave(parked, parked.last.train.vehicles.size - 1)
+  routes = search.ways_up_to(alone.last, parking.unused_id(parked.last.yard), edit budget)
+  faces_forward = parked.last.cut().faces_forward
+  coupled(alone, routes.filter(route => route.last_move().berth()[0].is_forward == faces_forward))
+}
+
+fn coupled(shunt: Shunt, routes: [Route]) -> List<Shunt> {
+  routes.filter_map(route => Stage.couple(route).map(stage => shunt.then(stage)))
+}
+
 fn fetch(start: Shunt, id: CutId, goal: Goal, edit budget: Int) -> Verdict {
   cut = start.last.yard.cuts[id]
   if cut.has_locomotive() { return :refused(:not_wagons) }
@@ -54,10 +95,9 @@ fn fetch(start: Shunt, id: CutId, goal: Goal, edit budget: Int) -> Verdict {
 
   if cut.track == goal.track { return :refused(:same_track) }
 
-  routes = search.ways_up_to(start.last, id, edit budget)
-  coupled = routes.filter_map(route => Stage.couple(route).map(stage => start.then(stage)))
-  if coupled.is_empty() { return :no_route(:coming_up) }
-  :found(go_on(coupled, goal, false, edit budget) else return :no_route(:going_on))
+  longer = coupled(start, search.ways_up_to(start.last, id, edit budget))
+  if longer.is_empty() { return :no_route(:coming_up) }
+  :found(go_on(longer, goal, false, edit budget) else return :no_route(:going_on))
 }
 
 // The best way to take the train on from any of these shunts, and park it at its destination.

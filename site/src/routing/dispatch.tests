@@ -2,6 +2,7 @@
 import /site/src/model/cut { Cut, Kind }
 import /site/src/model/examples { Example }
 import /site/src/model/sketch { cut_named, track_named }
+import /site/src/model/track { Track }
 import /site/src/model/yard { Yard }
 import ./move { End }
 import ./yards { one_switch }
@@ -78,4 +79,97 @@ test "a job that runs out of budget doesn't say that there's no route" {
   var budget = 5
   goal = Goal { track: track_named(yard, "Quay lead") }
   expect plan_within(job, fetching(yard, "Fish vans"), goal, edit budget) is :gave_up
+}
+
+// Each vehicle on a track, and the meters from the track's buffer stop to its nearer end.
+fn from_buffer(yard: Yard, name: Str) -> List<(Int, Int)> {
+  id = track_named(yard, name)
+  track = yard.tracks[id]
+  var found = List<(Int, Int)>()
+  for _, cut in yard.cuts {
+    if cut.track != id { continue }
+    var at = Int(cut.offset)
+    for vehicle in if cut.faces_forward { cut.vehicles.reversed() } else { cut.vehicles } {
+      meters = if yard.is_dead_end(track.from) { at } else { track.length - at - vehicle.length }
+      found.push((Int(vehicle.number), meters))
+      at += vehicle.length
+    }
+  }
+
+  found.sorted_by(it => it.1)
+}
+
+test "the Grain train pushes its wagons onto the Grain quay" {
+  shunt = planned(ask(Example.harbor.yard(), "Grain train", :deliver(4), "Grain quay"))
+  expect cost(shunt) == (2, 944) and legs(shunt) == [944]
+
+  after = shunt.last.yard
+  expect from_buffer(after, "Grain quay") == [(5, 5), (4, 18), (3, 32), (2, 47), (1, 62)]
+  expect numbers(after.cuts[cut_named(after, "Wagons 1")]) == [2, 3, 4, 5]
+  expect numbers(after.cuts[cut_named(after, "Grain train")]) == [1]
+}
+
+test "for the Container quay, its locomotive runs round them by the triangle" {
+  shunt = planned(ask(Example.harbor.yard(), "Grain train", :deliver(4), "Container quay"))
+  expect cost(shunt) == (6, 1267) and legs(shunt) == [419, 247, 601]
+
+  after = shunt.last.yard
+  expect shunt.stages[0].after.cut().track == track_named(after, "Middle road")
+  reversals = shunt.stages.filter_map(stage => stage.route()).map(route => {
+    route.moves[..route.reversal_count()].map(it => "{after.points[it.cleared_point()].label()}")
+  })
+
+  expect reversals == [["1"], ["5", "4", "3"], ["6", "7"]]
+  expect from_buffer(after, "Container quay") == [(2, 5), (3, 20), (4, 35), (5, 49), (1, 62)]
+  expect numbers(after.cuts[cut_named(after, "Wagons 1")]) == [5, 4, 3, 2]
+}
+
+test "the lone locomotive can then fetch the Fish vans" {
+  yard = planned(ask(Example.harbor.yard(), "Grain train", :deliver(4), "Container quay")).last.yard
+  shunt = planned(ask(yard, "Grain train", fetching(yard, "Fish vans"), "Grain quay"))
+  expect cost(shunt) == (1, 463) and legs(shunt)[0] == 229
+  expect numbers(shunt.last.cut()) == [1, 11, 12, 13]
+  expect from_buffer(shunt.last.yard, "Grain quay")[0].0 == 13
+}
+
+pub fn harbor_with_spur(length: Int) -> Yard {
+  var yard = Example.harbor.yard()
+  id = track_named(yard, "Turning spur")
+  yard.put_track(id, Track { ..yard.tracks[id], length })
+  yard
+}
+
+test "a run-round needs room for the locomotive, and is only for all the wagons" {
+  expect cost(planned(ask(harbor_with_spur(22), "Grain train", :deliver(4), "Container quay")))
+    == (6, 1267)
+  expect ask(harbor_with_spur(21), "Grain train", :deliver(4), "Container quay")
+    is :no_route(:coming_up)
+  expect ask(harbor_with_spur(60), "Grain train", :deliver(2), "Container quay") is :no_route(_)
+}
+
+test "wagons are delivered behind the locomotive if that's asked for" {
+  shunt =
+    planned(ask(Example.harbor.yard(), "Grain train", :deliver(2), "Container quay", lead: :front))
+  expect cost(shunt) == (3, 977 + 110 - 79)
+  expect from_buffer(shunt.last.yard, "Container quay")[0] == (1, 5)
+}
+
+test "the Fuel train leaves two tanks at the Oil quay, and fetches them back round the loop" {
+  there = planned(ask(Example.oil_terminal.yard(), "Fuel train", :deliver(2), "Oil quay"))
+  expect cost(there) == (1, 425) and there.last.cut().length() == 52
+  expect from_buffer(there.last.yard, "Oil quay")[..2] == [(6, 5), (5, 18)]
+
+  yard = there.last.yard
+  back = planned(ask(yard, "Fuel train", fetching(yard, "Wagons 1"), "Arrival road"))
+  expect cost(back) == (0, 670) and legs(back) == [0, 670]
+  expect back.stages[1].route()?.arriving_end() == :front
+  expect back.last.cut().length() == 78 and numbers(back.last.cut()) == [1, 2, 3, 4, 5, 6]
+}
+
+test "a train that's already there only uncouples, and a lone locomotive has nothing to deliver" {
+  lead = each(none, some(End.front))
+  shunt = planned(ask(Example.harbor.yard(), "Grain train", :deliver(4), "Siding 2", lead: lead))
+  expect shunt.stages.size == 1 and cost(shunt) == (0, 0)
+  expect from_buffer(shunt.last.yard, "Siding 2") == from_buffer(shunt.first.yard, "Siding 2")
+  expect ask(shunt.last.yard, "Grain train", :deliver(0), "Siding 1") is :refused(:no_wagons)
 }

@@ -2,7 +2,7 @@
 import /site/src/model/cut { CutId }
 import /site/src/model/track { PointId, TrackId }
 import ./job { Job }
-import ./move { End }
+import ./move { End, Run }
 import ./rules
 import ./trip { Route, Trip }
 
@@ -154,6 +154,21 @@ pub fn ways_up_to(job: Frozen<Job>, cut: CutId, edit budget: Int) -> List<Route>
   var frontier = Frontier([Start { job }]), routes = List<Route>()
   while frontier.next(edit budget) is some(Candidate { trip, .. }) {
     if trip.touch(cut) is some(route) { routes.push(route) }
+  }
+
+  routes
+}
+
+// The best route onto each track, by each of its ends and with each end of the train first.
+pub fn ways_to_stop(job: Frozen<Job>, edit budget: Int) -> List<Route> {
+  claim if succeeds {
+    every route in result { identical(route.job, job) and route.last_move().couples_to is none }
+  }
+
+  var frontier = Frontier([Start { job }]), routes = List<Route>(), seen = Set<(Run, End)>()
+  while frontier.next(edit budget) is some(Candidate { trip, .. }) {
+    route = trip.arrive(trip.head().track) else continue
+    if seen.add((trip.head(), trip.lead)) { routes.push(route) }
   }
 
   routes
