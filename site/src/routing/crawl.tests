@@ -1,5 +1,6 @@
 // Checks the search against a slow model, which moves a train one meter at a time through random
 // yards. The model shares no code with the search, and has to stay that way.
+import /site/src/model/cut { Cut }
 import /site/src/model/track { PointId, TrackId }
 import /site/src/model/yard { Yard }
 import ./job { Job }
@@ -11,10 +12,10 @@ import ./search { Goal }
 pub data Meter { track: TrackId, at: Int, step: Int }
 
 // `body` is the latest meters that the train has claimed. The last ones are its clearance ahead.
-data Crawler { body: List<Meter>, is_front_first: Bool }
+pub data Crawler { body: List<Meter>, is_front_first: Bool }
 
 // Where a train may go once it has stopped beyond a switch. README.md allows only the other branch.
-type SettingBack = other_branch | any_way
+pub type SettingBack = other_branch | any_way
 
 pub fn is_taken(yard: Yard, track: TrackId, at: Int) -> Bool {
   yard.cuts.any(
@@ -42,7 +43,7 @@ pub fn next_meters(yard: Yard, meter: Meter) -> List<Meter> {
   yard.tracks_at(point).filter(id => id != meter.track).map(id => first_meter(yard, point, id))
 }
 
-fn meters_ahead(yard: Yard, body: [Meter]) -> List<Meter> {
+pub fn meters_ahead(yard: Yard, body: [Meter], length: Int) -> List<Meter> {
   head = body[body.size - 1]
   exits = next_meters(yard, head)
   if exits.all(exit => exit.track == head.track) { return exits }
@@ -53,7 +54,7 @@ fn meters_ahead(yard: Yard, body: [Meter]) -> List<Meter> {
   }
 
   // A train that has only just set off may have been parked close behind this point.
-  unclaimed = yard.cuts[train].length() + 2 * yard.clearance - body.size
+  unclaimed = length + 2 * yard.clearance - body.size
   if comes_to(yard, turn(body[..1])[0], point, min(unclaimed, yard.clearance)) { return [] }
 
   fouling = exits.filter(exit => is_fouling(yard, exit, yard.clearance))
@@ -76,8 +77,8 @@ fn comes_to(yard: Yard, from: Meter, point: PointId, meters: Int) -> Bool {
   })
 }
 
-fn free_meters(yard: Yard, body: [Meter]) -> List<Meter> {
-  meters_ahead(yard, body).filter(it => not is_taken(yard, it.track, it.at))
+fn free_meters(yard: Yard, body: [Meter], length: Int) -> List<Meter> {
+  meters_ahead(yard, body, length).filter(it => not is_taken(yard, it.track, it.at))
 }
 
 // Whether a wagon stands on any line of this many meters that begins with `first`.
@@ -91,33 +92,46 @@ pub fn turn(body: [Meter]) -> List<Meter> {
   body.reversed().map(it => Meter { ..it, step: -it.step })
 }
 
-// For each track and leading end, the fewest reversals and then the least distance to stop there.
-fn crawl(yard: Yard, setting_back: SettingBack) -> Map<(TrackId, Bool), (Int, Int)> {
-  cut = yard.cuts[train]
-  room = cut.length() + 2 * yard.clearance
-  parked =
+// The meters that a cut stands on, from its rear to its front.
+pub fn meters_of(cut: Cut) -> List<Meter> {
+  meters =
     List.filled_by(cut.length(), n => Meter { track: cut.track, at: cut.offset + n, step: 1 })
-  var best = Map<(TrackId, Bool), (Int, Int)>(), seen = Set<Crawler>()
+  if cut.faces_forward { meters } else { turn(meters) }
+}
+
+// The `room` meters that a train claims, if it has just drawn clear of a point by that much.
+pub fn just_cleared(crawler: Crawler, room: Int) -> List<Meter>? {
+  body = crawler.body[max(0, crawler.body.size - room)..]
+  if crawler.body[0].track != body[0].track { body } else { none }
+}
+
+// Everywhere that a train can get to from these meters, which run from its rear to its front. Each
+// has the fewest reversals and then the least distance, and the best come first.
+pub fn explore(
+  yard: Yard,
+  standing: [Meter],
+  setting_back: SettingBack = :other_branch,
+) -> List<((Int, Int), Crawler)> {
+  length = standing.size
+  room = length + 2 * yard.clearance
+  var reached = List<((Int, Int), Crawler)>(), seen = Set<Crawler>()
   var open: List<((Int, Int), Crawler)> = [
-    ((0, -yard.clearance), Crawler { body: parked, is_front_first: cut.faces_forward }),
-    ((0, -yard.clearance), Crawler { body: turn(parked), is_front_first: not cut.faces_forward }),
+    ((0, -yard.clearance), Crawler { body: standing, is_front_first: true }),
+    ((0, -yard.clearance), Crawler { body: turn(standing), is_front_first: false }),
   ]
 
   while not open.is_empty() {
     open.sort_by(entry => entry.0)
     (cost, crawler) = open.remove(0)
     if not seen.add(crawler) { continue }
+    reached.push((cost, crawler))
 
     body = crawler.body[max(0, crawler.body.size - room)..]
-    if crawler.body[0].track != body[0].track {
-      if body.all(meter => meter.track == body[0].track) {
-        _ = best.get_or_insert((body[0].track, crawler.is_front_first), cost)
-      }
-
+    if just_cleared(crawler, room) is not none {
       switch = point_ahead(yard, crawler.body[0])
       is_on_toe = yard.points[switch].toe == body[0].track
       if yard.tracks_at(switch).size == 3 {
-        for meter in free_meters(yard, turn(body)) {
+        for meter in free_meters(yard, turn(body), length) {
           if setting_back == :any_way or (is_on_toe and meter.track != crawler.body[0].track) {
             back = Crawler {
               body: turn(body) + [meter],
@@ -130,8 +144,22 @@ fn crawl(yard: Yard, setting_back: SettingBack) -> Map<(TrackId, Bool), (Int, In
       }
     }
 
-    for meter in free_meters(yard, body) {
+    for meter in free_meters(yard, body, length) {
       open.push(((cost.0, cost.1 + 1), Crawler { ..crawler, body: body + [meter] }))
+    }
+  }
+
+  reached
+}
+
+// For each track and leading end, the fewest reversals and then the least distance to stop there.
+fn crawl(yard: Yard, setting_back: SettingBack) -> Map<(TrackId, Bool), (Int, Int)> {
+  cut = yard.cuts[train]
+  var best = Map<(TrackId, Bool), (Int, Int)>()
+  for (cost, crawler) in explore(yard, meters_of(cut), setting_back: setting_back) {
+    body = just_cleared(crawler, cut.length() + 2 * yard.clearance) else continue
+    if body.all(meter => meter.track == body[0].track) {
+      _ = best.get_or_insert((body[0].track, crawler.is_front_first), cost)
     }
   }
 

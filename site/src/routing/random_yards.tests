@@ -150,3 +150,49 @@ pub fn looped_yard(seed: Int) -> Yard {
 
   yard
 }
+
+// A line with passing loops and spurs, where a locomotive can often run round. Some tracks are so
+// short that a train stands over several, and some cuts are hard against a point.
+pub fn passing_yard(seed: Int) -> Yard {
+  var rng = random.new(seed), yard = Yard("Random")
+  clearance = 1 + rng.below(3)
+  yard.clearance = clearance
+  consists = List.filled_by(3, n => List.filled_by(if n == 0 { 2 + rng.below(2) } else { 1 + rng.below(2) }, i => {
+    kind = if n == 0 and i == 0 { Kind.locomotive } else { Kind.van }
+    Vehicle { number: u32(10 * n + i), kind, length: 3 + rng.below(3) }
+  }))
+
+  room = consists[0].sum(vehicle => Int(vehicle.length)) + 2 * clearance
+  count = 5 + rng.below(5)
+  var ways = List.filled_by(count, n => (Spot { x: 9 * n, y: 0 }, Spot { x: 9 * n + 9, y: 0 }))
+  for n in 1..count {
+    (here, side) = (Spot { x: 9 * n, y: 0 }, Spot { x: 9 * n + 6 - 12 * rng.below(2), y: 1 + n % 3 })
+    ways.push((here, side))
+    if rng.below(3) > 0 { ways.push((side, Spot { x: 9 * (n + rng.below(5) - 2), y: 0 })) }
+  }
+
+  for n, (a, b) in ways {
+    length = match if n == 1 { 3 } else { rng.below(4) } {
+      0 => 1 + rng.below(4)
+      1 => room / 2 + rng.below(4)
+      else => room + rng.below(10)
+    }
+
+    var laid = copy yard
+    (from, to) = if rng.below(2) == 0 { (a, b) } else { (b, a) }
+    id = wiring.lay(edit laid, from, to) catch _ { continue }
+    laid.put_track(id, Track { ..laid.tracks[id], length })
+    yard = laid
+  }
+
+  for n, vehicles in consists {
+    track = yard.tracks.keys()[if n == 0 { 1 } else { rng.below(yard.tracks.size) }]
+    spare = yard.tracks[track].length - vehicles.sum(vehicle => Int(vehicle.length))
+    if spare < 0 { continue }
+    offset = [0, spare, rng.below(spare + 1)][rng.below(3)]
+    cut = Cut { name: "Cut {n}", vehicles, track, offset, faces_forward: rng.below(2) == 0 }
+    yard.put_cut(CutId(n), cut) catch _ { continue }
+  }
+
+  yard
+}
