@@ -19,7 +19,7 @@ pub data Setting {
   is_repeat: Bool,  // The train has been over this switch earlier in the same move.
 }
 
-pub data Step { direction: Text, distance: Int, settings: List<Setting>, stop: Text, room: Text }
+pub data Step { direction: Text, distance: Int, settings: List<Setting>, stop: Text, room: Text? }
 
 // `order` has the vehicles as they come onto the destination.
 pub data Card { arrival: Text, order: List<Vehicle>, steps: List<Step>, warning: Text? }
@@ -41,6 +41,7 @@ pub fn Card.new(route: Route) -> Card {
 
 fn warning(route: Route) -> Text? {
   job = route.job
+  if route.last_move().couples_to is not none { return none }
   if route.arriving_end() == :rear or job.train.vehicles.size == 1 { return none }
 
   // A joint gives no way out, so this looks on as far as the next switch, or once round a ring.
@@ -80,7 +81,7 @@ fn step_for(job: Job, move: Move) -> Step {
     distance: move.distance(),
     settings: settings(job, move),
     stop: describe_stop(job, move),
-    room: describe_room(job, move.berth()),
+    room: if move.couples_to is none { describe_room(job, move.berth()) } else { none },
   }
 }
 
@@ -133,15 +134,24 @@ fn has_been_over(move: Move, at: Size) -> Bool {
 
 fn describe_stop(job: Job, move: Move) -> Text {
   yard = job.yard
-  tracks = listed(under_train(job, move.berth()).map(run => "{yard.tracks[run.track].name}"))
+  tracks = listed(under_train(job, move).map(run => "{yard.tracks[run.track].name}"))
+  last = move.path[move.path.size - 1]
+  if move.couples_to is some(id) {
+    return "Stop on {tracks}, touching {last.order_of(yard.cuts[id])[0].title()}."
+  }
+
+  if move.past > yard.clearance {
+    return "Stop on {tracks}, head {yard.clearance} m short of {limit_of(job, last)}."
+  }
+
   "Stop on {tracks}, tail {yard.clearance} m past {landmark(yard, move.cleared_point())}."
 }
 
 // This leaves out a run that holds nothing but the clearance at one end of the train.
-fn under_train(job: Job, berth: [Run]) -> List<Run> {
-  tail = job.yard.clearance
+fn under_train(job: Job, move: Move) -> List<Run> {
+  tail = move.stop()
   var runs = List<Run>(), begins = 0
-  for run in berth {
+  for run in move.path {
     if begins + run.length > tail and begins < tail + job.train.length() { runs.push(run) }
     begins += run.length
   }

@@ -5,7 +5,9 @@ import /site/src/model/cut { Vehicle }
 import /site/src/model/track { PointId, TrackId }
 import ./card { Card, Setting, Step }
 import ./job { Job }
+import ./job_card { Coupling, Part }
 import ./move { End, Move, length_of }
+import ./stage { Stage }
 
 // The run that has this index starts at a switch, which is ahead of the train as it sets off.
 pub spec fn is_switch_ahead(job: Job, move: Move, at: Int) -> Bool {
@@ -81,4 +83,35 @@ pub spec fn announces(vehicles: [Vehicle], lead: End, written: Card) -> Bool {
           "The wagons arrive first, led by {last.title()}"
         }
   }
+}
+
+// The card names the two vehicles at the coupling that's made or undone, and then the whole train.
+spec fn names_the_coupling(stage: Stage, written: Coupling) -> Bool {
+  (was, now) = (stage.before.train.vehicles, stage.after.train.vehicles)
+  written.order == now
+    and if stage.action is :couple(_) {
+      was.last() is some(own)
+        and now.get(was.size) is some(theirs)
+        and written.action == "Couple {own.title()} to {theirs.title()}"
+    } else {
+      now.last() is some(kept)
+        and was.get(now.size) is some(left)
+        and written.action == "Uncouple between {kept.title()} and {left.title()}"
+    }
+}
+
+// A stage's part of the card has each of its moves, and says to couple or uncouple just if it does.
+pub spec fn gives(stage: Stage, part: Part) -> Bool {
+  (match stage.action {
+    :park(route) | :couple(route) => part.route is some(written)
+      and written.steps.size == route.moves.size
+      and (every i, move in route.moves { describes(route.job, move, written.steps[i]) })
+      and announces(route.job.train.vehicles, route.arriving_end(), written)
+    :uncouple(_) => part.route is none
+  })
+    and if stage.action is :park(_) {
+      part.coupling is none
+    } else {
+      part.coupling is some(written) and names_the_coupling(stage, written)
+    }
 }

@@ -1,6 +1,6 @@
 // A move takes a train in one direction, from one stop to the next.
 import json { Json }
-import /site/src/model/cut { Cut, CutId, covers }
+import /site/src/model/cut { Cut, CutId, Vehicle, covers }
 import /site/src/model/track { PointId, Track, TrackId, TrackLength }
 
 // A stretch of rails, in meters from the start of a run or a path.
@@ -31,6 +31,11 @@ pub fn Run.span_of(self, cut: Cut) -> Span {
 
   near = if @is_forward { Int(cut.offset) } else { @length - cut.end_offset() }
   Span { near, far: near + cut.length() }
+}
+
+// The vehicles of a cut that's on this track, in the order that the run comes to them.
+pub fn Run.order_of(self, cut: Cut) -> List<Vehicle> {
+  if @is_forward == cut.faces_forward { cut.vehicles.reversed() } else { cut.vehicles }
 }
 
 pub fn length_of(path: [Run]) -> Int { path.sum(run => Int(run.length)) }

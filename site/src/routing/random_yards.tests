@@ -157,18 +157,24 @@ pub fn passing_yard(seed: Int) -> Yard {
   var rng = random.new(seed), yard = Yard("Random")
   clearance = 1 + rng.below(3)
   yard.clearance = clearance
-  consists = List.filled_by(3, n => List.filled_by(if n == 0 { 2 + rng.below(2) } else { 1 + rng.below(2) }, i => {
-    kind = if n == 0 and i == 0 { Kind.locomotive } else { Kind.van }
-    Vehicle { number: u32(10 * n + i), kind, length: 3 + rng.below(3) }
-  }))
+  consists = List.filled_by(
+    3,
+    n => List.filled_by(if n == 0 { 2 + rng.below(2) } else { 1 + rng.below(2) }, i => {
+      kind = if n == 0 and i == 0 { Kind.locomotive } else { Kind.van }
+      Vehicle { number: u32(10 * n + i), kind, length: 3 + rng.below(3) }
+    }),
+  )
 
   room = consists[0].sum(vehicle => Int(vehicle.length)) + 2 * clearance
   count = 5 + rng.below(5)
   var ways = List.filled_by(count, n => (Spot { x: 9 * n, y: 0 }, Spot { x: 9 * n + 9, y: 0 }))
   for n in 1..count {
-    (here, side) = (Spot { x: 9 * n, y: 0 }, Spot { x: 9 * n + 6 - 12 * rng.below(2), y: 1 + n % 3 })
+    (here, side) =
+      (Spot { x: 9 * n, y: 0 }, Spot { x: 9 * n + 6 - 12 * rng.below(2), y: 1 + n % 3 })
     ways.push((here, side))
-    if rng.below(3) > 0 { ways.push((side, Spot { x: 9 * (n + rng.below(5) - 2), y: 0 })) }
+    if rng.below(3) > 0 {
+      ways.push((side, Spot { x: 9 * (n + rng.below(5) - 2), y: 0 }))
+    }
   }
 
   for n, (a, b) in ways {

@@ -162,7 +162,9 @@ pub fn ways_up_to(job: Frozen<Job>, cut: CutId, edit budget: Int) -> List<Route>
 // The best route onto each track, by each of its ends and with each end of the train first.
 pub fn ways_to_stop(job: Frozen<Job>, edit budget: Int) -> List<Route> {
   claim if succeeds {
-    every route in result { identical(route.job, job) and route.last_move().couples_to is none }
+    every route in result {
+      identical(route.job, job) and route.last_move().couples_to is none
+    }
   }
 
   var frontier = Frontier([Start { job }]), routes = List<Route>(), seen = Set<(Run, End)>()

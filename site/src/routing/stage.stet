@@ -36,8 +36,7 @@ pub fn Stage.couple(take route: Route) -> Stage? {
     return none
   }
 
-  meets_rear = last.berth()[0].is_forward == cut.faces_forward
-  vehicles = job.train.vehicles + if meets_rear { cut.vehicles.reversed() } else { cut.vehicles }
+  vehicles = job.train.vehicles + last.berth()[0].order_of(cut)
 
   // The end that came last is the front, even if that was the rear of a lone locomotive.
   first = run_under(last.path, last.stop())

@@ -71,7 +71,7 @@ view StepRow(route: Route, index: Size, step: Step) {
       <p class="stop">
         <Phrases text={step.stop}/> if not is_last { " " <b>"Reverse."</b> }
       </p>
-      <p class="room"><Phrases text={step.room}/></p>
+      if step.room is some(room) { <p class="room"><Phrases text={room}/></p> }
     </div>
   </li>
 }

@@ -1,0 +1,73 @@
+// What the card tells the crew about a whole job: its routes, and where to couple and uncouple.
+import /site/src/model/cut { Cut, Vehicle }
+import ./card { Card, listed }
+import ./card_rules
+import ./shunt { Shunt }
+import ./stage { Stage }
+
+// `order` has the train as it is afterwards, from its locomotive.
+pub data Coupling { action: Text, place: Text, order: List<Vehicle> }
+
+// The crew drives the route, if there is one, and then couples or uncouples.
+pub data Part { route: Card?, coupling: Coupling? }
+
+pub data JobCard { title: Text, parts: List<Part> }
+
+pub fn JobCard.new(shunt: Shunt) -> JobCard {
+  claim result.parts.size == shunt.stages.size
+  claim every i, stage in shunt.stages { card_rules.gives(stage, result.parts[i]) }
+
+  JobCard { title: title(shunt), parts: shunt.stages.map(stage => part_for(stage)) }
+}
+
+// The card of the route that comes onto the destination.
+pub fn JobCard.last_route(self) -> read Card? {
+  @parts.last_where(part => part.route is not none)?.route
+}
+
+pub fn title(shunt: Shunt) -> Text {
+  (name, yard) = (shunt.first.train.name, shunt.last.yard)
+  destination = yard.tracks[shunt.last.cut().track].name
+  if shunt.stages.last()?.action is some(:uncouple(id)) {
+    return "{name}: deliver {yard.cuts[id].vehicles.size.with_noun("wagon", "wagons")} to {destination}"
+  }
+
+  if shunt.stages.first()?.route()?.last_move().couples_to is some(id) {
+    return "{name}: fetch {shunt.first.yard.cuts[id].name} to {destination}"
+  }
+
+  "{name} to {destination}"
+}
+
+fn part_for(stage: Stage) -> Part {
+  claim card_rules.gives(stage, result)
+
+  match stage.action {
+    :park(route) => Part { route: Card(route), coupling: none }
+    :couple(route) => Part { route: Card(route), coupling: couple(stage) }
+    :uncouple(id) => Part { route: none, coupling: uncouple(stage, stage.after.yard.cuts[id]) }
+  }
+}
+
+fn couple(stage: Stage) -> Coupling {
+  (yard, train, joint) = (stage.after.yard, stage.after.train, stage.before.train.vehicles.size)
+  var place = "Do it on {yard.tracks[train.runs[train.runs.size - 1].track].name}."
+  switches = train.runs[1..].filter(run => yard.is_switch(run.from))
+  if not switches.is_empty() {
+    names = listed(switches.map(run => "switch {yard.points[run.from].label()}"))
+    place.add(" Don't change {names} under the train.")
+  }
+
+  action = "Couple {train.vehicles[joint - 1].title()} to {train.vehicles[joint].title()}"
+  Coupling { action, place, order: train.vehicles }
+}
+
+fn uncouple(stage: Stage, left: Cut) -> Coupling {
+  kept = stage.after.train.vehicles
+  wagons = listed(left.vehicles.map(vehicle => vehicle.title()))
+  Coupling {
+    action: "Uncouple between {kept[kept.size - 1].title()} and {left.vehicles[0].title()}",
+    place: "Leave {wagons} on {stage.after.yard.tracks[left.track].name}, as {left.name}.",
+    order: kept,
+  }
+}
