@@ -3,15 +3,17 @@
 import /site/src/drawing/curve { Curve, Pose }
 import /site/src/drawing/layout { Layout }
 import /site/src/drawing/sides { Side }
-import /site/src/model/cut { Cut }
+import /site/src/model/cut { Cut, CutId, Vehicle }
 import /site/src/model/track { PointId, TrackId }
 import /site/src/model/yard { Yard }
 import ./arrival
 import ./card { Card, Step }
 import ./crawl { Meter, is_fouling, is_taken, next_meters, point_ahead, turn }
+import ./dispatch { Errand }
 import ./job { Job }
+import ./job_card { Coupling, JobCard }
 import ./move { End }
-import ./random_yards { train, varied_yard }
+import ./random_yards { passing_yard, train, varied_yard }
 import ./search { Goal }
 
 // `body` has the meters under the train, from its tail, and `numbers` has the vehicle on each.
@@ -36,10 +38,12 @@ fn Crew.face(edit self, is_front_first: Bool) {
 }
 
 // They set the switches as they come to them, and look as far as the clearance beyond the stop.
-fn Crew.follow(edit self, yard: Yard, step: Step) {
+// If they're to touch a cut, they look at its first meter, which this returns.
+fn Crew.follow(edit self, yard: Yard, step: Step) -> ignorable Meter {
   @face(step.direction == "Locomotive first" or step.direction == "Forward")
   var line = copy @body, settings = step.settings.reversed()
-  for _ in 0..step.distance + yard.clearance {
+  touches = step.stop.contains(", touching ")
+  for gone in 0..step.distance + if touches { 1 } else { yard.clearance } {
     head = copy line[line.size - 1]
     var ways = next_meters(yard, head)
     if ways.size == 2 {
@@ -55,7 +59,7 @@ fn Crew.follow(edit self, yard: Yard, step: Step) {
     }
 
     [next] = ways else panic("the train is off the rails")
-    expect not is_taken(yard, next.track, next.at)
+    expect is_taken(yard, next.track, next.at) == (touches and gone == step.distance)
     line.push(next)
 
     // No switch lies against the train, or has been thrown under it.
@@ -65,6 +69,7 @@ fn Crew.follow(edit self, yard: Yard, step: Step) {
 
   expect settings.is_empty()
   @body = line[step.distance..step.distance + @numbers.size]
+  line[line.size - 1]
 }
 
 fn Crew.joins(self, yard: Yard, switch: PointId, a: Meter, b: Meter) -> Bool {
@@ -183,4 +188,134 @@ test "a crew that follows the card arrives as it says, just where the page then 
   }
 
   expect reversals >= 2000 and repeats >= 400 and sides_seen >= 10_000
+}
+
+// The vehicle on each meter of track that has one, leaving out the train's own cut.
+fn parked_numbers(yard: Yard) -> Map<(TrackId, Int), u32> {
+  var found = Map<(TrackId, Int), u32>()
+  for id, cut in yard.cuts {
+    if id != train { Crew(cut).mark(edit found) }
+  }
+
+  found
+}
+
+fn Crew.mark(self, edit numbers: Map<(TrackId, Int), u32>) {
+  for i, meter in @body {
+    expect not numbers.has((meter.track, meter.at))
+    numbers[(meter.track, meter.at)] = @numbers[i]
+  }
+}
+
+// The numbers of the two vehicles that a coupling's words name.
+fn named_in(coupling: Coupling) -> List<u32> {
+  coupling.action.words().list().filter_map(word => u32.of(try word.to_int()))
+}
+
+// They take the cut that begins at this meter out of the yard, and into the train.
+fn Crew.couple(edit self, edit yard: Yard, at: Meter, coupling: Coupling) {
+  id = yard.cuts_on(at.track).first_where(it => {
+    it != train and yard.cuts[it].offset <= at.at < yard.cuts[it].end_offset()
+  }) else panic("there's nothing to couple to")
+
+  var wagons = Crew(yard.cuts[id])
+  wagons.face(wagons.body[0].step == at.step)
+  expect wagons.body[0] == at
+  expect named_in(coupling) == [@numbers[@numbers.size - 1], wagons.numbers[0]]
+  @body += wagons.body
+  @numbers += wagons.numbers
+  @is_front_first = false
+  yard.remove_cut(id)
+}
+
+// They leave whatever is behind the coupling, out of `stock`, standing where it is.
+fn Crew.uncouple(edit self, edit yard: Yard, stock: Map<u32, Vehicle>, coupling: Coupling) {
+  @face(true)
+  [kept, left] = named_in(coupling) else panic("it should name two vehicles")
+  behind = @numbers.find(kept) else panic("that isn't in the train")
+  expect @numbers[behind - 1] == left and @body.all(meter => meter.track == @body[0].track)
+
+  var vehicles = List<Vehicle>()
+  for number in @numbers[..behind].reversed() {
+    if vehicles.last()?.number != number { vehicles.push(stock[number]) }
+  }
+
+  (track, offset) = (@body[0].track, min(@body[0].at, @body[behind - 1].at))
+  yard.put_cut(CutId(99), Cut {
+    name: "Left",
+    vehicles,
+    track,
+    offset,
+    faces_forward: @body[0].step > 0,
+  })
+
+  @body.remove_range(0, behind)
+  @numbers.remove_range(0, behind)
+}
+
+// Where every vehicle is, once they've done all that the card says.
+fn work(start: Yard, written: JobCard) -> Map<(TrackId, Int), u32> {
+  stock = Map.of(start.cuts.values().flat_map(cut => cut.vehicles), it => (it.number, it))
+  var crew = Crew(start.cuts[train]), yard = copy start
+  yard.remove_cut(train)
+  for part in written.parts {
+    var ahead: Meter? = none
+    for step in part.route?.steps else [] {
+      ahead = crew.follow(yard, step)
+      expect step.stop.replace(" and ", ", ").starts_with("Stop on {crew.stands_on(yard)}, ")
+    }
+
+    coupling = part.coupling else continue
+    if ahead is some(at) {
+      crew.couple(edit yard, at, coupling)
+    } else {
+      crew.uncouple(edit yard, stock, coupling)
+    }
+
+    crew.face(true)
+    expect coupling.order[0].kind == :locomotive
+    expect coupling.order.flat_map(it => List.filled(it.length, it.number))
+      == crew.numbers.reversed()
+  }
+
+  var numbers = parked_numbers(yard)
+  crew.mark(edit numbers)
+  numbers
+}
+
+test "a crew that follows a job's card leaves every vehicle just where the page then parks it" {
+  set_time_limit(240s)
+  var jobs = 0, run_rounds = 0, over_switches = 0, across_points = 0
+  for seed in 0..6000 {
+    yard = if seed % 2 == 0 { varied_yard(seed) } else { passing_yard(seed) }
+    errands = yard.cuts.keys().map(id => Errand.fetch(id))
+      + List.filled_by(yard.cuts[train].vehicles.size, n => Errand.deliver(n))
+    for errand in errands {
+      for track in yard.tracks.keys() {
+        for lead in End.all {
+          :found(shunt) =
+            dispatch.plan(Job(yard, train), errand, Goal { track, lead }) else continue
+          written = JobCard(shunt)
+          var parked = parked_numbers(shunt.last.yard)
+          Crew(shunt.last.cut()).mark(edit parked)
+          expect (seed, work(yard, written)) == (seed, parked)
+          expect shunt.last.cut().track == track and shunt.last.cut().is_train()
+
+          jobs += 1
+          if written.parts.size > 3 { run_rounds += 1 }
+          if written.parts.any(it => it.coupling is some(c) and c.place.contains("switch")) {
+            over_switches += 1
+          }
+
+          if shunt.stages[0].route() is some(route)
+              and route.distance() == 0
+              and route.last_move().stand > 0 {
+            across_points += 1
+          }
+        }
+      }
+    }
+  }
+
+  expect jobs >= 40_000 and run_rounds >= 500 and over_switches >= 1000 and across_points >= 100
 }
