@@ -5,42 +5,47 @@ import /site/src/model/vector { Vector }
 import /site/src/model/wiring
 import /site/src/model/yard { Yard }
 import /site/src/routing/coupling
-import /site/src/routing/job { Job }
-import /site/src/routing/move { End, Move, Run }
-import /site/src/routing/trip { Route }
+import /site/src/routing/move { End, Run }
+import /site/src/routing/timeline { Leg }
 import ./curve { Curve, Pose }
 import ./layout { Layout, pose_of }
 
 // Its pose faces the front of its cut, and its length is in grid squares.
 pub data Car { vehicle: Vehicle, pose: Pose, length: F64 }
 
-// A cut whose tail is this many meters along a path.
-pub fn cars_on(layout: Layout, cut: Cut, path: [Run], tail: F64, lead: End) -> List<Car> {
-  List.filled_by(cut.vehicles.size, index => {
-    place = coupling.place_of(cut.vehicles, index, lead)
+// Coupled vehicles whose tail is this many meters along a path.
+pub fn cars_on(
+  layout: Layout,
+  vehicles: [Vehicle],
+  path: [Run],
+  tail: F64,
+  lead: End,
+) -> List<Car> {
+  List.filled_by(vehicles.size, index => {
+    place = coupling.place_of(vehicles, index, lead)
     line = layout.trace(path, tail + F64(place.near), tail + F64(place.far))
     chord = line[line.size - 1].minus(line[0])
     heading = chord.unit().times(if lead == :front { 1.0 } else { -1.0 })
     pose = Pose { at: line[0].plus(chord.times(0.5)), heading }
-    Car { vehicle: cut.vehicles[index], pose, length: chord.length() }
+    Car { vehicle: vehicles[index], pose, length: chord.length() }
   })
 }
 
 pub fn parked_cars(yard: Yard, layout: Layout, cut: Cut) -> List<Car> {
   run = Run.of(cut.track, yard.tracks[cut.track], cut.faces_forward)
-  cars_on(layout, cut, [run], F64(run.span_of(cut).near), :front)
+  cars_on(layout, cut.vehicles, [run], F64(run.span_of(cut).near), :front)
 }
 
 // The line that the train stands on at the end of a move.
-pub fn stand_of(layout: Layout, job: Job, move: Move) -> List<Vector> {
-  layout.trace(move.path, F64(move.stop()), F64(move.stop() + job.train.length()))
+pub fn stand_of(layout: Layout, leg: Leg) -> List<Vector> {
+  layout.trace(leg.move.path, F64(leg.move.stop()), F64(leg.move.stop() + leg.job.train.length()))
 }
 
 // Each move's flag goes below the place where it ends, and below any flag that's already there.
-pub fn flags_of(layout: Layout, route: Route) -> List<Vector> {
+pub fn flags_of(layout: Layout, legs: [Leg]) -> List<Vector> {
   var flags = List<Vector>()
-  for move in route.moves {
-    pose = Curve.through(stand_of(layout, route.job, move)).pose(0.5)
+  for leg in legs {
+    pose = Curve.through(stand_of(layout, leg)).pose(0.5)
     gap = 1.1 + 1.3 * pose.heading.y.abs()
     var at = pose.beside(if is_upright(pose) { gap } else { -gap })
     while flags.any(it => (it.x - at.x).abs() < 3.4 and (it.y - at.y).abs() < 0.9) { at.y += 1.0 }

@@ -6,10 +6,11 @@ import /site/src/model/inspection
 import /site/src/model/sketch { Sketch, cut_named }
 import /site/src/model/track { PointId }
 import /site/src/routing/advice
-import /site/src/routing/arrival
-import /site/src/routing/card { Card }
+import /site/src/routing/dispatch
 import /site/src/routing/job { Job }
+import /site/src/routing/job_card { JobCard }
 import /site/src/routing/search { Goal }
+import /site/src/routing/timeline
 import ./figures
 
 test "a train that's carried to a track laid the other way still faces east" {
@@ -170,14 +171,15 @@ test "after any edits, each route can be written out, drawn and carried out" (st
   train_id = yard.cuts.keys().first_where(id => yard.cuts[id].is_train()) else return
   (job, layout) = (Job(yard, train_id), Layout(yard))
   for track in yard.tracks.keys() {
-    match search.find(job, Goal { track }) {
-      :found(route) => {
-        expect Card(route).steps.all(step => step.distance > 0)
-        expect figures.flags_of(layout, route).all(at => at.length().is_finite())
-        var after = copy yard
-        arrival.carry_out(edit after, route)
+    match dispatch.plan(job, :move, Goal { track }) {
+      :found(shunt) => {
+        expect JobCard(shunt).last_route() is some(card)
+          and card.steps.all(step => step.distance > 0)
+        expect figures.flags_of(layout, timeline.legs_of(shunt)).all(at => at.length().is_finite())
+        expect shunt.last.cut().track == track
       }
-      :no_route => _ = advice.advise(job, Goal { track })
+      :refused(_) => panic("a Move is never refused")
+      :no_route(_) => _ = advice.advise(job, Goal { track })
       :already_there => expect job.cut().track == track
       :gave_up => panic("a yard this small should be searched in full")
     }

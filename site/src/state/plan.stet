@@ -3,10 +3,11 @@ import json { Json }
 import storage
 import /site/src/model/cut { CutId }
 import /site/src/model/track { TrackId }
-import /site/src/routing/arrival
+import /site/src/routing/dispatch { Verdict }
 import /site/src/routing/job { Job }
 import /site/src/routing/move { End }
 import /site/src/routing/search { Goal }
+import /site/src/routing/timeline
 import ./document
 
 data Request is Json { train: CutId? = none, destination: TrackId? = none, lead: End? = none }
@@ -29,17 +30,18 @@ pub live lead = @request.value.lead
 pub live work = @train.map(train_id => Job(document.yard, train_id))
 pub live goal = @destination.map(track => Goal { track, lead: @lead })
 pub live outcome = answer(@work, @goal)
-pub live route = if @outcome is some(:found(found)) { some(found) } else { none }
+pub live shunt = if @outcome is some(:found(found)) { some(found) } else { none }
+pub live legs = @shunt.map(found => timeline.legs_of(found)) else []
 
-fn answer(job: Job?, wanted: Goal?) -> search.Outcome? { search.find(try job, try wanted) }
+fn answer(job: Job?, wanted: Goal?) -> Verdict? { dispatch.plan(try job, :move, try wanted) }
 
 pub fn choose_train(id: CutId) { @request.change(it => it.train = id) }
 pub fn choose_destination(id: TrackId) { @request.change(it => it.destination = id) }
 pub fn choose_lead(end: End?) { @request.change(it => it.lead = end) }
 pub fn start_over() { @request.set(Request {}) }
 
-// Leaves the train at its destination, so that the next move can be planned from there.
+// Leaves everything where the job ends, so that the next one can be planned from there.
 pub fn carry_out() {
-  driven = @route else return
-  document.change(yard => arrival.carry_out(edit yard, driven))
+  after = @shunt?.last.yard else return
+  document.change(yard => yard = after)
 }

@@ -1,19 +1,23 @@
 // A rehearsal of the route on the schematic. It never changes the yard.
+import /site/src/model/cut { CutId }
 import /site/src/routing/timeline
 import ./editor
 import ./plan
 
-const pause_to_reverse = 600ms
+const pause_at_stop = 600ms
 
 pub var traveled = 0.0
 pub var is_playing = false
 
-pub live total = F64(plan.route.map(route => route.distance()) else 0)
-pub live progress = plan.route.map(route => timeline.progress(route, @traveled))
+pub live total = F64(plan.shunt?.distance() else 0)
+pub live progress = timeline.progress(plan.legs, @traveled)
 pub live move_index = @progress?.index
 
+// Once the train has set off, this has the vehicles as they're coupled and parked for now.
+pub live under_way = if @traveled > 0.0 { plan.legs.get(@move_index else 0) } else { none }
+
 task rewind {
-  restart on plan.route, editor.mode
+  restart on plan.legs, editor.mode
 
   seek(0.0)
 }
@@ -29,10 +33,10 @@ task play {
     seconds = min(now - last_frame, 50.0) / 1000.0
     last_frame = now
 
-    route = plan.route else break
-    next_stop = timeline.distance_before(route, (@move_index else 0) + 1)
+    index = @move_index else break
+    next_stop = timeline.distance_before(plan.legs, index + 1)
     @traveled = min(@traveled + meters_per_second * seconds, next_stop)
-    if @traveled == next_stop and next_stop < @total { await sleep(pause_to_reverse) }
+    if @traveled == next_stop and next_stop < @total { await sleep(pause_at_stop) }
   }
 
   @is_playing = false
@@ -49,5 +53,11 @@ pub fn seek(meters: F64) {
 }
 
 pub fn go_to_move(index: Size) {
-  seek(timeline.distance_before(plan.route else return, index))
+  if index < plan.legs.size { seek(timeline.distance_before(plan.legs, index)) }
+}
+
+// A train that's out on a rehearsal isn't drawn where it's parked, and nor are wagons that it has
+// fetched.
+pub fn is_away(id: CutId) -> Bool {
+  @under_way is some(leg) and (leg.job.train_id == id or not leg.job.yard.cuts.has(id))
 }

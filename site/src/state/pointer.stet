@@ -10,7 +10,6 @@ import /site/src/model/wiring
 import ./camera
 import ./document
 import ./editor
-import ./plan
 import ./playback
 
 // What a press will do if it turns into a drag.
@@ -42,8 +41,7 @@ fn grip_at(at: Vector) -> Grip {
   if editor.tool == :track { return :lay(at.nearest_spot()) }
   hit = picking.track_near(document.yard, document.drawn, at, F64.infinity()) else return :pan
   match picking.thing_at(document.yard, document.drawn, at) {
-    // A train that's out on a rehearsal isn't drawn where it's parked.
-    some(:cut(id)) if plan.train != id or playback.traveled == 0.0 => :carry(id, hit)
+    some(:cut(id)) if not playback.is_away(id) => :carry(id, hit)
     some(:point(id)) if editor.mode == :editing => :shift(id)
     else => :pan
   }

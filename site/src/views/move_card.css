@@ -13,15 +13,15 @@ ol, ul { padding: 0; list-style: none }
 h2 { font-size: 1.2rem }
 h3 { font-size: 0.95rem }
 header small { letter-spacing: 0.08em; text-transform: uppercase; font-size: 0.7rem }
-header small, footer, .room { color: var(--muted-foreground) }
-footer, .room { font-size: 0.8rem }
+header small, footer, .room, .afterwards { color: var(--muted-foreground) }
+footer, .room, .afterwards { font-size: 0.8rem }
 footer, .arrives, .steps > li { border-top: 1px dashed var(--border) }
 
 .arrives > div { display: flex; align-items: center; gap: 0.2rem; margin-top: 0.35rem }
 .arrives .warning { display: block; margin-top: 0.6rem }
-.arrives ol { display: flex; flex-wrap: wrap; gap: 2px }
+.order { display: flex; flex-wrap: wrap; gap: 2px }
 
-.arrives li {
+.order li {
   padding: 0.15rem 0.3rem;
   border-radius: 3px;
   background: var(--paint);
@@ -34,7 +34,7 @@ footer, .arrives, .steps > li { border-top: 1px dashed var(--border) }
 
 .steps > .current { background: color-mix(in srgb, var(--route) 12%, transparent) }
 
-.step-number {
+.step-number, .hook {
   padding: 0;
   display: grid;
   place-items: center;
@@ -46,6 +46,8 @@ footer, .arrives, .steps > li { border-top: 1px dashed var(--border) }
   font-weight: 700;
 }
 
+.hook { background: var(--rail); color: var(--land); font-size: 0.8rem }
+.afterwards { display: flex; flex-wrap: wrap; align-items: center; gap: 0.2rem 0.4rem; margin-top: 0.3rem }
 .settings { margin: 0.25rem 0 }
 .settings li { display: flex; align-items: center; gap: 0.35rem }
 .print { float: right }

@@ -1,14 +1,17 @@
 // The card that the crew takes with them.
 import icons { Icon }
+import /site/src/model/cut { Vehicle }
 import /site/src/model/yard { Yard }
 import /site/src/routing/card { Card, Setting, Step }
-import /site/src/routing/trip { Route }
+import /site/src/routing/job_card { Coupling, JobCard, Part }
+import /site/src/routing/shunt { Shunt }
+import /site/src/routing/timeline { Leg }
 import /site/src/state/playback
 
-pub view MoveCard(route: Route) {
-  yard = route.job.yard
-  train = route.job.cut()
-  written = Card(route)
+pub view MoveCard(shunt: Shunt) {
+  yard = shunt.first.yard
+  written = JobCard(shunt)
+  legs = timeline.legs_of(shunt)
 
   <article class="move-card" aria-label="Move card">
     <header>
@@ -16,17 +19,17 @@ pub view MoveCard(route: Route) {
         <Icon name={icons.printer}/>"Print"
       </button>
       <small>"Move card · {yard.name}"</small>
-      <h2>"{train.name} to {yard.tracks[route.destination()].name}"</h2>
+      <h2>{written.title}</h2>
       <p class="summary" role="status">
-        "From {yard.tracks[train.track].name} · "
-        <b>{route.reversal_count().with_noun("reversal", "reversals")}</b>
-        " · {route.distance().with_commas()} m"
+        "From {yard.tracks[shunt.first.cut().track].name} · "
+        <b>{shunt.reversal_count().with_noun("reversal", "reversals")}</b>
+        " · {shunt.distance().with_commas()} m"
       </p>
     </header>
-    <Arrival written={written}/>
+    if written.last_route() is some(last) { <Arrival written={last}/> }
     <ol class="steps">
-      for index, step in written.steps key index {
-        <StepRow route={route} index={index} step={step}/>
+      for stage, part in written.parts key stage {
+        <PartRows yard={yard} legs={legs} stage={stage} part={part}/>
       }
     </ol>
     <footer>"Left and right are as seen from a switch's toe, facing its two branches."</footer>
@@ -38,11 +41,7 @@ view Arrival(written: Card) {
     <h3>{written.arrival}</h3>
     <div>
       <Icon name={icons.chevrons_left}/>
-      <ol aria-label="Order of arrival">
-        for i, vehicle in written.order key i {
-          <li class="kind-{vehicle.kind.name}">{vehicle.title()}</li>
-        }
-      </ol>
+      <Order label="Order of arrival" vehicles={written.order}/>
     </div>
     if written.warning is some(warning) {
       <p class="alert warning"><Phrases text={warning}/></p>
@@ -50,9 +49,35 @@ view Arrival(written: Card) {
   </section>
 }
 
-view StepRow(route: Route, index: Size, step: Step) {
-  is_last = index == route.reversal_count()
+view Order(label: Str, vehicles: [Vehicle]) {
+  <ol class="order" aria-label={label}>
+    for i, vehicle in vehicles key i {
+      <li class="kind-{vehicle.kind.name}">{vehicle.title()}</li>
+    }
+  </ol>
+}
 
+// The moves are numbered through the whole job, as their flags are on the schematic.
+view PartRows(yard: Yard, legs: [Leg], stage: Size, part: Part) {
+  steps = part.route?.steps else []
+  first = legs.count(leg => leg.stage < stage)
+  meters = timeline.distance_before(legs, legs.count(leg => leg.stage <= stage))
+
+  for i, step in steps key i {
+    if step.distance == 0 { continue }
+    <StepRow yard={yard} index={first + i} step={step} is_last={i == steps.size - 1}/>
+  }
+  if part.coupling is some(coupling) {
+    <CouplingRow coupling={coupling} meters={meters}>
+      if steps is [step] and step.distance == 0 {
+        <p>"They're touching already."</p>
+        <Settings yard={yard} settings={step.settings}/>
+      }
+    </CouplingRow>
+  }
+}
+
+view StepRow(yard: Yard, index: Size, step: Step, is_last: Bool) {
   <li class.current={playback.move_index == index}>
     <button
       class="step-number plain"
@@ -63,17 +88,34 @@ view StepRow(route: Route, index: Size, step: Step) {
     </button>
     <div>
       <h3>"{step.direction}, {step.distance.with_commas()} m"</h3>
-      <ul class="settings">
-        for i, setting in step.settings key i {
-          <SettingRow yard={route.job.yard} setting={setting}/>
-        }
-      </ul>
+      <Settings yard={yard} settings={step.settings}/>
       <p class="stop">
         <Phrases text={step.stop}/> if not is_last { " " <b>"Reverse."</b> }
       </p>
       if step.room is some(room) { <p class="room"><Phrases text={room}/></p> }
     </div>
   </li>
+}
+
+// This comes once the locomotive has gone this many meters.
+view CouplingRow(coupling: Coupling, meters: F64, children: view()) {
+  <li class="coupling" class.current={playback.traveled == meters}>
+    <span class="hook"><Icon name={icons.link}/></span>
+    <div>
+      <h3><Phrases text={coupling.action}/></h3>
+      children()
+      <p class="place"><Phrases text={coupling.place}/></p>
+      <div class="afterwards">
+        "The train is then" <Order label="Order afterwards" vehicles={coupling.order}/>
+      </div>
+    </div>
+  </li>
+}
+
+view Settings(yard: Yard, settings: [Setting]) {
+  <ul class="settings">
+    for i, setting in settings key i { <SettingRow yard={yard} setting={setting}/> }
+  </ul>
 }
 
 view SettingRow(yard: Yard, setting: Setting) {

@@ -21,14 +21,15 @@ pub view Planner() {
 view Answer() {
   match plan.outcome {
     none => <p class="empty">"This yard has no quay. Choose any track as the destination."</p>
-    some(:found(route)) => {
-      <MoveCard route={route}/>
+    some(:found(shunt)) => {
+      <MoveCard shunt={shunt}/>
       <button class="done" on.click={plan.carry_out()}>
         "Mark as done, and park the train there"
       </button>
     }
     some(:already_there) => <p class="alert success">"The train is standing at its destination."</p>
-    some(:no_route) => <NoRoute/>
+    some(:refused(objection)) => <p class="alert warning">{objection.reason}</p>
+    some(:no_route(_)) => <NoRoute/>
     some(:gave_up) => <p class="alert warning">
       "This yard has too many ways through it to try them all. A route may exist, but none was found."
     </p>

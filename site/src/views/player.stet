@@ -8,7 +8,7 @@ pub view Player() {
   meters = playback.traveled.round().to_int_clamped()
 
   <div class="under-board">
-    <button class="primary play" disabled={plan.route is none} on.click={playback.toggle()}>
+    <button class="primary play" disabled={plan.legs.is_empty()} on.click={playback.toggle()}>
       if playback.is_playing {
         <Icon name={icons.pause}/>"Pause"
       } else {
@@ -20,14 +20,14 @@ pub view Player() {
       aria-label="Meters traveled"
       min="0"
       max={playback.total}
-      disabled={plan.route is none}
+      disabled={plan.legs.is_empty()}
       value={meters}
       on.input={playback.seek(F64(value))}
     />
-    if plan.route is some(route) and playback.move_index is some(index) {
+    if playback.move_index is some(index) and plan.legs.get(index) is some(leg) {
       <span class="readout">
-        <b>"Move {index + 1} of {route.moves.size}"</b>
-        " · {card.direction(route.job.train, route.moves[index].lead)}"
+        <b>"Move {index + 1} of {plan.legs.size}"</b>
+        " · {card.direction(leg.job.train, leg.move.lead)}"
       </span>
     }
   </div>

@@ -2,37 +2,34 @@
 import /site/src/drawing/curve { coordinates, svg_path }
 import /site/src/drawing/figures
 import /site/src/model/track { TrackId }
-import /site/src/routing/move { Move }
-import /site/src/routing/trip { Route }
+import /site/src/routing/timeline { Leg }
 import /site/src/state/document
 import /site/src/state/playback
 
 // All the rails that the train covers in a move.
-fn swept_line(route: Route, move: Move) -> Text {
-  head = move.stop() + route.job.train.length()
-  svg_path(document.drawn.trace(move.path, F64(move.start), F64(head)))
+fn swept_line(leg: Leg) -> Text {
+  head = leg.move.stop() + leg.job.train.length()
+  svg_path(document.drawn.trace(leg.move.path, F64(leg.move.start), F64(head)))
 }
 
 // This goes under the rails.
-pub view RouteLine(route: Route) {
-  for i, move in route.moves key i {
-    <path class="stand" d={svg_path(figures.stand_of(document.drawn, route.job, move))}/>
+pub view RouteLine(legs: [Leg]) {
+  for i, leg in legs key i {
+    <path class="stand" d={svg_path(figures.stand_of(document.drawn, leg))}/>
   }
-  for i, move in route.moves key i { <path class="way" d={swept_line(route, move)}/> }
+  for i, leg in legs key i { <path class="way" d={swept_line(leg)}/> }
 
-  move = route.moves.get(playback.move_index else 0) else return
+  leg = legs.get(playback.move_index else 0) else return
 
-  <path class="way current" d={swept_line(route, move)}/>
+  <path class="way current" d={swept_line(leg)}/>
 }
 
 // A numbered flag marks the place where each move ends.
-pub view StopFlags(route: Route) {
-  for i, at in figures.flags_of(document.drawn, route) key i {
+pub view StopFlags(legs: [Leg]) {
+  for i, at in figures.flags_of(document.drawn, legs) key i {
     <g class="flag" transform="translate({coordinates(at)})">
       <rect x="-33" y="-9" width="66" height="18" rx="9"/>
-      <text>
-        "{i + 1} " if i < route.reversal_count() { "Reverse" } else { "Arrive" }
-      </text>
+      <text>"{i + 1} {legs[i].ending.label}"</text>
     </g>
   }
 }

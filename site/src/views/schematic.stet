@@ -1,7 +1,8 @@
 // The drawing of the yard, layer by layer.
 import extra/zoomable/buttons
 import /site/src/drawing/figures
-import /site/src/model/cut { Cut, CutId }
+import /site/src/routing/job_card
+import /site/src/routing/timeline { Leg }
 import /site/src/state/camera
 import /site/src/state/document
 import /site/src/state/editor
@@ -34,18 +35,16 @@ pub view Schematic() {
     >
       if editor.mode == :editing { <Grid/> }
       <Quays/>
-      if plan.route is some(route) { <RouteLine route={route}/> }
-      if plan.outcome is some(:no_route) and plan.destination is some(track) {
+      <RouteLine legs={plan.legs}/>
+      if plan.outcome is some(:no_route(_)) and plan.destination is some(track) {
         <OutOfReach track={track}/>
       }
       <Glows/>
       <Rails/>
       <Captions/>
       <Points/>
-      for id, cut in document.yard.cuts key Int(id) {
-        <Stock id={id} cut={cut}/>
-      }
-      if plan.route is some(route) { <StopFlags route={route}/> }
+      <Stock/>
+      <StopFlags legs={plan.legs}/>
       if editor.tool == :track { <Chalk/> } else { <Crosshair/> }
     </svg>
     <buttons.Buttons
@@ -57,16 +56,26 @@ pub view Schematic() {
 }
 
 // The chosen train is wherever the rehearsal has got to, and everything else is where it's parked.
-view Stock(id: CutId, cut: Cut) {
-  if plan.train == id and plan.route is some(route) and playback.progress is some(progress) {
-    move = route.moves[progress.index]
-    <Cars
-      name={cut.name}
-      cars={figures.cars_on(document.drawn, cut, move.path, progress.tail, move.lead)}
-    />
-  } else {
-    <Cars name={cut.name} cars={figures.parked_cars(document.yard, document.drawn, cut)}/>
+view Stock() {
+  cuts = playback.under_way?.job.yard.cuts else document.yard.cuts
+
+  for id, cut in cuts key Int(id) {
+    if plan.train == id and playback.under_way is some(leg) {
+      <Moving leg={leg}/>
+    } else {
+      <Cars name={cut.name} cars={figures.parked_cars(document.yard, document.drawn, cut)}/>
+    }
   }
+}
+
+view Moving(leg: Leg) {
+  tail = playback.progress?.tail else return
+  (train, move) = (leg.job.train, leg.move)
+
+  <Cars
+    name={train.name}
+    cars={figures.cars_on(document.drawn, train.vehicles, move.path, tail, move.lead)}
+  />
 }
 
 // The yard's name, and a line that keeps the route in sight while the yard is being edited.
@@ -78,9 +87,9 @@ view Cartouche() {
         "There's no track yet. Choose Lay track in the editor, and drag across the grid."
       } else if editor.mode == :planning {
         "Click a train, then where it should go. Drag parked wagons, and the route follows."
-      } else if plan.route is some(route) {
-        "{route.job.train.name} to {route.job.yard.tracks[route.destination()].name}: "
-        {route.reversal_count().with_noun("reversal", "reversals")}
+      } else if plan.shunt is some(shunt) {
+        "{job_card.title(shunt)}: "
+        {shunt.reversal_count().with_noun("reversal", "reversals")}
       } else {
         "No route at the moment"
       }
