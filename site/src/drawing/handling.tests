@@ -179,7 +179,7 @@ test "after any edits, each route can be written out, drawn and carried out" (st
         expect shunt.last.cut().track == track
       }
       :refused(_) => panic("a Move is never refused")
-      :no_route(_) => _ = advice.advise(job, Goal { track })
+      :no_route(hitch) => _ = advice.advise(job, :move, Goal { track }, hitch)
       :already_there => expect job.cut().track == track
       :gave_up => panic("a yard this small should be searched in full")
     }

@@ -4,6 +4,7 @@ import /site/src/model/parking
 import /site/src/model/track { as_read }
 import /site/src/model/yard { Yard }
 import ./card { listed }
+import ./dispatch { Errand, Hitch }
 import ./job { Job }
 import ./move { Run }
 import ./search { Goal }
@@ -11,18 +12,35 @@ import ./trip { Route }
 
 pub data Advice { cause: Text, remedies: List<Text> }
 
-pub fn advise(job: Job, goal: Goal) -> Advice {
+pub fn advise(job: Job, errand: Errand, goal: Goal, hitch: Hitch) -> Advice {
   var trials = Trials { budget: search.usual_budget }
-  cause = trials.cause(job, goal)
-  remedies = [trials.clear_the_way(job, goal), trials.shorten(job, goal)]
+  cause = match errand {
+    :move => trials.cause(job, goal)
+    :deliver(wagons) => trials.cause_of_delivery(job, wagons, goal, hitch)
+    :fetch(cut) => trials.cause_of_fetch(job, cut, goal, hitch)
+  }
+
+  // A shorter train would be without the very wagons that are to be delivered.
+  remedies = [
+    trials.clear_the_way(job, errand, goal),
+    if errand is :deliver(wagons) {
+      trials.leave_all(job, wagons, goal)
+    } else {
+      trials.shorten(job, errand, goal)
+    },
+  ]
+
   Advice { cause, remedies: remedies.filter_map(remedy => remedy) }
 }
+
+const in_the_way = "Parked vehicles are in the way, or leave too little room."
+const other_end_first = "It can get there, but only with its other end first."
 
 // The searches share one budget.
 type Trials { budget: Int }
 
-fn Trials.works(edit self, job: Job, goal: Goal) -> Bool {
-  search.find_within(job, goal, edit @budget) is :found(_)
+fn Trials.works(edit self, job: Job, errand: Errand, goal: Goal) -> Bool {
+  dispatch.plan_within(job, errand, goal, edit @budget) is :found(_)
 }
 
 fn Trials.cause(edit self, job: Job, goal: Goal) -> Text {
@@ -35,13 +53,8 @@ fn Trials.cause(edit self, job: Job, goal: Goal) -> Text {
     return "{track.name} is {track.length} m long, and {need}."
   }
 
-  if @works(job, either_end) {
-    return "It can get there, but only with its other end first."
-  }
-
-  if @works(alone, either_end) {
-    return "Parked vehicles are in the way, or leave too little room."
-  }
+  if @works(job, :move, either_end) { return other_end_first }
+  if @works(alone, :move, either_end) { return in_the_way }
 
   if search.find_within(shrunk(alone), either_end, edit @budget) is :found(route) {
     return "{tight_spot(alone, route)}, and {need}."
@@ -54,10 +67,48 @@ fn Trials.cause(edit self, job: Job, goal: Goal) -> Text {
   }
 }
 
-fn Trials.clear_the_way(edit self, job: Job, goal: Goal) -> Text? {
+fn Trials.cause_of_delivery(edit self, job: Job, wagons: Int, goal: Goal, hitch: Hitch) -> Text {
+  if not @works(job, :move, Goal { track: goal.track }) {
+    return "The train can't get there with either end first. {@cause(job, goal)}"
+  }
+
+  end = if goal.lead == :front { "wagons" } else { "locomotive" }
+  run_round = if wagons < job.train.vehicles.size - 1 {
+    "The locomotive may only run round if all the wagons are to be left."
+  } else if hitch == :coming_up {
+    "There's nowhere for the locomotive to run round its wagons."
+  } else {
+    "The locomotive can run round its wagons, but can't then take them there."
+  }
+
+  "The train can get there, but only with its {end} first. {run_round}"
+}
+
+fn Trials.cause_of_fetch(edit self, job: Job, id: CutId, goal: Goal, hitch: Hitch) -> Text {
+  alone = without(job, job.yard.cuts.keys().filter(other => other != id))
+  if hitch == :coming_up {
+    how = if job.train.vehicles.size > 1 { " with its own wagons first" } else { "" }
+    part = "The train can't reach the wagons{how}."
+    unhindered = dispatch.plan_within(alone, :fetch(id), goal, edit @budget)
+    return if unhindered is :found(_) | :no_route(:going_on) { "{part} {in_the_way}" } else { part }
+  }
+
+  part = "The train can reach the wagons, but can't take them there."
+  (track, need) = (job.yard.tracks[goal.track], job.room_needed() + job.yard.cuts[id].length())
+  if track.length < need {
+    return "{part} {track.name} is {track.length} m long, and the longer train needs {need} m."
+  }
+
+  either_end = Goal { track: goal.track }
+  if @works(job, :fetch(id), either_end) { return "{part} {other_end_first}" }
+  if @works(alone, :fetch(id), either_end) { "{part} {in_the_way}" } else { part }
+}
+
+fn Trials.clear_the_way(edit self, job: Job, errand: Errand, goal: Goal) -> Text? {
   var names = List<Text>()
   for id, cut in job.yard.cuts {
-    if id != job.train_id and @works(without(job, [id]), goal) {
+    if id == job.train_id or errand == :fetch(id) { continue }
+    if @works(without(job, [id]), errand, goal) {
       names.push("{name_on_track(job.yard, cut)} off {job.yard.tracks[cut.track].name}")
     }
   }
@@ -66,22 +117,28 @@ fn Trials.clear_the_way(edit self, job: Job, goal: Goal) -> Text? {
 }
 
 // Cuts may share a name, but no two vehicles share a number.
-fn name_on_track(yard: Yard, cut: Cut) -> Text {
+pub fn name_on_track(yard: Yard, cut: Cut) -> Text {
   alike = yard.cuts_on(cut.track).count(id => as_read(yard.cuts[id].name) == as_read(cut.name))
   if alike > 1 { "{cut.name} (with {cut.vehicles[0].title()})" } else { cut.name }
 }
 
+fn Trials.leave_all(edit self, job: Job, wagons: Int, goal: Goal) -> Text? {
+  all = job.train.vehicles.size - 1
+  if wagons == all or not @works(job, :deliver(all), goal) { return none }
+  "Deliver all {all} wagons, so that the locomotive may run round them."
+}
+
 // Uncoupled wagons are often in the way, so this says whether they may be left standing.
-fn Trials.shorten(edit self, job: Job, goal: Goal) -> Text? {
+fn Trials.shorten(edit self, job: Job, errand: Errand, goal: Goal) -> Text? {
   for kept in reverse 1..job.cut().vehicles.size {
     (front, rear) = job.cut().divided(kept)
     shorter = with_cut(job, job.train_id, front)
-    if not @works(shorter, goal) { continue }
+    if not @works(shorter, errand, goal) { continue }
 
     wagons = rear.vehicles.size.with_noun("wagon", "wagons")
     track = job.yard.tracks[rear.track].name
     aim = "to make the train {front.length()} m long"
-    if @works(with_cut(shorter, parking.unused_id(job.yard), rear), goal) {
+    if @works(with_cut(shorter, parking.unused_id(job.yard), rear), errand, goal) {
       return "Leave {wagons} from the rear standing on {track}, {aim}."
     }
 

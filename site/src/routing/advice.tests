@@ -1,9 +1,12 @@
-import /site/src/model/sketch { Sketch, track_named }
-import ./random_yards { train, varied_yard }
+import /site/src/model/examples { Example }
+import /site/src/model/sketch { Sketch, cut_named, track_named }
+import ./dispatch { harbor_with_spur }
+import ./move { End }
+import ./random_yards { passing_yard, train, varied_yard }
 import ./yards { job_in, one_switch, with_loop }
 
 fn advice_for(sketch: Sketch, track: Str) -> Advice {
-  advise(job_in(sketch), Goal { track: track_named(sketch.yard, track) })
+  advise(job_in(sketch), :move, Goal { track: track_named(sketch.yard, track) }, :going_on)
 }
 
 test "a short neck calls for as few wagons to go as will do" {
@@ -104,7 +107,7 @@ test "every remedy opens a route, if it's followed to the letter" {
     for track in yard.tracks.keys() {
       for goal in [Goal { track }, Goal { track, lead: :front }, Goal { track, lead: :rear }] {
         if search.find(Job(yard, train), goal) is not :no_route { continue }
-        for remedy in advise(Job(yard, train), goal).remedies {
+        for remedy in advise(Job(yard, train), :move, goal, :going_on).remedies {
           results = followed(yard, remedy)
           works =
             results.size > 0 and results.all(it => search.find(Job(it, train), goal) is :found(_))
@@ -116,4 +119,89 @@ test "every remedy opens a route, if it's followed to the letter" {
   }
 
   expect ["Clear", "Leave", "Uncouple"].all(verb => (given.get(verb) else 0) >= 100)
+}
+
+fn advice_on(yard: Yard, train_name: Str, errand: Errand, track: Str, lead: End? = none) -> Advice {
+  (job, goal) =
+    (Job(yard, cut_named(yard, train_name)), Goal { track: track_named(yard, track), lead })
+  :no_route(hitch) = dispatch.plan(job, errand, goal) else panic("there should be no route")
+  advise(job, errand, goal, hitch)
+}
+
+test "a delivery that needs a run-round says why there's none" {
+  only = "The train can get there, but only with its locomotive first."
+  cramped = advice_on(harbor_with_spur(21), "Grain train", :deliver(4), "Container quay")
+  expect cramped.cause == "{only} There's nowhere for the locomotive to run round its wagons."
+  expect cramped.remedies.is_empty()
+
+  some_only = advice_on(harbor_with_spur(60), "Grain train", :deliver(2), "Container quay")
+  expect some_only.cause
+    == "{only} The locomotive may only run round if all the wagons are to be left."
+  expect some_only.remedies == ["Deliver all 4 wagons, so that the locomotive may run round them."]
+  expect advice_on(harbor_with_spur(21), "Grain train", :deliver(2), "Container quay").remedies
+    .is_empty()
+}
+
+test "a delivery that can't get there at all says why, as a Move does" {
+  expect advice_on(one_switch(42).yard, "Train", :deliver(2), "Quay").cause
+    == "The train can't get there with either end first. Switch 1 has 42 m to reverse in, and the train needs 62 m."
+}
+
+test "a fetch says whether it's the wagons or the destination that can't be reached" {
+  yard = Example.harbor.yard()
+  (vans, flat) = (cut_named(yard, "Fish vans"), cut_named(yard, "Spare flat"))
+  part = "The train can reach the wagons, but can't take them there."
+  expect advice_on(yard, "Grain train", :fetch(vans), "Container quay").cause
+    == "{part} Container quay is 110 m long, and the longer train needs 121 m."
+  expect advice_on(yard, "Grain train", :fetch(vans), "Quay lead", lead: :rear).cause
+    == "{part} It can get there, but only with its other end first."
+  expect advice_on(yard, "Grain train", :fetch(vans), "Harbor line").cause == part
+  expect advice_on(yard, "Grain train", :fetch(flat), "Harbor line").cause
+    == "The train can't reach the wagons with its own wagons first."
+}
+
+test "parked wagons may leave room for a train, but not once it has fetched more" {
+  var sketch = one_switch(100)
+  sketch.cut("Vans", [:van], "Quay", 0)
+  sketch.cut("Flat", [:flat], "Neck", 65)
+  advice = advice_on(sketch.yard, "Train", :fetch(cut_named(sketch.yard, "Vans")), "Neck")
+  expect advice.cause == "The train can reach the wagons, but can't take them there. {in_the_way}"
+  expect advice.remedies[0] == "Clear Flat off Neck."
+}
+
+test "wagons that are in the way of a fetch are named, but not those that are to be fetched" {
+  var sketch = one_switch(100)
+  sketch.cut("Vans", [:van], "Quay", 0)
+  sketch.cut("Flat", [:flat], "Quay", 30)
+  advice = advice_on(sketch.yard, "Train", :fetch(cut_named(sketch.yard, "Vans")), "Neck")
+  expect advice.cause == "The train can't reach the wagons with its own wagons first. {in_the_way}"
+  expect advice.remedies == ["Clear Flat off Quay."]
+}
+
+test "every remedy for a Deliver or a Fetch opens a route too" {
+  set_time_limit(240s)
+  var given = Map<(Bool, Text), Int>()
+  for seed in 0..800 {
+    yard = if seed % 2 == 0 { varied_yard(seed) } else { passing_yard(seed) }
+    all = yard.cuts[train].vehicles.size - 1
+    for errand in yard.cuts.keys().map(id => Errand.fetch(id))
+        + [Errand.deliver(1), Errand.deliver(all)] {
+      for track in yard.tracks.keys() {
+        for goal in [Goal { track }, Goal { track, lead: :front }] {
+          :no_route(hitch) = dispatch.plan(Job(yard, train), errand, goal) else continue
+          for remedy in advise(Job(yard, train), errand, goal, hitch).remedies {
+            is_new_errand = remedy.starts_with("Deliver all {all} wagons")
+            results = if is_new_errand { List.filled(1, yard) } else { followed(yard, remedy) }
+            asked = if is_new_errand { Errand.deliver(all) } else { errand }
+            works = results.size > 0
+              and results.all(it => dispatch.plan(Job(it, train), asked, goal) is :found(_))
+            expect (seed, remedy, works) == (seed, remedy, true)
+            given.get_or_insert((errand is :fetch(_), remedy.cut(' ').0), 0) += 1
+          }
+        }
+      }
+    }
+  }
+
+  expect given.size == 5 and given.all((_, count) => count >= 40)
 }

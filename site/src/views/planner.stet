@@ -2,6 +2,7 @@
 import /site/src/model/cut { CutId }
 import /site/src/model/track { TrackId }
 import /site/src/routing/advice { advise }
+import /site/src/routing/dispatch { Hitch }
 import /site/src/routing/move { End }
 import /site/src/state/document
 import /site/src/state/plan
@@ -29,16 +30,16 @@ view Answer() {
     }
     some(:already_there) => <p class="alert success">"The train is standing at its destination."</p>
     some(:refused(objection)) => <p class="alert warning">{objection.reason}</p>
-    some(:no_route(_)) => <NoRoute/>
+    some(:no_route(hitch)) => <NoRoute hitch={hitch}/>
     some(:gave_up) => <p class="alert warning">
       "This yard has too many ways through it to try them all. A route may exist, but none was found."
     </p>
   }
 }
 
-view NoRoute() {
+view NoRoute(hitch: Hitch) {
   (some(job), some(goal)) = (plan.work, plan.goal) else return
-  found = advise(job, goal)
+  found = advise(job, :move, goal, hitch)
 
   <section class="no-route" role="status">
     <h2>"No route to {job.yard.tracks[goal.track].name}"</h2>
