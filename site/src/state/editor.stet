@@ -43,10 +43,11 @@ pub live hovered = if @cursor is some(at) { target_at(at) } else { none }
 
 pub fn aim(at: Vector?) { @cursor = at }
 
-// While a move is being planned, only trains and tracks can be chosen.
+// While a move is being planned, only trains, tracks and wagons to fetch can be chosen.
 fn target_at(at: Vector) -> Thing? {
   thing = try picking.thing_at(document.yard, document.drawn, at)
-  if @mode == :editing or (thing is :cut(id) and document.yard.cuts[id].is_train()) { return thing }
+  if @mode == :editing { return thing }
+  if thing is :cut(id) and (document.yard.cuts[id].is_train() or plan.kind == :fetch) { return thing }
   :track((try picking.track_near(document.yard, document.drawn, at, picking.track_reach)).track)
 }
 
@@ -61,7 +62,8 @@ pub fn tap(at: Vector) {
 
 fn choose_for_plan(at: Vector) {
   match target_at(at) {
-    some(:cut(id)) => plan.choose_train(id)
+    some(:cut(id)) if document.yard.cuts[id].is_train() => plan.choose_train(id)
+    some(:cut(id)) => plan.choose_to_fetch(id)
     some(:track(id)) => plan.choose_destination(id)
     else => {}
   }

@@ -17,7 +17,11 @@ pub view Help() {
       </p>
       <p>
         "The route is the one with the fewest reversals, and then the shortest. Parked wagons are "
-        "never moved, and any that stand within the clearance of a switch block it."
+        "never pushed aside, and any that stand within the clearance of a switch block it."
+      </p>
+      <p>
+        "Move takes a whole train somewhere. Deliver leaves its wagons there, and if it has to, "
+        "the locomotive runs round them on the way. Fetch couples to parked wagons first."
       </p>
       <h3>"Keys"</h3>
       <p>"On the schematic, the arrows move a cursor and Enter clicks. Zoom with +, - and 0."</p>

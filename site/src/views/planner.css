@@ -1,9 +1,9 @@
 .request { display: grid; grid-template-columns: 1fr 1fr; gap: 0.7rem }
 .request > *, select { min-width: 0 }
+.choice, .whole-row { grid-column: 1 / -1 }
 
-.arrival {
+.choice {
   display: flex;
-  grid-column: 1 / -1;
   flex-wrap: wrap;
   align-items: center;
   justify-content: space-between;

@@ -1,11 +1,11 @@
 // The side panel in which a move is asked for and read.
 import /site/src/model/cut { CutId }
 import /site/src/model/track { TrackId }
-import /site/src/routing/advice { advise }
+import /site/src/routing/advice { advise, name_on_track }
 import /site/src/routing/dispatch { Hitch }
 import /site/src/routing/move { End }
 import /site/src/state/document
-import /site/src/state/plan
+import /site/src/state/plan { JobKind }
 import ./move_card { MoveCard }
 
 pub view Planner() {
@@ -21,11 +21,17 @@ pub view Planner() {
 
 view Answer() {
   match plan.outcome {
+    none if plan.is_done => <p class="alert success" role="status">"That job is done."</p>
+    none if plan.errand is none => <p class="empty">"This yard has no wagons to fetch."</p>
     none => <p class="empty">"This yard has no quay. Choose any track as the destination."</p>
     some(:found(shunt)) => {
       <MoveCard shunt={shunt}/>
       <button class="done" on.click={plan.carry_out()}>
-        "Mark as done, and park the train there"
+        if plan.kind == :deliver {
+          "Mark as done, and leave the wagons there"
+        } else {
+          "Mark as done, and park the train there"
+        }
       </button>
     }
     some(:already_there) => <p class="alert success">"The train is standing at its destination."</p>
@@ -38,8 +44,8 @@ view Answer() {
 }
 
 view NoRoute(hitch: Hitch) {
-  (some(job), some(goal)) = (plan.work, plan.goal) else return
-  found = advise(job, :move, goal, hitch)
+  (some(job), some(errand), some(goal)) = (plan.work, plan.errand, plan.goal) else return
+  found = advise(job, errand, goal, hitch)
 
   <section class="no-route" role="status">
     <h2>"No route to {job.yard.tracks[goal.track].name}"</h2>
@@ -61,6 +67,16 @@ view NoRoute(hitch: Hitch) {
 
 view Request(train: CutId) {
   <div class="request">
+    <div class="choice">
+      <span id="job">"Job"</span>
+      <div class="segmented" role="group" aria-labelledby="job">
+        for kind in JobKind.all {
+          <button aria-pressed={plan.kind == kind} on.click={plan.choose_kind(kind)}>
+            {kind.label}
+          </button>
+        }
+      </div>
+    </div>
     <label>
       "Train"
       <select value={Int(train)} on.change={plan.choose_train(CutId(value))}>
@@ -71,10 +87,12 @@ view Request(train: CutId) {
       </select>
     </label>
     <Destination/>
-    <div class="arrival">
+    if plan.kind == :deliver and plan.wagon_count > 0 { <ToLeave train={train}/> }
+    if plan.kind == :fetch and plan.to_fetch is some(chosen) { <ToFetch chosen={chosen}/> }
+    <div class="choice">
       <span id="arrival">"Arriving first"</span>
       <div class="segmented" role="group" aria-labelledby="arrival">
-        <LeadButton end={none} label="Either end"/>
+        if plan.kind != :deliver { <LeadButton end={none} label="Either end"/> }
         <LeadButton end={End.front} label="Locomotive"/>
         <LeadButton end={End.rear} label="Wagons"/>
       </div>
@@ -94,6 +112,39 @@ view Destination() {
       if plan.destination is none { <option value="">"Choose a track"</option> }
       <TrackOptions label="Quays" ids={plan.quays}/>
       <TrackOptions label="Other tracks" ids={others}/>
+    </select>
+  </label>
+}
+
+view ToLeave(train: CutId) {
+  vehicles = document.yard.cuts[train].vehicles
+
+  <label class="whole-row">
+    "Wagons to leave"
+    <select value={plan.to_leave} on.change={plan.choose_to_leave(value)}>
+      for count in reverse 1..vehicles.size {
+        <option value={count}>
+          if count == vehicles.size - 1 {
+            "All of them"
+          } else {
+            "The last {count}, from {vehicles[vehicles.size - count].title()}"
+          }
+        </option>
+      }
+    </select>
+  </label>
+}
+
+view ToFetch(chosen: CutId) {
+  <label class="whole-row">
+    "Wagons to fetch"
+    <select value={Int(chosen)} on.change={plan.choose_to_fetch(CutId(value))}>
+      for id in plan.wagons key Int(id) {
+        cut = document.yard.cuts[id]
+        <option value={Int(id)}>
+          "{name_on_track(document.yard, cut)}, on {document.yard.tracks[cut.track].name}"
+        </option>
+      }
     </select>
   </label>
 }

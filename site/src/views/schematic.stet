@@ -85,6 +85,8 @@ view Cartouche() {
     <p>
       if document.yard.tracks.is_empty() {
         "There's no track yet. Choose Lay track in the editor, and drag across the grid."
+      } else if editor.mode == :planning and plan.kind == :fetch {
+        "Click a train, the wagons to fetch, and then where they should go."
       } else if editor.mode == :planning {
         "Click a train, then where it should go. Drag parked wagons, and the route follows."
       } else if plan.shunt is some(shunt) {

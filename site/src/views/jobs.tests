@@ -1,0 +1,208 @@
+// Deliver and Fetch, as the foreman sees them. The cases are the owner's.
+import json
+import test_tabs { BrowserTab, becomes_true, css, open_blank_tab, open_tab }
+import /site/src/model/cut { Kind }
+import /site/src/model/examples { Example }
+import /site/src/model/yard { Yard }
+import /site/src/routing/dispatch { harbor_with_spur }
+import /site/src/routing/yards { one_switch }
+import ./steps { click_at }
+
+with test_tabs
+
+const leave_them = "Mark as done, and leave the wagons there"
+const park_it = "Mark as done, and park the train there"
+
+fn open_yard(yard: Yard) -> BrowserTab {
+  tab = open_blank_tab()
+  tab.store(:local, "yard", json.encode(yard))
+  tab.visit("/")
+  tab
+}
+
+fn text_of(tab: BrowserTab, selector: Str) -> Text { tab.texts(css(selector)).join(" | ") }
+
+fn cars_of(tab: BrowserTab, name: Str) -> Text { text_of(tab, "[data-name='{name}'] text") }
+
+fn places(tab: BrowserTab) -> List<Text> {
+  List.filled_by(14, n => tab.attribute(css(".car text", text: "{n + 1}"), "transform") else "")
+}
+
+test "a delivery is of all the wagons, wagons first, until something else is asked for" {
+  tab = open_tab("/")
+  tab.click("Locomotive")
+  tab.click("Deliver")
+  tab.type("Destination", "Grain quay")
+  expect text_of(tab, ".move-card h2") == "Grain train: deliver 4 wagons to Grain quay"
+  expect text_of(tab, ".summary") == "From Siding 2 · 2 reversals · 944 m"
+  expect text_of(tab, "[aria-pressed=true]") == "Deliver | Wagons"
+    and not tab.is_visible("Either end")
+  expect text_of(tab, ".coupling h3") == "Uncouple between Locomotive 1 and Hopper 2"
+  expect tab.count(css(".warning")) == 0
+
+  tab.type("Destination", "Container quay")
+  tab.click("Locomotive")
+  tab.type("Wagons to leave", "The last 1, from Tank 5")
+  tab.reload()
+  expect text_of(tab, ".summary") == "From Siding 2 · 3 reversals · 1,008 m"
+  expect text_of(tab, ".afterwards li") == "Locomotive 1 | Hopper 2 | Hopper 3 | Van 4"
+  expect tab.count(css(".warning")) == 1
+
+  tab.type("Train", "Harbor pilot, 46 m")
+  expect text_of(tab, ".move-card h2") == "Harbor pilot: deliver 2 wagons to Container quay"
+}
+
+test "one card gives a whole run-round, and one Undo takes it all back" {
+  tab = open_tab("/")
+  parked = places(tab)
+  tab.click("Deliver")
+  expect text_of(tab, ".summary") == "From Siding 2 · 6 reversals · 1,267 m"
+  expect tab.texts(css(".steps h3")) == [
+    "Wagons first, 190 m",
+    "Locomotive first, 229 m",
+    "Uncouple between Locomotive 1 and Hopper 2",
+    "Forward, 43 m",
+    "Backward, 97 m",
+    "Forward, 97 m",
+    "Backward, 10 m",
+    "Couple Locomotive 1 to Tank 5",
+    "Wagons first, 162 m",
+    "Locomotive first, 239 m",
+    "Wagons first, 200 m",
+    "Uncouple between Locomotive 1 and Tank 5",
+  ]
+  expect text_of(tab, ".flag")
+    == "1 Reverse | 2 Uncouple | 3 Reverse | 4 Reverse | 5 Reverse | 6 Couple | 7 Reverse | 8 Reverse | 9 Uncouple"
+  expect text_of(tab, ".step-number") == "1 | 2 | 3 | 4 | 5 | 6 | 7 | 8 | 9"
+  expect tab.count(css(".stop b")) == 6
+
+  tab.type("Meters traveled", "1267")
+  rehearsed = places(tab)
+  tab.click(leave_them)
+  expect tab.is_visible("That job is done.") and tab.count(css(".way")) == 0
+  expect places(tab) == rehearsed
+  expect cars_of(tab, "Grain train") == "1" and cars_of(tab, "Wagons 1") == "5 | 4 | 3 | 2"
+
+  tab.click("Undo")
+  expect places(tab) == parked and cars_of(tab, "Grain train") == "1 | 2 | 3 | 4 | 5"
+  expect tab.is_disabled("Undo") and tab.is_visible(leave_them)
+}
+
+test "Play leaves the wagons standing while the locomotive runs round" {
+  set_time_limit(120s)
+  tab = open_tab("/")
+  tab.click("Deliver")
+  tab.click("Show move 3")
+  stopped = places(tab)
+  expect text_of(tab, ".coupling.current h3") == "Uncouple between Locomotive 1 and Hopper 2"
+
+  tab.click("Show move 5")
+  expect text_of(tab, ".readout") == "Move 5 of 9 · Forward"
+    and tab.count(css(".coupling.current")) == 0
+  expect places(tab)[1..] == stopped[1..] and places(tab)[0] != stopped[0]
+
+  // Switch 3 is at x = 440, and the locomotive's middle is a meter short of it.
+  tab.click("Show move 7")
+  expect places(tab)[1..] == stopped[1..] and places(tab)[0].starts_with("translate(438.9 ")
+  expect cars_of(tab, "Grain train") == "1 | 5 | 4 | 3 | 2" and tab.count(css(".car")) == 14
+
+  tab.set_frame_rate(20)
+  tab.click("Show move 1")
+  tab.click("Play")
+  expect becomes_true(30s, () => tab.is_visible("Play"))
+  expect tab.value("Meters traveled") == "1267"
+}
+
+test "a lone locomotive has nothing to deliver, and can fetch" {
+  tab = open_tab("/")
+  tab.click("Deliver")
+  tab.click(leave_them)
+  tab.type("Destination", "Grain quay")
+  expect tab.is_visible("This train has no wagons to deliver.")
+
+  tab.click("Fetch")
+  tab.type("Wagons to fetch", "Fish vans, on Cold store")
+  expect text_of(tab, ".summary") == "From Container quay · 1 reversal · 463 m"
+  expect text_of(tab, ".coupling h3") == "Couple Locomotive 1 to Van 11"
+  expect text_of(tab, ".arrives h3") == "The wagons arrive first, led by Van 13"
+}
+
+test "two tanks are left at the Oil quay, and fetched back without a move to couple" {
+  tab = open_yard(Example.oil_terminal.yard())
+  tab.click("Deliver")
+  tab.type("Wagons to leave", "The last 2, from Tank 5")
+  expect text_of(tab, ".summary") == "From Arrival road · 1 reversal · 425 m"
+  tab.click(leave_them)
+
+  tab.click("Fetch")
+  tab.type("Wagons to fetch", "Wagons 1, on Oil quay")
+  tab.type("Destination", "Arrival road")
+  expect text_of(tab, ".summary") == "From Oil quay · 0 reversals · 670 m"
+  expect text_of(tab, ".steps h3") == "Couple Tank 4 to Tank 5 | Locomotive first, 670 m"
+  expect tab.is_visible("They're touching already.")
+  expect text_of(tab, ".readout") == "Move 1 of 1 · Locomotive first"
+
+  tab.click(park_it)
+  expect text_of(tab, ".request option").starts_with("Fuel train, 78 m | ")
+  expect cars_of(tab, "Fuel train") == "1 | 2 | 3 | 4 | 5 | 6"
+}
+
+test "a train that's already there has a card that only uncouples, and nothing to play" {
+  tab = open_tab("/")
+  parked = places(tab)
+  tab.click("Deliver")
+  tab.type("Destination", "Siding 2")
+  expect text_of(tab, ".steps h3") == "Uncouple between Locomotive 1 and Hopper 2"
+  expect tab.count(css(".arrives")) == 0 and tab.is_disabled("Play")
+  tab.click(leave_them)
+  expect places(tab) == parked and cars_of(tab, "Wagons 1") == "2 | 3 | 4 | 5"
+}
+
+test "the train, the wagons to fetch and the destination can be chosen on the schematic" {
+  tab = open_tab("/")
+  tab.click("Fetch")
+  click_at(tab, 9.5, 17.0)
+  expect tab.value("Wagons to fetch") == "4"
+  for (x, y) in [(18.0, 7.0), (22.5, 7.0), (4.0, 11.0)] { click_at(tab, x, y) }
+  expect text_of(tab, ".move-card h2") == "Harbor pilot: fetch Empty tanks to West neck"
+  expect text_of(tab, ".summary") == "From Siding 1 · 0 reversals · 184 m"
+  expect text_of(tab, ".afterwards li") == "Locomotive 6 | Flat 7 | Van 8 | Tank 10 | Tank 9"
+  expect text_of(tab, ".warning").starts_with("The locomotive will be shut in")
+}
+
+test "the page says which part of a job can't be done" {
+  tab = open_yard(harbor_with_spur(21))
+  tab.click("Deliver")
+  expect text_of(tab, ".no-route p")
+    .ends_with("There's nowhere for the locomotive to run round its wagons.")
+
+  tab.click("Fetch")
+  tab.type("Wagons to fetch", "Fish vans, on Cold store")
+  expect text_of(tab, ".no-route p")
+    .starts_with("The train can reach the wagons, but can't take them there.")
+  tab.type("Destination", "Quay lead")
+  expect text_of(tab, ".summary") == "From Siding 2 · 2 reversals · 987 m"
+  expect text_of(tab, ".place") == "Do it on Cold store. Don't change switch 8 under the train."
+}
+
+test "a fetch is refused, with the reason, for the wagons' own track and for too many" {
+  tab = open_yard(one_switch(900).yard)
+  tab.click("Fetch")
+  expect tab.is_visible("This yard has no wagons to fetch.")
+
+  (count, track, reason) =
+    each((38, "Quay", "more than 40 vehicles"), (37, "Neck", "on that track already"))
+  var sketch = one_switch(900)
+  sketch.cut("Vans", List.filled(count, Kind.van), "Neck", 300)
+  tab.store(:local, "yard", json.encode(sketch.yard))
+  tab.type("Destination", track)
+  expect text_of(tab, ".warning").contains(reason) and tab.count(css(".move-card")) == 0
+}
+
+test "a request that an older page saved is a Move" {
+  tab = open_blank_tab()
+  tab.store(:local, "request", `{"train":2,"destination":18,"lead":"rear"}`)
+  tab.visit("/")
+  expect text_of(tab, ".move-card h2") == "Harbor pilot to Grain quay"
+  expect text_of(tab, "[aria-pressed=true]") == "Move | Wagons"
+}
