@@ -2,8 +2,10 @@
 import json
 import test_tabs { BrowserTab, css, open_blank_tab }
 import ./model/cut { Kind }
-import ./model/sketch { Sketch }
+import ./model/parking
+import ./model/sketch { Sketch, track_named }
 import ./model/track { TrackLength }
+import ./routing/random_yards { tangled_yard }
 
 // Four long lines, with crossovers all along them. The train is 292 m long.
 fn lattice(section: TrackLength, quay: TrackLength) -> Sketch {
@@ -44,4 +46,21 @@ test "the whole of that yard is searched when there's no route" with test_tabs {
   set_time_limit(120s)
   expect open_yard(lattice(40, 100)).texts(css(".no-route li"))
     == ["Leave 15 wagons from the rear standing on Siding, to make the train 82 m long."]
+}
+
+// `stet profile` times these two. Each click has to take less than a second.
+test "a tangle of 50 tracks gets its run-round" with test_tabs {
+  set_time_limit(120s)
+  tab = open_yard(Sketch { yard: tangled_yard(1, 100, false) })
+  tab.click("Deliver")
+  expect tab.count(css(".coupling")) == 3
+}
+
+test "every run-round in such a tangle is tried when there's no route" with test_tabs {
+  set_time_limit(120s)
+  var yard = tangled_yard(1, 100, true)
+  _ = parking.park(edit yard, :van, track_named(yard, "Quay"), 20)
+  tab = open_yard(Sketch { yard })
+  tab.click("Deliver")
+  expect tab.texts(css(".no-route li")) == ["Clear Wagons 1 off Quay."]
 }

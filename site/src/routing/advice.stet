@@ -13,7 +13,7 @@ import ./trip { Route }
 pub data Advice { cause: Text, remedies: List<Text> }
 
 pub fn advise(job: Job, errand: Errand, goal: Goal, hitch: Hitch) -> Advice {
-  var trials = Trials { budget: search.usual_budget }
+  var trials = Trials { budget: dispatch.budget_for(errand) }
   cause = match errand {
     :move => trials.cause(job, goal)
     :deliver(wagons) => trials.cause_of_delivery(job, wagons, goal, hitch)
@@ -40,7 +40,13 @@ const other_end_first = "It can get there, but only with its other end first."
 type Trials { budget: Int }
 
 fn Trials.works(edit self, job: Job, errand: Errand, goal: Goal) -> Bool {
+  // Looking for a run-round is slow, and hardly ever helps a train that can't get there at all.
+  if errand is :deliver(_) and not @can_get_there(job, goal) { return false }
   dispatch.plan_within(job, errand, goal, edit @budget) is :found(_)
+}
+
+fn Trials.can_get_there(edit self, job: Job, goal: Goal) -> Bool {
+  search.find_within(job, Goal { track: goal.track }, edit @budget) is :found(_)
 }
 
 fn Trials.cause(edit self, job: Job, goal: Goal) -> Text {
@@ -53,8 +59,8 @@ fn Trials.cause(edit self, job: Job, goal: Goal) -> Text {
     return "{track.name} is {track.length} m long, and {need}."
   }
 
-  if @works(job, :move, either_end) { return other_end_first }
-  if @works(alone, :move, either_end) { return in_the_way }
+  if @can_get_there(job, goal) { return other_end_first }
+  if @can_get_there(alone, goal) { return in_the_way }
 
   if search.find_within(shrunk(alone), either_end, edit @budget) is :found(route) {
     return "{tight_spot(alone, route)}, and {need}."
@@ -68,7 +74,7 @@ fn Trials.cause(edit self, job: Job, goal: Goal) -> Text {
 }
 
 fn Trials.cause_of_delivery(edit self, job: Job, wagons: Int, goal: Goal, hitch: Hitch) -> Text {
-  if not @works(job, :move, Goal { track: goal.track }) {
+  if not @can_get_there(job, goal) {
     return "The train can't get there with either end first. {@cause(job, goal)}"
   }
 

@@ -23,8 +23,14 @@ pub type Hitch = coming_up | going_on
 
 pub type Verdict = found(Shunt) | already_there | refused(Objection) | no_route(Hitch) | gave_up
 
+// A run-round takes a search from each place where the train can stop. In a tangle of 50 tracks,
+// that's some 25,000 positions in all.
+pub fn budget_for(errand: Errand) -> Int {
+  if errand is :move { search.usual_budget } else { 3 * search.usual_budget }
+}
+
 pub fn plan(job: Job, errand: Errand, goal: Goal) -> Verdict {
-  var budget = search.usual_budget
+  var budget = budget_for(errand)
   plan_within(job, errand, goal, edit budget)
 }
 

@@ -1,10 +1,12 @@
 // The cases here are the owner's, and were worked out by hand.
 import /site/src/model/cut { Cut, Kind }
 import /site/src/model/examples { Example }
+import /site/src/model/parking
 import /site/src/model/sketch { cut_named, track_named }
 import /site/src/model/track { Track }
 import /site/src/model/yard { Yard }
 import ./move { End }
+import ./random_yards { tangled_yard }
 import ./yards { one_switch }
 
 pub fn ask(yard: Yard, train: Str, errand: Errand, track: Str, lead: End? = none) -> Verdict {
@@ -172,4 +174,18 @@ test "a train that's already there only uncouples, and a lone locomotive has not
   expect shunt.stages.size == 1 and cost(shunt) == (0, 0)
   expect from_buffer(shunt.last.yard, "Siding 2") == from_buffer(shunt.first.yard, "Siding 2")
   expect ask(shunt.last.yard, "Grain train", :deliver(0), "Siding 1") is :refused(:no_wagons)
+}
+
+test "a tangle of 50 tracks is searched in full for a run-round, on half the budget" {
+  set_time_limit(120s)
+  var yard = tangled_yard(each(0..3), each(1, 100), each(false, true))
+  quay = track_named(yard, "Quay")
+  _ = parking.park(edit yard, :van, quay, 20)
+  var budget = budget_for(:deliver(3)) / 2
+  expect plan_within(
+    Job(yard, cut_named(yard, "Train")),
+    :deliver(3),
+    Goal { track: quay },
+    edit budget,
+  ) is :no_route(:going_on)
 }

@@ -1,6 +1,7 @@
 // Yards that are drawn from a seed, for the tests of routing.
 import random
 import /site/src/model/cut { Cut, CutId, Kind, Vehicle }
+import /site/src/model/sketch { Sketch, track_named }
 import /site/src/model/track { Point, PointId, Spot, Track, TrackId }
 import /site/src/model/wiring
 import /site/src/model/yard { Yard }
@@ -201,4 +202,49 @@ pub fn passing_yard(seed: Int) -> Yard {
   }
 
   yard
+}
+
+// Fifty tracks, with far more ways round than a real yard has: a line, and links between its
+// points. A track is from `shortest` to 200 m long. In a yard that `can_turn` a train, toes are at
+// random.
+pub fn tangled_yard(seed: Int, shortest: Int, can_turn: Bool) -> Yard {
+  var rng = random.new(seed), sketch = Sketch("Tangle")
+  spots = List.filled_by(34, n => (4 * n, n * n % 7))
+  for n in 0..33 {
+    sketch.track("Line {n}", spots[n], spots[n + 1], shortest + rng.below(201 - shortest))
+  }
+
+  var loose = List.filled_by(32, n => n + 1)
+  while sketch.yard.tracks.size < 49 {
+    var linked = copy sketch
+    rng.shuffle(edit loose)
+    for n in 0..16 {
+      (a, b) = (min(loose[2 * n], loose[2 * n + 1]), max(loose[2 * n], loose[2 * n + 1]))
+      linked.track("Link {n}", spots[a], spots[b], shortest + rng.below(201 - shortest)) catch _ {
+        break
+      }
+
+      for (end, toe) in [(a, a - 1), (b, b)] {
+        point =
+          linked.yard.point_at(Spot { x: spots[end].0, y: spots[end].1 }) else panic("it's laid")
+        wiring.set_toe(
+          edit linked.yard,
+          point,
+          if can_turn {
+            linked.yard.tracks_at(point)[rng.below(3)]
+          } else {
+            track_named(linked.yard, "Line {toe}")
+          },
+        )
+      }
+    }
+
+    if linked.yard.tracks.size == 49 { sketch = linked }
+  }
+
+  sketch.track("Quay", spots[33], (140, 4), 200)
+  first = track_named(sketch.yard, "Line 0")
+  sketch.yard.put_track(first, Track { ..sketch.yard.tracks[first], length: 200 })
+  sketch.cut("Train", [:locomotive, :van, :van, :van], "Line 0", 10)
+  sketch.yard
 }

@@ -38,6 +38,7 @@ type Frontier {
   tracks_at: Map<PointId, List<TrackId>>,
   queue: Heap<Candidate>,
   seen: Set<Text>,
+  minds_lead: Bool,  // If not, two positions that differ only in the end that leads are the same.
 }
   claim every waiting in @queue.items() { comes_from(waiting, @starts) }
 
@@ -45,7 +46,7 @@ spec fn comes_from(candidate: Candidate, starts: [Start]) -> Bool {
   candidate.origin < starts.size and identical(candidate.trip.job, starts[candidate.origin].job)
 }
 
-fn Frontier.new(starts: [Start]) -> Frontier {
+fn Frontier.new(starts: [Start], minds_lead: Bool = true) -> Frontier {
   claim identical(result.starts[..], starts)
 
   var queue = Heap<Candidate>()
@@ -56,7 +57,7 @@ fn Frontier.new(starts: [Start]) -> Frontier {
     }
   }
 
-  Frontier { starts, tracks_at: Map(), queue, seen: Set() }
+  Frontier { starts, tracks_at: Map(), queue, seen: Set(), minds_lead }
 }
 
 // The best trip to a position that hasn't been tried. Each takes one from the budget.
@@ -66,7 +67,7 @@ fn Frontier.next(edit self, edit budget: Int) -> Candidate? {
 
   while @queue.pop(is_better) is some(candidate) {
     Candidate { trip, origin, .. } = candidate
-    if not @seen.add(position_of(trip)) { continue }
+    if not @seen.add(position_of(trip, @minds_lead)) { continue }
     if budget <= 0 { fail OutOfBudget {} }
     budget -= 1
 
@@ -84,9 +85,9 @@ fn Frontier.next(edit self, edit budget: Int) -> Candidate? {
 }
 
 // Two trips that are in the same position have the same ways on, so only the better is followed.
-fn position_of(trip: Trip) -> Text {
+fn position_of(trip: Trip, minds_lead: Bool) -> Text {
   runs = trip.trail().map(run => "{Int(run.track)}>{Int(run.to)}")
-  "{trip.lead.name} {runs.join(" ")} {trip.recent_start() else -1}"
+  "{minds_lead and trip.lead == :front} {runs.join(" ")} {trip.recent_start() else -1}"
 }
 
 pub spec fn meets(route: Route, goal: Goal) -> Bool {
@@ -151,7 +152,9 @@ pub fn ways_up_to(job: Frozen<Job>, cut: CutId, edit budget: Int) -> List<Route>
     }
   }
 
-  var frontier = Frontier([Start { job }]), routes = List<Route>()
+  // A lone locomotive couples by either end, so this halves its search.
+  var frontier = Frontier([Start { job }], minds_lead: job.train.vehicles.size > 1)
+  var routes = List<Route>()
   while frontier.next(edit budget) is some(Candidate { trip, .. }) {
     if trip.touch(cut) is some(route) { routes.push(route) }
   }

@@ -47,7 +47,10 @@ pub fn aim(at: Vector?) { @cursor = at }
 fn target_at(at: Vector) -> Thing? {
   thing = try picking.thing_at(document.yard, document.drawn, at)
   if @mode == :editing { return thing }
-  if thing is :cut(id) and (document.yard.cuts[id].is_train() or plan.kind == :fetch) { return thing }
+  if thing is :cut(id) and (document.yard.cuts[id].is_train() or plan.kind == :fetch) {
+    return thing
+  }
+
   :track((try picking.track_near(document.yard, document.drawn, at, picking.track_reach)).track)
 }
 

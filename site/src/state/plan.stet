@@ -12,9 +12,9 @@ import /site/src/routing/timeline
 import ./document
 
 pub table JobKind | label: Str {
-  move | "Move"
-  deliver | "Deliver"
-  fetch | "Fetch"
+  move            | "Move"
+  deliver         | "Deliver"
+  fetch           | "Fetch"
 }
 
 pub JobKind is Json
@@ -50,10 +50,20 @@ pub live destination = document.yard.tracks.keys()
 pub live to_fetch = @wagons.first_where(id => @request.value.to_fetch == id) else @wagons.first()
 
 pub live wagon_count = @train.map(id => document.yard.cuts[id].vehicles.size - 1) else 0
-pub live to_leave = if @request.value.to_leave is some(count) and 0 < count < @wagon_count { count } else { @wagon_count }
+
+pub live to_leave = if @request.value.to_leave is some(count) and 0 < count < @wagon_count {
+  count
+} else {
+  @wagon_count
+}
 
 pub live kind = @request.value.kind
-pub live lead = if @kind == :deliver { some(@request.value.lead else End.rear) } else { @request.value.lead }
+
+pub live lead = if @kind == :deliver {
+  some(@request.value.lead else End.rear)
+} else {
+  @request.value.lead
+}
 
 pub live errand = match @kind {
   :move => some(Errand.move)
@@ -67,7 +77,9 @@ pub live outcome = if @is_done { none } else { answer(@work, @errand, @goal) }
 pub live shunt = if @outcome is some(:found(found)) { some(found) } else { none }
 pub live legs = @shunt.map(found => timeline.legs_of(found)) else []
 
-fn answer(job: Job?, asked: Errand?, wanted: Goal?) -> Verdict? { dispatch.plan(try job, try asked, try wanted) }
+fn answer(job: Job?, asked: Errand?, wanted: Goal?) -> Verdict? {
+  dispatch.plan(try job, try asked, try wanted)
+}
 
 fn ask(alter: fn(edit Request)) {
   @finished = none
