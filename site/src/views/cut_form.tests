@@ -46,7 +46,7 @@ test "wagons are a train just while they have a locomotive" {
   click_at(tab, 9.5, 17.0)
   tab.click("Add a locomotive")
   tab.click("Plan a move")
-  expect tab.texts(css(".request label:first-child option"))
+  expect tab.texts(css(".request label:first-of-type option"))
     == ["Harbor pilot, 46 m", "Fish vans, 54 m"]
 }
 

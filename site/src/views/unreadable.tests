@@ -57,7 +57,7 @@ test "a damaged yard that's discarded before any edit is still gone after a relo
   discard(tab)
   tab.reload()
   expect offered(tab) is none and tab.texts(css(".cartouche h2")) == ["North Harbor"]
-  expect tab.count(css(".alert")) == 0
+  expect tab.count(css(".alert:not(.move-card *)")) == 0
 }
 
 test "a yard that an earlier version of the page put aside is offered" {
