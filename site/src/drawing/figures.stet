@@ -8,7 +8,9 @@ import /site/src/routing/coupling
 import /site/src/routing/move { End, Run }
 import /site/src/routing/timeline { Leg }
 import ./curve { Curve, Pose }
+import ./labels { Labels }
 import ./layout { Layout, pose_of }
+import ./lettering { Box }
 
 // Its pose faces the front of its cut, and its length is in grid squares.
 pub data Car { vehicle: Vehicle, pose: Pose, length: F64 }
@@ -41,18 +43,27 @@ pub fn stand_of(layout: Layout, leg: Leg) -> List<Vector> {
   layout.trace(leg.move.path, F64(leg.move.stop()), F64(leg.move.stop() + leg.job.train.length()))
 }
 
-// Each move's flag goes below the place where it ends, and below any flag that's already there.
-pub fn flags_of(layout: Layout, legs: [Leg]) -> List<Vector> {
+pub const flag_width = 3.7
+pub const flag_height = 0.9
+
+// Each move's flag goes below the place where it ends, and below any flag or name that's there.
+pub fn flags_of(layout: Layout, legs: [Leg], names: Labels) -> List<Vector> {
   var flags = List<Vector>()
   for leg in legs {
     pose = Curve.through(stand_of(layout, leg)).pose(0.5)
     gap = 1.1 + 1.3 * pose.heading.y.abs()
     var at = pose.beside(if is_upright(pose) { gap } else { -gap })
-    while flags.any(it => (it.x - at.x).abs() < 3.4 and (it.y - at.y).abs() < 0.9) { at.y += 1.0 }
+    while is_covered(at, flags, names) { at.y += 0.5 }
     flags.push(at)
   }
 
   flags
+}
+
+fn is_covered(at: Vector, flags: [Vector], names: Labels) -> Bool {
+  box = Box.around(at, flag_width, flag_height)
+  flags.any(flag => box.meets(Box.around(flag, flag_width, flag_height)))
+    or names.shown.any((_, label) => label.covers(box))
 }
 
 // Whether a pose's left is up the screen. One that points straight down counts too.
@@ -66,20 +77,26 @@ pub data Caption { at: Vector, anchor: Anchor, is_split: Bool = false }
 const squares_per_letter = 0.3
 
 // A track's name goes beside it where it's steep. Where it's level, the name goes above it, or
-// below if a neighboring track would run through the words.
-pub fn caption_of(yard: Yard, layout: Layout, id: TrackId) -> Caption {
+// below if a neighboring track would run through the words. The other side is second best.
+pub fn captions_of(yard: Yard, layout: Layout, id: TrackId) -> List<Caption> {
   curve = layout.curves[id]
   pose = curve.straight().map(straight => straight.0) else curve.pose(0.5)
   gap = if is_upright(pose) { -0.92 } else { 0.92 }
-  above = pose.beside(gap)
+  (above, below) = (pose.beside(gap), pose.beside(-gap))
   if pose.heading.y.abs() > 0.3 {
-    return Caption { at: above, anchor: if above.x > pose.at.x { :start } else { :end } }
+    return [above, below].map(at => Caption {
+      at,
+      anchor: if at.x > pose.at.x { :start } else { :end },
+    })
   }
 
   // The track's length and a gap at each end take about eight more letters.
   width = F64(yard.tracks[id].name.char_count() + 8) * squares_per_letter
   if width > curve.length {
-    return Caption { at: above, anchor: :middle, is_split: true }
+    return [
+      Caption { at: above, anchor: :middle, is_split: true },
+      Caption { at: below, anchor: :middle },
+    ]
   }
 
   neighbors = yard.tracks_at(yard.tracks[id].from) + yard.tracks_at(yard.tracks[id].to)
@@ -88,7 +105,10 @@ pub fn caption_of(yard: Yard, layout: Layout, id: TrackId) -> Caption {
     neighbors.any(other => layout.curves[other].nearest(letter).distance < 0.6)
   })
 
-  Caption { at: if is_crowded { pose.beside(-gap) } else { above }, anchor: :middle }
+  (if is_crowded { [below, above] } else { [above, below] }).map(at => Caption {
+    at,
+    anchor: :middle,
+  })
 }
 
 // A switch's number goes on the side that its branches lean away from.

@@ -32,7 +32,7 @@ pub fn Frame.view_box(self) -> Text {
 }
 
 // The size of a pixel in grid squares, in an element that's `screen` pixels in size.
-fn Frame.pixel(self, screen: Vector) -> F64 {
+pub fn Frame.pixel(self, screen: Vector) -> F64 {
   max(@size.x / max(screen.x, 1.0), @size.y / max(screen.y, 1.0))
 }
 

@@ -12,6 +12,7 @@ import /site/src/routing/job_card { JobCard }
 import /site/src/routing/search { Goal }
 import /site/src/routing/timeline
 import ./figures
+import ./labels { Labels }
 
 test "a train that's carried to a track laid the other way still faces east" {
   var sketch = Sketch("Test")
@@ -175,7 +176,9 @@ test "after any edits, each route can be written out, drawn and carried out" (st
       :found(shunt) => {
         expect JobCard(shunt).last_route() is some(card)
           and card.steps.all(step => step.distance > 0)
-        expect figures.flags_of(layout, timeline.legs_of(shunt)).all(at => at.length().is_finite())
+        legs = timeline.legs_of(shunt)
+        names = Labels(labels.sites_of(yard, layout, legs), 8.0)
+        expect figures.flags_of(layout, legs, names).all(at => at.length().is_finite())
         expect shunt.last.cut().track == track
       }
       :refused(_) => panic("a Move is never refused")

@@ -1,11 +1,31 @@
 // Pans and zooms the schematic.
+import page
 import extra/gestures { Motion }
+import /site/src/drawing/curve { square }
 import /site/src/drawing/frame { Frame }
+import /site/src/drawing/labels { Labels }
 import /site/src/model/vector { Vector }
 import ./document
+import ./plan
 
 // This doesn't follow the yard, or the picture would shift under the pointer at each edit.
 pub var shown = Frame.around(document.yard)
+
+// The schematic's size in pixels, once it has been laid out.
+var measured: Vector? = none
+
+live pixels_per_square = @measured.map(screen => 1.0 / @shown.pixel(screen)) else square
+live sites = labels.sites_of(document.yard, document.drawn, plan.legs)
+
+// The names that there's room for at this zoom.
+pub live names = Labels(@sites, @pixels_per_square)
+
+task measure {
+  await page.watch_rect("#schematic", box => {
+    size = box.map(it => Vector { x: it.width, y: it.height })
+    if size != @measured { @measured = size }
+  })
+}
 
 pub fn show_all() { @shown = Frame.around(document.yard) }
 

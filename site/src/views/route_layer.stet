@@ -1,8 +1,9 @@
 // The route, as it's drawn on the schematic.
-import /site/src/drawing/curve { coordinates, svg_path }
+import /site/src/drawing/curve { coordinates, square, svg_path }
 import /site/src/drawing/figures
 import /site/src/model/track { TrackId }
 import /site/src/routing/timeline { Leg }
+import /site/src/state/camera
 import /site/src/state/document
 import /site/src/state/playback
 
@@ -26,9 +27,11 @@ pub view RouteLine(legs: [Leg]) {
 
 // A numbered flag marks the place where each move ends.
 pub view StopFlags(legs: [Leg]) {
-  for i, at in figures.flags_of(document.drawn, legs) key i {
+  (width, height) = (figures.flag_width * square, figures.flag_height * square)
+
+  for i, at in figures.flags_of(document.drawn, legs, camera.names) key i {
     <g class="flag" transform="translate({coordinates(at)})">
-      <rect x="-33" y="-9" width="66" height="18" rx="9"/>
+      <rect x={-width / 2.0} y={-height / 2.0} width={width} height={height} rx="9"/>
       <text>"{i + 1} {legs[i].ending.label}"</text>
     </g>
   }

@@ -13,7 +13,7 @@ import /site/src/state/pointer
 import ./cars { Cars }
 import ./marks { Chalk, Crosshair, Glows, Grid }
 import ./route_layer { OutOfReach, RouteLine, StopFlags }
-import ./tracks { Captions, Points, Quays, Rails }
+import ./tracks { Names, Points, Quays, Rails }
 
 pub view Schematic() {
   <div class="schematic">
@@ -41,9 +41,9 @@ pub view Schematic() {
       }
       <Glows/>
       <Rails/>
-      <Captions/>
       <Points/>
       <Stock/>
+      <Names/>
       <StopFlags legs={plan.legs}/>
       if editor.tool == :track { <Chalk/> } else { <Crosshair/> }
     </svg>

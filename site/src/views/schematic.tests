@@ -1,4 +1,8 @@
+import json
 import test_tabs { BrowserTab, css, open_tab }
+import /site/src/model/examples { Example }
+import /site/src/model/wiring
+import /site/src/routing/random_yards { tangled_yard }
 import ./steps { aim_at, click_at, drag, open_editor, pull }
 
 with test_tabs
@@ -101,4 +105,50 @@ test "what's typed in any form is saved, whatever is done next on the schematic"
   tab.type(field, entry)
   stroke(tab, each(false, true), from, to)
   expect (tab.stored(:local, "yard") else "").contains(saved)
+}
+
+// The names as the browser has drawn them are tall enough, and overlap neither each other nor a
+// flag.
+fn expect_legible(tab: BrowserTab) {
+  // The box of a line of 9-pixel type is over 10 pixels high.
+  lines = tab.bounding_boxes(css(".caption text, .switch text"))
+  expect lines.size > 0 and lines.all(line => line.height > 10.0)
+
+  boxes = tab.bounding_boxes(css(".caption text, .switch, .flag rect"))
+  for i, box in boxes { expect not boxes[..i].any(other => box.overlaps(other)) }
+}
+
+test "on a phone, the names are large enough to read, and the route's switches are among them" {
+  set_time_limit(120s)
+  tab = open_tab("/")
+  tab.resize(390, 800)
+  expect_legible(tab)
+  expect ["1", "6", "7"].all(number => tab.texts(css(".switch")).has(number))
+  expect tab.count(css(".caption text")) < 2 * 18
+
+  tab.click("Deliver")
+  expect_legible(tab)
+  for _ in 0..3 { tab.click("Zoom in") }
+  expect_legible(tab)
+  expect tab.count(css(".caption text")) == 2 * 18
+}
+
+test "nor do they overlap in a crowded yard, or with the widest letters, in any window" {
+  set_time_limit(180s)
+  var wide = Example.harbor.yard()
+  for id in wide.track_ids() {
+    wiring.rename_track(edit wide, id, "{["W", "@", "港", "Щ"][Int(id) % 4].repeat(12)}{Int(id)}")
+  }
+
+  tab = open_tab("/")
+  tab.store(
+    :local,
+    "yard",
+    json.encode(if each(false, true) { wide } else { tangled_yard(1, 100, false) }),
+  )
+  tab.reload()
+  for (width, height) in [(320, 640), (844, 390), (1300, 900)] {
+    tab.resize(width, height)
+    expect_legible(tab)
+  }
 }

@@ -1,5 +1,5 @@
 path { fill: none }
-text { dominant-baseline: central }
+text { dominant-baseline: central; text-anchor: middle }
 
 .water { fill: var(--water) }
 .wave { stroke: var(--wave); stroke-linecap: round }
@@ -16,17 +16,14 @@ text { dominant-baseline: central }
 .blades { fill: var(--land); stroke: var(--rail); stroke-width: 2 }
 
 .switch rect { fill: var(--rail) }
-.switch text { fill: var(--land); font-size: 11px; font-weight: 700; text-anchor: middle }
+.switch text { fill: var(--land); font-weight: 700 }
 
 .caption {
   fill: var(--foreground);
-  font-size: 11.5px;
   font-weight: 600;
   paint-order: stroke;
   stroke: var(--land);
-  stroke-width: 3;
   stroke-linejoin: round;
 }
 
-.caption tspan { fill: var(--muted-foreground); font-weight: 400 }
-.caption.two-lines { font-size: 9px }
+.length { fill: var(--muted-foreground); font-weight: 400 }

@@ -2,6 +2,8 @@
 import /site/src/drawing/curve { coordinates, square, svg_path }
 import /site/src/drawing/figures
 import /site/src/drawing/layout { pose_of }
+import /site/src/drawing/lettering { Words }
+import /site/src/state/camera
 import /site/src/state/document
 
 pub view Quays() {
@@ -43,38 +45,51 @@ pub view Rails() {
 }
 
 pub view Points() {
-  for id, point in document.yard.points key Int(id) {
+  for id, _ in document.yard.points key Int(id) {
     place = pose_of(document.yard, id).transform()
     if document.yard.is_dead_end(id) {
       <path class="buffer" transform={place} d="M0 -6V6"/>
     } else if document.yard.is_switch(id) {
-      half = 5 + 3 * point.label().char_count()
       <circle class="blades" transform={place} r="3.4"/>
-      <g class="switch" transform="translate({coordinates(figures.badge_of(document.yard, id))})">
-        <rect x={-half} y="-8" width={2 * half} height="16" rx="4"/>
-        <text>{point.label()}</text>
-      </g>
     } else {
       <path class="joint" transform={place} d="M0 -6V6"/>
     }
   }
 }
 
-pub view Captions() {
-  for id, track in document.yard.tracks key Int(id) {
-    caption = figures.caption_of(document.yard, document.drawn, id)
-    <text
-      class="caption"
-      class.two-lines={caption.is_split}
-      transform="translate({coordinates(caption.at)})"
-      text-anchor={caption.anchor.name}
-    >
-      "{track.name} "
-      if caption.is_split {
-        <tspan x="0" y="33">"{track.length} m"</tspan>
-      } else {
-        <tspan>"{track.length} m"</tspan>
-      }
-    </text>
+pub view Names() {
+  for id, _ in document.yard.tracks key Int(id) {
+    label = camera.names.shown.get(:track(id)) else continue
+    <g class="caption" stroke-width={units(label.name.size / 4.0)}>
+      <Lettering words={label.name}/>
+      if label.length is some(length) { " " <g class="length"><Lettering words={length}/></g> }
+    </g>
+  }
+  for id, _ in document.yard.points key Int(id) {
+    label = camera.names.shown.get(:point(id)) else continue
+    box = label.name.box
+    <g class="switch">
+      <rect
+        x={units(box.left)}
+        y={units(box.top)}
+        width={units(box.right - box.left)}
+        height={units(box.bottom - box.top)}
+        rx={units(label.name.size / 3.0)}
+      />
+      <Lettering words={label.name}/>
+    </g>
   }
 }
+
+view Lettering(words: Words) {
+  <text
+    transform="translate({coordinates(words.middle)})"
+    font-size={units(words.size)}
+    textLength={units(words.width)}
+    lengthAdjust="spacingAndGlyphs"
+  >
+    {words.text}
+  </text>
+}
+
+fn units(squares: F64) -> F64 { (squares * square).round_to(2) }

@@ -1,0 +1,132 @@
+// Chooses which names the schematic shows, and how large. Sizes are in grid squares.
+import /site/src/model/track { Name, PointId, TrackId }
+import /site/src/model/vector { Vector }
+import /site/src/model/yard { Thing, Yard }
+import /site/src/routing/timeline { Leg }
+import ./curve { square }
+import ./figures { Anchor, Caption }
+import ./layout { Layout }
+import ./lettering { Box, Words }
+
+// No name is under 9 pixels high, with a little to spare for rounding.
+const least_pixels = 9.5
+
+const switch_size = 11.0 / square
+const track_size = 11.5 / square
+const split_size = 9.0 / square
+const split_gap = 33.0 / square
+
+// A track's length goes with its name, if there's room.
+pub data Label { name: Words, length: Words? = none }
+
+pub fn Label.covers(self, box: Box) -> Bool {
+  @name.box.meets(box) or (@length is some(length) and length.box.meets(box))
+}
+
+fn Label.meets(self, other: Label) -> Bool {
+  @covers(other.name.box) or (other.length is some(length) and @covers(length.box))
+}
+
+pub type Labels { pub readonly shown: Map<Thing, Label> = Map() }
+  claim every thing, label in @shown {
+    every other_thing, other in @shown { thing == other_thing or not label.meets(other) }
+  }
+
+// Shows a thing's label, in place of any that it had, unless that would overlap another.
+fn Labels.offer(edit self, thing: Thing, label: Label) -> Bool {
+  if @shown.any((other_thing, other) => other_thing != thing and label.meets(other)) {
+    return false
+  }
+
+  @shown[thing] = label
+  true
+}
+
+// Something that has a name, and the places where that may go, best first.
+pub data Site { thing: Thing, name: Name, length: Text? = none, places: List<Caption> }
+
+// The first have the first pick: the switches where the train reverses, the route's other switches,
+// its destination, the rest of the switches, and the route's tracks.
+pub fn sites_of(yard: Yard, layout: Layout, legs: [Leg]) -> List<Site> {
+  runs = legs.flat_map(leg => leg.move.path)
+  turns = legs.filter(leg => leg.ending == :set_back).map(leg => leg.move.cleared_point())
+  passed = legs.flat_map(leg => leg.move.path[1..].map(run => run.from))
+  points = turns + passed
+  things = points.map(id => Thing.point(id))
+    + runs[max(runs.size - 1, 0)..].map(run => Thing.track(run.track))
+    + yard.points.keys().sorted_by(id => Int(id)).map(id => Thing.point(id))
+    + (runs.map(run => run.track) + yard.track_ids()).map(id => Thing.track(id))
+
+  var seen = Set<Thing>()
+  things.filter_map(thing => match thing {
+    :point(id) if seen.add(thing) and yard.is_switch(id) => some(switch_site(yard, id))
+    :track(id) if seen.add(thing) => some(track_site(yard, layout, id))
+    else => none
+  })
+}
+
+// If there's no room beside a switch, its number goes on it.
+fn switch_site(yard: Yard, id: PointId) -> Site {
+  spots = [figures.badge_of(yard, id), Vector.of(yard.points[id].spot)]
+  places = spots.map(at => Caption { at, anchor: :middle })
+  Site { thing: :point(id), name: yard.points[id].label(), places }
+}
+
+fn track_site(yard: Yard, layout: Layout, id: TrackId) -> Site {
+  track = yard.tracks[id]
+  places = figures.captions_of(yard, layout, id)
+  Site { thing: :track(id), name: track.name, length: "{track.length} m", places }
+}
+
+// As many names as will fit are shown at their smallest. Then each grows toward its usual size, and
+// gains its length, if there's room. So zooming in brings out names that would always collide at
+// that size.
+pub fn Labels.new(sites: [Site], pixels_per_square: F64) -> Labels {
+  least = least_pixels / pixels_per_square
+  var labels = Labels {}, placed = List<(Site, Caption)>()
+  for site in sites {
+    place =
+      site.places.first_where(it => labels.offer(site.thing, site.bare(it, least))) else continue
+    placed.push((site, place))
+  }
+
+  for (site, place) in placed {
+    var size = max(site.usual_size(place), least)
+    while not labels.offer(site.thing, site.full(place, size)) and size > least {
+      size = max(0.9 * size, least)
+    }
+  }
+
+  labels
+}
+
+fn Site.usual_size(self, place: Caption) -> F64 {
+  if @length is none { return switch_size }
+  if place.is_split { split_size } else { track_size }
+}
+
+fn Site.bare(self, place: Caption, size: F64) -> Label {
+  if @length is none { return Label { name: Words.on_plate(@name, size, place.at) } }
+  Label { name: Words.at(@name, size, place.at, share_before(place.anchor)) }
+}
+
+fn Site.full(self, place: Caption, size: F64) -> Label {
+  var label = @bare(place, size)
+  length = @length else return label
+  if place.is_split {
+    below = Vector { ..place.at, y: place.at.y + max(split_gap, 1.5 * size) }
+    return Label { ..label, length: Words.at(length, size, below, 0.5) }
+  }
+
+  // The two stand on one line, which is anchored as a whole.
+  rest = lettering.width_of(" {length}", size)
+  start = Vector { ..place.at, x: label.name.box.left - rest * share_before(place.anchor) }
+  end = Vector { ..start, x: start.x + label.name.width + rest }
+  Label { name: Words.at(@name, size, start, 0.0), length: Words.at(length, size, end, 1.0) }
+}
+
+table share_before(anchor: Anchor) -> F64 {
+  :start  => 0.0
+  :middle => 0.5
+  :end    => 1.0
+}
