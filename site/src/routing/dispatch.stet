@@ -1,7 +1,9 @@
 // Plans a whole job, by joining the routes that the search finds with couplings and uncouplings.
 import /site/src/model/cut { CutId, max_vehicles }
 import /site/src/model/parking
+import /site/src/model/track { TrackId }
 import ./job { Job }
+import ./job_rules
 import ./search { Goal, OutOfBudget, Start }
 import ./shunt { Shunt }
 import ./stage { Stage }
@@ -30,11 +32,19 @@ pub fn budget_for(errand: Errand) -> Int {
 }
 
 pub fn plan(job: Job, errand: Errand, goal: Goal) -> Verdict {
+  claim if result is :found(shunt) {
+    identical(shunt.first, Frozen.of(job)) and job_rules.serves(shunt, errand, goal)
+  }
+
   var budget = budget_for(errand)
   plan_within(job, errand, goal, edit budget)
 }
 
 pub fn plan_within(job: Job, errand: Errand, goal: Goal, edit budget: Int) -> Verdict {
+  claim if result is :found(shunt) {
+    identical(shunt.first, Frozen.of(job)) and job_rules.serves(shunt, errand, goal)
+  }
+
   start = Shunt(Frozen.of(job))
   {
     match errand {
@@ -57,6 +67,11 @@ fn move(start: Shunt, goal: Goal, edit budget: Int) -> Verdict {
 }
 
 fn deliver(start: Shunt, wagons: Int, wanted: Goal, edit budget: Int) -> Verdict {
+  proved require start.stages.is_empty()
+  claim if succeeds and result is :found(shunt) {
+    identical(shunt.first, start.first) and job_rules.serves(shunt, :deliver(wagons), wanted)
+  }
+
   all = start.last.train.vehicles.size - 1
   if not 0 < wagons <= all { return :refused(:no_wagons) }
   if start.last.cut().track == wanted.track { return :found(leave(start, wagons)) }
@@ -66,14 +81,30 @@ fn deliver(start: Shunt, wagons: Int, wanted: Goal, edit budget: Int) -> Verdict
   if wagons < all { return :no_route(:going_on) }
 
   var turned = run_round(start, edit budget)
-  for route in search.ways_to_stop(start.last, edit budget) {
-    if route.destination() == goal.track { continue }
-    turned.append(run_round(start.then(Stage.park(route)), edit budget))
+  for stop in stops_short_of(start, goal.track, edit budget) {
+    invariant every shunt in turned { identical(shunt.first, start.first) }
+
+    turned.append(run_round(stop, edit budget))
   }
 
   if turned.is_empty() { return :no_route(:coming_up) }
   there = go_on(turned, goal, true, edit budget) else return :no_route(:going_on)
   :found(leave(there, wagons))
+}
+
+// Each way to park the train on any track but this one.
+fn stops_short_of(start: Shunt, destination: TrackId, edit budget: Int) -> List<Shunt> {
+  claim if succeeds {
+    every shunt in result { identical(shunt.first, start.first) }
+  }
+
+  var stops = List<Shunt>()
+  for route in search.ways_to_stop(start.last, edit budget) {
+    prove identical(route.job, start.last) and route.last_move().couples_to is none
+    if route.destination() != destination { stops.push(start.then(Stage.park(route))) }
+  }
+
+  stops
 }
 
 fn leave(shunt: Shunt, wagons: Int) -> Shunt {
@@ -82,6 +113,10 @@ fn leave(shunt: Shunt, wagons: Int) -> Shunt {
 
 // Each way for the locomotive of a parked train to couple to the other end of its wagons.
 fn run_round(parked: Shunt, edit budget: Int) -> List<Shunt> {
+  claim if succeeds {
+    every shunt in result { identical(shunt.first, parked.first) }
+  }
+
   alone = leave(parked, parked.last.train.vehicles.size - 1)
   routes = search.ways_up_to(alone.last, parking.unused_id(parked.last.yard), edit budget)
   faces_forward = parked.last.cut().faces_forward
@@ -89,10 +124,22 @@ fn run_round(parked: Shunt, edit budget: Int) -> List<Shunt> {
 }
 
 fn coupled(shunt: Shunt, routes: [Route]) -> List<Shunt> {
+  proved require every route in routes { identical(route.job, shunt.last) }
+  claim every longer in result {
+    extends(longer, shunt)
+      and longer.stages[shunt.stages.size].action is :couple(driven)
+      and any route in routes { identical(route, driven) }
+  }
+
   routes.filter_map(route => Stage.couple(route).map(stage => shunt.then(stage)))
 }
 
 fn fetch(start: Shunt, id: CutId, goal: Goal, edit budget: Int) -> Verdict {
+  proved require start.stages.is_empty()
+  claim if succeeds and result is :found(shunt) {
+    identical(shunt.first, start.first) and job_rules.serves(shunt, :fetch(id), goal)
+  }
+
   cut = start.last.yard.cuts[id]
   if cut.has_locomotive() { return :refused(:not_wagons) }
   if start.last.train.vehicles.size + cut.vehicles.size > max_vehicles {
@@ -108,6 +155,12 @@ fn fetch(start: Shunt, id: CutId, goal: Goal, edit budget: Int) -> Verdict {
 
 // The best way to take the train on from any of these shunts, and park it at its destination.
 fn go_on(shunts: [Shunt], goal: Goal, draws_up: Bool, edit budget: Int) -> Shunt? {
+  claim if succeeds and result is some(there) {
+    (any shunt in shunts { extends(there, shunt) })
+      and there.stages.last() is some(last)
+      and job_rules.arrives(last, goal, draws_up)
+  }
+
   starts = shunts.map(it => Start {
     job: it.last,
     reversals: it.reversal_count(),
@@ -116,4 +169,11 @@ fn go_on(shunts: [Shunt], goal: Goal, draws_up: Bool, edit budget: Int) -> Shunt
 
   (origin, route) = try search.best_from(starts, goal, draws_up, edit budget)
   shunts[origin].then(Stage.park(route))
+}
+
+// The one is the other with a stage more.
+spec fn extends(longer: Shunt, shunt: Shunt) -> Bool {
+  identical(longer.first, shunt.first)
+    and longer.stages.size == shunt.stages.size + 1
+    and every i, stage in shunt.stages { identical(longer.stages[i], stage) }
 }

@@ -17,7 +17,14 @@ pub fn JobCard.new(shunt: Shunt) -> JobCard {
   claim result.parts.size == shunt.stages.size
   claim every i, stage in shunt.stages { card_rules.gives(stage, result.parts[i]) }
 
-  JobCard { title: title(shunt), parts: shunt.stages.map(stage => part_for(stage)) }
+  var parts = List<Part>()
+  for at, stage in shunt.stages {
+    invariant parts.size == at and every i in 0..at { card_rules.gives(shunt.stages[i], parts[i]) }
+
+    parts.push(part_for(stage))
+  }
+
+  JobCard { title: title(shunt), parts }
 }
 
 // The card of the route that comes onto the destination.

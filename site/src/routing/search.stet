@@ -120,15 +120,12 @@ pub fn find(job: Job, goal: Goal) -> Outcome {
 // The best route from any of the starts, and that start's index. If the train `draws_up`, it goes
 // on along its destination, and how far depends on the end that it comes in by.
 pub fn best_from(starts: [Start], goal: Goal, draws_up: Bool, edit budget: Int) -> (Size, Route)? {
-  claim if succeeds and result is some((origin, route)) {
-    origin < starts.size
-      and identical(route.job, starts[origin].job)
-      and meets(route, goal)
-      and (not draws_up or rules.goes_all_the_way(route.job, route.last_move()))
-  }
+  claim if succeeds { answers(result, starts, goal, draws_up) }
 
   var frontier = Frontier(starts), best: (Size, Route)? = none, least = (Int.max_value(), 0)
   while frontier.next(edit budget) is some(Candidate { trip, origin, reversals, distance }) {
+    invariant identical(frontier.starts[..], starts) and answers(best, starts, goal, draws_up)
+
     if (reversals, distance) >= least { break }
     if (goal.lead else trip.lead) != trip.lead { continue }
 
@@ -142,6 +139,15 @@ pub fn best_from(starts: [Start], goal: Goal, draws_up: Bool, edit budget: Int) 
   }
 
   best
+}
+
+pub spec fn answers(found: (Size, Route)?, starts: [Start], goal: Goal, draws_up: Bool) -> Bool {
+  if found is some((origin, route)) {
+    origin < starts.size
+      and identical(route.job, starts[origin].job)
+      and meets(route, goal)
+      and (not draws_up or rules.goes_all_the_way(route.job, route.last_move()))
+  }
 }
 
 // The best route up to a cut for each way in which the train could then be standing.

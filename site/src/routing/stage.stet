@@ -4,6 +4,7 @@ import /site/src/model/cut { Cut, CutId, max_vehicles }
 import /site/src/model/parking
 import ./arrival
 import ./job { Job }
+import ./job_rules
 import ./move { Run, length_of }
 import ./stage_rules
 import ./train { Train }
@@ -21,6 +22,9 @@ pub type Stage {
 
 pub fn Stage.park(take route: Route) -> Stage {
   proved require route.last_move().couples_to is none
+  claim identical(result.before, route.job)
+    and result.action is :park(driven)
+    and identical(driven, route)
 
   var yard = route.job.yard
   arrival.carry_out(edit yard, route) catch _ { panic("a route's own yard never refuses it") }
@@ -51,6 +55,8 @@ pub fn Stage.couple(take route: Route) -> Stage? {
 
 // The index of the run that has the meter which begins this far along a path.
 fn run_under(path: [Run], meters: Int) -> Size {
+  claim result < path.size and meters < length_of(path[..result + 1])
+
   var index: Size = 0
   while length_of(path[..index + 1]) <= meters { index += 1 }
   index
@@ -58,6 +64,10 @@ fn run_under(path: [Run], meters: Int) -> Size {
 
 // Makes a new cut of this many wagons from the rear of a parked train.
 pub fn Stage.uncouple(job: Frozen<Job>, wagons: Int) -> Stage? {
+  claim if result is some(stage) {
+    identical(stage.before, job) and job_rules.leaves(stage, wagons)
+  }
+
   if not job.is_parked() or not 0 < wagons < job.train.vehicles.size { return none }
 
   (front, rear) = job.cut().divided(job.train.vehicles.size - wagons)

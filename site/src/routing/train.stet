@@ -10,7 +10,11 @@ pub data Train {
   runs: List<Run>,          // Some of the train is on each of these.
   start: Int,               // Its tail is this many meters along them,
   lead: End,                // and this end is ahead.
-} where 1 <= vehicles.size <= max_vehicles and runs.size > 0
+}
+  where 1 <= vehicles.size <= max_vehicles
+    and runs.size > 0
+    and start <= runs[0].length
+    and length_of(runs[..runs.size - 1]) <= start + vehicles.sum(vehicle => Int(vehicle.length))
 
 pub fn Train.parked(cut: Cut, track: Track) -> Train {
   claim result.name == cut.name and result.vehicles == cut.vehicles

@@ -214,6 +214,13 @@ pub fn Trip.touch(self, id: CutId) -> Route? {
   past = way.far - @job.train.length()
   move = Move { path: @path, start: @start, lead: @lead, stand, past, couples_to: id }
   if move.distance() < 0 or not @job.is_free(@head(), way) { return none }
+
+  // The head gets as far as the last run, so whatever is on the others is behind the train.
+  prove rules.reach(@job, move) == length_of(@path[..stand]) + way.far
+  prove every i in 0..stand { @job.is_free(@path[i], swept(@path, i, @start)) }
+  prove rules.hits_nothing(@job, move)
+  prove rules.is_safe(@job, move)
+
   Route { job: @job, moves: @moves + [move] }
 }
 
