@@ -100,7 +100,6 @@ fn stops_short_of(start: Shunt, destination: TrackId, edit budget: Int) -> List<
 
   var stops = List<Shunt>()
   for route in search.ways_to_stop(start.last, edit budget) {
-    prove identical(route.job, start.last) and route.last_move().couples_to is none
     if route.destination() != destination { stops.push(start.then(Stage.park(route))) }
   }
 

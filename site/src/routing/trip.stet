@@ -129,8 +129,22 @@ fn Trip.reverse(self, stand: Size) -> Trip? {
   // The new tail is where the old head stopped.
   prove start == length_of(move.path) - move.stop() - @job.train.length()
   prove rules.sets_back(@job, move, back, start, @lead.other())
+  proof one_more_is_sound(@job, @moves, move)
 
   Trip { job: @job, moves: @moves + [move], path: back, start, lead: @lead.other() }
+}
+
+// A safe move that begins where the others left the train is sound along with them.
+proof fn one_more_is_sound(job: Job, moves: [Move], move: Move) {
+  require rules.are_sound(job, moves) and rules.is_safe(job, move)
+  require if moves.last() is some(last) {
+    rules.sets_back(job, last, move.path, move.start, move.lead)
+  } else {
+    rules.sets_off(job, move.path, move.start, move.lead)
+      and rules.misses_parked_tail(job, move.path, move.start)
+  }
+
+  claim rules.are_sound(job, moves + [move])
 }
 
 // A whole track that's free one way is free the other.
@@ -217,7 +231,6 @@ pub fn Trip.touch(self, id: CutId) -> Route? {
 
   // The head gets as far as the last run, so whatever is on the others is behind the train.
   prove rules.reach(@job, move) == length_of(@path[..stand]) + way.far
-  prove every i in 0..stand { @job.is_free(@path[i], swept(@path, i, @start)) }
   prove rules.hits_nothing(@job, move)
   prove rules.is_safe(@job, move)
 
