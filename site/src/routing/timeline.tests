@@ -1,0 +1,57 @@
+import /site/src/drawing/figures
+import /site/src/drawing/layout { Layout }
+import /site/src/model/vector { Vector }
+import /site/src/model/yard { Yard }
+import ./dispatch { Errand }
+import ./random_yards { passing_yard, train }
+import ./search { Goal }
+
+// Where each vehicle is drawn, in order of number. The train is on the leg, if there is one.
+fn picture(yard: Yard, layout: Layout, on: (Leg, Int)? = none) -> List<(u32, Vector)> {
+  var cars = List<figures.Car>()
+  for id, cut in yard.cuts {
+    if id == train and on is some((leg, tail)) {
+      cars += figures.cars_on(
+        layout,
+        leg.job.train.vehicles,
+        leg.move.path,
+        F64(tail),
+        leg.move.lead,
+      )
+    } else {
+      cars += figures.parked_cars(yard, layout, cut)
+    }
+  }
+
+  cars.map(car => (car.vehicle.number, car.pose.at)).sorted_by(it => it.0)
+}
+
+fn look_alike(a: [(u32, Vector)], b: [(u32, Vector)]) -> Bool {
+  a.map(it => it.0) == b.map(it => it.0)
+    and List.filled_by(a.size, i => a[i].1.distance_to(b[i].1)).all(gap => gap < 0.001)
+}
+
+test "no vehicle jumps or vanishes as a job is played, or when it's marked as done" {
+  set_time_limit(120s)
+  var changes = 0
+  for seed in 0..300 {
+    yard = passing_yard(seed)
+    layout = Layout(yard)
+    all = Errand.deliver(yard.cuts[train].vehicles.size - 1)
+    for errand in yard.cuts.keys().map(id => Errand.fetch(id)) + [all] {
+      for track in yard.tracks.keys() {
+        :found(shunt) = dispatch.plan(Job(yard, train), errand, Goal { track }) else continue
+        var shown = picture(yard, layout)
+        for leg in legs_of(shunt) {
+          expect look_alike(picture(leg.job.yard, layout, on: (leg, leg.move.start)), shown)
+          shown = picture(leg.job.yard, layout, on: (leg, leg.move.stop()))
+          if leg.ending is :couple | :uncouple { changes += 1 }
+        }
+
+        expect look_alike(picture(shunt.last.yard, layout), shown)
+      }
+    }
+  }
+
+  expect changes >= 1000
+}
