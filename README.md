@@ -5,7 +5,7 @@ reversal. It has no server, and keeps its yard in the browser. It's written in S
 experimental.
 
     stet run --watch    # serves it at http://127.0.0.1:8080
-    stet test           # many of the page's tests need Chromium
+    stet test           # the page's tests need Chromium
     stet prove
     stet release        # writes the site to site/dist
 
@@ -21,7 +21,7 @@ says whether uncoupled wagons can be left where they stand, or have to be cleare
 **Deliver or fetch wagons.** Deliver leaves some or all of a train's wagons at the destination, and
 Fetch couples to a cut and takes it there. One card gives the whole job, with where to couple and
 uncouple, and the train's order afterwards. Marking it as done is one step for Undo. If there's no
-route, the page says which part can't be done.
+route, the page says which part can't be done. For a Fetch, you can click the wagons on the schematic.
 
 **Edit the yard.** Lay track by dragging. Where three tracks meet there's a switch, and you can
 choose any of them as its toe. Enter the real lengths, mark the quays, park wagons and make up
@@ -54,6 +54,9 @@ yard becomes unreadable, only the newer is offered, and discarding it discards t
 - Setting off after coupling or uncoupling isn't a reversal. Every other rule of a route holds, for
   the train as it's then made up. The best job has the fewest reversals, and then the fewest meters,
   over all that the locomotive does.
+- Choosing another job goes back to its usual end first, and choosing another train goes back to all
+  its wagons. Once a Deliver or a Fetch is marked as done, the page says so until you ask again or
+  change the yard.
 - A card warns that the locomotive will be shut in if it leads wagons onto a destination with a
   buffer stop or parked vehicles ahead. Those may be beyond a joint, but not beyond a switch.
 
@@ -91,8 +94,11 @@ yard becomes unreadable, only the newer is offered, and discarding it discards t
 - No line of the card begins with a switch's number, which would read as a step. The number stays
   with the word before it, unless the two are too long for one line.
 - The names of tracks and switches on the schematic are at least 9 pixels high. Where they'd collide,
-  some are left out until you zoom in, and the route's switches are kept first.
-- The search stops after 20,000 positions, and then says that a route may still exist.
+  some are left out until you zoom in. The switches where the train reverses are kept first, then the
+  route's other switches, and then its destination. A track's length is only given if there's room.
+  A printout has the names that fit the screen.
+- The search stops after 20,000 positions, or 60,000 over all the parts of a Deliver or a Fetch, and
+  then says that a route may still exist. The search for remedies gets as many again.
 - No two tracks have the same name, whatever its case, and nor do two switches. The editor also
   refuses a name that differs only in blanks, invisible marks or how an accent was typed.
 - Cuts may share a name. If they share a track too, the advice gives a vehicle's number as well.
@@ -111,13 +117,28 @@ Of every **route** that the search returns ([rules.stet](site/src/routing/rules.
 - It reverses only on the toe side of a switch, where its whole length fits clear of that switch and
   of parked wagons, and it sets back onto the other branch.
 - It never runs into parked wagons, or passes a switch that they block, however many tracks away
-  they stand.
+  they stand. It only stops against a cut to couple to it, and then wagons first or as a lone
+  locomotive.
 - If it passes a switch or a joint twice in one move, its own tail has cleared it first. The same
   goes for one that it was parked just beyond, and comes round to on a loop.
-- The first move starts where the train is parked, and each other one starts where the last stopped,
-  with the other end leading. Each move goes forward.
-- The route is for the train that was asked about, and ends with all of it on the chosen track. If
-  one end was asked for, that end arrives first.
+- The first move starts where the train stands, along the rails that it's on. Each other one starts
+  where the last stopped, with the other end leading. Each move goes forward, except that a train may
+  couple without moving.
+- A route to a destination is for the train that was asked about, and ends with all of it on the
+  chosen track. If one end was asked for, that end arrives first.
+
+Of every **job** ([stage_rules.stet](site/src/routing/stage_rules.stet),
+[shunt.stet](site/src/routing/shunt.stet) and [job_rules.stet](site/src/routing/job_rules.stet)):
+
+- It's made of such routes, couplings and uncouplings, and each begins as the last left the yard.
+- No vehicle is lost or doubled, and nothing moves but the train. That keeps its name, and its
+  locomotive stays at its front.
+- A coupling is to the cut that the train stopped against, which has no locomotive. Its wagons go
+  behind the train in their own order, beginning with the one that was touched.
+- An uncoupling moves and reorders nothing.
+- The job ends with the train parked on its destination. A Fetch has coupled to the chosen cut and no
+  other. A Deliver ends by leaving as many wagons as were asked for. Unless it only uncouples, it has
+  first come in with the right end leading, up to the clearance short of a cut or the track's end.
 
 Of the **wagons' order** ([coupling.stet](site/src/routing/coupling.stet)):
 
@@ -132,6 +153,8 @@ Of every **move card** ([card_rules.stet](site/src/routing/card_rules.stet)):
   in that move.
 - It names the end that leads in the last move as arriving first, and lists the vehicles in coupled
   order from that end.
+- A job's card has all that for each of its routes. It gives each coupling and uncoupling in its turn,
+  with the two vehicles that it's between and the train's order afterwards, and gives no others.
 
 Of a move that's **marked as done** ([arrival.stet](site/src/routing/arrival.stet)):
 
@@ -155,6 +178,11 @@ browser is checked for these at run time:
 - No more than three tracks meet at a point, and if it has a toe, that's one of them.
 - No two tracks have the same name, and nor do two switches.
 
+Of the **names on the schematic** ([labels.stet](site/src/drawing/labels.stet)):
+
+- The boxes that are set aside for two names never overlap. That the letters keep to their boxes is
+  only tested.
+
 Of a **saved yard that can't be read** ([app.stet](site/src/app.stet) and
 [salvage.stet](site/src/state/salvage.stet)):
 
@@ -169,11 +197,16 @@ are these:
 - That a route is found if there is one, and that it's the best, and so that no switch is blocked
   needlessly. The search is compared with a slow model, which moves a meter at a time, on 20,000
   random yards with clearances of 1 to 50 m, for every destination and each end first.
+- The same for Deliver and Fetch, on 6,000 random yards. That covers when a run-round is used, and
+  that it's to the wagons' other end. Move's choice among routes that tie is pinned on 3,000.
+- That a tangle of 50 tracks is searched in full. Its time was measured by hand with `stet profile`,
+  and is about a tenth of a second.
 - That left and right are as they're drawn, that the switches under a reversing train still lie as it
   needs them, and the tracks that the card says it stops on. A simulated crew drives by the card
-  alone in 8,000 random yards. The card's totals, room and other words have worked examples.
+  alone in 8,000 random yards, and works over 40,000 jobs by it, with no switch changed under a train.
+  The card's totals, room, warning and other words have worked examples.
 - The advice when there's no route. Each remedy is followed to the letter in 1,500 random yards, and
-  has to open one. The cause that it gives has worked examples.
+  has to open one. So is each for a Deliver or a Fetch, in 800. The cause that it gives has worked examples.
 - That an unreadable yard stays on offer, that its file is exact, and that saving or discarding it
   leaves the yard on show alone. Random sessions mix those with edits, reloads and a full storage.
 - That the editor refuses names that only look the same.
@@ -186,12 +219,16 @@ are these:
   switches. The guess at a joint or an end has worked examples.
 - That an edit to a cut's vehicles gives it the right ones, and is only refused if there's no room.
 - Everything that's drawn, including the card, the names on it and where its lines break, and all
-  the controls.
+  the controls. That takes in Play, Undo, and the size and choice of the schematic's names.
 
 ## The code
 
 In site/src, model/ has the yard and its edits, routing/ has the rules and the search, and drawing/
 has the geometry. None of those has any state. state/ and views/ make the page from them.
+
+In routing/, a `Job` is one train as it stands in a yard, and a `Route` takes it to a stop or up to a
+cut. A `Stage` is a route or an uncoupling, with the `Job` before and after. What the foreman calls a
+job is asked for as an `Errand`, and dispatch.stet answers with a `Shunt`, which is a row of stages.
 
 The page uses Stet's look, data table, sortable list, undo, gestures, file button, icons, tabs, menus,
 dialogs, toasts, tooltips and shortcuts. It leaves out:
