@@ -21,7 +21,7 @@ says whether uncoupled wagons can be left where they stand, or have to be cleare
 **Deliver or fetch wagons.** Deliver leaves some or all of a train's wagons at the destination, and
 Fetch couples to a cut and takes it there. One card gives the whole job, with where to couple and
 uncouple, and the train's order afterwards. Marking it as done is one step for Undo. If there's no
-route, the page says which part can't be done. For a Fetch, you can click the wagons on the schematic.
+route, the page says which part can't be done. Wagons to fetch can be clicked on the schematic.
 
 **Edit the yard.** Lay track by dragging. Where three tracks meet there's a switch, and you can
 choose any of them as its toe. Enter the real lengths, mark the quays, park wagons and make up
@@ -206,7 +206,8 @@ are these:
   alone in 8,000 random yards, and works over 40,000 jobs by it, with no switch changed under a train.
   The card's totals, room, warning and other words have worked examples.
 - The advice when there's no route. Each remedy is followed to the letter in 1,500 random yards, and
-  has to open one. So is each for a Deliver or a Fetch, in 800. The cause that it gives has worked examples.
+  has to open one. So is each for a Deliver or a Fetch, in 800. The cause that it gives has worked
+  examples.
 - That an unreadable yard stays on offer, that its file is exact, and that saving or discarding it
   leaves the yard on show alone. Random sessions mix those with edits, reloads and a full storage.
 - That the editor refuses names that only look the same.

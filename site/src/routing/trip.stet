@@ -131,7 +131,10 @@ fn Trip.reverse(self, stand: Size) -> Trip? {
   prove rules.sets_back(@job, move, back, start, @lead.other())
   proof one_more_is_sound(@job, @moves, move)
 
-  Trip { job: @job, moves: @moves + [move], path: back, start, lead: @lead.other() }
+  moves = @moves + [move]
+  prove rules.are_sound(@job, moves)
+
+  Trip { job: @job, moves, path: back, start, lead: @lead.other() }
 }
 
 // A safe move that begins where the others left the train is sound along with them.
