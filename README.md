@@ -21,7 +21,8 @@ says whether uncoupled wagons can be left where they stand, or have to be cleare
 **Deliver or fetch wagons.** Deliver leaves some or all of a train's wagons at the destination, and
 Fetch couples to a cut and takes it there. One card gives the whole job, with where to couple and
 uncouple, and the train's order afterwards. Marking it as done is one step for Undo. If there's no
-route, the page says which part can't be done. Wagons to fetch can be clicked on the schematic.
+route, the page says which part can't be done. Wagons to fetch can be clicked on the schematic. To
+add delivered wagons to those that are on the destination, choose "Couple on to what's there".
 
 **Edit the yard.** Lay track by dragging. Where three tracks meet there's a switch, and you can
 choose any of them as its toe. Enter the real lengths, mark the quays, park wagons and make up
@@ -45,6 +46,15 @@ yard becomes unreadable, only the newer is offered, and discarding it discards t
   **run-round**. The train stays where it's parked, or stops as a Move would on any track but the
   destination. That may be the track that it set off from. The locomotive goes alone to the wagons'
   other end, and meanwhile they count as parked.
+- Deliver can **couple on** to what's there. That's off at first, and is offered when something is
+  parked on the destination and the train isn't. Elsewhere it has no effect, but is remembered. The
+  train goes on until it touches the first parked vehicle, couples, and uncouples the wagons that
+  it's to leave. They join that cut, which keeps its name and the way that it faces, and nothing that
+  was standing there moves. The train needs its length and one clearance on the destination. The job
+  is the best that ends this way, with a run-round only if there's no such job without one.
+- Coupling on keeps the rules of any coupling. The wagons arrive first, the cut has no locomotive,
+  and the whole train and the cut have no more than 40 vehicles between them. If it can't be done,
+  the page says why, and offers no remedy that would leave nothing to couple to.
 - **Fetch** comes up to either end of a cut that has no locomotive, wagons first, until they touch.
   They may be touching already, even across a joint or a switch. The longer train keeps its name, and
   goes on as in a Move, to any track but the cut's own. More than 40 vehicles are refused.
@@ -96,7 +106,8 @@ yard becomes unreadable, only the newer is offered, and discarding it discards t
 - The names of tracks and switches on the schematic are at least 9 pixels high. Where they'd collide,
   some are left out until you zoom in. The switches where the train reverses are kept first, then the
   route's other switches, and then its destination. A track's length is only given if there's room.
-  A printout has the names that fit the screen.
+  No name or length covers a parked vehicle: a name stands further from its track, or is left out.
+  Flags and vehicles' numbers stay small until you zoom in, and a printout has the screen's names.
 - The search stops after 20,000 positions, or 60,000 over all the parts of a Deliver or a Fetch, and
   then says that a route may still exist. The search for remedies gets as many again.
 - No two tracks have the same name, whatever its case, and nor do two switches. The editor also
