@@ -107,7 +107,7 @@ pub spec fn gives(stage: Stage, part: Part) -> Bool {
       and written.steps.size == route.moves.size
       and (every i, move in route.moves { describes(route.job, move, written.steps[i]) })
       and announces(route.job.train.vehicles, route.arriving_end(), written)
-    :uncouple(_) => part.route is none
+    :uncouple(_) | :leave_joined(_) => part.route is none
   })
     and if stage.action is :park(_) {
       part.coupling is none

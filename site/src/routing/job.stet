@@ -1,5 +1,5 @@
 // One train in a yard, and what that train may do there.
-import /site/src/model/cut { Cut, CutId }
+import /site/src/model/cut { Cut, CutId, max_vehicles }
 import /site/src/model/yard { Yard }
 import ./fouling { Gap }
 import ./move { Run, Span, length_of }
@@ -37,6 +37,10 @@ pub fn Job.is_parked(self) -> Bool { @train == Train.parked(@cut(), @yard.tracks
 
 // To stop beyond a switch, the train needs its own length and the clearance at each end.
 pub fn Job.room_needed(self) -> Int { @train.length() + 2 * @yard.clearance }
+
+pub fn Job.can_couple_to(self, cut: Cut) -> Bool {
+  not cut.has_locomotive() and @train.vehicles.size + cut.vehicles.size <= max_vehicles
+}
 
 // Whether nothing but the train itself is parked on this part of a run.
 pub fn Job.is_free(self, run: Run, part: Span) -> Bool {
@@ -76,7 +80,9 @@ pub fn Job.room_in(self, berth: [Run]) -> Int {
   length_of(berth[..berth.size - 1]) + free
 }
 
-pub fn Job.first_parked(self, run: Run) -> Cut? {
+pub fn Job.first_parked(self, run: Run) -> Cut? { @yard.cuts[try @first_parked_id(run)] }
+
+pub fn Job.first_parked_id(self, run: Run) -> CutId? {
   parked = @yard.cuts_on(run.track).filter(id => id != @train_id)
-  @yard.cuts[try parked.min_by(id => run.span_of(@yard.cuts[id]).near)]
+  parked.min_by(id => run.span_of(@yard.cuts[id]).near)
 }

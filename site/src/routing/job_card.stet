@@ -53,6 +53,7 @@ fn part_for(stage: Stage) -> Part {
     :park(route) => Part { route: Card(route), coupling: none }
     :couple(route) => Part { route: Card(route), coupling: couple(stage) }
     :uncouple(id) => Part { route: none, coupling: uncouple(stage, stage.after.yard.cuts[id]) }
+    :leave_joined(id) => Part { route: none, coupling: uncouple(stage, stage.after.yard.cuts[id]) }
   }
 }
 
@@ -71,10 +72,10 @@ fn couple(stage: Stage) -> Coupling {
 
 fn uncouple(stage: Stage, left: Cut) -> Coupling {
   kept = stage.after.train.vehicles
-  wagons = listed(left.vehicles.map(vehicle => vehicle.title()))
+  wagons = stage.before.train.vehicles[kept.size..].map(vehicle => vehicle.title())
   Coupling {
-    action: "Uncouple between {kept[kept.size - 1].title()} and {left.vehicles[0].title()}",
-    place: "Leave {wagons} on {stage.after.yard.tracks[left.track].name}, as {left.name}.",
+    action: "Uncouple between {kept[kept.size - 1].title()} and {wagons[0]}",
+    place: "Leave {listed(wagons)} on {stage.after.yard.tracks[left.track].name}, as {left.name}.",
     order: kept,
   }
 }

@@ -1,7 +1,7 @@
 // A move takes a train in one direction, from one stop to the next.
 import json { Json }
 import /site/src/model/cut { Cut, CutId, Vehicle, covers }
-import /site/src/model/track { PointId, Track, TrackId, TrackLength }
+import /site/src/model/track { Name, PointId, Track, TrackId, TrackLength }
 
 // A stretch of rails, in meters from the start of a run or a path.
 pub data Span { near: Int, far: Int }
@@ -36,6 +36,16 @@ pub fn Run.span_of(self, cut: Cut) -> Span {
 // The vehicles of a cut that's on this track, in the order that the run comes to them.
 pub fn Run.order_of(self, cut: Cut) -> List<Vehicle> {
   if @is_forward == cut.faces_forward { cut.vehicles.reversed() } else { cut.vehicles }
+}
+
+// The cut that the run comes to this many meters along, and whose vehicles it meets in this order.
+pub fn Run.cut_at(self, near: Int, name: Name, order: [Vehicle], faces_forward: Bool) -> Cut {
+  claim result.name == name and result.track == @track and result.faces_forward == faces_forward
+  claim @span_of(result).near == near and @order_of(result) == order
+
+  vehicles = if @is_forward == faces_forward { order.reversed() } else { order }
+  cut = Cut { name, vehicles, track: @track, offset: 0, faces_forward }
+  Cut { ..cut, offset: if @is_forward { near } else { @length - near - cut.length() } }
 }
 
 pub fn length_of(path: [Run]) -> Int { path.sum(run => Int(run.length)) }

@@ -138,6 +138,14 @@ pub spec fn goes_all_the_way(job: Job, move: Move) -> Bool {
     })
 }
 
+// The train stops against a cut on this track, with its tail at least the clearance along it.
+pub spec fn is_pushed_up(job: Job, move: Move, track: TrackId) -> Bool {
+  move.couples_to is not none
+    and move.berth() is [run]
+    and run.track == track
+    and move.past >= job.yard.clearance
+}
+
 // Whatever is parked on the path is behind the train when it sets off, or beyond its reach.
 pub spec fn hits_nothing(job: Job, move: Move) -> Bool {
   every i, run in move.path {

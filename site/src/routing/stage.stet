@@ -1,6 +1,6 @@
 // A stage is one part of a job: a route to a stop or to a coupling, or an uncoupling. These
 // functions are the only way to make one.
-import /site/src/model/cut { Cut, CutId, max_vehicles }
+import /site/src/model/cut { Cut, CutId }
 import /site/src/model/parking
 import ./arrival
 import ./job { Job }
@@ -10,7 +10,8 @@ import ./stage_rules
 import ./train { Train }
 import ./trip { Route }
 
-pub type Action = park(Route) | couple(Route) | uncouple(wagons: CutId)
+// To `leave_joined` is to uncouple just after a coupling, and leave that cut longer than it was.
+pub type Action = park(Route) | couple(Route) | uncouple(wagons: CutId) | leave_joined(CutId)
 
 pub type Stage {
   pub readonly before: Frozen<Job>,
@@ -36,9 +37,7 @@ pub fn Stage.couple(take route: Route) -> Stage? {
   (job, last) = (copy route.job, copy route.last_move())
   id = try last.couples_to
   cut = job.yard.cuts[id]
-  if cut.has_locomotive() or job.train.vehicles.size + cut.vehicles.size > max_vehicles {
-    return none
-  }
+  if not job.can_couple_to(cut) { return none }
 
   vehicles = job.train.vehicles + last.berth()[0].order_of(cut)
 
@@ -83,9 +82,33 @@ pub fn Stage.uncouple(job: Frozen<Job>, wagons: Int) -> Stage? {
   Stage { before: job, action: :uncouple(id), after: Frozen.of(Job(yard, job.train_id)) }
 }
 
+// Parks a train that has just coupled to a cut and is wholly on its track. That cut stays where it
+// was, and gains this many of the train's own wagons.
+pub fn Stage.leave_joined(coupling: Stage, wagons: Int) -> Stage? {
+  :couple(route) = coupling.action else return none
+  id = try route.last_move().couples_to
+  (job, standing) = (copy coupling.after, route.job.yard.cuts[id])
+  (train, kept) = (job.train, route.job.train.vehicles.size - wagons)
+  [run] = train.runs else return none
+  if wagons <= 0 or kept <= 0 { return none }
+
+  front = run.cut_at(train.start, train.name, train.vehicles[..kept], not run.is_forward)
+  near = train.start + front.length()
+  joined = run.cut_at(near, standing.name, train.vehicles[kept..], standing.faces_forward)
+  var yard = job.yard
+  {
+    yard.put_cut(job.train_id, front)
+    yard.put_cut(id, joined)
+  } catch _ {
+    panic("the parts of a train fit where all of it did")
+  }
+
+  Stage { before: job, action: :leave_joined(id), after: Frozen.of(Job(yard, job.train_id)) }
+}
+
 pub fn Stage.route(self) -> read Route? {
   match @action {
     :park(route) | :couple(route) => route
-    :uncouple(_) => none
+    :uncouple(_) | :leave_joined(_) => none
   }
 }

@@ -78,10 +78,27 @@ spec fn uncouples(before: Job, id: CutId, after: Job) -> Bool {
     and leaves_the_rest(before, after, id)
 }
 
+// The same for a train that stands wagons first where it coupled. What it leaves may face either way.
+spec fn leaves_joined(before: Job, id: CutId, after: Job) -> Bool {
+  [run] = before.train.runs else return false
+  front = after.cut()
+  rear = after.yard.cuts.get(id) else return false
+  before.train.lead == :rear
+    and after.is_parked()
+    and not before.yard.cuts.has(id)
+    and front.vehicles + run.order_of(rear) == before.train.vehicles
+    and (front.track, rear.track) == (run.track, run.track)
+    and front.faces_forward != run.is_forward
+    and run.span_of(front).near == before.train.start
+    and run.span_of(rear).near == run.span_of(front).far
+    and leaves_the_rest(before, after, id)
+}
+
 pub spec fn does_just(before: Frozen<Job>, action: Action, after: Job) -> Bool {
   match action {
     :park(route) => identical(route.job, before) and parks(route, after)
     :couple(route) => identical(route.job, before) and couples(route, after)
     :uncouple(id) => uncouples(before, id, after)
+    :leave_joined(id) => leaves_joined(before, id, after)
   }
 }

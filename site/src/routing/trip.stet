@@ -240,6 +240,19 @@ pub fn Trip.touch(self, id: CutId) -> Route? {
   Route { job: @job, moves: @moves + [move] }
 }
 
+// Ends the trip against the first cut on this track, if the train may couple to that, and is then
+// wholly on the track with the clearance behind it.
+pub fn Trip.push_up(self, destination: TrackId) -> Route? {
+  claim if result is some(route) { rules.is_pushed_up(@job, route.last_move(), destination) }
+
+  if @head().track != destination { return none }
+  id = try @job.first_parked_id(@head())
+  route = try @touch(id)
+  if not @job.can_couple_to(@job.yard.cuts[id]) { return none }
+  if route.last_move().past < @job.yard.clearance { return none }
+  route
+}
+
 fn Trip.stop(self, stand: Size, past: Int) -> Move? {
   claim if result is some(made) { rules.is_safe(@job, made) }
 
