@@ -16,7 +16,7 @@ pub fn advise(job: Job, errand: Errand, goal: Goal, hitch: Hitch) -> Advice {
   var trials = Trials { budget: dispatch.budget_for(errand) }
   cause = match errand {
     :move => trials.cause(job, goal)
-    :deliver(wagons) => trials.cause_of_delivery(job, wagons, goal, hitch)
+    :deliver(wagons) | :couple_on(wagons) => trials.cause_of_delivery(job, wagons, goal, hitch)
     :fetch(cut) => trials.cause_of_fetch(job, cut, goal, hitch)
   }
 

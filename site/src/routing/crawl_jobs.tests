@@ -7,7 +7,7 @@ import ./crawl { Meter, explore, is_taken, just_cleared, meters_ahead, meters_of
 import ./dispatch { Errand }
 import ./job { Job }
 import ./move { End }
-import ./random_yards { passing_yard, varied_yard, train }
+import ./random_yards { passing_yard, stocked_yard, varied_yard, train }
 import ./search { Goal }
 
 // Reversals, and then meters.
@@ -98,8 +98,9 @@ fn fetches(yard: Yard, id: CutId) -> Costs {
   best
 }
 
-fn run_rounds(yard: Yard) -> Costs {
-  var best = Costs()
+// Each way that the train can be standing after a run-round, and the track where that was done.
+fn turned_trains(yard: Yard) -> List<(Standing, TrackId)> {
+  var found = List<(Standing, TrackId)>()
   whole = yard.cuts[train]
   for stop in [parked(yard)] + stops(yard, parked(yard)) {
     behind = stop.body.size - whole.vehicles[0].length
@@ -111,12 +112,40 @@ fn run_rounds(yard: Yard) -> Costs {
     divided.remove_cut(train)
     divided.put_cut(CutId(99), Cut { ..whole, vehicles: whole.vehicles[1..], track, offset })
     locomotive = Standing { cost: stop.cost, body: stop.body[behind..] }
-    for turned in couplings(divided, locomotive, true, wagons) {
-      note_arrivals(edit best, yard, turned, true, but: track)
-    }
+    for turned in couplings(divided, locomotive, true, wagons) { found.push((turned, track)) }
+  }
+
+  found
+}
+
+fn run_rounds(yard: Yard) -> Costs {
+  var best = Costs()
+  for (turned, track) in turned_trains(yard) {
+    note_arrivals(edit best, yard, turned, true, but: track)
   }
 
   best
+}
+
+// The cost of each way to push the train up to wagons, so that it's on their track with the
+// clearance behind it.
+fn joinings(yard: Yard, from: Standing) -> List<(TrackId, Cost)> {
+  var found = List<(TrackId, Cost)>()
+  for id, cut in yard.cuts {
+    if id == train or cut.vehicles.any(vehicle => vehicle.kind == :locomotive) { continue }
+    for end in [meters_of(cut), turn(meters_of(cut))] {
+      behind = if end[0].step > 0 {
+        end[0].at
+      } else {
+        yard.tracks[cut.track].length - 1 - end[0].at
+      }
+
+      if behind < from.body.size + yard.clearance { continue }
+      for longer in couplings(yard, from, false, end) { found.push((cut.track, longer.cost)) }
+    }
+  }
+
+  found
 }
 
 fn cost_of(yard: Yard, errand: Errand, goal: Goal) -> Cost? {
@@ -173,6 +202,30 @@ fn compare_deliveries(seed: Int, yard: Yard) -> Int {
   count
 }
 
+// Asks for every number of wagons and every track that has something to couple on to. It counts the
+// jobs without a run-round, and those with one.
+fn compare_joinings(seed: Int, yard: Yard) -> (Int, Int) {
+  all = yard.cuts[train].vehicles.size - 1
+  if all == 0 { return (0, 0) }
+
+  direct = joinings(yard, parked(yard))
+  turned = turned_trains(yard)
+    .flat_map(((standing, track)) => joinings(yard, standing).filter(it => it.0 != track))
+  var counts = (0, 0)
+  for track in Set.of(yard.cuts.map((_, cut) => cut.track)) {
+    if track == yard.cuts[train].track { continue }
+    straight = direct.filter(it => it.0 == track).map(it => it.1).min()
+    round = turned.filter(it => it.0 == track).map(it => it.1).min()
+    if straight is not none { counts.0 += 1 } else if round is not none { counts.1 += 1 }
+    for wagons in 1..=all {
+      cost = if straight is not none or wagons < all { straight } else { round }
+      expect (seed, cost_of(yard, :couple_on(wagons), Goal { track })) == (seed, cost)
+    }
+  }
+
+  counts
+}
+
 test "a Fetch is as good as the model's, for every request" {
   set_time_limit(240s)
   var routes = 0
@@ -192,4 +245,18 @@ test "so is a Deliver, which only runs round if it has to" {
   }
 
   expect turned >= 1500
+}
+
+test "so is a Deliver that couples on" {
+  set_time_limit(240s)
+  var direct = 0, turned = 0
+  for seed in 0..6000 {
+    for yard in [stocked_yard(seed), passing_yard(seed)] {
+      counts = compare_joinings(seed, yard)
+      direct += counts.0
+      turned += counts.1
+    }
+  }
+
+  expect direct >= 2000 and turned >= 150
 }

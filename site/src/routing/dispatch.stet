@@ -4,13 +4,14 @@ import /site/src/model/parking
 import /site/src/model/track { TrackId }
 import ./job { Job }
 import ./job_rules
-import ./search { Goal, OutOfBudget, Start }
+import ./search { Finish, Goal, OutOfBudget, Start }
 import ./shunt { Shunt }
 import ./stage { Stage }
 import ./trip { Route }
 
-// Wagons that are to be delivered are counted from the train's rear.
-pub type Errand = move | deliver(wagons: Int) | fetch(CutId)
+// Wagons that are to be delivered are counted from the train's rear. To `couple_on` is to deliver
+// them into a cut that's standing on the destination.
+pub type Errand = move | deliver(wagons: Int) | couple_on(wagons: Int) | fetch(CutId)
 
 // Why an errand isn't one that can be asked for.
 pub table Objection | reason: Str {
@@ -18,6 +19,8 @@ pub table Objection | reason: Str {
   not_wagons        | "Only wagons that have no locomotive can be fetched."
   same_track        | "Those wagons are on that track already. Choose another destination."
   too_many          | "That would make a train of more than 40 vehicles, and no more than 40 can be coupled together."
+  locomotive_first  | "The locomotive would be between its wagons and those that are there. To couple on, have the wagons arrive first."
+  nothing_to_join   | "The train is there already, or there's nothing to couple on to."
 }
 
 // The part of a job that can't be done: coming up to wagons, or going on to the destination.
@@ -50,6 +53,7 @@ pub fn plan_within(job: Job, errand: Errand, goal: Goal, edit budget: Int) -> Ve
     match errand {
       :move => move(start, goal, edit budget)
       :deliver(wagons) => deliver(start, wagons, goal, edit budget)
+      :couple_on(wagons) => couple_on(start, wagons, goal, edit budget)
       :fetch(cut) => fetch(start, cut, goal, edit budget)
     }
   } catch OutOfBudget(_) {
@@ -77,8 +81,41 @@ fn deliver(start: Shunt, wagons: Int, wanted: Goal, edit budget: Int) -> Verdict
   if start.last.cut().track == wanted.track { return :found(leave(start, wagons)) }
 
   goal = Goal { ..wanted, lead: wanted.lead else :rear }
-  if go_on([start], goal, true, edit budget) is some(there) { return :found(leave(there, wagons)) }
-  if wagons < all { return :no_route(:going_on) }
+  verdict = bring(start, wagons, goal, :draw_up, edit budget)
+  if verdict is :found(there) { :found(leave(there, wagons)) } else { verdict }
+}
+
+// Whether something is parked on this track, and the train isn't.
+pub fn can_couple_on(job: Job, track: TrackId) -> Bool {
+  job.cut().track != track and not job.yard.cuts_on(track).is_empty()
+}
+
+fn couple_on(start: Shunt, wagons: Int, wanted: Goal, edit budget: Int) -> Verdict {
+  proved require start.stages.is_empty()
+  claim if succeeds and result is :found(shunt) {
+    identical(shunt.first, start.first) and job_rules.serves(shunt, :couple_on(wagons), wanted)
+  }
+
+  if not 0 < wagons < start.last.train.vehicles.size { return :refused(:no_wagons) }
+  if not can_couple_on(start.last, wanted.track) { return :refused(:nothing_to_join) }
+  if wanted.lead == :front { return :refused(:locomotive_first) }
+
+  verdict = bring(start, wagons, Goal { ..wanted, lead: :rear }, :push_up, edit budget)
+  :found(there) = verdict else return verdict
+  parting = Stage.leave_joined(there.stages[there.stages.size - 1], wagons)
+  :found(there.then(parting else panic("a train that has pushed up is on one track")))
+}
+
+// Takes a train that has wagons to leave onto its destination, with a run-round if it has to.
+fn bring(start: Shunt, wagons: Int, goal: Goal, finish: Finish, edit budget: Int) -> Verdict {
+  claim if succeeds and result is :found(there) {
+    identical(there.first, start.first)
+      and there.stages.last() is some(last)
+      and job_rules.arrives(last, goal, finish)
+  }
+
+  if go_on([start], goal, finish, edit budget) is some(there) { return :found(there) }
+  if wagons < start.last.train.vehicles.size - 1 { return :no_route(:going_on) }
 
   var turned = run_round(start, edit budget)
   for stop in stops_short_of(start, goal.track, edit budget) {
@@ -88,8 +125,7 @@ fn deliver(start: Shunt, wagons: Int, wanted: Goal, edit budget: Int) -> Verdict
   }
 
   if turned.is_empty() { return :no_route(:coming_up) }
-  there = go_on(turned, goal, true, edit budget) else return :no_route(:going_on)
-  :found(leave(there, wagons))
+  :found(go_on(turned, goal, finish, edit budget) else return :no_route(:going_on))
 }
 
 // Each way to park the train on any track but this one.
@@ -149,15 +185,16 @@ fn fetch(start: Shunt, id: CutId, goal: Goal, edit budget: Int) -> Verdict {
 
   longer = coupled(start, search.ways_up_to(start.last, id, edit budget))
   if longer.is_empty() { return :no_route(:coming_up) }
-  :found(go_on(longer, goal, false, edit budget) else return :no_route(:going_on))
+  :found(go_on(longer, goal, :stop, edit budget) else return :no_route(:going_on))
 }
 
-// The best way to take the train on from any of these shunts, and park it at its destination.
-fn go_on(shunts: [Shunt], goal: Goal, draws_up: Bool, edit budget: Int) -> Shunt? {
+// The best way to take the train on from any of these shunts, and park or couple it at its
+// destination.
+fn go_on(shunts: [Shunt], goal: Goal, finish: Finish, edit budget: Int) -> Shunt? {
   claim if succeeds and result is some(there) {
     (any shunt in shunts { extends(there, shunt) })
       and there.stages.last() is some(last)
-      and job_rules.arrives(last, goal, draws_up)
+      and job_rules.arrives(last, goal, finish)
   }
 
   starts = shunts.map(it => Start {
@@ -166,8 +203,11 @@ fn go_on(shunts: [Shunt], goal: Goal, draws_up: Bool, edit budget: Int) -> Shunt
     distance: it.distance(),
   })
 
-  (origin, route) = try search.best_from(starts, goal, draws_up, edit budget)
-  shunts[origin].then(Stage.park(route))
+  (origin, route) = try search.best_from(starts, goal, finish, edit budget)
+  if finish != :push_up { return shunts[origin].then(Stage.park(route)) }
+  shunts[origin].then(
+    Stage.couple(route) else panic("a train only pushes up to what it can couple to")
+  )
 }
 
 // The one is the other with a stage more.

@@ -189,3 +189,97 @@ test "a tangle of 50 tracks is searched in full for a run-round, on half the bud
     edit budget,
   ) is :no_route(:going_on)
 }
+
+fn cut_in(shunt: Shunt, name: Str) -> Cut { shunt.last.yard.cuts[cut_named(shunt.last.yard, name)] }
+
+fn numbers_from_buffer(shunt: Shunt, track: Str) -> List<Int> {
+  from_buffer(shunt.last.yard, track).map(it => it.0)
+}
+
+test "the Harbor pilot's wagons join the Fish vans, and all five can then be fetched" {
+  yard = Example.harbor.yard()
+  expect ask(yard, "Harbor pilot", :deliver(2), "Cold store") is :no_route(_)
+
+  there = planned(ask(yard, "Harbor pilot", :couple_on(2), "Cold store"))
+  expect cost(there) == (3, 866) and cut_in(there, "Fish vans").length() == 76
+  after = there.last.yard
+  expect from_buffer(after, "Cold store")
+    == [(13, 25), (12, 39), (11, 53), (8, 67), (7, 81), (6, 101)]
+  expect after.cut_ids() == yard.cut_ids()
+
+  back = planned(ask(after, "Harbor pilot", fetching(after, "Fish vans"), "Quay lead"))
+  expect cost(back) == (0, 150) and numbers(back.last.cut()) == [6, 7, 8, 11, 12, 13]
+}
+
+test "its last wagon can join them alone" {
+  shunt = planned(ask(Example.harbor.yard(), "Harbor pilot", :couple_on(1), "Cold store"))
+  expect cost(shunt) == (3, 866)
+  expect cut_in(shunt, "Fish vans").length() == 56 and shunt.last.cut().length() == 32
+}
+
+pub fn harbor_with_vans_at(offset: Int) -> Yard {
+  var yard = Example.harbor.yard()
+  id = cut_named(yard, "Fish vans")
+  yard.put_cut(id, Cut { ..yard.cuts[id], offset })
+  yard
+}
+
+test "to couple on, the train needs its length and one clearance" {
+  expect cost(planned(ask(harbor_with_vans_at(27), "Harbor pilot", :couple_on(2), "Cold store")))
+    == (3, 864)
+  expect ask(harbor_with_vans_at(28), "Harbor pilot", :couple_on(2), "Cold store") is :no_route(_)
+}
+
+test "two tanks join those at the Wagon works, and one Fetch clears it" {
+  yard = Example.oil_terminal.yard()
+  apart = planned(ask(yard, "Fuel train", :deliver(2), "Wagon works"))
+  expect cost(apart) == (1, 262) and apart.last.yard.cuts.size == 3
+
+  there = planned(ask(yard, "Fuel train", :couple_on(2), "Wagon works"))
+  expect cost(there) == (1, 267) and numbers(cut_in(there, "For repair")) == [5, 6, 7, 8]
+  expect numbers_from_buffer(there, "Wagon works")[..4] == [8, 7, 6, 5]
+
+  after = there.last.yard
+  expect cost(planned(ask(after, "Fuel train", fetching(after, "For repair"), "Loading rack")))
+    == (0, 320)
+}
+
+test "the Grain train's locomotive runs round, to couple its wagons on to the Spare flat" {
+  yard = Example.harbor.yard()
+  shunt = planned(ask(yard, "Grain train", :couple_on(4), "East neck"))
+  expect cost(shunt) == (4, 834) and cut_in(shunt, "Spare flat").length() == 77
+  expect shunt.stages[0].after.cut().track == track_named(yard, "Middle road")
+  expect numbers_from_buffer(shunt, "East neck") == [14, 2, 3, 4, 5, 1]
+  expect shunt.last.yard.cut_ids() == yard.cut_ids()
+  expect ask(yard, "Grain train", :couple_on(3), "East neck") is :no_route(_)
+}
+
+test "coupling on is refused behind the locomotive, with no wagons, and with nothing to join" {
+  yard = Example.harbor.yard()
+  expect ask(yard, "Grain train", :couple_on(4), "East neck", lead: :front)
+    is :refused(:locomotive_first)
+  expect ask(yard, "Grain train", :couple_on(0), "East neck") is :refused(:no_wagons)
+  expect ask(yard, "Grain train", :couple_on(4), "Grain quay") is :refused(:nothing_to_join)
+  expect ask(yard, "Harbor pilot", :couple_on(2), "Siding 1") is :refused(:nothing_to_join)
+}
+
+test "wagons aren't coupled on to another train, or so that 41 vehicles are ever coupled" {
+  (first, count, joins) =
+    each((Kind.van, 37, true), (Kind.van, 38, false), (Kind.locomotive, 2, false))
+  var sketch = one_switch(100)
+  quay = track_named(sketch.yard, "Quay")
+  sketch.yard.put_track(quay, Track { ..sketch.yard.tracks[quay], length: 900 })
+  kinds = [first] + List.filled(count - 1, Kind.van)
+  sketch.cut("Vans", kinds, "Quay", 0, faces_forward: each(false, true))
+  expect (ask(sketch.yard, "Train", :couple_on(1), "Quay") is :found(_)) == joins
+}
+
+test "a tangle of 50 tracks is searched in full to couple on, too" {
+  set_time_limit(120s)
+  var yard = tangled_yard(each(0..3), each(1, 100), each(false, true))
+  quay = track_named(yard, "Quay")
+  _ = parking.park(edit yard, :van, quay, 20)
+  var budget = budget_for(:couple_on(3)) / 2
+  job = Job(yard, cut_named(yard, "Train"))
+  expect plan_within(job, :couple_on(3), Goal { track: quay }, edit budget) is :no_route(:going_on)
+}

@@ -204,6 +204,33 @@ pub fn passing_yard(seed: Int) -> Yard {
   yard
 }
 
+// One of those yards, with a short cut on a third of its empty tracks. Some of these are trains.
+// The room at each end of a cut is mostly within a few meters of what the train needs to couple on.
+pub fn stocked_yard(seed: Int) -> Yard {
+  var yard = if seed % 3 == 0 { varied_yard(seed) } else { passing_yard(seed) }
+  var rng = random.new(seed + 1)
+  needed = yard.cuts[train].length() + yard.clearance
+  for n, id in yard.tracks.keys() {
+    if not yard.cuts_on(id).is_empty() or rng.below(3) > 0 { continue }
+    first = if rng.below(5) == 0 { Kind.locomotive } else { Kind.van }
+    vehicles = List.filled_by(1 + rng.below(2), i => {
+      Vehicle {
+        number: u32(100 + 2 * n + i),
+        kind: if i == 0 { first } else { :van },
+        length: 3 + i,
+      }
+    })
+
+    rooms = List.filled_by(2, _ => if rng.below(5) == 0 { 0 } else { needed - 1 + rng.below(5) })
+    faces_forward = rng.below(2) == 0
+    cut = Cut { name: "Stock {n}", vehicles, track: id, offset: rooms[0], faces_forward }
+    yard.put_track(id, Track { ..yard.tracks[id], length: cut.end_offset() + rooms[1] })
+    yard.put_cut(CutId(10 + n), cut)
+  }
+
+  yard
+}
+
 // Fifty tracks, with far more ways round than a real yard has: a line, and links between its
 // points. A track is from `shortest` to 200 m long. In a yard that `can_turn` a train, toes are at
 // random.

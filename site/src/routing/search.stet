@@ -12,6 +12,10 @@ pub const usual_budget = 20_000
 // If `lead` is given, that end of the train has to arrive first.
 pub data Goal { track: TrackId, lead: End? = none }
 
+// On its destination, a train stops as soon as it's clear, or goes on as far as it may, or goes on
+// until it touches the first cut.
+pub type Finish = stop | draw_up | push_up
+
 pub type Outcome = found(Route) | already_there | no_route | gave_up
 
 pub type OutOfBudget {}
@@ -117,20 +121,19 @@ pub fn find(job: Job, goal: Goal) -> Outcome {
   find_within(job, goal, edit budget)
 }
 
-// The best route from any of the starts, and that start's index. If the train `draws_up`, it goes
-// on along its destination, and how far depends on the end that it comes in by.
-pub fn best_from(starts: [Start], goal: Goal, draws_up: Bool, edit budget: Int) -> (Size, Route)? {
-  claim if succeeds { answers(result, starts, goal, draws_up) }
+// The best route from any of the starts, and that start's index. If the train goes on along its
+// destination, how far depends on the end that it comes in by.
+pub fn best_from(starts: [Start], goal: Goal, finish: Finish, edit budget: Int) -> (Size, Route)? {
+  claim if succeeds { answers(result, starts, goal, finish) }
 
   var frontier = Frontier(starts), best: (Size, Route)? = none, least = (Int.max_value(), 0)
   while frontier.next(edit budget) is some(Candidate { trip, origin, reversals, distance }) {
-    invariant identical(frontier.starts[..], starts) and answers(best, starts, goal, draws_up)
+    invariant identical(frontier.starts[..], starts) and answers(best, starts, goal, finish)
 
     if (reversals, distance) >= least { break }
     if (goal.lead else trip.lead) != trip.lead { continue }
 
-    route =
-      (if draws_up { trip.draw_up(goal.track) } else { trip.arrive(goal.track) }) else continue
+    route = finished(trip, goal.track, finish) else continue
     cost = (reversals, starts[origin].distance + route.distance())
     if cost < least {
       least = cost
@@ -141,12 +144,28 @@ pub fn best_from(starts: [Start], goal: Goal, draws_up: Bool, edit budget: Int) 
   best
 }
 
-pub spec fn answers(found: (Size, Route)?, starts: [Start], goal: Goal, draws_up: Bool) -> Bool {
+fn finished(trip: Trip, track: TrackId, finish: Finish) -> Route? {
+  match finish {
+    :stop => trip.arrive(track)
+    :draw_up => trip.draw_up(track)
+    :push_up => trip.push_up(track)
+  }
+}
+
+pub spec fn finishes(route: Route, goal: Goal, finish: Finish) -> Bool {
+  match finish {
+    :stop => meets(route, goal)
+    :draw_up => meets(route, goal) and rules.goes_all_the_way(route.job, route.last_move())
+    :push_up => rules.is_pushed_up(route.job, route.last_move(), goal.track)
+      and (goal.lead is none or goal.lead == route.arriving_end())
+  }
+}
+
+pub spec fn answers(found: (Size, Route)?, starts: [Start], goal: Goal, finish: Finish) -> Bool {
   if found is some((origin, route)) {
     origin < starts.size
       and identical(route.job, starts[origin].job)
-      and meets(route, goal)
-      and (not draws_up or rules.goes_all_the_way(route.job, route.last_move()))
+      and finishes(route, goal, finish)
   }
 }
 
