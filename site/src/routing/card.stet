@@ -24,7 +24,8 @@ pub data Step { direction: Text, distance: Int, settings: List<Setting>, stop: T
 // `order` has the vehicles as they come onto the destination.
 pub data Card { arrival: Text, order: List<Vehicle>, steps: List<Step>, warning: Text? }
 
-pub fn Card.new(route: Route) -> Card {
+// A train that `couples_on` stays where it has coupled, so it needs room there.
+pub fn Card.new(route: Route, couples_on: Bool = false) -> Card {
   claim result.steps.size == route.moves.size
   claim every i, move in route.moves { card_rules.describes(route.job, move, result.steps[i]) }
   claim route.moves.last() is some(last)
@@ -34,7 +35,7 @@ pub fn Card.new(route: Route) -> Card {
   Card {
     arrival: arrival(train, lead),
     order: coupling.passing_order(train.vehicles, lead),
-    steps: route.moves.map(move => step_for(route.job, move)),
+    steps: route.moves.map(move => step_for(route.job, move, couples_on)),
     warning: warning(route),
   }
 }
@@ -72,7 +73,7 @@ fn arrival(train: Train, lead: End) -> Text {
   "The wagons arrive first, led by {train.vehicles[train.vehicles.size - 1].title()}"
 }
 
-fn step_for(job: Job, move: Move) -> Step {
+fn step_for(job: Job, move: Move, couples_on: Bool) -> Step {
   proved require rules.keeps_to_the_rails(job, move.path)
   claim card_rules.describes(job, move, result)
 
@@ -81,7 +82,7 @@ fn step_for(job: Job, move: Move) -> Step {
     distance: move.distance(),
     settings: settings(job, move),
     stop: describe_stop(job, move),
-    room: if move.couples_to is none { describe_room(job, move.berth()) } else { none },
+    room: if move.couples_to is none or couples_on { describe_room(job, move) } else { none },
   }
 }
 
@@ -159,9 +160,11 @@ fn under_train(job: Job, move: Move) -> List<Run> {
   runs
 }
 
-fn describe_room(job: Job, berth: [Run]) -> Text {
+fn describe_room(job: Job, move: Move) -> Text {
+  berth = move.berth()
+  needed = if move.couples_to is none { job.room_needed() } else { job.room_to_couple_on() }
   limit = limit_of(job, berth[berth.size - 1])
-  "Needs {job.room_needed()} m, and has {job.room_in(berth)} m up to {limit}."
+  "Needs {needed} m, and has {job.room_in(berth)} m up to {limit}."
 }
 
 // The first thing that a train comes to on this run.

@@ -100,6 +100,15 @@ spec fn names_the_coupling(stage: Stage, written: Coupling) -> Bool {
     }
 }
 
+// If wagons are left joined to a cut, the card gives that cut as it then stands, from the far end.
+spec fn names_the_joined_cut(stage: Stage, written: Coupling) -> Bool {
+  :leave_joined(id) = stage.action else return written.joined is none
+  written.joined is some(joined)
+    and stage.after.yard.cuts.get(id) is some(cut)
+    and joined.name == cut.name
+    and joined.order == stage.before.train.runs[0].order_of(cut).reversed()
+}
+
 // A stage's part of the card has each of its moves, and says to couple or uncouple just if it does.
 pub spec fn gives(stage: Stage, part: Part) -> Bool {
   (match stage.action {
@@ -112,6 +121,6 @@ pub spec fn gives(stage: Stage, part: Part) -> Bool {
     and if stage.action is :park(_) {
       part.coupling is none
     } else {
-      part.coupling is some(written) and names_the_coupling(stage, written)
+      part.coupling is some(written) and names_the_coupling(stage, written) and names_the_joined_cut(stage, written)
     }
 }

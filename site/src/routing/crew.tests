@@ -13,7 +13,7 @@ import ./dispatch { Errand }
 import ./job { Job }
 import ./job_card { Coupling, JobCard }
 import ./move { End }
-import ./random_yards { passing_yard, train, varied_yard }
+import ./random_yards { passing_yard, stocked_yard, train, varied_yard }
 import ./search { Goal }
 
 // `body` has the meters under the train, from its tail, and `numbers` has the vehicle on each.
@@ -318,4 +318,38 @@ test "a crew that follows a job's card leaves every vehicle just where the page 
   }
 
   expect jobs >= 40_000 and run_rounds >= 500 and over_switches >= 1000 and across_points >= 100
+}
+
+test "so does one that couples on, and what was standing there hasn't moved" {
+  set_time_limit(240s)
+  var jobs = 0, run_rounds = 0
+  for seed in 0..10_000 {
+    yard = stocked_yard(seed)
+    for wagons in 1..yard.cuts[train].vehicles.size {
+      for track in yard.tracks.keys() {
+        :found(shunt) =
+          dispatch.plan(Job(yard, train), :couple_on(wagons), Goal { track }) else continue
+        (written, after) = (JobCard(shunt), shunt.last.yard)
+        var parked = parked_numbers(after)
+        Crew(shunt.last.cut()).mark(edit parked)
+        expect (seed, work(yard, written)) == (seed, parked)
+        expect parked_numbers(yard).all((meter, number) => parked.get(meter) == number)
+        expect after.cut_ids() == yard.cut_ids()
+        expect yard.cuts.all((id, cut) => after.cuts[id].name == cut.name)
+
+        // They walk back from the train's rear, along the cut that it has left.
+        joined = written.parts.last()?.coupling?.joined else panic("it should give the cut")
+        var meter = turn(Crew(shunt.last.cut()).body[..1])[0]
+        for number in joined.order.reversed().flat_map(it => List.filled(it.length, it.number)) {
+          meter.at += meter.step
+          expect parked.get((track, meter.at)) == number
+        }
+
+        jobs += 1
+        if written.parts.size > 2 { run_rounds += 1 }
+      }
+    }
+  }
+
+  expect jobs >= 5000 and run_rounds >= 100
 }

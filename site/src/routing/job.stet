@@ -38,6 +38,9 @@ pub fn Job.is_parked(self) -> Bool { @train == Train.parked(@cut(), @yard.tracks
 // To stop beyond a switch, the train needs its own length and the clearance at each end.
 pub fn Job.room_needed(self) -> Int { @train.length() + 2 * @yard.clearance }
 
+// To couple on, it keeps no clearance ahead.
+pub fn Job.room_to_couple_on(self) -> Int { @train.length() + @yard.clearance }
+
 pub fn Job.can_couple_to(self, cut: Cut) -> Bool {
   not cut.has_locomotive() and @train.vehicles.size + cut.vehicles.size <= max_vehicles
 }

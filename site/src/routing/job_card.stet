@@ -1,12 +1,16 @@
 // What the card tells the crew about a whole job: its routes, and where to couple and uncouple.
 import /site/src/model/cut { Cut, Vehicle }
+import /site/src/model/track { Name }
 import ./card { Card, listed }
 import ./card_rules
 import ./shunt { Shunt }
 import ./stage { Stage }
 
+// A cut that wagons have been coupled on to. Its order is from the far end, as is that of arrival.
+pub data Joined { name: Name, order: List<Vehicle> }
+
 // `order` has the train as it is afterwards, from its locomotive.
-pub data Coupling { action: Text, place: Text, order: List<Vehicle> }
+pub data Coupling { action: Text, place: Text, order: List<Vehicle>, joined: Joined? = none }
 
 // The crew drives the route, if there is one, and then couples or uncouples.
 pub data Part { route: Card?, coupling: Coupling? }
@@ -21,7 +25,7 @@ pub fn JobCard.new(shunt: Shunt) -> JobCard {
   for at, stage in shunt.stages {
     invariant parts.size == at and every i in 0..at { card_rules.gives(shunt.stages[i], parts[i]) }
 
-    parts.push(part_for(stage))
+    parts.push(part_for(stage, shunt.couples_on_at(at)))
   }
 
   JobCard { title: title(shunt), parts }
@@ -35,8 +39,9 @@ pub fn JobCard.last_route(self) -> read Card? {
 pub fn title(shunt: Shunt) -> Text {
   (name, yard) = (shunt.first.train.name, shunt.last.yard)
   destination = yard.tracks[shunt.last.cut().track].name
-  if shunt.stages.last()?.action is some(:uncouple(id)) {
-    return "{name}: deliver {yard.cuts[id].vehicles.size.with_noun("wagon", "wagons")} to {destination}"
+  left = shunt.first.train.vehicles.size - shunt.last.train.vehicles.size
+  if left > 0 {
+    return "{name}: deliver {left.with_noun("wagon", "wagons")} to {destination}"
   }
 
   if shunt.stages.first()?.route()?.last_move().couples_to is some(id) {
@@ -46,14 +51,17 @@ pub fn title(shunt: Shunt) -> Text {
   "{name} to {destination}"
 }
 
-fn part_for(stage: Stage) -> Part {
+fn part_for(stage: Stage, couples_on: Bool) -> Part {
   claim card_rules.gives(stage, result)
 
   match stage.action {
     :park(route) => Part { route: Card(route), coupling: none }
-    :couple(route) => Part { route: Card(route), coupling: couple(stage) }
+    :couple(route) => Part { route: Card(route, couples_on: couples_on), coupling: couple(stage) }
     :uncouple(id) => Part { route: none, coupling: uncouple(stage, stage.after.yard.cuts[id]) }
-    :leave_joined(id) => Part { route: none, coupling: uncouple(stage, stage.after.yard.cuts[id]) }
+    :leave_joined(id) => Part {
+      route: none,
+      coupling: leave_joined(stage, stage.after.yard.cuts[id]),
+    }
   }
 }
 
@@ -77,5 +85,15 @@ fn uncouple(stage: Stage, left: Cut) -> Coupling {
     action: "Uncouple between {kept[kept.size - 1].title()} and {wagons[0]}",
     place: "Leave {listed(wagons)} on {stage.after.yard.tracks[left.track].name}, as {left.name}.",
     order: kept,
+  }
+}
+
+fn leave_joined(stage: Stage, cut: Cut) -> Coupling {
+  order = stage.before.train.vehicles[stage.after.train.vehicles.size..].reversed()
+  track = stage.after.yard.tracks[cut.track].name
+  Coupling {
+    ..uncouple(stage, cut),
+    place: "Leave the {order.size} wagons coupled together on {track}, as {cut.name}.",
+    joined: Joined { name: cut.name, order },
   }
 }

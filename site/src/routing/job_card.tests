@@ -50,3 +50,30 @@ test "a delivery warns only if the locomotive leads, and says which wagons it st
     is none
   expect JobCard(planned(ask(sketch.yard, "Train", :deliver(1), "Siding"))).last_route() is none
 }
+
+test "a card for coupling on gives the room, the coupling, the uncoupling and the joined cut" {
+  written =
+    JobCard(planned(ask(Example.harbor.yard(), "Harbor pilot", :couple_on(1), "Cold store")))
+  expect written.title == "Harbor pilot: deliver 1 wagon to Cold store"
+  expect last_stops(written) == ["Stop on Cold store, touching Van 11."]
+  expect written.last_route()?.steps.last()?.room == "Needs 51 m, and has 53 m up to Fish vans."
+  expect couplings(written) == [
+    "Couple Van 8 to Van 11. Do it on Cold store. 6 7 8 11 12 13",
+    "Uncouple between Flat 7 and Van 8. Leave the 4 wagons coupled together on Cold store, as Fish vans. 6 7",
+  ]
+  expect written.parts[1].coupling?.joined?.order.map(it => it.title())
+    == ["Van 13", "Van 12", "Van 11", "Van 8"]
+}
+
+test "after a run-round, only the coupling at the destination has its room given" {
+  written = JobCard(planned(ask(Example.harbor.yard(), "Grain train", :couple_on(4), "East neck")))
+  expect written.title == "Grain train: deliver 4 wagons to East neck"
+  expect written.parts.filter_map(part => part.coupling?.action) == [
+    "Uncouple between Locomotive 1 and Hopper 2",
+    "Couple Locomotive 1 to Tank 5",
+    "Couple Hopper 2 to Flat 14",
+    "Uncouple between Locomotive 1 and Tank 5",
+  ]
+  expect written.parts[2].route?.steps.last()?.room is none
+  expect written.parts[3].route?.steps.last()?.room == "Needs 74 m, and has 80 m up to Spare flat."
+}

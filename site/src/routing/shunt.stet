@@ -30,3 +30,8 @@ pub fn Shunt.reversal_count(self) -> Int {
 }
 
 pub fn Shunt.distance(self) -> Int { @stages.sum(stage => stage.route()?.distance() else 0) }
+
+// Whether the stage that has this index couples to a cut only to leave wagons with it.
+pub fn Shunt.couples_on_at(self, index: Size) -> Bool {
+  @stages.get(index + 1)?.action is some(:leave_joined(_))
+}
