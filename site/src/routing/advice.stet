@@ -1,13 +1,13 @@
 // When there's no route, finds out why by searching again with one thing changed.
-import /site/src/model/cut { Cut, CutId, Vehicle }
+import /site/src/model/cut { Cut, CutId, Vehicle, max_vehicles }
 import /site/src/model/parking
-import /site/src/model/track { as_read }
+import /site/src/model/track { Track, as_read }
 import /site/src/model/yard { Yard }
-import ./card { listed }
+import ./card { landmark, listed }
 import ./dispatch { Errand, Hitch }
 import ./job { Job }
 import ./move { Run }
-import ./search { Goal }
+import ./search { Goal, Start }
 import ./trip { Route }
 
 pub data Advice { cause: Text, remedies: List<Text> }
@@ -16,15 +16,16 @@ pub fn advise(job: Job, errand: Errand, goal: Goal, hitch: Hitch) -> Advice {
   var trials = Trials { budget: dispatch.budget_for(errand) }
   cause = match errand {
     :move => trials.cause(job, goal)
-    :deliver(wagons) | :couple_on(wagons) => trials.cause_of_delivery(job, wagons, goal, hitch)
+    :deliver(wagons) => trials.cause_of_delivery(job, wagons, goal, hitch)
+    :couple_on(wagons) => trials.cause_of_coupling_on(job, wagons, goal, hitch)
     :fetch(cut) => trials.cause_of_fetch(job, cut, goal, hitch)
   }
 
   // A shorter train would be without the very wagons that are to be delivered.
   remedies = [
     trials.clear_the_way(job, errand, goal),
-    if errand is :deliver(wagons) {
-      trials.leave_all(job, wagons, goal)
+    if errand is :deliver(_) | :couple_on(_) {
+      trials.leave_all(job, errand, goal)
     } else {
       trials.shorten(job, errand, goal)
     },
@@ -42,6 +43,7 @@ type Trials { budget: Int }
 fn Trials.works(edit self, job: Job, errand: Errand, goal: Goal) -> Bool {
   // Looking for a run-round is slow, and hardly ever helps a train that can't get there at all.
   if errand is :deliver(_) and not @can_get_there(job, goal) { return false }
+  if errand is :couple_on(_) and not @can_push_up(job, goal) { return false }
   dispatch.plan_within(job, errand, goal, edit @budget) is :found(_)
 }
 
@@ -49,21 +51,34 @@ fn Trials.can_get_there(edit self, job: Job, goal: Goal) -> Bool {
   search.find_within(job, Goal { track: goal.track }, edit @budget) is :found(_)
 }
 
-fn Trials.cause(edit self, job: Job, goal: Goal) -> Text {
-  track = job.yard.tracks[goal.track]
-  need = "the train needs {job.room_needed()} m"
-  either_end = Goal { track: goal.track }
-  alone = without(job, job.yard.cuts.keys())
-
-  if track.length < job.room_needed() {
-    return "{track.name} is {track.length} m long, and {need}."
+// Whether the train could couple on as it stands, or if it faced the other way.
+fn Trials.can_push_up(edit self, job: Job, goal: Goal) -> Bool {
+  other_way = Cut { ..job.cut(), faces_forward: not job.cut().faces_forward }
+  starts = [job, with_cut(job, job.train_id, other_way)].map(it => Start { job: Frozen.of(it) })
+  found = search.best_from(starts, Goal { track: goal.track }, :push_up, edit @budget) catch _ {
+    return false
   }
 
-  if @can_get_there(job, goal) { return other_end_first }
+  found is not none
+}
+
+fn Trials.cause(edit self, job: Job, goal: Goal) -> Text {
+  track = job.yard.tracks[goal.track]
+  if track.length < job.room_needed() {
+    return "{track.name} is {track.length} m long, and the train needs {job.room_needed()} m."
+  }
+
+  if @can_get_there(job, goal) { other_end_first } else { @cause_on_the_way(job, goal) }
+}
+
+// Why a train can't get onto a track that's long enough for it.
+fn Trials.cause_on_the_way(edit self, job: Job, goal: Goal) -> Text {
+  either_end = Goal { track: goal.track }
+  alone = without(job, job.yard.cuts.keys())
   if @can_get_there(alone, goal) { return in_the_way }
 
   if search.find_within(shrunk(alone), either_end, edit @budget) is :found(route) {
-    return "{tight_spot(alone, route)}, and {need}."
+    return "{tight_spot(alone, route)}, and the train needs {job.room_needed()} m."
   }
 
   if @budget <= 0 {
@@ -79,15 +94,72 @@ fn Trials.cause_of_delivery(edit self, job: Job, wagons: Int, goal: Goal, hitch:
   }
 
   end = if goal.lead == :front { "wagons" } else { "locomotive" }
-  run_round = if wagons < job.train.vehicles.size - 1 {
+  "The train can get there, but only with its {end} first. {why_no_run_round(job, wagons, hitch)}"
+}
+
+fn why_no_run_round(job: Job, wagons: Int, hitch: Hitch) -> Text {
+  if wagons < job.train.vehicles.size - 1 {
     "The locomotive may only run round if all the wagons are to be left."
   } else if hitch == :coming_up {
     "There's nowhere for the locomotive to run round its wagons."
   } else {
     "The locomotive can run round its wagons, but can't then take them there."
   }
+}
 
-  "The train can get there, but only with its {end} first. {run_round}"
+fn Trials.cause_of_coupling_on(edit self, job: Job, wagons: Int, goal: Goal, hitch: Hitch) -> Text {
+  if @can_push_up(job, goal) {
+    only = "The train can reach the wagons that are there, but only with its locomotive first."
+    return "{only} {why_no_run_round(job, wagons, hitch)}"
+  }
+
+  track = job.yard.tracks[goal.track]
+  ways_in = [true, false]
+    .map(is_forward => Run.of(goal.track, track, is_forward))
+    .filter(run => not job.yard.is_dead_end(run.from))
+  bars = ways_in.filter_map(run => bar_to_coupling_on(job, run))
+  if bars is [first, second] {
+    return if first == second { first } else { "{first} {second}" }
+  }
+
+  if bars is [bar] {
+    return if ways_in.size == 1 {
+      bar
+    } else {
+      "{bar} The train can't get to the track's other end."
+    }
+  }
+
+  // There's room to couple on, even if the track is too short for a Move.
+  var yard = job.yard
+  yard.put_track(goal.track, Track {
+    ..track,
+    length: max(track.length, job.room_needed()),
+  }) catch _ {
+    panic("a track can always be made longer")
+  }
+
+  why = @cause_on_the_way(Job(yard, job.train_id), goal)
+  "The train can't reach the wagons that are there with either end first. {why}"
+}
+
+// What would keep a train that came in by this run from coupling on.
+fn bar_to_coupling_on(job: Job, run: Run) -> Text? {
+  cut = try job.first_parked(run)
+  name = name_on_track(job.yard, cut)
+  if cut.has_locomotive() {
+    return "{name} has a locomotive, so wagons can't be coupled on to it."
+  }
+
+  count = job.train.vehicles.size + cut.vehicles.size
+  if count > max_vehicles {
+    return "The train and {name} have {count} vehicles, and no more than {max_vehicles} can be coupled together."
+  }
+
+  (room, need) = (job.room_in([run]), job.room_to_couple_on())
+  if room >= need { return none }
+  (track, entrance) = (job.yard.tracks[run.track].name, landmark(job.yard, run.from))
+  "{track} has {room} m from {entrance} up to {name}, and the train needs {need} m."
 }
 
 fn Trials.cause_of_fetch(edit self, job: Job, id: CutId, goal: Goal, hitch: Hitch) -> Text {
@@ -128,9 +200,10 @@ pub fn name_on_track(yard: Yard, cut: Cut) -> Text {
   if alike > 1 { "{cut.name} (with {cut.vehicles[0].title()})" } else { cut.name }
 }
 
-fn Trials.leave_all(edit self, job: Job, wagons: Int, goal: Goal) -> Text? {
+fn Trials.leave_all(edit self, job: Job, errand: Errand, goal: Goal) -> Text? {
   all = job.train.vehicles.size - 1
-  if wagons == all or not @works(job, :deliver(all), goal) { return none }
+  with_all = if errand is :couple_on(_) { Errand.couple_on(all) } else { Errand.deliver(all) }
+  if errand == with_all or not @works(job, with_all, goal) { return none }
   "Deliver all {all} wagons, so that the locomotive may run round them."
 }
 

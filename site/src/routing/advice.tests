@@ -1,8 +1,9 @@
+import /site/src/model/cut { Kind }
 import /site/src/model/examples { Example }
 import /site/src/model/sketch { Sketch, cut_named, track_named }
-import ./dispatch { harbor_with_spur }
+import ./dispatch { harbor_with_spur, harbor_with_vans_at }
 import ./move { End }
-import ./random_yards { passing_yard, train, varied_yard }
+import ./random_yards { passing_yard, stocked_yard, train, varied_yard }
 import ./yards { job_in, one_switch, with_loop }
 
 fn advice_for(sketch: Sketch, track: Str) -> Advice {
@@ -204,4 +205,97 @@ test "every remedy for a Deliver or a Fetch opens a route too" {
   }
 
   expect given.size == 5 and given.all((_, count) => count >= 40)
+}
+
+test "if there's too little room to couple on, the wagons to couple to aren't to be cleared" {
+  advice = advice_on(harbor_with_vans_at(28), "Harbor pilot", :couple_on(2), "Cold store")
+  expect advice.cause
+    == "Cold store has 50 m from switch 8 up to Fish vans, and the train needs 51 m."
+  expect advice.remedies.is_empty()
+}
+
+test "coupling on may call for all the wagons, so that the locomotive can run round" {
+  only = "The train can reach the wagons that are there, but only with its locomotive first."
+  advice = advice_on(Example.harbor.yard(), "Grain train", :couple_on(3), "East neck")
+  expect advice.cause
+    == "{only} The locomotive may only run round if all the wagons are to be left."
+  expect advice.remedies == ["Deliver all 4 wagons, so that the locomotive may run round them."]
+  expect advice_on(harbor_with_spur(21), "Grain train", :couple_on(4), "East neck").cause
+    == "{only} There's nowhere for the locomotive to run round its wagons."
+}
+
+test "a train that stands in front of the wagons to couple to has to be cleared" {
+  var sketch = one_switch(100)
+  sketch.cut("Vans", [:van], "Quay", 0)
+  sketch.cut("Pilot", [:locomotive], "Quay", 20)
+  advice = advice_on(sketch.yard, "Train", :couple_on(2), "Quay")
+  expect advice.cause == "Pilot has a locomotive, so wagons can't be coupled on to it."
+  expect advice.remedies == ["Clear Pilot off Quay."]
+}
+
+test "the whole train counts toward the 40 vehicles that can be coupled" {
+  var sketch = one_switch(900)
+  sketch.cut("Vans", List.filled(38, Kind.van), "Neck", 300)
+  expect advice_on(sketch.yard, "Train", :couple_on(1), "Neck").cause
+    == "The train and Vans have 41 vehicles, and no more than 40 can be coupled together."
+}
+
+test "each end of a through track has its own reason" {
+  var sketch = one_switch(100)
+  sketch.track("Beyond", (20, 0), (30, 0), 100)
+  sketch.cut("Vans", [:van], "Neck", 10)
+  near = "Neck has 10 m from switch 1 up to Vans, and the train needs 57 m."
+  expect advice_on(sketch.yard, "Train", :couple_on(2), "Neck").cause
+    == "{near} The train can't get to the track's other end."
+
+  sketch.cut("Pilot", [:locomotive], "Neck", 80)
+  expect advice_on(sketch.yard, "Train", :couple_on(2), "Neck").cause
+    == "{near} Pilot has a locomotive, so wagons can't be coupled on to it."
+}
+
+test "a track that's too short for a Move isn't blamed if there's room to couple on" {
+  part = "The train can't reach the wagons that are there with either end first."
+  var sketch = one_switch(100)
+  sketch.yard.clearance = 20
+  quay = track_named(sketch.yard, "Quay")
+  sketch.yard.put_track(quay, Track { ..sketch.yard.tracks[quay], length: 86 })
+  sketch.cut("Vans", [:van], "Quay", 0)
+  expect dispatch.plan(job_in(sketch), :couple_on(2), Goal { track: quay }) is :found(_)
+
+  sketch.cut("Flat", [:flat], "Neck", 80)
+  advice = advice_on(sketch.yard, "Train", :couple_on(2), "Quay")
+  expect advice.cause == "{part} {in_the_way}" and advice.remedies == ["Clear Flat off Neck."]
+}
+
+test "a neck that's too short is named when coupling on, as it is for a Move" {
+  var sketch = one_switch(61)
+  sketch.cut("Vans", [:van], "Quay", 0)
+  expect advice_on(sketch.yard, "Train", :couple_on(2), "Quay").cause
+    .ends_with("either end first. Switch 1 has 61 m to reverse in, and the train needs 62 m.")
+}
+
+test "every remedy for coupling on opens a route that couples on" {
+  set_time_limit(240s)
+  var given = Map<Text, Int>()
+  for seed in 0..3000 {
+    yard = stocked_yard(seed)
+    all = yard.cuts[train].vehicles.size - 1
+    for errand in [Errand.couple_on(1), Errand.couple_on(all)] {
+      for track in yard.tracks.keys() {
+        goal = Goal { track }
+        :no_route(hitch) = dispatch.plan(Job(yard, train), errand, goal) else continue
+        for remedy in advise(Job(yard, train), errand, goal, hitch).remedies {
+          is_new_errand = remedy.starts_with("Deliver all {all} wagons")
+          results = if is_new_errand { List.filled(1, yard) } else { followed(yard, remedy) }
+          asked = if is_new_errand { Errand.couple_on(all) } else { errand }
+          works = results.size > 0
+            and results.all(it => dispatch.plan(Job(it, train), asked, goal) is :found(_))
+          expect (seed, remedy, works) == (seed, remedy, true)
+          given.get_or_insert(remedy.cut(' ').0, 0) += 1
+        }
+      }
+    }
+  }
+
+  expect given.size == 2 and given.all((_, count) => count >= 20)
 }

@@ -172,7 +172,7 @@ fn limit_of(job: Job, run: Run) -> Text {
   job.first_parked(run).map(cut => "{cut.name}") else landmark(job.yard, run.to)
 }
 
-fn landmark(yard: Yard, point: PointId) -> Text {
+pub fn landmark(yard: Yard, point: PointId) -> Text {
   if yard.is_switch(point) { return "switch {yard.points[point].label()}" }
   if yard.is_dead_end(point) { "the buffer stop" } else { "the joint" }
 }

@@ -19,7 +19,7 @@ pub table Objection | reason: Str {
   not_wagons        | "Only wagons that have no locomotive can be fetched."
   same_track        | "Those wagons are on that track already. Choose another destination."
   too_many          | "That would make a train of more than 40 vehicles, and no more than 40 can be coupled together."
-  locomotive_first  | "The locomotive would be between its wagons and those that are there. To couple on, have the wagons arrive first."
+  locomotive_first  | "Wagons can't be coupled on if the locomotive arrives first, since it would be in between."
   nothing_to_join   | "The train is there already, or there's nothing to couple on to."
 }
 
