@@ -26,6 +26,7 @@ data Request is Json {
   kind: JobKind = :move,
   to_leave: Int? = none,  // If this is none, all the wagons are delivered.
   to_fetch: CutId? = none,
+  couples_on: Bool = false,
 }
 
 live request = storage.slot("request", Request {})
@@ -65,8 +66,17 @@ pub live lead = if @kind == :deliver {
   @request.value.lead
 }
 
+pub live can_couple_on = @kind == :deliver
+  and @work is some(job)
+  and @destination is some(track)
+  and dispatch.can_couple_on(job, track)
+
+// The choice is kept while it isn't offered, but has no effect.
+pub live couples_on = @can_couple_on and @request.value.couples_on
+
 pub live errand = match @kind {
   :move => some(Errand.move)
+  :deliver if @couples_on => some(Errand.couple_on(@to_leave))
   :deliver => some(Errand.deliver(@to_leave))
   :fetch => @to_fetch.map(id => Errand.fetch(id))
 }
@@ -105,6 +115,7 @@ pub fn choose_kind(chosen: JobKind) {
 pub fn choose_destination(id: TrackId) { ask(it => it.destination = id) }
 pub fn choose_lead(end: End?) { ask(it => it.lead = end) }
 pub fn choose_to_fetch(id: CutId) { ask(it => it.to_fetch = id) }
+pub fn choose_to_couple_on(is_on: Bool) { ask(it => it.couples_on = is_on) }
 
 pub fn choose_to_leave(count: Int) {
   is_all = count == @wagon_count

@@ -21,7 +21,8 @@ pub view Help() {
       </p>
       <p>
         "Move takes a whole train somewhere. Deliver leaves its wagons there, and if it has to, "
-        "the locomotive runs round them on the way. Fetch couples to parked wagons first."
+        "the locomotive runs round them on the way. It can also couple them on to wagons that are "
+        "there already. Fetch couples to parked wagons first."
       </p>
       <h3>"Keys"</h3>
       <p>"On the schematic, the arrows move a cursor and Enter clicks. Zoom with +, - and 0."</p>

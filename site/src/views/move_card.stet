@@ -108,6 +108,12 @@ view CouplingRow(coupling: Coupling, meters: F64, children: view()) {
       <div class="afterwards">
         "The train is then" <Order label="Order afterwards" vehicles={coupling.order}/>
       </div>
+      if coupling.joined is some(joined) {
+        <div class="afterwards joined">
+          <span><Phrases text="From the far end, {joined.name} is then"/></span>
+          <Order label="Order of the joined cut" vehicles={joined.order}/>
+        </div>
+      }
     </div>
   </li>
 }

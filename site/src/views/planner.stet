@@ -88,6 +88,7 @@ view Request(train: CutId) {
     </label>
     <Destination/>
     if plan.kind == :deliver and plan.wagon_count > 0 { <ToLeave train={train}/> }
+    if plan.can_couple_on { <CoupleOn/> }
     if plan.kind == :fetch and plan.to_fetch is some(chosen) { <ToFetch chosen={chosen}/> }
     <div class="choice">
       <span id="arrival">"Arriving first"</span>
@@ -132,6 +133,13 @@ view ToLeave(train: CutId) {
         </option>
       }
     </select>
+  </label>
+}
+
+view CoupleOn() {
+  <label class="whole-row">
+    <input type="checkbox" role="switch" checked={plan.couples_on} on.change={plan.choose_to_couple_on(checked)}/>
+    "Couple on to what's there"
   </label>
 }
 
