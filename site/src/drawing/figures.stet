@@ -6,7 +6,7 @@ import /site/src/model/wiring
 import /site/src/model/yard { Yard }
 import /site/src/routing/coupling
 import /site/src/routing/move { End, Run }
-import /site/src/routing/timeline { Leg }
+import /site/src/routing/timeline { Ending, Leg }
 import ./curve { Curve, Pose }
 import ./labels { Labels }
 import ./layout { Layout, pose_of }
@@ -43,27 +43,28 @@ pub fn stand_of(layout: Layout, leg: Leg) -> List<Vector> {
   layout.trace(leg.move.path, F64(leg.move.stop()), F64(leg.move.stop() + leg.job.train.length()))
 }
 
-pub const flag_width = 3.7
 pub const flag_height = 0.9
+
+pub fn flag_width(ending: Ending) -> F64 { if ending == :couple_on { 6.2 } else { 3.7 } }
 
 // Each move's flag goes below the place where it ends, and below any flag or name that's there.
 pub fn flags_of(layout: Layout, legs: [Leg], names: Labels) -> List<Vector> {
-  var flags = List<Vector>()
+  var flags = List<Vector>(), boxes = List<Box>()
   for leg in legs {
     pose = Curve.through(stand_of(layout, leg)).pose(0.5)
     gap = 1.1 + 1.3 * pose.heading.y.abs()
     var at = pose.beside(if is_upright(pose) { gap } else { -gap })
-    while is_covered(at, flags, names) { at.y += 0.5 }
+    width = flag_width(leg.ending)
+    while is_covered(Box.around(at, width, flag_height), boxes, names) { at.y += 0.5 }
     flags.push(at)
+    boxes.push(Box.around(at, width, flag_height))
   }
 
   flags
 }
 
-fn is_covered(at: Vector, flags: [Vector], names: Labels) -> Bool {
-  box = Box.around(at, flag_width, flag_height)
-  flags.any(flag => box.meets(Box.around(flag, flag_width, flag_height)))
-    or names.shown.any((_, label) => label.covers(box))
+fn is_covered(box: Box, flags: [Box], names: Labels) -> Bool {
+  flags.any(flag => box.meets(flag)) or names.shown.any((_, label) => label.covers(box))
 }
 
 // Whether a pose's left is up the screen. One that points straight down counts too.

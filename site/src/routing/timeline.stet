@@ -8,6 +8,7 @@ pub table Ending | label: Str {
   set_back       | "Reverse"
   couple         | "Couple"
   uncouple       | "Uncouple"
+  couple_on      | "Couple, uncouple"
   arrive         | "Arrive"
 }
 
@@ -22,6 +23,8 @@ pub fn legs_of(shunt: Shunt) -> List<Leg> {
     for i, move in route.moves {
       ending = if i < route.reversal_count() {
         Ending.set_back
+      } else if shunt.couples_on_at(index) {
+        Ending.couple_on
       } else if move.couples_to is not none {
         Ending.couple
       } else if shunt.stages.get(index + 1)?.action is some(:uncouple(_)) {

@@ -3,7 +3,7 @@ import /site/src/drawing/layout { Layout }
 import /site/src/model/vector { Vector }
 import /site/src/model/yard { Yard }
 import ./dispatch { Errand }
-import ./random_yards { passing_yard, train }
+import ./random_yards { passing_yard, stocked_yard, train }
 import ./search { Goal }
 
 // Where each vehicle is drawn, in order of number. The train is on the leg, if there is one.
@@ -31,6 +31,16 @@ fn look_alike(a: [(u32, Vector)], b: [(u32, Vector)]) -> Bool {
     and List.filled_by(a.size, i => a[i].1.distance_to(b[i].1)).all(gap => gap < 0.001)
 }
 
+fn expect_no_jumps(shunt: Shunt, layout: Layout) {
+  var shown = picture(shunt.first.yard, layout)
+  for leg in legs_of(shunt) {
+    expect look_alike(picture(leg.job.yard, layout, on: (leg, leg.move.start)), shown)
+    shown = picture(leg.job.yard, layout, on: (leg, leg.move.stop()))
+  }
+
+  expect look_alike(picture(shunt.last.yard, layout), shown)
+}
+
 test "no vehicle jumps or vanishes as a job is played, or when it's marked as done" {
   set_time_limit(120s)
   var changes = 0
@@ -41,17 +51,28 @@ test "no vehicle jumps or vanishes as a job is played, or when it's marked as do
     for errand in yard.cuts.keys().map(id => Errand.fetch(id)) + [all] {
       for track in yard.tracks.keys() {
         :found(shunt) = dispatch.plan(Job(yard, train), errand, Goal { track }) else continue
-        var shown = picture(yard, layout)
-        for leg in legs_of(shunt) {
-          expect look_alike(picture(leg.job.yard, layout, on: (leg, leg.move.start)), shown)
-          shown = picture(leg.job.yard, layout, on: (leg, leg.move.stop()))
-          if leg.ending is :couple | :uncouple { changes += 1 }
-        }
-
-        expect look_alike(picture(shunt.last.yard, layout), shown)
+        expect_no_jumps(shunt, layout)
+        changes += legs_of(shunt).count(leg => leg.ending is :couple | :uncouple)
       }
     }
   }
 
   expect changes >= 1000
+}
+
+test "nor does one when wagons are coupled on" {
+  set_time_limit(120s)
+  var jobs = 0
+  for seed in 0..1000 {
+    yard = stocked_yard(seed)
+    errand = Errand.couple_on(yard.cuts[train].vehicles.size - 1)
+    for track in yard.tracks.keys() {
+      :found(shunt) = dispatch.plan(Job(yard, train), errand, Goal { track }) else continue
+      expect_no_jumps(shunt, Layout(yard))
+      expect legs_of(shunt).last()?.ending == :couple_on
+      jobs += 1
+    }
+  }
+
+  expect jobs >= 300
 }

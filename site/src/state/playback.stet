@@ -1,6 +1,7 @@
 // A rehearsal of the route on the schematic. It never changes the yard.
 import /site/src/model/cut { CutId }
 import /site/src/routing/timeline
+import ./document
 import ./editor
 import ./plan
 
@@ -15,6 +16,16 @@ pub live move_index = @progress?.index
 
 // Once the train has set off, this has the vehicles as they're coupled and parked for now.
 pub live under_way = if @traveled > 0.0 { plan.legs.get(@move_index else 0) } else { none }
+
+// At the very end of a job that couples on, the train has coupled and uncoupled again.
+pub live has_coupled_on = @traveled == @total and plan.legs.last()?.ending == :couple_on
+
+// The cuts as they're parked for now. A train that's under way is where it last was.
+pub live cuts = if @has_coupled_on and plan.shunt is some(shunt) {
+  shunt.last.yard.cuts
+} else {
+  @under_way?.job.yard.cuts else document.yard.cuts
+}
 
 task rewind {
   restart on plan.legs, editor.mode

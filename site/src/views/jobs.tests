@@ -307,3 +307,25 @@ test "a Deliver that an older page saved doesn't couple on" {
   expect text_of(tab, ".summary") == "From Arrival road · 1 reversal · 267 m"
   expect text_of(tab, ".coupling h3").starts_with("Couple Tank 6 to Tank 7")
 }
+
+test "Play ends with the wagons coupled on, and the locomotive uncoupled" {
+  set_time_limit(120s)
+  tab = open_tab("/")
+  ask_to_couple_on(tab, "Grain train, 69 m", "East neck")
+  expect text_of(tab, ".flag").ends_with(" | 6 Couple | 7 Couple, uncouple")
+  tab.type("Meters traveled", "833")
+  expect cars_of(tab, "Spare flat") == "14" and cars_of(tab, "Grain train") == "1 | 5 | 4 | 3 | 2"
+  expect text_of(tab, ".readout") == "Move 7 of 7 · Wagons first"
+
+  tab.set_frame_rate(20)
+  tab.click("Play")
+  expect becomes_true(30s, () => tab.value("Meters traveled") == "834")
+  expect cars_of(tab, "Spare flat") == "14 | 2 | 3 | 4 | 5" and cars_of(tab, "Grain train") == "1"
+  expect text_of(tab, ".readout") == "Move 7 of 7 · Couple, uncouple"
+  expect text_of(tab, ".coupling.current h3")
+    == "Couple Hopper 2 to Flat 14 | Uncouple between Locomotive 1 and Tank 5"
+
+  rehearsed = places(tab)
+  tab.click(leave_them)
+  expect places(tab) == rehearsed
+}

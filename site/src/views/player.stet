@@ -27,7 +27,11 @@ pub view Player() {
     if playback.move_index is some(index) and plan.legs.get(index) is some(leg) {
       <span class="readout">
         <b>"Move {index + 1} of {plan.legs.size}"</b>
-        " · {card.direction(leg.job.train, leg.move.lead)}"
+        if playback.has_coupled_on {
+          " · {leg.ending.label}"
+        } else {
+          " · {card.direction(leg.job.train, leg.move.lead)}"
+        }
       </span>
     }
   </div>

@@ -27,9 +27,10 @@ pub view RouteLine(legs: [Leg]) {
 
 // A numbered flag marks the place where each move ends.
 pub view StopFlags(legs: [Leg]) {
-  (width, height) = (figures.flag_width * square, figures.flag_height * square)
+  height = figures.flag_height * square
 
   for i, at in figures.flags_of(document.drawn, legs, camera.names) key i {
+    width = figures.flag_width(legs[i].ending) * square
     <g class="flag" transform="translate({coordinates(at)})">
       <rect x={-width / 2.0} y={-height / 2.0} width={width} height={height} rx="9"/>
       <text>"{i + 1} {legs[i].ending.label}"</text>

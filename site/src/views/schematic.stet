@@ -57,10 +57,8 @@ pub view Schematic() {
 
 // The chosen train is wherever the rehearsal has got to, and everything else is where it's parked.
 view Stock() {
-  cuts = playback.under_way?.job.yard.cuts else document.yard.cuts
-
-  for id, cut in cuts key Int(id) {
-    if plan.train == id and playback.under_way is some(leg) {
+  for id, cut in playback.cuts key Int(id) {
+    if plan.train == id and not playback.has_coupled_on and playback.under_way is some(leg) {
       <Moving leg={leg}/>
     } else {
       <Cars name={cut.name} cars={figures.parked_cars(document.yard, document.drawn, cut)}/>
