@@ -15,6 +15,22 @@ import ./lettering { Box }
 // Its pose faces the front of its cut, and its length is in grid squares.
 pub data Car { vehicle: Vehicle, pose: Pose, length: F64 }
 
+// This takes in a car's outline. Its number needs as much each way, however short the car is.
+const car_half_width = 0.41
+
+// Two rectangles are apart if there's a gap between them in the direction of one of their sides.
+pub fn Car.meets(self, box: Box) -> Bool {
+  (width, height) = (box.right - box.left, box.bottom - box.top)
+  between = Vector { x: box.left + width / 2.0, y: box.top + height / 2.0 }.minus(@pose.at)
+  (along, across) = (@pose.heading, Vector { x: -@pose.heading.y, y: @pose.heading.x })
+  [Vector { x: 1.0, y: 0.0 }, Vector { x: 0.0, y: 1.0 }, along, across].all(way => {
+    of_box = (width * way.x.abs() + height * way.y.abs()) / 2.0
+    of_car = max(@length / 2.0, car_half_width) * way.dot(along).abs()
+      + car_half_width * way.dot(across).abs()
+    between.dot(way).abs() < of_box + of_car
+  })
+}
+
 // Coupled vehicles whose tail is this many meters along a path.
 pub fn cars_on(
   layout: Layout,
@@ -45,7 +61,9 @@ pub fn stand_of(layout: Layout, leg: Leg) -> List<Vector> {
 
 pub const flag_height = 0.9
 
-pub fn flag_width(ending: Ending) -> F64 { if ending == :couple_on { 6.2 } else { 3.7 } }
+pub fn flag_width(ending: Ending) -> F64 {
+  if ending == :couple_on { 6.2 } else { 3.7 }
+}
 
 // Each move's flag goes below the place where it ends, and below any flag or name that's there.
 pub fn flags_of(layout: Layout, legs: [Leg], names: Labels) -> List<Vector> {
@@ -72,8 +90,13 @@ fn is_upright(pose: Pose) -> Bool { pose.heading.x + 0.01 * pose.heading.y > 0.0
 
 pub type Anchor = start | middle | end
 
-// A caption that's split has the name above the track, and the length below it.
-pub data Caption { at: Vector, anchor: Anchor, is_split: Bool = false }
+// A caption that's split has the name above the track, and the length below it. `away` is
+// the direction in which it may be moved, to keep it off a vehicle.
+pub data Caption { at: Vector, away: Vector, anchor: Anchor, is_split: Bool = false }
+
+pub fn Caption.beside(rails: Vector, at: Vector, anchor: Anchor) -> Caption {
+  Caption { at, away: at.minus(rails).unit(), anchor }
+}
 
 const squares_per_letter = 0.3
 
@@ -85,18 +108,17 @@ pub fn captions_of(yard: Yard, layout: Layout, id: TrackId) -> List<Caption> {
   gap = if is_upright(pose) { -0.92 } else { 0.92 }
   (above, below) = (pose.beside(gap), pose.beside(-gap))
   if pose.heading.y.abs() > 0.3 {
-    return [above, below].map(at => Caption {
-      at,
-      anchor: if at.x > pose.at.x { :start } else { :end },
-    })
+    return [above, below].map(
+      at => Caption.beside(pose.at, at, if at.x > pose.at.x { :start } else { :end })
+    )
   }
 
   // The track's length and a gap at each end take about eight more letters.
   width = F64(yard.tracks[id].name.char_count() + 8) * squares_per_letter
   if width > curve.length {
     return [
-      Caption { at: above, anchor: :middle, is_split: true },
-      Caption { at: below, anchor: :middle },
+      Caption { ..Caption.beside(pose.at, above, :middle), is_split: true },
+      Caption.beside(pose.at, below, :middle),
     ]
   }
 
@@ -106,10 +128,8 @@ pub fn captions_of(yard: Yard, layout: Layout, id: TrackId) -> List<Caption> {
     neighbors.any(other => layout.curves[other].nearest(letter).distance < 0.6)
   })
 
-  (if is_crowded { [below, above] } else { [above, below] }).map(at => Caption {
-    at,
-    anchor: :middle,
-  })
+  places = if is_crowded { [below, above] } else { [above, below] }
+  places.map(at => Caption.beside(pose.at, at, :middle))
 }
 
 // A switch's number goes on the side that its branches lean away from.

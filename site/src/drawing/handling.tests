@@ -177,7 +177,8 @@ test "after any edits, each route can be written out, drawn and carried out" (st
         expect JobCard(shunt).last_route() is some(card)
           and card.steps.all(step => step.distance > 0)
         legs = timeline.legs_of(shunt)
-        names = Labels(labels.sites_of(yard, layout, legs), 8.0)
+        parked = yard.cuts.values().flat_map(cut => figures.parked_cars(yard, layout, cut))
+        names = Labels(labels.sites_of(yard, layout, legs), parked, 8.0)
         expect figures.flags_of(layout, legs, names).all(at => at.length().is_finite())
         expect shunt.last.cut().track == track
       }

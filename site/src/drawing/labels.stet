@@ -4,7 +4,7 @@ import /site/src/model/vector { Vector }
 import /site/src/model/yard { Thing, Yard }
 import /site/src/routing/timeline { Leg }
 import ./curve { square }
-import ./figures { Anchor, Caption }
+import ./figures { Anchor, Caption, Car }
 import ./layout { Layout }
 import ./lettering { Box, Words }
 
@@ -27,16 +27,26 @@ fn Label.meets(self, other: Label) -> Bool {
   @covers(other.name.box) or (other.length is some(length) and @covers(length.box))
 }
 
-pub type Labels { pub readonly shown: Map<Thing, Label> = Map() }
+fn Label.hides(self, car: Car) -> Bool {
+  car.meets(@name.box) or (@length is some(length) and car.meets(length.box))
+}
+
+pub type Labels { pub readonly shown: Map<Thing, Label> = Map(), parked: List<Car> }
+  claim every _, label in @shown {
+    every car in @parked { not label.hides(car) }
+  }
   claim every thing, label in @shown {
     every other_thing, other in @shown { thing == other_thing or not label.meets(other) }
   }
 
-// Shows a thing's label, in place of any that it had, unless that would overlap another.
+// Shows a thing's label, in place of any that it had, unless that would overlap another or
+// hide a parked vehicle.
 fn Labels.offer(edit self, thing: Thing, label: Label) -> Bool {
   if @shown.any((other_thing, other) => other_thing != thing and label.meets(other)) {
     return false
   }
+
+  if @parked.any(car => label.hides(car)) { return false }
 
   @shown[thing] = label
   true
@@ -65,10 +75,11 @@ pub fn sites_of(yard: Yard, layout: Layout, legs: [Leg]) -> List<Site> {
   })
 }
 
-// If there's no room beside a switch, its number goes on it.
+// If there's no room beside a switch, its number goes on it, or toward its other side.
 fn switch_site(yard: Yard, id: PointId) -> Site {
-  spots = [figures.badge_of(yard, id), Vector.of(yard.points[id].spot)]
-  places = spots.map(at => Caption { at, anchor: :middle })
+  spot = Vector.of(yard.points[id].spot)
+  beside = Caption.beside(spot, figures.badge_of(yard, id), :middle)
+  places = [beside, Caption { ..beside, at: spot, away: beside.away.times(-1.0) }]
   Site { thing: :point(id), name: yard.points[id].label(), places }
 }
 
@@ -81,12 +92,14 @@ fn track_site(yard: Yard, layout: Layout, id: TrackId) -> Site {
 // As many names as will fit are shown at their smallest. Then each grows toward its usual size, and
 // gains its length, if there's room. So zooming in brings out names that would always collide at
 // that size.
-pub fn Labels.new(sites: [Site], pixels_per_square: F64) -> Labels {
+pub fn Labels.new(sites: [Site], parked: [Car], pixels_per_square: F64) -> Labels {
+  claim identical(result.parked[..], parked)
+
   least = least_pixels / pixels_per_square
-  var labels = Labels {}, placed = List<(Site, Caption)>()
+  var labels = Labels { parked }, placed = List<(Site, Caption)>()
   for site in sites {
-    place =
-      site.places.first_where(it => labels.offer(site.thing, site.bare(it, least))) else continue
+    places = site.places.filter_map(it => site.clear_of(parked, it, least))
+    place = places.first_where(it => labels.offer(site.thing, site.bare(it, least))) else continue
     placed.push((site, place))
   }
 
@@ -98,6 +111,17 @@ pub fn Labels.new(sites: [Site], pixels_per_square: F64) -> Labels {
   }
 
   labels
+}
+
+// Moves a name off the vehicles, but not so far that it would seem to belong to something else.
+fn Site.clear_of(self, parked: [Car], place: Caption, size: F64) -> Caption? {
+  for step in 0..=5 {
+    moved = Caption { ..place, at: place.at.plus(place.away.times(F64(step) * size / 4.0)) }
+    label = @bare(moved, size)
+    if not parked.any(car => label.hides(car)) { return moved }
+  }
+
+  none
 }
 
 fn Site.usual_size(self, place: Caption) -> F64 {

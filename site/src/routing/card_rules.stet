@@ -121,6 +121,8 @@ pub spec fn gives(stage: Stage, part: Part) -> Bool {
     and if stage.action is :park(_) {
       part.coupling is none
     } else {
-      part.coupling is some(written) and names_the_coupling(stage, written) and names_the_joined_cut(stage, written)
+      part.coupling is some(written)
+        and names_the_coupling(stage, written)
+        and names_the_joined_cut(stage, written)
     }
 }

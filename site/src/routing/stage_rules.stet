@@ -78,7 +78,8 @@ spec fn uncouples(before: Job, id: CutId, after: Job) -> Bool {
     and leaves_the_rest(before, after, id)
 }
 
-// The same for a train that stands wagons first where it coupled. What it leaves may face either way.
+// The same for a train that stands wagons first where it coupled. What it leaves may face either
+// way.
 spec fn leaves_joined(before: Job, id: CutId, after: Job) -> Bool {
   [run] = before.train.runs else return false
   front = after.cut()

@@ -138,7 +138,12 @@ view ToLeave(train: CutId) {
 
 view CoupleOn() {
   <label class="whole-row">
-    <input type="checkbox" role="switch" checked={plan.couples_on} on.change={plan.choose_to_couple_on(checked)}/>
+    <input
+      type="checkbox"
+      role="switch"
+      checked={plan.couples_on}
+      on.change={plan.choose_to_couple_on(checked)}
+    />
     "Couple on to what's there"
   </label>
 }

@@ -133,7 +133,29 @@ test "on a phone, the names are large enough to read, and the route's switches a
   expect tab.count(css(".caption text")) == 2 * 18
 }
 
-test "nor do they overlap in a crowded yard, or with the widest letters, in any window" {
+fn expect_vehicles_in_sight(tab: BrowserTab) {
+  (cars, names) =
+    (tab.bounding_boxes(css(".car")), tab.bounding_boxes(css(".caption text, .switch")))
+  expect cars.size == 14 and names.size > 10
+  for name in names { expect not cars.any(car => name.overlaps(car)) }
+}
+
+test "on a phone, no name covers a parked vehicle, nor wagons that wait for a run-round" {
+  set_time_limit(120s)
+  tab = open_tab("/")
+  tab.resize(390, 800)
+  expect tab.texts(css(".move-card h2")) == ["Grain train to Container quay"]
+  expect_vehicles_in_sight(tab)
+  expect ["1", "6", "7"].all(number => tab.texts(css(".switch")).has(number))
+
+  tab.click("Deliver")
+  tab.click("Show move 3")
+  expect_vehicles_in_sight(tab)
+  tab.click("Mark as done, and leave the wagons there")
+  expect_vehicles_in_sight(tab)
+}
+
+test "names don't overlap in a crowded yard, or with the widest letters, in any window" {
   set_time_limit(180s)
   var wide = Example.harbor.yard()
   for id in wide.track_ids() {
