@@ -95,11 +95,11 @@ fn refit(edit yard: Yard, id: CutId, cut: Cut, wanted: Int) {
   yard.put_cut(id, Cut { ..cut, offset: wanted.clamp(low, high - cut.length()) })
 }
 
-spec fn front_of(cut: Cut) -> Int {
+pub spec fn front_of(cut: Cut) -> Int {
   if cut.faces_forward { cut.end_offset() } else { cut.offset }
 }
 
-spec fn rear_of(cut: Cut) -> Int {
+pub spec fn rear_of(cut: Cut) -> Int {
   if cut.faces_forward { cut.offset } else { cut.end_offset() }
 }
 

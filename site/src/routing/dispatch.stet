@@ -39,6 +39,14 @@ pub fn plan(job: Job, errand: Errand, goal: Goal) -> Verdict {
     identical(shunt.first, Frozen.of(job)) and job_rules.serves(shunt, errand, goal)
   }
 
+  // Coupling on pushes nothing, wherever it was parked.
+  claim if errand is :couple_on(_) and result is :found(shunt) {
+    every id, was in job.yard.cuts {
+      id == job.train_id
+        or (shunt.last.yard.cuts.get(id) is some(now) and job_rules.stays_put(was, now))
+    }
+  }
+
   var budget = budget_for(errand)
   plan_within(job, errand, goal, edit budget)
 }
@@ -112,6 +120,7 @@ fn bring(start: Shunt, wagons: Int, goal: Goal, finish: Finish, edit budget: Int
     identical(there.first, start.first)
       and there.stages.last() is some(last)
       and job_rules.arrives(last, goal, finish)
+      and job_rules.has_same_cuts(start.last, last.before, none)
   }
 
   if go_on([start], goal, finish, edit budget) is some(there) { return :found(there) }
@@ -119,7 +128,7 @@ fn bring(start: Shunt, wagons: Int, goal: Goal, finish: Finish, edit budget: Int
 
   var turned = run_round(start, edit budget)
   for stop in stops_short_of(start, goal.track, edit budget) {
-    invariant every shunt in turned { identical(shunt.first, start.first) }
+    invariant every shunt in turned { only_moves_train(start, shunt) }
 
     turned.append(run_round(stop, edit budget))
   }
@@ -131,7 +140,7 @@ fn bring(start: Shunt, wagons: Int, goal: Goal, finish: Finish, edit budget: Int
 // Each way to park the train on any track but this one.
 fn stops_short_of(start: Shunt, destination: TrackId, edit budget: Int) -> List<Shunt> {
   claim if succeeds {
-    every shunt in result { identical(shunt.first, start.first) }
+    every shunt in result { only_moves_train(start, shunt) }
   }
 
   var stops = List<Shunt>()
@@ -149,7 +158,7 @@ fn leave(shunt: Shunt, wagons: Int) -> Shunt {
 // Each way for the locomotive of a parked train to couple to the other end of its wagons.
 fn run_round(parked: Shunt, edit budget: Int) -> List<Shunt> {
   claim if succeeds {
-    every shunt in result { identical(shunt.first, parked.first) }
+    every shunt in result { only_moves_train(parked, shunt) }
   }
 
   alone = leave(parked, parked.last.train.vehicles.size - 1)
@@ -208,6 +217,11 @@ fn go_on(shunts: [Shunt], goal: Goal, finish: Finish, edit budget: Int) -> Shunt
   shunts[origin].then(
     Stage.couple(route) else panic("a train only pushes up to what it can couple to")
   )
+}
+
+// The later shunt goes on from the same start, and has left every other cut as the earlier did.
+spec fn only_moves_train(earlier: Shunt, later: Shunt) -> Bool {
+  identical(later.first, earlier.first) and job_rules.has_same_cuts(earlier.last, later.last, none)
 }
 
 // The one is the other with a stage more.

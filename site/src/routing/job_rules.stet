@@ -1,7 +1,9 @@
 // What it takes for a job to be the one that was asked for. These definitions never run, and
 // dispatch.stet proves that every job meets them.
-import /site/src/model/cut { CutId }
+import /site/src/model/cut { Cut, CutId }
+import /site/src/model/parking { front_of, rear_of }
 import ./dispatch { Errand }
+import ./job { Job }
 import ./search { Finish, Goal }
 import ./shunt { Shunt }
 import ./stage { Stage }
@@ -24,6 +26,33 @@ pub spec fn leaves(stage: Stage, wagons: Int) -> Bool {
   stage.action is :uncouple(id) and stage.after.yard.cuts.get(id)?.vehicles.size == wagons
 }
 
+// Each vehicle of a cut stands just where it did, though there may be more at one end of it.
+pub spec fn stays_put(was: Cut, now: Cut) -> Bool {
+  added = now.vehicles.size - was.vehicles.size
+  (now.track, now.faces_forward) == (was.track, was.faces_forward)
+    and added >= 0
+    and ((now.vehicles[..was.vehicles.size] == was.vehicles and front_of(now) == front_of(was))
+      or (now.vehicles[added..] == was.vehicles and rear_of(now) == rear_of(was)))
+}
+
+// No cut has come or gone or changed, but the train and any one that's named.
+pub spec fn has_same_cuts(before: Job, after: Job, but: CutId?) -> Bool {
+  every id: CutId {
+    id == before.train_id or but == id or after.yard.cuts.get(id) == before.yard.cuts.get(id)
+  }
+}
+
+// This cut keeps its name and its place, and has gained this many wagons. No new cut is left.
+pub spec fn joins(before: Job, after: Job, id: CutId, wagons: Int) -> Bool {
+  id != before.train_id
+    and before.yard.cuts.get(id) is some(was)
+    and after.yard.cuts.get(id) is some(now)
+    and now.name == was.name
+    and now.vehicles.size == was.vehicles.size + wagons
+    and stays_put(was, now)
+    and has_same_cuts(before, after, id)
+}
+
 pub spec fn serves(shunt: Shunt, errand: Errand, goal: Goal) -> Bool {
   count = shunt.stages.size
   last = shunt.stages.last() else return false
@@ -37,5 +66,6 @@ pub spec fn serves(shunt: Shunt, errand: Errand, goal: Goal) -> Bool {
       and arrives(shunt.stages[count - 2], Goal { ..goal, lead: goal.lead else :rear }, :push_up)
       and last.action is :leave_joined(id)
       and couples_to(shunt.stages[count - 2], id)
+      and joins(shunt.first, shunt.last, id, wagons)
   }
 }

@@ -1,6 +1,6 @@
 // A stage is one part of a job: a route to a stop or to a coupling, or an uncoupling. These
 // functions are the only way to make one.
-import /site/src/model/cut { Cut, CutId }
+import /site/src/model/cut { Cut, CutId, Vehicle }
 import /site/src/model/parking
 import ./arrival
 import ./job { Job }
@@ -70,21 +70,43 @@ pub fn Stage.uncouple(job: Frozen<Job>, wagons: Int) -> Stage? {
   if not job.is_parked() or not 0 < wagons < job.train.vehicles.size { return none }
 
   (front, rear) = job.cut().divided(job.train.vehicles.size - wagons)
+  (id, name) = (parking.unused_id(job.yard), parking.unused_name(job.yard, rear.vehicles[0].kind))
+  after = Frozen.of(parted(job, front, id, Cut { ..rear, name }))
+  Stage { before: job, action: :uncouple(id), after }
+}
+
+// Parks the two parts of a train. The rear one takes this id.
+fn parted(job: Job, front: Cut, id: CutId, rear: Cut) -> Job {
+  proved require not job.yard.cuts.has(id)
+  claim every vehicle: Vehicle {
+    stage_rules.tally(result, vehicle) + job.train.vehicles.count(it => it == vehicle)
+      == stage_rules.tally(job, vehicle)
+        + front.vehicles.count(it => it == vehicle)
+        + rear.vehicles.count(it => it == vehicle)
+  }
+
   var yard = job.yard
-  id = parking.unused_id(yard)
   {
     yard.put_cut(job.train_id, front)
-    yard.put_cut(id, Cut { ..rear, name: parking.unused_name(yard, rear.vehicles[0].kind) })
+    yard.put_cut(id, rear)
   } catch _ {
     panic("the parts of a train fit where all of it did")
   }
 
-  Stage { before: job, action: :uncouple(id), after: Frozen.of(Job(yard, job.train_id)) }
+  Job(yard, job.train_id)
 }
 
 // Parks a train that has just coupled to a cut and is wholly on its track. That cut stays where it
 // was, and gains this many of the train's own wagons.
 pub fn Stage.leave_joined(coupling: Stage, wagons: Int) -> Stage? {
+  claim if result is some(stage) {
+    identical(stage.before, coupling.after)
+      and stage.action is :leave_joined(id)
+      and job_rules.couples_to(coupling, id)
+      and job_rules.joins(coupling.before, stage.after, id, wagons)
+      and stage.after.cut().track == coupling.before.yard.cuts[id].track
+  }
+
   :couple(route) = coupling.action else return none
   id = try route.last_move().couples_to
   (job, standing) = (copy coupling.after, route.job.yard.cuts[id])
@@ -95,15 +117,40 @@ pub fn Stage.leave_joined(coupling: Stage, wagons: Int) -> Stage? {
   front = run.cut_at(train.start, train.name, train.vehicles[..kept], not run.is_forward)
   near = train.start + front.length()
   joined = run.cut_at(near, standing.name, train.vehicles[kept..], standing.faces_forward)
-  var yard = job.yard
-  {
-    yard.put_cut(job.train_id, front)
-    yard.put_cut(id, joined)
-  } catch _ {
-    panic("the parts of a train fit where all of it did")
+
+  // The train stopped touching the cut, so what it leaves ends just where the cut did.
+  spec own = route.job.train.vehicles
+  prove run == route.last_move().berth()[0] and run.track == standing.track
+  prove train.start + route.job.train.length() == run.span_of(standing).near
+  prove train.vehicles == own + run.order_of(standing)
+  prove run.order_of(joined) == own[kept..] + run.order_of(standing)
+  prove front.length() + joined.length() == train.length()
+  prove train.length() == route.job.train.length() + standing.length()
+  prove run.span_of(joined).far == run.span_of(standing).far
+  proof grows_at_near_end(run, standing, joined, own[kept..])
+
+  after = Frozen.of(parted(job, front, id, joined))
+  prove identical(route.job, coupling.before) and id != job.train_id
+  prove job.train_id == route.job.train_id
+  prove after.yard.cuts.get(id) == joined and after.cut() == front
+  prove coupling.before.yard.cuts.get(id) == standing
+  prove job_rules.has_same_cuts(coupling.before, job, id)
+  prove job_rules.has_same_cuts(coupling.before, after, id)
+  prove joined.vehicles.size == standing.vehicles.size + wagons
+  prove job_rules.joins(coupling.before, after, id, wagons)
+  prove every vehicle: Vehicle {
+    front.vehicles.count(it => it == vehicle) + joined.vehicles.count(it => it == vehicle)
+      == train.vehicles.count(it => it == vehicle)
   }
 
-  Stage { before: job, action: :leave_joined(id), after: Frozen.of(Job(yard, job.train_id)) }
+  Stage { before: job, action: :leave_joined(id), after }
+}
+
+proof fn grows_at_near_end(run: Run, was: Cut, now: Cut, added: [Vehicle]) {
+  require (now.track, now.faces_forward) == (was.track, was.faces_forward)
+  require run.order_of(now) == added + run.order_of(was)
+  require run.span_of(now).far == run.span_of(was).far
+  claim job_rules.stays_put(was, now) and now.vehicles.size == was.vehicles.size + added.size
 }
 
 pub fn Stage.route(self) -> read Route? {
