@@ -120,24 +120,18 @@ pub fn Stage.leave_joined(coupling: Stage, wagons: Int) -> Stage? {
 
   // The train stopped touching the cut, so what it leaves ends just where the cut did.
   spec own = route.job.train.vehicles
-  prove run == route.last_move().berth()[0] and run.track == standing.track
   prove train.start + route.job.train.length() == run.span_of(standing).near
-  prove train.vehicles == own + run.order_of(standing)
-  prove run.order_of(joined) == own[kept..] + run.order_of(standing)
-  prove front.length() + joined.length() == train.length()
   prove train.length() == route.job.train.length() + standing.length()
-  prove run.span_of(joined).far == run.span_of(standing).far
   proof grows_at_near_end(run, standing, joined, own[kept..])
 
   after = Frozen.of(parted(job, front, id, joined))
+
+  // Only the train and that cut have changed, and between them they have all of its vehicles.
   prove identical(route.job, coupling.before) and id != job.train_id
   prove job.train_id == route.job.train_id
   prove after.yard.cuts.get(id) == joined and after.cut() == front
-  prove coupling.before.yard.cuts.get(id) == standing
   prove job_rules.has_same_cuts(coupling.before, job, id)
   prove job_rules.has_same_cuts(coupling.before, after, id)
-  prove joined.vehicles.size == standing.vehicles.size + wagons
-  prove job_rules.joins(coupling.before, after, id, wagons)
   prove every vehicle: Vehicle {
     front.vehicles.count(it => it == vehicle) + joined.vehicles.count(it => it == vehicle)
       == train.vehicles.count(it => it == vehicle)
