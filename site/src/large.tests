@@ -64,3 +64,29 @@ test "every run-round in such a tangle is tried when there's no route" with test
   tab.click("Deliver")
   expect tab.texts(css(".no-route li")) == ["Clear Wagons 1 off Quay."]
 }
+
+test "such a tangle is answered for coupling on, with a run-round or with no route" with test_tabs {
+  set_time_limit(120s)
+  (middle, couplings) = each((190, 4), (20, 0))
+  var yard = tangled_yard(1, 100, couplings == 0)
+  _ = parking.park(edit yard, :van, track_named(yard, "Quay"), middle)
+  tab = open_yard(Sketch { yard })
+  tab.click("Deliver")
+  tab.click("Couple on to what's there")
+  expect tab.count(css(".coupling")) == couplings
+  expect tab.count(css(".no-route")) == if couplings == 0 { 1 } else { 0 }
+}
+
+test "names are found places among 500 parked vehicles" with test_tabs {
+  set_time_limit(120s)
+  var sketch = lattice(80, 400)
+  for line in 0..4 {
+    for n in 0..24 {
+      sketch.cut("Vans", List.filled(5, Kind.van), "Line {line}.{n}", 5)
+    }
+  }
+
+  tab = open_yard(sketch)
+  for _ in 0..3 { tab.click("Zoom in") }
+  expect tab.count(css(".car")) == 501 and tab.count(css(".caption")) > 50
+}
