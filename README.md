@@ -148,8 +148,12 @@ Of every **job** ([stage_rules.stet](site/src/routing/stage_rules.stet),
   behind the train in their own order, beginning with the one that was touched.
 - An uncoupling moves and reorders nothing.
 - The job ends with the train parked on its destination. A Fetch has coupled to the chosen cut and no
-  other. A Deliver ends by leaving as many wagons as were asked for. Unless it only uncouples, it has
-  first come in with the right end leading, up to the clearance short of a cut or the track's end.
+  other. A Deliver ends by leaving as many wagons as were asked for. Unless it only uncouples or
+  couples on, it has first come in with the right end leading, up to the clearance short of a cut or
+  the track's end.
+- A Deliver that couples on comes up to a cut on the destination, with the whole train on that track
+  and the clearance behind it. That cut gains the wagons, and keeps its name and the way that it
+  faces. No vehicle that was parked outside the train has moved, and no new cut is left.
 
 Of the **wagons' order** ([coupling.stet](site/src/routing/coupling.stet)):
 
@@ -165,7 +169,8 @@ Of every **move card** ([card_rules.stet](site/src/routing/card_rules.stet)):
 - It names the end that leads in the last move as arriving first, and lists the vehicles in coupled
   order from that end.
 - A job's card has all that for each of its routes. It gives each coupling and uncoupling in its turn,
-  with the two vehicles that it's between and the train's order afterwards, and gives no others.
+  with the two vehicles that it's between and the train's order afterwards, and gives no others. If
+  wagons are coupled on, it gives the joined cut's name and order as they then are.
 
 Of a move that's **marked as done** ([arrival.stet](site/src/routing/arrival.stet)):
 
@@ -191,8 +196,9 @@ browser is checked for these at run time:
 
 Of the **names on the schematic** ([labels.stet](site/src/drawing/labels.stet)):
 
-- The boxes that are set aside for two names never overlap. That the letters keep to their boxes is
-  only tested.
+- The boxes that are set aside for two names never overlap, and none meets a vehicle that it was to
+  keep off. It's only tested that the letters keep to their boxes, that those vehicles are the parked
+  ones, and that a box and a vehicle are rightly judged to meet.
 
 Of a **saved yard that can't be read** ([app.stet](site/src/app.stet) and
 [salvage.stet](site/src/state/salvage.stet)):
@@ -209,16 +215,18 @@ are these:
   needlessly. The search is compared with a slow model, which moves a meter at a time, on 20,000
   random yards with clearances of 1 to 50 m, for every destination and each end first.
 - The same for Deliver and Fetch, on 6,000 random yards. That covers when a run-round is used, and
-  that it's to the wagons' other end. Move's choice among routes that tie is pinned on 3,000.
+  that it's to the wagons' other end. Coupling on is compared on 12,000. Move's choice among routes
+  that tie is pinned on 3,000.
 - That a tangle of 50 tracks is searched in full. Its time was measured by hand with `stet profile`,
   and is about a tenth of a second.
 - That left and right are as they're drawn, that the switches under a reversing train still lie as it
   needs them, and the tracks that the card says it stops on. A simulated crew drives by the card
   alone in 8,000 random yards, and works over 40,000 jobs by it, with no switch changed under a train.
-  The card's totals, room, warning and other words have worked examples.
-- The advice when there's no route. Each remedy is followed to the letter in 1,500 random yards, and
-  has to open one. So is each for a Deliver or a Fetch, in 800. The cause that it gives has worked
+  It couples on in over 5,000 more. The card's totals, room, warning and other words have worked
   examples.
+- The advice when there's no route. Each remedy is followed to the letter in 1,500 random yards, and
+  has to open one. So is each for a Deliver or a Fetch, in 800, and for coupling on, in 3,000. The
+  cause that it gives has worked examples.
 - That an unreadable yard stays on offer, that its file is exact, and that saving or discarding it
   leaves the yard on show alone. Random sessions mix those with edits, reloads and a full storage.
 - That the editor refuses names that only look the same.
@@ -231,7 +239,8 @@ are these:
   switches. The guess at a joint or an end has worked examples.
 - That an edit to a cut's vehicles gives it the right ones, and is only refused if there's no room.
 - Everything that's drawn, including the card, the names on it and where its lines break, and all
-  the controls. That takes in Play, Undo, and the size and choice of the schematic's names.
+  the controls. That takes in Play, Undo, when coupling on is offered, and the size and choice of the
+  schematic's names.
 
 ## The code
 
@@ -241,6 +250,7 @@ has the geometry. None of those has any state. state/ and views/ make the page f
 In routing/, a `Job` is one train as it stands in a yard, and a `Route` takes it to a stop or up to a
 cut. A `Stage` is a route or an uncoupling, with the `Job` before and after. What the foreman calls a
 job is asked for as an `Errand`, and dispatch.stet answers with a `Shunt`, which is a row of stages.
+A Deliver that couples on is an errand of its own, `couple_on`.
 
 The page uses Stet's look, data table, sortable list, undo, gestures, file button, icons, tabs, menus,
 dialogs, toasts, tooltips and shortcuts. It leaves out:
