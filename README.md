@@ -121,12 +121,16 @@ yard becomes unreadable, only the newer is offered, and discarding it discards t
 
 ### Proved
 
+The proofs cover the answers that are worked out. It's only tested that the page asks for the job
+that you chose, shows that answer, and saves it when you mark it as done.
+
 Of every **route** that the search returns ([rules.stet](site/src/routing/rules.stet), and
 [search.stet](site/src/routing/search.stet) for the last):
 
 - A train keeps to the yard's tracks, and never passes directly between the two branches of a switch.
 - It reverses only on the toe side of a switch, where its whole length fits clear of that switch and
-  of parked wagons, and it sets back onto the other branch.
+  of parked wagons, and it sets back onto the other branch. Setting off the other way after a
+  coupling isn't a reversal, so the train may then be closer to a switch than the clearance.
 - It never runs into parked wagons, or passes a switch that they block, however many tracks away
   they stand. It only stops against a cut to couple to it, and then wagons first or as a lone
   locomotive.
@@ -141,19 +145,20 @@ Of every **route** that the search returns ([rules.stet](site/src/routing/rules.
 Of every **job** ([stage_rules.stet](site/src/routing/stage_rules.stet),
 [shunt.stet](site/src/routing/shunt.stet) and [job_rules.stet](site/src/routing/job_rules.stet)):
 
-- It's made of such routes, couplings and uncouplings, and each begins as the last left the yard.
-- No vehicle is lost or doubled, and nothing moves but the train. That keeps its name, and its
+- It's made of such routes, couplings and uncouplings. Each starts from where the one before it left
+  the train and the wagons.
+- No vehicle is lost or doubled, and nothing moves but the train. The train keeps its name, and its
   locomotive stays at its front.
 - A coupling is to the cut that the train stopped against, which has no locomotive. Its wagons go
   behind the train in their own order, beginning with the one that was touched.
 - An uncoupling moves and reorders nothing.
 - The job ends with the train parked on its destination. A Fetch has coupled to the chosen cut and no
-  other. A Deliver ends by leaving as many wagons as were asked for. Unless it only uncouples or
-  couples on, it has first come in with the right end leading, up to the clearance short of a cut or
-  the track's end.
+  other. A Deliver ends by leaving as many wagons as were asked for.
+- A Deliver that has to travel comes in with the right end leading. Unless it couples on, it stops
+  just the clearance short of a cut or the track's end.
 - A Deliver that couples on comes up to a cut on the destination, with the whole train on that track
   and the clearance behind it. That cut gains the wagons, and keeps its name and the way that it
-  faces. No vehicle that was parked outside the train has moved, and no new cut is left.
+  faces. No vehicle but the train's own has moved, and no new cut is left.
 
 Of the **wagons' order** ([coupling.stet](site/src/routing/coupling.stet)):
 
@@ -163,20 +168,21 @@ Of the **wagons' order** ([coupling.stet](site/src/routing/coupling.stet)):
 Of every **move card** ([card_rules.stet](site/src/routing/card_rules.stet)):
 
 - It has a step for each move, with that move's leading end and distance.
-- A step lists just the switches that are ahead of the train in that move, in order, and sets each
-  for the two tracks that the route takes there. It marks those that the train has already been over
-  in that move.
-- It names the end that leads in the last move as arriving first, and lists the vehicles in coupled
-  order from that end.
-- A job's card has all that for each of its routes. It gives each coupling and uncoupling in its turn,
-  with the two vehicles that it's between and the train's order afterwards, and gives no others. If
-  wagons are coupled on, it gives the joined cut's name and order as they then are.
+- A step lists just the switches that are ahead of the train in that move, in order, and names the
+  branch that the route takes at each. It marks those that the train has already been over in that
+  move. Whether that branch is rightly called left or right is only tested.
+- For each route, it works out which end arrives first, and the vehicles' order from that end. It's
+  only tested that the top of the card gives these for the job's last route.
+- It gives each coupling and uncoupling in its turn, with the two vehicles that it's between and the
+  train's order afterwards, and gives no others. If wagons are coupled on, it gives the joined cut's
+  name and order as they then are.
 
-Of a move that's **marked as done** ([arrival.stet](site/src/routing/arrival.stet)):
+Of **where a route parks its train** ([arrival.stet](site/src/routing/arrival.stet)):
 
 - The train stands just where the route stopped, in the same order, and faces the way that it did
-  there. It keeps the clearance from both ends of its track and from other wagons on it.
-- The yard that the route was found in never refuses this, and nothing else in it moves.
+  there. There's always room for it, and nothing else moves.
+- After a Move or a Fetch, it keeps the clearance from both ends of its track and from other wagons
+  on it. After a Deliver, it's touching the wagons that it has left.
 
 Of an **edit to a cut's vehicles** ([parking.stet](site/src/model/parking.stet)):
 
@@ -196,15 +202,15 @@ browser is checked for these at run time:
 
 Of the **names on the schematic** ([labels.stet](site/src/drawing/labels.stet)):
 
-- The boxes that are set aside for two names never overlap, and none meets a vehicle that it was to
-  keep off. It's only tested that the letters keep to their boxes, that those vehicles are the parked
-  ones, and that a box and a vehicle are rightly judged to meet.
+- A name is only shown once it's been checked for overlap with every other name that's shown, and
+  with a list of vehicles. It's only tested that the check matches what's drawn, and that the list
+  has every parked vehicle.
 
 Of a **saved yard that can't be read** ([app.stet](site/src/app.stet) and
 [salvage.stet](site/src/state/salvage.stet)):
 
-- The code that discards it only runs after a question has been answered with yes, and saving it as
-  a file writes nothing to the browser's storage.
+- "Discard it" only acts once you've confirmed, and "Save it as a file" writes nothing to the
+  browser's storage. That nothing else erases it is only tested.
 
 ### Only tested
 
@@ -217,8 +223,9 @@ are these:
 - The same for Deliver and Fetch, on 6,000 random yards. That covers when a run-round is used, and
   that it's to the wagons' other end. Coupling on is compared on 12,000. Move's choice among routes
   that tie is pinned on 3,000.
-- That a tangle of 50 tracks is searched in full. Its time was measured by hand with `stet profile`,
-  and is about a tenth of a second.
+- That the tests' tangle of 50 tracks is searched in full. Its time was measured by hand with
+  `stet profile`, and is about a tenth of a second. Another yard of that size can take seconds and
+  reach the search's limit, if a long train spans many crossovers.
 - That left and right are as they're drawn, that the switches under a reversing train still lie as it
   needs them, and the tracks that the card says it stops on. A simulated crew drives by the card
   alone in 8,000 random yards, and works over 40,000 jobs by it, with no switch changed under a train.
