@@ -74,3 +74,66 @@ README.md allows each of these.
   leave one of them with a cut of 20, though that would make only 21. The page says why.
 - **A route's flag can hide a parked vehicle.** When the Harbor pilot couples on at the Cold store,
   "2 Reverse" covers the Grain train's locomotive, in a window 1300 pixels wide.
+
+## 2027-01-08, at 4500385
+
+A second look at the same code, where the review above didn't go. Its four bugs are still open. I
+drove the released page in Chromium, and found two more.
+
+- I wrote a model from README.md's rules, and compared it with the page on 7,352 requests in 3,924
+  random yards. They took in Move, Deliver, coupling on and Fetch, and 138 had a run-round. It
+  checked for the best job, and for which cuts the advice says to clear. Nine differed. In eight the
+  page was right, since my model had let a train meet its own tail. The ninth led to bug 1.
+- Ladder yards of 24 to 141 tracks, with a train of 20 vans, got a Deliver with a run-round in a
+  third of a second at most. Laying 2,380 spurs never swapped an older switch's left and right.
+- These were right too: keys pressed in a field, in a select and under Help, entering lengths in the
+  sorted table, a field left half typed, a job done in a second tab during an edit, a double tap on
+  "Mark as done", and printing in dark mode.
+
+### Bugs, worst first
+
+**1. A card runs the train through its destination and backs it in, after moves that do nothing.**
+
+- Input: at North Harbor as it comes, choose Deliver, and the Middle road as the destination.
+- Right answer: not this card. README.md says that a train "never runs through its destination and
+  backs in", unless it's on its way to be turned, and this one isn't turned. By that rule there's no
+  route. If the owner would rather allow it, this same card without moves 3 to 6 does the job in
+  2 reversals and 719 m.
+- The page gives 6 reversals and 1,255 m. Move 2 runs through the Middle road, and stops on the East
+  neck. Moves 3 to 6 go down to the Dock road, shuffle 29 m each way, and come back to the very same
+  spot, facing the same way. That's 4 reversals and 536 m for nothing. Move 7 then backs in.
+- Moving the Grain train to the Quay lead, locomotive first, does the same in 5 reversals and 945 m.
+  So does taking it to the Harbor line, wagons first, in 6.
+- Make the Dock road 76 m long, and ask for that move to the Quay lead. Moves 4 and 5 are then 3 m
+  each. The crew sets switches 7 and 8 for ramps that the train never enters, though README.md says
+  that it "always sets back onto the other branch". At 79 m there's no route at all.
+
+**2. Moving a train by its form can turn it round, and so change which end arrives first.**
+
+- Input: at North Harbor, lay a siding by dragging from column 46, row 5 to the East neck at column
+  39, row 11. It's named Track 2. Select the Grain train, and choose Track 2 in its form.
+- Right answer: the locomotive still faces right, and arrives first at the Container quay. That's
+  what happens if the train is dragged there, or if the same siding was laid from its other end.
+  README.md offers the form in place of a drag, and the form has its own "Turn around".
+- The train now faces left, with no message, and the card says "The wagons arrive first, led by
+  Tank 5". Only the drawing gives it away.
+
+### For the owner to decide
+
+- **Should a train be allowed to run through a track and back in?** README.md rules it out as
+  gaining nothing, but it changes which end arrives first, and Deliver asks for the wagons first.
+  With the Dock road at 79 m, bug 1's Deliver has no route, though the East neck has room for the
+  train to stop and push its wagons back. The cure for bug 1 depends on this.
+- **A track's real length can be refused though its vehicles would fit.** Entering 134 m for Siding 2
+  gives "The vehicles wouldn't fit on that track", and it holds only the 69 m Grain train. The train
+  has to be moved along first, and the page doesn't say so. Should it shift, as a longer cut does?
+- **Removing a track removes what's parked on it, without a word.** Remove Siding 2, and the Grain
+  train is gone and the card is for the Harbor pilot. Undo brings it back, until a reload.
+- **A Deliver that only uncouples gives no warning of a shut-in locomotive.** Deliver the Grain
+  train's wagons to Siding 2, where it stands, and the locomotive is left behind them at the buffer
+  stop.
+- **The advice doesn't say when it has run out of search.** In a ladder yard of 206 tracks and 132
+  cuts, a Move that one cut on the quay blocks gets no remedy. At 141 tracks it names that cut.
+- **Undo after New or Open keeps the other yard's view.** After "Empty yard", only a corner of North
+  Harbor shows. After a file that's drawn further off, the schematic is blank, as if the yard were
+  lost, until you zoom to fit it.
