@@ -2,11 +2,13 @@
 import /site/src/model/cut { Cut, Kind }
 import /site/src/model/examples { Example }
 import /site/src/model/parking
-import /site/src/model/sketch { cut_named, track_named }
+import /site/src/model/sketch { Sketch, cut_named, track_named }
 import /site/src/model/track { Track }
+import /site/src/model/wiring
 import /site/src/model/yard { Yard }
 import ./move { End }
 import ./random_yards { tangled_yard }
+import ./timeline
 import ./yards { one_switch }
 
 pub fn ask(yard: Yard, train: Str, errand: Errand, track: Str, lead: End? = none) -> Verdict {
@@ -134,11 +136,14 @@ test "the lone locomotive can then fetch the Fish vans" {
   expect from_buffer(shunt.last.yard, "Grain quay")[0].0 == 13
 }
 
-pub fn harbor_with_spur(length: Int) -> Yard {
-  var yard = Example.harbor.yard()
-  id = track_named(yard, "Turning spur")
+fn with_length(take yard: Yard, track: Str, length: Int) -> Yard {
+  id = track_named(yard, track)
   yard.put_track(id, Track { ..yard.tracks[id], length })
   yard
+}
+
+pub fn harbor_with_spur(length: Int) -> Yard {
+  with_length(Example.harbor.yard(), "Turning spur", length)
 }
 
 test "a run-round needs room for the locomotive, and is only for all the wagons" {
@@ -282,4 +287,70 @@ test "a tangle of 50 tracks is searched in full to couple on, too" {
   var budget = budget_for(:couple_on(3)) / 2
   job = Job(yard, cut_named(yard, "Train"))
   expect plan_within(job, :couple_on(3), Goal { track: quay }, edit budget) is :no_route(:going_on)
+}
+
+// Each move of a job: the end that leads, its meters, and the switch where it then reverses.
+fn moves(shunt: Shunt) -> List<Text> {
+  timeline.legs_of(shunt).map(leg => {
+    switch = leg.job.yard.points[leg.move.cleared_point()].label()
+    "{leg.move.lead.name} {leg.move.distance()}"
+      + if leg.ending == :set_back { " at {switch}" } else { "" }
+  })
+}
+
+test "the Grain train runs through the Middle road, and pushes its wagons back in" {
+  yard = with_length(Example.harbor.yard(), "Dock road", each(50, 79))
+  shunt = planned(ask(yard, "Grain train", :deliver(4), "Middle road"))
+  expect cost(shunt) == (2, 619) and moves(shunt) == ["rear 190 at 1", "front 329 at 5", "rear 100"]
+
+  // The Middle road begins at switch 3.
+  wagons = cut_in(shunt, "Wagons 1")
+  expect wagons.offset == 5 and wagons.faces_forward and numbers(wagons) == [2, 3, 4, 5]
+}
+
+test "it backs into the Quay lead only if the locomotive has to arrive first" {
+  yard = with_length(Example.harbor.yard(), "Dock road", each(50, 76, 79))
+  shunt = planned(ask(yard, "Grain train", :move, "Quay lead", lead: :front))
+  expect cost(shunt) == (3, 887)
+  expect moves(shunt) == ["rear 190 at 1", "front 379 at 6", "rear 239 at 7", "front 79"]
+  expect cost(planned(ask(yard, "Grain train", :move, "Quay lead"))) == (2, 648)
+}
+
+test "the Stone train backs into the Lower incline, if it has the usual room to reverse" {
+  var yard = Example.cliff.yard()
+  expect cost(planned(ask(yard, "Stone train", :deliver(3), "Lower incline"))) == (3, 899)
+
+  // The Tool vans stand beyond the part of the neck that's kept.
+  yard.remove_cut(cut_named(yard, "Tool vans"))
+  (enough, short) = (with_length(yard, "Bottom neck", 67), with_length(yard, "Bottom neck", 66))
+  expect cost(planned(ask(enough, "Stone train", :deliver(3), "Lower incline"))) == (3, 899)
+  expect ask(short, "Stone train", :deliver(3), "Lower incline") is :no_route(_)
+}
+
+// The neck goes on round an oval, and comes back to the switch as the quay. The train comes onto
+// the neck locomotive first. If it set back from there, it could go round to the neck's far end.
+fn oval(neck: Int) -> Sketch {
+  var sketch = one_switch(neck)
+  sketch.track("East bend", (20, 0), (30, 4), 100)
+  sketch.track("Back straight", (30, 4), (0, 4), 100)
+  back = track_named(sketch.yard, "Back straight")
+  Track { from, to, .. } = copy sketch.yard.tracks[back]
+  for joint in [from, to] { wiring.set_toe(edit sketch.yard, joint, back) }
+  sketch
+}
+
+test "a train isn't sent round an oval to the very spot where it reversed" {
+  expect ask(oval(100).yard, "Train", :deliver(1), "Neck") is :no_route(_)
+  expect ask(oval(62).yard, "Train", :move, "Neck", lead: :rear) is :no_route(_)
+  expect moves(planned(ask(oval(100).yard, "Train", :move, "Neck", lead: :rear)))
+    == ["front 95 at 1", "rear 362"]
+}
+
+test "it takes the next best way instead, even if that ends along the same rails" {
+  var sketch = oval(100)
+  sketch.track("Spur", (10, 8), (0, 4), 100)
+  switch = sketch.yard.tracks[track_named(sketch.yard, "Spur")].to
+  wiring.set_toe(edit sketch.yard, switch, track_named(sketch.yard, "Quay"))
+  expect moves(planned(ask(sketch.yard, "Train", :deliver(1), "Neck")))
+    == ["front 395 at 2", "rear 300"]
 }
