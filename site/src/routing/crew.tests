@@ -22,6 +22,7 @@ data Crew {
   numbers: List<u32>,
   is_front_first: Bool = true,
   lies_for: Map<PointId, TrackId> = Map(),
+  has_left: List<(List<Meter>, List<u32>)> = [],
 }
 
 fn Crew.new(cut: Cut) -> Crew {
@@ -35,6 +36,11 @@ fn Crew.face(edit self, is_front_first: Bool) {
   @body = turn(@body)
   @numbers.reverse()
   @is_front_first = is_front_first
+}
+
+// Where each of the train's vehicles stands and how it's turned, whichever end is leading.
+fn Crew.spot(self) -> (List<Meter>, List<u32>) {
+  if @is_front_first { (@body, @numbers) } else { (turn(@body), @numbers.reversed()) }
 }
 
 // They set the switches as they come to them, and look as far as the clearance beyond the stop.
@@ -68,7 +74,11 @@ fn Crew.follow(edit self, yard: Yard, step: Step) -> ignorable Meter {
   }
 
   expect settings.is_empty()
+  if step.distance > 0 { @has_left.push(@spot()) }
   @body = line[step.distance..step.distance + @numbers.size]
+
+  // Moves that brought the train back to where it had stood would have been for nothing.
+  expect not @has_left.has(@spot())
   line[line.size - 1]
 }
 
