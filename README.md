@@ -75,10 +75,13 @@ yard becomes unreadable, only the newer is offered, and discarding it discards t
 - The best route has the fewest reversals, and then the fewest meters. Setting off either way is free.
 - A yard has one *clearance*, which starts at 5 m. A train stops that far past the switch, and at
   least that far short of wagons or a buffer stop. So it needs its length and twice the clearance.
-- The room to reverse may take in several tracks and other switches, and a train always sets back
-  onto the other branch. The destination is one track, which has to have all of that room by itself.
-- A train never runs through its destination and backs in. That would cost a reversal, and leave it
-  standing the same way round. It may still pass through on its way to be turned, as on a loop.
+- The room to reverse may take in several tracks and other switches. The destination is one track,
+  which has to have all of that room by itself.
+- A train reverses only on a switch's toe side, and may set back along either branch, including the
+  one that it came by. So it may run through its destination and back in, with its other end first.
+- No card has moves that only bring the train back to the same spot, the same way round. That rules
+  out reversing on the destination and going round an oval to that spot, even where there's no other
+  way for the end that was asked for to arrive first.
 - Wagons block a switch if they're within its clearance down the branch that the train doesn't take.
   That's measured along the rails, through any joints and other switches, whichever way those face.
   Other trains count as parked wagons.
@@ -129,7 +132,7 @@ Of every **route** that the search returns ([rules.stet](site/src/routing/rules.
 
 - A train keeps to the yard's tracks, and never passes directly between the two branches of a switch.
 - It reverses only on the toe side of a switch, where its whole length fits clear of that switch and
-  of parked wagons, and it sets back onto the other branch. Setting off the other way after a
+  of parked wagons, and it sets back through that switch. Setting off the other way after a
   coupling isn't a reversal, so the train may then be closer to a switch than the clearance.
 - It never runs into parked wagons, or passes a switch that they block, however many tracks away
   they stand. It only stops against a cut to couple to it, and then wagons first or as a lone
@@ -223,6 +226,8 @@ are these:
 - The same for Deliver and Fetch, on 6,000 random yards. That covers when a run-round is used, and
   that it's to the wagons' other end. Coupling on is compared on 12,000. Move's choice among routes
   that tie is pinned on 3,000.
+- That no card brings a train back to a spot that it has left, the same way round. The simulated
+  crew below checks that after every move.
 - That the tests' tangle of 50 tracks is searched in full. Its time was measured by hand with
   `stet profile`, and is about a tenth of a second. Another yard of that size can take seconds and
   reach the search's limit, if a long train spans many crossovers.

@@ -12,10 +12,11 @@ import ./search { Goal }
 pub data Meter { track: TrackId, at: Int, step: Int }
 
 // `body` is the latest meters that the train has claimed. The last ones are its clearance ahead.
-pub data Crawler { body: List<Meter>, is_front_first: Bool }
+// If it last reversed on an oval, its tail set off from `origin`, and the move mayn't end there.
+pub data Crawler { body: List<Meter>, is_front_first: Bool, origin: Meter? = none }
 
-// Where a train may go once it has stopped beyond a switch. README.md allows only the other branch.
-pub type SettingBack = other_branch | any_way
+// The side of a switch on which a train may stop and set back. README.md allows only the toe.
+pub type SettingBack = from_toe | any_way
 
 pub fn is_taken(yard: Yard, track: TrackId, at: Int) -> Bool {
   yard.cuts.any(
@@ -69,12 +70,14 @@ fn comes_to(yard: Yard, from: Meter, point: PointId, meters: Int) -> Bool {
   ahead = point_ahead(yard, from)
   nexts = next_meters(yard, from)
   if ahead == point and not nexts.any(next => next.track == from.track) { return true }
+  ways_on(yard, from).any(next => comes_to(yard, next, point, meters - 1))
+}
 
-  toe = yard.points[ahead].toe
-  nexts.any(next => {
-    (next.track == from.track or toe == from.track or toe == next.track)
-      and comes_to(yard, next, point, meters - 1)
-  })
+// The meters that a train could go on to from this one, in an empty yard.
+fn ways_on(yard: Yard, from: Meter) -> List<Meter> {
+  toe = yard.points[point_ahead(yard, from)].toe
+  next_meters(yard, from)
+    .filter(it => it.track == from.track or toe == from.track or toe == it.track)
 }
 
 fn free_meters(yard: Yard, body: [Meter], length: Int) -> List<Meter> {
@@ -99,6 +102,23 @@ pub fn meters_of(cut: Cut) -> List<Meter> {
   if cut.faces_forward { meters } else { turn(meters) }
 }
 
+fn is_on_one_track(body: [Meter]) -> Bool { body.all(meter => meter.track == body[0].track) }
+
+// The tail's meter, if a train that has claimed these could come round to end a route on them.
+// Remembering it at every reversal would make the model four times slower.
+fn origin_of(yard: Yard, claimed: [Meter]) -> Meter? {
+  if not is_on_one_track(claimed) { return none }
+
+  tail = claimed[yard.clearance]
+  var open = ways_on(yard, tail), seen = Set<Meter>()
+  while open.pop() is some(meter) {
+    if meter == tail { return tail }
+    if seen.add(meter) { open += ways_on(yard, meter) }
+  }
+
+  none
+}
+
 // The `room` meters that a train claims, if it has just drawn clear of a point by that much.
 pub fn just_cleared(crawler: Crawler, room: Int) -> List<Meter>? {
   body = crawler.body[max(0, crawler.body.size - room)..]
@@ -110,7 +130,7 @@ pub fn just_cleared(crawler: Crawler, room: Int) -> List<Meter>? {
 pub fn explore(
   yard: Yard,
   standing: [Meter],
-  setting_back: SettingBack = :other_branch,
+  setting_back: SettingBack = :from_toe,
 ) -> List<((Int, Int), Crawler)> {
   length = standing.size
   room = length + 2 * yard.clearance
@@ -132,10 +152,11 @@ pub fn explore(
       is_on_toe = yard.points[switch].toe == body[0].track
       if yard.tracks_at(switch).size == 3 {
         for meter in free_meters(yard, turn(body), length) {
-          if setting_back == :any_way or (is_on_toe and meter.track != crawler.body[0].track) {
+          if setting_back == :any_way or is_on_toe {
             back = Crawler {
               body: turn(body) + [meter],
               is_front_first: not crawler.is_front_first,
+              origin: origin_of(yard, turn(body)),
             }
 
             open.push(((cost.0 + 1, cost.1 + 1), back))
@@ -158,7 +179,7 @@ fn crawl(yard: Yard, setting_back: SettingBack) -> Map<(TrackId, Bool), (Int, In
   var best = Map<(TrackId, Bool), (Int, Int)>()
   for (cost, crawler) in explore(yard, meters_of(cut), setting_back: setting_back) {
     body = just_cleared(crawler, cut.length() + 2 * yard.clearance) else continue
-    if body.all(meter => meter.track == body[0].track) {
+    if is_on_one_track(body) and crawler.origin != body[yard.clearance] {
       _ = best.get_or_insert((body[0].track, crawler.is_front_first), cost)
     }
   }
@@ -185,7 +206,7 @@ fn compare(seed: Int, yard: Yard, setting_back: SettingBack) -> Int {
     expect (seed, cost_of(yard, Goal { track: id })) == (seed, either)
     if either is some((reversals, _)) and reversals >= 2 { hard_routes += 1 }
 
-    // Such a train could run right through a track and back in, with its other end first.
+    // Such a train could run through a track and back in from where there's no toe to reverse on.
     is_open = yard.tracks_at(track.from).size > 1 and yard.tracks_at(track.to).size > 1
     if is_open and setting_back == :any_way { continue }
     expect (seed, cost_of(yard, Goal { track: id, lead: :front })) == (seed, front)
@@ -198,9 +219,7 @@ fn compare(seed: Int, yard: Yard, setting_back: SettingBack) -> Int {
 test "the search finds what the model does, for every request" {
   set_time_limit(120s)
   var hard_routes = 0
-  for seed in 0..8000 {
-    hard_routes += compare(seed, small_yard(seed), :other_branch)
-  }
+  for seed in 0..8000 { hard_routes += compare(seed, small_yard(seed), :from_toe) }
 
   expect hard_routes >= 20
 }
@@ -208,16 +227,14 @@ test "the search finds what the model does, for every request" {
 test "it does so with longer trains, closed joints and any clearance" {
   set_time_limit(180s)
   var hard_routes = 0
-  for seed in 0..8000 {
-    hard_routes += compare(seed, varied_yard(seed), :other_branch)
-  }
+  for seed in 0..8000 { hard_routes += compare(seed, varied_yard(seed), :from_toe) }
 
   expect hard_routes >= 20
 }
 
 test "it does so for a train that's parked on a loop that it almost fills" {
   set_time_limit(120s)
-  for seed in 0..4000 { _ = compare(seed, looped_yard(seed), :other_branch) }
+  for seed in 0..4000 { _ = compare(seed, looped_yard(seed), :from_toe) }
 }
 
 test "a train that could set back any way would get nowhere sooner" {

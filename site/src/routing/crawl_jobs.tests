@@ -17,7 +17,7 @@ type Cost = (Int, Int)
 type Costs = Map<(TrackId, Bool), Cost>
 
 // A train that's standing on `body`, from its rear to its front.
-data Standing { cost: Cost, body: List<Meter>, is_front_first: Bool = true }
+data Standing { cost: Cost, body: List<Meter>, is_front_first: Bool = true, origin: Meter? = none }
 
 fn plus(a: Cost, b: Cost) -> Cost { (a.0 + b.0, a.1 + b.1) }
 
@@ -34,6 +34,7 @@ fn stops(yard: Yard, from: Standing) -> List<Standing> {
       cost: plus(from.cost, cost),
       body,
       is_front_first: crawler.is_front_first,
+      origin: crawler.origin,
     })
   }
 
@@ -61,7 +62,11 @@ fn note_arrivals(
 ) {
   for stop in stops(yard, from) {
     if but == stop.body[0].track { continue }
-    cost = plus(stop.cost, (0, if goes_on { further(yard, stop) } else { 0 }))
+    more = if goes_on { further(yard, stop) } else { 0 }
+    tail = if stop.is_front_first { stop.body[0] } else { turn(stop.body)[0] }
+    if stop.origin == (Meter { ..tail, at: tail.at + more * tail.step }) { continue }
+
+    cost = plus(stop.cost, (0, more))
     edit known = best.get_or_insert((stop.body[0].track, stop.is_front_first), cost)
     if cost < known { known = cost }
   }

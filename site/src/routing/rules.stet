@@ -184,14 +184,13 @@ pub spec fn sets_off(job: Job, path: [Run], start: Int, lead: End) -> Bool {
 }
 
 // A path starts exactly where the last move stopped, on the toe side of a switch. It leaves that
-// switch by the other branch, and the other end now leads.
+// switch by either branch, and the other end now leads.
 pub spec fn sets_back(job: Job, last: Move, path: [Run], start: Int, lead: End) -> Bool {
   last.couples_to is none
     and last.stand > 0
     and job.yard.is_switch(last.cleared_point())
     and job.yard.points.get(last.cleared_point())?.toe == last.path[last.stand].track
     and path.size > last.berth().size
-    and path[last.berth().size].track != last.path[last.stand - 1].track
     and path[..last.berth().size] == retraced(last.berth())
     and start == length_of(last.path) - last.stop() - job.train.length()
     and lead != last.lead

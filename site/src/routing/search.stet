@@ -41,16 +41,23 @@ type Frontier {
   starts: List<Start>,
   tracks_at: Map<PointId, List<TrackId>>,
   queue: Heap<Candidate>,
+  backed_in: Heap<Candidate>,  // These wait apart, so that they don't reshuffle the others' ties.
   seen: Set<Text>,
+  destination: TrackId?,
   minds_lead: Bool,  // If not, two positions that differ only in the end that leads are the same.
 }
   claim every waiting in @queue.items() { comes_from(waiting, @starts) }
+  claim every waiting in @backed_in.items() { comes_from(waiting, @starts) }
 
 spec fn comes_from(candidate: Candidate, starts: [Start]) -> Bool {
   candidate.origin < starts.size and identical(candidate.trip.job, starts[candidate.origin].job)
 }
 
-fn Frontier.new(starts: [Start], minds_lead: Bool = true) -> Frontier {
+fn Frontier.new(
+  starts: [Start],
+  destination: TrackId? = none,
+  minds_lead: Bool = true,
+) -> Frontier {
   claim identical(result.starts[..], starts)
 
   var queue = Heap<Candidate>()
@@ -61,7 +68,15 @@ fn Frontier.new(starts: [Start], minds_lead: Bool = true) -> Frontier {
     }
   }
 
-  Frontier { starts, tracks_at: Map(), queue, seen: Set(), minds_lead }
+  Frontier {
+    starts,
+    tracks_at: Map(),
+    queue,
+    backed_in: Heap(),
+    seen: Set(),
+    destination,
+    minds_lead,
+  }
 }
 
 // The best trip to a position that hasn't been tried. Each takes one from the budget.
@@ -69,9 +84,9 @@ fn Frontier.next(edit self, edit budget: Int) -> Candidate? {
   claim identical(@starts, old @starts)
   claim if succeeds and result is some(candidate) { comes_from(candidate, @starts) }
 
-  while @queue.pop(is_better) is some(candidate) {
+  while @pop() is some(candidate) {
     Candidate { trip, origin, .. } = candidate
-    if not @seen.add(position_of(trip, @minds_lead)) { continue }
+    if not @seen.add(position_of(trip, @destination, @minds_lead)) { continue }
     if budget <= 0 { fail OutOfBudget {} }
     budget -= 1
 
@@ -79,7 +94,8 @@ fn Frontier.next(edit self, edit budget: Int) -> Candidate? {
     if not @tracks_at.has(point) { @tracks_at[point] = trip.job.yard.tracks_at(point) }
     onward = @tracks_at[point].filter_map(track => trip.enter(track))
     for next in onward + trip.reversals() {
-      @queue.push(Candidate(next, @starts, origin), is_better)
+      edit queue = if next.has_backed_in() { @backed_in } else { @queue }
+      queue.push(Candidate(next, @starts, origin), is_better)
     }
 
     return candidate
@@ -88,9 +104,25 @@ fn Frontier.next(edit self, edit budget: Int) -> Candidate? {
   none
 }
 
+// A trip that has backed in only goes first if it's better.
+fn Frontier.pop(edit self) -> Candidate? {
+  if @backed_in.peek() is some(backed)
+      and (@queue.peek().map(it => is_better(backed, it)) else true) {
+    return @backed_in.pop(is_better)
+  }
+
+  @queue.pop(is_better)
+}
+
 // Two trips that are in the same position have the same ways on, so only the better is followed.
-fn position_of(trip: Trip, minds_lead: Bool) -> Text {
-  runs = trip.trail().map(run => "{Int(run.track)}>{Int(run.to)}")
+fn position_of(trip: Trip, destination: TrackId?, minds_lead: Bool) -> Text {
+  var runs = trip.trail().map(run => "{Int(run.track)}>{Int(run.to)}")
+
+  // One that has just reversed on its destination can't end on that spot, as another could.
+  if trip.reversed_on() is some(run) and destination == run.track {
+    runs.push("from {Int(run.from)}")
+  }
+
   "{minds_lead and trip.lead == :front} {runs.join(" ")} {trip.recent_start() else -1}"
 }
 
@@ -104,7 +136,7 @@ pub fn find_within(job: Job, goal: Goal, edit budget: Int) -> Outcome {
 
   if job.cut().track == goal.track { return :already_there }
 
-  var frontier = Frontier([Start { job: Frozen.of(job) }])
+  var frontier = Frontier([Start { job: Frozen.of(job) }], destination: goal.track)
   loop {
     next = frontier.next(edit budget) catch _ { return :gave_up }
     Candidate { trip, .. } = next else return :no_route
@@ -126,7 +158,8 @@ pub fn find(job: Job, goal: Goal) -> Outcome {
 pub fn best_from(starts: [Start], goal: Goal, finish: Finish, edit budget: Int) -> (Size, Route)? {
   claim if succeeds { answers(result, starts, goal, finish) }
 
-  var frontier = Frontier(starts), best: (Size, Route)? = none, least = (Int.max_value(), 0)
+  var frontier = Frontier(starts, destination: goal.track)
+  var best: (Size, Route)? = none, least = (Int.max_value(), 0)
   while frontier.next(edit budget) is some(Candidate { trip, origin, reversals, distance }) {
     invariant identical(frontier.starts[..], starts) and answers(best, starts, goal, finish)
 

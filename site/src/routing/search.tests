@@ -75,5 +75,5 @@ test "where several routes are as good, a Move keeps to the one that it has alwa
     }
   }
 
-  expect (count, digest) == (8805, 666_289_442)
+  expect (count, digest) == (8991, 890_782_259)
 }

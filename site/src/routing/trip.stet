@@ -103,13 +103,14 @@ fn meets_parked_tail(job: Job, path: [Run], start: Int) -> Bool {
   walking.reaches(job.yard, behind, path[path.size - 1].to)
 }
 
-// Stops beyond the switch at which the run with this index starts, and sets back onto that switch's
-// other branch.
-fn Trip.reverse(self, stand: Size) -> Trip? {
-  move = try @stop(stand, @job.yard.clearance)
-  switch = move.cleared_point()
-  (branch, toe) = (@path[stand - 1].track, @path[stand].track)
-  if @job.yard.points[switch].toe != toe or not @job.yard.is_switch(switch) { return none }
+// Stops beyond the switch at which the run with this index starts, and sets back onto each of that
+// switch's branches.
+fn Trip.reverse(self, stand: Size) -> List<Trip> {
+  claim every trip in result { identical(trip.job, @job) }
+
+  move = @stop(stand, @job.yard.clearance) else return []
+  (switch, toe) = (move.cleared_point(), @path[stand].track)
+  if @job.yard.points[switch].toe != toe or not @job.yard.is_switch(switch) { return [] }
 
   path = retraced(move.berth())
   start = length_of(move.berth()) - @job.yard.clearance - @job.train.length()
@@ -123,18 +124,21 @@ fn Trip.reverse(self, stand: Size) -> Trip? {
 
   proof retracing_misses_own_tail(@job, @path, stand, path)
 
-  other = try @job.yard.tracks_at(switch).first_where(id => id != branch and id != toe)
-  back = try extended(@job, path, start, other)
-
   // The new tail is where the old head stopped.
   prove start == length_of(move.path) - move.stop() - @job.train.length()
-  prove rules.sets_back(@job, move, back, start, @lead.other())
   proof one_more_is_sound(@job, @moves, move)
 
-  moves = @moves + [move]
-  prove rules.are_sound(@job, moves)
+  var found = List<Trip>()
+  for branch in @job.yard.tracks_at(switch).filter(id => id != toe) {
+    back = extended(@job, path, start, branch) else continue
+    prove rules.sets_back(@job, move, back, start, @lead.other())
 
-  Trip { job: @job, moves, path: back, start, lead: @lead.other() }
+    moves = @moves + [move]
+    prove rules.are_sound(@job, moves)
+    found.push(Trip { job: @job, moves, path: back, start, lead: @lead.other() })
+  }
+
+  found
 }
 
 // A safe move that begins where the others left the train is sound along with them.
@@ -185,10 +189,7 @@ pub fn Trip.reversals(self) -> List<Trip> {
   claim every trip in result { identical(trip.job, @job) }
 
   var found = List<Trip>()
-  for stand in @first_stand()..@path.size {
-    if @reverse(stand) is some(trip) { found.push(trip) }
-  }
-
+  for stand in @first_stand()..@path.size { found.append(@reverse(stand)) }
   found
 }
 
@@ -259,6 +260,9 @@ fn Trip.stop(self, stand: Size, past: Int) -> Move? {
   if not 0 < stand < @path.size or past < @job.yard.clearance { return none }
   if not @job.fits_in(@path[stand..], past) { return none }
   move = Move { path: @path, start: @start, lead: @lead, stand, past }
+
+  // A lap of an oval would get the train nowhere.
+  if past == @start and move.berth() == @path[..move.berth().size] { return none }
   if move.distance() > 0 { some(move) } else { none }
 }
 
@@ -281,6 +285,22 @@ pub fn Trip.trail(self) -> [Run] { @path[@first_stand() - 1..] }
 // Until then, it also matters just where it set off: for the cuts ahead, and for its own tail.
 pub fn Trip.recent_start(self) -> Int? {
   if @path.size == 1 or length_of(@path) < @job.room_needed() { @start } else { none }
+}
+
+// Whether the train has ever set back along the branch that it came by.
+pub fn Trip.has_backed_in(self) -> Bool {
+  for i, move in @moves {
+    next = @moves.get(i + 1)?.path else @path
+    if next[move.berth().size].track == move.path[move.stand - 1].track { return true }
+  }
+
+  false
+}
+
+// The run on which the train last reversed, if it had all of its room there.
+pub fn Trip.reversed_on(self) -> Run? {
+  [run] = (try @moves.last()).berth() else return none
+  run
 }
 
 pub fn Trip.reversal_count(self) -> Int { @moves.size }

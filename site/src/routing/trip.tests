@@ -114,8 +114,9 @@ test "a train that stands over a switch sets off either way along the rails that
 test "it has to draw clear of that switch before it can take the other branch" {
   sketch = one_switch(100)
   ahead = Trip.set_off(over_the_switch(sketch), :front) else panic("it should set off")
-  [back] = ahead.reversals() else panic("it should reverse")
-  expect back.arrive(track_named(sketch.yard, "Quay"))?.distance() == 37 + 5 + 52 + 5
+  [same, other] = ahead.reversals() else panic("it should set back onto each branch")
+  expect other.arrive(track_named(sketch.yard, "Quay"))?.distance() == 37 + 5 + 52 + 5
+  expect same.arrive(track_named(sketch.yard, "Siding"))?.distance() == 37 + 5 + 52 + 5
 }
 
 test "a train draws up to the clearance short of the first parked vehicle, or the track's end" {
