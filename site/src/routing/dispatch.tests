@@ -3,13 +3,13 @@ import /site/src/model/cut { Cut, Kind }
 import /site/src/model/examples { Example }
 import /site/src/model/parking
 import /site/src/model/sketch { Sketch, cut_named, track_named }
-import /site/src/model/track { Track }
+import /site/src/model/track { Spot, Track }
 import /site/src/model/wiring
 import /site/src/model/yard { Yard }
 import ./move { End }
 import ./random_yards { tangled_yard }
 import ./timeline
-import ./yards { one_switch }
+import ./yards { one_switch, with_vans }
 
 pub fn ask(yard: Yard, train: Str, errand: Errand, track: Str, lead: End? = none) -> Verdict {
   plan(Job(yard, cut_named(yard, train)), errand, Goal { track: track_named(yard, track), lead })
@@ -353,4 +353,38 @@ test "it takes the next best way instead, even if that ends along the same rails
   wiring.set_toe(edit sketch.yard, switch, track_named(sketch.yard, "Quay"))
   expect moves(planned(ask(sketch.yard, "Train", :deliver(1), "Neck")))
     == ["front 395 at 2", "rear 300"]
+}
+
+fn fetch_vans(sketch: Sketch, track: Str) -> Verdict {
+  ask(sketch.yard, "Train", fetching(sketch.yard, "Vans"), track)
+}
+
+test "a train that couples close past a switch draws clear before it takes the other branch" {
+  (neck, offset, reversals, expected) = each<(Int, Int, Int, List<Text>)>(
+    (100, 12, 1, ["front 60", "rear 5 at 1", "front 50"]),
+    (50, 12, 1, ["front 60", "rear 5 at 1", "front 50"]),
+    (100, 16, 1, ["front 64", "rear 1 at 1", "front 50"]),
+    (100, 17, 0, ["front 65", "front 50"]),
+  )
+  shunt = planned(fetch_vans(with_vans(neck, offset), "Quay"))
+  expect cost(shunt) == (reversals, 115) and moves(shunt) == expected
+}
+
+test "it needs the usual room for that, but none to go back the way that it came" {
+  expect fetch_vans(with_vans(49, 12), "Quay") is :no_route(:going_on)
+  expect cost(planned(fetch_vans(with_vans(each(100, 49), 12), "Siding"))) == (0, 105)
+}
+
+test "a joint between the switch and the train makes no difference" {
+  (offset, reversals) = each((14, 1), (15, 0))
+  var sketch = with_vans(100, offset + 2)
+  wiring.split(edit sketch.yard, track_named(sketch.yard, "Neck"), 2, Spot { x: 12, y: 0 })
+  expect cost(planned(fetch_vans(sketch, "Quay"))) == (reversals, 115)
+}
+
+test "a train that was parked that close takes either branch, even once it has coupled" {
+  var sketch = with_vans(49, each(13, 15))
+  sketch.yard.remove_cut(cut_named(sketch.yard, "Train"))
+  sketch.cut("Train", [:locomotive], "Neck", 1)
+  expect planned(fetch_vans(sketch, each("Siding", "Quay"))).reversal_count() == 0
 }

@@ -1,4 +1,5 @@
 // Small yards for the tests of routing.
+import /site/src/model/cut { Offset }
 import /site/src/model/sketch { Sketch, cut_named }
 import /site/src/model/track { TrackLength }
 import ./job { Job }
@@ -23,6 +24,16 @@ pub fn with_loop(neck: TrackLength, length: Int) -> Sketch {
   sketch.track("South", (20, 0), (25, 3), 10)
   sketch.track("Curve", (25, -3), (27, 0), 10)
   sketch.track("Rest", (27, 0), (25, 3), length - 30)
+  sketch
+}
+
+// The train is a locomotive of 12 m, which is 48 m from the switch. Two vans of 14 m stand this far
+// along the neck.
+pub fn with_vans(neck: TrackLength, offset: Offset) -> Sketch {
+  var sketch = one_switch(neck)
+  sketch.yard.remove_cut(cut_named(sketch.yard, "Train"))
+  sketch.cut("Train", [:locomotive], "Siding", 40)
+  sketch.cut("Vans", [:van, :van], "Neck", offset)
   sketch
 }
 

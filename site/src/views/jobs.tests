@@ -5,7 +5,7 @@ import /site/src/model/cut { Kind }
 import /site/src/model/examples { Example }
 import /site/src/model/yard { Yard }
 import /site/src/routing/dispatch { harbor_with_spur, harbor_with_vans_at }
-import /site/src/routing/yards { one_switch }
+import /site/src/routing/yards { one_switch, with_vans }
 import ./steps { click_at }
 
 with test_tabs
@@ -328,4 +328,17 @@ test "Play ends with the wagons coupled on, and the locomotive uncoupled" {
   rehearsed = places(tab)
   tab.click(leave_them)
   expect places(tab) == rehearsed
+}
+
+test "the card draws clear of a switch after coupling, and with no room for that there's none" {
+  tab = open_yard(with_vans(50, 12).yard)
+  tab.click("Fetch")
+  expect text_of(tab, ".summary") == "From Siding · 1 reversal · 115 m"
+  expect text_of(tab, ".steps h3")
+    == "Forward, 60 m | Couple Locomotive 1 to Van 3 | Wagons first, 5 m | Locomotive first, 50 m"
+  expect text_of(tab, ".place") == "Do it on Neck. Don't change switch 1 under the train."
+  expect text_of(tab, ".settings li") == "Switch 1 right, for Siding | Switch 1 left, for Quay"
+
+  tab.store(:local, "yard", json.encode(with_vans(49, 12).yard))
+  expect text_of(tab, ".no-route p") == "The train can reach the wagons, but can't take them there."
 }
