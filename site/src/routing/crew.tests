@@ -17,9 +17,13 @@ import ./random_yards { passing_yard, stocked_yard, train, varied_yard }
 import ./search { Goal }
 
 // `body` has the meters under the train, from its tail, and `numbers` has the vehicle on each.
+// The train isn't yet clear of the meters that it has just come by, which are `behind` it, or
+// `ahead` once it faces the other way.
 data Crew {
   body: List<Meter>,
   numbers: List<u32>,
+  behind: List<Meter> = [],
+  ahead: List<Meter> = [],
   is_front_first: Bool = true,
   lies_for: Map<PointId, TrackId> = Map(),
   has_left: List<(List<Meter>, List<u32>)> = [],
@@ -33,7 +37,7 @@ fn Crew.new(cut: Cut) -> Crew {
 
 fn Crew.face(edit self, is_front_first: Bool) {
   if is_front_first == @is_front_first { return }
-  @body = turn(@body)
+  (@behind, @body, @ahead) = (turn(@ahead), turn(@body), turn(@behind))
   @numbers.reverse()
   @is_front_first = is_front_first
 }
@@ -47,7 +51,7 @@ fn Crew.spot(self) -> (List<Meter>, List<u32>) {
 // If they're to touch a cut, they look at its first meter, which this returns.
 fn Crew.follow(edit self, yard: Yard, step: Step) -> ignorable Meter {
   @face(step.direction == "Locomotive first" or step.direction == "Forward")
-  var line = copy @body, settings = step.settings.reversed()
+  var line = @behind + @body, settings = step.settings.reversed()
   touches = step.stop.contains(", touching ")
   for gone in 0..step.distance + if touches { 1 } else { yard.clearance } {
     head = copy line[line.size - 1]
@@ -66,6 +70,7 @@ fn Crew.follow(edit self, yard: Yard, step: Step) -> ignorable Meter {
 
     [next] = ways else panic("the train is off the rails")
     expect is_taken(yard, next.track, next.at) == (touches and gone == step.distance)
+    expect gone >= @ahead.size or next == @ahead[gone]
     line.push(next)
 
     // No switch lies against the train, or has been thrown under it.
@@ -75,7 +80,10 @@ fn Crew.follow(edit self, yard: Yard, step: Step) -> ignorable Meter {
 
   expect settings.is_empty()
   if step.distance > 0 { @has_left.push(@spot()) }
-  @body = line[step.distance..step.distance + @numbers.size]
+  tail = @behind.size + step.distance
+  @body = line[tail..tail + @numbers.size]
+  @behind = line[max(0, tail - yard.clearance)..tail]
+  @ahead = []
 
   // Moves that brought the train back to where it had stood would have been for nothing.
   expect not @has_left.has(@spot())
@@ -259,6 +267,7 @@ fn Crew.uncouple(edit self, edit yard: Yard, stock: Map<u32, Vehicle>, coupling:
     faces_forward: @body[0].step > 0,
   })
 
+  @behind = []
   @body.remove_range(0, behind)
   @numbers.remove_range(0, behind)
 }

@@ -40,7 +40,8 @@ spec fn parks(route: Route, after: Job) -> Bool {
 }
 
 // The wagons go behind the train, beginning with the one that it touched. The locomotive is at the
-// other end, just where it stopped, and the train stands on the rails that it came by.
+// other end, just where it stopped, and the train stands on the rails that it came by. Those take in
+// every point that it isn't yet the clearance past, and rules.sets_off keeps it to them.
 spec fn couples(route: Route, after: Job) -> Bool {
   last = route.last_move()
   id = last.couples_to else return false
@@ -57,6 +58,7 @@ spec fn couples(route: Route, after: Job) -> Bool {
     and behind >= 0
     and after.train.runs == last.path[behind..]
     and length_of(last.path[..behind]) + after.train.start == last.stop()
+    and (behind == 0 or after.train.start >= route.job.yard.clearance)
     and not after.yard.cuts.has(id)
     and leaves_the_rest(route.job, after, id)
 }
