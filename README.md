@@ -61,6 +61,9 @@ yard becomes unreadable, only the newer is offered, and discarding it discards t
 - A lone locomotive couples by either end, and its free end becomes its front.
 - As it couples, a train may stand over several tracks and switches. It sets off either way along
   those rails, and no switch is changed under it.
+- If a train comes through a switch and couples less than the clearance past it, it counts as still
+  standing over that switch, in a run-round too. It may go back the way that it came, but to take the
+  other branch it needs an ordinary reversal. A train that was parked that close may take either.
 - Setting off after coupling or uncoupling isn't a reversal. Every other rule of a route holds, for
   the train as it's then made up. The best job has the fewest reversals, and then the fewest meters,
   over all that the locomotive does.
@@ -133,7 +136,7 @@ Of every **route** that the search returns ([rules.stet](site/src/routing/rules.
 - A train keeps to the yard's tracks, and never passes directly between the two branches of a switch.
 - It reverses only on the toe side of a switch, where its whole length fits clear of that switch and
   of parked wagons, and it sets back through that switch. Setting off the other way after a
-  coupling isn't a reversal, so the train may then be closer to a switch than the clearance.
+  coupling isn't a reversal, and has a rule of its own below.
 - It never runs into parked wagons, or passes a switch that they block, however many tracks away
   they stand. It only stops against a cut to couple to it, and then wagons first or as a lone
   locomotive.
@@ -154,6 +157,9 @@ Of every **job** ([stage_rules.stet](site/src/routing/stage_rules.stet),
   locomotive stays at its front.
 - A coupling is to the cut that the train stopped against, which has no locomotive. Its wagons go
   behind the train in their own order, beginning with the one that was touched.
+- If a train has come through a switch and couples less than the clearance past it, it sets off along
+  the rails that it came by. So, as at a reversal, it only takes the other branch once all of it has
+  been the clearance clear.
 - An uncoupling moves and reorders nothing.
 - The job ends with the train parked on its destination. A Fetch has coupled to the chosen cut and no
   other. A Deliver ends by leaving as many wagons as were asked for.
@@ -173,7 +179,8 @@ Of every **move card** ([card_rules.stet](site/src/routing/card_rules.stet)):
 - It has a step for each move, with that move's leading end and distance.
 - A step lists just the switches that are ahead of the train in that move, in order, and names the
   branch that the route takes at each. It marks those that the train has already been over in that
-  move. Whether that branch is rightly called left or right is only tested.
+  move, or stood over as it set off. Whether that branch is rightly called left or right is only
+  tested.
 - For each route, it works out which end arrives first, and the vehicles' order from that end. It's
   only tested that the top of the card gives these for the job's last route.
 - It gives each coupling and uncoupling in its turn, with the two vehicles that it's between and the

@@ -1,7 +1,7 @@
 // Where a route leaves its train, once the move is marked as done.
 import /site/src/model/cut { Cut, CutId }
 import /site/src/model/yard { Yard }
-import ./move { length_of, retraced }
+import ./move { length_of }
 import ./rules
 import ./trip { Route }
 
@@ -47,17 +47,6 @@ proof fn entry_is_free(route: Route) {
     }
   }
 
-  if route.moves.size > 1 {
-    spec before = route.moves[route.moves.size - 2]
-    trip.mirrored_lengths(last.path[..before.berth().size], before.berth())
-    prove length_of(last.path[..before.berth().size]) <= length_of(last.path[..last.stand])
-  } else {
-    prove rules.sets_off(job, last.path, last.start, last.lead)
-    prove last.lead == job.train.lead or last.path[0] == retraced(job.train.runs)[0]
-    prove last.start <= last.path[0].length
-  }
-
-  prove last.start <= length_of(last.path[..last.stand])
   prove rules.hits_nothing(job, last)
 }
 

@@ -107,7 +107,7 @@ fn settings(job: Job, move: Move) -> List<Setting> {
     if not job.yard.is_switch(switch) or length_of(move.path[..i]) < head { continue }
 
     branch = if job.yard.points[switch].toe == before.track { after.track } else { before.track }
-    is_repeat = has_been_over(move, i)
+    is_repeat = has_been_over(job, move, i)
     found.push(Setting {
       at: i,
       switch,
@@ -120,14 +120,14 @@ fn settings(job: Job, move: Move) -> List<Setting> {
   found
 }
 
-// A path may begin with a switch that the train stopped just short of, and that doesn't count.
-fn has_been_over(move: Move, at: Size) -> Bool {
-  claim result == card_rules.is_passed_again(move, at)
+// After a reversal, a path may begin with a switch that the train stopped just short of, and that
+// doesn't count. One that it came through just before it coupled does.
+fn has_been_over(job: Job, move: Move, at: Size) -> Bool {
+  claim result == card_rules.is_passed_again(job, move, at)
 
   for i in 1..at {
-    if move.path[i].from == move.path[at].from and length_of(move.path[..i]) > move.start {
-      return true
-    }
+    if move.path[i].from != move.path[at].from { continue }
+    if length_of(move.path[..i]) > move.start or job.train.goes_on_in(move) { return true }
   }
 
   false

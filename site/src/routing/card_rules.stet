@@ -32,13 +32,14 @@ pub spec fn is_right(job: Job, move: Move, setting: Setting) -> Bool {
       or (toe == after.track and setting.branch == before.track))
     and toe != setting.branch
     and drawn_side(job, setting.switch, setting.branch) == setting.side
-    and setting.is_repeat == is_passed_again(move, setting.at)
+    and setting.is_repeat == is_passed_again(job, move, setting.at)
 }
 
-// The tail has gone over this run's starting point earlier in the move.
-pub spec fn is_passed_again(move: Move, at: Size) -> Bool {
+// The tail has gone over this run's starting point earlier in the move, or the train stood over it.
+pub spec fn is_passed_again(job: Job, move: Move, at: Size) -> Bool {
   at < move.path.size and any earlier in 1..at {
-    move.path[earlier].from == move.path[at].from and length_of(move.path[..earlier]) > move.start
+    move.path[earlier].from == move.path[at].from
+      and (length_of(move.path[..earlier]) > move.start or job.train.goes_on_in(move))
   }
 }
 

@@ -126,18 +126,20 @@ pub fn just_cleared(crawler: Crawler, room: Int) -> List<Meter>? {
 }
 
 // Everywhere that a train can get to from these meters, which run from its rear to its front. Each
-// has the fewest reversals and then the least distance, and the best come first.
+// has the fewest reversals and then the least distance, and the best come first. A train that has
+// just coupled isn't clear of the meters that it `came_by`, which lead on from its front.
 pub fn explore(
   yard: Yard,
   standing: [Meter],
+  came_by: [Meter] = [],
   setting_back: SettingBack = :from_toe,
 ) -> List<((Int, Int), Crawler)> {
   length = standing.size
   room = length + 2 * yard.clearance
   var reached = List<((Int, Int), Crawler)>(), seen = Set<Crawler>()
   var open: List<((Int, Int), Crawler)> = [
-    ((0, -yard.clearance), Crawler { body: standing, is_front_first: true }),
-    ((0, -yard.clearance), Crawler { body: turn(standing), is_front_first: false }),
+    ((0, came_by.size - yard.clearance), Crawler { body: standing + came_by, is_front_first: true }),
+    ((0, -yard.clearance), Crawler { body: turn(standing + came_by), is_front_first: false }),
   ]
 
   while not open.is_empty() {

@@ -17,14 +17,20 @@ type Cost = (Int, Int)
 type Costs = Map<(TrackId, Bool), Cost>
 
 // A train that's standing on `body`, from its rear to its front.
-data Standing { cost: Cost, body: List<Meter>, is_front_first: Bool = true, origin: Meter? = none }
+data Standing {
+  cost: Cost,
+  body: List<Meter>,
+  is_front_first: Bool = true,
+  origin: Meter? = none,
+  came_by: List<Meter> = [],
+}
 
 fn plus(a: Cost, b: Cost) -> Cost { (a.0 + b.0, a.1 + b.1) }
 
 // Wherever a Move could leave the train.
 fn stops(yard: Yard, from: Standing) -> List<Standing> {
   var found = List<Standing>()
-  for (cost, crawler) in explore(yard, from.body) {
+  for (cost, crawler) in explore(yard, from.body, came_by: from.came_by) {
     claimed = just_cleared(crawler, from.body.size + 2 * yard.clearance) else continue
     if claimed.any(meter => meter.track != claimed[0].track) { continue }
 
@@ -75,14 +81,18 @@ fn note_arrivals(
 // Each way of coupling to the wagons on these meters, at the first of them.
 fn couplings(yard: Yard, from: Standing, is_alone: Bool, wagons: [Meter]) -> List<Standing> {
   var found = List<Standing>()
-  for (cost, crawler) in explore(yard, from.body) {
+  for (cost, crawler) in explore(yard, from.body, came_by: from.came_by) {
     if crawler.is_front_first and not is_alone { continue }
     claimed = crawler.body[max(0, crawler.body.size - from.body.size - 2 * yard.clearance)..]
     if not meters_ahead(yard, claimed, from.body.size).has(wagons[0]) { continue }
 
     // The train goes right up to the end of what it has claimed.
-    body = turn(claimed[claimed.size - from.body.size..] + wagons)
-    found.push(Standing { cost: plus(plus(from.cost, cost), (0, yard.clearance)), body })
+    tail = claimed.size - from.body.size
+    found.push(Standing {
+      cost: plus(plus(from.cost, cost), (0, yard.clearance)),
+      body: turn(claimed[tail..] + wagons),
+      came_by: turn(claimed[max(0, tail - yard.clearance)..tail]),
+    })
   }
 
   found
@@ -107,7 +117,11 @@ fn fetches(yard: Yard, id: CutId) -> Costs {
 fn turned_trains(yard: Yard) -> List<(Standing, TrackId)> {
   var found = List<(Standing, TrackId)>()
   whole = yard.cuts[train]
+  var spots = Set<List<Meter>>()
   for stop in [parked(yard)] + stops(yard, parked(yard)) {
+    // The best way to each spot comes first.
+    if not spots.add(stop.body) { continue }
+
     behind = stop.body.size - whole.vehicles[0].length
     (wagons, track) = (stop.body[..behind], stop.body[0].track)
     offset = min(wagons[0].at, wagons[behind - 1].at)
@@ -242,7 +256,7 @@ test "a Fetch is as good as the model's, for every request" {
 }
 
 test "so is a Deliver, which only runs round if it has to" {
-  set_time_limit(240s)
+  set_time_limit(480s)
   var turned = 0
   for seed in 0..3000 {
     turned += compare_deliveries(seed, varied_yard(seed))

@@ -388,3 +388,13 @@ test "a train that was parked that close takes either branch, even once it has c
   sketch.cut("Train", [:locomotive], "Neck", 1)
   expect planned(fetch_vans(sketch, each("Siding", "Quay"))).reversal_count() == 0
 }
+
+test "a locomotive that runs round has to be clear of the switch too, or go back round the oval" {
+  (offset, expected) =
+    each<(Int, List<Text>)>((16, ["front 166", "front 317"]), (17, ["front 167", "front 100"]))
+  var yard = oval(offset + 52).yard
+  for track in ["East bend", "Back straight", "Quay"] { yard = with_length(yard, track, 50) }
+  id = cut_named(yard, "Train")
+  yard.put_cut(id, Cut { ..yard.cuts[id], track: track_named(yard, "Neck"), offset })
+  expect moves(planned(ask(yard, "Train", :deliver(2), "Siding", lead: :front))) == expected
+}

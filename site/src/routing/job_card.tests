@@ -1,7 +1,7 @@
 import /site/src/model/examples { Example }
 import /site/src/model/sketch { cut_named }
-import ./dispatch { ask, planned }
-import ./yards { one_switch }
+import ./dispatch { Errand, ask, planned }
+import ./yards { one_switch, with_loop }
 
 fn couplings(written: JobCard) -> List<Text> {
   written.parts.filter_map(part => part.coupling).map(it => {
@@ -76,4 +76,17 @@ test "after a run-round, only the coupling at the destination has its room given
   ]
   expect written.parts[2].route?.steps.last()?.room is none
   expect written.parts[3].route?.steps.last()?.room == "Needs 74 m, and has 80 m up to Spare flat."
+}
+
+test "a switch that the train coupled close past is only changed once the tail has cleared it" {
+  // To arrive wagons first, the train goes on round a balloon loop and back to it.
+  (offset, is_repeat) = each((16, true), (17, false))
+  var sketch = with_loop(45, 100)
+  sketch.yard.remove_cut(cut_named(sketch.yard, "Train"))
+  sketch.cut("Train", [:locomotive], "Siding", 40)
+  sketch.cut("Vans", [:van, :van], "Neck", offset)
+  errand = Errand.fetch(cut_named(sketch.yard, "Vans"))
+  written = JobCard(planned(ask(sketch.yard, "Train", errand, "Quay", lead: :rear)))
+  expect written.last_route()?.steps.last()?.settings.last()?.is_repeat == is_repeat
+  expect couplings(written)[0].contains("Don't change switch 1") == is_repeat
 }

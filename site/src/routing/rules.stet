@@ -146,12 +146,13 @@ pub spec fn is_pushed_up(job: Job, move: Move, track: TrackId) -> Bool {
     and move.past >= job.yard.clearance
 }
 
-// Whatever is parked on the path is behind the train when it sets off, or beyond its reach.
+// Whatever is parked on the path is behind the train on the run where it sets off, or beyond its
+// reach.
 pub spec fn hits_nothing(job: Job, move: Move) -> Bool {
   every i, run in move.path {
     every id, cut in job.yard.cuts {
       if id != job.train_id and cut.track == run.track {
-        length_of(move.path[..i]) + run.span_of(cut).far <= move.start
+        (i == 0 and run.span_of(cut).far <= move.start)
           or length_of(move.path[..i]) + run.span_of(cut).near >= reach(job, move)
       }
     }

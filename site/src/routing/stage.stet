@@ -41,9 +41,11 @@ pub fn Stage.couple(take route: Route) -> Stage? {
 
   vehicles = job.train.vehicles + last.berth()[0].order_of(cut)
 
-  // The end that came last is the front, even if that was the rear of a lone locomotive.
-  first = run_under(last.path, last.stop())
+  // A train still stands over any point that it isn't the clearance past.
+  first = run_under(last.path, last.stop() - job.yard.clearance)
   start = last.stop() - length_of(last.path[..first])
+
+  // The end that came last is the front, even if that was the rear of a lone locomotive.
   train = Train { name: job.train.name, vehicles, runs: last.path[first..], start, lead: :rear }
 
   var yard = job.yard
@@ -52,9 +54,10 @@ pub fn Stage.couple(take route: Route) -> Stage? {
   Stage { before: job, action: :couple(route), after }
 }
 
-// The index of the run that has the meter which begins this far along a path.
+// The index of the run that has the meter which begins this far along a path, or else the first.
 fn run_under(path: [Run], meters: Int) -> Size {
   claim result < path.size and meters < length_of(path[..result + 1])
+  claim result == 0 or length_of(path[..result]) <= meters
 
   var index: Size = 0
   while length_of(path[..index + 1]) <= meters { index += 1 }

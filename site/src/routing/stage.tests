@@ -28,9 +28,9 @@ test "wagons are coupled behind the train, beginning with the one that it touche
   expect stage.after.yard.cuts.size == 1
 }
 
-test "the longer train stands on just the tracks that it's over" {
+test "the longer train stands on just the tracks that it's over, or isn't the clearance past" {
   // The train is 32 m long.
-  (offset, tracks, start) = each((31, 2, 99), (32, 1, 0), (0, 2, 68))
+  (offset, tracks, start) = each((31, 2, 99), (32, 2, 100), (36, 2, 104), (37, 1, 5), (0, 2, 68))
   var sketch = with_train([:locomotive, :flat], false)
   sketch.cut("Vans", [:van], "Neck", offset)
   train = coupled(sketch, :rear)?.after.train else panic("it should couple")

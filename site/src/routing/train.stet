@@ -1,19 +1,18 @@
 // A train that's standing still. Unlike a parked cut, one that has just coupled may stand over
-// several tracks.
+// several tracks. That counts any that it has come by and isn't yet the clearance past.
 import /site/src/model/cut { Cut, Vehicle, max_vehicles }
 import /site/src/model/track { Name, Track }
-import ./move { End, Run, length_of, retraced }
+import ./move { End, Move, Run, length_of, retraced }
 
 pub data Train {
   name: Name,
   vehicles: List<Vehicle>,  // These are in coupled order, from the front.
-  runs: List<Run>,          // Some of the train is on each of these.
+  runs: List<Run>,          // The train stands over these, and its head is on the last.
   start: Int,               // Its tail is this many meters along them,
   lead: End,                // and this end is ahead.
 }
   where 1 <= vehicles.size <= max_vehicles
     and runs.size > 0
-    and start <= runs[0].length
     and length_of(runs[..runs.size - 1]) <= start + vehicles.sum(vehicle => Int(vehicle.length))
 
 pub fn Train.parked(cut: Cut, track: Track) -> Train {
@@ -38,4 +37,9 @@ pub fn Train.length(self) -> Int {
 pub fn Train.led_by(self, lead: End) -> (List<Run>, Int) {
   if lead == @lead { return (@runs, @start) }
   (retraced(@runs), length_of(@runs) - @start - @length())
+}
+
+// Whether a move sets off from here, and the way that the runs go.
+pub fn Train.goes_on_in(self, move: Move) -> Bool {
+  (move.lead, move.start) == (@lead, @start) and move.path.starts_with(@runs)
 }

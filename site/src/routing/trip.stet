@@ -177,7 +177,7 @@ proof fn retracing_misses_own_tail(job: Job, out: [Run], stand: Size, back: [Run
   }
 }
 
-pub proof fn mirrored_lengths(a: [Run], b: [Run]) {
+proof fn mirrored_lengths(a: [Run], b: [Run]) {
   require a.size == b.size and every i, run in a { run.length == b[b.size - 1 - i].length }
   claim length_of(a) == length_of(b)
 
