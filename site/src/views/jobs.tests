@@ -342,3 +342,30 @@ test "the card draws clear of a switch after coupling, and with no room for that
   tab.store(:local, "yard", json.encode(with_vans(49, 12).yard))
   expect text_of(tab, ".no-route p") == "The train can reach the wagons, but can't take them there."
 }
+
+fn is_done(tab: BrowserTab) -> Bool {
+  tab.is_visible("That job is done.") and tab.count(css(".move-card, .no-route, .way")) == 0
+}
+
+test "a Deliver is still done after a reload and in a second tab, until the foreman asks again" {
+  tab = open_tab("/")
+  ask_to_couple_on(tab, "Harbor pilot, 46 m", "Cold store")
+  tab.type("Wagons to leave", "The last 1, from Van 8")
+  tab.click(leave_them)
+  tab.reload()
+  expect is_done(tab) and is_done(open_tab("/"))
+
+  tab.type("Destination", "Grain quay")
+  tab.reload()
+  expect text_of(tab, ".move-card h2") == "Harbor pilot: deliver 1 wagon to Grain quay"
+}
+
+test "so is a Fetch" {
+  tab = open_tab("/")
+  tab.click("Fetch")
+  tab.type("Wagons to fetch", "Fish vans, on Cold store")
+  tab.type("Destination", "Quay lead")
+  tab.click(park_it)
+  tab.reload()
+  expect is_done(tab)
+}
