@@ -1,5 +1,6 @@
 // Deliver and Fetch, as the foreman sees them. The cases are the owner's.
 import json
+import random
 import test_tabs { BrowserTab, becomes_true, css, open_blank_tab, open_tab }
 import /site/src/model/cut { Kind }
 import /site/src/model/examples { Example }
@@ -368,4 +369,37 @@ test "so is a Fetch" {
   tab.click(park_it)
   tab.reload()
   expect is_done(tab)
+}
+
+fn choose_any(tab: BrowserTab, field: Str, selector: Str, edit rng: random.Rng) {
+  options = tab.texts(css(selector))
+  tab.type(field, options[rng.below(options.size)])
+}
+
+test "whatever is asked for, done or undone, every tab gives the same answer, even once reloaded" {
+  set_time_limit(180s)
+  var rng = random.new(each(0..4)), jobs_done = 0
+  tabs = [open_tab("/"), open_tab("/")]
+  tabs[0].click("Deliver")
+  for _ in 0..40 {
+    (tab, other) = if rng.below(4) == 0 { (tabs[1], tabs[0]) } else { (tabs[0], tabs[1]) }
+    match rng.below(8) {
+      0..=5 if tab.count(css(".done")) > 0 => {
+        is_move = text_of(tab, "[aria-pressed=true]").starts_with("Move")
+        tab.click(css(".done"))
+        expect is_done(tab) != is_move
+        if not is_move { jobs_done += 1 }
+      }
+      0 | 1 if tab.is_enabled("Undo") => tab.click("Undo")
+      2 if tab.is_enabled("Redo") => tab.click("Redo")
+      3 | 6 => tab.click(["Move", "Deliver", "Deliver", "Fetch"][rng.below(4)])
+      4 => choose_any(tab, "Train", ".request > label:first-of-type option", edit rng)
+      else => choose_any(tab, "Destination", "optgroup option", edit rng)
+    }
+
+    if rng.below(3) == 0 { other.reload() }
+    expect text_of(other, ".side-panel") == text_of(tab, ".side-panel")
+  }
+
+  expect jobs_done > 0
 }
