@@ -69,7 +69,7 @@ yard becomes unreadable, only the newer is offered, and discarding it discards t
   over all that the locomotive does.
 - Choosing another job goes back to its usual end first, and choosing another train goes back to all
   its wagons. Once a Deliver or a Fetch is marked as done, the page says so until you ask again or
-  change the yard.
+  change the yard, after a reload and in any other tab too.
 - A card warns that the locomotive will be shut in if it leads wagons onto a destination with a
   buffer stop or parked vehicles ahead. Those may be beyond a joint, but not beyond a switch.
 
@@ -248,6 +248,8 @@ are these:
   cause that it gives has worked examples.
 - That an unreadable yard stays on offer, that its file is exact, and that saving or discarding it
   leaves the yard on show alone. Random sessions mix those with edits, reloads and a full storage.
+- That every tab gives the same answer, and says when a job is done. Random sessions in two tabs mix
+  requests with finished jobs, Undo and reloads.
 - That the editor refuses names that only look the same.
 - Open's other refusals, and that it accepts whatever the editor can save.
 - The one-line definitions that the claims share with the code, such as what counts as a switch and

@@ -27,14 +27,14 @@ data Request is Json {
   to_leave: Int? = none,  // If this is none, all the wagons are delivered.
   to_fetch: CutId? = none,
   couples_on: Bool = false,
+  // The yard as the last Deliver or Fetch left it, until something else is asked for. Otherwise the
+  // same request would at once get a card for other wagons.
+  finished: Yard? = none,
 }
 
 live request = storage.slot("request", Request {})
 
-// The yard as the last Deliver or Fetch left it, until something else is asked for. Otherwise the
-// same request would at once get a card for other wagons.
-var finished: Yard? = none
-pub live is_done = @finished == document.yard
+pub live is_done = @request.value.finished == document.yard
 
 pub live trains = document.yard.cut_ids().filter(id => document.yard.cuts[id].is_train())
 pub live wagons = document.yard.cut_ids().filter(id => not document.yard.cuts[id].has_locomotive())
@@ -92,8 +92,10 @@ fn answer(job: Job?, asked: Errand?, wanted: Goal?) -> Verdict? {
 }
 
 fn ask(alter: fn(edit Request)) {
-  @finished = none
-  @request.change(it => alter(edit it))
+  @request.change(it => {
+    it.finished = none
+    alter(edit it)
+  })
 }
 
 pub fn choose_train(id: CutId) {
@@ -127,6 +129,8 @@ pub fn start_over() { ask(it => it = Request {}) }
 // Leaves everything where the job ends, so that the next one can be planned from there.
 pub fn carry_out() {
   after = copy @shunt?.last.yard else return
+
+  // This is saved first, so that another tab never has the new yard without it.
+  if @kind != :move { @request.change(it => it.finished = copy after) }
   document.change(yard => yard = after)
-  if @kind != :move { @finished = after }
 }

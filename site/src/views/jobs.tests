@@ -7,7 +7,7 @@ import /site/src/model/examples { Example }
 import /site/src/model/yard { Yard }
 import /site/src/routing/dispatch { harbor_with_spur, harbor_with_vans_at }
 import /site/src/routing/yards { one_switch, with_vans }
-import ./steps { click_at }
+import ./steps { click_at, drag }
 
 with test_tabs
 
@@ -402,4 +402,24 @@ test "whatever is asked for, done or undone, every tab gives the same answer, ev
   }
 
   expect jobs_done > 0
+}
+
+test "a job that's done gives way to a change in the yard, from any tab" {
+  (tab, other) = (open_tab("/"), open_tab("/"))
+  ask_to_couple_on(tab, "Harbor pilot, 46 m", "Cold store")
+  tab.type("Wagons to leave", "The last 1, from Van 8")
+  tab.click(leave_them)
+  expect is_done(other)
+
+  drag(other, (45.0, 11.0), (42.0, 11.0))
+  tab.reload()
+  expect not is_done(tab) and not is_done(other)
+}
+
+test "a job is said to be done even if the storage is too full to save it" {
+  tab = open_tab("/")
+  tab.set_storage_full(true)
+  tab.click("Deliver")
+  tab.click(leave_them)
+  expect is_done(tab) and text_of(tab, "[aria-pressed=true]") == "Deliver | Wagons"
 }
