@@ -174,3 +174,29 @@ test "names don't overlap in a crowded yard, or with the widest letters, in any 
     expect_legible(tab)
   }
 }
+
+test "tapping a track's name makes it the destination" {
+  set_time_limit(180s)
+  tab = open_tab("/")
+  tab.resize(each(390, 1300), 900)
+  names = tab.texts(css(".caption > text"))
+  expect ["Quay lead", "Cold store", "East ramp"].all(name => names.has(name))
+
+  for name in names {
+    tab.tap(css(".caption > text", text: name))
+    expect (name, tab.value("Destination"))
+      == (name, tab.attribute(css("option", text: name), "value") else "")
+
+    // The names make way for each route, so this puts them back.
+    tab.type("Destination", "Container quay")
+  }
+}
+
+test "in the editor, tapping a name opens that track's or switch's form" {
+  tab = open_editor()
+  tab.resize(each(390, 1300), 900)
+  tab.tap(css(".caption > text", text: "Quay lead"))
+  expect tab.value("Name") == "Quay lead"
+  tab.tap(css(".switch text", text: "7"))
+  expect tab.value("Number or name") == "7"
+}
