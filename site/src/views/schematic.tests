@@ -1,5 +1,6 @@
 import json
-import test_tabs { BrowserTab, css, open_tab }
+import random
+import test_tabs { BoundingBox, BrowserTab, css, open_blank_tab, open_tab }
 import /site/src/model/examples { Example }
 import /site/src/model/wiring
 import /site/src/routing/random_yards { tangled_yard }
@@ -199,4 +200,47 @@ test "in the editor, tapping a name opens that track's or switch's form" {
   expect tab.value("Name") == "Quay lead"
   tab.tap(css(".switch text", text: "7"))
   expect tab.value("Number or name") == "7"
+}
+
+// Taps a place on each of these words as the browser has drawn them, unless it's out of view or
+// under a button. The field has to show the name that they go with.
+fn tap_each(tab: BrowserTab, words: Str, names: Str, field: Str, edit rng: random.Rng) -> Int {
+  if tab.count(css(words)) == 0 { return 0 }
+
+  var taps = 0
+  (frame, view) = (tab.bounding_box(css(".schematic")), tab.bounding_box(css("#schematic")))
+  (expected, buttons) = (tab.texts(css(names)), tab.bounding_boxes(css(".schematic button")))
+  for i, box in tab.bounding_boxes(css(words)) {
+    x = box.x + box.width * (0.05 + 0.9 * rng.float())
+    y = box.y + box.height * (0.1 + 0.8 * rng.float())
+    finger = BoundingBox { x: x - 8.0, y: y - 8.0, width: 16.0, height: 16.0 }
+    is_in_view = view.x < x < view.x + view.width and view.y < y < view.y + view.height
+    if not is_in_view or buttons.any(button => button.overlaps(finger)) { continue }
+
+    tab.finger_down(css(".schematic"), x - frame.x, y - frame.y)
+    tab.finger_up()
+    expect tab.value(field) == expected[i]
+    taps += 1
+  }
+
+  taps
+}
+
+test "any part of any name or length chooses its own track or switch, at any width and zoom" {
+  set_time_limit(180s)
+  yards = Example.all.map(it => it.yard()) + [tangled_yard(1, 100, false)]
+  var rng = random.new(1), taps = 0
+  tab = open_blank_tab()
+  tab.store(:local, "yard", json.encode(yards[each(0..4)]))
+  tab.visit("/")
+  tab.resize(each(390, 1300), 900)
+  tab.click("Edit the yard")
+  for _ in 0..2 {
+    taps += tap_each(tab, ".caption > text", ".caption > text", "Name", edit rng)
+      + tap_each(tab, ".length text", ".caption:has(.length) > text", "Name", edit rng)
+      + tap_each(tab, ".switch text", ".switch text", "Number or name", edit rng)
+    tab.click("Zoom in")
+  }
+
+  expect taps >= 15
 }
