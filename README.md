@@ -11,8 +11,8 @@ experimental.
 
 ## Using it
 
-**Plan a move.** Click a train and then a track, or choose them in the side panel. You can also ask
-for one end to arrive first. The move card lists each move's switch settings, where it stops and how
+**Plan a move.** Click a train and then a track or its name, or choose them in the side panel. You can
+also ask for one end to arrive first. The move card lists each move's switch settings, where it stops and how
 much room there is, and says which end arrives first. You can play the route, print the card, or
 mark the move as done. Drag some parked wagons, and the route follows. If there's no route, the page
 says why, and looks for parked wagons to clear, or the fewest to uncouple, that would open one. It
@@ -114,6 +114,9 @@ yard becomes unreadable, only the newer is offered, and discarding it discards t
   route's other switches, and then its destination. A track's length is only given if there's room.
   No name or length covers a parked vehicle: a name stands further from its track, or is left out.
   Flags and vehicles' numbers stay small until you zoom in, and a printout has the screen's names.
+- Tapping or clicking a name or a length chooses its own track or switch, even where it's drawn over
+  other rails. A switch can't be a destination, so its number does nothing while a move is being
+  planned. Laying track, parking and dragging go by the rails alone.
 - The search stops after 20,000 positions, or 60,000 over all the parts of a Deliver or a Fetch, and
   then says that a route may still exist. The search for remedies gets as many again.
 - No two tracks have the same name, whatever its case, and nor do two switches. The editor also
@@ -261,7 +264,8 @@ are these:
 - That an edit to a cut's vehicles gives it the right ones, and is only refused if there's no room.
 - Everything that's drawn, including the card, the names on it and where its lines break, and all
   the controls. That takes in Play, Undo, when coupling on is offered, and the size and choice of the
-  schematic's names.
+  schematic's names. Each name is tapped where the browser draws it, in four yards, at two widths and
+  two zooms.
 
 ## The code
 

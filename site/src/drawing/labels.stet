@@ -31,6 +31,16 @@ fn Label.hides(self, car: Car) -> Bool {
   car.meets(@name.box) or (@length is some(length) and car.meets(length.box))
 }
 
+// This takes in the space between a name and a length that are on one line.
+fn Label.is_at(self, at: Vector) -> Bool {
+  spot = Box.around(at, 0.0, 0.0)
+  if @length is some(length) and length.middle.y == @name.middle.y {
+    return Box { ..@name.box, right: length.box.right }.meets(spot)
+  }
+
+  @covers(spot)
+}
+
 pub type Labels { pub readonly shown: Map<Thing, Label> = Map(), parked: List<Car> }
   claim every _, label in @shown {
     every car in @parked { not label.hides(car) }
@@ -50,6 +60,11 @@ fn Labels.offer(edit self, thing: Thing, label: Label) -> Bool {
 
   @shown[thing] = label
   true
+}
+
+// The track or switch whose name or length is drawn at a place.
+pub fn Labels.thing_at(self, at: Vector) -> Thing? {
+  @shown.keys().first_where(thing => @shown[thing].is_at(at))
 }
 
 // Something that has a name, and the places where that may go, best first.

@@ -31,7 +31,7 @@ fn point_near(yard: Yard, at: Vector) -> PointId? {
   if is_on_point or is_on_badge { id } else { none }
 }
 
-// This is wide enough to take in a track's name.
+// A place this near to a track counts as on it.
 pub const track_reach = 1.3
 
 pub fn thing_at(yard: Yard, layout: Layout, at: Vector) -> Thing? {

@@ -244,3 +244,29 @@ test "any part of any name or length chooses its own track or switch, at any wid
 
   expect taps >= 15
 }
+
+test "a switch's number chooses no track while a move is being planned" {
+  tab = open_tab("/")
+  tab.tap(css(".switch text", text: "7"))
+  expect tab.texts(css(".move-card h2")) == ["Grain train to Container quay"]
+}
+
+test "the space between a name and its length chooses their track too" {
+  tab = open_editor()
+  (frame, name) = (
+    tab.bounding_box(css(".schematic")),
+    tab.bounding_box(css(".caption > text", text: "East ramp")),
+  )
+  tab.point_at(css(".schematic"), name.x + name.width + 1.5 - frame.x, name.y + 7.0 - frame.y)
+  tab.pointer_down()
+  tab.pointer_up()
+  expect tab.value("Name") == "East ramp"
+}
+
+test "a wagon is parked on the rails under a name, and not on the track that it names" {
+  tab = open_editor()
+  tab.resize(390, 900)
+  tab.click("Park wagon")
+  tab.tap(css(".caption > text", text: "Quay lead"))
+  expect tab.value("Track") == tab.attribute(css("option", text: "East ramp"), "value")
+}
