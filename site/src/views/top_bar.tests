@@ -1,4 +1,7 @@
+import json
 import test_tabs { BrowserTab, css, open_tab }
+import /site/src/model/examples { Example }
+import /site/src/model/yard { Yard }
 import ./steps { click_at, drag, enter, open_editor }
 
 with test_tabs
@@ -70,4 +73,35 @@ test "a file with a wrong toe or a shared name is refused, and the open yard sta
   open_file(tab, saved.replace(from, to))
   expect tab.has_text(css(".toast"), reason)
   expect tab.texts(css(".cartouche h2")) == ["North Harbor"]
+}
+
+test "a file that isn't a saved yard is refused without a question, and changes nothing" {
+  tab = open_editor()
+  enter(tab, "Yard name", "Mine")
+  (mine, harbor) = (tab.stored(:local, "yard"), json.encode(Example.harbor.yard()))
+  open_file(
+    tab,
+    each<Text>(
+      `{"name":"my-app","version":"1.0.0"}`,
+      `{"name":"x"}`,
+      harbor.replace(`"clearance"`, `"Clearance"`),
+      harbor.replace(`"cuts"`, `"cut"`),
+      harbor.replace(`"faces_forward":false`, `"faces_foward":false`),
+      harbor.replace(`,"faces_forward":false`, ""),
+    ),
+  )
+  expect tab.has_text(css(".toast"), "That file isn't a yard that was saved from this page.")
+  expect not tab.is_visible("Replace") and tab.stored(:local, "yard") == mine
+}
+
+test "an empty yard opens, and so does one whose keys are in another order" {
+  tab = open_tab("/")
+  open_file(tab, json.encode(Yard("Empty")))
+  expect tab.texts(css(".cartouche h2")) == ["Empty"]
+
+  var tree = json.decode<json.Tree>(json.encode(Example.harbor.yard()))
+  tree.sort()
+  expect tree.json().starts_with(`{"clearance":5,"cuts":`)
+  open_file(tab, tree.json().replace(`"clearance":5`, `"clearance":10`))
+  expect tab.texts(css(".no-route h2")) == ["No route to Container quay"]
 }
