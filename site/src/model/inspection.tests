@@ -68,3 +68,45 @@ test "whatever its ids are, a yard can be added to, and loses nothing" (drawn: I
 
   expect (yard.points.size, yard.tracks.size, yard.cuts.size) == (8, 4, 4)
 }
+
+// Each file that differs from this one by a single key, which is added, misspelled or left out.
+fn slips(file: json.Tree) -> List<json.Tree> {
+  var found = List<json.Tree>()
+  if file is :list(items) {
+    for i, item in items {
+      for slip in slips(item) { found.push(:list(items[..i] + [slip] + items[i + 1..])) }
+    }
+  }
+
+  :object(fields) = file else return found
+  for i, key in fields.names {
+    var without = copy file
+    _ = without.remove(key)
+    found.push(with_key(without, "{key}s", fields.values[i]))
+    for slip in slips(fields.values[i]) { found.push(with_key(file, key, slip)) }
+    if not (is_point(file) and key != "spot") { found.push(without) }
+  }
+
+  // Some of these are at home in other parts of a file.
+  for key in ["version", "toe", "name", "length"] {
+    if fields.names.has(key) or (is_point(file) and key is "toe" | "name") { continue }
+    for value in [json.Tree.null, json.Tree.text("1")] { found.push(with_key(file, key, value)) }
+  }
+
+  found
+}
+
+// A point needn't have a toe or a name.
+fn is_point(file: json.Tree) -> Bool { file.get("spot") is not none }
+
+fn with_key(take file: json.Tree, key: Str, value: json.Tree) -> json.Tree {
+  _ = file.put(key, value)
+  file
+}
+
+test "a file is refused if any one key is added, misspelled or left out, at any depth" {
+  yard = (Example.all.map(it => it.yard()) + [Yard("Empty")])[each(0..4)]
+  files = slips(json.decode<json.Tree>(json.encode(yard)))
+  expect files.size >= 16
+  for file in files { expect read_yard(file.json()) fails Flaw.not_a_yard }
+}
