@@ -122,6 +122,8 @@ yard becomes unreadable, only the newer is offered, and discarding it discards t
 - No two tracks have the same name, whatever its case, and nor do two switches. The editor also
   refuses a name that differs only in blanks, invisible marks or how an accent was typed.
 - Cuts may share a name. If they share a track too, the advice gives a vehicle's number as well.
+- Open says that a file isn't a saved yard if it has a key which Save never writes there, or lacks one
+  which Save always writes, at any depth. The keys may be in any order.
 - Open refuses a file that breaks a yard's rules, which are below. It also refuses a switch with no
   toe or no name, blanks around a track's or a switch's name, two points in one place, two tracks
   between the same points, two vehicles with one number, and a locomotive that isn't at the front.
@@ -254,7 +256,8 @@ are these:
 - That every tab gives the same answer, and says when a job is done. Random sessions in two tabs mix
   requests with finished jobs, Undo and reloads.
 - That the editor refuses names that only look the same.
-- Open's other refusals, and that it accepts whatever the editor can save.
+- Open's other refusals, and that it accepts whatever the editor can save. Each key of each example's
+  file is misspelled and left out in turn, and others are added.
 - The one-line definitions that the claims share with the code, such as what counts as a switch and
   when two names are the same. A train's length, where parked wagons stand and whether they overlap
   have claims of their own.

@@ -1,6 +1,6 @@
 // Reads a yard from a file, which may have been edited by hand. Yard's own claims are checked as
 // it's decoded. These are the rules that a finished edit keeps too, and that the card relies on.
-import json
+import json { Tree }
 import ./yard { Yard }
 
 pub table Flaw         | reason: Str {
@@ -15,9 +15,38 @@ pub table Flaw         | reason: Str {
 
 pub fn read_yard(text: Str) -> Yard {
   yard = json.try_decode<Yard>(text) else fail Flaw.not_a_yard
+  file = json.try_decode<Tree>(text) else fail Flaw.not_a_yard
+  saved = json.try_decode<Tree>(json.encode(yard)) else panic("Save writes JSON")
+  if not has_same_keys(file, saved) { fail Flaw.not_a_yard }
+
   inspect_tracks(yard)
   inspect_vehicles(yard)
   yard
+}
+
+// Decoding skips a key that it doesn't know, and fills in one that's missing. So this compares a
+// file with what Save would write for the yard that it was read as.
+fn has_same_keys(file: Tree, saved: Tree) -> Bool {
+  match (file, saved) {
+    (:list(found), :list(written)) => {
+      for i, item in written {
+        if not has_same_keys(found[i], item) { return false }
+      }
+
+      true
+    }
+    (:object(found), :object(written)) => {
+      for i, key in written.names {
+        if not has_same_keys(file.get(key) else return false, written.values[i]) { return false }
+      }
+
+      // Save leaves out a point's toe or name if it has none, where a file may give a null.
+      is_point = written.names.has("spot")
+      found.names.all(key => written.names.has(key) or (is_point and key is "toe" | "name"))
+    }
+    (_, :list(_)) => false
+    else => true
+  }
 }
 
 fn inspect_tracks(yard: Yard) {

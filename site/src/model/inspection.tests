@@ -14,20 +14,23 @@ fn flaw_after(from: Str, to: Str) -> Flaw? {
 }
 
 test flaw_after {
-  `"toe":1,"name":"1"`, `"toe":2,"name":"1"`  => none
-  `"toe":1,"name":"1"`, `"toe":10,"name":"1"` => some(:not_a_yard)
-  `"toe":1,"name":"1"`, `"toe":99,"name":"1"` => some(:not_a_yard)
-  `"toe":1,"name":"1"`, `"name":"1"`          => some(:switch_has_no_toe)
-  `"toe":1,"name":"1"`, `"toe":1`             => some(:name_is_missing)
-  `"name":"1"`, `"name":"2"`                  => some(:not_a_yard)
-  `"Gate"`, `"Customs"`                       => none
-  `"Gate"`, `"Ladder"`                        => some(:not_a_yard)
-  `"Ladder"`, `"GATE"`                        => some(:not_a_yard)
-  `"Ladder"`, `"Gate "`                       => some(:name_is_missing)
-  `"x":0,"y":11`, `"x":9,"y":11`              => some(:spot_is_shared)
-  `"number":2,`, `"number":9,`                => some(:number_is_shared)
-  `"hopper"`, `"locomotive"`                  => some(:locomotive_is_inside)
-  `"offset":92`, `"offset":80`                => some(:not_a_yard)
+  `"toe":1,"name":"1"`, `"toe":2,"name":"1"`         => none
+  `"toe":1,"name":"1"`, `"toe":10,"name":"1"`        => some(:not_a_yard)
+  `"toe":1,"name":"1"`, `"toe":99,"name":"1"`        => some(:not_a_yard)
+  `"toe":1,"name":"1"`, `"name":"1"`                 => some(:switch_has_no_toe)
+  `"toe":1,"name":"1"`, `"toe":1`                    => some(:name_is_missing)
+  `"name":"1"`, `"name":"2"`                         => some(:not_a_yard)
+  `"Gate"`, `"Customs"`                              => none
+  `"Gate"`, `"Ladder"`                               => some(:not_a_yard)
+  `"Ladder"`, `"GATE"`                               => some(:not_a_yard)
+  `"Ladder"`, `"Gate "`                              => some(:name_is_missing)
+  `"x":0,"y":11`, `"x":9,"y":11`                     => some(:spot_is_shared)
+  `"number":2,`, `"number":9,`                       => some(:number_is_shared)
+  `"hopper"`, `"locomotive"`                         => some(:locomotive_is_inside)
+  `"offset":92`, `"offset":80`                       => some(:not_a_yard)
+  `"y":11},"toe":1}`, `"y":11},"toe":1,"name":null}` => none
+  `"clearance":5`, `"clearance":10.0`                => none
+  `"clearance":5`, `"clearance":5,"clearance":10`    => some(:not_a_yard)
 }
 
 test "two tracks can't join the same two points, even in opposite directions" {
@@ -109,4 +112,10 @@ test "a file is refused if any one key is added, misspelled or left out, at any 
   files = slips(json.decode<json.Tree>(json.encode(yard)))
   expect files.size >= 16
   for file in files { expect read_yard(file.json()) fails Flaw.not_a_yard }
+}
+
+test "a null doesn't stand in for a yard's vehicles" {
+  expect read_yard(
+    json.encode(Yard("Empty")).replace(`"cuts":[]`, `"cuts":null`)
+  ) fails Flaw.not_a_yard
 }

@@ -105,3 +105,9 @@ test "an empty yard opens, and so does one whose keys are in another order" {
   open_file(tab, tree.json().replace(`"clearance":5`, `"clearance":10`))
   expect tab.texts(css(".no-route h2")) == ["No route to Container quay"]
 }
+
+test "a saved file still opens once an editor has indented it and put a byte order mark first" {
+  tab = open_tab("/")
+  open_file(tab, "\u{feff}{json.pretty(json.encode(Example.cliff.yard()))}")
+  expect tab.texts(css(".cartouche h2")) == ["Cliff Wharf"]
+}
