@@ -128,6 +128,16 @@ yard becomes unreadable, only the newer is offered, and discarding it discards t
   toe or no name, blanks around a track's or a switch's name, two points in one place, two tracks
   between the same points, two vehicles with one number, and a locomotive that isn't at the front.
 
+## Limits
+
+- Choosing another track in a cut's form may turn it round.
+- The card may swap the words of a right-to-left name, and a flag may cover a vehicle.
+- Shortening a track shifts no vehicles, and removing one removes what's on it.
+- A Deliver that only uncouples gives no warning.
+- The search and the advice may stop short in a large or tangled yard.
+- Coupling on counts the whole train toward the 40 vehicles.
+- Undo keeps the view, even after New or Open.
+
 ## The rules
 
 ### Proved
