@@ -13,7 +13,7 @@ import ./dispatch { Errand }
 import ./job { Job }
 import ./job_card { Coupling, JobCard }
 import ./move { End }
-import ./random_yards { passing_yard, stocked_yard, train, varied_yard }
+import ./random_yards { looped_yard, passing_yard, stocked_yard, train, varied_yard }
 import ./search { Goal }
 
 // `body` has the meters under the train, from its tail, and `numbers` has the vehicle on each.
@@ -206,6 +206,23 @@ test "a crew that follows the card arrives as it says, just where the page then 
   }
 
   expect reversals >= 2000 and repeats >= 400 and sides_seen >= 10_000
+}
+
+test "it does so on a loop that the train almost fills, where a lap could pass for progress" {
+  set_time_limit(180s)
+  var routes = 0
+  for seed in List.filled_by(8000, n => n) + [11_885, 38_324, 89_532, 129_504] {
+    yard = looped_yard(seed)
+    for track in yard.tracks.keys() {
+      for lead in End.all {
+        :found(route) = search.find(Job(yard, train), Goal { track, lead }) else continue
+        expect drive(yard, Card(route)).body.all(meter => meter.track == track)
+        routes += 1
+      }
+    }
+  }
+
+  expect routes >= 2000
 }
 
 // The vehicle on each meter of track that has one, leaving out the train's own cut.
