@@ -248,8 +248,8 @@ are these:
 - The same for Deliver and Fetch, on 6,000 random yards. That covers when a run-round is used, and
   that it's to the wagons' other end. Coupling on is compared on 12,000. Move's choice among routes
   that tie is pinned on 3,000.
-- That no card brings a train back to a spot that it has left, the same way round. The simulated
-  crew below checks that after every move.
+- That no card brings a train back to a spot that it has left, the same way round. The search refuses
+  such a stop, and the simulated crew below checks after every move, on 8,000 tight loops as well.
 - That the tests' tangle of 50 tracks is searched in full. Its time was measured by hand with
   `stet profile`, and is about a tenth of a second. Another yard of that size can take seconds and
   reach the search's limit, if a long train spans many crossovers.

@@ -135,7 +135,8 @@ fn has_been_over(job: Job, move: Move, at: Size) -> Bool {
 
 fn describe_stop(job: Job, move: Move) -> Text {
   yard = job.yard
-  tracks = listed(under_train(job, move).map(run => "{yard.tracks[run.track].name}"))
+  (under_train, _) = move.under(move.stop(), job.train.length())
+  tracks = listed(under_train.map(run => "{yard.tracks[run.track].name}"))
   last = move.path[move.path.size - 1]
   if move.couples_to is some(id) {
     return "Stop on {tracks}, touching {last.order_of(yard.cuts[id])[0].title()}."
@@ -146,18 +147,6 @@ fn describe_stop(job: Job, move: Move) -> Text {
   }
 
   "Stop on {tracks}, tail {yard.clearance} m past {landmark(yard, move.cleared_point())}."
-}
-
-// This leaves out a run that holds nothing but the clearance at one end of the train.
-fn under_train(job: Job, move: Move) -> List<Run> {
-  tail = move.stop()
-  var runs = List<Run>(), begins = 0
-  for run in move.path {
-    if begins + run.length > tail and begins < tail + job.train.length() { runs.push(run) }
-    begins += run.length
-  }
-
-  runs
 }
 
 fn describe_room(job: Job, move: Move) -> Text {

@@ -138,7 +138,10 @@ pub fn explore(
   room = length + 2 * yard.clearance
   var reached = List<((Int, Int), Crawler)>(), seen = Set<Crawler>()
   var open: List<((Int, Int), Crawler)> = [
-    ((0, came_by.size - yard.clearance), Crawler { body: standing + came_by, is_front_first: true }),
+    (
+      (0, came_by.size - yard.clearance),
+      Crawler { body: standing + came_by, is_front_first: true },
+    ),
     ((0, -yard.clearance), Crawler { body: turn(standing + came_by), is_front_first: false }),
   ]
 
@@ -152,7 +155,11 @@ pub fn explore(
     if just_cleared(crawler, room) is not none {
       switch = point_ahead(yard, crawler.body[0])
       is_on_toe = yard.points[switch].toe == body[0].track
-      if yard.tracks_at(switch).size == 3 {
+
+      // A train doesn't stop again where it set off from.
+      under = body[yard.clearance..yard.clearance + length]
+      is_back = standing == if crawler.is_front_first { under } else { turn(under) }
+      if yard.tracks_at(switch).size == 3 and not is_back {
         for meter in free_meters(yard, turn(body), length) {
           if setting_back == :any_way or is_on_toe {
             back = Crawler {

@@ -260,10 +260,25 @@ fn Trip.stop(self, stand: Size, past: Int) -> Move? {
   if not 0 < stand < @path.size or past < @job.yard.clearance { return none }
   if not @job.fits_in(@path[stand..], past) { return none }
   move = Move { path: @path, start: @start, lead: @lead, stand, past }
+  if move.distance() > 0 and not @comes_back(move) { some(move) } else { none }
+}
 
-  // A lap of an oval would get the train nowhere.
-  if past == @start and move.berth() == @path[..move.berth().size] { return none }
-  if move.distance() > 0 { some(move) } else { none }
+// Whether this next move would leave the train where it has stood before, the same way round.
+fn Trip.comes_back(self, move: Move) -> Bool {
+  length = @job.train.length()
+  spot = spot_of(move, move.stop(), length)
+  spot == spot_of(move, move.start, length)
+    or @moves.any(earlier => spot == spot_of(earlier, earlier.start, length))
+}
+
+// The runs under a train from its rear to its front, and how far along them its rear is.
+fn spot_of(move: Move, tail: Int, length: Int) -> (List<Run>, Int) {
+  (runs, start) = move.under(tail, length)
+  if move.lead == :front {
+    (runs, start)
+  } else {
+    (retraced(runs), length_of(runs) - start - length)
+  }
 }
 
 // The earliest run whose start the train hasn't yet left far enough behind to stop.
