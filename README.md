@@ -11,12 +11,13 @@ experimental.
 
 ## Using it
 
-**Plan a move.** Click a train and then a track or its name, or choose them in the side panel. You can
-also ask for one end to arrive first. The move card lists each move's switch settings, where it stops and how
-much room there is, and says which end arrives first. You can play the route, print the card, or
-mark the move as done. Drag some parked wagons, and the route follows. If there's no route, the page
-says why, and looks for parked wagons to clear, or the fewest to uncouple, that would open one. It
-says whether uncoupled wagons can be left where they stand, or have to be cleared off the track.
+**Plan a move.** Click a train and then a track or its name, or choose them in the side panel. You
+can also ask for one end to arrive first. The move card lists each move's switch settings, where it
+stops and how much room there is, and says which end arrives first. You can play the route, print
+the card, or mark the move as done. Drag some parked wagons, and the route follows. If there's no
+route, the page says why, and looks for parked wagons to clear, or the fewest to uncouple, that
+would open one. It says whether uncoupled wagons can be left where they stand, or have to be cleared
+off the track.
 
 **Deliver or fetch wagons.** Deliver leaves some or all of a train's wagons at the destination, and
 Fetch couples to a cut and takes it there. One card gives the whole job, with where to couple and
@@ -173,8 +174,8 @@ Of every **job** ([stage_rules.stet](site/src/routing/stage_rules.stet),
 - A coupling is to the cut that the train stopped against, which has no locomotive. Its wagons go
   behind the train in their own order, beginning with the one that was touched.
 - If a train has come through a switch and couples less than the clearance past it, it sets off along
-  the rails that it came by. So, as at a reversal, it only takes the other branch once all of it has
-  been the clearance clear.
+  the rails that it came by. So, as at a reversal, it only sets back onto the other branch once all
+  of it is the clearance clear.
 - An uncoupling moves and reorders nothing.
 - The job ends with the train parked on its destination. A Fetch has coupled to the chosen cut and no
   other. A Deliver ends by leaving as many wagons as were asked for.

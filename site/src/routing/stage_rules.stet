@@ -40,8 +40,8 @@ spec fn parks(route: Route, after: Job) -> Bool {
 }
 
 // The wagons go behind the train, beginning with the one that it touched. The locomotive is at the
-// other end, just where it stopped, and the train stands on the rails that it came by. Those take in
-// every point that it isn't yet the clearance past, and rules.sets_off keeps it to them.
+// other end, just where it stopped, and the train stands on the rails that it came by. Those take
+// in every point that it isn't yet the clearance past, and rules.sets_off keeps it to them.
 spec fn couples(route: Route, after: Job) -> Bool {
   last = route.last_move()
   id = last.couples_to else return false
