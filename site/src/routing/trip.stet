@@ -209,7 +209,10 @@ pub fn Trip.draw_up(self, destination: TrackId) -> Route? {
 
   if @head().track != destination { return none }
   past = @job.room_in([@head()]) - @job.yard.clearance - @job.train.length()
-  Route { job: @job, moves: @moves + [try @stop(@path.size - 1, past)] }
+  move = try @stop(@path.size - 1, past)
+  proof one_more_is_sound(@job, @moves, move)
+
+  Route { job: @job, moves: @moves + [move] }
 }
 
 pub spec fn ends_on(route: Route, track: TrackId) -> Bool {
