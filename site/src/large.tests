@@ -90,3 +90,14 @@ test "names are found places among 500 parked vehicles" with test_tabs {
   for _ in 0..3 { tab.click("Zoom in") }
   expect tab.count(css(".car")) == 501 and tab.count(css(".caption")) > 50
 }
+
+test "a file of 143 tracks opens, and a job there is still done after a reload" with test_tabs {
+  set_time_limit(120s)
+  tab = open_yard(Sketch("Empty"))
+  tab.add_file("yard.json", "application/json", json.encode(lattice(40, 400).yard).bytes)
+  tab.drop_files(css(".board"), ["yard.json"])
+  tab.click("Deliver")
+  tab.click("Mark as done, and leave the wagons there")
+  tab.reload()
+  expect tab.is_visible("That job is done.")
+}
