@@ -1,11 +1,13 @@
 // Tries the page on a yard that's far larger than the examples.
 import json
-import test_tabs { BrowserTab, css, open_blank_tab }
+import test_tabs { css }
 import ./model/cut { Kind }
 import ./model/parking
 import ./model/sketch { Sketch, track_named }
 import ./model/track { TrackLength }
+import ./model/yard { Yard }
 import ./routing/random_yards { tangled_yard }
+import ./views/steps { open_file, open_yard }
 
 // Four long lines, with crossovers all along them. The train is 292 m long.
 fn lattice(section: TrackLength, quay: TrackLength) -> Sketch {
@@ -30,28 +32,21 @@ fn lattice(section: TrackLength, quay: TrackLength) -> Sketch {
   sketch
 }
 
-fn open_yard(sketch: Sketch) -> BrowserTab {
-  tab = open_blank_tab()
-  tab.store(:local, "yard", json.encode(sketch.yard))
-  tab.visit("/")
-  tab
-}
-
 test "a yard of 143 tracks gets its route" with test_tabs {
   set_time_limit(120s)
-  expect open_yard(lattice(40, 400)).texts(css(".summary b")) == ["1 reversal"]
+  expect open_yard(lattice(40, 400).yard).texts(css(".summary b")) == ["1 reversal"]
 }
 
 test "the whole of that yard is searched when there's no route" with test_tabs {
   set_time_limit(120s)
-  expect open_yard(lattice(40, 100)).texts(css(".no-route li"))
+  expect open_yard(lattice(40, 100).yard).texts(css(".no-route li"))
     == ["Leave 15 wagons from the rear standing on Siding, to make the train 82 m long."]
 }
 
 // `stet profile` times these two. Each click has to take less than a second.
 test "a tangle of 50 tracks gets its run-round" with test_tabs {
   set_time_limit(120s)
-  tab = open_yard(Sketch { yard: tangled_yard(1, 100, false) })
+  tab = open_yard(tangled_yard(1, 100, false))
   tab.click("Deliver")
   expect tab.count(css(".coupling")) == 3
 }
@@ -60,7 +55,7 @@ test "every run-round in such a tangle is tried when there's no route" with test
   set_time_limit(120s)
   var yard = tangled_yard(1, 100, true)
   _ = parking.park(edit yard, :van, track_named(yard, "Quay"), 20)
-  tab = open_yard(Sketch { yard })
+  tab = open_yard(yard)
   tab.click("Deliver")
   expect tab.texts(css(".no-route li")) == ["Clear Wagons 1 off Quay."]
 }
@@ -70,7 +65,7 @@ test "such a tangle is answered for coupling on, with a run-round or with no rou
   (middle, couplings) = each((190, 4), (20, 0))
   var yard = tangled_yard(1, 100, couplings == 0)
   _ = parking.park(edit yard, :van, track_named(yard, "Quay"), middle)
-  tab = open_yard(Sketch { yard })
+  tab = open_yard(yard)
   tab.click("Deliver")
   tab.click("Couple on to what's there")
   expect tab.count(css(".coupling")) == couplings
@@ -86,16 +81,15 @@ test "names are found places among 500 parked vehicles" with test_tabs {
     }
   }
 
-  tab = open_yard(sketch)
+  tab = open_yard(sketch.yard)
   for _ in 0..3 { tab.click("Zoom in") }
   expect tab.count(css(".car")) == 501 and tab.count(css(".caption")) > 50
 }
 
 test "a file of 143 tracks opens, and a job there is still done after a reload" with test_tabs {
   set_time_limit(120s)
-  tab = open_yard(Sketch("Empty"))
-  tab.add_file("yard.json", "application/json", json.encode(lattice(40, 400).yard).bytes)
-  tab.drop_files(css(".board"), ["yard.json"])
+  tab = open_yard(Yard("Empty"))
+  open_file(tab, json.encode(lattice(40, 400).yard))
   tab.click("Deliver")
   tab.click("Mark as done, and leave the wagons there")
   tab.reload()

@@ -1,6 +1,6 @@
 import /site/src/model/examples { Example }
 import /site/src/model/sketch { Sketch, track_named }
-import /site/src/routing/dispatch { ask, planned }
+import /site/src/routing/answers { ask, planned }
 import /site/src/routing/random_yards { stocked_yard, tangled_yard }
 import /site/src/routing/timeline
 import ./curve { Pose }

@@ -1,10 +1,12 @@
 import /site/src/model/cut { Kind }
 import /site/src/model/examples { Example }
 import /site/src/model/sketch { Sketch, cut_named, track_named }
-import ./dispatch { harbor_with_spur, harbor_with_vans_at }
+import ./answers { ask }
 import ./move { End }
 import ./random_yards { passing_yard, stocked_yard, train, varied_yard }
-import ./yards { job_in, one_switch, with_loop }
+import ./yards {
+  alter_cut, harbor_with_spur, harbor_with_vans_at, job_in, one_switch, set_length, with_loop,
+}
 
 fn advice_for(sketch: Sketch, track: Str) -> Advice {
   advise(job_in(sketch), :move, Goal { track: track_named(sketch.yard, track) }, :going_on)
@@ -57,8 +59,7 @@ test "a loop can be too short for the train" {
 
 test "wagons that would bar the way out have to be cleared, and not just left behind" {
   var sketch = one_switch(42)
-  job = job_in(sketch)
-  sketch.yard.put_cut(job.train_id, Cut { ..job.cut(), faces_forward: false })
+  alter_cut(edit sketch.yard, "Train", it => it.faces_forward = false)
   expect advice_for(sketch, "Quay").remedies
     == ["Uncouple 1 wagon from the rear and clear it off Siding, to make the train 32 m long."]
 }
@@ -257,10 +258,9 @@ test "a track that's too short for a Move isn't blamed if there's room to couple
   part = "The train can't reach the wagons that are there with either end first."
   var sketch = one_switch(100)
   sketch.yard.clearance = 20
-  quay = track_named(sketch.yard, "Quay")
-  sketch.yard.put_track(quay, Track { ..sketch.yard.tracks[quay], length: 86 })
+  set_length(edit sketch.yard, "Quay", 86)
   sketch.cut("Vans", [:van], "Quay", 0)
-  expect dispatch.plan(job_in(sketch), :couple_on(2), Goal { track: quay }) is :found(_)
+  expect ask(sketch.yard, "Train", :couple_on(2), "Quay") is :found(_)
 
   sketch.cut("Flat", [:flat], "Neck", 80)
   advice = advice_on(sketch.yard, "Train", :couple_on(2), "Quay")

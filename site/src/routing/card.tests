@@ -1,7 +1,6 @@
-import /site/src/model/cut { Cut }
 import /site/src/model/sketch { Sketch, track_named }
 import ./search { Goal }
-import ./yards { job_in, one_switch, with_loop }
+import ./yards { alter_cut, job_in, one_switch, replace_train, with_loop }
 
 fn steps_to_quay(sketch: Sketch) -> List<Step> {
   goal = Goal { track: track_named(sketch.yard, "Quay") }
@@ -51,8 +50,7 @@ test "a train isn't said to stop on a track that only its clearance reaches" {
 
 test "a switch that the train is parked right up against is listed" {
   var sketch = one_switch(80)
-  job = job_in(sketch)
-  sketch.yard.put_cut(job.train_id, Cut { ..job.cut(), offset: 48 })
+  alter_cut(edit sketch.yard, "Train", it => it.offset = 48)
   expect written(sketch.yard, steps_to_quay(sketch)[0]) == ["1 right Siding"]
 }
 
@@ -110,8 +108,7 @@ test "a joint doesn't let a locomotive out, but a switch does" {
 
 test "a lone locomotive isn't shut in, and nor is one on a ring" {
   var lone = one_switch(100)
-  lone.yard.remove_cut(job_in(lone).train_id)
-  lone.cut("Train", [:locomotive], "Siding", 10)
+  replace_train(edit lone, [:locomotive], "Siding", 10)
   expect warning_for(lone, "Neck", :front) is none
 
   var ring = Sketch("Ring")

@@ -3,31 +3,17 @@ import /site/src/model/cut { Cut, Kind }
 import /site/src/model/examples { Example }
 import /site/src/model/parking
 import /site/src/model/sketch { Sketch, cut_named, track_named }
-import /site/src/model/track { Spot, Track }
+import /site/src/model/track { Spot }
 import /site/src/model/wiring
-import /site/src/model/yard { Yard }
+import ./answers {
+  ask, cost, cut_in, fetching, from_buffer, moves, numbers, planned, route_lengths,
+}
 import ./move { End }
 import ./random_yards { tangled_yard }
-import ./timeline
-import ./yards { one_switch, with_vans }
-
-pub fn ask(yard: Yard, train: Str, errand: Errand, track: Str, lead: End? = none) -> Verdict {
-  plan(Job(yard, cut_named(yard, train)), errand, Goal { track: track_named(yard, track), lead })
+import ./yards {
+  alter_cut, harbor_with_length, harbor_with_spur, harbor_with_vans_at, one_switch, oval,
+  replace_train, set_length, with_vans,
 }
-
-pub fn planned(verdict: Verdict) -> Shunt {
-  :found(shunt) = verdict else panic("there should be a route")
-  shunt
-}
-
-fn cost(shunt: Shunt) -> (Int, Int) { (shunt.reversal_count(), shunt.distance()) }
-
-// The meters of each route.
-fn legs(shunt: Shunt) -> List<Int> { shunt.stages.filter_map(stage => stage.route()?.distance()) }
-
-fn numbers(cut: Cut) -> List<Int> { cut.vehicles.map(vehicle => Int(vehicle.number)) }
-
-fn fetching(yard: Yard, name: Str) -> Errand { :fetch(cut_named(yard, name)) }
 
 test "a Move parks the train at the end of its route" {
   shunt = planned(ask(Example.harbor.yard(), "Grain train", :move, "Container quay"))
@@ -38,16 +24,17 @@ test "a Move parks the train at the end of its route" {
 test "the Harbor pilot pushes up to the Empty tanks, and draws them out" {
   yard = Example.harbor.yard()
   shunt = planned(ask(yard, "Harbor pilot", fetching(yard, "Empty tanks"), "West neck"))
-  expect cost(shunt) == (0, 184) and legs(shunt)[0] == 11
-  expect numbers(shunt.last.cut()) == [6, 7, 8, 10, 9] and shunt.last.cut().name == "Harbor pilot"
+  expect cost(shunt) == (0, 184) and route_lengths(shunt)[0] == 11
+  expect numbers(shunt.last.cut().vehicles) == [6, 7, 8, 10, 9]
+    and shunt.last.cut().name == "Harbor pilot"
   expect shunt.last.yard.cuts.size == yard.cuts.size - 1
 }
 
 test "the Grain train couples to the Fish vans while it stands over a switch" {
   yard = Example.harbor.yard()
   shunt = planned(ask(yard, "Grain train", fetching(yard, "Fish vans"), "Quay lead"))
-  expect cost(shunt) == (2, 987) and legs(shunt)[0] == 837
-  expect numbers(shunt.last.cut()) == [1, 2, 3, 4, 5, 11, 12, 13]
+  expect cost(shunt) == (2, 987) and route_lengths(shunt)[0] == 837
+  expect numbers(shunt.last.cut().vehicles) == [1, 2, 3, 4, 5, 11, 12, 13]
     and shunt.last.cut().length() == 111
 
   coupled = shunt.stages[0].after.train
@@ -85,37 +72,19 @@ test "a job that runs out of budget doesn't say that there's no route" {
   expect plan_within(job, fetching(yard, "Fish vans"), goal, edit budget) is :gave_up
 }
 
-// Each vehicle on a track, and the meters from the track's buffer stop to its nearer end.
-fn from_buffer(yard: Yard, name: Str) -> List<(Int, Int)> {
-  id = track_named(yard, name)
-  track = yard.tracks[id]
-  var found = List<(Int, Int)>()
-  for _, cut in yard.cuts {
-    if cut.track != id { continue }
-    var at = Int(cut.offset)
-    for vehicle in if cut.faces_forward { cut.vehicles.reversed() } else { cut.vehicles } {
-      meters = if yard.is_dead_end(track.from) { at } else { track.length - at - vehicle.length }
-      found.push((Int(vehicle.number), meters))
-      at += vehicle.length
-    }
-  }
-
-  found.sorted_by(it => it.1)
-}
-
 test "the Grain train pushes its wagons onto the Grain quay" {
   shunt = planned(ask(Example.harbor.yard(), "Grain train", :deliver(4), "Grain quay"))
-  expect cost(shunt) == (2, 944) and legs(shunt) == [944]
+  expect cost(shunt) == (2, 944) and route_lengths(shunt) == [944]
 
   after = shunt.last.yard
   expect from_buffer(after, "Grain quay") == [(5, 5), (4, 18), (3, 32), (2, 47), (1, 62)]
-  expect numbers(after.cuts[cut_named(after, "Wagons 1")]) == [2, 3, 4, 5]
-  expect numbers(after.cuts[cut_named(after, "Grain train")]) == [1]
+  expect numbers(after.cuts[cut_named(after, "Wagons 1")].vehicles) == [2, 3, 4, 5]
+  expect numbers(after.cuts[cut_named(after, "Grain train")].vehicles) == [1]
 }
 
 test "for the Container quay, its locomotive runs round them by the triangle" {
   shunt = planned(ask(Example.harbor.yard(), "Grain train", :deliver(4), "Container quay"))
-  expect cost(shunt) == (6, 1267) and legs(shunt) == [419, 247, 601]
+  expect cost(shunt) == (6, 1267) and route_lengths(shunt) == [419, 247, 601]
 
   after = shunt.last.yard
   expect shunt.stages[0].after.cut().track == track_named(after, "Middle road")
@@ -125,25 +94,15 @@ test "for the Container quay, its locomotive runs round them by the triangle" {
 
   expect reversals == [["1"], ["5", "4", "3"], ["6", "7"]]
   expect from_buffer(after, "Container quay") == [(2, 5), (3, 20), (4, 35), (5, 49), (1, 62)]
-  expect numbers(after.cuts[cut_named(after, "Wagons 1")]) == [5, 4, 3, 2]
+  expect numbers(after.cuts[cut_named(after, "Wagons 1")].vehicles) == [5, 4, 3, 2]
 }
 
 test "the lone locomotive can then fetch the Fish vans" {
   yard = planned(ask(Example.harbor.yard(), "Grain train", :deliver(4), "Container quay")).last.yard
   shunt = planned(ask(yard, "Grain train", fetching(yard, "Fish vans"), "Grain quay"))
-  expect cost(shunt) == (1, 463) and legs(shunt)[0] == 229
-  expect numbers(shunt.last.cut()) == [1, 11, 12, 13]
+  expect cost(shunt) == (1, 463) and route_lengths(shunt)[0] == 229
+  expect numbers(shunt.last.cut().vehicles) == [1, 11, 12, 13]
   expect from_buffer(shunt.last.yard, "Grain quay")[0].0 == 13
-}
-
-fn with_length(take yard: Yard, track: Str, length: Int) -> Yard {
-  id = track_named(yard, track)
-  yard.put_track(id, Track { ..yard.tracks[id], length })
-  yard
-}
-
-pub fn harbor_with_spur(length: Int) -> Yard {
-  with_length(Example.harbor.yard(), "Turning spur", length)
 }
 
 test "a run-round needs room for the locomotive, and is only for all the wagons" {
@@ -168,9 +127,9 @@ test "the Fuel train leaves two tanks at the Oil quay, and fetches them back rou
 
   yard = there.last.yard
   back = planned(ask(yard, "Fuel train", fetching(yard, "Wagons 1"), "Arrival road"))
-  expect cost(back) == (0, 670) and legs(back) == [0, 670]
+  expect cost(back) == (0, 670) and route_lengths(back) == [0, 670]
   expect back.stages[1].route()?.arriving_end() == :front
-  expect back.last.cut().length() == 78 and numbers(back.last.cut()) == [1, 2, 3, 4, 5, 6]
+  expect back.last.cut().length() == 78 and numbers(back.last.cut().vehicles) == [1, 2, 3, 4, 5, 6]
 }
 
 test "a train that's already there only uncouples, and a lone locomotive has nothing to deliver" {
@@ -195,8 +154,6 @@ test "a tangle of 50 tracks is searched in full for a run-round, on half the bud
   ) is :no_route(:going_on)
 }
 
-fn cut_in(shunt: Shunt, name: Str) -> Cut { shunt.last.yard.cuts[cut_named(shunt.last.yard, name)] }
-
 fn numbers_from_buffer(shunt: Shunt, track: Str) -> List<Int> {
   from_buffer(shunt.last.yard, track).map(it => it.0)
 }
@@ -213,20 +170,13 @@ test "the Harbor pilot's wagons join the Fish vans, and all five can then be fet
   expect after.cut_ids() == yard.cut_ids()
 
   back = planned(ask(after, "Harbor pilot", fetching(after, "Fish vans"), "Quay lead"))
-  expect cost(back) == (0, 150) and numbers(back.last.cut()) == [6, 7, 8, 11, 12, 13]
+  expect cost(back) == (0, 150) and numbers(back.last.cut().vehicles) == [6, 7, 8, 11, 12, 13]
 }
 
 test "its last wagon can join them alone" {
   shunt = planned(ask(Example.harbor.yard(), "Harbor pilot", :couple_on(1), "Cold store"))
   expect cost(shunt) == (3, 866)
   expect cut_in(shunt, "Fish vans").length() == 56 and shunt.last.cut().length() == 32
-}
-
-pub fn harbor_with_vans_at(offset: Int) -> Yard {
-  var yard = Example.harbor.yard()
-  id = cut_named(yard, "Fish vans")
-  yard.put_cut(id, Cut { ..yard.cuts[id], offset })
-  yard
 }
 
 test "to couple on, the train needs its length and one clearance" {
@@ -241,7 +191,7 @@ test "two tanks join those at the Wagon works, and one Fetch clears it" {
   expect cost(apart) == (1, 262) and apart.last.yard.cuts.size == 3
 
   there = planned(ask(yard, "Fuel train", :couple_on(2), "Wagon works"))
-  expect cost(there) == (1, 267) and numbers(cut_in(there, "For repair")) == [5, 6, 7, 8]
+  expect cost(there) == (1, 267) and numbers(cut_in(there, "For repair").vehicles) == [5, 6, 7, 8]
   expect numbers_from_buffer(there, "Wagon works")[..4] == [8, 7, 6, 5]
 
   after = there.last.yard
@@ -272,8 +222,7 @@ test "wagons aren't coupled on to another train, or so that 41 vehicles are ever
   (first, count, joins) =
     each((Kind.van, 37, true), (Kind.van, 38, false), (Kind.locomotive, 2, false))
   var sketch = one_switch(100)
-  quay = track_named(sketch.yard, "Quay")
-  sketch.yard.put_track(quay, Track { ..sketch.yard.tracks[quay], length: 900 })
+  set_length(edit sketch.yard, "Quay", 900)
   kinds = [first] + List.filled(count - 1, Kind.van)
   sketch.cut("Vans", kinds, "Quay", 0, faces_forward: each(false, true))
   expect (ask(sketch.yard, "Train", :couple_on(1), "Quay") is :found(_)) == joins
@@ -289,27 +238,18 @@ test "a tangle of 50 tracks is searched in full to couple on, too" {
   expect plan_within(job, :couple_on(3), Goal { track: quay }, edit budget) is :no_route(:going_on)
 }
 
-// Each move of a job: the end that leads, its meters, and the switch where it then reverses.
-fn moves(shunt: Shunt) -> List<Text> {
-  timeline.legs_of(shunt).map(leg => {
-    switch = leg.job.yard.points[leg.move.cleared_point()].label()
-    "{leg.move.lead.name} {leg.move.distance()}"
-      + if leg.ending == :set_back { " at {switch}" } else { "" }
-  })
-}
-
 test "the Grain train runs through the Middle road, and pushes its wagons back in" {
-  yard = with_length(Example.harbor.yard(), "Dock road", each(50, 79))
+  yard = harbor_with_length("Dock road", each(50, 79))
   shunt = planned(ask(yard, "Grain train", :deliver(4), "Middle road"))
   expect cost(shunt) == (2, 619) and moves(shunt) == ["rear 190 at 1", "front 329 at 5", "rear 100"]
 
   // The Middle road begins at switch 3.
   wagons = cut_in(shunt, "Wagons 1")
-  expect wagons.offset == 5 and wagons.faces_forward and numbers(wagons) == [2, 3, 4, 5]
+  expect wagons.offset == 5 and wagons.faces_forward and numbers(wagons.vehicles) == [2, 3, 4, 5]
 }
 
 test "it backs into the Quay lead only if the locomotive has to arrive first" {
-  yard = with_length(Example.harbor.yard(), "Dock road", each(50, 76, 79))
+  yard = harbor_with_length("Dock road", each(50, 76, 79))
   shunt = planned(ask(yard, "Grain train", :move, "Quay lead", lead: :front))
   expect cost(shunt) == (3, 887)
   expect moves(shunt) == ["rear 190 at 1", "front 379 at 6", "rear 239 at 7", "front 79"]
@@ -322,21 +262,10 @@ test "the Stone train backs into the Lower incline, if it has the usual room to 
 
   // The Tool vans stand beyond the part of the neck that's kept.
   yard.remove_cut(cut_named(yard, "Tool vans"))
-  (enough, short) = (with_length(yard, "Bottom neck", 67), with_length(yard, "Bottom neck", 66))
-  expect cost(planned(ask(enough, "Stone train", :deliver(3), "Lower incline"))) == (3, 899)
-  expect ask(short, "Stone train", :deliver(3), "Lower incline") is :no_route(_)
-}
-
-// The neck goes on round an oval, and comes back to the switch as the quay. The train comes onto
-// the neck locomotive first. If it set back from there, it could go round to the neck's far end.
-fn oval(neck: Int) -> Sketch {
-  var sketch = one_switch(neck)
-  sketch.track("East bend", (20, 0), (30, 4), 100)
-  sketch.track("Back straight", (30, 4), (0, 4), 100)
-  back = track_named(sketch.yard, "Back straight")
-  Track { from, to, .. } = copy sketch.yard.tracks[back]
-  for joint in [from, to] { wiring.set_toe(edit sketch.yard, joint, back) }
-  sketch
+  set_length(edit yard, "Bottom neck", 67)
+  expect cost(planned(ask(yard, "Stone train", :deliver(3), "Lower incline"))) == (3, 899)
+  set_length(edit yard, "Bottom neck", 66)
+  expect ask(yard, "Stone train", :deliver(3), "Lower incline") is :no_route(_)
 }
 
 test "a train isn't sent round an oval to the very spot where it reversed" {
@@ -384,8 +313,7 @@ test "a joint between the switch and the train makes no difference" {
 
 test "a train that was parked that close takes either branch, even once it has coupled" {
   var sketch = with_vans(49, each(13, 15))
-  sketch.yard.remove_cut(cut_named(sketch.yard, "Train"))
-  sketch.cut("Train", [:locomotive], "Neck", 1)
+  replace_train(edit sketch, [:locomotive], "Neck", 1)
   expect planned(fetch_vans(sketch, each("Siding", "Quay"))).reversal_count() == 0
 }
 
@@ -393,8 +321,8 @@ test "a locomotive that runs round has to be clear of the switch too, or go back
   (offset, expected) =
     each<(Int, List<Text>)>((16, ["front 166", "front 317"]), (17, ["front 167", "front 100"]))
   var yard = oval(offset + 52).yard
-  for track in ["East bend", "Back straight", "Quay"] { yard = with_length(yard, track, 50) }
-  id = cut_named(yard, "Train")
-  yard.put_cut(id, Cut { ..yard.cuts[id], track: track_named(yard, "Neck"), offset })
+  for track in ["East bend", "Back straight", "Quay"] { set_length(edit yard, track, 50) }
+  neck = track_named(yard, "Neck")
+  alter_cut(edit yard, "Train", it => it = Cut { ..it, track: neck, offset })
   expect moves(planned(ask(yard, "Train", :deliver(2), "Siding", lead: :front))) == expected
 }

@@ -1,7 +1,8 @@
 import /site/src/model/examples { Example }
 import /site/src/model/sketch { cut_named }
-import ./dispatch { Errand, ask, planned }
-import ./yards { one_switch, with_loop }
+import ./answers { ask, planned }
+import ./dispatch { Errand }
+import ./yards { one_switch, replace_train, with_loop }
 
 fn couplings(written: JobCard) -> List<Text> {
   written.parts.filter_map(part => part.coupling).map(it => {
@@ -82,8 +83,7 @@ test "a switch that the train coupled close past is only changed once the tail h
   // To arrive wagons first, the train goes on round a balloon loop and back to it.
   (offset, is_repeat) = each((16, true), (17, false))
   var sketch = with_loop(45, 100)
-  sketch.yard.remove_cut(cut_named(sketch.yard, "Train"))
-  sketch.cut("Train", [:locomotive], "Siding", 40)
+  replace_train(edit sketch, [:locomotive], "Siding", 40)
   sketch.cut("Vans", [:van, :van], "Neck", offset)
   errand = Errand.fetch(cut_named(sketch.yard, "Vans"))
   written = JobCard(planned(ask(sketch.yard, "Train", errand, "Quay", lead: :rear)))

@@ -1,10 +1,9 @@
-import /site/src/model/cut { Kind, Vehicle }
+import /site/src/model/cut { Kind }
 import /site/src/model/sketch { Sketch, cut_named, track_named }
+import ./answers { numbers }
 import ./move { End }
 import ./trip { Trip }
-import ./yards { job_in, one_switch }
-
-fn numbers(vehicles: [Vehicle]) -> List<Int> { vehicles.map(vehicle => Int(vehicle.number)) }
+import ./yards { job_in, one_switch, replace_train }
 
 // The train comes out of the siding, and up to the vans on the neck.
 fn coupled(sketch: Sketch, lead: End) -> Stage? {
@@ -14,8 +13,7 @@ fn coupled(sketch: Sketch, lead: End) -> Stage? {
 
 fn with_train(kinds: [Kind], faces_forward: Bool) -> Sketch {
   var sketch = one_switch(600)
-  sketch.yard.remove_cut(job_in(sketch).train_id)
-  sketch.cut("Train", kinds, "Siding", 10, faces_forward: faces_forward)
+  replace_train(edit sketch, kinds, "Siding", 10, faces_forward: faces_forward)
   sketch
 }
 

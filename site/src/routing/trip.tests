@@ -1,7 +1,6 @@
-import /site/src/model/cut { Cut }
 import /site/src/model/sketch { Sketch, cut_named, track_named }
 import ./train { Train }
-import ./yards { job_in, one_switch, with_loop }
+import ./yards { alter_cut, job_in, one_switch, replace_train, with_loop }
 
 fn drive(sketch: Sketch, tracks: [Str]) -> Trip? {
   var trip = try Trip.set_off(Frozen.of(job_in(sketch)), :front)
@@ -85,8 +84,7 @@ test "wagons beyond a joint and another switch foul it too, on either of that on
 test "a train may pull away from wagons that are behind it, however near the switch they are" {
   var sketch = with_stub()
   sketch.yard.clearance = 20
-  sketch.yard.remove_cut(job_in(sketch).train_id)
-  sketch.cut("Train", [:locomotive], "Siding", 88)
+  replace_train(edit sketch, [:locomotive], "Siding", 88)
   sketch.cut("Van", [:van], "Siding", 74)
   expect drive(sketch, ["Neck"]) is not none
 }
@@ -143,7 +141,7 @@ fn to_vans(sketch: Sketch, lead: End) -> Int? {
 test "a train touches a cut with its wagons, and may be touching it already" {
   gap = each(0, 2)
   var sketch = one_switch(100)
-  sketch.yard.put_cut(job_in(sketch).train_id, Cut { ..job_in(sketch).cut(), offset: 14 + gap })
+  alter_cut(edit sketch.yard, "Train", it => it.offset = 14 + gap)
   sketch.cut("Vans", [:van], "Siding", 0)
   expect to_vans(sketch, :rear) == gap and to_vans(sketch, :front) is none
 }
@@ -153,8 +151,7 @@ test "a locomotive only touches a cut if it's alone, and nothing stands between 
   sketch.cut("Vans", [:van], "Siding", 85)
   expect to_vans(sketch, :front) is none and to_vans(sketch, :rear) is none
 
-  job = job_in(sketch)
-  sketch.yard.put_cut(job.train_id, job.cut().divided(1).0)
+  replace_train(edit sketch, [:locomotive], "Siding", 50)
   expect to_vans(sketch, :front) == 85 - 62
 
   sketch.cut("Between", [:van], "Siding", 71)

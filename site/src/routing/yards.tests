@@ -1,8 +1,35 @@
-// Small yards for the tests of routing.
-import /site/src/model/cut { Offset }
-import /site/src/model/sketch { Sketch, cut_named }
-import /site/src/model/track { TrackLength }
+// Small yards for the tests, and the changes that tests often make to one.
+import /site/src/model/cut { Cut, Kind, Offset }
+import /site/src/model/examples { Example }
+import /site/src/model/sketch { Sketch, cut_named, track_named }
+import /site/src/model/track { Track, TrackLength }
+import /site/src/model/wiring
+import /site/src/model/yard { Yard }
 import ./job { Job }
+
+pub fn set_length(edit yard: Yard, track: Str, length: TrackLength) {
+  id = track_named(yard, track)
+  yard.put_track(id, Track { ..yard.tracks[id], length })
+}
+
+pub fn alter_cut(edit yard: Yard, name: Str, alter: fn(edit Cut)) {
+  id = cut_named(yard, name)
+  var cut = copy yard.cuts[id]
+  alter(edit cut)
+  yard.put_cut(id, cut)
+}
+
+// Puts these vehicles in place of the cut that's called "Train".
+pub fn replace_train(
+  edit sketch: Sketch,
+  kinds: [Kind],
+  track: Str,
+  offset: Offset,
+  faces_forward: Bool = true,
+) {
+  sketch.yard.remove_cut(cut_named(sketch.yard, "Train"))
+  sketch.cut("Train", kinds, track, offset, faces_forward: faces_forward)
+}
 
 // The train is 52 m long, so it needs 62 m to stop. Its locomotive is 38 m from the switch.
 //
@@ -31,10 +58,35 @@ pub fn with_loop(neck: TrackLength, length: Int) -> Sketch {
 // along the neck.
 pub fn with_vans(neck: TrackLength, offset: Offset) -> Sketch {
   var sketch = one_switch(neck)
-  sketch.yard.remove_cut(cut_named(sketch.yard, "Train"))
-  sketch.cut("Train", [:locomotive], "Siding", 40)
+  replace_train(edit sketch, [:locomotive], "Siding", 40)
   sketch.cut("Vans", [:van, :van], "Neck", offset)
   sketch
+}
+
+// The neck goes on round an oval, and comes back to the switch as the quay. The train comes onto
+// the neck locomotive first. If it set back from there, it could go round to the neck's far end.
+pub fn oval(neck: Int) -> Sketch {
+  var sketch = one_switch(neck)
+  sketch.track("East bend", (20, 0), (30, 4), 100)
+  sketch.track("Back straight", (30, 4), (0, 4), 100)
+  back = track_named(sketch.yard, "Back straight")
+  Track { from, to, .. } = copy sketch.yard.tracks[back]
+  for joint in [from, to] { wiring.set_toe(edit sketch.yard, joint, back) }
+  sketch
+}
+
+pub fn harbor_with_length(track: Str, length: TrackLength) -> Yard {
+  var yard = Example.harbor.yard()
+  set_length(edit yard, track, length)
+  yard
+}
+
+pub fn harbor_with_spur(length: TrackLength) -> Yard { harbor_with_length("Turning spur", length) }
+
+pub fn harbor_with_vans_at(offset: Offset) -> Yard {
+  var yard = Example.harbor.yard()
+  alter_cut(edit yard, "Fish vans", it => it.offset = offset)
+  yard
 }
 
 pub fn job_in(sketch: Sketch) -> Job { Job(sketch.yard, cut_named(sketch.yard, "Train")) }

@@ -1,27 +1,16 @@
 // Deliver and Fetch, as the foreman sees them. The cases are the owner's.
 import json
 import random
-import test_tabs { BrowserTab, becomes_true, css, open_blank_tab, open_tab }
+import test_tabs { BrowserTab, becomes_true, css, open_tab }
 import /site/src/model/cut { Kind }
 import /site/src/model/examples { Example }
-import /site/src/model/yard { Yard }
-import /site/src/routing/dispatch { harbor_with_spur, harbor_with_vans_at }
-import /site/src/routing/yards { one_switch, with_vans }
-import ./steps { click_at, drag }
+import /site/src/routing/yards { harbor_with_spur, harbor_with_vans_at, one_switch, with_vans }
+import ./steps { click_at, drag, open_with, open_yard, text_of }
 
 with test_tabs
 
 const leave_them = "Mark as done, and leave the wagons there"
 const park_it = "Mark as done, and park the train there"
-
-fn open_yard(yard: Yard) -> BrowserTab {
-  tab = open_blank_tab()
-  tab.store(:local, "yard", json.encode(yard))
-  tab.visit("/")
-  tab
-}
-
-fn text_of(tab: BrowserTab, selector: Str) -> Text { tab.texts(css(selector)).join(" | ") }
 
 fn cars_of(tab: BrowserTab, name: Str) -> Text { text_of(tab, "[data-name='{name}'] text") }
 
@@ -201,9 +190,7 @@ test "a fetch is refused, with the reason, for the wagons' own track and for too
 }
 
 test "a request that an older page saved is a Move" {
-  tab = open_blank_tab()
-  tab.store(:local, "request", `{"train":2,"destination":18,"lead":"rear"}`)
-  tab.visit("/")
+  tab = open_with("request", `{"train":2,"destination":18,"lead":"rear"}`)
   expect text_of(tab, ".move-card h2") == "Harbor pilot to Grain quay"
   expect text_of(tab, "[aria-pressed=true]") == "Move | Wagons"
 }

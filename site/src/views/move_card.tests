@@ -1,9 +1,8 @@
-import json
-import test_tabs { BrowserTab, css, open_blank_tab, open_tab }
-import /site/src/model/cut { Cut }
+import test_tabs { BrowserTab, css, open_tab }
 import /site/src/model/examples { Example }
-import /site/src/model/sketch { cut_named }
 import /site/src/model/wiring
+import /site/src/routing/yards { alter_cut }
+import ./steps { open_yard }
 
 with test_tabs
 
@@ -25,16 +24,8 @@ fn harbor_with_switches(pattern: Str) -> Yard {
     wiring.rename_switch(edit yard, id, pattern.replace("#", yard.points[id].label()))
   }
 
-  flat = cut_named(yard, "Spare flat")
-  yard.put_cut(flat, Cut { ..yard.cuts[flat], name: "Wagons 1" })
+  alter_cut(edit yard, "Spare flat", it => it.name = "Wagons 1")
   yard
-}
-
-fn open_yard(yard: Yard) -> BrowserTab {
-  tab = open_blank_tab()
-  tab.store(:local, "yard", json.encode(yard))
-  tab.visit("/")
-  tab
 }
 
 // The first word of each line of the settings, stops and rooms, as the browser has laid them out.

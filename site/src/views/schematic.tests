@@ -1,10 +1,9 @@
-import json
 import random
-import test_tabs { BoundingBox, BrowserTab, css, open_blank_tab, open_tab }
+import test_tabs { BoundingBox, BrowserTab, css, open_tab }
 import /site/src/model/examples { Example }
 import /site/src/model/wiring
 import /site/src/routing/random_yards { tangled_yard }
-import ./steps { aim_at, click_at, drag, open_editor, pull }
+import ./steps { aim_at, click_at, drag, open_editor, open_yard, pull }
 
 with test_tabs
 
@@ -163,13 +162,7 @@ test "names don't overlap in a crowded yard, or with the widest letters, in any 
     wiring.rename_track(edit wide, id, "{["W", "@", "港", "Щ"][Int(id) % 4].repeat(12)}{Int(id)}")
   }
 
-  tab = open_tab("/")
-  tab.store(
-    :local,
-    "yard",
-    json.encode(if each(false, true) { wide } else { tangled_yard(1, 100, false) }),
-  )
-  tab.reload()
+  tab = open_yard(if each(false, true) { wide } else { tangled_yard(1, 100, false) })
   for (width, height) in [(320, 640), (844, 390), (1300, 900)] {
     tab.resize(width, height)
     expect_legible(tab)
@@ -230,9 +223,7 @@ test "any part of any name or length chooses its own track or switch, at any wid
   set_time_limit(180s)
   yards = Example.all.map(it => it.yard()) + [tangled_yard(1, 100, false)]
   var rng = random.new(1), taps = 0
-  tab = open_blank_tab()
-  tab.store(:local, "yard", json.encode(yards[each(0..4)]))
-  tab.visit("/")
+  tab = open_yard(yards[each(0..4)])
   tab.resize(each(390, 1300), 900)
   tab.click("Edit the yard")
   for _ in 0..2 {

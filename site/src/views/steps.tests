@@ -1,5 +1,17 @@
 // Steps that the page's tests share.
-import test_tabs { BrowserTab, css, open_tab }
+import json
+import test_tabs { BrowserTab, css, open_blank_tab, open_tab }
+import /site/src/model/yard { Yard }
+
+// Opens the page in a browser that already has this text in its storage.
+pub fn open_with(key: Str, text: Str) -> BrowserTab {
+  tab = open_blank_tab()
+  tab.store(:local, key, text)
+  tab.visit("/")
+  tab
+}
+
+pub fn open_yard(yard: Yard) -> BrowserTab { open_with("yard", json.encode(yard)) }
 
 pub fn open_editor() -> BrowserTab {
   tab = open_tab("/")
@@ -47,3 +59,10 @@ pub fn press_button(tab: BrowserTab, label: Str) {
   tab.focus(label)
   tab.press("enter")
 }
+
+pub fn open_file(tab: BrowserTab, text: Str) {
+  tab.add_file("yard.json", "application/json", text.bytes)
+  tab.drop_files(css(".board"), ["yard.json"])
+}
+
+pub fn text_of(tab: BrowserTab, selector: Str) -> Text { tab.texts(css(selector)).join(" | ") }

@@ -1,15 +1,10 @@
 import json
-import test_tabs { BrowserTab, css, open_tab }
+import test_tabs { css, open_tab }
 import /site/src/model/examples { Example }
 import /site/src/model/yard { Yard }
-import ./steps { click_at, drag, enter, open_editor }
+import ./steps { click_at, drag, enter, open_editor, open_file }
 
 with test_tabs
-
-fn open_file(tab: BrowserTab, text: Str) {
-  tab.add_file("yard.json", "application/json", text.bytes)
-  tab.drop_files(css(".board"), ["yard.json"])
-}
 
 test "a foreman builds a yard from nothing, and gets a move card" {
   tab = open_tab("/")

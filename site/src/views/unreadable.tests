@@ -1,21 +1,14 @@
 import json
 import random
-import test_tabs { BrowserTab, css, open_blank_tab, open_tab, wait }
+import test_tabs { BrowserTab, css, open_tab, wait }
 import /site/src/model/examples { Example }
-import ./steps { enter }
+import ./steps { enter, open_with, open_yard }
 
 with test_tabs
 
 fn shortened_yard() -> Text {
   whole = json.encode(Example.cliff.yard())
   whole.first_bytes(whole.size - 9)
-}
-
-fn open_with(key: Str, text: Str) -> BrowserTab {
-  tab = open_blank_tab()
-  tab.store(:local, key, text)
-  tab.visit("/")
-  tab
 }
 
 // The file that the warning gives, or none if there's no warning.
@@ -99,7 +92,7 @@ test "a move can still be undone after the unreadable yard is discarded" {
 }
 
 test "a yard that's damaged while it's on show is saved again when the damage is discarded" {
-  tab = open_with("yard", json.encode(Example.cliff.yard()))
+  tab = open_yard(Example.cliff.yard())
   tab.store(:local, "yard", shortened_yard())
   discard(tab)
   tab.reload()
