@@ -63,6 +63,13 @@ pub fn with_vans(neck: TrackLength, offset: Offset) -> Sketch {
   sketch
 }
 
+// The train is a locomotive and two vans, which make 40 m. Its locomotive is 50 m from the switch.
+pub fn with_van_train() -> Sketch {
+  var sketch = one_switch(100)
+  replace_train(edit sketch, [:locomotive, :van, :van], "Siding", 10)
+  sketch
+}
+
 // The neck goes on round an oval, and comes back to the switch as the quay. The train comes onto
 // the neck locomotive first. If it set back from there, it could go round to the neck's far end.
 pub fn oval(neck: Int) -> Sketch {

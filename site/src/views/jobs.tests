@@ -410,3 +410,16 @@ test "a job is said to be done even if the storage is too full to save it" {
   tab.click(leave_them)
   expect is_done(tab) and text_of(tab, "[aria-pressed=true]") == "Deliver | Wagons"
 }
+
+test "Undo brings back the card of a job that's done, and Redo says again that it's done" {
+  tab = open_tab("/")
+  tab.click("Deliver")
+  tab.type("Destination", "Grain quay")
+  tab.click(leave_them)
+  tab.click("Undo")
+  expect text_of(tab, ".summary") == "From Siding 2 · 2 reversals · 944 m"
+  tab.click("Redo")
+  expect is_done(tab)
+  tab.click("Deliver")
+  expect tab.is_visible("This train has no wagons to deliver.")
+}

@@ -1,7 +1,10 @@
 import json
 import test_tabs { css, open_tab }
 import /site/src/model/examples { Example }
-import /site/src/model/track { Point }
+import /site/src/model/sketch { track_named }
+import /site/src/model/track { Point, Track }
+import /site/src/routing/yards { with_van_train }
+import ./steps { open_yard }
 
 with test_tabs
 
@@ -111,4 +114,17 @@ test "the card warns if the locomotive will be shut in" {
 
   tab.type("Destination", "Grain quay")
   expect tab.count(css(".move-card .warning")) == 0
+}
+
+test "in a yard that has no quay, the page waits for a destination to be chosen" {
+  var yard = with_van_train().yard
+  quay = track_named(yard, "Quay")
+  yard.put_track(quay, Track { ..yard.tracks[quay], is_quay: false })
+  tab = open_yard(yard)
+  expect tab.is_visible("This yard has no quay. Choose any track as the destination.")
+  expect tab.attribute(css("option", text: "Choose a track"), "value") == ""
+    and tab.value("Destination") == ""
+
+  tab.type("Destination", "Quay")
+  expect tab.texts(css(".summary")) == ["From Siding · 1 reversal · 145 m"]
 }

@@ -3,7 +3,7 @@ import test_tabs { BoundingBox, BrowserTab, css, open_tab }
 import /site/src/model/examples { Example }
 import /site/src/model/wiring
 import /site/src/routing/random_yards { tangled_yard }
-import ./steps { aim_at, click_at, drag, open_editor, open_yard, pull }
+import ./steps { aim_at, click_at, drag, enter, open_editor, open_yard, pull, text_of }
 
 with test_tabs
 
@@ -260,4 +260,16 @@ test "a wagon is parked on the rails under a name, and not on the track that it 
   tab.click("Park wagon")
   tab.tap(css(".caption > text", text: "Quay lead"))
   expect tab.value("Track") == tab.attribute(css("option", text: "East ramp"), "value")
+}
+
+test "the line by the yard's name follows the job while the yard is edited" {
+  job = "Grain train: deliver 4 wagons to Container quay: 6 reversals"
+  tab = open_tab("/")
+  tab.click("Deliver")
+  tab.click("Edit the yard")
+  expect text_of(tab, ".cartouche p") == job
+  enter(tab, "Length of Turning spur", "21")
+  expect text_of(tab, ".cartouche p") == "No route at the moment"
+  tab.click("Undo")
+  expect text_of(tab, ".cartouche p") == job
 }
