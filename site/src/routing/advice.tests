@@ -108,11 +108,11 @@ test "every remedy opens a route, if it's followed to the letter" {
 
     for track in yard.tracks.keys() {
       for goal in [Goal { track }, Goal { track, lead: :front }, Goal { track, lead: :rear }] {
-        if search.find(Job(yard, train), goal) is not :no_route { continue }
+        if dispatch.plan(Job(yard, train), :move, goal) is not :no_route(_) { continue }
         for remedy in advise(Job(yard, train), :move, goal, :going_on).remedies {
           results = followed(yard, remedy)
-          works =
-            results.size > 0 and results.all(it => search.find(Job(it, train), goal) is :found(_))
+          works = results.size > 0
+            and results.all(it => dispatch.plan(Job(it, train), :move, goal) is :found(_))
           expect (seed, remedy, works) == (seed, remedy, true)
           given.get_or_insert(remedy.cut(' ').0, 0) += 1
         }

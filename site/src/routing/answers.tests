@@ -8,6 +8,7 @@ import ./move { End }
 import ./search { Goal }
 import ./shunt { Shunt }
 import ./timeline
+import ./trip { Route }
 
 pub fn ask(yard: Yard, train: Str, errand: Errand, track: Str, lead: End? = none) -> Verdict {
   dispatch.plan(Job(yard, cut_named(yard, train)), errand, Goal {
@@ -19,6 +20,17 @@ pub fn ask(yard: Yard, train: Str, errand: Errand, track: Str, lead: End? = none
 pub fn planned(verdict: Verdict) -> Shunt {
   :found(shunt) = verdict else panic("there should be a route")
   shunt
+}
+
+// The route of a Move, if it has one.
+pub fn route_in(verdict: Verdict) -> Route? {
+  :found(shunt) = verdict else return none
+  shunt.stages[0].route()
+}
+
+// The route of a Move that has to have one, for the cut that's called "Train".
+pub fn route_to(yard: Yard, track: Str, lead: End? = none) -> Route {
+  route_in(ask(yard, "Train", :move, track, lead: lead)) else panic("there should be a route")
 }
 
 pub fn fetching(yard: Yard, name: Str) -> Errand { :fetch(cut_named(yard, name)) }

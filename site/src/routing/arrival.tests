@@ -1,15 +1,14 @@
 import /site/src/model/sketch { Sketch, track_named }
+import ./answers { route_to }
 import ./move { End }
-import ./search { Goal }
-import ./yards { job_in, with_loop }
+import ./yards { with_loop }
 
 // The train's offset afterward, and whether it faces east.
 fn shunt(edit sketch: Sketch, track: Str, lead: End) -> (Int, Bool) {
-  goal = Goal { track: track_named(sketch.yard, track), lead }
-  :found(route) = search.find(job_in(sketch), goal) else panic("there should be a route")
+  route = route_to(sketch.yard, track, lead: lead)
   carry_out(edit sketch.yard, route)
   train = sketch.yard.cuts[route.job.train_id]
-  expect train.track == goal.track
+  expect train.track == track_named(sketch.yard, track)
   (train.offset, train.faces_forward)
 }
 

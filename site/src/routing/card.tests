@@ -1,12 +1,8 @@
-import /site/src/model/sketch { Sketch, track_named }
-import ./search { Goal }
-import ./yards { alter_cut, job_in, one_switch, replace_train, with_loop }
+import /site/src/model/sketch { Sketch }
+import ./answers { route_to }
+import ./yards { alter_cut, one_switch, replace_train, with_loop }
 
-fn steps_to_quay(sketch: Sketch) -> List<Step> {
-  goal = Goal { track: track_named(sketch.yard, "Quay") }
-  :found(route) = search.find(job_in(sketch), goal) else panic("there should be a route")
-  Card(route).steps
-}
+fn steps_to_quay(sketch: Sketch) -> List<Step> { Card(route_to(sketch.yard, "Quay")).steps }
 
 fn written(yard: Yard, step: Step) -> List<Text> {
   step.settings.map(
@@ -61,8 +57,7 @@ test "a switch that the train stopped short of isn't one that it has been over" 
   sketch.track("Pier", (20, 0), (30, 0), 100)
   sketch.track("Bend", (0, 4), (0, 8), 100)
   sketch.track("Return", (0, 8), (20, 0), 100)
-  goal = Goal { track: track_named(sketch.yard, "Pier"), lead: :rear }
-  :found(route) = search.find(job_in(sketch), goal) else panic("there should be a route")
+  route = route_to(sketch.yard, "Pier", lead: :rear)
   [_, back] = Card(route).steps else panic("there should be two moves")
   expect written(sketch.yard, back) == ["1 left Quay", "2 left Return"]
   expect back.settings[1].is_repeat == (neck == 56)
@@ -80,9 +75,7 @@ test "a branch that's drawn on the left is called left, even if the other crosse
 }
 
 fn warning_for(sketch: Sketch, track: Str, lead: End) -> Text? {
-  goal = Goal { track: track_named(sketch.yard, track), lead }
-  :found(route) = search.find(job_in(sketch), goal) else panic("there should be a route")
-  Card(route).warning
+  Card(route_to(sketch.yard, track, lead: lead)).warning
 }
 
 const shut_in = "The locomotive will be shut in between its wagons and"

@@ -3,9 +3,9 @@
 import /site/src/model/cut { Cut }
 import /site/src/model/track { PointId, TrackId }
 import /site/src/model/yard { Yard }
+import ./dispatch { Errand }
 import ./job { Job }
-import ./move { End }
-import ./random_yards { looped_yard, small_yard, varied_yard, train }
+import ./random_yards { looped_yard, small_yard, train, varied_yard }
 import ./search { Goal }
 
 // One meter of track, and the way that the train is crossing it.
@@ -196,10 +196,11 @@ fn crawl(yard: Yard, setting_back: SettingBack) -> Map<(TrackId, Bool), (Int, In
   best
 }
 
-fn cost_of(yard: Yard, goal: Goal) -> (Int, Int)? {
-  match search.find(Job(yard, train), goal) {
-    :found(route) => (route.reversal_count(), route.distance())
-    :no_route => none
+// What the page would answer, to compare with the model.
+pub fn cost_of(yard: Yard, errand: Errand, goal: Goal) -> (Int, Int)? {
+  match dispatch.plan(Job(yard, train), errand, goal) {
+    :found(shunt) => (shunt.reversal_count(), shunt.distance())
+    :no_route(_) => none
     else => panic("the search should give an answer")
   }
 }
@@ -212,14 +213,14 @@ fn compare(seed: Int, yard: Yard, setting_back: SettingBack) -> Int {
     if id == yard.cuts[train].track { continue }
     (front, rear) = (copy best.get((id, true)), copy best.get((id, false)))
     either = [front, rear].filter_map(cost => cost).min()
-    expect (seed, cost_of(yard, Goal { track: id })) == (seed, either)
+    expect (seed, cost_of(yard, :move, Goal { track: id })) == (seed, either)
     if either is some((reversals, _)) and reversals >= 2 { hard_routes += 1 }
 
     // Such a train could run through a track and back in from where there's no toe to reverse on.
     is_open = yard.tracks_at(track.from).size > 1 and yard.tracks_at(track.to).size > 1
     if is_open and setting_back == :any_way { continue }
-    expect (seed, cost_of(yard, Goal { track: id, lead: :front })) == (seed, front)
-    expect (seed, cost_of(yard, Goal { track: id, lead: :rear })) == (seed, rear)
+    expect (seed, cost_of(yard, :move, Goal { track: id, lead: :front })) == (seed, front)
+    expect (seed, cost_of(yard, :move, Goal { track: id, lead: :rear })) == (seed, rear)
   }
 
   hard_routes

@@ -3,11 +3,9 @@
 import /site/src/model/cut { Cut, CutId }
 import /site/src/model/track { TrackId }
 import /site/src/model/yard { Yard }
-import ./crawl { Meter, explore, is_taken, just_cleared, meters_ahead, meters_of, turn }
-import ./dispatch { Errand }
-import ./job { Job }
+import ./crawl { Meter, cost_of, explore, is_taken, just_cleared, meters_ahead, meters_of, turn }
 import ./move { End }
-import ./random_yards { passing_yard, stocked_yard, varied_yard, train }
+import ./random_yards { passing_yard, stocked_yard, train, varied_yard }
 import ./search { Goal }
 
 // Reversals, and then meters.
@@ -165,14 +163,6 @@ fn joinings(yard: Yard, from: Standing) -> List<(TrackId, Cost)> {
   }
 
   found
-}
-
-fn cost_of(yard: Yard, errand: Errand, goal: Goal) -> Cost? {
-  match dispatch.plan(Job(yard, train), errand, goal) {
-    :found(shunt) => (shunt.reversal_count(), shunt.distance())
-    :no_route(_) => none
-    else => panic("the search should give an answer")
-  }
 }
 
 // Asks for every cut, track and end, and counts the routes.

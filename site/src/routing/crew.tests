@@ -6,6 +6,7 @@ import /site/src/drawing/sides { Side }
 import /site/src/model/cut { Cut, CutId, Vehicle }
 import /site/src/model/track { PointId, TrackId }
 import /site/src/model/yard { Yard }
+import ./answers { route_in }
 import ./arrival
 import ./card { Card, Step }
 import ./crawl { Meter, is_fouling, is_taken, next_meters, point_ahead, turn }
@@ -179,7 +180,7 @@ test "a crew that follows the card arrives as it says, just where the page then 
     drawn = drawn_sides(yard)
     for track in yard.tracks.keys() {
       for lead in End.all {
-        :found(route) = search.find(Job(yard, train), Goal { track, lead }) else continue
+        route = route_in(dispatch.plan(Job(yard, train), :move, Goal { track, lead })) else continue
         written = Card(route)
         var crew = drive(yard, written)
         expect crew.body.all(meter => meter.track == track)
@@ -215,7 +216,7 @@ test "it does so on a loop that the train almost fills, where a lap could pass f
     yard = looped_yard(seed)
     for track in yard.tracks.keys() {
       for lead in End.all {
-        :found(route) = search.find(Job(yard, train), Goal { track, lead }) else continue
+        route = route_in(dispatch.plan(Job(yard, train), :move, Goal { track, lead })) else continue
         expect drive(yard, Card(route)).body.all(meter => meter.track == track)
         routes += 1
       }

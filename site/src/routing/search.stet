@@ -146,13 +146,6 @@ pub fn find_within(job: Job, goal: Goal, edit budget: Int) -> Outcome {
   }
 }
 
-pub fn find(job: Job, goal: Goal) -> Outcome {
-  claim if result is :found(route) { identical(route.job, Frozen.of(job)) and meets(route, goal) }
-
-  var budget = usual_budget
-  find_within(job, goal, edit budget)
-}
-
 // The best route from any of the starts, and that start's index. If the train goes on along its
 // destination, how far depends on the end that it comes in by.
 pub fn best_from(starts: [Start], goal: Goal, finish: Finish, edit budget: Int) -> (Size, Route)? {
