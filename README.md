@@ -286,8 +286,8 @@ are these:
 In site/src, model/ has the yard and its edits, routing/ has the rules and the search, and drawing/
 has the geometry. None of those has any state. state/ and views/ make the page from them.
 
-In routing/, a `Job` is one train as it stands in a yard, and a `Route` takes it to a stop or up to a
-cut. A `Stage` is a route or an uncoupling, with the `Job` before and after. What the foreman calls a
+In routing/, a `Scene` is one train as it stands in a yard, and a `Route` takes it to a stop or up to a
+cut. A `Stage` is a route or an uncoupling, with the `Scene` before and after. What the foreman calls a
 job is asked for as an `Errand`, and dispatch.stet answers with a `Shunt`, which is a row of stages.
 A Deliver that couples on is an errand of its own, `couple_on`.
 

@@ -56,7 +56,7 @@ pub fn parked_cars(yard: Yard, layout: Layout, cut: Cut) -> List<Car> {
 
 // The line that the train stands on at the end of a move.
 pub fn stand_of(layout: Layout, leg: Leg) -> List<Vector> {
-  layout.trace(leg.move.path, F64(leg.move.stop()), F64(leg.move.stop() + leg.job.train.length()))
+  layout.trace(leg.move.path, F64(leg.move.stop()), F64(leg.move.stop() + leg.scene.train.length()))
 }
 
 pub const flag_height = 0.9

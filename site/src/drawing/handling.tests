@@ -7,8 +7,8 @@ import /site/src/model/sketch { Sketch, cut_named }
 import /site/src/model/track { PointId }
 import /site/src/routing/advice
 import /site/src/routing/dispatch
-import /site/src/routing/job { Job }
 import /site/src/routing/job_card { JobCard }
+import /site/src/routing/scene { Scene }
 import /site/src/routing/search { Goal }
 import /site/src/routing/timeline
 import ./figures
@@ -170,9 +170,9 @@ test "after any edits, each route can be written out, drawn and carried out" (st
   expect yard.points.all((id, point) => yard.is_switch(id) == (point.name is not none))
 
   train_id = yard.cuts.keys().first_where(id => yard.cuts[id].is_train()) else return
-  (job, layout) = (Job(yard, train_id), Layout(yard))
+  (scene, layout) = (Scene(yard, train_id), Layout(yard))
   for track in yard.tracks.keys() {
-    match dispatch.plan(job, :move, Goal { track }) {
+    match dispatch.plan(scene, :move, Goal { track }) {
       :found(shunt) => {
         expect JobCard(shunt).last_route() is some(card)
           and card.steps.all(step => step.distance > 0)
@@ -183,8 +183,8 @@ test "after any edits, each route can be written out, drawn and carried out" (st
         expect shunt.last.cut().track == track
       }
       :refused(_) => panic("a Move is never refused")
-      :no_route(hitch) => _ = advice.advise(job, :move, Goal { track }, hitch)
-      :already_there => expect job.cut().track == track
+      :no_route(hitch) => _ = advice.advise(scene, :move, Goal { track }, hitch)
+      :already_there => expect scene.cut().track == track
       :gave_up => panic("a yard this small should be searched in full")
     }
   }

@@ -5,29 +5,29 @@ import /site/src/model/track { Track, as_read }
 import /site/src/model/yard { Yard }
 import ./card { landmark, listed }
 import ./dispatch { Errand, Hitch }
-import ./job { Job }
 import ./move { Run }
+import ./scene { Scene }
 import ./search { Goal, Start }
 import ./trip { Route }
 
 pub data Advice { cause: Text, remedies: List<Text> }
 
-pub fn advise(job: Job, errand: Errand, goal: Goal, hitch: Hitch) -> Advice {
+pub fn advise(scene: Scene, errand: Errand, goal: Goal, hitch: Hitch) -> Advice {
   var trials = Trials { budget: dispatch.budget_for(errand) }
   cause = match errand {
-    :move => trials.cause(job, goal)
-    :deliver(wagons) => trials.cause_of_delivery(job, wagons, goal, hitch)
-    :couple_on(wagons) => trials.cause_of_coupling_on(job, wagons, goal, hitch)
-    :fetch(cut) => trials.cause_of_fetch(job, cut, goal, hitch)
+    :move => trials.cause(scene, goal)
+    :deliver(wagons) => trials.cause_of_delivery(scene, wagons, goal, hitch)
+    :couple_on(wagons) => trials.cause_of_coupling_on(scene, wagons, goal, hitch)
+    :fetch(cut) => trials.cause_of_fetch(scene, cut, goal, hitch)
   }
 
   // A shorter train would be without the very wagons that are to be delivered.
   remedies = [
-    trials.clear_the_way(job, errand, goal),
+    trials.clear_the_way(scene, errand, goal),
     if errand is :deliver(_) | :couple_on(_) {
-      trials.leave_all(job, errand, goal)
+      trials.leave_all(scene, errand, goal)
     } else {
-      trials.shorten(job, errand, goal)
+      trials.shorten(scene, errand, goal)
     },
   ]
 
@@ -40,21 +40,22 @@ const other_end_first = "It can get there, but only with its other end first."
 // The searches share one budget.
 type Trials { budget: Int }
 
-fn Trials.works(edit self, job: Job, errand: Errand, goal: Goal) -> Bool {
+fn Trials.works(edit self, scene: Scene, errand: Errand, goal: Goal) -> Bool {
   // Looking for a run-round is slow, and hardly ever helps a train that can't get there at all.
-  if errand is :deliver(_) and not @can_get_there(job, goal) { return false }
-  if errand is :couple_on(_) and not @can_push_up(job, goal) { return false }
-  dispatch.plan_within(job, errand, goal, edit @budget) is :found(_)
+  if errand is :deliver(_) and not @can_get_there(scene, goal) { return false }
+  if errand is :couple_on(_) and not @can_push_up(scene, goal) { return false }
+  dispatch.plan_within(scene, errand, goal, edit @budget) is :found(_)
 }
 
-fn Trials.can_get_there(edit self, job: Job, goal: Goal) -> Bool {
-  search.find_within(job, Goal { track: goal.track }, edit @budget) is :found(_)
+fn Trials.can_get_there(edit self, scene: Scene, goal: Goal) -> Bool {
+  search.find_within(scene, Goal { track: goal.track }, edit @budget) is :found(_)
 }
 
 // Whether the train could couple on as it stands, or if it faced the other way.
-fn Trials.can_push_up(edit self, job: Job, goal: Goal) -> Bool {
-  other_way = Cut { ..job.cut(), faces_forward: not job.cut().faces_forward }
-  starts = [job, with_cut(job, job.train_id, other_way)].map(it => Start { job: Frozen.of(it) })
+fn Trials.can_push_up(edit self, scene: Scene, goal: Goal) -> Bool {
+  other_way = Cut { ..scene.cut(), faces_forward: not scene.cut().faces_forward }
+  starts =
+    [scene, with_cut(scene, scene.train_id, other_way)].map(it => Start { scene: Frozen.of(it) })
   found = search.best_from(starts, Goal { track: goal.track }, :push_up, edit @budget) catch _ {
     return false
   }
@@ -62,23 +63,23 @@ fn Trials.can_push_up(edit self, job: Job, goal: Goal) -> Bool {
   found is not none
 }
 
-fn Trials.cause(edit self, job: Job, goal: Goal) -> Text {
-  track = job.yard.tracks[goal.track]
-  if track.length < job.room_needed() {
-    return "{track.name} is {track.length} m long, and the train needs {job.room_needed()} m."
+fn Trials.cause(edit self, scene: Scene, goal: Goal) -> Text {
+  track = scene.yard.tracks[goal.track]
+  if track.length < scene.room_needed() {
+    return "{track.name} is {track.length} m long, and the train needs {scene.room_needed()} m."
   }
 
-  if @can_get_there(job, goal) { other_end_first } else { @cause_on_the_way(job, goal) }
+  if @can_get_there(scene, goal) { other_end_first } else { @cause_on_the_way(scene, goal) }
 }
 
 // Why a train can't get onto a track that's long enough for it.
-fn Trials.cause_on_the_way(edit self, job: Job, goal: Goal) -> Text {
+fn Trials.cause_on_the_way(edit self, scene: Scene, goal: Goal) -> Text {
   either_end = Goal { track: goal.track }
-  alone = without(job, job.yard.cuts.keys())
+  alone = without(scene, scene.yard.cuts.keys())
   if @can_get_there(alone, goal) { return in_the_way }
 
   if search.find_within(shrunk(alone), either_end, edit @budget) is :found(route) {
-    return "{tight_spot(alone, route)}, and the train needs {job.room_needed()} m."
+    return "{tight_spot(alone, route)}, and the train needs {scene.room_needed()} m."
   }
 
   if @budget <= 0 {
@@ -88,17 +89,23 @@ fn Trials.cause_on_the_way(edit self, job: Job, goal: Goal) -> Text {
   }
 }
 
-fn Trials.cause_of_delivery(edit self, job: Job, wagons: Int, goal: Goal, hitch: Hitch) -> Text {
-  if not @can_get_there(job, goal) {
-    return "The train can't get there with either end first. {@cause(job, goal)}"
+fn Trials.cause_of_delivery(
+  edit self,
+  scene: Scene,
+  wagons: Int,
+  goal: Goal,
+  hitch: Hitch,
+) -> Text {
+  if not @can_get_there(scene, goal) {
+    return "The train can't get there with either end first. {@cause(scene, goal)}"
   }
 
   end = if goal.lead == :front { "wagons" } else { "locomotive" }
-  "The train can get there, but only with its {end} first. {why_no_run_round(job, wagons, hitch)}"
+  "The train can get there, but only with its {end} first. {why_no_run_round(scene, wagons, hitch)}"
 }
 
-fn why_no_run_round(job: Job, wagons: Int, hitch: Hitch) -> Text {
-  if wagons < job.train.vehicles.size - 1 {
+fn why_no_run_round(scene: Scene, wagons: Int, hitch: Hitch) -> Text {
+  if wagons < scene.train.vehicles.size - 1 {
     "The locomotive may only run round if all the wagons are to be left."
   } else if hitch == :coming_up {
     "There's nowhere for the locomotive to run round its wagons."
@@ -107,17 +114,23 @@ fn why_no_run_round(job: Job, wagons: Int, hitch: Hitch) -> Text {
   }
 }
 
-fn Trials.cause_of_coupling_on(edit self, job: Job, wagons: Int, goal: Goal, hitch: Hitch) -> Text {
-  if @can_push_up(job, goal) {
+fn Trials.cause_of_coupling_on(
+  edit self,
+  scene: Scene,
+  wagons: Int,
+  goal: Goal,
+  hitch: Hitch,
+) -> Text {
+  if @can_push_up(scene, goal) {
     only = "The train can reach the wagons that are there, but only with its locomotive first."
-    return "{only} {why_no_run_round(job, wagons, hitch)}"
+    return "{only} {why_no_run_round(scene, wagons, hitch)}"
   }
 
-  track = job.yard.tracks[goal.track]
+  track = scene.yard.tracks[goal.track]
   ways_in = [true, false]
     .map(is_forward => Run.of(goal.track, track, is_forward))
-    .filter(run => not job.yard.is_dead_end(run.from))
-  bars = ways_in.filter_map(run => bar_to_coupling_on(job, run))
+    .filter(run => not scene.yard.is_dead_end(run.from))
+  bars = ways_in.filter_map(run => bar_to_coupling_on(scene, run))
   if bars is [first, second] {
     return if first == second { first } else { "{first} {second}" }
   }
@@ -131,63 +144,64 @@ fn Trials.cause_of_coupling_on(edit self, job: Job, wagons: Int, goal: Goal, hit
   }
 
   // There's room to couple on, even if the track is too short for a Move.
-  var yard = job.yard
+  var yard = scene.yard
   yard.put_track(goal.track, Track {
     ..track,
-    length: max(track.length, job.room_needed()),
+    length: max(track.length, scene.room_needed()),
   }) catch _ {
     panic("a track can always be made longer")
   }
 
-  why = @cause_on_the_way(Job(yard, job.train_id), goal)
+  why = @cause_on_the_way(Scene(yard, scene.train_id), goal)
   "The train can't reach the wagons that are there with either end first. {why}"
 }
 
 // What would keep a train that came in by this run from coupling on.
-fn bar_to_coupling_on(job: Job, run: Run) -> Text? {
-  cut = try job.first_parked(run)
-  name = name_on_track(job.yard, cut)
+fn bar_to_coupling_on(scene: Scene, run: Run) -> Text? {
+  cut = try scene.first_parked(run)
+  name = name_on_track(scene.yard, cut)
   if cut.has_locomotive() {
     return "{name} has a locomotive, so wagons can't be coupled on to it."
   }
 
-  count = job.train.vehicles.size + cut.vehicles.size
+  count = scene.train.vehicles.size + cut.vehicles.size
   if count > max_vehicles {
     return "The train and {name} have {count} vehicles, and no more than {max_vehicles} can be coupled together."
   }
 
-  (room, need) = (job.room_in([run]), job.room_to_couple_on())
+  (room, need) = (scene.room_in([run]), scene.room_to_couple_on())
   if room >= need { return none }
-  (track, entrance) = (job.yard.tracks[run.track].name, landmark(job.yard, run.from))
+  (track, entrance) = (scene.yard.tracks[run.track].name, landmark(scene.yard, run.from))
   "{track} has {room} m from {entrance} up to {name}, and the train needs {need} m."
 }
 
-fn Trials.cause_of_fetch(edit self, job: Job, id: CutId, goal: Goal, hitch: Hitch) -> Text {
-  alone = without(job, job.yard.cuts.keys().filter(other => other != id))
+fn Trials.cause_of_fetch(edit self, scene: Scene, id: CutId, goal: Goal, hitch: Hitch) -> Text {
+  alone = without(scene, scene.yard.cuts.keys().filter(other => other != id))
   if hitch == :coming_up {
-    how = if job.train.vehicles.size > 1 { " with its own wagons first" } else { "" }
+    how = if scene.train.vehicles.size > 1 { " with its own wagons first" } else { "" }
     part = "The train can't reach the wagons{how}."
     unhindered = dispatch.plan_within(alone, :fetch(id), goal, edit @budget)
     return if unhindered is :found(_) | :no_route(:going_on) { "{part} {in_the_way}" } else { part }
   }
 
   part = "The train can reach the wagons, but can't take them there."
-  (track, need) = (job.yard.tracks[goal.track], job.room_needed() + job.yard.cuts[id].length())
+  (track, need) =
+    (scene.yard.tracks[goal.track], scene.room_needed() + scene.yard.cuts[id].length())
   if track.length < need {
     return "{part} {track.name} is {track.length} m long, and the longer train needs {need} m."
   }
 
   either_end = Goal { track: goal.track }
-  if @works(job, :fetch(id), either_end) { return "{part} {other_end_first}" }
+  if @works(scene, :fetch(id), either_end) { return "{part} {other_end_first}" }
   if @works(alone, :fetch(id), either_end) { "{part} {in_the_way}" } else { part }
 }
 
-fn Trials.clear_the_way(edit self, job: Job, errand: Errand, goal: Goal) -> Text? {
+fn Trials.clear_the_way(edit self, scene: Scene, errand: Errand, goal: Goal) -> Text? {
   var names = List<Text>()
-  for id, cut in job.yard.cuts {
-    if id == job.train_id or errand == :fetch(id) { continue }
-    if @works(without(job, [id]), errand, goal) {
-      names.push("{name_on_track(job.yard, cut)} off {job.yard.tracks[cut.track].name}")
+  for id, cut in scene.yard.cuts {
+    if id == scene.train_id or errand == :fetch(id) { continue }
+    if @works(without(scene, [id]), errand, goal) {
+      names.push("{name_on_track(scene.yard, cut)} off {scene.yard.tracks[cut.track].name}")
     }
   }
 
@@ -200,24 +214,24 @@ pub fn name_on_track(yard: Yard, cut: Cut) -> Text {
   if alike > 1 { "{cut.name} (with {cut.vehicles[0].title()})" } else { cut.name }
 }
 
-fn Trials.leave_all(edit self, job: Job, errand: Errand, goal: Goal) -> Text? {
-  all = job.train.vehicles.size - 1
+fn Trials.leave_all(edit self, scene: Scene, errand: Errand, goal: Goal) -> Text? {
+  all = scene.train.vehicles.size - 1
   with_all = if errand is :couple_on(_) { Errand.couple_on(all) } else { Errand.deliver(all) }
-  if errand == with_all or not @works(job, with_all, goal) { return none }
+  if errand == with_all or not @works(scene, with_all, goal) { return none }
   "Deliver all {all} wagons, so that the locomotive may run round them."
 }
 
 // Uncoupled wagons are often in the way, so this says whether they may be left standing.
-fn Trials.shorten(edit self, job: Job, errand: Errand, goal: Goal) -> Text? {
-  for kept in reverse 1..job.cut().vehicles.size {
-    (front, rear) = job.cut().divided(kept)
-    shorter = with_cut(job, job.train_id, front)
+fn Trials.shorten(edit self, scene: Scene, errand: Errand, goal: Goal) -> Text? {
+  for kept in reverse 1..scene.cut().vehicles.size {
+    (front, rear) = scene.cut().divided(kept)
+    shorter = with_cut(scene, scene.train_id, front)
     if not @works(shorter, errand, goal) { continue }
 
     wagons = rear.vehicles.size.with_noun("wagon", "wagons")
-    track = job.yard.tracks[rear.track].name
+    track = scene.yard.tracks[rear.track].name
     aim = "to make the train {front.length()} m long"
-    if @works(with_cut(shorter, parking.unused_id(job.yard), rear), errand, goal) {
+    if @works(with_cut(shorter, parking.unused_id(scene.yard), rear), errand, goal) {
       return "Leave {wagons} from the rear standing on {track}, {aim}."
     }
 
@@ -229,11 +243,11 @@ fn Trials.shorten(edit self, job: Job, errand: Errand, goal: Goal) -> Text? {
 }
 
 // Names a place on a smaller train's route that's too tight for this one.
-fn tight_spot(job: Job, route: Route) -> Text {
+fn tight_spot(scene: Scene, route: Route) -> Text {
   for move in route.moves[..route.reversal_count()] {
-    room = room_from(job, move.berth()[0])
-    if room < job.room_needed() {
-      return "Switch {job.yard.points[move.cleared_point()].label()} has {room} m to reverse in"
+    room = room_from(scene, move.berth()[0])
+    if room < scene.room_needed() {
+      return "Switch {scene.yard.points[move.cleared_point()].label()} has {room} m to reverse in"
     }
   }
 
@@ -241,42 +255,42 @@ fn tight_spot(job: Job, route: Route) -> Text {
 }
 
 // The length of the longest line that begins with this run. It stops counting at the room needed.
-fn room_from(job: Job, first: Run) -> Int {
+fn room_from(scene: Scene, first: Run) -> Int {
   var longest = Map<Run, Int>()
   var open: List<(Run, Int)> = [(first, first.length)]
   while open.pop() is some((run, room)) {
-    if room >= job.room_needed() { return room }
+    if room >= scene.room_needed() { return room }
     if room <= (longest.get(run) else 0) { continue }
     longest[run] = room
-    for id in job.yard.tracks_at(run.to) {
-      next = Run.of(id, job.yard.tracks[id], job.yard.tracks[id].from == run.to)
-      if job.can_cross(run, next) { open.push((next, room + next.length)) }
+    for id in scene.yard.tracks_at(run.to) {
+      next = Run.of(id, scene.yard.tracks[id], scene.yard.tracks[id].from == run.to)
+      if scene.can_cross(run, next) { open.push((next, room + next.length)) }
     }
   }
 
   longest.values().max() else first.length
 }
 
-fn without(job: Job, cuts: [CutId]) -> Job {
-  var yard = job.yard
+fn without(scene: Scene, cuts: [CutId]) -> Scene {
+  var yard = scene.yard
   for id in cuts {
-    if id != job.train_id { yard.remove_cut(id) }
+    if id != scene.train_id { yard.remove_cut(id) }
   }
 
-  Job(yard, job.train_id)
+  Scene(yard, scene.train_id)
 }
 
 // The cut has to stand on rails that the whole train stood on.
-fn with_cut(job: Job, id: CutId, cut: Cut) -> Job {
-  var yard = job.yard
+fn with_cut(scene: Scene, id: CutId, cut: Cut) -> Scene {
+  var yard = scene.yard
   yard.put_cut(id, cut) catch _ { panic("a part of a train fits where all of it did") }
-  Job(yard, job.train_id)
+  Scene(yard, scene.train_id)
 }
 
-// The same job for the smallest train that there can be.
-fn shrunk(job: Job) -> Job {
-  tiny = Cut { ..job.cut(), vehicles: [Vehicle { ..job.cut().vehicles[0], length: 3 }] }
-  var yard = with_cut(job, job.train_id, tiny).yard
+// The same scene with the smallest train that there can be.
+fn shrunk(scene: Scene) -> Scene {
+  tiny = Cut { ..scene.cut(), vehicles: [Vehicle { ..scene.cut().vehicles[0], length: 3 }] }
+  var yard = with_cut(scene, scene.train_id, tiny).yard
   yard.clearance = 1
-  Job(yard, job.train_id)
+  Scene(yard, scene.train_id)
 }

@@ -5,11 +5,11 @@ import ./answers { ask }
 import ./move { End }
 import ./random_yards { passing_yard, stocked_yard, train, varied_yard }
 import ./yards {
-  alter_cut, harbor_with_spur, harbor_with_vans_at, job_in, one_switch, set_length, with_loop,
+  alter_cut, harbor_with_spur, harbor_with_vans_at, one_switch, scene_in, set_length, with_loop,
 }
 
 fn advice_for(sketch: Sketch, track: Str) -> Advice {
-  advise(job_in(sketch), :move, Goal { track: track_named(sketch.yard, track) }, :going_on)
+  advise(scene_in(sketch), :move, Goal { track: track_named(sketch.yard, track) }, :going_on)
 }
 
 test "a short neck calls for as few wagons to go as will do" {
@@ -108,11 +108,11 @@ test "every remedy opens a route, if it's followed to the letter" {
 
     for track in yard.tracks.keys() {
       for goal in [Goal { track }, Goal { track, lead: :front }, Goal { track, lead: :rear }] {
-        if dispatch.plan(Job(yard, train), :move, goal) is not :no_route(_) { continue }
-        for remedy in advise(Job(yard, train), :move, goal, :going_on).remedies {
+        if dispatch.plan(Scene(yard, train), :move, goal) is not :no_route(_) { continue }
+        for remedy in advise(Scene(yard, train), :move, goal, :going_on).remedies {
           results = followed(yard, remedy)
           works = results.size > 0
-            and results.all(it => dispatch.plan(Job(it, train), :move, goal) is :found(_))
+            and results.all(it => dispatch.plan(Scene(it, train), :move, goal) is :found(_))
           expect (seed, remedy, works) == (seed, remedy, true)
           given.get_or_insert(remedy.cut(' ').0, 0) += 1
         }
@@ -124,10 +124,10 @@ test "every remedy opens a route, if it's followed to the letter" {
 }
 
 fn advice_on(yard: Yard, train_name: Str, errand: Errand, track: Str, lead: End? = none) -> Advice {
-  (job, goal) =
-    (Job(yard, cut_named(yard, train_name)), Goal { track: track_named(yard, track), lead })
-  :no_route(hitch) = dispatch.plan(job, errand, goal) else panic("there should be no route")
-  advise(job, errand, goal, hitch)
+  (scene, goal) =
+    (Scene(yard, cut_named(yard, train_name)), Goal { track: track_named(yard, track), lead })
+  :no_route(hitch) = dispatch.plan(scene, errand, goal) else panic("there should be no route")
+  advise(scene, errand, goal, hitch)
 }
 
 test "a delivery that needs a run-round says why there's none" {
@@ -190,13 +190,13 @@ test "every remedy for a Deliver or a Fetch opens a route too" {
         + [Errand.deliver(1), Errand.deliver(all)] {
       for track in yard.tracks.keys() {
         for goal in [Goal { track }, Goal { track, lead: :front }] {
-          :no_route(hitch) = dispatch.plan(Job(yard, train), errand, goal) else continue
-          for remedy in advise(Job(yard, train), errand, goal, hitch).remedies {
+          :no_route(hitch) = dispatch.plan(Scene(yard, train), errand, goal) else continue
+          for remedy in advise(Scene(yard, train), errand, goal, hitch).remedies {
             is_new_errand = remedy.starts_with("Deliver all {all} wagons")
             results = if is_new_errand { List.filled(1, yard) } else { followed(yard, remedy) }
             asked = if is_new_errand { Errand.deliver(all) } else { errand }
             works = results.size > 0
-              and results.all(it => dispatch.plan(Job(it, train), asked, goal) is :found(_))
+              and results.all(it => dispatch.plan(Scene(it, train), asked, goal) is :found(_))
             expect (seed, remedy, works) == (seed, remedy, true)
             given.get_or_insert((errand is :fetch(_), remedy.cut(' ').0), 0) += 1
           }
@@ -283,13 +283,13 @@ test "every remedy for coupling on opens a route that couples on" {
     for errand in [Errand.couple_on(1), Errand.couple_on(all)] {
       for track in yard.tracks.keys() {
         goal = Goal { track }
-        :no_route(hitch) = dispatch.plan(Job(yard, train), errand, goal) else continue
-        for remedy in advise(Job(yard, train), errand, goal, hitch).remedies {
+        :no_route(hitch) = dispatch.plan(Scene(yard, train), errand, goal) else continue
+        for remedy in advise(Scene(yard, train), errand, goal, hitch).remedies {
           is_new_errand = remedy.starts_with("Deliver all {all} wagons")
           results = if is_new_errand { List.filled(1, yard) } else { followed(yard, remedy) }
           asked = if is_new_errand { Errand.couple_on(all) } else { errand }
           works = results.size > 0
-            and results.all(it => dispatch.plan(Job(it, train), asked, goal) is :found(_))
+            and results.all(it => dispatch.plan(Scene(it, train), asked, goal) is :found(_))
           expect (seed, remedy, works) == (seed, remedy, true)
           given.get_or_insert(remedy.cut(' ').0, 0) += 1
         }

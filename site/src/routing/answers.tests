@@ -3,15 +3,15 @@ import /site/src/model/cut { Cut, Vehicle }
 import /site/src/model/sketch { cut_named, track_named }
 import /site/src/model/yard { Yard }
 import ./dispatch { Errand, Verdict }
-import ./job { Job }
 import ./move { End }
+import ./scene { Scene }
 import ./search { Goal }
 import ./shunt { Shunt }
 import ./timeline
 import ./trip { Route }
 
 pub fn ask(yard: Yard, train: Str, errand: Errand, track: Str, lead: End? = none) -> Verdict {
-  dispatch.plan(Job(yard, cut_named(yard, train)), errand, Goal {
+  dispatch.plan(Scene(yard, cut_named(yard, train)), errand, Goal {
     track: track_named(yard, track),
     lead,
   })
@@ -45,7 +45,7 @@ pub fn route_lengths(shunt: Shunt) -> List<Int> {
 // Each move of a job: the end that leads, its meters, and the switch where it then reverses.
 pub fn moves(shunt: Shunt) -> List<Text> {
   timeline.legs_of(shunt).map(leg => {
-    switch = leg.job.yard.points[leg.move.cleared_point()].label()
+    switch = leg.scene.yard.points[leg.move.cleared_point()].label()
     "{leg.move.lead.name} {leg.move.distance()}"
       + if leg.ending == :set_back { " at {switch}" } else { "" }
   })

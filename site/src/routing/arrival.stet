@@ -9,26 +9,26 @@ import ./trip { Route }
 pub fn parked_train(route: Route) -> Cut {
   proved require route.last_move().couples_to is none
 
-  spec job = route.job
+  spec scene = route.scene
   spec last = route.moves[route.moves.size - 1]
   spec entry = last.path[last.stand]
 
   // It's the same train, in the same order.
-  claim result.name == job.train.name and result.vehicles == job.train.vehicles
+  claim result.name == scene.train.name and result.vehicles == scene.train.vehicles
 
   // It stands on just the rails where the last move stopped.
   claim result.track == entry.track
     and length_of(last.path[..last.stand]) + entry.span_of(result).near == last.stop()
 
   // Its locomotive points the way that the train went if it led, and the way that it came if not.
-  claim job.yard.tracks.get(result.track) is some(track)
+  claim scene.yard.tracks.get(result.track) is some(track)
     and (if result.faces_forward { track.to } else { track.from })
       == (if last.lead == :front { entry.to } else { entry.from })
-  claim is_out_of_the_way(job.yard, job.train_id, result)
+  claim is_out_of_the_way(scene.yard, scene.train_id, result)
 
   proof entry_is_free(route)
 
-  (run, past, train) = (route.last_move().berth()[0], route.last_move().past, route.job.train)
+  (run, past, train) = (route.last_move().berth()[0], route.last_move().past, route.scene.train)
   offset = if run.is_forward { past } else { run.length - past - train.length() }
   faces_forward = run.is_forward == (route.arriving_end() == :front)
   Cut { name: train.name, vehicles: train.vehicles, track: run.track, offset, faces_forward }
@@ -38,16 +38,16 @@ pub fn parked_train(route: Route) -> Cut {
 proof fn entry_is_free(route: Route) {
   require route.last_move().couples_to is none
 
-  spec job = route.job
+  spec scene = route.scene
   spec last = route.moves[route.moves.size - 1]
   spec entry = last.path[last.stand]
-  claim every id, cut in job.yard.cuts {
-    if id != job.train_id and cut.track == entry.track {
-      entry.span_of(cut).near >= last.past + job.train.length() + job.yard.clearance
+  claim every id, cut in scene.yard.cuts {
+    if id != scene.train_id and cut.track == entry.track {
+      entry.span_of(cut).near >= last.past + scene.train.length() + scene.yard.clearance
     }
   }
 
-  prove rules.hits_nothing(job, last)
+  prove rules.hits_nothing(scene, last)
 }
 
 // The train keeps the clearance from both ends of its track, so it blocks no switch, and from
@@ -68,15 +68,15 @@ pub fn carry_out(edit yard: Yard, route: Route) {
   proved require route.last_move().couples_to is none
 
   // The yard that the route was found in never refuses it.
-  claim if identical(old yard, route.job.yard) { succeeds }
-  claim if succeeds { yard.cuts.get(route.job.train_id) == parked_train(route) }
+  claim if identical(old yard, route.scene.yard) { succeeds }
+  claim if succeeds { yard.cuts.get(route.scene.train_id) == parked_train(route) }
 
   // Nothing else moves.
   claim every id: CutId {
-    id == route.job.train_id or yard.cuts.get(id) == (old yard).cuts.get(id)
+    id == route.scene.train_id or yard.cuts.get(id) == (old yard).cuts.get(id)
   }
 
   claim identical(yard.tracks, old yard.tracks) and identical(yard.points, old yard.points)
 
-  yard.put_cut(route.job.train_id, parked_train(route))
+  yard.put_cut(route.scene.train_id, parked_train(route))
 }

@@ -7,7 +7,7 @@ import ./yards { with_loop }
 fn shunt(edit sketch: Sketch, track: Str, lead: End) -> (Int, Bool) {
   route = route_to(sketch.yard, track, lead: lead)
   carry_out(edit sketch.yard, route)
-  train = sketch.yard.cuts[route.job.train_id]
+  train = sketch.yard.cuts[route.scene.train_id]
   expect train.track == track_named(sketch.yard, track)
   (train.offset, train.faces_forward)
 }

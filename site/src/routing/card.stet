@@ -5,9 +5,9 @@ import /site/src/model/track { PointId, TrackId }
 import /site/src/model/yard { Yard }
 import ./card_rules
 import ./coupling
-import ./job { Job }
 import ./move { End, Move, Run, length_of }
 import ./rules
+import ./scene { Scene }
 import ./train { Train }
 import ./trip { Route }
 
@@ -27,34 +27,34 @@ pub data Card { arrival: Text, order: List<Vehicle>, steps: List<Step>, warning:
 // A train that `couples_on` stays where it has coupled, so it needs room there.
 pub fn Card.new(route: Route, couples_on: Bool = false) -> Card {
   claim result.steps.size == route.moves.size
-  claim every i, move in route.moves { card_rules.describes(route.job, move, result.steps[i]) }
+  claim every i, move in route.moves { card_rules.describes(route.scene, move, result.steps[i]) }
   claim route.moves.last() is some(last)
-    and card_rules.announces(route.job.train.vehicles, last.lead, result)
+    and card_rules.announces(route.scene.train.vehicles, last.lead, result)
 
-  (train, lead) = (route.job.train, route.arriving_end())
+  (train, lead) = (route.scene.train, route.arriving_end())
   Card {
     arrival: arrival(train, lead),
     order: coupling.passing_order(train.vehicles, lead),
-    steps: route.moves.map(move => step_for(route.job, move, couples_on)),
+    steps: route.moves.map(move => step_for(route.scene, move, couples_on)),
     warning: warning(route),
   }
 }
 
 fn warning(route: Route) -> Text? {
-  job = route.job
+  scene = route.scene
   if route.last_move().couples_to is not none { return none }
-  if route.arriving_end() == :rear or job.train.vehicles.size == 1 { return none }
+  if route.arriving_end() == :rear or scene.train.vehicles.size == 1 { return none }
 
   // A joint gives no way out, so this looks on as far as the next switch, or once round a ring.
   var run = route.last_move().berth()[0]
   loop {
-    if job.first_parked(run) is not none or job.yard.is_dead_end(run.to) {
-      return "The locomotive will be shut in between its wagons and {limit_of(job, run)}."
+    if scene.first_parked(run) is not none or scene.yard.is_dead_end(run.to) {
+      return "The locomotive will be shut in between its wagons and {limit_of(scene, run)}."
     }
 
-    [next] = job.yard.tracks_at(run.to).filter(id => id != run.track) else return none
+    [next] = scene.yard.tracks_at(run.to).filter(id => id != run.track) else return none
     if next == route.destination() { return none }
-    run = Run.of(next, job.yard.tracks[next], job.yard.tracks[next].from == run.to)
+    run = Run.of(next, scene.yard.tracks[next], scene.yard.tracks[next].from == run.to)
   }
 }
 
@@ -73,46 +73,49 @@ fn arrival(train: Train, lead: End) -> Text {
   "The wagons arrive first, led by {train.vehicles[train.vehicles.size - 1].title()}"
 }
 
-fn step_for(job: Job, move: Move, couples_on: Bool) -> Step {
-  proved require rules.keeps_to_the_rails(job, move.path)
-  claim card_rules.describes(job, move, result)
+fn step_for(scene: Scene, move: Move, couples_on: Bool) -> Step {
+  proved require rules.keeps_to_the_rails(scene, move.path)
+  claim card_rules.describes(scene, move, result)
 
   Step {
-    direction: direction(job.train, move.lead),
+    direction: direction(scene.train, move.lead),
     distance: move.distance(),
-    settings: settings(job, move),
-    stop: describe_stop(job, move),
-    room: if move.couples_to is none or couples_on { describe_room(job, move) } else { none },
+    settings: settings(scene, move),
+    stop: describe_stop(scene, move),
+    room: if move.couples_to is none or couples_on { describe_room(scene, move) } else { none },
   }
 }
 
 // The switches that are ahead of the train when it sets off, in the order that it comes to them.
-fn settings(job: Job, move: Move) -> List<Setting> {
-  proved require rules.keeps_to_the_rails(job, move.path)
-  claim card_rules.sets_the_way(job, move, result)
+fn settings(scene: Scene, move: Move) -> List<Setting> {
+  proved require rules.keeps_to_the_rails(scene, move.path)
+  claim card_rules.sets_the_way(scene, move, result)
 
-  head = move.start + job.train.length()
+  head = move.start + scene.train.length()
   var found = List<Setting>()
   for i in 1..move.path.size {
-    invariant every setting in found { setting.at < i and card_rules.is_right(job, move, setting) }
+    invariant every setting in found {
+      setting.at < i and card_rules.is_right(scene, move, setting)
+    }
+
     invariant every k in 1..found.size { found[k - 1].at < found[k].at }
     invariant every at in 1..i {
-      if card_rules.is_switch_ahead(job, move, at) {
+      if card_rules.is_switch_ahead(scene, move, at) {
         any setting in found { setting.at == at }
       }
     }
 
     (before, after) = (move.path[i - 1], move.path[i])
     switch = after.from
-    if not job.yard.is_switch(switch) or length_of(move.path[..i]) < head { continue }
+    if not scene.yard.is_switch(switch) or length_of(move.path[..i]) < head { continue }
 
-    branch = if job.yard.points[switch].toe == before.track { after.track } else { before.track }
-    is_repeat = has_been_over(job, move, i)
+    branch = if scene.yard.points[switch].toe == before.track { after.track } else { before.track }
+    is_repeat = has_been_over(scene, move, i)
     found.push(Setting {
       at: i,
       switch,
       branch,
-      side: sides.side_of(job.yard, switch, branch),
+      side: sides.side_of(scene.yard, switch, branch),
       is_repeat,
     })
   }
@@ -122,20 +125,20 @@ fn settings(job: Job, move: Move) -> List<Setting> {
 
 // After a reversal, a path may begin with a switch that the train stopped just short of, and that
 // doesn't count. One that it came through just before it coupled does.
-fn has_been_over(job: Job, move: Move, at: Size) -> Bool {
-  claim result == card_rules.is_passed_again(job, move, at)
+fn has_been_over(scene: Scene, move: Move, at: Size) -> Bool {
+  claim result == card_rules.is_passed_again(scene, move, at)
 
   for i in 1..at {
     if move.path[i].from != move.path[at].from { continue }
-    if length_of(move.path[..i]) > move.start or job.train.goes_on_in(move) { return true }
+    if length_of(move.path[..i]) > move.start or scene.train.goes_on_in(move) { return true }
   }
 
   false
 }
 
-fn describe_stop(job: Job, move: Move) -> Text {
-  yard = job.yard
-  (under_train, _) = move.under(move.stop(), job.train.length())
+fn describe_stop(scene: Scene, move: Move) -> Text {
+  yard = scene.yard
+  (under_train, _) = move.under(move.stop(), scene.train.length())
   tracks = listed(under_train.map(run => "{yard.tracks[run.track].name}"))
   last = move.path[move.path.size - 1]
   if move.couples_to is some(id) {
@@ -143,22 +146,22 @@ fn describe_stop(job: Job, move: Move) -> Text {
   }
 
   if move.past > yard.clearance {
-    return "Stop on {tracks}, head {yard.clearance} m short of {limit_of(job, last)}."
+    return "Stop on {tracks}, head {yard.clearance} m short of {limit_of(scene, last)}."
   }
 
   "Stop on {tracks}, tail {yard.clearance} m past {landmark(yard, move.cleared_point())}."
 }
 
-fn describe_room(job: Job, move: Move) -> Text {
+fn describe_room(scene: Scene, move: Move) -> Text {
   berth = move.berth()
-  needed = if move.couples_to is none { job.room_needed() } else { job.room_to_couple_on() }
-  limit = limit_of(job, berth[berth.size - 1])
-  "Needs {needed} m, and has {job.room_in(berth)} m up to {limit}."
+  needed = if move.couples_to is none { scene.room_needed() } else { scene.room_to_couple_on() }
+  limit = limit_of(scene, berth[berth.size - 1])
+  "Needs {needed} m, and has {scene.room_in(berth)} m up to {limit}."
 }
 
 // The first thing that a train comes to on this run.
-fn limit_of(job: Job, run: Run) -> Text {
-  job.first_parked(run).map(cut => "{cut.name}") else landmark(job.yard, run.to)
+fn limit_of(scene: Scene, run: Run) -> Text {
+  scene.first_parked(run).map(cut => "{cut.name}") else landmark(scene.yard, run.to)
 }
 
 pub fn landmark(yard: Yard, point: PointId) -> Text {

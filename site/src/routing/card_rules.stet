@@ -4,59 +4,59 @@ import /site/src/drawing/sides { Side }
 import /site/src/model/cut { Vehicle }
 import /site/src/model/track { PointId, TrackId }
 import ./card { Card, Setting, Step }
-import ./job { Job }
 import ./job_card { Coupling, Part }
 import ./move { End, Move, length_of }
+import ./scene { Scene }
 import ./stage { Stage }
 
 // The run that has this index starts at a switch, which is ahead of the train as it sets off.
-pub spec fn is_switch_ahead(job: Job, move: Move, at: Int) -> Bool {
+pub spec fn is_switch_ahead(scene: Scene, move: Move, at: Int) -> Bool {
   0 < at < move.path.size
-    and job.yard.is_switch(move.path[at].from)
-    and length_of(move.path[..at]) >= move.start + job.train.length()
+    and scene.yard.is_switch(move.path[at].from)
+    and length_of(move.path[..at]) >= move.start + scene.train.length()
 }
 
 // The result is optional so that a proof needn't show that side_of returns.
-fn drawn_side(job: Job, switch: PointId, branch: TrackId) -> Side? {
-  sides.side_of(job.yard, switch, branch)
+fn drawn_side(scene: Scene, switch: PointId, branch: TrackId) -> Side? {
+  sides.side_of(scene.yard, switch, branch)
 }
 
 // A switch that's set this way joins the very two tracks that the train takes there.
-pub spec fn is_right(job: Job, move: Move, setting: Setting) -> Bool {
-  if not is_switch_ahead(job, move, setting.at) { return false }
+pub spec fn is_right(scene: Scene, move: Move, setting: Setting) -> Bool {
+  if not is_switch_ahead(scene, move, setting.at) { return false }
 
   (before, after) = (move.path[setting.at - 1], move.path[setting.at])
-  toe = job.yard.points.get(setting.switch)?.toe
+  toe = scene.yard.points.get(setting.switch)?.toe
   setting.switch == after.from
     and ((toe == before.track and setting.branch == after.track)
       or (toe == after.track and setting.branch == before.track))
     and toe != setting.branch
-    and drawn_side(job, setting.switch, setting.branch) == setting.side
-    and setting.is_repeat == is_passed_again(job, move, setting.at)
+    and drawn_side(scene, setting.switch, setting.branch) == setting.side
+    and setting.is_repeat == is_passed_again(scene, move, setting.at)
 }
 
 // The tail has gone over this run's starting point earlier in the move, or the train stood over it.
-pub spec fn is_passed_again(job: Job, move: Move, at: Size) -> Bool {
+pub spec fn is_passed_again(scene: Scene, move: Move, at: Size) -> Bool {
   at < move.path.size and any earlier in 1..at {
     move.path[earlier].from == move.path[at].from
-      and (length_of(move.path[..earlier]) > move.start or job.train.goes_on_in(move))
+      and (length_of(move.path[..earlier]) > move.start or scene.train.goes_on_in(move))
   }
 }
 
 // Each switch that's ahead is listed once for each time that the train comes to it, in that order.
-pub spec fn sets_the_way(job: Job, move: Move, settings: [Setting]) -> Bool {
-  (every setting in settings { is_right(job, move, setting) })
+pub spec fn sets_the_way(scene: Scene, move: Move, settings: [Setting]) -> Bool {
+  (every setting in settings { is_right(scene, move, setting) })
     and (every i in 1..settings.size { settings[i - 1].at < settings[i].at })
     and every at in 1..move.path.size {
-      if is_switch_ahead(job, move, at) {
+      if is_switch_ahead(scene, move, at) {
         any setting in settings { setting.at == at }
       }
     }
 }
 
 // The step sends the train off with the right end first, along the move's path, and to its stop.
-pub spec fn describes(job: Job, move: Move, step: Step) -> Bool {
-  sets_the_way(job, move, step.settings)
+pub spec fn describes(scene: Scene, move: Move, step: Step) -> Bool {
+  sets_the_way(scene, move, step.settings)
     and move.start + step.distance == move.stop()
     and match move.lead {
       :front => step.direction == "Locomotive first" or step.direction == "Forward"
@@ -115,8 +115,8 @@ pub spec fn gives(stage: Stage, part: Part) -> Bool {
   (match stage.action {
     :park(route) | :couple(route) => part.route is some(written)
       and written.steps.size == route.moves.size
-      and (every i, move in route.moves { describes(route.job, move, written.steps[i]) })
-      and announces(route.job.train.vehicles, route.arriving_end(), written)
+      and (every i, move in route.moves { describes(route.scene, move, written.steps[i]) })
+      and announces(route.scene.train.vehicles, route.arriving_end(), written)
     :uncouple(_) | :leave_joined(_) => part.route is none
   })
     and if stage.action is :park(_) {

@@ -4,8 +4,8 @@ import /site/src/model/cut { Cut }
 import /site/src/model/track { PointId, TrackId }
 import /site/src/model/yard { Yard }
 import ./dispatch { Errand }
-import ./job { Job }
 import ./random_yards { looped_yard, small_yard, train, varied_yard }
+import ./scene { Scene }
 import ./search { Goal }
 
 // One meter of track, and the way that the train is crossing it.
@@ -198,7 +198,7 @@ fn crawl(yard: Yard, setting_back: SettingBack) -> Map<(TrackId, Bool), (Int, In
 
 // What the page would answer, to compare with the model.
 pub fn cost_of(yard: Yard, errand: Errand, goal: Goal) -> (Int, Int)? {
-  match dispatch.plan(Job(yard, train), errand, goal) {
+  match dispatch.plan(Scene(yard, train), errand, goal) {
     :found(shunt) => (shunt.reversal_count(), shunt.distance())
     :no_route(_) => none
     else => panic("the search should give an answer")

@@ -11,10 +11,10 @@ import ./arrival
 import ./card { Card, Step }
 import ./crawl { Meter, is_fouling, is_taken, next_meters, point_ahead, turn }
 import ./dispatch { Errand }
-import ./job { Job }
 import ./job_card { Coupling, JobCard }
 import ./move { End }
 import ./random_yards { looped_yard, passing_yard, stocked_yard, train, varied_yard }
+import ./scene { Scene }
 import ./search { Goal }
 
 // `body` has the meters under the train, from its tail, and `numbers` has the vehicle on each.
@@ -180,7 +180,8 @@ test "a crew that follows the card arrives as it says, just where the page then 
     drawn = drawn_sides(yard)
     for track in yard.tracks.keys() {
       for lead in End.all {
-        route = route_in(dispatch.plan(Job(yard, train), :move, Goal { track, lead })) else continue
+        route =
+          route_in(dispatch.plan(Scene(yard, train), :move, Goal { track, lead })) else continue
         written = Card(route)
         var crew = drive(yard, written)
         expect crew.body.all(meter => meter.track == track)
@@ -216,7 +217,8 @@ test "it does so on a loop that the train almost fills, where a lap could pass f
     yard = looped_yard(seed)
     for track in yard.tracks.keys() {
       for lead in End.all {
-        route = route_in(dispatch.plan(Job(yard, train), :move, Goal { track, lead })) else continue
+        route =
+          route_in(dispatch.plan(Scene(yard, train), :move, Goal { track, lead })) else continue
         expect drive(yard, Card(route)).body.all(meter => meter.track == track)
         routes += 1
       }
@@ -331,7 +333,7 @@ test "a crew that follows a job's card leaves every vehicle just where the page 
       for track in yard.tracks.keys() {
         for lead in End.all {
           :found(shunt) =
-            dispatch.plan(Job(yard, train), errand, Goal { track, lead }) else continue
+            dispatch.plan(Scene(yard, train), errand, Goal { track, lead }) else continue
           written = JobCard(shunt)
           var parked = parked_numbers(shunt.last.yard)
           Crew(shunt.last.cut()).mark(edit parked)
@@ -365,7 +367,7 @@ test "so does one that couples on, and what was standing there hasn't moved" {
     for wagons in 1..yard.cuts[train].vehicles.size {
       for track in yard.tracks.keys() {
         :found(shunt) =
-          dispatch.plan(Job(yard, train), :couple_on(wagons), Goal { track }) else continue
+          dispatch.plan(Scene(yard, train), :couple_on(wagons), Goal { track }) else continue
         (written, after) = (JobCard(shunt), shunt.last.yard)
         var parked = parked_numbers(after)
         Crew(shunt.last.cut()).mark(edit parked)

@@ -2,8 +2,8 @@
 import /site/src/model/cut { CutId, max_vehicles }
 import /site/src/model/parking
 import /site/src/model/track { TrackId }
-import ./job { Job }
 import ./job_rules
+import ./scene { Scene }
 import ./search { Finish, Goal, OutOfBudget, Start }
 import ./shunt { Shunt }
 import ./stage { Stage }
@@ -34,29 +34,29 @@ pub fn budget_for(errand: Errand) -> Int {
   if errand is :move { search.usual_budget } else { 3 * search.usual_budget }
 }
 
-pub fn plan(job: Job, errand: Errand, goal: Goal) -> Verdict {
+pub fn plan(scene: Scene, errand: Errand, goal: Goal) -> Verdict {
   claim if result is :found(shunt) {
-    identical(shunt.first, Frozen.of(job)) and job_rules.serves(shunt, errand, goal)
+    identical(shunt.first, Frozen.of(scene)) and job_rules.serves(shunt, errand, goal)
   }
 
   // Coupling on pushes nothing, wherever it was parked.
   claim if errand is :couple_on(_) and result is :found(shunt) {
-    every id, was in job.yard.cuts {
-      id == job.train_id
+    every id, was in scene.yard.cuts {
+      id == scene.train_id
         or (shunt.last.yard.cuts.get(id) is some(now) and job_rules.stays_put(was, now))
     }
   }
 
   var budget = budget_for(errand)
-  plan_within(job, errand, goal, edit budget)
+  plan_within(scene, errand, goal, edit budget)
 }
 
-pub fn plan_within(job: Job, errand: Errand, goal: Goal, edit budget: Int) -> Verdict {
+pub fn plan_within(scene: Scene, errand: Errand, goal: Goal, edit budget: Int) -> Verdict {
   claim if result is :found(shunt) {
-    identical(shunt.first, Frozen.of(job)) and job_rules.serves(shunt, errand, goal)
+    identical(shunt.first, Frozen.of(scene)) and job_rules.serves(shunt, errand, goal)
   }
 
-  start = Shunt(Frozen.of(job))
+  start = Shunt(Frozen.of(scene))
   {
     match errand {
       :move => move(start, goal, edit budget)
@@ -94,8 +94,8 @@ fn deliver(start: Shunt, wagons: Int, wanted: Goal, edit budget: Int) -> Verdict
 }
 
 // Whether something is parked on this track, and the train isn't.
-pub fn can_couple_on(job: Job, track: TrackId) -> Bool {
-  job.cut().track != track and not job.yard.cuts_on(track).is_empty()
+pub fn can_couple_on(scene: Scene, track: TrackId) -> Bool {
+  scene.cut().track != track and not scene.yard.cuts_on(track).is_empty()
 }
 
 fn couple_on(start: Shunt, wagons: Int, wanted: Goal, edit budget: Int) -> Verdict {
@@ -168,7 +168,7 @@ fn run_round(parked: Shunt, edit budget: Int) -> List<Shunt> {
 }
 
 fn coupled(shunt: Shunt, routes: [Route]) -> List<Shunt> {
-  proved require every route in routes { identical(route.job, shunt.last) }
+  proved require every route in routes { identical(route.scene, shunt.last) }
   claim every longer in result {
     extends(longer, shunt)
       and longer.stages[shunt.stages.size].action is :couple(driven)
@@ -207,7 +207,7 @@ fn go_on(shunts: [Shunt], goal: Goal, finish: Finish, edit budget: Int) -> Shunt
   }
 
   starts = shunts.map(it => Start {
-    job: it.last,
+    scene: it.last,
     reversals: it.reversal_count(),
     distance: it.distance(),
   })

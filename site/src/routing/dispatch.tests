@@ -66,10 +66,10 @@ test "a fetch is refused for a train, for the cut's own track, and for a 41st ve
 
 test "a job that runs out of budget doesn't say that there's no route" {
   yard = Example.harbor.yard()
-  job = Job(yard, cut_named(yard, "Grain train"))
+  scene = Scene(yard, cut_named(yard, "Grain train"))
   var budget = 5
   goal = Goal { track: track_named(yard, "Quay lead") }
-  expect plan_within(job, fetching(yard, "Fish vans"), goal, edit budget) is :gave_up
+  expect plan_within(scene, fetching(yard, "Fish vans"), goal, edit budget) is :gave_up
 }
 
 test "the Grain train pushes its wagons onto the Grain quay" {
@@ -147,7 +147,7 @@ test "a tangle of 50 tracks is searched in full for a run-round, on half the bud
   _ = parking.park(edit yard, :van, quay, 20)
   var budget = budget_for(:deliver(3)) / 2
   expect plan_within(
-    Job(yard, cut_named(yard, "Train")),
+    Scene(yard, cut_named(yard, "Train")),
     :deliver(3),
     Goal { track: quay },
     edit budget,
@@ -234,8 +234,9 @@ test "a tangle of 50 tracks is searched in full to couple on, too" {
   quay = track_named(yard, "Quay")
   _ = parking.park(edit yard, :van, quay, 20)
   var budget = budget_for(:couple_on(3)) / 2
-  job = Job(yard, cut_named(yard, "Train"))
-  expect plan_within(job, :couple_on(3), Goal { track: quay }, edit budget) is :no_route(:going_on)
+  scene = Scene(yard, cut_named(yard, "Train"))
+  expect plan_within(scene, :couple_on(3), Goal { track: quay }, edit budget)
+    is :no_route(:going_on)
 }
 
 test "the Grain train runs through the Middle road, and pushes its wagons back in" {

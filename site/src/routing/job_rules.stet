@@ -3,7 +3,7 @@
 import /site/src/model/cut { Cut, CutId }
 import /site/src/model/parking { front_of, rear_of }
 import ./dispatch { Errand }
-import ./job { Job }
+import ./scene { Scene }
 import ./search { Finish, Goal }
 import ./shunt { Shunt }
 import ./stage { Stage }
@@ -36,14 +36,14 @@ pub spec fn stays_put(was: Cut, now: Cut) -> Bool {
 }
 
 // No cut has come or gone or changed, but the train and any one that's named.
-pub spec fn has_same_cuts(before: Job, after: Job, but: CutId?) -> Bool {
+pub spec fn has_same_cuts(before: Scene, after: Scene, but: CutId?) -> Bool {
   every id: CutId {
     id == before.train_id or but == id or after.yard.cuts.get(id) == before.yard.cuts.get(id)
   }
 }
 
 // This cut keeps its name and its place, and has gained this many wagons. No new cut is left.
-pub spec fn joins(before: Job, after: Job, id: CutId, wagons: Int) -> Bool {
+pub spec fn joins(before: Scene, after: Scene, id: CutId, wagons: Int) -> Bool {
   id != before.train_id
     and before.yard.cuts.get(id) is some(was)
     and after.yard.cuts.get(id) is some(now)

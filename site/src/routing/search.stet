@@ -1,9 +1,9 @@
 // Finds the route with the fewest reversals, and among those the shortest, by Dijkstra's method.
 import /site/src/model/cut { CutId }
 import /site/src/model/track { PointId, TrackId }
-import ./job { Job }
 import ./move { End, Run }
 import ./rules
+import ./scene { Scene }
 import ./trip { Route, Trip }
 
 // A real yard takes a few hundred steps. The limit keeps a maze from freezing the page.
@@ -21,7 +21,7 @@ pub type Outcome = found(Route) | already_there | no_route | gave_up
 pub type OutOfBudget {}
 
 // A train may set off from here, once it has made these reversals and gone this many meters.
-pub data Start { job: Frozen<Job>, reversals: Int = 0, distance: Int = 0 }
+pub data Start { scene: Frozen<Scene>, reversals: Int = 0, distance: Int = 0 }
 
 // `origin` is the index of the trip's start.
 data Candidate { trip: Trip, origin: Size, reversals: Int, distance: Int }
@@ -50,7 +50,7 @@ type Frontier {
   claim every waiting in @backed_in.items() { comes_from(waiting, @starts) }
 
 spec fn comes_from(candidate: Candidate, starts: [Start]) -> Bool {
-  candidate.origin < starts.size and identical(candidate.trip.job, starts[candidate.origin].job)
+  candidate.origin < starts.size and identical(candidate.trip.scene, starts[candidate.origin].scene)
 }
 
 fn Frontier.new(
@@ -63,7 +63,7 @@ fn Frontier.new(
   var queue = Heap<Candidate>()
   for origin, start in starts {
     for lead in End.all {
-      trip = Trip.set_off(start.job, lead) else continue
+      trip = Trip.set_off(start.scene, lead) else continue
       queue.push(Candidate(trip, starts, origin), is_better)
     }
   }
@@ -91,7 +91,7 @@ fn Frontier.next(edit self, edit budget: Int) -> Candidate? {
     budget -= 1
 
     point = trip.head().to
-    if not @tracks_at.has(point) { @tracks_at[point] = trip.job.yard.tracks_at(point) }
+    if not @tracks_at.has(point) { @tracks_at[point] = trip.scene.yard.tracks_at(point) }
     onward = @tracks_at[point].filter_map(track => trip.enter(track))
     for next in onward + trip.reversals() {
       edit queue = if next.has_backed_in() { @backed_in } else { @queue }
@@ -130,13 +130,16 @@ pub spec fn meets(route: Route, goal: Goal) -> Bool {
   trip.ends_on(route, goal.track) and (goal.lead is none or goal.lead == route.arriving_end())
 }
 
-pub fn find_within(job: Job, goal: Goal, edit budget: Int) -> Outcome {
-  claim if result is :found(route) { identical(route.job, Frozen.of(job)) and meets(route, goal) }
-  claim (result is :already_there) == (job.cut().track == goal.track)
+pub fn find_within(scene: Scene, goal: Goal, edit budget: Int) -> Outcome {
+  claim if result is :found(route) {
+    identical(route.scene, Frozen.of(scene)) and meets(route, goal)
+  }
 
-  if job.cut().track == goal.track { return :already_there }
+  claim (result is :already_there) == (scene.cut().track == goal.track)
 
-  var frontier = Frontier([Start { job: Frozen.of(job) }], destination: goal.track)
+  if scene.cut().track == goal.track { return :already_there }
+
+  var frontier = Frontier([Start { scene: Frozen.of(scene) }], destination: goal.track)
   loop {
     next = frontier.next(edit budget) catch _ { return :gave_up }
     Candidate { trip, .. } = next else return :no_route
@@ -181,8 +184,8 @@ fn finished(trip: Trip, track: TrackId, finish: Finish) -> Route? {
 pub spec fn finishes(route: Route, goal: Goal, finish: Finish) -> Bool {
   match finish {
     :stop => meets(route, goal)
-    :draw_up => meets(route, goal) and rules.goes_all_the_way(route.job, route.last_move())
-    :push_up => rules.is_pushed_up(route.job, route.last_move(), goal.track)
+    :draw_up => meets(route, goal) and rules.goes_all_the_way(route.scene, route.last_move())
+    :push_up => rules.is_pushed_up(route.scene, route.last_move(), goal.track)
       and (goal.lead is none or goal.lead == route.arriving_end())
   }
 }
@@ -190,21 +193,21 @@ pub spec fn finishes(route: Route, goal: Goal, finish: Finish) -> Bool {
 pub spec fn answers(found: (Size, Route)?, starts: [Start], goal: Goal, finish: Finish) -> Bool {
   if found is some((origin, route)) {
     origin < starts.size
-      and identical(route.job, starts[origin].job)
+      and identical(route.scene, starts[origin].scene)
       and finishes(route, goal, finish)
   }
 }
 
 // The best route up to a cut for each way in which the train could then be standing.
-pub fn ways_up_to(job: Frozen<Job>, cut: CutId, edit budget: Int) -> List<Route> {
+pub fn ways_up_to(scene: Frozen<Scene>, cut: CutId, edit budget: Int) -> List<Route> {
   claim if succeeds {
     every route in result {
-      identical(route.job, job) and route.last_move().couples_to == cut
+      identical(route.scene, scene) and route.last_move().couples_to == cut
     }
   }
 
   // A lone locomotive couples by either end, so this halves its search.
-  var frontier = Frontier([Start { job }], minds_lead: job.train.vehicles.size > 1)
+  var frontier = Frontier([Start { scene }], minds_lead: scene.train.vehicles.size > 1)
   var routes = List<Route>()
   while frontier.next(edit budget) is some(Candidate { trip, .. }) {
     if trip.touch(cut) is some(route) { routes.push(route) }
@@ -214,14 +217,14 @@ pub fn ways_up_to(job: Frozen<Job>, cut: CutId, edit budget: Int) -> List<Route>
 }
 
 // The best route onto each track, by each of its ends and with each end of the train first.
-pub fn ways_to_stop(job: Frozen<Job>, edit budget: Int) -> List<Route> {
+pub fn ways_to_stop(scene: Frozen<Scene>, edit budget: Int) -> List<Route> {
   claim if succeeds {
     every route in result {
-      identical(route.job, job) and route.last_move().couples_to is none
+      identical(route.scene, scene) and route.last_move().couples_to is none
     }
   }
 
-  var frontier = Frontier([Start { job }]), routes = List<Route>(), seen = Set<(Run, End)>()
+  var frontier = Frontier([Start { scene }]), routes = List<Route>(), seen = Set<(Run, End)>()
   while frontier.next(edit budget) is some(Candidate { trip, .. }) {
     route = trip.arrive(trip.head().track) else continue
     if seen.add((trip.head(), trip.lead)) { routes.push(route) }

@@ -2,7 +2,7 @@ import /site/src/model/sketch { Sketch, track_named }
 import ./answers { ask, route_in }
 import ./dispatch
 import ./random_yards { train, varied_yard }
-import ./yards { job_in, one_switch, with_loop }
+import ./yards { one_switch, scene_in, with_loop }
 
 fn to_quay(sketch: Sketch, lead: End? = none) -> (Int, Int, End)? {
   route = try route_in(ask(sketch.yard, "Train", :move, "Quay", lead: lead))
@@ -32,7 +32,7 @@ test "a search that runs out of budget doesn't say that there's no route" {
   sketch = one_switch(100)
   var budget = 2
   goal = Goal { track: track_named(sketch.yard, "Quay") }
-  expect dispatch.plan_within(job_in(sketch), :move, goal, edit budget) is :gave_up
+  expect dispatch.plan_within(scene_in(sketch), :move, goal, edit budget) is :gave_up
 }
 
 // The train stands on a balloon loop of this length, this far along from its switch. The quay is on
@@ -65,7 +65,8 @@ test "where several routes are as good, a Move keeps to the one that it has alwa
     yard = varied_yard(seed)
     for track in yard.tracks.keys() {
       for lead in [none, some(End.front), some(End.rear)] {
-        route = route_in(dispatch.plan(Job(yard, train), :move, Goal { track, lead })) else continue
+        route =
+          route_in(dispatch.plan(Scene(yard, train), :move, Goal { track, lead })) else continue
         count += 1
         for move in route.moves {
           for run in move.path {

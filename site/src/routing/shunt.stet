@@ -1,12 +1,12 @@
 // A shunt is a whole job, or as much of one as has been planned: its stages, end to end.
-import ./job { Job }
+import ./scene { Scene }
 import ./stage { Stage }
 import ./stage_rules
 
 pub type Shunt {
-  pub readonly first: Frozen<Job>,
+  pub readonly first: Frozen<Scene>,
   pub readonly stages: List<Frozen<Stage>>,
-  pub readonly last: Frozen<Job>,
+  pub readonly last: Frozen<Scene>,
 }
   // Each stage begins just as the one before it left the yard and the train.
   claim every i, stage in @stages {
@@ -16,7 +16,7 @@ pub type Shunt {
   // However many stages there are, no vehicle is lost or doubled.
   claim stage_rules.keeps_every_vehicle(@first, @last)
 
-pub fn Shunt.new(job: Frozen<Job>) -> Shunt { Shunt { first: job, stages: [], last: job } }
+pub fn Shunt.new(scene: Frozen<Scene>) -> Shunt { Shunt { first: scene, stages: [], last: scene } }
 
 pub fn Shunt.then(self, take stage: Stage) -> Shunt {
   proved require identical(stage.before, @last)

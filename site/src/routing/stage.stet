@@ -3,9 +3,9 @@
 import /site/src/model/cut { Cut, CutId, Vehicle }
 import /site/src/model/parking
 import ./arrival
-import ./job { Job }
 import ./job_rules
 import ./move { Run, length_of }
+import ./scene { Scene }
 import ./stage_rules
 import ./train { Train }
 import ./trip { Route }
@@ -14,44 +14,48 @@ import ./trip { Route }
 pub type Action = park(Route) | couple(Route) | uncouple(wagons: CutId) | leave_joined(CutId)
 
 pub type Stage {
-  pub readonly before: Frozen<Job>,
+  pub readonly before: Frozen<Scene>,
   pub readonly action: Action,
-  pub readonly after: Frozen<Job>,
+  pub readonly after: Frozen<Scene>,
 }
   claim stage_rules.does_just(@before, @action, @after)
   claim stage_rules.keeps_every_vehicle(@before, @after)
 
 pub fn Stage.park(take route: Route) -> Stage {
   proved require route.last_move().couples_to is none
-  claim identical(result.before, route.job)
+  claim identical(result.before, route.scene)
     and result.action is :park(driven)
     and identical(driven, route)
 
-  var yard = route.job.yard
+  var yard = route.scene.yard
   arrival.carry_out(edit yard, route) catch _ { panic("a route's own yard never refuses it") }
-  Stage { before: route.job, after: Frozen.of(Job(yard, route.job.train_id)), action: :park(route) }
+  Stage {
+    before: route.scene,
+    after: Frozen.of(Scene(yard, route.scene.train_id)),
+    action: :park(route),
+  }
 }
 
 // Couples to the cut that the route ends against.
 pub fn Stage.couple(take route: Route) -> Stage? {
-  (job, last) = (copy route.job, copy route.last_move())
+  (scene, last) = (copy route.scene, copy route.last_move())
   id = try last.couples_to
-  cut = job.yard.cuts[id]
-  if not job.can_couple_to(cut) { return none }
+  cut = scene.yard.cuts[id]
+  if not scene.can_couple_to(cut) { return none }
 
-  vehicles = job.train.vehicles + last.berth()[0].order_of(cut)
+  vehicles = scene.train.vehicles + last.berth()[0].order_of(cut)
 
   // A train still stands over any point that it isn't the clearance past.
-  first = run_under(last.path, last.stop() - job.yard.clearance)
+  first = run_under(last.path, last.stop() - scene.yard.clearance)
   start = last.stop() - length_of(last.path[..first])
 
   // The end that came last is the front, even if that was the rear of a lone locomotive.
-  train = Train { name: job.train.name, vehicles, runs: last.path[first..], start, lead: :rear }
+  train = Train { name: scene.train.name, vehicles, runs: last.path[first..], start, lead: :rear }
 
-  var yard = job.yard
+  var yard = scene.yard
   yard.remove_cut(id)
-  after = Frozen.of(Job.standing(yard, job.train_id, train))
-  Stage { before: job, action: :couple(route), after }
+  after = Frozen.of(Scene.standing(yard, scene.train_id, train))
+  Stage { before: scene, action: :couple(route), after }
 }
 
 // The index of the run that has the meter which begins this far along a path, or else the first.
@@ -65,38 +69,39 @@ fn run_under(path: [Run], meters: Int) -> Size {
 }
 
 // Makes a new cut of this many wagons from the rear of a parked train.
-pub fn Stage.uncouple(job: Frozen<Job>, wagons: Int) -> Stage? {
+pub fn Stage.uncouple(scene: Frozen<Scene>, wagons: Int) -> Stage? {
   claim if result is some(stage) {
-    identical(stage.before, job) and job_rules.leaves(stage, wagons)
+    identical(stage.before, scene) and job_rules.leaves(stage, wagons)
   }
 
-  if not job.is_parked() or not 0 < wagons < job.train.vehicles.size { return none }
+  if not scene.is_parked() or not 0 < wagons < scene.train.vehicles.size { return none }
 
-  (front, rear) = job.cut().divided(job.train.vehicles.size - wagons)
-  (id, name) = (parking.unused_id(job.yard), parking.unused_name(job.yard, rear.vehicles[0].kind))
-  after = Frozen.of(parted(job, front, id, Cut { ..rear, name }))
-  Stage { before: job, action: :uncouple(id), after }
+  (front, rear) = scene.cut().divided(scene.train.vehicles.size - wagons)
+  (id, name) =
+    (parking.unused_id(scene.yard), parking.unused_name(scene.yard, rear.vehicles[0].kind))
+  after = Frozen.of(parted(scene, front, id, Cut { ..rear, name }))
+  Stage { before: scene, action: :uncouple(id), after }
 }
 
 // Parks the two parts of a train. The rear one takes this id.
-fn parted(job: Job, front: Cut, id: CutId, rear: Cut) -> Job {
-  proved require not job.yard.cuts.has(id)
+fn parted(scene: Scene, front: Cut, id: CutId, rear: Cut) -> Scene {
+  proved require not scene.yard.cuts.has(id)
   claim every vehicle: Vehicle {
-    stage_rules.tally(result, vehicle) + job.train.vehicles.count(it => it == vehicle)
-      == stage_rules.tally(job, vehicle)
+    stage_rules.tally(result, vehicle) + scene.train.vehicles.count(it => it == vehicle)
+      == stage_rules.tally(scene, vehicle)
         + front.vehicles.count(it => it == vehicle)
         + rear.vehicles.count(it => it == vehicle)
   }
 
-  var yard = job.yard
+  var yard = scene.yard
   {
-    yard.put_cut(job.train_id, front)
+    yard.put_cut(scene.train_id, front)
     yard.put_cut(id, rear)
   } catch _ {
     panic("the parts of a train fit where all of it did")
   }
 
-  Job(yard, job.train_id)
+  Scene(yard, scene.train_id)
 }
 
 // Parks a train that has just coupled to a cut and is wholly on its track. That cut stays where it
@@ -112,8 +117,8 @@ pub fn Stage.leave_joined(coupling: Stage, wagons: Int) -> Stage? {
 
   :couple(route) = coupling.action else return none
   id = try route.last_move().couples_to
-  (job, standing) = (copy coupling.after, route.job.yard.cuts[id])
-  (train, kept) = (job.train, route.job.train.vehicles.size - wagons)
+  (scene, standing) = (copy coupling.after, route.scene.yard.cuts[id])
+  (train, kept) = (scene.train, route.scene.train.vehicles.size - wagons)
   [run] = train.runs else return none
   if wagons <= 0 or kept <= 0 { return none }
 
@@ -122,25 +127,25 @@ pub fn Stage.leave_joined(coupling: Stage, wagons: Int) -> Stage? {
   joined = run.cut_at(near, standing.name, train.vehicles[kept..], standing.faces_forward)
 
   // The train stopped touching the cut, so what it leaves ends just where the cut did.
-  spec own = route.job.train.vehicles
-  prove train.start + route.job.train.length() == run.span_of(standing).near
-  prove train.length() == route.job.train.length() + standing.length()
+  spec own = route.scene.train.vehicles
+  prove train.start + route.scene.train.length() == run.span_of(standing).near
+  prove train.length() == route.scene.train.length() + standing.length()
   proof grows_at_near_end(run, standing, joined, own[kept..])
 
-  after = Frozen.of(parted(job, front, id, joined))
+  after = Frozen.of(parted(scene, front, id, joined))
 
   // Only the train and that cut have changed, and between them they have all of its vehicles.
-  prove identical(route.job, coupling.before) and id != job.train_id
-  prove job.train_id == route.job.train_id
+  prove identical(route.scene, coupling.before) and id != scene.train_id
+  prove scene.train_id == route.scene.train_id
   prove after.yard.cuts.get(id) == joined and after.cut() == front
-  prove job_rules.has_same_cuts(coupling.before, job, id)
+  prove job_rules.has_same_cuts(coupling.before, scene, id)
   prove job_rules.has_same_cuts(coupling.before, after, id)
   prove every vehicle: Vehicle {
     front.vehicles.count(it => it == vehicle) + joined.vehicles.count(it => it == vehicle)
       == train.vehicles.count(it => it == vehicle)
   }
 
-  Stage { before: job, action: :leave_joined(id), after }
+  Stage { before: scene, action: :leave_joined(id), after }
 }
 
 proof fn grows_at_near_end(run: Run, was: Cut, now: Cut, added: [Vehicle]) {

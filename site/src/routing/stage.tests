@@ -3,11 +3,11 @@ import /site/src/model/sketch { Sketch, cut_named, track_named }
 import ./answers { numbers }
 import ./move { End }
 import ./trip { Trip }
-import ./yards { job_in, one_switch, replace_train }
+import ./yards { one_switch, replace_train, scene_in }
 
 // The train comes out of the siding, and up to the vans on the neck.
 fn coupled(sketch: Sketch, lead: End) -> Stage? {
-  trip = Trip.set_off(Frozen.of(job_in(sketch)), lead)?.enter(track_named(sketch.yard, "Neck"))
+  trip = Trip.set_off(Frozen.of(scene_in(sketch)), lead)?.enter(track_named(sketch.yard, "Neck"))
   Stage.couple(try trip?.touch(cut_named(sketch.yard, "Vans")))
 }
 
@@ -55,21 +55,21 @@ test "uncoupled wagons stay where they are, and are named as usual" {
   (faces_forward, train_at, wagons_at) = each((true, 44, 10), (false, 10, 36))
   var sketch = with_train([:locomotive, :van, :flat, :van], faces_forward)
   sketch.cut("Wagons 1", [:van], "Neck", 50)
-  after = Stage.uncouple(Frozen.of(job_in(sketch)), 2)?.after else panic("it should uncouple")
+  after = Stage.uncouple(Frozen.of(scene_in(sketch)), 2)?.after else panic("it should uncouple")
   wagons = after.yard.cuts[cut_named(after.yard, "Wagons 2")]
   expect (numbers(after.cut().vehicles), after.cut().offset) == ([1, 2], train_at)
   expect (numbers(wagons.vehicles), wagons.offset) == ([3, 4], wagons_at)
 }
 
 test "the locomotive is never left as a wagon" {
-  job = Frozen.of(job_in(one_switch(100)))
-  expect Stage.uncouple(job, 0) is none and Stage.uncouple(job, 3) is none
+  scene = Frozen.of(scene_in(one_switch(100)))
+  expect Stage.uncouple(scene, 0) is none and Stage.uncouple(scene, 3) is none
 }
 
 // The train comes out of the siding wagons first, and up to whatever is first on the neck.
 fn pushed_up(sketch: Sketch) -> Route? {
   neck = track_named(sketch.yard, "Neck")
-  Trip.set_off(Frozen.of(job_in(sketch)), :rear)?.enter(neck)?.push_up(neck)
+  Trip.set_off(Frozen.of(scene_in(sketch)), :rear)?.enter(neck)?.push_up(neck)
 }
 
 test "to push up to a cut, a train needs its length and one clearance on that track" {

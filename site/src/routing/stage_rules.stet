@@ -2,20 +2,20 @@
 // that every stage meets them.
 import /site/src/model/cut { CutId, Vehicle }
 import ./arrival
-import ./job { Job }
 import ./move { length_of }
+import ./scene { Scene }
 import ./stage { Action }
 import ./trip { Route }
 
 // How many times a vehicle is in the train, or parked anywhere else.
-pub spec fn tally(job: Job, vehicle: Vehicle) -> Int {
-  job.yard.cuts.values().sum(cut => cut.vehicles.count(it => it == vehicle))
-    - job.cut().vehicles.count(it => it == vehicle)
-    + job.train.vehicles.count(it => it == vehicle)
+pub spec fn tally(scene: Scene, vehicle: Vehicle) -> Int {
+  scene.yard.cuts.values().sum(cut => cut.vehicles.count(it => it == vehicle))
+    - scene.cut().vehicles.count(it => it == vehicle)
+    + scene.train.vehicles.count(it => it == vehicle)
 }
 
 // No vehicle is lost or doubled, and the train has the same name and the same locomotive.
-pub spec fn keeps_every_vehicle(before: Job, after: Job) -> Bool {
+pub spec fn keeps_every_vehicle(before: Scene, after: Scene) -> Bool {
   (every vehicle: Vehicle { tally(after, vehicle) == tally(before, vehicle) })
     and after.train_id == before.train_id
     and after.train.name == before.train.name
@@ -23,7 +23,7 @@ pub spec fn keeps_every_vehicle(before: Job, after: Job) -> Bool {
 }
 
 // Nothing has changed but the train, and any cut that it coupled to or left.
-spec fn leaves_the_rest(before: Job, after: Job, wagons: CutId?) -> Bool {
+spec fn leaves_the_rest(before: Scene, after: Scene, wagons: CutId?) -> Bool {
   identical(after.yard.tracks, before.yard.tracks)
     and identical(after.yard.points, before.yard.points)
     and (after.yard.name, after.yard.clearance) == (before.yard.name, before.yard.clearance)
@@ -32,21 +32,21 @@ spec fn leaves_the_rest(before: Job, after: Job, wagons: CutId?) -> Bool {
     }
 }
 
-spec fn parks(route: Route, after: Job) -> Bool {
+spec fn parks(route: Route, after: Scene) -> Bool {
   route.last_move().couples_to is none
     and after.is_parked()
     and after.cut() == arrival.parked_train(route)
-    and leaves_the_rest(route.job, after, none)
+    and leaves_the_rest(route.scene, after, none)
 }
 
 // The wagons go behind the train, beginning with the one that it touched. The locomotive is at the
 // other end, just where it stopped, and the train stands on the rails that it came by. Those take
 // in every point that it isn't yet the clearance past, and rules.sets_off keeps it to them.
-spec fn couples(route: Route, after: Job) -> Bool {
+spec fn couples(route: Route, after: Scene) -> Bool {
   last = route.last_move()
   id = last.couples_to else return false
-  cut = route.job.yard.cuts.get(id) else return false
-  own = route.job.train.vehicles
+  cut = route.scene.yard.cuts.get(id) else return false
+  own = route.scene.train.vehicles
   behind = last.path.size - after.train.runs.size
   (every vehicle in cut.vehicles { vehicle.kind != :locomotive })
     and (if last.path[last.stand].is_forward == cut.faces_forward {
@@ -58,13 +58,13 @@ spec fn couples(route: Route, after: Job) -> Bool {
     and behind >= 0
     and after.train.runs == last.path[behind..]
     and length_of(last.path[..behind]) + after.train.start == last.stop()
-    and (behind == 0 or after.train.start >= route.job.yard.clearance)
+    and (behind == 0 or after.train.start >= route.scene.yard.clearance)
     and not after.yard.cuts.has(id)
-    and leaves_the_rest(route.job, after, id)
+    and leaves_the_rest(route.scene, after, id)
 }
 
 // The two parts have the train's vehicles in order, and stand just where they did.
-spec fn uncouples(before: Job, id: CutId, after: Job) -> Bool {
+spec fn uncouples(before: Scene, id: CutId, after: Scene) -> Bool {
   (whole, front) = (before.cut(), after.cut())
   rear = after.yard.cuts.get(id) else return false
   (near, far) = if whole.faces_forward { (rear, front) } else { (front, rear) }
@@ -82,7 +82,7 @@ spec fn uncouples(before: Job, id: CutId, after: Job) -> Bool {
 
 // The same for a train that stands wagons first where it coupled. What it leaves may face either
 // way.
-spec fn leaves_joined(before: Job, id: CutId, after: Job) -> Bool {
+spec fn leaves_joined(before: Scene, id: CutId, after: Scene) -> Bool {
   [run] = before.train.runs else return false
   front = after.cut()
   rear = after.yard.cuts.get(id) else return false
@@ -97,10 +97,10 @@ spec fn leaves_joined(before: Job, id: CutId, after: Job) -> Bool {
     and leaves_the_rest(before, after, id)
 }
 
-pub spec fn does_just(before: Frozen<Job>, action: Action, after: Job) -> Bool {
+pub spec fn does_just(before: Frozen<Scene>, action: Action, after: Scene) -> Bool {
   match action {
-    :park(route) => identical(route.job, before) and parks(route, after)
-    :couple(route) => identical(route.job, before) and couples(route, after)
+    :park(route) => identical(route.scene, before) and parks(route, after)
+    :couple(route) => identical(route.scene, before) and couples(route, after)
     :uncouple(id) => uncouples(before, id, after)
     :leave_joined(id) => leaves_joined(before, id, after)
   }

@@ -1,6 +1,6 @@
 // Where a train is, once it has gone some of the way through its job.
-import ./job { Job }
 import ./move { Move }
+import ./scene { Scene }
 import ./shunt { Shunt }
 
 // What the train does when it stops.
@@ -13,7 +13,7 @@ pub table Ending | label: Str {
 }
 
 // A move of the stage that has this index.
-pub data Leg { stage: Size, job: Frozen<Job>, move: Move, ending: Ending }
+pub data Leg { stage: Size, scene: Frozen<Scene>, move: Move, ending: Ending }
 
 // A train that couples without moving makes no leg of that.
 pub fn legs_of(shunt: Shunt) -> List<Leg> {
@@ -34,7 +34,7 @@ pub fn legs_of(shunt: Shunt) -> List<Leg> {
       }
 
       if move.distance() > 0 {
-        legs.push(Leg { stage: index, job: route.job, move, ending })
+        legs.push(Leg { stage: index, scene: route.scene, move, ending })
       }
     }
   }

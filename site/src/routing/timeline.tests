@@ -13,7 +13,7 @@ fn picture(yard: Yard, layout: Layout, on: (Leg, Int)? = none) -> List<(u32, Vec
     if id == train and on is some((leg, tail)) {
       cars += figures.cars_on(
         layout,
-        leg.job.train.vehicles,
+        leg.scene.train.vehicles,
         leg.move.path,
         F64(tail),
         leg.move.lead,
@@ -34,8 +34,8 @@ fn look_alike(a: [(u32, Vector)], b: [(u32, Vector)]) -> Bool {
 fn expect_no_jumps(shunt: Shunt, layout: Layout) {
   var shown = picture(shunt.first.yard, layout)
   for leg in legs_of(shunt) {
-    expect look_alike(picture(leg.job.yard, layout, on: (leg, leg.move.start)), shown)
-    shown = picture(leg.job.yard, layout, on: (leg, leg.move.stop()))
+    expect look_alike(picture(leg.scene.yard, layout, on: (leg, leg.move.start)), shown)
+    shown = picture(leg.scene.yard, layout, on: (leg, leg.move.stop()))
   }
 
   expect look_alike(picture(shunt.last.yard, layout), shown)
@@ -50,7 +50,7 @@ test "no vehicle jumps or vanishes as a job is played, or when it's marked as do
     all = Errand.deliver(yard.cuts[train].vehicles.size - 1)
     for errand in yard.cuts.keys().map(id => Errand.fetch(id)) + [all] {
       for track in yard.tracks.keys() {
-        :found(shunt) = dispatch.plan(Job(yard, train), errand, Goal { track }) else continue
+        :found(shunt) = dispatch.plan(Scene(yard, train), errand, Goal { track }) else continue
         expect_no_jumps(shunt, layout)
         changes += legs_of(shunt).count(leg => leg.ending is :couple | :uncouple)
       }
@@ -67,7 +67,7 @@ test "nor does one when wagons are coupled on" {
     yard = stocked_yard(seed)
     errand = Errand.couple_on(yard.cuts[train].vehicles.size - 1)
     for track in yard.tracks.keys() {
-      :found(shunt) = dispatch.plan(Job(yard, train), errand, Goal { track }) else continue
+      :found(shunt) = dispatch.plan(Scene(yard, train), errand, Goal { track }) else continue
       expect_no_jumps(shunt, Layout(yard))
       expect legs_of(shunt).last()?.ending == :couple_on
       jobs += 1

@@ -2,29 +2,29 @@
 // only way to make a Route. So the search can try anything, and needs no proof of its own.
 import /site/src/model/cut { CutId }
 import /site/src/model/track { TrackId }
-import ./job { Job }
 import ./move { End, Move, Run, Span, length_of, retraced }
 import ./rules
+import ./scene { Scene }
 import ./walking { Walk }
 
-pub type Route { pub readonly job: Frozen<Job>, pub readonly moves: List<Move> }
-  claim @moves.size > 0 and rules.are_sound(@job, @moves)
+pub type Route { pub readonly scene: Frozen<Scene>, pub readonly moves: List<Move> }
+  claim @moves.size > 0 and rules.are_sound(@scene, @moves)
   claim @moves.last() is some(last) and last.berth().size == 1
 
 // After the moves that it has finished, the train's head has just entered the last run of `path`.
 pub type Trip {
-  pub readonly job: Frozen<Job>,
+  pub readonly scene: Frozen<Scene>,
   moves: List<Move>,
   path: List<Run>,
   start: Int,
   pub readonly lead: End,
 }
-  claim rules.are_sound(@job, @moves)
-  claim is_open(@job, @path, @start)
+  claim rules.are_sound(@scene, @moves)
+  claim is_open(@scene, @path, @start)
   claim if @moves.last() is some(last) {
-    rules.sets_back(@job, last, @path, @start, @lead)
+    rules.sets_back(@scene, last, @path, @start, @lead)
   } else {
-    rules.sets_off(@job, @path, @start, @lead) and rules.misses_parked_tail(@job, @path, @start)
+    rules.sets_off(@scene, @path, @start, @lead) and rules.misses_parked_tail(@scene, @path, @start)
   }
 
 // The part of one of its runs that a train covers on the way to the next.
@@ -33,62 +33,62 @@ fn swept(path: [Run], index: Size, start: Int) -> Span {
 }
 
 // The rules hold for the points that the train stands over, just as for those that it comes to.
-pub fn Trip.set_off(job: Frozen<Job>, lead: End) -> Trip? {
-  claim if result is some(trip) { identical(trip.job, job) }
+pub fn Trip.set_off(scene: Frozen<Scene>, lead: End) -> Trip? {
+  claim if result is some(trip) { identical(trip.scene, scene) }
 
-  (runs, start) = job.train.led_by(lead)
-  track = try job.yard.tracks.get(runs[0].track)
+  (runs, start) = scene.train.led_by(lead)
+  track = try scene.yard.tracks.get(runs[0].track)
   var path: List<Run> = [Run.of(runs[0].track, track, runs[0].is_forward)]
   for run in runs[1..] {
-    invariant is_open(job, path, start) and rules.misses_parked_tail(job, path, start)
+    invariant is_open(scene, path, start) and rules.misses_parked_tail(scene, path, start)
 
-    if meets_parked_tail(job, path, start) { return none }
-    path = try extended(job, path, start, run.track)
+    if meets_parked_tail(scene, path, start) { return none }
+    path = try extended(scene, path, start, run.track)
   }
 
   if path != runs { return none }
-  Trip { job, moves: [], path, start, lead }
+  Trip { scene, moves: [], path, start, lead }
 }
 
 pub fn Trip.head(self) -> Run { @path[@path.size - 1] }
 
 // Goes on to the end of the track that the head is on, and into the next.
 pub fn Trip.enter(self, id: TrackId) -> Trip? {
-  path = try extended(@job, @path, @start, id)
-  if @moves.is_empty() and meets_parked_tail(@job, @path, @start) { return none }
+  path = try extended(@scene, @path, @start, id)
+  if @moves.is_empty() and meets_parked_tail(@scene, @path, @start) { return none }
   Trip { ..self, path }
 }
 
 // The train can follow this path until its head has just entered the last run.
-spec fn is_open(job: Job, path: [Run], start: Int) -> Bool {
+spec fn is_open(scene: Scene, path: [Run], start: Int) -> Bool {
   path.size > 0
-    and rules.keeps_to_the_rails(job, path)
-    and rules.passes_clear(job, path)
-    and rules.misses_own_tail(job, path)
-    and every i in 0..path.size - 1 { job.is_free(path[i], swept(path, i, start)) }
+    and rules.keeps_to_the_rails(scene, path)
+    and rules.passes_clear(scene, path)
+    and rules.misses_own_tail(scene, path)
+    and every i in 0..path.size - 1 { scene.is_free(path[i], swept(path, i, start)) }
 }
 
-fn extended(job: Job, path: [Run], start: Int, id: TrackId) -> List<Run>? {
-  proved require is_open(job, path, start)
+fn extended(scene: Scene, path: [Run], start: Int, id: TrackId) -> List<Run>? {
+  proved require is_open(scene, path, start)
   claim if result is some(longer) {
-    is_open(job, longer, start)
+    is_open(scene, longer, start)
       and longer.size == path.size + 1
       and longer[..path.size] == path
       and longer[path.size].track == id
   }
 
   head = path[path.size - 1]
-  track = try job.yard.tracks.get(id)
+  track = try scene.yard.tracks.get(id)
   run = Run.of(id, track, track.from == head.to)
-  if not job.can_cross(head, run) or meets_own_tail(job, path) { return none }
-  if not job.is_free(head, swept(path, path.size - 1, start)) { return none }
+  if not scene.can_cross(head, run) or meets_own_tail(scene, path) { return none }
+  if not scene.is_free(head, swept(path, path.size - 1, start)) { return none }
   path + [run]
 }
 
 // On a short loop, the head would come back to a point before the tail had cleared it.
-fn meets_own_tail(job: Job, path: [Run]) -> Bool {
+fn meets_own_tail(scene: Scene, path: [Run]) -> Bool {
   for i in 1..path.size {
-    if path[i].from == path[path.size - 1].to and length_of(path[i..]) < job.room_needed() {
+    if path[i].from == path[path.size - 1].to and length_of(path[i..]) < scene.room_needed() {
       return true
     }
   }
@@ -97,75 +97,75 @@ fn meets_own_tail(job: Job, path: [Run]) -> Bool {
 }
 
 // The same can happen the first time that it comes to a point, if it was parked just beyond that.
-fn meets_parked_tail(job: Job, path: [Run], start: Int) -> Bool {
-  meters = min(job.yard.clearance - start, job.room_needed() - length_of(path))
+fn meets_parked_tail(scene: Scene, path: [Run], start: Int) -> Bool {
+  meters = min(scene.yard.clearance - start, scene.room_needed() - length_of(path))
   behind = Walk { point: path[0].from, way: path[0].track, meters }
-  walking.reaches(job.yard, behind, path[path.size - 1].to)
+  walking.reaches(scene.yard, behind, path[path.size - 1].to)
 }
 
 // Stops beyond the switch at which the run with this index starts, and sets back onto each of that
 // switch's branches.
 fn Trip.reverse(self, stand: Size) -> List<Trip> {
-  claim every trip in result { identical(trip.job, @job) }
+  claim every trip in result { identical(trip.scene, @scene) }
 
-  move = @stop(stand, @job.yard.clearance) else return []
+  move = @stop(stand, @scene.yard.clearance) else return []
   (switch, toe) = (move.cleared_point(), @path[stand].track)
-  if @job.yard.points[switch].toe != toe or not @job.yard.is_switch(switch) { return [] }
+  if @scene.yard.points[switch].toe != toe or not @scene.yard.is_switch(switch) { return [] }
 
   path = retraced(move.berth())
-  start = length_of(move.berth()) - @job.yard.clearance - @job.train.length()
+  start = length_of(move.berth()) - @scene.yard.clearance - @scene.train.length()
 
   // The way back is free, because the train has just come that way.
   prove every i, run in path { run == @path[@path.size - 1 - i].turned() }
-  prove @job.is_free(path[0], swept(path, 0, start))
-  prove every i in 1..path.size { @job.is_free(path[i], swept(path, i, start)) } by {
-    free_both_ways(@job, @path[@path.size - 1 - i])
+  prove @scene.is_free(path[0], swept(path, 0, start))
+  prove every i in 1..path.size { @scene.is_free(path[i], swept(path, i, start)) } by {
+    free_both_ways(@scene, @path[@path.size - 1 - i])
   }
 
-  proof retracing_misses_own_tail(@job, @path, stand, path)
+  proof retracing_misses_own_tail(@scene, @path, stand, path)
 
   // The new tail is where the old head stopped.
-  prove start == length_of(move.path) - move.stop() - @job.train.length()
-  proof one_more_is_sound(@job, @moves, move)
+  prove start == length_of(move.path) - move.stop() - @scene.train.length()
+  proof one_more_is_sound(@scene, @moves, move)
 
   var found = List<Trip>()
-  for branch in @job.yard.tracks_at(switch).filter(id => id != toe) {
-    back = extended(@job, path, start, branch) else continue
-    prove rules.sets_back(@job, move, back, start, @lead.other())
+  for branch in @scene.yard.tracks_at(switch).filter(id => id != toe) {
+    back = extended(@scene, path, start, branch) else continue
+    prove rules.sets_back(@scene, move, back, start, @lead.other())
 
     moves = @moves + [move]
-    prove rules.are_sound(@job, moves)
-    found.push(Trip { job: @job, moves, path: back, start, lead: @lead.other() })
+    prove rules.are_sound(@scene, moves)
+    found.push(Trip { scene: @scene, moves, path: back, start, lead: @lead.other() })
   }
 
   found
 }
 
 // A safe move that begins where the others left the train is sound along with them.
-proof fn one_more_is_sound(job: Job, moves: [Move], move: Move) {
-  require rules.are_sound(job, moves) and rules.is_safe(job, move)
+proof fn one_more_is_sound(scene: Scene, moves: [Move], move: Move) {
+  require rules.are_sound(scene, moves) and rules.is_safe(scene, move)
   require if moves.last() is some(last) {
-    rules.sets_back(job, last, move.path, move.start, move.lead)
+    rules.sets_back(scene, last, move.path, move.start, move.lead)
   } else {
-    rules.sets_off(job, move.path, move.start, move.lead)
-      and rules.misses_parked_tail(job, move.path, move.start)
+    rules.sets_off(scene, move.path, move.start, move.lead)
+      and rules.misses_parked_tail(scene, move.path, move.start)
   }
 
-  claim rules.are_sound(job, moves + [move])
+  claim rules.are_sound(scene, moves + [move])
 }
 
 // A whole track that's free one way is free the other.
-proof fn free_both_ways(job: Job, run: Run) {
-  claim if job.is_free(run, Span { near: 0, far: run.length }) {
-    job.is_free(run.turned(), Span { near: 0, far: run.length })
+proof fn free_both_ways(scene: Scene, run: Run) {
+  claim if scene.is_free(run, Span { near: 0, far: run.length }) {
+    scene.is_free(run.turned(), Span { near: 0, far: run.length })
   }
 }
 
 // Each stretch of the way back is a stretch of the way out, and is just as long.
-proof fn retracing_misses_own_tail(job: Job, out: [Run], stand: Size, back: [Run]) {
-  require stand < out.size and back == retraced(out[stand..]) and rules.misses_own_tail(job, out)
-  require rules.keeps_to_the_rails(job, out)
-  claim rules.misses_own_tail(job, back)
+proof fn retracing_misses_own_tail(scene: Scene, out: [Run], stand: Size, back: [Run]) {
+  require stand < out.size and back == retraced(out[stand..]) and rules.misses_own_tail(scene, out)
+  require rules.keeps_to_the_rails(scene, out)
+  claim rules.misses_own_tail(scene, back)
 
   prove every i in 1..back.size { back[i].from == out[out.size - i].from }
   prove every later in 1..back.size {
@@ -186,7 +186,7 @@ proof fn mirrored_lengths(a: [Run], b: [Run]) {
 
 // Each way to reverse for which the train needs the track that its head is on.
 pub fn Trip.reversals(self) -> List<Trip> {
-  claim every trip in result { identical(trip.job, @job) }
+  claim every trip in result { identical(trip.scene, @scene) }
 
   var found = List<Trip>()
   for stand in @first_stand()..@path.size { found.append(@reverse(stand)) }
@@ -198,21 +198,21 @@ pub fn Trip.arrive(self, destination: TrackId) -> Route? {
   claim if result is some(route) { ends_on(route, destination) }
 
   if @head().track != destination { return none }
-  Route { job: @job, moves: @moves + [try @stop(@path.size - 1, @job.yard.clearance)] }
+  Route { scene: @scene, moves: @moves + [try @stop(@path.size - 1, @scene.yard.clearance)] }
 }
 
 // The same, but the train goes on along that track for as far as it may.
 pub fn Trip.draw_up(self, destination: TrackId) -> Route? {
   claim if result is some(route) {
-    ends_on(route, destination) and rules.goes_all_the_way(@job, route.last_move())
+    ends_on(route, destination) and rules.goes_all_the_way(@scene, route.last_move())
   }
 
   if @head().track != destination { return none }
-  past = @job.room_in([@head()]) - @job.yard.clearance - @job.train.length()
+  past = @scene.room_in([@head()]) - @scene.yard.clearance - @scene.train.length()
   move = try @stop(@path.size - 1, past)
-  proof one_more_is_sound(@job, @moves, move)
+  proof one_more_is_sound(@scene, @moves, move)
 
-  Route { job: @job, moves: @moves + [move] }
+  Route { scene: @scene, moves: @moves + [move] }
 }
 
 pub spec fn ends_on(route: Route, track: TrackId) -> Bool {
@@ -226,49 +226,49 @@ pub spec fn ends_on(route: Route, track: TrackId) -> Bool {
 pub fn Trip.touch(self, id: CutId) -> Route? {
   claim if result is some(route) { route.last_move().couples_to == id }
 
-  cut = try @job.yard.cuts.get(id)
-  if id == @job.train_id or cut.track != @head().track { return none }
-  if @lead == :front and @job.train.vehicles.size > 1 { return none }
+  cut = try @scene.yard.cuts.get(id)
+  if id == @scene.train_id or cut.track != @head().track { return none }
+  if @lead == :front and @scene.train.vehicles.size > 1 { return none }
 
   stand = @path.size - 1
   way = Span { ..swept(@path, stand, @start), far: @head().span_of(cut).near }
-  past = way.far - @job.train.length()
+  past = way.far - @scene.train.length()
   move = Move { path: @path, start: @start, lead: @lead, stand, past, couples_to: id }
-  if move.distance() < 0 or not @job.is_free(@head(), way) { return none }
+  if move.distance() < 0 or not @scene.is_free(@head(), way) { return none }
 
   // The head gets as far as the last run, so whatever is on the others is behind the train.
-  prove rules.reach(@job, move) == length_of(@path[..stand]) + way.far
-  prove rules.hits_nothing(@job, move)
-  prove rules.is_safe(@job, move)
+  prove rules.reach(@scene, move) == length_of(@path[..stand]) + way.far
+  prove rules.hits_nothing(@scene, move)
+  prove rules.is_safe(@scene, move)
 
-  Route { job: @job, moves: @moves + [move] }
+  Route { scene: @scene, moves: @moves + [move] }
 }
 
 // Ends the trip against the first cut on this track, if the train may couple to that, and is then
 // wholly on the track with the clearance behind it.
 pub fn Trip.push_up(self, destination: TrackId) -> Route? {
-  claim if result is some(route) { rules.is_pushed_up(@job, route.last_move(), destination) }
+  claim if result is some(route) { rules.is_pushed_up(@scene, route.last_move(), destination) }
 
   if @head().track != destination { return none }
-  id = try @job.first_parked_id(@head())
+  id = try @scene.first_parked_id(@head())
   route = try @touch(id)
-  if not @job.can_couple_to(@job.yard.cuts[id]) { return none }
-  if route.last_move().past < @job.yard.clearance { return none }
+  if not @scene.can_couple_to(@scene.yard.cuts[id]) { return none }
+  if route.last_move().past < @scene.yard.clearance { return none }
   route
 }
 
 fn Trip.stop(self, stand: Size, past: Int) -> Move? {
-  claim if result is some(made) { rules.is_safe(@job, made) }
+  claim if result is some(made) { rules.is_safe(@scene, made) }
 
-  if not 0 < stand < @path.size or past < @job.yard.clearance { return none }
-  if not @job.fits_in(@path[stand..], past) { return none }
+  if not 0 < stand < @path.size or past < @scene.yard.clearance { return none }
+  if not @scene.fits_in(@path[stand..], past) { return none }
   move = Move { path: @path, start: @start, lead: @lead, stand, past }
   if move.distance() > 0 and not @comes_back(move) { some(move) } else { none }
 }
 
 // Whether this next move would leave the train where it has stood before, the same way round.
 fn Trip.comes_back(self, move: Move) -> Bool {
-  length = @job.train.length()
+  length = @scene.train.length()
   spot = spot_of(move, move.stop(), length)
   spot == spot_of(move, move.start, length)
     or @moves.any(earlier => spot == spot_of(earlier, earlier.start, length))
@@ -286,7 +286,7 @@ fn spot_of(move: Move, tail: Int, length: Int) -> (List<Run>, Int) {
 
 // The earliest run whose start the train hasn't yet left far enough behind to stop.
 fn Trip.first_stand(self) -> Size {
-  needed = @job.room_needed()
+  needed = @scene.room_needed()
   var stand = @path.size - 1, behind = 0
   while stand > 1 and behind + @path[stand - 1].length < needed {
     stand -= 1
@@ -302,7 +302,7 @@ pub fn Trip.trail(self) -> [Run] { @path[@first_stand() - 1..] }
 
 // Until then, it also matters just where it set off: for the cuts ahead, and for its own tail.
 pub fn Trip.recent_start(self) -> Int? {
-  if @path.size == 1 or length_of(@path) < @job.room_needed() { @start } else { none }
+  if @path.size == 1 or length_of(@path) < @scene.room_needed() { @start } else { none }
 }
 
 // Whether the train has ever set back along the branch that it came by.
@@ -324,7 +324,7 @@ pub fn Trip.reversed_on(self) -> Run? {
 pub fn Trip.reversal_count(self) -> Int { @moves.size }
 
 pub fn Trip.distance(self) -> Int {
-  under_way = length_of(@path[..@path.size - 1]) - @start - @job.train.length()
+  under_way = length_of(@path[..@path.size - 1]) - @start - @scene.train.length()
   @moves.sum(move => move.distance()) + under_way
 }
 

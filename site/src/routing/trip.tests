@@ -1,9 +1,9 @@
 import /site/src/model/sketch { Sketch, cut_named, track_named }
 import ./train { Train }
-import ./yards { alter_cut, job_in, one_switch, replace_train, with_loop }
+import ./yards { alter_cut, one_switch, replace_train, scene_in, with_loop }
 
 fn drive(sketch: Sketch, tracks: [Str]) -> Trip? {
-  var trip = try Trip.set_off(Frozen.of(job_in(sketch)), :front)
+  var trip = try Trip.set_off(Frozen.of(scene_in(sketch)), :front)
   for name in tracks { trip = try trip.enter(track_named(sketch.yard, name)) }
   trip
 }
@@ -90,11 +90,11 @@ test "a train may pull away from wagons that are behind it, however near the swi
 }
 
 // The train stands over the switch, with its rear on the siding and 20 m of it on the neck.
-fn over_the_switch(sketch: Sketch) -> Frozen<Job> {
-  job = job_in(sketch)
+fn over_the_switch(sketch: Sketch) -> Frozen<Scene> {
+  scene = scene_in(sketch)
   ids = ["Siding", "Neck"].map(name => track_named(sketch.yard, name))
   runs = ids.map(id => Run.of(id, sketch.yard.tracks[id], true))
-  Frozen.of(Job.standing(job.yard, job.train_id, Train { ..job.train, runs, start: 68 }))
+  Frozen.of(Scene.standing(scene.yard, scene.train_id, Train { ..scene.train, runs, start: 68 }))
 }
 
 test "a train that stands over a switch sets off either way along the rails that it's on" {
@@ -135,7 +135,7 @@ test "it needs as much room to draw up as to arrive" {
 
 // The meters that the train goes along its own track to touch the vans.
 fn to_vans(sketch: Sketch, lead: End) -> Int? {
-  Trip.set_off(Frozen.of(job_in(sketch)), lead)?.touch(cut_named(sketch.yard, "Vans"))?.distance()
+  Trip.set_off(Frozen.of(scene_in(sketch)), lead)?.touch(cut_named(sketch.yard, "Vans"))?.distance()
 }
 
 test "a train touches a cut with its wagons, and may be touching it already" {

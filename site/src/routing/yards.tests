@@ -5,7 +5,7 @@ import /site/src/model/sketch { Sketch, cut_named, track_named }
 import /site/src/model/track { Track, TrackLength }
 import /site/src/model/wiring
 import /site/src/model/yard { Yard }
-import ./job { Job }
+import ./scene { Scene }
 
 pub fn set_length(edit yard: Yard, track: Str, length: TrackLength) {
   id = track_named(yard, track)
@@ -96,4 +96,4 @@ pub fn harbor_with_vans_at(offset: Offset) -> Yard {
   yard
 }
 
-pub fn job_in(sketch: Sketch) -> Job { Job(sketch.yard, cut_named(sketch.yard, "Train")) }
+pub fn scene_in(sketch: Sketch) -> Scene { Scene(sketch.yard, cut_named(sketch.yard, "Train")) }

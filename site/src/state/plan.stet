@@ -5,8 +5,8 @@ import /site/src/model/cut { CutId }
 import /site/src/model/track { TrackId }
 import /site/src/model/yard { Yard }
 import /site/src/routing/dispatch { Errand, Verdict }
-import /site/src/routing/job { Job }
 import /site/src/routing/move { End }
+import /site/src/routing/scene { Scene }
 import /site/src/routing/search { Goal }
 import /site/src/routing/timeline
 import ./document
@@ -67,9 +67,9 @@ pub live lead = if @kind == :deliver {
 }
 
 pub live can_couple_on = @kind == :deliver
-  and @work is some(job)
+  and @scene is some(scene)
   and @destination is some(track)
-  and dispatch.can_couple_on(job, track)
+  and dispatch.can_couple_on(scene, track)
 
 // The choice is kept while it isn't offered, but has no effect.
 pub live couples_on = @can_couple_on and @request.value.couples_on
@@ -81,14 +81,14 @@ pub live errand = match @kind {
   :fetch => @to_fetch.map(id => Errand.fetch(id))
 }
 
-pub live work = @train.map(train_id => Job(document.yard, train_id))
+pub live scene = @train.map(train_id => Scene(document.yard, train_id))
 pub live goal = @destination.map(track => Goal { track, lead: @lead })
-pub live outcome = if @is_done { none } else { answer(@work, @errand, @goal) }
+pub live outcome = if @is_done { none } else { answer(@scene, @errand, @goal) }
 pub live shunt = if @outcome is some(:found(found)) { some(found) } else { none }
 pub live legs = @shunt.map(found => timeline.legs_of(found)) else []
 
-fn answer(job: Job?, asked: Errand?, wanted: Goal?) -> Verdict? {
-  dispatch.plan(try job, try asked, try wanted)
+fn answer(start: Scene?, asked: Errand?, wanted: Goal?) -> Verdict? {
+  dispatch.plan(try start, try asked, try wanted)
 }
 
 fn ask(alter: fn(edit Request)) {

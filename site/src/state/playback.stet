@@ -24,7 +24,7 @@ pub live has_coupled_on = @traveled == @total and plan.legs.last()?.ending == :c
 pub live cuts = if @has_coupled_on and plan.shunt is some(shunt) {
   shunt.last.yard.cuts
 } else {
-  @under_way?.job.yard.cuts else document.yard.cuts
+  @under_way?.scene.yard.cuts else document.yard.cuts
 }
 
 task rewind {
@@ -70,5 +70,5 @@ pub fn go_to_move(index: Size) {
 // A train that's out on a rehearsal isn't drawn where it's parked, and nor are wagons that it has
 // fetched.
 pub fn is_away(id: CutId) -> Bool {
-  @under_way is some(leg) and (leg.job.train_id == id or not leg.job.yard.cuts.has(id))
+  @under_way is some(leg) and (leg.scene.train_id == id or not leg.scene.yard.cuts.has(id))
 }

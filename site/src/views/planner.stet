@@ -44,11 +44,11 @@ view Answer() {
 }
 
 view NoRoute(hitch: Hitch) {
-  (some(job), some(errand), some(goal)) = (plan.work, plan.errand, plan.goal) else return
-  found = advise(job, errand, goal, hitch)
+  (some(scene), some(errand), some(goal)) = (plan.scene, plan.errand, plan.goal) else return
+  found = advise(scene, errand, goal, hitch)
 
   <section class="no-route" role="status">
-    <h2>"No route to {job.yard.tracks[goal.track].name}"</h2>
+    <h2>"No route to {scene.yard.tracks[goal.track].name}"</h2>
     <p>{found.cause}</p>
     if not found.remedies.is_empty() {
       <h3>

@@ -30,7 +30,7 @@ pub view Player() {
         if playback.has_coupled_on {
           " · {leg.ending.label}"
         } else {
-          " · {card.direction(leg.job.train, leg.move.lead)}"
+          " · {card.direction(leg.scene.train, leg.move.lead)}"
         }
       </span>
     }

@@ -9,7 +9,7 @@ import /site/src/state/playback
 
 // All the rails that the train covers in a move.
 fn swept_line(leg: Leg) -> Text {
-  head = leg.move.stop() + leg.job.train.length()
+  head = leg.move.stop() + leg.scene.train.length()
   svg_path(document.drawn.trace(leg.move.path, F64(leg.move.start), F64(head)))
 }
 

@@ -68,7 +68,7 @@ view Stock() {
 
 view Moving(leg: Leg) {
   tail = playback.progress?.tail else return
-  (train, move) = (leg.job.train, leg.move)
+  (train, move) = (leg.scene.train, leg.move)
 
   <Cars
     name={train.name}

@@ -1,4 +1,4 @@
-// One train in a yard, and what that train may do there.
+// A scene is one train as it stands in a yard. This says what that train may do there.
 import /site/src/model/cut { Cut, CutId, max_vehicles }
 import /site/src/model/yard { Yard }
 import ./fouling { Gap }
@@ -6,7 +6,7 @@ import ./move { Run, Span, length_of }
 import ./train { Train }
 
 // The yard has the train where it was last parked, under `train_id`. That cut is in nobody's way.
-pub type Job {
+pub type Scene {
   pub readonly yard: Yard,
   pub readonly train_id: CutId,
   pub readonly train: Train,
@@ -14,39 +14,39 @@ pub type Job {
 } where yard.cuts.has(train_id)
   claim fouling.misses_none(@yard, @train_id, @gaps)
 
-pub fn Job.new(take yard: Yard, train_id: CutId) -> Job {
+pub fn Scene.new(take yard: Yard, train_id: CutId) -> Scene {
   claim identical(result.yard, yard) and result.train_id == train_id
   claim result.is_parked()
 
   cut = yard.cuts[train_id]
   train = Train.parked(cut, yard.tracks[cut.track])
-  Job.standing(yard, train_id, train)
+  Scene.standing(yard, train_id, train)
 }
 
-// The job of a train that isn't where it was parked.
-pub fn Job.standing(take yard: Yard, train_id: CutId, take train: Train) -> Job {
+// The scene of a train that isn't where it was parked.
+pub fn Scene.standing(take yard: Yard, train_id: CutId, take train: Train) -> Scene {
   claim identical(result.yard, yard) and result.train_id == train_id and result.train == train
 
-  Job { gaps: fouling.short_gaps(yard, train_id), yard, train_id, train }
+  Scene { gaps: fouling.short_gaps(yard, train_id), yard, train_id, train }
 }
 
 // The train as it was last parked.
-pub fn Job.cut(self) -> read Cut { @yard.cuts[@train_id] }
+pub fn Scene.cut(self) -> read Cut { @yard.cuts[@train_id] }
 
-pub fn Job.is_parked(self) -> Bool { @train == Train.parked(@cut(), @yard.tracks[@cut().track]) }
+pub fn Scene.is_parked(self) -> Bool { @train == Train.parked(@cut(), @yard.tracks[@cut().track]) }
 
 // To stop beyond a switch, the train needs its own length and the clearance at each end.
-pub fn Job.room_needed(self) -> Int { @train.length() + 2 * @yard.clearance }
+pub fn Scene.room_needed(self) -> Int { @train.length() + 2 * @yard.clearance }
 
 // To couple on, it keeps no clearance ahead.
-pub fn Job.room_to_couple_on(self) -> Int { @train.length() + @yard.clearance }
+pub fn Scene.room_to_couple_on(self) -> Int { @train.length() + @yard.clearance }
 
-pub fn Job.can_couple_to(self, cut: Cut) -> Bool {
+pub fn Scene.can_couple_to(self, cut: Cut) -> Bool {
   not cut.has_locomotive() and @train.vehicles.size + cut.vehicles.size <= max_vehicles
 }
 
 // Whether nothing but the train itself is parked on this part of a run.
-pub fn Job.is_free(self, run: Run, part: Span) -> Bool {
+pub fn Scene.is_free(self, run: Run, part: Span) -> Bool {
   @yard.cuts.all((id, cut) => {
     if id == @train_id or cut.track != run.track { return true }
     parked = run.span_of(cut)
@@ -54,7 +54,7 @@ pub fn Job.is_free(self, run: Run, part: Span) -> Bool {
   })
 }
 
-pub fn Job.can_cross(self, before: Run, after: Run) -> Bool {
+pub fn Scene.can_cross(self, before: Run, after: Run) -> Bool {
   toe = @yard.points.get(before.to)?.toe
   before.to == after.from
     and before.track != after.track
@@ -63,29 +63,29 @@ pub fn Job.can_cross(self, before: Run, after: Run) -> Bool {
 }
 
 // Wagons that stand close to a switch, down its third track, would be struck by a passing train.
-fn Job.is_fouled(self, before: Run, after: Run) -> Bool {
+fn Scene.is_fouled(self, before: Run, after: Run) -> Bool {
   @gaps.any(
     gap => gap.point == before.to and gap.track != before.track and gap.track != after.track
   )
 }
 
 // Whether the train can stop with its tail this far into a berth, and keep the clearance ahead.
-pub fn Job.fits_in(self, berth: [Run], past: Int) -> Bool {
+pub fn Scene.fits_in(self, berth: [Run], past: Int) -> Bool {
   last = berth.last() else return false
   rest = past + @train.length() + @yard.clearance - length_of(berth[..berth.size - 1])
   rest <= last.length and @is_free(last, Span { near: 0, far: rest })
 }
 
 // The meters of free track from the start of a berth, as far as its last run goes.
-pub fn Job.room_in(self, berth: [Run]) -> Int {
+pub fn Scene.room_in(self, berth: [Run]) -> Int {
   last = berth[berth.size - 1]
   free = @first_parked(last).map(cut => last.span_of(cut).near) else last.length
   length_of(berth[..berth.size - 1]) + free
 }
 
-pub fn Job.first_parked(self, run: Run) -> Cut? { @yard.cuts[try @first_parked_id(run)] }
+pub fn Scene.first_parked(self, run: Run) -> Cut? { @yard.cuts[try @first_parked_id(run)] }
 
-pub fn Job.first_parked_id(self, run: Run) -> CutId? {
+pub fn Scene.first_parked_id(self, run: Run) -> CutId? {
   parked = @yard.cuts_on(run.track).filter(id => id != @train_id)
   parked.min_by(id => run.span_of(@yard.cuts[id]).near)
 }
