@@ -165,7 +165,7 @@ Of every **route** that the search returns ([rules.stet](site/src/routing/rules.
   chosen track. If one end was asked for, that end arrives first.
 
 Of every **job** ([stage_rules.stet](site/src/routing/stage_rules.stet),
-[shunt.stet](site/src/routing/shunt.stet) and [job_rules.stet](site/src/routing/job_rules.stet)):
+[job.stet](site/src/routing/job.stet) and [job_rules.stet](site/src/routing/job_rules.stet)):
 
 - It's made of such routes, couplings and uncouplings. Each starts from where the one before it left
   the train and the wagons.
@@ -287,8 +287,8 @@ In site/src, model/ has the yard and its edits, routing/ has the rules and the s
 has the geometry. None of those has any state. state/ and views/ make the page from them.
 
 In routing/, a `Scene` is one train as it stands in a yard, and a `Route` takes it to a stop or up to a
-cut. A `Stage` is a route or an uncoupling, with the `Scene` before and after. What the foreman calls a
-job is asked for as an `Errand`, and dispatch.stet answers with a `Shunt`, which is a row of stages.
+cut. A `Stage` is a route or an uncoupling, with the `Scene` before and after. A job is asked for as an
+`Errand`, and dispatch.stet answers with a `Job`, which is a row of stages.
 A Deliver that couples on is an errand of its own, `couple_on`.
 
 The page uses Stet's look, data table, sortable list, undo, gestures, file button, icons, tabs, menus,

@@ -173,14 +173,13 @@ test "after any edits, each route can be written out, drawn and carried out" (st
   (scene, layout) = (Scene(yard, train_id), Layout(yard))
   for track in yard.tracks.keys() {
     match dispatch.plan(scene, :move, Goal { track }) {
-      :found(shunt) => {
-        expect JobCard(shunt).last_route() is some(card)
-          and card.steps.all(step => step.distance > 0)
-        legs = timeline.legs_of(shunt)
+      :found(job) => {
+        expect JobCard(job).last_route() is some(card) and card.steps.all(step => step.distance > 0)
+        legs = timeline.legs_of(job)
         parked = yard.cuts.values().flat_map(cut => figures.parked_cars(yard, layout, cut))
         names = Labels(labels.sites_of(yard, layout, legs), parked, 8.0)
         expect figures.flags_of(layout, legs, names).all(at => at.length().is_finite())
-        expect shunt.last.cut().track == track
+        expect job.last.cut().track == track
       }
       :refused(_) => panic("a Move is never refused")
       :no_route(hitch) => _ = advice.advise(scene, :move, Goal { track }, hitch)

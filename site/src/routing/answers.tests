@@ -3,10 +3,10 @@ import /site/src/model/cut { Cut, Vehicle }
 import /site/src/model/sketch { cut_named, track_named }
 import /site/src/model/yard { Yard }
 import ./dispatch { Errand, Verdict }
+import ./job { Job }
 import ./move { End }
 import ./scene { Scene }
 import ./search { Goal }
-import ./shunt { Shunt }
 import ./timeline
 import ./trip { Route }
 
@@ -17,15 +17,15 @@ pub fn ask(yard: Yard, train: Str, errand: Errand, track: Str, lead: End? = none
   })
 }
 
-pub fn planned(verdict: Verdict) -> Shunt {
-  :found(shunt) = verdict else panic("there should be a route")
-  shunt
+pub fn planned(verdict: Verdict) -> Job {
+  :found(job) = verdict else panic("there should be a route")
+  job
 }
 
 // The route of a Move, if it has one.
 pub fn route_in(verdict: Verdict) -> Route? {
-  :found(shunt) = verdict else return none
-  shunt.stages[0].route()
+  :found(job) = verdict else return none
+  job.stages[0].route()
 }
 
 // The route of a Move that has to have one, for the cut that's called "Train".
@@ -35,25 +35,23 @@ pub fn route_to(yard: Yard, track: Str, lead: End? = none) -> Route {
 
 pub fn fetching(yard: Yard, name: Str) -> Errand { :fetch(cut_named(yard, name)) }
 
-pub fn cost(shunt: Shunt) -> (Int, Int) { (shunt.reversal_count(), shunt.distance()) }
+pub fn cost(job: Job) -> (Int, Int) { (job.reversal_count(), job.distance()) }
 
 // The meters of each route.
-pub fn route_lengths(shunt: Shunt) -> List<Int> {
-  shunt.stages.filter_map(stage => stage.route()?.distance())
+pub fn route_lengths(job: Job) -> List<Int> {
+  job.stages.filter_map(stage => stage.route()?.distance())
 }
 
 // Each move of a job: the end that leads, its meters, and the switch where it then reverses.
-pub fn moves(shunt: Shunt) -> List<Text> {
-  timeline.legs_of(shunt).map(leg => {
+pub fn moves(job: Job) -> List<Text> {
+  timeline.legs_of(job).map(leg => {
     switch = leg.scene.yard.points[leg.move.cleared_point()].label()
     "{leg.move.lead.name} {leg.move.distance()}"
       + if leg.ending == :set_back { " at {switch}" } else { "" }
   })
 }
 
-pub fn cut_in(shunt: Shunt, name: Str) -> Cut {
-  shunt.last.yard.cuts[cut_named(shunt.last.yard, name)]
-}
+pub fn cut_in(job: Job, name: Str) -> Cut { job.last.yard.cuts[cut_named(job.last.yard, name)] }
 
 // Each vehicle on a track, and the meters from the track's buffer stop to its nearer end.
 pub fn from_buffer(yard: Yard, name: Str) -> List<(Int, Int)> {

@@ -4,7 +4,7 @@ import ./move { End }
 import ./yards { with_loop }
 
 // The train's offset afterward, and whether it faces east.
-fn shunt(edit sketch: Sketch, track: Str, lead: End) -> (Int, Bool) {
+fn move_to(edit sketch: Sketch, track: Str, lead: End) -> (Int, Bool) {
   route = route_to(sketch.yard, track, lead: lead)
   carry_out(edit sketch.yard, route)
   train = sketch.yard.cuts[route.scene.train_id]
@@ -14,8 +14,8 @@ fn shunt(edit sketch: Sketch, track: Str, lead: End) -> (Int, Bool) {
 
 test "a train faces the same way after any reversals, and the other way after a loop" {
   var sketch = with_loop(100, 200)
-  expect shunt(edit sketch, "Quay", :rear) == (100 - 5 - 52, true)
-  expect shunt(edit sketch, "Neck", :front) == (5, true)
-  expect shunt(edit sketch, "Siding", :front) == (100 - 5 - 52, false)
-  expect shunt(edit sketch, "Neck", :rear) == (5, false)
+  expect move_to(edit sketch, "Quay", :rear) == (100 - 5 - 52, true)
+  expect move_to(edit sketch, "Neck", :front) == (5, true)
+  expect move_to(edit sketch, "Siding", :front) == (100 - 5 - 52, false)
+  expect move_to(edit sketch, "Neck", :rear) == (5, false)
 }

@@ -199,7 +199,7 @@ fn crawl(yard: Yard, setting_back: SettingBack) -> Map<(TrackId, Bool), (Int, In
 // What the page would answer, to compare with the model.
 pub fn cost_of(yard: Yard, errand: Errand, goal: Goal) -> (Int, Int)? {
   match dispatch.plan(Scene(yard, train), errand, goal) {
-    :found(shunt) => (shunt.reversal_count(), shunt.distance())
+    :found(job) => (job.reversal_count(), job.distance())
     :no_route(_) => none
     else => panic("the search should give an answer")
   }

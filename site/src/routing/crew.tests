@@ -332,13 +332,13 @@ test "a crew that follows a job's card leaves every vehicle just where the page 
     for errand in errands {
       for track in yard.tracks.keys() {
         for lead in End.all {
-          :found(shunt) =
+          :found(job) =
             dispatch.plan(Scene(yard, train), errand, Goal { track, lead }) else continue
-          written = JobCard(shunt)
-          var parked = parked_numbers(shunt.last.yard)
-          Crew(shunt.last.cut()).mark(edit parked)
+          written = JobCard(job)
+          var parked = parked_numbers(job.last.yard)
+          Crew(job.last.cut()).mark(edit parked)
           expect (seed, work(yard, written)) == (seed, parked)
-          expect shunt.last.cut().track == track and shunt.last.cut().is_train()
+          expect job.last.cut().track == track and job.last.cut().is_train()
 
           jobs += 1
           if written.parts.size > 3 { run_rounds += 1 }
@@ -346,7 +346,7 @@ test "a crew that follows a job's card leaves every vehicle just where the page 
             over_switches += 1
           }
 
-          if shunt.stages[0].route() is some(route)
+          if job.stages[0].route() is some(route)
               and route.distance() == 0
               and route.last_move().stand > 0 {
             across_points += 1
@@ -366,11 +366,11 @@ test "so does one that couples on, and what was standing there hasn't moved" {
     yard = stocked_yard(seed)
     for wagons in 1..yard.cuts[train].vehicles.size {
       for track in yard.tracks.keys() {
-        :found(shunt) =
+        :found(job) =
           dispatch.plan(Scene(yard, train), :couple_on(wagons), Goal { track }) else continue
-        (written, after) = (JobCard(shunt), shunt.last.yard)
+        (written, after) = (JobCard(job), job.last.yard)
         var parked = parked_numbers(after)
-        Crew(shunt.last.cut()).mark(edit parked)
+        Crew(job.last.cut()).mark(edit parked)
         expect (seed, work(yard, written)) == (seed, parked)
         expect parked_numbers(yard).all((meter, number) => parked.get(meter) == number)
         expect after.cut_ids() == yard.cut_ids()
@@ -378,7 +378,7 @@ test "so does one that couples on, and what was standing there hasn't moved" {
 
         // They walk back from the train's rear, along the cut that it has left.
         joined = written.parts.last()?.coupling?.joined else panic("it should give the cut")
-        var meter = turn(Crew(shunt.last.cut()).body[..1])[0]
+        var meter = turn(Crew(job.last.cut()).body[..1])[0]
         for number in joined.order.reversed().flat_map(it => List.filled(it.length, it.number)) {
           meter.at += meter.step
           expect parked.get((track, meter.at)) == number

@@ -2,10 +2,10 @@
 import /site/src/model/cut { CutId, max_vehicles }
 import /site/src/model/parking
 import /site/src/model/track { TrackId }
+import ./job { Job }
 import ./job_rules
 import ./scene { Scene }
 import ./search { Finish, Goal, OutOfBudget, Start }
-import ./shunt { Shunt }
 import ./stage { Stage }
 import ./trip { Route }
 
@@ -26,7 +26,7 @@ pub table Objection | reason: Str {
 // The part of a job that can't be done: coming up to wagons, or going on to the destination.
 pub type Hitch = coming_up | going_on
 
-pub type Verdict = found(Shunt) | already_there | refused(Objection) | no_route(Hitch) | gave_up
+pub type Verdict = found(Job) | already_there | refused(Objection) | no_route(Hitch) | gave_up
 
 // A run-round takes a search from each place where the train can stop. In a tangle of 50 tracks,
 // that's some 25,000 positions in all.
@@ -35,15 +35,15 @@ pub fn budget_for(errand: Errand) -> Int {
 }
 
 pub fn plan(scene: Scene, errand: Errand, goal: Goal) -> Verdict {
-  claim if result is :found(shunt) {
-    identical(shunt.first, Frozen.of(scene)) and job_rules.serves(shunt, errand, goal)
+  claim if result is :found(job) {
+    identical(job.first, Frozen.of(scene)) and job_rules.serves(job, errand, goal)
   }
 
   // Coupling on pushes nothing, wherever it was parked.
-  claim if errand is :couple_on(_) and result is :found(shunt) {
+  claim if errand is :couple_on(_) and result is :found(job) {
     every id, was in scene.yard.cuts {
       id == scene.train_id
-        or (shunt.last.yard.cuts.get(id) is some(now) and job_rules.stays_put(was, now))
+        or (job.last.yard.cuts.get(id) is some(now) and job_rules.stays_put(was, now))
     }
   }
 
@@ -52,11 +52,11 @@ pub fn plan(scene: Scene, errand: Errand, goal: Goal) -> Verdict {
 }
 
 pub fn plan_within(scene: Scene, errand: Errand, goal: Goal, edit budget: Int) -> Verdict {
-  claim if result is :found(shunt) {
-    identical(shunt.first, Frozen.of(scene)) and job_rules.serves(shunt, errand, goal)
+  claim if result is :found(job) {
+    identical(job.first, Frozen.of(scene)) and job_rules.serves(job, errand, goal)
   }
 
-  start = Shunt(Frozen.of(scene))
+  start = Job(Frozen.of(scene))
   {
     match errand {
       :move => move(start, goal, edit budget)
@@ -69,7 +69,7 @@ pub fn plan_within(scene: Scene, errand: Errand, goal: Goal, edit budget: Int) -
   }
 }
 
-fn move(start: Shunt, goal: Goal, edit budget: Int) -> Verdict {
+fn move(start: Job, goal: Goal, edit budget: Int) -> Verdict {
   match search.find_within(start.last, goal, edit budget) {
     :found(route) => :found(start.then(Stage.park(route)))
     :already_there => :already_there
@@ -78,10 +78,10 @@ fn move(start: Shunt, goal: Goal, edit budget: Int) -> Verdict {
   }
 }
 
-fn deliver(start: Shunt, wagons: Int, wanted: Goal, edit budget: Int) -> Verdict {
+fn deliver(start: Job, wagons: Int, wanted: Goal, edit budget: Int) -> Verdict {
   proved require start.stages.is_empty()
-  claim if succeeds and result is :found(shunt) {
-    identical(shunt.first, start.first) and job_rules.serves(shunt, :deliver(wagons), wanted)
+  claim if succeeds and result is :found(job) {
+    identical(job.first, start.first) and job_rules.serves(job, :deliver(wagons), wanted)
   }
 
   all = start.last.train.vehicles.size - 1
@@ -98,10 +98,10 @@ pub fn can_couple_on(scene: Scene, track: TrackId) -> Bool {
   scene.cut().track != track and not scene.yard.cuts_on(track).is_empty()
 }
 
-fn couple_on(start: Shunt, wagons: Int, wanted: Goal, edit budget: Int) -> Verdict {
+fn couple_on(start: Job, wagons: Int, wanted: Goal, edit budget: Int) -> Verdict {
   proved require start.stages.is_empty()
-  claim if succeeds and result is :found(shunt) {
-    identical(shunt.first, start.first) and job_rules.serves(shunt, :couple_on(wagons), wanted)
+  claim if succeeds and result is :found(job) {
+    identical(job.first, start.first) and job_rules.serves(job, :couple_on(wagons), wanted)
   }
 
   if not 0 < wagons < start.last.train.vehicles.size { return :refused(:no_wagons) }
@@ -115,7 +115,7 @@ fn couple_on(start: Shunt, wagons: Int, wanted: Goal, edit budget: Int) -> Verdi
 }
 
 // Takes a train that has wagons to leave onto its destination, with a run-round if it has to.
-fn bring(start: Shunt, wagons: Int, goal: Goal, finish: Finish, edit budget: Int) -> Verdict {
+fn bring(start: Job, wagons: Int, goal: Goal, finish: Finish, edit budget: Int) -> Verdict {
   claim if succeeds and result is :found(there) {
     identical(there.first, start.first)
       and there.stages.last() is some(last)
@@ -128,7 +128,7 @@ fn bring(start: Shunt, wagons: Int, goal: Goal, finish: Finish, edit budget: Int
 
   var turned = run_round(start, edit budget)
   for stop in stops_short_of(start, goal.track, edit budget) {
-    invariant every shunt in turned { only_moves_train(start, shunt) }
+    invariant every job in turned { only_moves_train(start, job) }
 
     turned.append(run_round(stop, edit budget))
   }
@@ -138,12 +138,12 @@ fn bring(start: Shunt, wagons: Int, goal: Goal, finish: Finish, edit budget: Int
 }
 
 // Each way to park the train on any track but this one.
-fn stops_short_of(start: Shunt, destination: TrackId, edit budget: Int) -> List<Shunt> {
+fn stops_short_of(start: Job, destination: TrackId, edit budget: Int) -> List<Job> {
   claim if succeeds {
-    every shunt in result { only_moves_train(start, shunt) }
+    every job in result { only_moves_train(start, job) }
   }
 
-  var stops = List<Shunt>()
+  var stops = List<Job>()
   for route in search.ways_to_stop(start.last, edit budget) {
     if route.destination() != destination { stops.push(start.then(Stage.park(route))) }
   }
@@ -151,14 +151,14 @@ fn stops_short_of(start: Shunt, destination: TrackId, edit budget: Int) -> List<
   stops
 }
 
-fn leave(shunt: Shunt, wagons: Int) -> Shunt {
-  shunt.then(Stage.uncouple(shunt.last, wagons) else panic("a parked train can leave its wagons"))
+fn leave(job: Job, wagons: Int) -> Job {
+  job.then(Stage.uncouple(job.last, wagons) else panic("a parked train can leave its wagons"))
 }
 
 // Each way for the locomotive of a parked train to couple to the other end of its wagons.
-fn run_round(parked: Shunt, edit budget: Int) -> List<Shunt> {
+fn run_round(parked: Job, edit budget: Int) -> List<Job> {
   claim if succeeds {
-    every shunt in result { only_moves_train(parked, shunt) }
+    every job in result { only_moves_train(parked, job) }
   }
 
   alone = leave(parked, parked.last.train.vehicles.size - 1)
@@ -167,21 +167,21 @@ fn run_round(parked: Shunt, edit budget: Int) -> List<Shunt> {
   coupled(alone, routes.filter(route => route.last_move().berth()[0].is_forward == faces_forward))
 }
 
-fn coupled(shunt: Shunt, routes: [Route]) -> List<Shunt> {
-  proved require every route in routes { identical(route.scene, shunt.last) }
+fn coupled(job: Job, routes: [Route]) -> List<Job> {
+  proved require every route in routes { identical(route.scene, job.last) }
   claim every longer in result {
-    extends(longer, shunt)
-      and longer.stages[shunt.stages.size].action is :couple(driven)
+    extends(longer, job)
+      and longer.stages[job.stages.size].action is :couple(driven)
       and any route in routes { identical(route, driven) }
   }
 
-  routes.filter_map(route => Stage.couple(route).map(stage => shunt.then(stage)))
+  routes.filter_map(route => Stage.couple(route).map(stage => job.then(stage)))
 }
 
-fn fetch(start: Shunt, id: CutId, goal: Goal, edit budget: Int) -> Verdict {
+fn fetch(start: Job, id: CutId, goal: Goal, edit budget: Int) -> Verdict {
   proved require start.stages.is_empty()
-  claim if succeeds and result is :found(shunt) {
-    identical(shunt.first, start.first) and job_rules.serves(shunt, :fetch(id), goal)
+  claim if succeeds and result is :found(job) {
+    identical(job.first, start.first) and job_rules.serves(job, :fetch(id), goal)
   }
 
   cut = start.last.yard.cuts[id]
@@ -197,36 +197,36 @@ fn fetch(start: Shunt, id: CutId, goal: Goal, edit budget: Int) -> Verdict {
   :found(go_on(longer, goal, :stop, edit budget) else return :no_route(:going_on))
 }
 
-// The best way to take the train on from any of these shunts, and park or couple it at its
+// The best way to take the train on from any of these jobs, and park or couple it at its
 // destination.
-fn go_on(shunts: [Shunt], goal: Goal, finish: Finish, edit budget: Int) -> Shunt? {
+fn go_on(jobs: [Job], goal: Goal, finish: Finish, edit budget: Int) -> Job? {
   claim if succeeds and result is some(there) {
-    (any shunt in shunts { extends(there, shunt) })
+    (any job in jobs { extends(there, job) })
       and there.stages.last() is some(last)
       and job_rules.arrives(last, goal, finish)
   }
 
-  starts = shunts.map(it => Start {
+  starts = jobs.map(it => Start {
     scene: it.last,
     reversals: it.reversal_count(),
     distance: it.distance(),
   })
 
   (origin, route) = try search.best_from(starts, goal, finish, edit budget)
-  if finish != :push_up { return shunts[origin].then(Stage.park(route)) }
-  shunts[origin].then(
+  if finish != :push_up { return jobs[origin].then(Stage.park(route)) }
+  jobs[origin].then(
     Stage.couple(route) else panic("a train only pushes up to what it can couple to")
   )
 }
 
-// The later shunt goes on from the same start, and has left every other cut as the earlier did.
-spec fn only_moves_train(earlier: Shunt, later: Shunt) -> Bool {
+// The later job goes on from the same start, and has left every other cut as the earlier did.
+spec fn only_moves_train(earlier: Job, later: Job) -> Bool {
   identical(later.first, earlier.first) and job_rules.has_same_cuts(earlier.last, later.last, none)
 }
 
 // The one is the other with a stage more.
-spec fn extends(longer: Shunt, shunt: Shunt) -> Bool {
-  identical(longer.first, shunt.first)
-    and longer.stages.size == shunt.stages.size + 1
-    and every i, stage in shunt.stages { identical(longer.stages[i], stage) }
+spec fn extends(longer: Job, job: Job) -> Bool {
+  identical(longer.first, job.first)
+    and longer.stages.size == job.stages.size + 1
+    and every i, stage in job.stages { identical(longer.stages[i], stage) }
 }

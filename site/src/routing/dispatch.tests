@@ -16,28 +16,28 @@ import ./yards {
 }
 
 test "a Move parks the train at the end of its route" {
-  shunt = planned(ask(Example.harbor.yard(), "Grain train", :move, "Container quay"))
-  expect cost(shunt) == (3, 977)
-  expect shunt.last.cut().track == track_named(shunt.last.yard, "Container quay")
+  job = planned(ask(Example.harbor.yard(), "Grain train", :move, "Container quay"))
+  expect cost(job) == (3, 977)
+  expect job.last.cut().track == track_named(job.last.yard, "Container quay")
 }
 
 test "the Harbor pilot pushes up to the Empty tanks, and draws them out" {
   yard = Example.harbor.yard()
-  shunt = planned(ask(yard, "Harbor pilot", fetching(yard, "Empty tanks"), "West neck"))
-  expect cost(shunt) == (0, 184) and route_lengths(shunt)[0] == 11
-  expect numbers(shunt.last.cut().vehicles) == [6, 7, 8, 10, 9]
-    and shunt.last.cut().name == "Harbor pilot"
-  expect shunt.last.yard.cuts.size == yard.cuts.size - 1
+  job = planned(ask(yard, "Harbor pilot", fetching(yard, "Empty tanks"), "West neck"))
+  expect cost(job) == (0, 184) and route_lengths(job)[0] == 11
+  expect numbers(job.last.cut().vehicles) == [6, 7, 8, 10, 9]
+    and job.last.cut().name == "Harbor pilot"
+  expect job.last.yard.cuts.size == yard.cuts.size - 1
 }
 
 test "the Grain train couples to the Fish vans while it stands over a switch" {
   yard = Example.harbor.yard()
-  shunt = planned(ask(yard, "Grain train", fetching(yard, "Fish vans"), "Quay lead"))
-  expect cost(shunt) == (2, 987) and route_lengths(shunt)[0] == 837
-  expect numbers(shunt.last.cut().vehicles) == [1, 2, 3, 4, 5, 11, 12, 13]
-    and shunt.last.cut().length() == 111
+  job = planned(ask(yard, "Grain train", fetching(yard, "Fish vans"), "Quay lead"))
+  expect cost(job) == (2, 987) and route_lengths(job)[0] == 837
+  expect numbers(job.last.cut().vehicles) == [1, 2, 3, 4, 5, 11, 12, 13]
+    and job.last.cut().length() == 111
 
-  coupled = shunt.stages[0].after.train
+  coupled = job.stages[0].after.train
   expect coupled.runs[0].track == track_named(yard, "Dock road")
   expect coupled.runs[0].length - coupled.start == 16
 }
@@ -73,22 +73,22 @@ test "a job that runs out of budget doesn't say that there's no route" {
 }
 
 test "the Grain train pushes its wagons onto the Grain quay" {
-  shunt = planned(ask(Example.harbor.yard(), "Grain train", :deliver(4), "Grain quay"))
-  expect cost(shunt) == (2, 944) and route_lengths(shunt) == [944]
+  job = planned(ask(Example.harbor.yard(), "Grain train", :deliver(4), "Grain quay"))
+  expect cost(job) == (2, 944) and route_lengths(job) == [944]
 
-  after = shunt.last.yard
+  after = job.last.yard
   expect from_buffer(after, "Grain quay") == [(5, 5), (4, 18), (3, 32), (2, 47), (1, 62)]
   expect numbers(after.cuts[cut_named(after, "Wagons 1")].vehicles) == [2, 3, 4, 5]
   expect numbers(after.cuts[cut_named(after, "Grain train")].vehicles) == [1]
 }
 
 test "for the Container quay, its locomotive runs round them by the triangle" {
-  shunt = planned(ask(Example.harbor.yard(), "Grain train", :deliver(4), "Container quay"))
-  expect cost(shunt) == (6, 1267) and route_lengths(shunt) == [419, 247, 601]
+  job = planned(ask(Example.harbor.yard(), "Grain train", :deliver(4), "Container quay"))
+  expect cost(job) == (6, 1267) and route_lengths(job) == [419, 247, 601]
 
-  after = shunt.last.yard
-  expect shunt.stages[0].after.cut().track == track_named(after, "Middle road")
-  reversals = shunt.stages.filter_map(stage => stage.route()).map(route => {
+  after = job.last.yard
+  expect job.stages[0].after.cut().track == track_named(after, "Middle road")
+  reversals = job.stages.filter_map(stage => stage.route()).map(route => {
     route.moves[..route.reversal_count()].map(it => "{after.points[it.cleared_point()].label()}")
   })
 
@@ -99,10 +99,10 @@ test "for the Container quay, its locomotive runs round them by the triangle" {
 
 test "the lone locomotive can then fetch the Fish vans" {
   yard = planned(ask(Example.harbor.yard(), "Grain train", :deliver(4), "Container quay")).last.yard
-  shunt = planned(ask(yard, "Grain train", fetching(yard, "Fish vans"), "Grain quay"))
-  expect cost(shunt) == (1, 463) and route_lengths(shunt)[0] == 229
-  expect numbers(shunt.last.cut().vehicles) == [1, 11, 12, 13]
-  expect from_buffer(shunt.last.yard, "Grain quay")[0].0 == 13
+  job = planned(ask(yard, "Grain train", fetching(yard, "Fish vans"), "Grain quay"))
+  expect cost(job) == (1, 463) and route_lengths(job)[0] == 229
+  expect numbers(job.last.cut().vehicles) == [1, 11, 12, 13]
+  expect from_buffer(job.last.yard, "Grain quay")[0].0 == 13
 }
 
 test "a run-round needs room for the locomotive, and is only for all the wagons" {
@@ -114,10 +114,11 @@ test "a run-round needs room for the locomotive, and is only for all the wagons"
 }
 
 test "wagons are delivered behind the locomotive if that's asked for" {
-  shunt =
-    planned(ask(Example.harbor.yard(), "Grain train", :deliver(2), "Container quay", lead: :front))
-  expect cost(shunt) == (3, 977 + 110 - 79)
-  expect from_buffer(shunt.last.yard, "Container quay")[0] == (1, 5)
+  job = planned(
+    ask(Example.harbor.yard(), "Grain train", :deliver(2), "Container quay", lead: :front)
+  )
+  expect cost(job) == (3, 977 + 110 - 79)
+  expect from_buffer(job.last.yard, "Container quay")[0] == (1, 5)
 }
 
 test "the Fuel train leaves two tanks at the Oil quay, and fetches them back round the loop" {
@@ -134,10 +135,10 @@ test "the Fuel train leaves two tanks at the Oil quay, and fetches them back rou
 
 test "a train that's already there only uncouples, and a lone locomotive has nothing to deliver" {
   lead = each(none, some(End.front))
-  shunt = planned(ask(Example.harbor.yard(), "Grain train", :deliver(4), "Siding 2", lead: lead))
-  expect shunt.stages.size == 1 and cost(shunt) == (0, 0)
-  expect from_buffer(shunt.last.yard, "Siding 2") == from_buffer(shunt.first.yard, "Siding 2")
-  expect ask(shunt.last.yard, "Grain train", :deliver(0), "Siding 1") is :refused(:no_wagons)
+  job = planned(ask(Example.harbor.yard(), "Grain train", :deliver(4), "Siding 2", lead: lead))
+  expect job.stages.size == 1 and cost(job) == (0, 0)
+  expect from_buffer(job.last.yard, "Siding 2") == from_buffer(job.first.yard, "Siding 2")
+  expect ask(job.last.yard, "Grain train", :deliver(0), "Siding 1") is :refused(:no_wagons)
 }
 
 test "a tangle of 50 tracks is searched in full for a run-round, on half the budget" {
@@ -154,8 +155,8 @@ test "a tangle of 50 tracks is searched in full for a run-round, on half the bud
   ) is :no_route(:going_on)
 }
 
-fn numbers_from_buffer(shunt: Shunt, track: Str) -> List<Int> {
-  from_buffer(shunt.last.yard, track).map(it => it.0)
+fn numbers_from_buffer(job: Job, track: Str) -> List<Int> {
+  from_buffer(job.last.yard, track).map(it => it.0)
 }
 
 test "the Harbor pilot's wagons join the Fish vans, and all five can then be fetched" {
@@ -174,9 +175,9 @@ test "the Harbor pilot's wagons join the Fish vans, and all five can then be fet
 }
 
 test "its last wagon can join them alone" {
-  shunt = planned(ask(Example.harbor.yard(), "Harbor pilot", :couple_on(1), "Cold store"))
-  expect cost(shunt) == (3, 866)
-  expect cut_in(shunt, "Fish vans").length() == 56 and shunt.last.cut().length() == 32
+  job = planned(ask(Example.harbor.yard(), "Harbor pilot", :couple_on(1), "Cold store"))
+  expect cost(job) == (3, 866)
+  expect cut_in(job, "Fish vans").length() == 56 and job.last.cut().length() == 32
 }
 
 test "to couple on, the train needs its length and one clearance" {
@@ -201,11 +202,11 @@ test "two tanks join those at the Wagon works, and one Fetch clears it" {
 
 test "the Grain train's locomotive runs round, to couple its wagons on to the Spare flat" {
   yard = Example.harbor.yard()
-  shunt = planned(ask(yard, "Grain train", :couple_on(4), "East neck"))
-  expect cost(shunt) == (4, 834) and cut_in(shunt, "Spare flat").length() == 77
-  expect shunt.stages[0].after.cut().track == track_named(yard, "Middle road")
-  expect numbers_from_buffer(shunt, "East neck") == [14, 2, 3, 4, 5, 1]
-  expect shunt.last.yard.cut_ids() == yard.cut_ids()
+  job = planned(ask(yard, "Grain train", :couple_on(4), "East neck"))
+  expect cost(job) == (4, 834) and cut_in(job, "Spare flat").length() == 77
+  expect job.stages[0].after.cut().track == track_named(yard, "Middle road")
+  expect numbers_from_buffer(job, "East neck") == [14, 2, 3, 4, 5, 1]
+  expect job.last.yard.cut_ids() == yard.cut_ids()
   expect ask(yard, "Grain train", :couple_on(3), "East neck") is :no_route(_)
 }
 
@@ -241,19 +242,19 @@ test "a tangle of 50 tracks is searched in full to couple on, too" {
 
 test "the Grain train runs through the Middle road, and pushes its wagons back in" {
   yard = harbor_with_length("Dock road", each(50, 79))
-  shunt = planned(ask(yard, "Grain train", :deliver(4), "Middle road"))
-  expect cost(shunt) == (2, 619) and moves(shunt) == ["rear 190 at 1", "front 329 at 5", "rear 100"]
+  job = planned(ask(yard, "Grain train", :deliver(4), "Middle road"))
+  expect cost(job) == (2, 619) and moves(job) == ["rear 190 at 1", "front 329 at 5", "rear 100"]
 
   // The Middle road begins at switch 3.
-  wagons = cut_in(shunt, "Wagons 1")
+  wagons = cut_in(job, "Wagons 1")
   expect wagons.offset == 5 and wagons.faces_forward and numbers(wagons.vehicles) == [2, 3, 4, 5]
 }
 
 test "it backs into the Quay lead only if the locomotive has to arrive first" {
   yard = harbor_with_length("Dock road", each(50, 76, 79))
-  shunt = planned(ask(yard, "Grain train", :move, "Quay lead", lead: :front))
-  expect cost(shunt) == (3, 887)
-  expect moves(shunt) == ["rear 190 at 1", "front 379 at 6", "rear 239 at 7", "front 79"]
+  job = planned(ask(yard, "Grain train", :move, "Quay lead", lead: :front))
+  expect cost(job) == (3, 887)
+  expect moves(job) == ["rear 190 at 1", "front 379 at 6", "rear 239 at 7", "front 79"]
   expect cost(planned(ask(yard, "Grain train", :move, "Quay lead"))) == (2, 648)
 }
 
@@ -296,8 +297,8 @@ test "a train that couples close past a switch draws clear before it takes the o
     (100, 16, 1, ["front 64", "rear 1 at 1", "front 50"]),
     (100, 17, 0, ["front 65", "front 50"]),
   )
-  shunt = planned(fetch_vans(with_vans(neck, offset), "Quay"))
-  expect cost(shunt) == (reversals, 115) and moves(shunt) == expected
+  job = planned(fetch_vans(with_vans(neck, offset), "Quay"))
+  expect cost(job) == (reversals, 115) and moves(job) == expected
 }
 
 test "it needs the usual room for that, but none to go back the way that it came" {

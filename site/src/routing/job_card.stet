@@ -3,7 +3,7 @@ import /site/src/model/cut { Cut, Vehicle }
 import /site/src/model/track { Name }
 import ./card { Card, listed }
 import ./card_rules
-import ./shunt { Shunt }
+import ./job { Job }
 import ./stage { Stage }
 
 // A cut that wagons have been coupled on to. Its order is from the far end, as is that of arrival.
@@ -17,18 +17,18 @@ pub data Part { route: Card?, coupling: Coupling? }
 
 pub data JobCard { title: Text, parts: List<Part> }
 
-pub fn JobCard.new(shunt: Shunt) -> JobCard {
-  claim result.parts.size == shunt.stages.size
-  claim every i, stage in shunt.stages { card_rules.gives(stage, result.parts[i]) }
+pub fn JobCard.new(job: Job) -> JobCard {
+  claim result.parts.size == job.stages.size
+  claim every i, stage in job.stages { card_rules.gives(stage, result.parts[i]) }
 
   var parts = List<Part>()
-  for at, stage in shunt.stages {
-    invariant parts.size == at and every i in 0..at { card_rules.gives(shunt.stages[i], parts[i]) }
+  for at, stage in job.stages {
+    invariant parts.size == at and every i in 0..at { card_rules.gives(job.stages[i], parts[i]) }
 
-    parts.push(part_for(stage, shunt.couples_on_at(at)))
+    parts.push(part_for(stage, job.couples_on_at(at)))
   }
 
-  JobCard { title: title(shunt), parts }
+  JobCard { title: title(job), parts }
 }
 
 // The card of the route that comes onto the destination.
@@ -36,16 +36,16 @@ pub fn JobCard.last_route(self) -> read Card? {
   @parts.last_where(part => part.route is not none)?.route
 }
 
-pub fn title(shunt: Shunt) -> Text {
-  (name, yard) = (shunt.first.train.name, shunt.last.yard)
-  destination = yard.tracks[shunt.last.cut().track].name
-  left = shunt.first.train.vehicles.size - shunt.last.train.vehicles.size
+pub fn title(job: Job) -> Text {
+  (name, yard) = (job.first.train.name, job.last.yard)
+  destination = yard.tracks[job.last.cut().track].name
+  left = job.first.train.vehicles.size - job.last.train.vehicles.size
   if left > 0 {
     return "{name}: deliver {left.with_noun("wagon", "wagons")} to {destination}"
   }
 
-  if shunt.stages.first()?.route()?.last_move().couples_to is some(id) {
-    return "{name}: fetch {shunt.first.yard.cuts[id].name} to {destination}"
+  if job.stages.first()?.route()?.last_move().couples_to is some(id) {
+    return "{name}: fetch {job.first.yard.cuts[id].name} to {destination}"
   }
 
   "{name} to {destination}"

@@ -3,9 +3,9 @@
 import /site/src/model/cut { Cut, CutId }
 import /site/src/model/parking { front_of, rear_of }
 import ./dispatch { Errand }
+import ./job { Job }
 import ./scene { Scene }
 import ./search { Finish, Goal }
-import ./shunt { Shunt }
 import ./stage { Stage }
 
 // The stage brings the train onto its destination, with the right end first. It couples there if it
@@ -53,19 +53,19 @@ pub spec fn joins(before: Scene, after: Scene, id: CutId, wagons: Int) -> Bool {
     and has_same_cuts(before, after, id)
 }
 
-pub spec fn serves(shunt: Shunt, errand: Errand, goal: Goal) -> Bool {
-  count = shunt.stages.size
-  last = shunt.stages.last() else return false
-  shunt.last.is_parked() and shunt.last.cut().track == goal.track and match errand {
+pub spec fn serves(job: Job, errand: Errand, goal: Goal) -> Bool {
+  count = job.stages.size
+  last = job.stages.last() else return false
+  job.last.is_parked() and job.last.cut().track == goal.track and match errand {
     :move => count == 1 and arrives(last, goal, :stop)
-    :fetch(id) => count == 2 and couples_to(shunt.stages[0], id) and arrives(last, goal, :stop)
+    :fetch(id) => count == 2 and couples_to(job.stages[0], id) and arrives(last, goal, :stop)
     :deliver(wagons) => leaves(last, wagons)
       and (count == 1
-        or arrives(shunt.stages[count - 2], Goal { ..goal, lead: goal.lead else :rear }, :draw_up))
+        or arrives(job.stages[count - 2], Goal { ..goal, lead: goal.lead else :rear }, :draw_up))
     :couple_on(wagons) => count >= 2
-      and arrives(shunt.stages[count - 2], Goal { ..goal, lead: goal.lead else :rear }, :push_up)
+      and arrives(job.stages[count - 2], Goal { ..goal, lead: goal.lead else :rear }, :push_up)
       and last.action is :leave_joined(id)
-      and couples_to(shunt.stages[count - 2], id)
-      and joins(shunt.first, shunt.last, id, wagons)
+      and couples_to(job.stages[count - 2], id)
+      and joins(job.first, job.last, id, wagons)
   }
 }

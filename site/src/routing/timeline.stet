@@ -1,7 +1,7 @@
 // Where a train is, once it has gone some of the way through its job.
+import ./job { Job }
 import ./move { Move }
 import ./scene { Scene }
-import ./shunt { Shunt }
 
 // What the train does when it stops.
 pub table Ending | label: Str {
@@ -16,18 +16,18 @@ pub table Ending | label: Str {
 pub data Leg { stage: Size, scene: Frozen<Scene>, move: Move, ending: Ending }
 
 // A train that couples without moving makes no leg of that.
-pub fn legs_of(shunt: Shunt) -> List<Leg> {
+pub fn legs_of(job: Job) -> List<Leg> {
   var legs = List<Leg>()
-  for index, stage in shunt.stages {
+  for index, stage in job.stages {
     route = stage.route() else continue
     for i, move in route.moves {
       ending = if i < route.reversal_count() {
         Ending.set_back
-      } else if shunt.couples_on_at(index) {
+      } else if job.couples_on_at(index) {
         Ending.couple_on
       } else if move.couples_to is not none {
         Ending.couple
-      } else if shunt.stages.get(index + 1)?.action is some(:uncouple(_)) {
+      } else if job.stages.get(index + 1)?.action is some(:uncouple(_)) {
         Ending.uncouple
       } else {
         Ending.arrive

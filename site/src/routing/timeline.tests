@@ -31,14 +31,14 @@ fn look_alike(a: [(u32, Vector)], b: [(u32, Vector)]) -> Bool {
     and List.filled_by(a.size, i => a[i].1.distance_to(b[i].1)).all(gap => gap < 0.001)
 }
 
-fn expect_no_jumps(shunt: Shunt, layout: Layout) {
-  var shown = picture(shunt.first.yard, layout)
-  for leg in legs_of(shunt) {
+fn expect_no_jumps(job: Job, layout: Layout) {
+  var shown = picture(job.first.yard, layout)
+  for leg in legs_of(job) {
     expect look_alike(picture(leg.scene.yard, layout, on: (leg, leg.move.start)), shown)
     shown = picture(leg.scene.yard, layout, on: (leg, leg.move.stop()))
   }
 
-  expect look_alike(picture(shunt.last.yard, layout), shown)
+  expect look_alike(picture(job.last.yard, layout), shown)
 }
 
 test "no vehicle jumps or vanishes as a job is played, or when it's marked as done" {
@@ -50,9 +50,9 @@ test "no vehicle jumps or vanishes as a job is played, or when it's marked as do
     all = Errand.deliver(yard.cuts[train].vehicles.size - 1)
     for errand in yard.cuts.keys().map(id => Errand.fetch(id)) + [all] {
       for track in yard.tracks.keys() {
-        :found(shunt) = dispatch.plan(Scene(yard, train), errand, Goal { track }) else continue
-        expect_no_jumps(shunt, layout)
-        changes += legs_of(shunt).count(leg => leg.ending is :couple | :uncouple)
+        :found(job) = dispatch.plan(Scene(yard, train), errand, Goal { track }) else continue
+        expect_no_jumps(job, layout)
+        changes += legs_of(job).count(leg => leg.ending is :couple | :uncouple)
       }
     }
   }
@@ -67,9 +67,9 @@ test "nor does one when wagons are coupled on" {
     yard = stocked_yard(seed)
     errand = Errand.couple_on(yard.cuts[train].vehicles.size - 1)
     for track in yard.tracks.keys() {
-      :found(shunt) = dispatch.plan(Scene(yard, train), errand, Goal { track }) else continue
-      expect_no_jumps(shunt, Layout(yard))
-      expect legs_of(shunt).last()?.ending == :couple_on
+      :found(job) = dispatch.plan(Scene(yard, train), errand, Goal { track }) else continue
+      expect_no_jumps(job, Layout(yard))
+      expect legs_of(job).last()?.ending == :couple_on
       jobs += 1
     }
   }

@@ -83,9 +83,9 @@ pub live errand = match @kind {
 
 pub live scene = @train.map(train_id => Scene(document.yard, train_id))
 pub live goal = @destination.map(track => Goal { track, lead: @lead })
-pub live outcome = if @is_done { none } else { answer(@scene, @errand, @goal) }
-pub live shunt = if @outcome is some(:found(found)) { some(found) } else { none }
-pub live legs = @shunt.map(found => timeline.legs_of(found)) else []
+pub live verdict = if @is_done { none } else { answer(@scene, @errand, @goal) }
+pub live job = if @verdict is some(:found(found)) { some(found) } else { none }
+pub live legs = @job.map(found => timeline.legs_of(found)) else []
 
 fn answer(start: Scene?, asked: Errand?, wanted: Goal?) -> Verdict? {
   dispatch.plan(try start, try asked, try wanted)
@@ -128,7 +128,7 @@ pub fn start_over() { ask(it => it = Request {}) }
 
 // Leaves everything where the job ends, so that the next one can be planned from there.
 pub fn carry_out() {
-  after = copy @shunt?.last.yard else return
+  after = copy @job?.last.yard else return
 
   // This is saved first, so that another tab never has the new yard without it.
   if @kind != :move { @request.change(it => it.finished = copy after) }

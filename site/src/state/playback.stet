@@ -10,7 +10,7 @@ const pause_at_stop = 600ms
 pub var traveled = 0.0
 pub var is_playing = false
 
-pub live total = F64(plan.shunt?.distance() else 0)
+pub live total = F64(plan.job?.distance() else 0)
 pub live progress = timeline.progress(plan.legs, @traveled)
 pub live move_index = @progress?.index
 
@@ -21,8 +21,8 @@ pub live under_way = if @traveled > 0.0 { plan.legs.get(@move_index else 0) } el
 pub live has_coupled_on = @traveled == @total and plan.legs.last()?.ending == :couple_on
 
 // The cuts as they're parked for now. A train that's under way is where it last was.
-pub live cuts = if @has_coupled_on and plan.shunt is some(shunt) {
-  shunt.last.yard.cuts
+pub live cuts = if @has_coupled_on and plan.job is some(job) {
+  job.last.yard.cuts
 } else {
   @under_way?.scene.yard.cuts else document.yard.cuts
 }

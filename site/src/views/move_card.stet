@@ -3,15 +3,15 @@ import icons { Icon }
 import /site/src/model/cut { Vehicle }
 import /site/src/model/yard { Yard }
 import /site/src/routing/card { Card, Setting, Step }
+import /site/src/routing/job { Job }
 import /site/src/routing/job_card { Coupling, JobCard, Part }
-import /site/src/routing/shunt { Shunt }
 import /site/src/routing/timeline { Leg }
 import /site/src/state/playback
 
-pub view MoveCard(shunt: Shunt) {
-  yard = shunt.first.yard
-  written = JobCard(shunt)
-  legs = timeline.legs_of(shunt)
+pub view MoveCard(job: Job) {
+  yard = job.first.yard
+  written = JobCard(job)
+  legs = timeline.legs_of(job)
 
   <article class="move-card" aria-label="Move card">
     <header>
@@ -21,9 +21,9 @@ pub view MoveCard(shunt: Shunt) {
       <small>"Move card · {yard.name}"</small>
       <h2>{written.title}</h2>
       <p class="summary" role="status">
-        "From {yard.tracks[shunt.first.cut().track].name} · "
-        <b>{shunt.reversal_count().with_noun("reversal", "reversals")}</b>
-        " · {shunt.distance().with_commas()} m"
+        "From {yard.tracks[job.first.cut().track].name} · "
+        <b>{job.reversal_count().with_noun("reversal", "reversals")}</b>
+        " · {job.distance().with_commas()} m"
       </p>
     </header>
     if written.last_route() is some(last) { <Arrival written={last}/> }

@@ -20,12 +20,12 @@ pub view Planner() {
 }
 
 view Answer() {
-  match plan.outcome {
+  match plan.verdict {
     none if plan.is_done => <p class="alert success" role="status">"That job is done."</p>
     none if plan.errand is none => <p class="empty">"This yard has no wagons to fetch."</p>
     none => <p class="empty">"This yard has no quay. Choose any track as the destination."</p>
-    some(:found(shunt)) => {
-      <MoveCard shunt={shunt}/>
+    some(:found(job)) => {
+      <MoveCard job={job}/>
       <button class="done" on.click={plan.carry_out()}>
         if plan.kind == :deliver {
           "Mark as done, and leave the wagons there"

@@ -36,7 +36,7 @@ pub view Schematic() {
       if editor.mode == :editing { <Grid/> }
       <Quays/>
       <RouteLine legs={plan.legs}/>
-      if plan.outcome is some(:no_route(_)) and plan.destination is some(track) {
+      if plan.verdict is some(:no_route(_)) and plan.destination is some(track) {
         <OutOfReach track={track}/>
       }
       <Glows/>
@@ -87,9 +87,9 @@ view Cartouche() {
         "Click a train, the wagons to fetch, and then where they should go."
       } else if editor.mode == :planning {
         "Click a train, then where it should go. Drag parked wagons, and the route follows."
-      } else if plan.shunt is some(shunt) {
-        "{job_card.title(shunt)}: "
-        {shunt.reversal_count().with_noun("reversal", "reversals")}
+      } else if plan.job is some(job) {
+        "{job_card.title(job)}: "
+        {job.reversal_count().with_noun("reversal", "reversals")}
       } else {
         "No route at the moment"
       }

@@ -1,9 +1,9 @@
-// A shunt is a whole job, or as much of one as has been planned: its stages, end to end.
+// A whole job, or as much of one as has been planned: its stages, end to end.
 import ./scene { Scene }
 import ./stage { Stage }
 import ./stage_rules
 
-pub type Shunt {
+pub type Job {
   pub readonly first: Frozen<Scene>,
   pub readonly stages: List<Frozen<Stage>>,
   pub readonly last: Frozen<Scene>,
@@ -16,22 +16,22 @@ pub type Shunt {
   // However many stages there are, no vehicle is lost or doubled.
   claim stage_rules.keeps_every_vehicle(@first, @last)
 
-pub fn Shunt.new(scene: Frozen<Scene>) -> Shunt { Shunt { first: scene, stages: [], last: scene } }
+pub fn Job.new(scene: Frozen<Scene>) -> Job { Job { first: scene, stages: [], last: scene } }
 
-pub fn Shunt.then(self, take stage: Stage) -> Shunt {
+pub fn Job.then(self, take stage: Stage) -> Job {
   proved require identical(stage.before, @last)
 
-  Shunt { first: @first, last: stage.after, stages: @stages + [Frozen.of(stage)] }
+  Job { first: @first, last: stage.after, stages: @stages + [Frozen.of(stage)] }
 }
 
 // Setting off after coupling or uncoupling begins a new route, so it isn't a reversal.
-pub fn Shunt.reversal_count(self) -> Int {
+pub fn Job.reversal_count(self) -> Int {
   @stages.sum(stage => stage.route()?.reversal_count() else 0)
 }
 
-pub fn Shunt.distance(self) -> Int { @stages.sum(stage => stage.route()?.distance() else 0) }
+pub fn Job.distance(self) -> Int { @stages.sum(stage => stage.route()?.distance() else 0) }
 
 // Whether the stage that has this index couples to a cut only to leave wagons with it.
-pub fn Shunt.couples_on_at(self, index: Size) -> Bool {
+pub fn Job.couples_on_at(self, index: Size) -> Bool {
   @stages.get(index + 1)?.action is some(:leave_joined(_))
 }
