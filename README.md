@@ -185,7 +185,7 @@ Of every **job** ([stage_rules.stet](site/src/routing/stage_rules.stet),
   and the clearance behind it. That cut gains the wagons, and keeps its name and the way that it
   faces. No vehicle but the train's own has moved, and no new cut is left.
 
-Of the **wagons' order** ([coupling.stet](site/src/routing/coupling.stet)):
+Of the **wagons' order** ([consist.stet](site/src/routing/consist.stet)):
 
 - Each vehicle touches the next whichever end leads, and a reversal moves none of them within the
   train.

@@ -4,7 +4,7 @@ import /site/src/model/track { PointId, TrackId }
 import /site/src/model/vector { Vector }
 import /site/src/model/wiring
 import /site/src/model/yard { Yard }
-import /site/src/routing/coupling
+import /site/src/routing/consist
 import /site/src/routing/move { End, Run }
 import /site/src/routing/timeline { Ending, Leg }
 import ./curve { Curve, Pose }
@@ -40,7 +40,7 @@ pub fn cars_on(
   lead: End,
 ) -> List<Car> {
   List.filled_by(vehicles.size, index => {
-    place = coupling.place_of(vehicles, index, lead)
+    place = consist.span_of(vehicles, index, lead)
     line = layout.trace(path, tail + F64(place.near), tail + F64(place.far))
     chord = line[line.size - 1].minus(line[0])
     heading = chord.unit().times(if lead == :front { 1.0 } else { -1.0 })

@@ -196,8 +196,8 @@ type FormEdit =
   | name_track(Place, Number)
   | name_switch(Place, Number)
   | make_toe(Place)
-  | couple(Number, Kind)
-  | uncouple(Number, Number)
+  | add_vehicle(Number, Kind)
+  | remove_vehicle(Number, Number)
 
 // It does only what the forms offer.
 fn filled_in(take yard: Yard, step: FormEdit) -> Yard {
@@ -212,11 +212,11 @@ fn filled_in(take yard: Yard, step: FormEdit) -> Yard {
       track = place.hit(yard).track
       wiring.set_toe(edit yard, yard.tracks[track].to, track)
     }
-    :couple(id, kind) => if yard.cuts.get(CutId(id)) is some(cut)
+    :add_vehicle(id, kind) => if yard.cuts.get(CutId(id)) is some(cut)
         and not (kind == :locomotive and cut.is_train()) {
-      parking.couple(edit yard, CutId(id), kind)
+      parking.add_vehicle(edit yard, CutId(id), kind)
     }
-    :uncouple(id, number) => parking.uncouple(edit yard, CutId(id), u32(number))
+    :remove_vehicle(id, number) => parking.remove_vehicle(edit yard, CutId(id), u32(number))
   }
 
   yard

@@ -1,5 +1,5 @@
 // The edits that a foreman makes to the vehicles.
-import ./cut { Cut, CutId, Kind, Offset, Vehicle, VehicleLength, max_vehicles }
+import ./cut { Cut, CutId, Kind, Vehicle, VehicleLength, max_vehicles }
 import ./track { Name, TrackId }
 import ./wiring
 import ./yard { Refusal, Yard }
@@ -24,8 +24,8 @@ pub fn unused_name(yard: Yard, kind: Kind) -> Name {
   wiring.first_unused(prefix, yard.cuts.map((_, cut) => cut.name))
 }
 
-// A locomotive is coupled to the front of a cut, and a wagon to its rear.
-pub fn couple(edit yard: Yard, id: CutId, kind: Kind) {
+// A locomotive is added at the front of a cut, and a wagon at its rear.
+pub fn add_vehicle(edit yard: Yard, id: CutId, kind: Kind) {
   claim passes_none(old yard, yard, id)
 
   var cut = copy yard.cuts.get(id) else fail Refusal.missing
@@ -41,7 +41,7 @@ pub fn couple(edit yard: Yard, id: CutId, kind: Kind) {
 }
 
 // The vehicles ahead of the one that goes stay put. If there are none, those behind it do.
-pub fn uncouple(edit yard: Yard, id: CutId, number: u32) {
+pub fn remove_vehicle(edit yard: Yard, id: CutId, number: u32) {
   claim passes_none(old yard, yard, id)
   claim if succeeds and (old yard).cuts.get(id) is some(was) and yard.cuts.get(id) is some(now) {
     if was.vehicles[0].number == number {

@@ -16,21 +16,21 @@ test "a wagon goes in the nearest gap, and is refused if there's none" {
   expect park(edit yard, :tank, siding, 30) fails Refusal.does_not_fit
 }
 
-test "coupling adds to the right end, and leaves the other vehicles where they were" {
+test "a vehicle is added at the right end, and leaves the others where they were" {
   var yard = small_yard()
   id = park(edit yard, :van, siding, 37)
   expect yard.cuts[id].offset == 30
-  couple(edit yard, id, :locomotive)
-  couple(edit yard, id, :flat)
+  add_vehicle(edit yard, id, :locomotive)
+  add_vehicle(edit yard, id, :flat)
   expect (yard.cuts[id].offset, yard.cuts[id].end_offset()) == (10, 56)
   expect yard.cuts[id].vehicles.map(it => it.title()) == ["Locomotive 2", "Van 1", "Flat 3"]
-  expect couple(edit yard, id, :hopper) fails Refusal.does_not_fit
+  expect add_vehicle(edit yard, id, :hopper) fails Refusal.does_not_fit
 }
 
 test "a cut goes when its last vehicle does" {
   var yard = small_yard()
   id = park(edit yard, :van, siding, 30)
-  uncouple(edit yard, id, 1)
+  remove_vehicle(edit yard, id, 1)
   expect yard.cuts.is_empty()
 }
 
@@ -39,9 +39,9 @@ test "taking a vehicle off either end leaves the others where they were" {
   (number, span) = each((3, (30, 56)), (2, (10, 44)))
   var yard = small_yard()
   id = park(edit yard, :van, siding, 37)
-  couple(edit yard, id, :locomotive)
-  couple(edit yard, id, :flat)
-  uncouple(edit yard, id, u32(number))
+  add_vehicle(edit yard, id, :locomotive)
+  add_vehicle(edit yard, id, :flat)
+  remove_vehicle(edit yard, id, u32(number))
   expect (yard.cuts[id].offset, yard.cuts[id].end_offset()) == span
 }
 
@@ -50,7 +50,7 @@ test "a cut that outgrows its place isn't lifted over its neighbor" {
   var yard = small_yard()
   id = park(edit yard, :van, siding, 7)
   _ = park(edit yard, :tank, siding, 22)
-  expect couple(edit yard, id, :van) fails Refusal.does_not_fit
+  expect add_vehicle(edit yard, id, :van) fails Refusal.does_not_fit
   expect resize(edit yard, id, 1, 17) fails Refusal.does_not_fit
   resize(edit yard, id, 1, 16)
   expect yard.cuts[id].offset == 0

@@ -25,7 +25,7 @@ pub fn Sketch.cut(
   faces_forward: Bool = true,
 ) {
   id = parking.park(edit @yard, kinds[0], track_named(@yard, track), offset)
-  for kind in kinds[1..] { parking.couple(edit @yard, id, kind) }
+  for kind in kinds[1..] { parking.add_vehicle(edit @yard, id, kind) }
   @yard.put_cut(id, Cut { ..@yard.cuts[id], name, offset, faces_forward })
 }
 

@@ -4,7 +4,7 @@ import /site/src/model/cut { Vehicle }
 import /site/src/model/track { PointId, TrackId }
 import /site/src/model/yard { Yard }
 import ./card_rules
-import ./coupling
+import ./consist
 import ./move { End, Move, Run, length_of }
 import ./rules
 import ./scene { Scene }
@@ -34,7 +34,7 @@ pub fn Card.new(route: Route, couples_on: Bool = false) -> Card {
   (train, lead) = (route.scene.train, route.arriving_end())
   Card {
     arrival: arrival(train, lead),
-    order: coupling.passing_order(train.vehicles, lead),
+    order: consist.passing_order(train.vehicles, lead),
     steps: route.moves.map(move => step_for(route.scene, move, couples_on)),
     warning: warning(route),
   }

@@ -52,7 +52,7 @@ pub view CutForm(id: CutId) {
       <button
         class="small"
         aria-label="Add a {kind.name}"
-        on.click={document.change(yard => parking.couple(edit yard, id, kind))}
+        on.click={document.change(yard => parking.add_vehicle(edit yard, id, kind))}
       >
         <Icon name={icons.plus}/>{kind.label}
       </button>
@@ -93,7 +93,7 @@ view VehicleRow(id: CutId, vehicle: Vehicle) {
     <button
       class="ghost icon"
       aria-label="Remove {vehicle.title()}"
-      on.click={document.change(yard => parking.uncouple(edit yard, id, vehicle.number))}
+      on.click={document.change(yard => parking.remove_vehicle(edit yard, id, vehicle.number))}
     >
       <Icon name={icons.x}/>
     </button>

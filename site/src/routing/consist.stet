@@ -1,11 +1,11 @@
-// Where each vehicle is while its train moves.
+// A consist is a train's vehicles in their order. This says where each is while the train moves.
 import /site/src/model/cut { Vehicle }
 import ./move { End, Span }
 
 fn total_length(vehicles: [Vehicle]) -> Int { vehicles.sum(vehicle => Int(vehicle.length)) }
 
-// The place of the vehicle that has this index, in meters ahead of the train's tail.
-pub fn place_of(vehicles: [Vehicle], index: Size, lead: End) -> Span {
+// Where the vehicle that has this index is, in meters ahead of the train's tail.
+pub fn span_of(vehicles: [Vehicle], index: Size, lead: End) -> Span {
   require index < vehicles.size
 
   behind = if lead == :front { vehicles[index + 1..] } else { vehicles[..index] }
@@ -24,11 +24,11 @@ pub fn passing_order(vehicles: [Vehicle], lead: End) -> List<Vehicle> {
 }
 
 // Whichever end leads, each vehicle touches the one that it's coupled to, on the same side.
-pub proof fn stay_coupled(vehicles: [Vehicle], index: Size, lead: End) {
+pub proof fn each_touches_the_next(vehicles: [Vehicle], index: Size, lead: End) {
   require index + 1 < vehicles.size
 
-  spec first = place_of(vehicles, index, lead)
-  spec second = place_of(vehicles, index + 1, lead)
+  spec first = span_of(vehicles, index, lead)
+  spec second = span_of(vehicles, index + 1, lead)
   claim if lead == :front { second.far == first.near } else { first.far == second.near }
 
   add_up(vehicles, index)
@@ -36,11 +36,11 @@ pub proof fn stay_coupled(vehicles: [Vehicle], index: Size, lead: End) {
 }
 
 // When a train reverses, each vehicle is as far from the new tail as it was from the old head.
-pub proof fn stay_put(vehicles: [Vehicle], index: Size, lead: End) {
+pub proof fn reversing_moves_none(vehicles: [Vehicle], index: Size, lead: End) {
   require index < vehicles.size
 
-  spec stopped = place_of(vehicles, index, lead)
-  claim place_of(vehicles, index, lead.other()).near == total_length(vehicles) - stopped.far
+  spec stopped = span_of(vehicles, index, lead)
+  claim span_of(vehicles, index, lead.other()).near == total_length(vehicles) - stopped.far
 
   add_up(vehicles, index)
 }
