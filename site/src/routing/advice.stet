@@ -43,7 +43,7 @@ type Trials { budget: Int }
 fn Trials.works(edit self, scene: Scene, errand: Errand, goal: Goal) -> Bool {
   // Looking for a run-round is slow, and hardly ever helps a train that can't get there at all.
   if errand is :deliver(_) and not @can_get_there(scene, goal) { return false }
-  if errand is :couple_on(_) and not @can_push_up(scene, goal) { return false }
+  if errand is :couple_on(_) and not @could_couple_on(scene, goal) { return false }
   dispatch.plan_within(scene, errand, goal, edit @budget) is :found(_)
 }
 
@@ -52,11 +52,11 @@ fn Trials.can_get_there(edit self, scene: Scene, goal: Goal) -> Bool {
 }
 
 // Whether the train could couple on as it stands, or if it faced the other way.
-fn Trials.can_push_up(edit self, scene: Scene, goal: Goal) -> Bool {
+fn Trials.could_couple_on(edit self, scene: Scene, goal: Goal) -> Bool {
   other_way = Cut { ..scene.cut(), faces_forward: not scene.cut().faces_forward }
   starts =
     [scene, with_cut(scene, scene.train_id, other_way)].map(it => Start { scene: Frozen.of(it) })
-  found = search.best_from(starts, Goal { track: goal.track }, :push_up, edit @budget) catch _ {
+  found = search.best_from(starts, Goal { track: goal.track }, :couple_on, edit @budget) catch _ {
     return false
   }
 
@@ -121,7 +121,7 @@ fn Trials.cause_of_coupling_on(
   goal: Goal,
   hitch: Hitch,
 ) -> Text {
-  if @can_push_up(scene, goal) {
+  if @could_couple_on(scene, goal) {
     only = "The train can reach the wagons that are there, but only with its locomotive first."
     return "{only} {why_no_run_round(scene, wagons, hitch)}"
   }

@@ -103,7 +103,7 @@ spec fn names_the_coupling(stage: Stage, written: Coupling) -> Bool {
 
 // If wagons are left joined to a cut, the card gives that cut as it then stands, from the far end.
 spec fn names_the_joined_cut(stage: Stage, written: Coupling) -> Bool {
-  :leave_joined(id) = stage.action else return written.joined is none
+  :leave_coupled_on(id) = stage.action else return written.joined is none
   written.joined is some(joined)
     and stage.after.yard.cuts.get(id) is some(cut)
     and joined.name == cut.name
@@ -117,7 +117,7 @@ pub spec fn gives(stage: Stage, part: Part) -> Bool {
       and written.steps.size == route.moves.size
       and (every i, move in route.moves { describes(route.scene, move, written.steps[i]) })
       and announces(route.scene.train.vehicles, route.arriving_end(), written)
-    :uncouple(_) | :leave_joined(_) => part.route is none
+    :uncouple(_) | :leave_coupled_on(_) => part.route is none
   })
     and if stage.action is :park(_) {
       part.coupling is none

@@ -144,9 +144,9 @@ fn run_rounds(yard: Yard) -> Costs {
   best
 }
 
-// The cost of each way to push the train up to wagons, so that it's on their track with the
+// The cost of each way to couple on to wagons, with the train on their track and the
 // clearance behind it.
-fn joinings(yard: Yard, from: Standing) -> List<(TrackId, Cost)> {
+fn couplings_on(yard: Yard, from: Standing) -> List<(TrackId, Cost)> {
   var found = List<(TrackId, Cost)>()
   for id, cut in yard.cuts {
     if id == train or cut.vehicles.any(vehicle => vehicle.kind == :locomotive) { continue }
@@ -213,13 +213,13 @@ fn compare_deliveries(seed: Int, yard: Yard) -> Int {
 
 // Asks for every number of wagons and every track that has something to couple on to. It counts the
 // jobs without a run-round, and those with one.
-fn compare_joinings(seed: Int, yard: Yard) -> (Int, Int) {
+fn compare_couplings_on(seed: Int, yard: Yard) -> (Int, Int) {
   all = yard.cuts[train].vehicles.size - 1
   if all == 0 { return (0, 0) }
 
-  direct = joinings(yard, parked(yard))
+  direct = couplings_on(yard, parked(yard))
   turned = turned_trains(yard)
-    .flat_map(((standing, track)) => joinings(yard, standing).filter(it => it.0 != track))
+    .flat_map(((standing, track)) => couplings_on(yard, standing).filter(it => it.0 != track))
   var counts = (0, 0)
   for track in Set.of(yard.cuts.map((_, cut) => cut.track)) {
     if track == yard.cuts[train].track { continue }
@@ -261,7 +261,7 @@ test "so is a Deliver that couples on" {
   var direct = 0, turned = 0
   for seed in 0..6000 {
     for yard in [stocked_yard(seed), passing_yard(seed)] {
-      counts = compare_joinings(seed, yard)
+      counts = compare_couplings_on(seed, yard)
       direct += counts.0
       turned += counts.1
     }

@@ -14,13 +14,13 @@ import ./trip { Route }
 pub type Errand = move | deliver(wagons: Int) | couple_on(wagons: Int) | fetch(CutId)
 
 // Why an errand isn't one that can be asked for.
-pub table Objection | reason: Str {
-  no_wagons         | "This train has no wagons to deliver."
-  not_wagons        | "Only wagons that have no locomotive can be fetched."
-  same_track        | "Those wagons are on that track already. Choose another destination."
-  too_many          | "That would make a train of more than 40 vehicles, and no more than 40 can be coupled together."
-  locomotive_first  | "Wagons can't be coupled on if the locomotive arrives first, since it would be in between."
-  nothing_to_join   | "The train is there already, or there's nothing to couple on to."
+pub table Objection    | reason: Str {
+  no_wagons            | "This train has no wagons to deliver."
+  not_wagons           | "Only wagons that have no locomotive can be fetched."
+  same_track           | "Those wagons are on that track already. Choose another destination."
+  too_many             | "That would make a train of more than 40 vehicles, and no more than 40 can be coupled together."
+  locomotive_first     | "Wagons can't be coupled on if the locomotive arrives first, since it would be in between."
+  nothing_to_couple_to | "The train is there already, or there's nothing to couple on to."
 }
 
 // The part of a job that can't be done: coming up to wagons, or going on to the destination.
@@ -105,13 +105,13 @@ fn couple_on(start: Job, wagons: Int, wanted: Goal, edit budget: Int) -> Verdict
   }
 
   if not 0 < wagons < start.last.train.vehicles.size { return :refused(:no_wagons) }
-  if not can_couple_on(start.last, wanted.track) { return :refused(:nothing_to_join) }
+  if not can_couple_on(start.last, wanted.track) { return :refused(:nothing_to_couple_to) }
   if wanted.lead == :front { return :refused(:locomotive_first) }
 
-  verdict = bring(start, wagons, Goal { ..wanted, lead: :rear }, :push_up, edit budget)
+  verdict = bring(start, wagons, Goal { ..wanted, lead: :rear }, :couple_on, edit budget)
   :found(there) = verdict else return verdict
-  parting = Stage.leave_joined(there.stages[there.stages.size - 1], wagons)
-  :found(there.then(parting else panic("a train that has pushed up is on one track")))
+  parting = Stage.leave_coupled_on(there.stages[there.stages.size - 1], wagons)
+  :found(there.then(parting else panic("a train that couples on is on one track")))
 }
 
 // Takes a train that has wagons to leave onto its destination, with a run-round if it has to.
@@ -213,9 +213,9 @@ fn go_on(jobs: [Job], goal: Goal, finish: Finish, edit budget: Int) -> Job? {
   })
 
   (origin, route) = try search.best_from(starts, goal, finish, edit budget)
-  if finish != :push_up { return jobs[origin].then(Stage.park(route)) }
+  if finish != :couple_on { return jobs[origin].then(Stage.park(route)) }
   jobs[origin].then(
-    Stage.couple(route) else panic("a train only pushes up to what it can couple to")
+    Stage.couple(route) else panic("a route to couple on ends at a cut that it may couple to")
   )
 }
 

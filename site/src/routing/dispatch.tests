@@ -210,23 +210,23 @@ test "the Grain train's locomotive runs round, to couple its wagons on to the Sp
   expect ask(yard, "Grain train", :couple_on(3), "East neck") is :no_route(_)
 }
 
-test "coupling on is refused behind the locomotive, with no wagons, and with nothing to join" {
+test "coupling on is refused behind the locomotive, with no wagons, and with nothing to couple to" {
   yard = Example.harbor.yard()
   expect ask(yard, "Grain train", :couple_on(4), "East neck", lead: :front)
     is :refused(:locomotive_first)
   expect ask(yard, "Grain train", :couple_on(0), "East neck") is :refused(:no_wagons)
-  expect ask(yard, "Grain train", :couple_on(4), "Grain quay") is :refused(:nothing_to_join)
-  expect ask(yard, "Harbor pilot", :couple_on(2), "Siding 1") is :refused(:nothing_to_join)
+  expect ask(yard, "Grain train", :couple_on(4), "Grain quay") is :refused(:nothing_to_couple_to)
+  expect ask(yard, "Harbor pilot", :couple_on(2), "Siding 1") is :refused(:nothing_to_couple_to)
 }
 
 test "wagons aren't coupled on to another train, or so that 41 vehicles are ever coupled" {
-  (first, count, joins) =
+  (first, count, couples_on) =
     each((Kind.van, 37, true), (Kind.van, 38, false), (Kind.locomotive, 2, false))
   var sketch = one_switch(100)
   set_length(edit sketch.yard, "Quay", 900)
   kinds = [first] + List.filled(count - 1, Kind.van)
   sketch.cut("Vans", kinds, "Quay", 0, faces_forward: each(false, true))
-  expect (ask(sketch.yard, "Train", :couple_on(1), "Quay") is :found(_)) == joins
+  expect (ask(sketch.yard, "Train", :couple_on(1), "Quay") is :found(_)) == couples_on
 }
 
 test "a tangle of 50 tracks is searched in full to couple on, too" {

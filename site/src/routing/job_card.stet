@@ -7,10 +7,10 @@ import ./job { Job }
 import ./stage { Stage }
 
 // A cut that wagons have been coupled on to. Its order is from the far end, as is that of arrival.
-pub data Joined { name: Name, order: List<Vehicle> }
+pub data JoinedCut { name: Name, order: List<Vehicle> }
 
 // `order` has the train as it is afterwards, from its locomotive.
-pub data Coupling { action: Text, place: Text, order: List<Vehicle>, joined: Joined? = none }
+pub data Coupling { action: Text, place: Text, order: List<Vehicle>, joined: JoinedCut? = none }
 
 // The crew drives the route, if there is one, and then couples or uncouples.
 pub data Part { route: Card?, coupling: Coupling? }
@@ -58,9 +58,9 @@ fn part_for(stage: Stage, couples_on: Bool) -> Part {
     :park(route) => Part { route: Card(route), coupling: none }
     :couple(route) => Part { route: Card(route, couples_on: couples_on), coupling: couple(stage) }
     :uncouple(id) => Part { route: none, coupling: uncouple(stage, stage.after.yard.cuts[id]) }
-    :leave_joined(id) => Part {
+    :leave_coupled_on(id) => Part {
       route: none,
-      coupling: leave_joined(stage, stage.after.yard.cuts[id]),
+      coupling: leave_coupled_on(stage, stage.after.yard.cuts[id]),
     }
   }
 }
@@ -88,12 +88,12 @@ fn uncouple(stage: Stage, left: Cut) -> Coupling {
   }
 }
 
-fn leave_joined(stage: Stage, cut: Cut) -> Coupling {
+fn leave_coupled_on(stage: Stage, cut: Cut) -> Coupling {
   order = stage.before.train.vehicles[stage.after.train.vehicles.size..].reversed()
   track = stage.after.yard.tracks[cut.track].name
   Coupling {
     ..uncouple(stage, cut),
     place: "Leave the {order.size} wagons coupled together on {track}, as {cut.name}.",
-    joined: Joined { name: cut.name, order },
+    joined: JoinedCut { name: cut.name, order },
   }
 }

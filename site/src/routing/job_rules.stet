@@ -9,9 +9,9 @@ import ./search { Finish, Goal }
 import ./stage { Stage }
 
 // The stage brings the train onto its destination, with the right end first. It couples there if it
-// was to push up, and otherwise parks.
+// was to couple on, and otherwise parks.
 pub spec fn arrives(stage: Stage, goal: Goal, finish: Finish) -> Bool {
-  if finish == :push_up {
+  if finish == :couple_on {
     stage.action is :couple(route) and search.finishes(route, goal, finish)
   } else {
     stage.action is :park(route) and search.finishes(route, goal, finish)
@@ -43,7 +43,7 @@ pub spec fn has_same_cuts(before: Scene, after: Scene, but: CutId?) -> Bool {
 }
 
 // This cut keeps its name and its place, and has gained this many wagons. No new cut is left.
-pub spec fn joins(before: Scene, after: Scene, id: CutId, wagons: Int) -> Bool {
+pub spec fn couples_on(before: Scene, after: Scene, id: CutId, wagons: Int) -> Bool {
   id != before.train_id
     and before.yard.cuts.get(id) is some(was)
     and after.yard.cuts.get(id) is some(now)
@@ -63,9 +63,9 @@ pub spec fn serves(job: Job, errand: Errand, goal: Goal) -> Bool {
       and (count == 1
         or arrives(job.stages[count - 2], Goal { ..goal, lead: goal.lead else :rear }, :draw_up))
     :couple_on(wagons) => count >= 2
-      and arrives(job.stages[count - 2], Goal { ..goal, lead: goal.lead else :rear }, :push_up)
-      and last.action is :leave_joined(id)
+      and arrives(job.stages[count - 2], Goal { ..goal, lead: goal.lead else :rear }, :couple_on)
+      and last.action is :leave_coupled_on(id)
       and couples_to(job.stages[count - 2], id)
-      and joins(job.first, job.last, id, wagons)
+      and couples_on(job.first, job.last, id, wagons)
   }
 }

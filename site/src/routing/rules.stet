@@ -141,7 +141,7 @@ pub spec fn goes_all_the_way(scene: Scene, move: Move) -> Bool {
 }
 
 // The train stops against a cut on this track, with its tail at least the clearance along it.
-pub spec fn is_pushed_up(scene: Scene, move: Move, track: TrackId) -> Bool {
+pub spec fn stops_to_couple_on(scene: Scene, move: Move, track: TrackId) -> Bool {
   move.couples_to is not none
     and move.berth() is [run]
     and run.track == track

@@ -14,7 +14,7 @@ pub data Goal { track: TrackId, lead: End? = none }
 
 // On its destination, a train stops as soon as it's clear, or goes on as far as it may, or goes on
 // until it touches the first cut.
-pub type Finish = stop | draw_up | push_up
+pub type Finish = stop | draw_up | couple_on
 
 pub type Outcome = found(Route) | already_there | no_route | gave_up
 
@@ -177,7 +177,7 @@ fn finished(trip: Trip, track: TrackId, finish: Finish) -> Route? {
   match finish {
     :stop => trip.arrive(track)
     :draw_up => trip.draw_up(track)
-    :push_up => trip.push_up(track)
+    :couple_on => trip.couple_on(track)
   }
 }
 
@@ -185,7 +185,7 @@ pub spec fn finishes(route: Route, goal: Goal, finish: Finish) -> Bool {
   match finish {
     :stop => meets(route, goal)
     :draw_up => meets(route, goal) and rules.goes_all_the_way(route.scene, route.last_move())
-    :push_up => rules.is_pushed_up(route.scene, route.last_move(), goal.track)
+    :couple_on => rules.stops_to_couple_on(route.scene, route.last_move(), goal.track)
       and (goal.lead is none or goal.lead == route.arriving_end())
   }
 }

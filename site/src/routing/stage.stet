@@ -10,8 +10,9 @@ import ./stage_rules
 import ./train { Train }
 import ./trip { Route }
 
-// To `leave_joined` is to uncouple just after a coupling, and leave that cut longer than it was.
-pub type Action = park(Route) | couple(Route) | uncouple(wagons: CutId) | leave_joined(CutId)
+// To `leave_coupled_on` is to uncouple just after a coupling, and leave that cut longer than it
+// was.
+pub type Action = park(Route) | couple(Route) | uncouple(wagons: CutId) | leave_coupled_on(CutId)
 
 pub type Stage {
   pub readonly before: Frozen<Scene>,
@@ -106,12 +107,12 @@ fn parted(scene: Scene, front: Cut, id: CutId, rear: Cut) -> Scene {
 
 // Parks a train that has just coupled to a cut and is wholly on its track. That cut stays where it
 // was, and gains this many of the train's own wagons.
-pub fn Stage.leave_joined(coupling: Stage, wagons: Int) -> Stage? {
+pub fn Stage.leave_coupled_on(coupling: Stage, wagons: Int) -> Stage? {
   claim if result is some(stage) {
     identical(stage.before, coupling.after)
-      and stage.action is :leave_joined(id)
+      and stage.action is :leave_coupled_on(id)
       and job_rules.couples_to(coupling, id)
-      and job_rules.joins(coupling.before, stage.after, id, wagons)
+      and job_rules.couples_on(coupling.before, stage.after, id, wagons)
       and stage.after.cut().track == coupling.before.yard.cuts[id].track
   }
 
@@ -145,7 +146,7 @@ pub fn Stage.leave_joined(coupling: Stage, wagons: Int) -> Stage? {
       == train.vehicles.count(it => it == vehicle)
   }
 
-  Stage { before: scene, action: :leave_joined(id), after }
+  Stage { before: scene, action: :leave_coupled_on(id), after }
 }
 
 proof fn grows_at_near_end(run: Run, was: Cut, now: Cut, added: [Vehicle]) {
@@ -158,6 +159,6 @@ proof fn grows_at_near_end(run: Run, was: Cut, now: Cut, added: [Vehicle]) {
 pub fn Stage.route(self) -> read Route? {
   match @action {
     :park(route) | :couple(route) => route
-    :uncouple(_) | :leave_joined(_) => none
+    :uncouple(_) | :leave_coupled_on(_) => none
   }
 }

@@ -67,17 +67,17 @@ test "the locomotive is never left as a wagon" {
 }
 
 // The train comes out of the siding wagons first, and up to whatever is first on the neck.
-fn pushed_up(sketch: Sketch) -> Route? {
+fn route_to_couple_on(sketch: Sketch) -> Route? {
   neck = track_named(sketch.yard, "Neck")
-  Trip.set_off(Frozen.of(scene_in(sketch)), :rear)?.enter(neck)?.push_up(neck)
+  Trip.set_off(Frozen.of(scene_in(sketch)), :rear)?.enter(neck)?.couple_on(neck)
 }
 
-test "to push up to a cut, a train needs its length and one clearance on that track" {
+test "to couple on to a cut, a train needs its length and one clearance on that track" {
   (offset, fits) = each((37, true), (36, false))
   var sketch = with_train([:locomotive, :flat], false)
   sketch.cut("Far", [:van], "Neck", 300)
   sketch.cut("Vans", [:van], "Neck", offset)
-  expect pushed_up(sketch)?.last_move().couples_to
+  expect route_to_couple_on(sketch)?.last_move().couples_to
     == if fits { some(cut_named(sketch.yard, "Vans")) } else { none }
 }
 
@@ -85,11 +85,12 @@ test "wagons that are left coupled on join a cut that keeps its name, its place 
   (faces_forward, order) = each((false, [3, 4, 5]), (true, [4, 5, 3]))
   var sketch = with_train([:locomotive, :flat, :tank], false)
   sketch.cut("Vans", [:van, :van], "Neck", 60, faces_forward: faces_forward)
-  coupling = Stage.couple(pushed_up(sketch) else panic("it fits")) else panic("it should couple")
-  after = Stage.leave_joined(coupling, 1)?.after else panic("it should uncouple")
+  coupling =
+    Stage.couple(route_to_couple_on(sketch) else panic("it fits")) else panic("it should couple")
+  after = Stage.leave_coupled_on(coupling, 1)?.after else panic("it should uncouple")
   vans = after.yard.cuts[cut_named(sketch.yard, "Vans")]
   expect (vans.name, vans.faces_forward, numbers(vans.vehicles)) == ("Vans", faces_forward, order)
   expect (vans.offset, vans.end_offset()) == (47, 88) and after.yard.cuts.size == 2
   expect (numbers(after.cut().vehicles), after.cut().offset) == ([1, 2], 15)
-  expect Stage.leave_joined(coupling, 0) is none and Stage.leave_joined(coupling, 3) is none
+  expect Stage.leave_coupled_on(coupling, 0) is none and Stage.leave_coupled_on(coupling, 3) is none
 }

@@ -82,7 +82,7 @@ spec fn uncouples(before: Scene, id: CutId, after: Scene) -> Bool {
 
 // The same for a train that stands wagons first where it coupled. What it leaves may face either
 // way.
-spec fn leaves_joined(before: Scene, id: CutId, after: Scene) -> Bool {
+spec fn leaves_coupled_on(before: Scene, id: CutId, after: Scene) -> Bool {
   [run] = before.train.runs else return false
   front = after.cut()
   rear = after.yard.cuts.get(id) else return false
@@ -102,6 +102,6 @@ pub spec fn does_just(before: Frozen<Scene>, action: Action, after: Scene) -> Bo
     :park(route) => identical(route.scene, before) and parks(route, after)
     :couple(route) => identical(route.scene, before) and couples(route, after)
     :uncouple(id) => uncouples(before, id, after)
-    :leave_joined(id) => leaves_joined(before, id, after)
+    :leave_coupled_on(id) => leaves_coupled_on(before, id, after)
   }
 }

@@ -246,8 +246,10 @@ pub fn Trip.touch(self, id: CutId) -> Route? {
 
 // Ends the trip against the first cut on this track, if the train may couple to that, and is then
 // wholly on the track with the clearance behind it.
-pub fn Trip.push_up(self, destination: TrackId) -> Route? {
-  claim if result is some(route) { rules.is_pushed_up(@scene, route.last_move(), destination) }
+pub fn Trip.couple_on(self, destination: TrackId) -> Route? {
+  claim if result is some(route) {
+    rules.stops_to_couple_on(@scene, route.last_move(), destination)
+  }
 
   if @head().track != destination { return none }
   id = try @scene.first_parked_id(@head())
