@@ -7,7 +7,7 @@ import ./trip { Route }
 
 // The train, as it stands once the route has been driven.
 pub fn parked_train(route: Route) -> Cut {
-  proved require route.last_move().couples_to is none
+  proved require route.last_move().couples_to() is none
 
   spec scene = route.scene
   spec last = route.moves[route.moves.size - 1]
@@ -36,7 +36,7 @@ pub fn parked_train(route: Route) -> Cut {
 
 // The last move sets off before it comes to the destination, so nothing there is behind the train.
 proof fn entry_is_free(route: Route) {
-  require route.last_move().couples_to is none
+  require route.last_move().couples_to() is none
 
   spec scene = route.scene
   spec last = route.moves[route.moves.size - 1]
@@ -65,7 +65,7 @@ spec fn is_out_of_the_way(yard: Yard, train_id: CutId, train: Cut) -> Bool {
 }
 
 pub fn carry_out(edit yard: Yard, route: Route) {
-  proved require route.last_move().couples_to is none
+  proved require route.last_move().couples_to() is none
 
   // The yard that the route was found in never refuses it.
   claim if identical(old yard, route.scene.yard) { succeeds }

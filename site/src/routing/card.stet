@@ -24,8 +24,7 @@ pub data Step { direction: Text, distance: Int, settings: List<Setting>, stop: T
 // `order` has the vehicles as they come onto the destination.
 pub data Card { arrival: Text, order: List<Vehicle>, steps: List<Step>, warning: Text? }
 
-// A train that `couples_on` stays where it has coupled, so it needs room there.
-pub fn Card.new(route: Route, couples_on: Bool = false) -> Card {
+pub fn Card.new(route: Route) -> Card {
   claim result.steps.size == route.moves.size
   claim every i, move in route.moves { card_rules.describes(route.scene, move, result.steps[i]) }
   claim route.moves.last() is some(last)
@@ -35,14 +34,14 @@ pub fn Card.new(route: Route, couples_on: Bool = false) -> Card {
   Card {
     arrival: arrival(train, lead),
     order: consist.passing_order(train.vehicles, lead),
-    steps: route.moves.map(move => step_for(route.scene, move, couples_on)),
+    steps: route.moves.map(move => step_for(route.scene, move)),
     warning: warning(route),
   }
 }
 
 fn warning(route: Route) -> Text? {
   scene = route.scene
-  if route.last_move().couples_to is not none { return none }
+  if route.last_move().couples_to() is not none { return none }
   if route.arriving_end() == :rear or scene.train.vehicles.size == 1 { return none }
 
   // A joint gives no way out, so this looks on as far as the next switch, or once round a ring.
@@ -73,7 +72,7 @@ fn arrival(train: Train, lead: End) -> Text {
   "The wagons arrive first, led by {train.vehicles[train.vehicles.size - 1].title()}"
 }
 
-fn step_for(scene: Scene, move: Move, couples_on: Bool) -> Step {
+fn step_for(scene: Scene, move: Move) -> Step {
   proved require rules.keeps_to_the_rails(scene, move.path)
   claim card_rules.describes(scene, move, result)
 
@@ -82,7 +81,7 @@ fn step_for(scene: Scene, move: Move, couples_on: Bool) -> Step {
     distance: move.distance(),
     settings: settings(scene, move),
     stop: describe_stop(scene, move),
-    room: if move.couples_to is none or couples_on { describe_room(scene, move) } else { none },
+    room: describe_room(scene, move),
   }
 }
 
@@ -141,7 +140,7 @@ fn describe_stop(scene: Scene, move: Move) -> Text {
   (under_train, _) = move.under(move.stop(), scene.train.length())
   tracks = listed(under_train.map(run => "{yard.tracks[run.track].name}"))
   last = move.path[move.path.size - 1]
-  if move.couples_to is some(id) {
+  if move.couples_to() is some(id) {
     return "Stop on {tracks}, touching {last.order_of(yard.cuts[id])[0].title()}."
   }
 
@@ -152,9 +151,16 @@ fn describe_stop(scene: Scene, move: Move) -> Text {
   "Stop on {tracks}, tail {yard.clearance} m past {landmark(yard, move.cleared_point())}."
 }
 
-fn describe_room(scene: Scene, move: Move) -> Text {
+// A train that couples on stays where it has coupled, so it needs room there. One that's to take
+// the cut away needs none.
+fn describe_room(scene: Scene, move: Move) -> Text? {
+  needed = match move.purpose {
+    :stop => scene.room_needed()
+    :couple(_) => return none
+    :couple_on(_) => scene.room_to_couple_on()
+  }
+
   berth = move.berth()
-  needed = if move.couples_to is none { scene.room_needed() } else { scene.room_to_couple_on() }
   limit = limit_of(scene, berth[berth.size - 1])
   "Needs {needed} m, and has {scene.room_in(berth)} m up to {limit}."
 }

@@ -30,8 +30,3 @@ pub fn Job.reversal_count(self) -> Int {
 }
 
 pub fn Job.distance(self) -> Int { @stages.sum(stage => stage.route()?.distance() else 0) }
-
-// Whether the stage that has this index couples to a cut only to leave wagons with it.
-pub fn Job.couples_on_at(self, index: Size) -> Bool {
-  @stages.get(index + 1)?.action is some(:leave_coupled_on(_))
-}

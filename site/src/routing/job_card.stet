@@ -25,7 +25,7 @@ pub fn JobCard.new(job: Job) -> JobCard {
   for at, stage in job.stages {
     invariant parts.size == at and every i in 0..at { card_rules.gives(job.stages[i], parts[i]) }
 
-    parts.push(part_for(stage, job.couples_on_at(at)))
+    parts.push(part_for(stage))
   }
 
   JobCard { title: title(job), parts }
@@ -44,19 +44,19 @@ pub fn title(job: Job) -> Text {
     return "{name}: deliver {left.with_noun("wagon", "wagons")} to {destination}"
   }
 
-  if job.stages.first()?.route()?.last_move().couples_to is some(id) {
+  if job.stages.first()?.route()?.last_move().couples_to() is some(id) {
     return "{name}: fetch {job.first.yard.cuts[id].name} to {destination}"
   }
 
   "{name} to {destination}"
 }
 
-fn part_for(stage: Stage, couples_on: Bool) -> Part {
+fn part_for(stage: Stage) -> Part {
   claim card_rules.gives(stage, result)
 
   match stage.action {
     :park(route) => Part { route: Card(route), coupling: none }
-    :couple(route) => Part { route: Card(route, couples_on: couples_on), coupling: couple(stage) }
+    :couple(route) => Part { route: Card(route), coupling: couple(stage) }
     :uncouple(id) => Part { route: none, coupling: uncouple(stage, stage.after.yard.cuts[id]) }
     :leave_coupled_on(id) => Part {
       route: none,

@@ -19,7 +19,7 @@ pub spec fn arrives(stage: Stage, goal: Goal, finish: Finish) -> Bool {
 }
 
 pub spec fn couples_to(stage: Stage, id: CutId) -> Bool {
-  stage.action is :couple(route) and route.last_move().couples_to == id
+  stage.action is :couple(route) and route.last_move().couples_to() == id
 }
 
 pub spec fn leaves(stage: Stage, wagons: Int) -> Bool {

@@ -68,14 +68,28 @@ pub fn End.other(self) -> End {
   if self == :front { :rear } else { :front }
 }
 
+// Why a move ends where it does: to stop clear of everything, to take a cut away, or to leave
+// wagons coupled on to one.
+pub type Purpose = stop | couple(CutId) | couple_on(CutId)
+
+pub fn Purpose.cut(self) -> CutId? {
+  match self {
+    :stop => none
+    :couple(id) | :couple_on(id) => id
+  }
+}
+
 pub data Move {
   path: List<Run>,  // This begins under the train's tail, and ends ahead of where its head stops.
   start: Int,       // The tail sets off this many meters along the path.
   lead: End,
   stand: Size,  // The stop is measured from the start of the run that has this index.
   past: Int,    // The tail stops this far past that. As a train couples, it may be short of it.
-  couples_to: CutId? = none,
+  purpose: Purpose = :stop,
 } where stand < path.size
+
+// The cut that the move ends against.
+pub fn Move.couples_to(self) -> CutId? { @purpose.cut() }
 
 // How far along its path a move leaves the train's tail.
 pub fn Move.stop(self) -> Int { length_of(@path[..@stand]) + @past }

@@ -107,7 +107,7 @@ pub spec fn is_no_nearer(
 pub spec fn reach(scene: Scene, move: Move) -> Int {
   move.stop()
     + scene.train.length()
-    + if move.couples_to is none { scene.yard.clearance } else { 0 }
+    + if move.couples_to() is none { scene.yard.clearance } else { 0 }
 }
 
 // The train goes forward, and its tail stops clear of the point behind it. The rails go on for the
@@ -142,7 +142,7 @@ pub spec fn goes_all_the_way(scene: Scene, move: Move) -> Bool {
 
 // The train stops against a cut on this track, with its tail at least the clearance along it.
 pub spec fn stops_to_couple_on(scene: Scene, move: Move, track: TrackId) -> Bool {
-  move.couples_to is not none
+  move.purpose is :couple_on(_)
     and move.berth() is [run]
     and run.track == track
     and move.past >= scene.yard.clearance
@@ -163,7 +163,7 @@ pub spec fn hits_nothing(scene: Scene, move: Move) -> Bool {
 
 pub spec fn is_safe(scene: Scene, move: Move) -> Bool {
   keeps_to_the_rails(scene, move.path)
-    and (if move.couples_to is some(id) {
+    and (if move.couples_to() is some(id) {
       stops_touching(scene, move, id)
     } else {
       stops_clear(scene, move)
@@ -189,7 +189,7 @@ pub spec fn sets_off(scene: Scene, path: [Run], start: Int, lead: End) -> Bool {
 // A path starts exactly where the last move stopped, on the toe side of a switch. It leaves that
 // switch by either branch, and the other end now leads.
 pub spec fn sets_back(scene: Scene, last: Move, path: [Run], start: Int, lead: End) -> Bool {
-  last.couples_to is none
+  last.couples_to() is none
     and last.stand > 0
     and scene.yard.is_switch(last.cleared_point())
     and scene.yard.points.get(last.cleared_point())?.toe == last.path[last.stand].track

@@ -202,7 +202,7 @@ pub spec fn answers(found: (Size, Route)?, starts: [Start], goal: Goal, finish: 
 pub fn ways_up_to(scene: Frozen<Scene>, cut: CutId, edit budget: Int) -> List<Route> {
   claim if succeeds {
     every route in result {
-      identical(route.scene, scene) and route.last_move().couples_to == cut
+      identical(route.scene, scene) and route.last_move().couples_to() == cut
     }
   }
 
@@ -220,7 +220,7 @@ pub fn ways_up_to(scene: Frozen<Scene>, cut: CutId, edit budget: Int) -> List<Ro
 pub fn ways_to_stop(scene: Frozen<Scene>, edit budget: Int) -> List<Route> {
   claim if succeeds {
     every route in result {
-      identical(route.scene, scene) and route.last_move().couples_to is none
+      identical(route.scene, scene) and route.last_move().couples_to() is none
     }
   }
 

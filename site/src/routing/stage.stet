@@ -23,7 +23,7 @@ pub type Stage {
   claim stage_rules.keeps_every_vehicle(@before, @after)
 
 pub fn Stage.park(take route: Route) -> Stage {
-  proved require route.last_move().couples_to is none
+  proved require route.last_move().couples_to() is none
   claim identical(result.before, route.scene)
     and result.action is :park(driven)
     and identical(driven, route)
@@ -40,7 +40,7 @@ pub fn Stage.park(take route: Route) -> Stage {
 // Couples to the cut that the route ends against.
 pub fn Stage.couple(take route: Route) -> Stage? {
   (scene, last) = (copy route.scene, copy route.last_move())
-  id = try last.couples_to
+  id = try last.couples_to()
   cut = scene.yard.cuts[id]
   if not scene.can_couple_to(cut) { return none }
 
@@ -117,7 +117,7 @@ pub fn Stage.leave_coupled_on(coupling: Stage, wagons: Int) -> Stage? {
   }
 
   :couple(route) = coupling.action else return none
-  id = try route.last_move().couples_to
+  id = try route.last_move().couples_to()
   (scene, standing) = (copy coupling.after, route.scene.yard.cuts[id])
   (train, kept) = (scene.train, route.scene.train.vehicles.size - wagons)
   [run] = train.runs else return none

@@ -77,7 +77,7 @@ test "to couple on to a cut, a train needs its length and one clearance on that 
   var sketch = with_train([:locomotive, :flat], false)
   sketch.cut("Far", [:van], "Neck", 300)
   sketch.cut("Vans", [:van], "Neck", offset)
-  expect route_to_couple_on(sketch)?.last_move().couples_to
+  expect route_to_couple_on(sketch)?.last_move().couples_to()
     == if fits { some(cut_named(sketch.yard, "Vans")) } else { none }
 }
 

@@ -33,7 +33,7 @@ spec fn leaves_the_rest(before: Scene, after: Scene, wagons: CutId?) -> Bool {
 }
 
 spec fn parks(route: Route, after: Scene) -> Bool {
-  route.last_move().couples_to is none
+  route.last_move().couples_to() is none
     and after.is_parked()
     and after.cut() == arrival.parked_train(route)
     and leaves_the_rest(route.scene, after, none)
@@ -44,7 +44,7 @@ spec fn parks(route: Route, after: Scene) -> Bool {
 // in every point that it isn't yet the clearance past, and rules.sets_off keeps it to them.
 spec fn couples(route: Route, after: Scene) -> Bool {
   last = route.last_move()
-  id = last.couples_to else return false
+  id = last.couples_to() else return false
   cut = route.scene.yard.cuts.get(id) else return false
   own = route.scene.train.vehicles
   behind = last.path.size - after.train.runs.size

@@ -23,9 +23,9 @@ pub fn legs_of(job: Job) -> List<Leg> {
     for i, move in route.moves {
       ending = if i < route.reversal_count() {
         Ending.set_back
-      } else if job.couples_on_at(index) {
+      } else if move.purpose is :couple_on(_) {
         Ending.couple_on
-      } else if move.couples_to is not none {
+      } else if move.purpose is :couple(_) {
         Ending.couple
       } else if job.stages.get(index + 1)?.action is some(:uncouple(_)) {
         Ending.uncouple

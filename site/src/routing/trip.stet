@@ -2,7 +2,7 @@
 // only way to make a Route. So the search can try anything, and needs no proof of its own.
 import /site/src/model/cut { CutId }
 import /site/src/model/track { TrackId }
-import ./move { End, Move, Run, Span, length_of, retraced }
+import ./move { End, Move, Purpose, Run, Span, length_of, retraced }
 import ./rules
 import ./scene { Scene }
 import ./walking { Walk }
@@ -217,15 +217,23 @@ pub fn Trip.draw_up(self, destination: TrackId) -> Route? {
 
 pub spec fn ends_on(route: Route, track: TrackId) -> Bool {
   route.moves.last() is some(last)
-    and last.couples_to is none
+    and last.couples_to() is none
     and last.berth() is [run]
     and run.track == track
 }
 
-// Ends the trip against this cut, if that's the next thing on the track that the head is on.
+// Ends the trip against this cut, to take it away.
 pub fn Trip.touch(self, id: CutId) -> Route? {
-  claim if result is some(route) { route.last_move().couples_to == id }
+  claim if result is some(route) { route.last_move().couples_to() == id }
 
+  @come_up(:couple(id))
+}
+
+// Ends the trip against a cut, if that's the next thing on the track that the head is on.
+fn Trip.come_up(self, purpose: Purpose) -> Route? {
+  claim if result is some(route) { route.last_move().purpose == purpose }
+
+  id = try purpose.cut()
   cut = try @scene.yard.cuts.get(id)
   if id == @scene.train_id or cut.track != @head().track { return none }
   if @lead == :front and @scene.train.vehicles.size > 1 { return none }
@@ -233,7 +241,7 @@ pub fn Trip.touch(self, id: CutId) -> Route? {
   stand = @path.size - 1
   way = Span { ..swept(@path, stand, @start), far: @head().span_of(cut).near }
   past = way.far - @scene.train.length()
-  move = Move { path: @path, start: @start, lead: @lead, stand, past, couples_to: id }
+  move = Move { path: @path, start: @start, lead: @lead, stand, past, purpose }
   if move.distance() < 0 or not @scene.is_free(@head(), way) { return none }
 
   // The head gets as far as the last run, so whatever is on the others is behind the train.
@@ -253,7 +261,7 @@ pub fn Trip.couple_on(self, destination: TrackId) -> Route? {
 
   if @head().track != destination { return none }
   id = try @scene.first_parked_id(@head())
-  route = try @touch(id)
+  route = try @come_up(:couple_on(id))
   if not @scene.can_couple_to(@scene.yard.cuts[id]) { return none }
   if route.last_move().past < @scene.yard.clearance { return none }
   route
