@@ -25,6 +25,8 @@ pub data Vehicle is Json { number: u32, kind: Kind, length: VehicleLength }
 
 pub fn Vehicle.title(self) -> Text { "{@kind.label} {@number}" }
 
+pub fn total_length(vehicles: [Vehicle]) -> Int { vehicles.sum(vehicle => Int(vehicle.length)) }
+
 pub data Cut is Json {
   name: Name,
   vehicles: List<Vehicle>,  // These are in coupled order, from the front.
@@ -36,7 +38,7 @@ pub data Cut is Json {
 pub fn Cut.length(self) -> Int {
   claim result > 0 and result == @vehicles.map(vehicle => Int(vehicle.length)).sum()
 
-  @vehicles.sum(vehicle => Int(vehicle.length))
+  total_length(@vehicles)
 }
 
 // The cut stands on the meter of its track that begins this far from the `from` end.

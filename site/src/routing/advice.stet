@@ -105,7 +105,7 @@ fn Trials.cause_of_delivery(
 }
 
 fn why_no_run_round(scene: Scene, wagons: Int, hitch: Hitch) -> Text {
-  if wagons < scene.train.vehicles.size - 1 {
+  if wagons < scene.train.wagon_count() {
     "The locomotive may only run round if all the wagons are to be left."
   } else if hitch == :coming_up {
     "There's nowhere for the locomotive to run round its wagons."
@@ -160,13 +160,10 @@ fn Trials.cause_of_coupling_on(
 fn bar_to_coupling_on(scene: Scene, run: Run) -> Text? {
   cut = try scene.first_parked(run)
   name = name_on_track(scene.yard, cut)
-  if cut.has_locomotive() {
-    return "{name} has a locomotive, so wagons can't be coupled on to it."
-  }
-
-  count = scene.train.vehicles.size + cut.vehicles.size
-  if count > max_vehicles {
-    return "The train and {name} have {count} vehicles, and no more than {max_vehicles} can be coupled together."
+  match scene.bar_to_coupling(cut) {
+    some(:has_locomotive) => return "{name} has a locomotive, so wagons can't be coupled on to it."
+    some(:too_many(count)) => return "The train and {name} have {count} vehicles, and no more than {max_vehicles} can be coupled together."
+    none => {}
   }
 
   (room, need) = (scene.room_in([run]), scene.room_to_couple_on())
@@ -178,7 +175,7 @@ fn bar_to_coupling_on(scene: Scene, run: Run) -> Text? {
 fn Trials.cause_of_fetch(edit self, scene: Scene, id: CutId, goal: Goal, hitch: Hitch) -> Text {
   alone = without(scene, scene.yard.cuts.keys().filter(other => other != id))
   if hitch == :coming_up {
-    how = if scene.train.vehicles.size > 1 { " with its own wagons first" } else { "" }
+    how = if scene.train.has_wagons() { " with its own wagons first" } else { "" }
     part = "The train can't reach the wagons{how}."
     unhindered = dispatch.plan_within(alone, :fetch(id), goal, edit @budget)
     return if unhindered is :found(_) | :no_route(:going_on) { "{part} {in_the_way}" } else { part }
@@ -215,7 +212,7 @@ pub fn name_on_track(yard: Yard, cut: Cut) -> Text {
 }
 
 fn Trials.leave_all(edit self, scene: Scene, errand: Errand, goal: Goal) -> Text? {
-  all = scene.train.vehicles.size - 1
+  all = scene.train.wagon_count()
   with_all = if errand is :couple_on(_) { Errand.couple_on(all) } else { Errand.deliver(all) }
   if errand == with_all or not @works(scene, with_all, goal) { return none }
   "Deliver all {all} wagons, so that the locomotive may run round them."
@@ -263,7 +260,7 @@ fn room_from(scene: Scene, first: Run) -> Int {
     if room <= (longest.get(run) else 0) { continue }
     longest[run] = room
     for id in scene.yard.tracks_at(run.to) {
-      next = Run.of(id, scene.yard.tracks[id], scene.yard.tracks[id].from == run.to)
+      next = Run.leaving(run.to, id, scene.yard.tracks[id])
       if scene.can_cross(run, next) { open.push((next, room + next.length)) }
     }
   }

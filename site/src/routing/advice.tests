@@ -3,7 +3,7 @@ import /site/src/model/examples { Example }
 import /site/src/model/sketch { Sketch, cut_named, track_named }
 import ./answers { ask }
 import ./move { End }
-import ./random_yards { passing_yard, stocked_yard, train, varied_yard }
+import ./random_yards { all_wagons, passing_yard, stocked_yard, train, varied_yard }
 import ./yards {
   alter_cut, harbor_with_spur, harbor_with_vans_at, one_switch, scene_in, set_length, with_loop,
 }
@@ -185,7 +185,7 @@ test "every remedy for a Deliver or a Fetch opens a route too" {
   var given = Map<(Bool, Text), Int>()
   for seed in 0..800 {
     yard = if seed % 2 == 0 { varied_yard(seed) } else { passing_yard(seed) }
-    all = yard.cuts[train].vehicles.size - 1
+    all = all_wagons(yard)
     for errand in yard.cuts.keys().map(id => Errand.fetch(id))
         + [Errand.deliver(1), Errand.deliver(all)] {
       for track in yard.tracks.keys() {
@@ -279,7 +279,7 @@ test "every remedy for coupling on opens a route that couples on" {
   var given = Map<Text, Int>()
   for seed in 0..3000 {
     yard = stocked_yard(seed)
-    all = yard.cuts[train].vehicles.size - 1
+    all = all_wagons(yard)
     for errand in [Errand.couple_on(1), Errand.couple_on(all)] {
       for track in yard.tracks.keys() {
         goal = Goal { track }

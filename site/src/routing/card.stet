@@ -42,7 +42,7 @@ pub fn Card.new(route: Route) -> Card {
 fn warning(route: Route) -> Text? {
   scene = route.scene
   if route.last_move().couples_to() is not none { return none }
-  if route.arriving_end() == :rear or scene.train.vehicles.size == 1 { return none }
+  if route.arriving_end() == :rear or not scene.train.has_wagons() { return none }
 
   // A joint gives no way out, so this looks on as far as the next switch, or once round a ring.
   var run = route.last_move().berth()[0]
@@ -53,12 +53,12 @@ fn warning(route: Route) -> Text? {
 
     [next] = scene.yard.tracks_at(run.to).filter(id => id != run.track) else return none
     if next == route.destination() { return none }
-    run = Run.of(next, scene.yard.tracks[next], scene.yard.tracks[next].from == run.to)
+    run = Run.leaving(run.to, next, scene.yard.tracks[next])
   }
 }
 
 pub fn direction(train: Train, lead: End) -> Text {
-  if train.vehicles.size == 1 {
+  if not train.has_wagons() {
     return if lead == :front { "Forward" } else { "Backward" }
   }
 
@@ -66,7 +66,7 @@ pub fn direction(train: Train, lead: End) -> Text {
 }
 
 fn arrival(train: Train, lead: End) -> Text {
-  if train.vehicles.size == 1 { return "The locomotive arrives {lead.name} first" }
+  if not train.has_wagons() { return "The locomotive arrives {lead.name} first" }
 
   if lead == :front { return "The locomotive arrives first" }
   "The wagons arrive first, led by {train.vehicles[train.vehicles.size - 1].title()}"

@@ -1,8 +1,6 @@
 // A consist is a train's vehicles in their order. This says where each is while the train moves.
-import /site/src/model/cut { Vehicle }
+import /site/src/model/cut { Vehicle, total_length }
 import ./move { End, Span }
-
-fn total_length(vehicles: [Vehicle]) -> Int { vehicles.sum(vehicle => Int(vehicle.length)) }
 
 // Where the vehicle that has this index is, in meters ahead of the train's tail.
 pub fn span_of(vehicles: [Vehicle], index: Size, lead: End) -> Span {

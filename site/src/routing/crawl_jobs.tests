@@ -5,7 +5,7 @@ import /site/src/model/track { TrackId }
 import /site/src/model/yard { Yard }
 import ./crawl { Meter, cost_of, explore, is_taken, just_cleared, meters_ahead, meters_of, turn }
 import ./move { End }
-import ./random_yards { passing_yard, stocked_yard, train, varied_yard }
+import ./random_yards { all_wagons, passing_yard, stocked_yard, train, varied_yard }
 import ./search { Goal }
 
 // Reversals, and then meters.
@@ -186,7 +186,7 @@ fn compare_fetches(seed: Int, yard: Yard) -> Int {
 
 // Asks for every number of wagons, track and end, and counts the routes that have a run-round.
 fn compare_deliveries(seed: Int, yard: Yard) -> Int {
-  all = yard.cuts[train].vehicles.size - 1
+  all = all_wagons(yard)
   if all == 0 { return 0 }
 
   var direct = Costs(), count = 0
@@ -214,7 +214,7 @@ fn compare_deliveries(seed: Int, yard: Yard) -> Int {
 // Asks for every number of wagons and every track that has something to couple on to. It counts the
 // jobs without a run-round, and those with one.
 fn compare_couplings_on(seed: Int, yard: Yard) -> (Int, Int) {
-  all = yard.cuts[train].vehicles.size - 1
+  all = all_wagons(yard)
   if all == 0 { return (0, 0) }
 
   direct = couplings_on(yard, parked(yard))

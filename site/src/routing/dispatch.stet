@@ -1,5 +1,5 @@
 // Plans a whole job, by joining the routes that the search finds with couplings and uncouplings.
-import /site/src/model/cut { CutId, max_vehicles }
+import /site/src/model/cut { CutId }
 import /site/src/model/parking
 import /site/src/model/track { TrackId }
 import ./job { Job }
@@ -84,8 +84,7 @@ fn deliver(start: Job, wagons: Int, wanted: Goal, edit budget: Int) -> Verdict {
     identical(job.first, start.first) and job_rules.serves(job, :deliver(wagons), wanted)
   }
 
-  all = start.last.train.vehicles.size - 1
-  if not 0 < wagons <= all { return :refused(:no_wagons) }
+  if not 0 < wagons <= start.last.train.wagon_count() { return :refused(:no_wagons) }
   if start.last.cut().track == wanted.track { return :found(leave(start, wagons)) }
 
   goal = Goal { ..wanted, lead: wanted.lead else :rear }
@@ -104,7 +103,7 @@ fn couple_on(start: Job, wagons: Int, wanted: Goal, edit budget: Int) -> Verdict
     identical(job.first, start.first) and job_rules.serves(job, :couple_on(wagons), wanted)
   }
 
-  if not 0 < wagons < start.last.train.vehicles.size { return :refused(:no_wagons) }
+  if not 0 < wagons <= start.last.train.wagon_count() { return :refused(:no_wagons) }
   if not can_couple_on(start.last, wanted.track) { return :refused(:nothing_to_couple_to) }
   if wanted.lead == :front { return :refused(:locomotive_first) }
 
@@ -124,7 +123,7 @@ fn bring(start: Job, wagons: Int, goal: Goal, finish: Finish, edit budget: Int) 
   }
 
   if go_on([start], goal, finish, edit budget) is some(there) { return :found(there) }
-  if wagons < start.last.train.vehicles.size - 1 { return :no_route(:going_on) }
+  if wagons < start.last.train.wagon_count() { return :no_route(:going_on) }
 
   var turned = run_round(start, edit budget)
   for stop in stops_short_of(start, goal.track, edit budget) {
@@ -161,7 +160,7 @@ fn run_round(parked: Job, edit budget: Int) -> List<Job> {
     every job in result { only_moves_train(parked, job) }
   }
 
-  alone = leave(parked, parked.last.train.vehicles.size - 1)
+  alone = leave(parked, parked.last.train.wagon_count())
   routes = search.ways_up_to(alone.last, parking.unused_id(parked.last.yard), edit budget)
   faces_forward = parked.last.cut().faces_forward
   coupled(alone, routes.filter(route => route.last_move().berth()[0].is_forward == faces_forward))
@@ -185,9 +184,10 @@ fn fetch(start: Job, id: CutId, goal: Goal, edit budget: Int) -> Verdict {
   }
 
   cut = start.last.yard.cuts[id]
-  if cut.has_locomotive() { return :refused(:not_wagons) }
-  if start.last.train.vehicles.size + cut.vehicles.size > max_vehicles {
-    return :refused(:too_many)
+  match start.last.bar_to_coupling(cut) {
+    some(:has_locomotive) => return :refused(:not_wagons)
+    some(:too_many(_)) => return :refused(:too_many)
+    none => {}
   }
 
   if cut.track == goal.track { return :refused(:same_track) }

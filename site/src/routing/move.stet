@@ -18,6 +18,11 @@ pub fn Run.of(id: TrackId, track: Track, is_forward: Bool) -> Run {
   Run { track: id, from, to, length: track.length, is_forward }
 }
 
+// The run that leads on from a point, along one of its tracks.
+pub fn Run.leaving(point: PointId, id: TrackId, track: Track) -> Run {
+  Run.of(id, track, track.from == point)
+}
+
 pub fn Run.turned(self) -> Run {
   Run { ..self, from: @to, to: @from, is_forward: not @is_forward }
 }

@@ -1,12 +1,14 @@
 // Yards that are drawn from a seed, for the tests of routing.
 import random
-import /site/src/model/cut { Cut, CutId, Kind, Vehicle }
+import /site/src/model/cut { Cut, CutId, Kind, Vehicle, total_length }
 import /site/src/model/sketch { Sketch, track_named }
 import /site/src/model/track { Point, PointId, Spot, Track, TrackId }
 import /site/src/model/wiring
 import /site/src/model/yard { Yard }
 
 pub const train = CutId(0)
+
+pub fn all_wagons(yard: Yard) -> Int { yard.cuts[train].vehicles.size - 1 }
 
 // A single locomotive, short tracks and a clearance of 1 or 2 m.
 pub fn small_yard(seed: Int) -> Yard {
@@ -59,7 +61,7 @@ pub fn varied_yard(seed: Int) -> Yard {
     Vehicle { number: u32(10 * n + i), kind, length: 3 + rng.below(4) }
   }))
 
-  room = consists[0].sum(vehicle => Int(vehicle.length)) + 2 * clearance
+  room = total_length(consists[0]) + 2 * clearance
 
   count = 5 + rng.below(9)
   spots = List.filled_by(count, n => Spot { x: n * 7 % 13, y: rng.below(13) })
@@ -91,7 +93,7 @@ pub fn varied_yard(seed: Int) -> Yard {
 
   for n, vehicles in consists {
     track = yard.tracks.keys()[if n == 0 { 0 } else { rng.below(yard.tracks.size) }]
-    spare = yard.tracks[track].length - vehicles.sum(vehicle => Int(vehicle.length))
+    spare = yard.tracks[track].length - total_length(vehicles)
     if spare < 0 { continue }
     cut = Cut {
       name: "Cut {n}",
@@ -166,7 +168,7 @@ pub fn passing_yard(seed: Int) -> Yard {
     }),
   )
 
-  room = consists[0].sum(vehicle => Int(vehicle.length)) + 2 * clearance
+  room = total_length(consists[0]) + 2 * clearance
   count = 5 + rng.below(5)
   var ways = List.filled_by(count, n => (Spot { x: 9 * n, y: 0 }, Spot { x: 9 * n + 9, y: 0 }))
   for n in 1..count {
@@ -194,7 +196,7 @@ pub fn passing_yard(seed: Int) -> Yard {
 
   for n, vehicles in consists {
     track = yard.tracks.keys()[if n == 0 { 1 } else { rng.below(yard.tracks.size) }]
-    spare = yard.tracks[track].length - vehicles.sum(vehicle => Int(vehicle.length))
+    spare = yard.tracks[track].length - total_length(vehicles)
     if spare < 0 { continue }
     offset = [0, spare, rng.below(spare + 1)][rng.below(3)]
     cut = Cut { name: "Cut {n}", vehicles, track, offset, faces_forward: rng.below(2) == 0 }

@@ -41,9 +41,16 @@ pub fn Scene.room_needed(self) -> Int { @train.length() + 2 * @yard.clearance }
 // To couple on, it keeps no clearance ahead.
 pub fn Scene.room_to_couple_on(self) -> Int { @train.length() + @yard.clearance }
 
-pub fn Scene.can_couple_to(self, cut: Cut) -> Bool {
-  not cut.has_locomotive() and @train.vehicles.size + cut.vehicles.size <= max_vehicles
+// Why a train may not couple to a cut. `too_many` has the vehicles that there would be in all.
+pub type CouplingBar = has_locomotive | too_many(Int)
+
+pub fn Scene.bar_to_coupling(self, cut: Cut) -> CouplingBar? {
+  if cut.has_locomotive() { return :has_locomotive }
+  count = @train.vehicles.size + cut.vehicles.size
+  if count > max_vehicles { :too_many(count) } else { none }
 }
+
+pub fn Scene.can_couple_to(self, cut: Cut) -> Bool { @bar_to_coupling(cut) is none }
 
 // Whether nothing but the train itself is parked on this part of a run.
 pub fn Scene.is_free(self, run: Run, part: Span) -> Bool {

@@ -207,7 +207,7 @@ pub fn ways_up_to(scene: Frozen<Scene>, cut: CutId, edit budget: Int) -> List<Ro
   }
 
   // A lone locomotive couples by either end, so this halves its search.
-  var frontier = Frontier([Start { scene }], minds_lead: scene.train.vehicles.size > 1)
+  var frontier = Frontier([Start { scene }], minds_lead: scene.train.has_wagons())
   var routes = List<Route>()
   while frontier.next(edit budget) is some(Candidate { trip, .. }) {
     if trip.touch(cut) is some(route) { routes.push(route) }

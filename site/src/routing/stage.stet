@@ -75,7 +75,7 @@ pub fn Stage.uncouple(scene: Frozen<Scene>, wagons: Int) -> Stage? {
     identical(stage.before, scene) and job_rules.leaves(stage, wagons)
   }
 
-  if not scene.is_parked() or not 0 < wagons < scene.train.vehicles.size { return none }
+  if not scene.is_parked() or not 0 < wagons <= scene.train.wagon_count() { return none }
 
   (front, rear) = scene.cut().divided(scene.train.vehicles.size - wagons)
   (id, name) =

@@ -3,7 +3,7 @@ import /site/src/drawing/layout { Layout }
 import /site/src/model/vector { Vector }
 import /site/src/model/yard { Yard }
 import ./dispatch { Errand }
-import ./random_yards { passing_yard, stocked_yard, train }
+import ./random_yards { all_wagons, passing_yard, stocked_yard, train }
 import ./search { Goal }
 
 // Where each vehicle is drawn, in order of number. The train is on the leg, if there is one.
@@ -47,7 +47,7 @@ test "no vehicle jumps or vanishes as a job is played, or when it's marked as do
   for seed in 0..300 {
     yard = passing_yard(seed)
     layout = Layout(yard)
-    all = Errand.deliver(yard.cuts[train].vehicles.size - 1)
+    all = Errand.deliver(all_wagons(yard))
     for errand in yard.cuts.keys().map(id => Errand.fetch(id)) + [all] {
       for track in yard.tracks.keys() {
         :found(job) = dispatch.plan(Scene(yard, train), errand, Goal { track }) else continue
@@ -65,7 +65,7 @@ test "nor does one when wagons are coupled on" {
   var jobs = 0
   for seed in 0..1000 {
     yard = stocked_yard(seed)
-    errand = Errand.couple_on(yard.cuts[train].vehicles.size - 1)
+    errand = Errand.couple_on(all_wagons(yard))
     for track in yard.tracks.keys() {
       :found(job) = dispatch.plan(Scene(yard, train), errand, Goal { track }) else continue
       expect_no_jumps(job, Layout(yard))

@@ -1,6 +1,6 @@
 // A train that's standing still. Unlike a parked cut, one that has just coupled may stand over
 // several tracks. That counts any that it has come by and isn't yet the clearance past.
-import /site/src/model/cut { Cut, Vehicle, max_vehicles }
+import /site/src/model/cut { Cut, Vehicle, max_vehicles, total_length }
 import /site/src/model/track { Name, Track }
 import ./move { End, Move, Run, length_of, retraced }
 
@@ -13,7 +13,7 @@ pub data Train {
 }
   where 1 <= vehicles.size <= max_vehicles
     and runs.size > 0
-    and length_of(runs[..runs.size - 1]) <= start + vehicles.sum(vehicle => Int(vehicle.length))
+    and length_of(runs[..runs.size - 1]) <= start + total_length(vehicles)
 
 pub fn Train.parked(cut: Cut, track: Track) -> Train {
   claim result.name == cut.name and result.vehicles == cut.vehicles
@@ -30,8 +30,13 @@ pub fn Train.parked(cut: Cut, track: Track) -> Train {
 pub fn Train.length(self) -> Int {
   claim result > 0 and result == @vehicles.map(vehicle => Int(vehicle.length)).sum()
 
-  @vehicles.sum(vehicle => Int(vehicle.length))
+  total_length(@vehicles)
 }
+
+// Every vehicle but the locomotive is a wagon.
+pub fn Train.wagon_count(self) -> Int { @vehicles.size - 1 }
+
+pub fn Train.has_wagons(self) -> Bool { @wagon_count() > 0 }
 
 // The runs under the train when this end leads, and how far along them its tail is then.
 pub fn Train.led_by(self, lead: End) -> (List<Run>, Int) {

@@ -78,8 +78,7 @@ fn extended(scene: Scene, path: [Run], start: Int, id: TrackId) -> List<Run>? {
   }
 
   head = path[path.size - 1]
-  track = try scene.yard.tracks.get(id)
-  run = Run.of(id, track, track.from == head.to)
+  run = Run.leaving(head.to, id, try scene.yard.tracks.get(id))
   if not scene.can_cross(head, run) or meets_own_tail(scene, path) { return none }
   if not scene.is_free(head, swept(path, path.size - 1, start)) { return none }
   path + [run]
@@ -236,7 +235,7 @@ fn Trip.come_up(self, purpose: Purpose) -> Route? {
   id = try purpose.cut()
   cut = try @scene.yard.cuts.get(id)
   if id == @scene.train_id or cut.track != @head().track { return none }
-  if @lead == :front and @scene.train.vehicles.size > 1 { return none }
+  if @lead == :front and @scene.train.has_wagons() { return none }
 
   stand = @path.size - 1
   way = Span { ..swept(@path, stand, @start), far: @head().span_of(cut).near }

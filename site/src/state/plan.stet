@@ -50,7 +50,8 @@ pub live destination = document.yard.tracks.keys()
 
 pub live to_fetch = @wagons.first_where(id => @request.value.to_fetch == id) else @wagons.first()
 
-pub live wagon_count = @train.map(id => document.yard.cuts[id].vehicles.size - 1) else 0
+pub live scene = @train.map(train_id => Scene(document.yard, train_id))
+pub live wagon_count = @scene?.train.wagon_count() else 0
 
 pub live to_leave = if @request.value.to_leave is some(count) and 0 < count < @wagon_count {
   count
@@ -81,7 +82,6 @@ pub live errand = match @kind {
   :fetch => @to_fetch.map(id => Errand.fetch(id))
 }
 
-pub live scene = @train.map(train_id => Scene(document.yard, train_id))
 pub live goal = @destination.map(track => Goal { track, lead: @lead })
 pub live verdict = if @is_done { none } else { answer(@scene, @errand, @goal) }
 pub live job = if @verdict is some(:found(found)) { some(found) } else { none }

@@ -123,9 +123,9 @@ view ToLeave(train: CutId) {
   <label class="whole-row">
     "Wagons to leave"
     <select value={plan.to_leave} on.change={plan.choose_to_leave(value)}>
-      for count in reverse 1..vehicles.size {
+      for count in reverse 1..=plan.wagon_count {
         <option value={count}>
-          if count == vehicles.size - 1 {
+          if count == plan.wagon_count {
             "All of them"
           } else {
             "The last {count}, from {vehicles[vehicles.size - count].title()}"
