@@ -6,6 +6,7 @@ import /site/src/model/wiring
 import /site/src/model/yard { Yard }
 import /site/src/routing/consist
 import /site/src/routing/move { End, Run }
+import /site/src/routing/place { Place }
 import /site/src/routing/timeline { Ending, Leg }
 import ./curve { Curve, Pose }
 import ./labels { Labels }
@@ -50,8 +51,8 @@ pub fn cars_on(
 }
 
 pub fn parked_cars(yard: Yard, layout: Layout, cut: Cut) -> List<Car> {
-  run = Run.of(cut.track, yard.tracks[cut.track], cut.faces_forward)
-  cars_on(layout, cut.vehicles, [run], F64(run.span_of(cut).near), :front)
+  place = Place.of(cut, yard.tracks[cut.track])
+  cars_on(layout, cut.vehicles, place.runs, F64(place.start), place.lead)
 }
 
 // The line that the train stands on at the end of a move.

@@ -1,6 +1,7 @@
 // Where a route leaves its train, once the move is marked as done.
 import /site/src/model/cut { Cut, CutId }
 import /site/src/model/yard { Yard }
+import ./consist
 import ./move { length_of }
 import ./rules
 import ./trip { Route }
@@ -29,9 +30,11 @@ pub fn parked_train(route: Route) -> Cut {
   proof entry_is_free(route)
 
   (run, past, train) = (route.last_move().berth()[0], route.last_move().past, route.scene.train)
-  offset = if run.is_forward { past } else { run.length - past - train.length() }
   faces_forward = run.is_forward == (route.arriving_end() == :front)
-  Cut { name: train.name, vehicles: train.vehicles, track: run.track, offset, faces_forward }
+
+  // The run comes to the train's tail first.
+  order = consist.passing_order(train.vehicles, route.arriving_end().other())
+  run.cut_at(past, train.name, order, faces_forward)
 }
 
 // The last move sets off before it comes to the destination, so nothing there is behind the train.

@@ -6,6 +6,7 @@ import /site/src/model/yard { Yard }
 import ./card_rules
 import ./consist
 import ./move { End, Move, Run, length_of }
+import ./place { Place }
 import ./rules
 import ./scene { Scene }
 import ./train { Train }
@@ -129,7 +130,7 @@ fn has_been_over(scene: Scene, move: Move, at: Size) -> Bool {
 
   for i in 1..at {
     if move.path[i].from != move.path[at].from { continue }
-    if length_of(move.path[..i]) > move.start or scene.train.goes_on_in(move) { return true }
+    if length_of(move.path[..i]) > move.start or scene.train.place.goes_on_in(move) { return true }
   }
 
   false
@@ -137,7 +138,7 @@ fn has_been_over(scene: Scene, move: Move, at: Size) -> Bool {
 
 fn describe_stop(scene: Scene, move: Move) -> Text {
   yard = scene.yard
-  (under_train, _) = move.under(move.stop(), scene.train.length())
+  under_train = Place.along(move, move.stop(), scene.train.length()).runs
   tracks = listed(under_train.map(run => "{yard.tracks[run.track].name}"))
   last = move.path[move.path.size - 1]
   if move.couples_to() is some(id) {

@@ -39,7 +39,7 @@ pub spec fn is_right(scene: Scene, move: Move, setting: Setting) -> Bool {
 pub spec fn is_passed_again(scene: Scene, move: Move, at: Size) -> Bool {
   at < move.path.size and any earlier in 1..at {
     move.path[earlier].from == move.path[at].from
-      and (length_of(move.path[..earlier]) > move.start or scene.train.goes_on_in(move))
+      and (length_of(move.path[..earlier]) > move.start or scene.train.place.goes_on_in(move))
   }
 }
 
@@ -107,7 +107,7 @@ spec fn names_the_joined_cut(stage: Stage, written: Coupling) -> Bool {
   written.joined is some(joined)
     and stage.after.yard.cuts.get(id) is some(cut)
     and joined.name == cut.name
-    and joined.order == stage.before.train.runs[0].order_of(cut).reversed()
+    and joined.order == stage.before.train.place.runs[0].order_of(cut).reversed()
 }
 
 // A stage's part of the card has each of its moves, and says to couple or uncouple just if it does.

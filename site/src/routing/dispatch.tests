@@ -38,8 +38,8 @@ test "the Grain train couples to the Fish vans while it stands over a switch" {
     and job.last.cut().length() == 111
 
   coupled = job.stages[0].after.train
-  expect coupled.runs[0].track == track_named(yard, "Dock road")
-  expect coupled.runs[0].length - coupled.start == 16
+  expect coupled.place.runs[0].track == track_named(yard, "Dock road")
+  expect coupled.place.runs[0].length - coupled.place.start == 16
 }
 
 test "a fetch that has no route says which part can't be done" {

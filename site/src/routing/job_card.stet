@@ -67,15 +67,15 @@ fn part_for(stage: Stage) -> Part {
 
 fn couple(stage: Stage) -> Coupling {
   (yard, train, joint) = (stage.after.yard, stage.after.train, stage.before.train.vehicles.size)
-  var place = "Do it on {yard.tracks[train.runs[train.runs.size - 1].track].name}."
-  switches = train.runs[1..].filter(run => yard.is_switch(run.from))
+  var words = "Do it on {yard.tracks[train.place.runs[train.place.runs.size - 1].track].name}."
+  switches = train.place.runs[1..].filter(run => yard.is_switch(run.from))
   if not switches.is_empty() {
     names = listed(switches.map(run => "switch {yard.points[run.from].label()}"))
-    place.add(" Don't change {names} under the train.")
+    words.add(" Don't change {names} under the train.")
   }
 
   action = "Couple {train.vehicles[joint - 1].title()} to {train.vehicles[joint].title()}"
-  Coupling { action, place, order: train.vehicles }
+  Coupling { action, place: words, order: train.vehicles }
 }
 
 fn uncouple(stage: Stage, left: Cut) -> Coupling {

@@ -106,19 +106,3 @@ pub fn Move.berth(self) -> [Run] { @path[@stand..] }
 
 // The point that the train has to clear before it stops.
 pub fn Move.cleared_point(self) -> PointId { @path[@stand].from }
-
-// The runs under a train whose tail is this far along the path, and how far along them that is.
-pub fn Move.under(self, tail: Int, length: Int) -> (List<Run>, Int) {
-  var runs = List<Run>(), begins = 0, start = tail
-  for run in @path {
-    if begins + run.length <= tail {
-      start -= run.length
-    } else if begins < tail + length {
-      runs.push(run)
-    }
-
-    begins += run.length
-  }
-
-  (runs, start)
-}

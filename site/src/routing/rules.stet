@@ -176,13 +176,13 @@ pub spec fn is_safe(scene: Scene, move: Move) -> Bool {
 // A path starts where the train stands, and is led by the end that faces that way. It keeps to all
 // the rails that the train is on, so no switch is changed under it.
 pub spec fn sets_off(scene: Scene, path: [Run], start: Int, lead: End) -> Bool {
-  runs = scene.train.runs
+  runs = scene.train.place.runs
   path.size >= runs.size
-    and if lead == scene.train.lead {
-      path[..runs.size] == runs and start == scene.train.start
+    and if lead == scene.train.place.lead {
+      path[..runs.size] == runs and start == scene.train.place.start
     } else {
       path[..runs.size] == retraced(runs)
-        and start == length_of(runs) - scene.train.start - scene.train.length()
+        and start == length_of(runs) - scene.train.place.start - scene.train.length()
     }
 }
 

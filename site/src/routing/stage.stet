@@ -5,6 +5,7 @@ import /site/src/model/parking
 import ./arrival
 import ./job_rules
 import ./move { Run, length_of }
+import ./place { Place }
 import ./scene { Scene }
 import ./stage_rules
 import ./train { Train }
@@ -51,7 +52,8 @@ pub fn Stage.couple(take route: Route) -> Stage? {
   start = last.stop() - length_of(last.path[..first])
 
   // The end that came last is the front, even if that was the rear of a lone locomotive.
-  train = Train { name: scene.train.name, vehicles, runs: last.path[first..], start, lead: :rear }
+  place = Place { runs: last.path[first..], start, lead: :rear }
+  train = Train { name: scene.train.name, vehicles, place }
 
   var yard = scene.yard
   yard.remove_cut(id)
@@ -120,16 +122,16 @@ pub fn Stage.leave_coupled_on(coupling: Stage, wagons: Int) -> Stage? {
   id = try route.last_move().couples_to()
   (scene, standing) = (copy coupling.after, route.scene.yard.cuts[id])
   (train, kept) = (scene.train, route.scene.train.vehicles.size - wagons)
-  [run] = train.runs else return none
+  [run] = train.place.runs else return none
   if wagons <= 0 or kept <= 0 { return none }
 
-  front = run.cut_at(train.start, train.name, train.vehicles[..kept], not run.is_forward)
-  near = train.start + front.length()
+  front = run.cut_at(train.place.start, train.name, train.vehicles[..kept], not run.is_forward)
+  near = train.place.start + front.length()
   joined = run.cut_at(near, standing.name, train.vehicles[kept..], standing.faces_forward)
 
   // The train stopped touching the cut, so what it leaves ends just where the cut did.
   spec own = route.scene.train.vehicles
-  prove train.start + route.scene.train.length() == run.span_of(standing).near
+  prove train.place.start + route.scene.train.length() == run.span_of(standing).near
   prove train.length() == route.scene.train.length() + standing.length()
   proof grows_at_near_end(run, standing, joined, own[kept..])
 

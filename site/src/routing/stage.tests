@@ -32,7 +32,7 @@ test "the longer train stands on just the tracks that it's over, or isn't the cl
   var sketch = with_train([:locomotive, :flat], false)
   sketch.cut("Vans", [:van], "Neck", offset)
   train = coupled(sketch, :rear)?.after.train else panic("it should couple")
-  expect (train.runs.size, train.start) == (tracks, start)
+  expect (train.place.runs.size, train.place.start) == (tracks, start)
 }
 
 test "a lone locomotive's free end becomes its front" {
@@ -40,7 +40,7 @@ test "a lone locomotive's free end becomes its front" {
   var sketch = with_train([:locomotive], faces_forward)
   sketch.cut("Vans", [:van], "Neck", 50)
   train = coupled(sketch, lead)?.after.train else panic("it should couple")
-  expect train.lead == :rear and train.runs[0].is_forward and train.start == 38
+  expect train.place.lead == :rear and train.place.runs[0].is_forward and train.place.start == 38
 }
 
 test "a train doesn't couple to a locomotive, or to make more than 40 vehicles" {

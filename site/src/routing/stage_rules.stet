@@ -47,18 +47,18 @@ spec fn couples(route: Route, after: Scene) -> Bool {
   id = last.couples_to() else return false
   cut = route.scene.yard.cuts.get(id) else return false
   own = route.scene.train.vehicles
-  behind = last.path.size - after.train.runs.size
+  behind = last.path.size - after.train.place.runs.size
   (every vehicle in cut.vehicles { vehicle.kind != :locomotive })
     and (if last.path[last.stand].is_forward == cut.faces_forward {
       after.train.vehicles == own + cut.vehicles.reversed()
     } else {
       after.train.vehicles == own + cut.vehicles
     })
-    and after.train.lead == :rear
+    and after.train.place.lead == :rear
     and behind >= 0
-    and after.train.runs == last.path[behind..]
-    and length_of(last.path[..behind]) + after.train.start == last.stop()
-    and (behind == 0 or after.train.start >= route.scene.yard.clearance)
+    and after.train.place.runs == last.path[behind..]
+    and length_of(last.path[..behind]) + after.train.place.start == last.stop()
+    and (behind == 0 or after.train.place.start >= route.scene.yard.clearance)
     and not after.yard.cuts.has(id)
     and leaves_the_rest(route.scene, after, id)
 }
@@ -83,16 +83,16 @@ spec fn uncouples(before: Scene, id: CutId, after: Scene) -> Bool {
 // The same for a train that stands wagons first where it coupled. What it leaves may face either
 // way.
 spec fn leaves_coupled_on(before: Scene, id: CutId, after: Scene) -> Bool {
-  [run] = before.train.runs else return false
+  [run] = before.train.place.runs else return false
   front = after.cut()
   rear = after.yard.cuts.get(id) else return false
-  before.train.lead == :rear
+  before.train.place.lead == :rear
     and after.is_parked()
     and not before.yard.cuts.has(id)
     and front.vehicles + run.order_of(rear) == before.train.vehicles
     and (front.track, rear.track) == (run.track, run.track)
     and front.faces_forward != run.is_forward
-    and run.span_of(front).near == before.train.start
+    and run.span_of(front).near == before.train.place.start
     and run.span_of(rear).near == run.span_of(front).far
     and leaves_the_rest(before, after, id)
 }

@@ -3,6 +3,7 @@
 import /site/src/model/cut { CutId }
 import /site/src/model/track { TrackId }
 import ./move { End, Move, Purpose, Run, Span, length_of, retraced }
+import ./place { Place }
 import ./rules
 import ./scene { Scene }
 import ./walking { Walk }
@@ -36,7 +37,7 @@ fn swept(path: [Run], index: Size, start: Int) -> Span {
 pub fn Trip.set_off(scene: Frozen<Scene>, lead: End) -> Trip? {
   claim if result is some(trip) { identical(trip.scene, scene) }
 
-  (runs, start) = scene.train.led_by(lead)
+  Place { runs, start, .. } = scene.train.place.led_by(lead, scene.train.length())
   track = try scene.yard.tracks.get(runs[0].track)
   var path: List<Run> = [Run.of(runs[0].track, track, runs[0].is_forward)]
   for run in runs[1..] {
@@ -283,14 +284,9 @@ fn Trip.comes_back(self, move: Move) -> Bool {
     or @moves.any(earlier => spot == spot_of(earlier, earlier.start, length))
 }
 
-// The runs under a train from its rear to its front, and how far along them its rear is.
-fn spot_of(move: Move, tail: Int, length: Int) -> (List<Run>, Int) {
-  (runs, start) = move.under(tail, length)
-  if move.lead == :front {
-    (runs, start)
-  } else {
-    (retraced(runs), length_of(runs) - start - length)
-  }
+// Where a train stands and how it's turned, whichever end is leading.
+fn spot_of(move: Move, tail: Int, length: Int) -> Place {
+  Place.along(move, tail, length).led_by(:front, length)
 }
 
 // The earliest run whose start the train hasn't yet left far enough behind to stop.

@@ -94,7 +94,8 @@ fn over_the_switch(sketch: Sketch) -> Frozen<Scene> {
   scene = scene_in(sketch)
   ids = ["Siding", "Neck"].map(name => track_named(sketch.yard, name))
   runs = ids.map(id => Run.of(id, sketch.yard.tracks[id], true))
-  Frozen.of(Scene.standing(scene.yard, scene.train_id, Train { ..scene.train, runs, start: 68 }))
+  train = Train { ..scene.train, place: Place { runs, start: 68, lead: :front } }
+  Frozen.of(Scene.standing(scene.yard, scene.train_id, train))
 }
 
 test "a train that stands over a switch sets off either way along the rails that it's on" {
