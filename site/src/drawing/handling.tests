@@ -184,7 +184,7 @@ test "after any edits, each route can be written out, drawn and carried out" (st
       :refused(_) => panic("a Move is never refused")
       :no_route(hitch) => _ = advice.advise(scene, :move, Goal { track }, hitch)
       :already_there => expect scene.cut().track == track
-      :gave_up => panic("a yard this small should be searched in full")
+      :out_of_budget => panic("a yard this small should be searched in full")
     }
   }
 }

@@ -47,8 +47,13 @@ fn Trials.works(edit self, scene: Scene, errand: Errand, goal: Goal) -> Bool {
   dispatch.plan_within(scene, errand, goal, edit @budget) is :found(_)
 }
 
+// A route with either end first. A search that runs out of budget finds none.
+fn Trials.route_to(edit self, scene: Scene, goal: Goal) -> Route? {
+  search.route_to(Frozen.of(scene), Goal { track: goal.track }, edit @budget) catch _ { none }
+}
+
 fn Trials.can_get_there(edit self, scene: Scene, goal: Goal) -> Bool {
-  search.find_within(scene, Goal { track: goal.track }, edit @budget) is :found(_)
+  @route_to(scene, goal) is not none
 }
 
 // Whether the train could couple on as it stands, or if it faced the other way.
@@ -74,11 +79,10 @@ fn Trials.cause(edit self, scene: Scene, goal: Goal) -> Text {
 
 // Why a train can't get onto a track that's long enough for it.
 fn Trials.cause_on_the_way(edit self, scene: Scene, goal: Goal) -> Text {
-  either_end = Goal { track: goal.track }
   alone = without(scene, scene.yard.cuts.keys())
   if @can_get_there(alone, goal) { return in_the_way }
 
-  if search.find_within(shrunk(alone), either_end, edit @budget) is :found(route) {
+  if @route_to(shrunk(alone), goal) is some(route) {
     return "{tight_spot(alone, route)}, and the train needs {scene.room_needed()} m."
   }
 

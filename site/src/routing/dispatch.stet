@@ -26,7 +26,7 @@ pub table Objection    | reason: Str {
 // The part of a job that can't be done: coming up to wagons, or going on to the destination.
 pub type Hitch = coming_up | going_on
 
-pub type Verdict = found(Job) | already_there | refused(Objection) | no_route(Hitch) | gave_up
+pub type Verdict = found(Job) | already_there | refused(Objection) | no_route(Hitch) | out_of_budget
 
 // A run-round takes a search from each place where the train can stop. In a tangle of 50 tracks,
 // that's some 25,000 positions in all.
@@ -38,6 +38,8 @@ pub fn plan(scene: Scene, errand: Errand, goal: Goal) -> Verdict {
   claim if result is :found(job) {
     identical(job.first, Frozen.of(scene)) and job_rules.serves(job, errand, goal)
   }
+
+  claim (result is :already_there) == (errand is :move and scene.cut().track == goal.track)
 
   // Coupling on pushes nothing, wherever it was parked.
   claim if errand is :couple_on(_) and result is :found(job) {
@@ -65,17 +67,14 @@ pub fn plan_within(scene: Scene, errand: Errand, goal: Goal, edit budget: Int) -
       :fetch(cut) => fetch(start, cut, goal, edit budget)
     }
   } catch OutOfBudget(_) {
-    :gave_up
+    :out_of_budget
   }
 }
 
 fn move(start: Job, goal: Goal, edit budget: Int) -> Verdict {
-  match search.find_within(start.last, goal, edit budget) {
-    :found(route) => :found(start.then(Stage.park(route)))
-    :already_there => :already_there
-    :no_route => :no_route(:going_on)
-    :gave_up => :gave_up
-  }
+  if start.last.cut().track == goal.track { return :already_there }
+  route = search.route_to(start.last, goal, edit budget) else return :no_route(:going_on)
+  :found(start.then(Stage.park(route)))
 }
 
 fn deliver(start: Job, wagons: Int, wanted: Goal, edit budget: Int) -> Verdict {

@@ -69,7 +69,7 @@ test "a job that runs out of budget doesn't say that there's no route" {
   scene = Scene(yard, cut_named(yard, "Grain train"))
   var budget = 5
   goal = Goal { track: track_named(yard, "Quay lead") }
-  expect plan_within(scene, fetching(yard, "Fish vans"), goal, edit budget) is :gave_up
+  expect plan_within(scene, fetching(yard, "Fish vans"), goal, edit budget) is :out_of_budget
 }
 
 test "the Grain train pushes its wagons onto the Grain quay" {

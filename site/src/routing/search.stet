@@ -16,8 +16,6 @@ pub data Goal { track: TrackId, lead: End? = none }
 // until it touches the first cut.
 pub type Finish = stop | draw_up | couple_on
 
-pub type Outcome = found(Route) | already_there | no_route | gave_up
-
 pub type OutOfBudget {}
 
 // A train may set off from here, once it has made these reversals and gone this many meters.
@@ -130,28 +128,20 @@ pub spec fn meets(route: Route, goal: Goal) -> Bool {
   trip.ends_on(route, goal.track) and (goal.lead is none or goal.lead == route.arriving_end())
 }
 
-pub fn find_within(scene: Scene, goal: Goal, edit budget: Int) -> Outcome {
-  claim if result is :found(route) {
-    identical(route.scene, Frozen.of(scene)) and meets(route, goal)
-  }
-
-  claim (result is :already_there) == (scene.cut().track == goal.track)
-
-  if scene.cut().track == goal.track { return :already_there }
-
-  var frontier = Frontier([Start { scene: Frozen.of(scene) }], destination: goal.track)
-  loop {
-    next = frontier.next(edit budget) catch _ { return :gave_up }
-    Candidate { trip, .. } = next else return :no_route
-    if (goal.lead else trip.lead) == trip.lead and trip.arrive(goal.track) is some(route) {
-      return :found(route)
-    }
-  }
-}
+// A search may take the first route that it finds, or go on until no trip that's left could do
+// better. The first is the best if the train is to `:stop`, since that's always as far along the
+// track. Going on takes from the budget all the same, so it decides which requests run out.
+pub type Until = first_route | none_better
 
 // The best route from any of the starts, and that start's index. If the train goes on along its
 // destination, how far depends on the end that it comes in by.
-pub fn best_from(starts: [Start], goal: Goal, finish: Finish, edit budget: Int) -> (Size, Route)? {
+pub fn best_from(
+  starts: [Start],
+  goal: Goal,
+  finish: Finish,
+  edit budget: Int,
+  until: Until = :none_better,
+) -> (Size, Route)? {
   claim if succeeds { answers(result, starts, goal, finish) }
 
   var frontier = Frontier(starts, destination: goal.track)
@@ -163,6 +153,8 @@ pub fn best_from(starts: [Start], goal: Goal, finish: Finish, edit budget: Int) 
     if (goal.lead else trip.lead) != trip.lead { continue }
 
     route = finished(trip, goal.track, finish) else continue
+    if until == :first_route { return (origin, route) }
+
     cost = (reversals, starts[origin].distance + route.distance())
     if cost < least {
       least = cost
@@ -171,6 +163,15 @@ pub fn best_from(starts: [Start], goal: Goal, finish: Finish, edit budget: Int) 
   }
 
   best
+}
+
+// The best route for a train that only has to get there and stop.
+pub fn route_to(scene: Frozen<Scene>, goal: Goal, edit budget: Int) -> Route? {
+  claim if succeeds and result is some(route) {
+    identical(route.scene, scene) and meets(route, goal)
+  }
+
+  (try best_from([Start { scene }], goal, :stop, edit budget, until: :first_route)).1
 }
 
 fn finished(trip: Trip, track: TrackId, finish: Finish) -> Route? {

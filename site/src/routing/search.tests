@@ -1,6 +1,7 @@
-import /site/src/model/sketch { Sketch, track_named }
-import ./answers { ask, route_in }
-import ./dispatch
+import /site/src/model/examples { Example }
+import /site/src/model/sketch { Sketch, cut_named, track_named }
+import ./answers { ask, fetching, route_in }
+import ./dispatch { Errand }
 import ./random_yards { train, varied_yard }
 import ./yards { one_switch, scene_in, with_loop }
 
@@ -32,7 +33,7 @@ test "a search that runs out of budget doesn't say that there's no route" {
   sketch = one_switch(100)
   var budget = 2
   goal = Goal { track: track_named(sketch.yard, "Quay") }
-  expect dispatch.plan_within(scene_in(sketch), :move, goal, edit budget) is :gave_up
+  expect dispatch.plan_within(scene_in(sketch), :move, goal, edit budget) is :out_of_budget
 }
 
 // The train stands on a balloon loop of this length, this far along from its switch. The quay is on
@@ -78,4 +79,24 @@ test "where several routes are as good, a Move keeps to the one that it has alwa
   }
 
   expect (count, digest) == (8991, 890_782_259)
+}
+
+// The positions that a job takes from its budget.
+fn positions_for(errand: Errand, track: Str) -> Int {
+  yard = Example.harbor.yard()
+  var budget = 1000
+  (scene, goal) =
+    (Scene(yard, cut_named(yard, "Grain train")), Goal { track: track_named(yard, track) })
+  expect dispatch.plan_within(scene, errand, goal, edit budget) is :found(_)
+  1000 - budget
+}
+
+test "each kind of job takes as much of its budget as it always has, so the same ones run out" {
+  fetch = fetching(Example.harbor.yard(), "Fish vans")
+  expect [
+    positions_for(:move, "Middle road"),
+    positions_for(fetch, "Quay lead"),
+    positions_for(:deliver(4), "Container quay"),
+    positions_for(:couple_on(4), "East neck"),
+  ] == [9, 38, 318, 303]
 }

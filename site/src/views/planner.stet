@@ -37,7 +37,7 @@ view Answer() {
     some(:already_there) => <p class="alert success">"The train is standing at its destination."</p>
     some(:refused(objection)) => <p class="alert warning">{objection.reason}</p>
     some(:no_route(hitch)) => <NoRoute hitch={hitch}/>
-    some(:gave_up) => <p class="alert warning">
+    some(:out_of_budget) => <p class="alert warning">
       "This yard has too many ways through it to try them all. A route may exist, but none was found."
     </p>
   }
