@@ -5,9 +5,10 @@ import /site/src/model/track { Track, as_read }
 import /site/src/model/yard { Yard }
 import ./card { landmark, listed }
 import ./dispatch { Errand, Hitch }
+import ./frontier { Start }
 import ./move { Run }
 import ./scene { Scene }
-import ./search { Goal, Start }
+import ./search { Goal }
 import ./trip { Route }
 
 pub data Advice { cause: Text, remedies: List<Text> }

@@ -2,10 +2,11 @@
 import /site/src/model/cut { CutId }
 import /site/src/model/parking
 import /site/src/model/track { TrackId }
+import ./frontier { OutOfBudget, Start }
 import ./job { Job }
 import ./job_rules
 import ./scene { Scene }
-import ./search { Finish, Goal, OutOfBudget, Start }
+import ./search { Finish, Goal }
 import ./stage { Stage }
 import ./trip { Route }
 

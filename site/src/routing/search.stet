@@ -1,6 +1,7 @@
-// Finds the route with the fewest reversals, and among those the shortest, by Dijkstra's method.
+// Finds the route with the fewest reversals, and among those the shortest.
 import /site/src/model/cut { CutId }
-import /site/src/model/track { PointId, TrackId }
+import /site/src/model/track { TrackId }
+import ./frontier { Candidate, Frontier, Start }
 import ./move { End, Run }
 import ./rules
 import ./scene { Scene }
@@ -15,114 +16,6 @@ pub data Goal { track: TrackId, lead: End? = none }
 // On its destination, a train stops as soon as it's clear, or goes on as far as it may, or goes on
 // until it touches the first cut.
 pub type Finish = stop | draw_up | couple_on
-
-pub type OutOfBudget {}
-
-// A train may set off from here, once it has made these reversals and gone this many meters.
-pub data Start { scene: Frozen<Scene>, reversals: Int = 0, distance: Int = 0 }
-
-// `origin` is the index of the trip's start.
-data Candidate { trip: Trip, origin: Size, reversals: Int, distance: Int }
-
-fn Candidate.new(take trip: Trip, starts: [Start], origin: Size) -> Candidate {
-  reversals = starts[origin].reversals + trip.reversal_count()
-  Candidate { reversals, distance: starts[origin].distance + trip.distance(), trip, origin }
-}
-
-fn is_better(a: Candidate, b: Candidate) -> Bool {
-  (a.reversals, a.distance) < (b.reversals, b.distance)
-}
-
-// The trips that are yet to be followed. Their trains are all as long, and have the same cuts in
-// their way, so it doesn't matter which start a position is reached from.
-type Frontier {
-  starts: List<Start>,
-  tracks_at: Map<PointId, List<TrackId>>,
-  queue: Heap<Candidate>,
-  backed_in: Heap<Candidate>,  // These wait apart, so that they don't reshuffle the others' ties.
-  seen: Set<Text>,
-  destination: TrackId?,
-  minds_lead: Bool,  // If not, two positions that differ only in the end that leads are the same.
-}
-  claim every waiting in @queue.items() { comes_from(waiting, @starts) }
-  claim every waiting in @backed_in.items() { comes_from(waiting, @starts) }
-
-spec fn comes_from(candidate: Candidate, starts: [Start]) -> Bool {
-  candidate.origin < starts.size and identical(candidate.trip.scene, starts[candidate.origin].scene)
-}
-
-fn Frontier.new(
-  starts: [Start],
-  destination: TrackId? = none,
-  minds_lead: Bool = true,
-) -> Frontier {
-  claim identical(result.starts[..], starts)
-
-  var queue = Heap<Candidate>()
-  for origin, start in starts {
-    for lead in End.all {
-      trip = Trip.set_off(start.scene, lead) else continue
-      queue.push(Candidate(trip, starts, origin), is_better)
-    }
-  }
-
-  Frontier {
-    starts,
-    tracks_at: Map(),
-    queue,
-    backed_in: Heap(),
-    seen: Set(),
-    destination,
-    minds_lead,
-  }
-}
-
-// The best trip to a position that hasn't been tried. Each takes one from the budget.
-fn Frontier.next(edit self, edit budget: Int) -> Candidate? {
-  claim identical(@starts, old @starts)
-  claim if succeeds and result is some(candidate) { comes_from(candidate, @starts) }
-
-  while @pop() is some(candidate) {
-    Candidate { trip, origin, .. } = candidate
-    if not @seen.add(position_of(trip, @destination, @minds_lead)) { continue }
-    if budget <= 0 { fail OutOfBudget {} }
-    budget -= 1
-
-    point = trip.head().to
-    if not @tracks_at.has(point) { @tracks_at[point] = trip.scene.yard.tracks_at(point) }
-    onward = @tracks_at[point].filter_map(track => trip.enter(track))
-    for next in onward + trip.reversals() {
-      edit queue = if next.has_backed_in() { @backed_in } else { @queue }
-      queue.push(Candidate(next, @starts, origin), is_better)
-    }
-
-    return candidate
-  }
-
-  none
-}
-
-// A trip that has backed in only goes first if it's better.
-fn Frontier.pop(edit self) -> Candidate? {
-  if @backed_in.peek() is some(backed)
-      and (@queue.peek().map(it => is_better(backed, it)) else true) {
-    return @backed_in.pop(is_better)
-  }
-
-  @queue.pop(is_better)
-}
-
-// Two trips that are in the same position have the same ways on, so only the better is followed.
-fn position_of(trip: Trip, destination: TrackId?, minds_lead: Bool) -> Text {
-  var runs = trip.trail().map(run => "{Int(run.track)}>{Int(run.to)}")
-
-  // One that has just reversed on its destination can't end on that spot, as another could.
-  if trip.reversed_on() is some(run) and destination == run.track {
-    runs.push("from {Int(run.from)}")
-  }
-
-  "{minds_lead and trip.lead == :front} {runs.join(" ")} {trip.recent_start() else -1}"
-}
 
 pub spec fn meets(route: Route, goal: Goal) -> Bool {
   trip.ends_on(route, goal.track) and (goal.lead is none or goal.lead == route.arriving_end())
