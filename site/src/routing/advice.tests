@@ -1,6 +1,7 @@
-import /site/src/model/cut { Kind }
+import /site/src/model/cut { Cut, Kind }
 import /site/src/model/examples { Example }
 import /site/src/model/sketch { Sketch, cut_named, track_named }
+import /site/src/model/yard { Yard }
 import ./answers { ask }
 import ./move { End }
 import ./random_yards { all_wagons, passing_yard, stocked_yard, train, varied_yard }

@@ -2,7 +2,7 @@
 import /site/src/drawing/sides { Side }
 import /site/src/model/cut { Vehicle }
 import /site/src/model/track { PointId, TrackId }
-import /site/src/model/yard { Yard }
+import /site/src/model/yard
 import ./card_rules
 import ./consist
 import ./move { End, Move, Run, length_of }
@@ -11,6 +11,7 @@ import ./rules
 import ./scene { Scene }
 import ./train { Train }
 import ./trip { Route }
+import ./wording { landmark, listed }
 
 pub data Setting {
   at: Size,  // The switch is at the start of the run that has this index in the move's path.
@@ -169,14 +170,4 @@ fn describe_room(scene: Scene, move: Move) -> Text? {
 // The first thing that a train comes to on this run.
 fn limit_of(scene: Scene, run: Run) -> Text {
   scene.first_parked(run).map(cut => "{cut.name}") else landmark(scene.yard, run.to)
-}
-
-pub fn landmark(yard: Yard, point: PointId) -> Text {
-  if yard.is_switch(point) { return "switch {yard.points[point].label()}" }
-  if yard.is_dead_end(point) { "the buffer stop" } else { "the joint" }
-}
-
-pub fn listed(names: [Text], last_word: Str = "and") -> Text {
-  if names.size < 2 { return names.join("") }
-  "{names[..names.size - 1].join(", ")} {last_word} {names[names.size - 1]}"
 }

@@ -1,4 +1,5 @@
 import /site/src/model/sketch { Sketch }
+import /site/src/model/yard { Yard }
 import ./answers { route_to }
 import ./yards { alter_cut, one_switch, replace_train, with_loop }
 

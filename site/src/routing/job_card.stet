@@ -1,10 +1,11 @@
 // What the card tells the crew about a whole job: its routes, and where to couple and uncouple.
 import /site/src/model/cut { Cut, Vehicle }
 import /site/src/model/track { Name }
-import ./card { Card, listed }
+import ./card { Card }
 import ./card_rules
 import ./job { Job }
 import ./stage { Stage }
+import ./wording { listed }
 
 // A cut that wagons have been coupled on to. Its order is from the far end, as is that of arrival.
 pub data JoinedCut { name: Name, order: List<Vehicle> }

@@ -90,6 +90,23 @@ pub fn Scene.room_in(self, berth: [Run]) -> Int {
   length_of(berth[..berth.size - 1]) + free
 }
 
+// The length of the longest line that begins with this run. It stops counting at the room needed.
+pub fn Scene.room_from(self, first: Run) -> Int {
+  var longest = Map<Run, Int>()
+  var open: List<(Run, Int)> = [(first, first.length)]
+  while open.pop() is some((run, room)) {
+    if room >= @room_needed() { return room }
+    if room <= (longest.get(run) else 0) { continue }
+    longest[run] = room
+    for id in @yard.tracks_at(run.to) {
+      next = Run.leaving(run.to, id, @yard.tracks[id])
+      if @can_cross(run, next) { open.push((next, room + next.length)) }
+    }
+  }
+
+  longest.values().max() else first.length
+}
+
 pub fn Scene.first_parked(self, run: Run) -> Cut? { @yard.cuts[try @first_parked_id(run)] }
 
 pub fn Scene.first_parked_id(self, run: Run) -> CutId? {

@@ -1,9 +1,10 @@
 // The side panel in which a move is asked for and read.
 import /site/src/model/cut { CutId }
 import /site/src/model/track { TrackId }
-import /site/src/routing/advice { advise, name_on_track }
+import /site/src/routing/advice { advise }
 import /site/src/routing/dispatch { Hitch }
 import /site/src/routing/move { End }
+import /site/src/routing/wording { name_on_track }
 import /site/src/state/document
 import /site/src/state/plan { JobKind }
 import ./move_card { MoveCard }
