@@ -1,4 +1,4 @@
-import /site/src/model/cut { Cut, Kind }
+import /site/src/model/cut { Cut, CutId, Kind }
 import /site/src/model/examples { Example }
 import /site/src/model/sketch { Sketch, cut_named, track_named }
 import /site/src/model/yard { Yard }
@@ -8,6 +8,8 @@ import ./random_yards { all_wagons, passing_yard, stocked_yard, train, varied_ya
 import ./yards {
   alter_cut, harbor_with_spur, harbor_with_vans_at, one_switch, scene_in, set_length, with_loop,
 }
+
+const in_the_way = "Parked vehicles are in the way, or leave too little room."
 
 fn advice_for(sketch: Sketch, track: Str) -> Advice {
   advise(scene_in(sketch), :move, Goal { track: track_named(sketch.yard, track) }, :going_on)
@@ -27,7 +29,7 @@ test "only the wagons that are in the way are named" {
   sketch.cut("Vans", [:van], "Neck", 10)
   sketch.cut("Flat", [:flat], "Neck", 80)
   advice = advice_for(sketch, "Quay")
-  expect advice.cause == "Parked vehicles are in the way, or leave too little room."
+  expect advice.cause == in_the_way
   expect advice.remedies == ["Clear Vans off Neck."]
 }
 

@@ -3,11 +3,17 @@ import /site/src/model/cut { Cut, CutId, Vehicle }
 import /site/src/model/track { Track, TrackId }
 import ./scene { Scene }
 
-// The train stays, even if it's among these cuts.
-pub fn without(scene: Scene, cuts: [CutId]) -> Scene {
+pub fn without(scene: Scene, id: CutId) -> Scene {
   var yard = scene.yard
-  for id in cuts {
-    if id != scene.train_id { yard.remove_cut(id) }
+  yard.remove_cut(id)
+  Scene(yard, scene.train_id)
+}
+
+// Nothing is parked but the train, and any cut that's named.
+pub fn alone(scene: Scene, but_for: CutId? = none) -> Scene {
+  var yard = scene.yard
+  for id in scene.yard.cuts.keys() {
+    if id != scene.train_id and but_for != id { yard.remove_cut(id) }
   }
 
   Scene(yard, scene.train_id)
