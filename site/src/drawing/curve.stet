@@ -20,6 +20,9 @@ pub fn Pose.beside(self, distance: F64) -> Vector {
   @at.plus(Vector { x: -@heading.y, y: @heading.x }.times(distance))
 }
 
+// Whether a pose's left is up the screen. One that points straight down counts too.
+pub fn Pose.is_upright(self) -> Bool { @heading.x + 0.01 * @heading.y > 0.0 }
+
 data Piece { from: Vector, heading: Vector, length: F64, begins: F64 }
 
 fn Piece.after(self, distance: F64) -> Vector { @from.plus(@heading.times(distance)) }

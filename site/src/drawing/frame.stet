@@ -2,8 +2,8 @@
 import /site/src/model/vector { Vector }
 import /site/src/model/yard { Yard }
 import ./curve { coordinates }
-import ./figures
 import ./layout { Layout }
+import ./quays
 
 const narrowest = 8.0
 const widest = 1200.0
@@ -15,9 +15,7 @@ pub fn Frame.around(yard: Yard) -> Frame {
   var corners = List<Vector>()
   for id, curve in Layout(yard).curves {
     corners += curve.part(0.0, 1.0)
-    if yard.tracks[id].is_quay {
-      corners.push(figures.waterfront_of(yard, curve).0.beside(3.5))
-    }
+    if yard.tracks[id].is_quay { corners.push(quays.waterfront_of(yard, curve).0.beside(3.5)) }
   }
 
   (xs, ys) = (corners.map(corner => corner.x), corners.map(corner => corner.y))

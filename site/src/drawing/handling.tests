@@ -11,8 +11,9 @@ import /site/src/routing/job_card { JobCard }
 import /site/src/routing/scene { Scene }
 import /site/src/routing/search { Goal }
 import /site/src/routing/timeline
-import ./figures
+import ./flags
 import ./labels { Labels }
+import ./stock
 
 test "a train that's carried to a track laid the other way still faces east" {
   var sketch = Sketch("Test")
@@ -24,7 +25,7 @@ test "a train that's carried to a track laid the other way still faces east" {
     picking.track_near(sketch.yard, layout, Vector { x: 2.0, y: 0.0 }, 1.0) else panic("no track")
 
   carry_cut(edit sketch.yard, layout, id, from, Vector { x: 2.0, y: 3.0 })
-  cars = figures.parked_cars(sketch.yard, layout, sketch.yard.cuts[id])
+  cars = stock.parked_cars(sketch.yard, layout, sketch.yard.cuts[id])
   expect cars.map(car => (car.pose.at.x.round_to(2), car.pose.at.y)) == [(3.6, 3.0), (2.0, 3.0)]
 }
 
@@ -176,9 +177,9 @@ test "after any edits, each route can be written out, drawn and carried out" (st
       :found(job) => {
         expect JobCard(job).last_route() is some(card) and card.steps.all(step => step.distance > 0)
         legs = timeline.legs_of(job)
-        parked = yard.cuts.values().flat_map(cut => figures.parked_cars(yard, layout, cut))
+        parked = yard.cuts.values().flat_map(cut => stock.parked_cars(yard, layout, cut))
         names = Labels(labels.sites_of(yard, layout, legs), parked, 8.0)
-        expect figures.flags_of(layout, legs, names).all(at => at.length().is_finite())
+        expect flags.flags_of(layout, legs, names).all(at => at.length().is_finite())
         expect job.last.cut().track == track
       }
       :refused(_) => panic("a Move is never refused")

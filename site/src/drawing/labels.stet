@@ -3,10 +3,11 @@ import /site/src/model/track { Name, PointId, TrackId }
 import /site/src/model/vector { Vector }
 import /site/src/model/yard { Thing, Yard }
 import /site/src/routing/timeline { Leg }
+import ./captions { Anchor, Caption }
 import ./curve { square }
-import ./figures { Anchor, Caption, Car }
 import ./layout { Layout }
 import ./lettering { Box, Words }
+import ./stock { Car }
 
 // No name is under 9 pixels high, with a little to spare for rounding.
 const least_pixels = 9.5
@@ -93,14 +94,14 @@ pub fn sites_of(yard: Yard, layout: Layout, legs: [Leg]) -> List<Site> {
 // If there's no room beside a switch, its number goes on it, or toward its other side.
 fn switch_site(yard: Yard, id: PointId) -> Site {
   spot = Vector.of(yard.points[id].spot)
-  beside = Caption.beside(spot, figures.badge_of(yard, id), :middle)
+  beside = Caption.beside(spot, captions.badge_of(yard, id), :middle)
   places = [beside, Caption { ..beside, at: spot, away: beside.away.times(-1.0) }]
   Site { thing: :point(id), name: yard.points[id].label(), places }
 }
 
 fn track_site(yard: Yard, layout: Layout, id: TrackId) -> Site {
   track = yard.tracks[id]
-  places = figures.captions_of(yard, layout, id)
+  places = captions.captions_of(yard, layout, id)
   Site { thing: :track(id), name: track.name, length: "{track.length} m", places }
 }
 

@@ -7,7 +7,7 @@ import ./curve { Pose }
 
 fn cars_in(yard: Yard) -> List<Car> {
   layout = Layout(yard)
-  yard.cuts.values().flat_map(cut => figures.parked_cars(yard, layout, cut))
+  yard.cuts.values().flat_map(cut => stock.parked_cars(yard, layout, cut))
 }
 
 fn labels_of(yard: Yard, pixels_per_square: F64, legs: [Leg] = []) -> Labels {

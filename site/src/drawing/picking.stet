@@ -3,7 +3,7 @@ import /site/src/model/cut { CutId }
 import /site/src/model/track { PointId, TrackId }
 import /site/src/model/vector { Vector }
 import /site/src/model/yard { Thing, Yard }
-import ./figures
+import ./captions
 import ./layout { Layout }
 
 // A place on a track, measured from its `from` end, and the way that the track runs there.
@@ -27,7 +27,7 @@ fn cut_near(yard: Yard, layout: Layout, at: Vector) -> CutId? {
 fn point_near(yard: Yard, at: Vector) -> PointId? {
   id = try yard.points.keys().min_by(it => Vector.of(yard.points[it].spot).distance_to(at))
   is_on_point = Vector.of(yard.points[id].spot).distance_to(at) < 0.7
-  is_on_badge = yard.is_switch(id) and figures.badge_of(yard, id).distance_to(at) < 0.6
+  is_on_badge = yard.is_switch(id) and captions.badge_of(yard, id).distance_to(at) < 0.6
   if is_on_point or is_on_badge { id } else { none }
 }
 

@@ -1,5 +1,5 @@
-import /site/src/drawing/figures
 import /site/src/drawing/layout { Layout }
+import /site/src/drawing/stock
 import /site/src/model/vector { Vector }
 import /site/src/model/yard { Yard }
 import ./dispatch { Errand }
@@ -8,10 +8,10 @@ import ./search { Goal }
 
 // Where each vehicle is drawn, in order of number. The train is on the leg, if there is one.
 fn picture(yard: Yard, layout: Layout, on: (Leg, Int)? = none) -> List<(u32, Vector)> {
-  var cars = List<figures.Car>()
+  var cars = List<stock.Car>()
   for id, cut in yard.cuts {
     if id == train and on is some((leg, tail)) {
-      cars += figures.cars_on(
+      cars += stock.cars_on(
         layout,
         leg.scene.train.vehicles,
         leg.move.path,
@@ -19,7 +19,7 @@ fn picture(yard: Yard, layout: Layout, on: (Leg, Int)? = none) -> List<(u32, Vec
         leg.move.lead,
       )
     } else {
-      cars += figures.parked_cars(yard, layout, cut)
+      cars += stock.parked_cars(yard, layout, cut)
     }
   }
 

@@ -2,9 +2,9 @@
 import page
 import extra/gestures { Motion }
 import /site/src/drawing/curve { square }
-import /site/src/drawing/figures
 import /site/src/drawing/frame { Frame }
 import /site/src/drawing/labels { Labels }
+import /site/src/drawing/stock
 import /site/src/model/vector { Vector }
 import ./document
 import ./plan
@@ -20,7 +20,7 @@ live pixels_per_square = @measured.map(screen => 1.0 / @shown.pixel(screen)) els
 live sites = labels.sites_of(document.yard, document.drawn, plan.legs)
 
 live parked =
-  playback.cuts.values().flat_map(cut => figures.parked_cars(document.yard, document.drawn, cut))
+  playback.cuts.values().flat_map(cut => stock.parked_cars(document.yard, document.drawn, cut))
 
 // The names that there's room for at this zoom.
 pub live names = Labels(@sites, @parked, @pixels_per_square)

@@ -1,6 +1,6 @@
 // Vehicles on the schematic, as seen from above.
 import /site/src/drawing/curve { coordinates, square }
-import /site/src/drawing/figures { Car }
+import /site/src/drawing/stock { Car }
 
 pub view Cars(name: Str, cars: [Car]) {
   <g class="cut" data-name={name}>

@@ -1,6 +1,6 @@
 // The route, as it's drawn on the schematic.
 import /site/src/drawing/curve { coordinates, square, svg_path }
-import /site/src/drawing/figures
+import /site/src/drawing/flags
 import /site/src/model/track { TrackId }
 import /site/src/routing/timeline { Leg }
 import /site/src/state/camera
@@ -16,7 +16,7 @@ fn swept_line(leg: Leg) -> Text {
 // This goes under the rails.
 pub view RouteLine(legs: [Leg]) {
   for i, leg in legs key i {
-    <path class="stand" d={svg_path(figures.stand_of(document.drawn, leg))}/>
+    <path class="stand" d={svg_path(flags.stand_of(document.drawn, leg))}/>
   }
   for i, leg in legs key i { <path class="way" d={swept_line(leg)}/> }
 
@@ -27,10 +27,10 @@ pub view RouteLine(legs: [Leg]) {
 
 // A numbered flag marks the place where each move ends.
 pub view StopFlags(legs: [Leg]) {
-  height = figures.flag_height * square
+  height = flags.flag_height * square
 
-  for i, at in figures.flags_of(document.drawn, legs, camera.names) key i {
-    width = figures.flag_width(legs[i].ending) * square
+  for i, at in flags.flags_of(document.drawn, legs, camera.names) key i {
+    width = flags.flag_width(legs[i].ending) * square
     <g class="flag" transform="translate({coordinates(at)})">
       <rect x={-width / 2.0} y={-height / 2.0} width={width} height={height} rx="9"/>
       <text>"{i + 1} {legs[i].ending.label}"</text>

@@ -1,6 +1,6 @@
 // The drawing of the yard, layer by layer.
 import extra/zoomable/buttons
-import /site/src/drawing/figures
+import /site/src/drawing/stock
 import /site/src/routing/job_card
 import /site/src/routing/timeline { Leg }
 import /site/src/state/camera
@@ -61,7 +61,7 @@ view Stock() {
     if plan.train == id and not playback.has_coupled_on and playback.under_way is some(leg) {
       <Moving leg={leg}/>
     } else {
-      <Cars name={cut.name} cars={figures.parked_cars(document.yard, document.drawn, cut)}/>
+      <Cars name={cut.name} cars={stock.parked_cars(document.yard, document.drawn, cut)}/>
     }
   }
 }
@@ -72,7 +72,7 @@ view Moving(leg: Leg) {
 
   <Cars
     name={train.name}
-    cars={figures.cars_on(document.drawn, train.vehicles, move.path, tail, move.lead)}
+    cars={stock.cars_on(document.drawn, train.vehicles, move.path, tail, move.lead)}
   />
 }
 

@@ -1,15 +1,15 @@
 // The fixed parts of the schematic.
 import /site/src/drawing/curve { coordinates, square, svg_path }
-import /site/src/drawing/figures
 import /site/src/drawing/layout { pose_of }
 import /site/src/drawing/lettering { Words }
+import /site/src/drawing/quays
 import /site/src/state/camera
 import /site/src/state/document
 
 pub view Quays() {
   for id, track in document.yard.tracks key Int(id) {
     if not track.is_quay { continue }
-    (pose, length) = figures.waterfront_of(document.yard, document.drawn.curves[id])
+    (pose, length) = quays.waterfront_of(document.yard, document.drawn.curves[id])
     width = length * square
     <g class="quay" transform={pose.transform()}>
       <rect class="water" x={-width / 2.0} y="10" width={width} height="66" rx="12"/>
