@@ -3,12 +3,8 @@ import page
 import extra/gestures { Motion }
 import /site/src/drawing/curve { square }
 import /site/src/drawing/frame { Frame }
-import /site/src/drawing/labels { Labels }
-import /site/src/drawing/stock
 import /site/src/model/vector { Vector }
 import ./document
-import ./plan
-import ./playback
 
 // This doesn't follow the yard, or the picture would shift under the pointer at each edit.
 pub var shown = Frame.around(document.yard)
@@ -16,14 +12,7 @@ pub var shown = Frame.around(document.yard)
 // The schematic's size in pixels, once it has been laid out.
 var measured: Vector? = none
 
-live pixels_per_square = @measured.map(screen => 1.0 / @shown.pixel(screen)) else square
-live sites = labels.sites_of(document.yard, document.drawn, plan.legs)
-
-live parked =
-  playback.cuts.values().flat_map(cut => stock.parked_cars(document.yard, document.drawn, cut))
-
-// The names that there's room for at this zoom.
-pub live names = Labels(@sites, @parked, @pixels_per_square)
+pub live pixels_per_square = @measured.map(screen => 1.0 / @shown.pixel(screen)) else square
 
 task measure {
   await page.watch_rect("#schematic", box => {

@@ -7,8 +7,8 @@ import /site/src/model/parking
 import /site/src/model/track { Spot }
 import /site/src/model/vector { Vector }
 import /site/src/model/yard { Thing }
-import ./camera
 import ./document
+import ./names
 import ./plan
 
 pub table Mode | label: Str {
@@ -47,7 +47,7 @@ pub fn aim(at: Vector?) { @cursor = at }
 // While a move is being planned, only trains, tracks and wagons to fetch can be chosen.
 fn target_at(at: Vector) -> Thing? {
   // A name stands for its own track or switch, whatever rails it's drawn over.
-  if @tool == :select and camera.names.thing_at(at) is some(named) {
+  if @tool == :select and names.placed.thing_at(at) is some(named) {
     return if @mode == :editing or named is :track(_) { some(named) } else { none }
   }
 

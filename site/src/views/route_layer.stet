@@ -3,8 +3,8 @@ import /site/src/drawing/curve { coordinates, square, svg_path }
 import /site/src/drawing/flags
 import /site/src/model/track { TrackId }
 import /site/src/routing/timeline { Leg }
-import /site/src/state/camera
 import /site/src/state/document
+import /site/src/state/names
 import /site/src/state/playback
 
 // All the rails that the train covers in a move.
@@ -29,7 +29,7 @@ pub view RouteLine(legs: [Leg]) {
 pub view StopFlags(legs: [Leg]) {
   height = flags.flag_height * square
 
-  for i, at in flags.flags_of(document.drawn, legs, camera.names) key i {
+  for i, at in flags.flags_of(document.drawn, legs, names.placed) key i {
     width = flags.flag_width(legs[i].ending) * square
     <g class="flag" transform="translate({coordinates(at)})">
       <rect x={-width / 2.0} y={-height / 2.0} width={width} height={height} rx="9"/>

@@ -3,8 +3,8 @@ import /site/src/drawing/curve { coordinates, square, svg_path }
 import /site/src/drawing/layout { pose_of }
 import /site/src/drawing/lettering { Words }
 import /site/src/drawing/quays
-import /site/src/state/camera
 import /site/src/state/document
+import /site/src/state/names
 
 pub view Quays() {
   for id, track in document.yard.tracks key Int(id) {
@@ -59,14 +59,14 @@ pub view Points() {
 
 pub view Names() {
   for id, _ in document.yard.tracks key Int(id) {
-    label = camera.names.shown.get(:track(id)) else continue
+    label = names.placed.shown.get(:track(id)) else continue
     <g class="caption" stroke-width={units(label.name.size / 4.0)}>
       <Lettering words={label.name}/>
       if label.length is some(length) { " " <g class="length"><Lettering words={length}/></g> }
     </g>
   }
   for id, _ in document.yard.points key Int(id) {
-    label = camera.names.shown.get(:point(id)) else continue
+    label = names.placed.shown.get(:point(id)) else continue
     box = label.name.box
     <g class="switch">
       <rect
