@@ -108,9 +108,12 @@ fn meets_parked_tail(scene: Scene, path: [Run], start: Int) -> Bool {
 fn Trip.reverse(self, stand: Size) -> List<Trip> {
   claim every trip in result { identical(trip.scene, @scene) }
 
+  // This is much quicker to test than the stop.
+  (switch, toe) = (@path[stand].from, @path[stand].track)
+  if @scene.yard.points[switch].toe != toe { return [] }
+
   move = @stop(stand, @scene.yard.clearance) else return []
-  (switch, toe) = (move.cleared_point(), @path[stand].track)
-  if @scene.yard.points[switch].toe != toe or not @scene.yard.is_switch(switch) { return [] }
+  if not @scene.yard.is_switch(switch) { return [] }
 
   path = retraced(move.berth())
   start = length_of(move.berth()) - @scene.yard.clearance - @scene.train.length()
