@@ -59,6 +59,8 @@ pub fn plan_within(scene: Scene, errand: Errand, goal: Goal, edit budget: Int) -
     identical(job.first, Frozen.of(scene)) and job_rules.serves(job, errand, goal)
   }
 
+  claim (result is :already_there) == (errand is :move and scene.cut().track == goal.track)
+
   start = Job(Frozen.of(scene))
   {
     match errand {

@@ -94,7 +94,15 @@ pub data Move {
 } where stand < path.size
 
 // The cut that the move ends against.
-pub fn Move.couples_to(self) -> CutId? { @purpose.cut() }
+pub fn Move.couples_to(self) -> CutId? {
+  claim if result is some(id) {
+    @purpose == :couple(id) or @purpose == :couple_on(id)
+  } else {
+    @purpose == :stop
+  }
+
+  @purpose.cut()
+}
 
 // How far along its path a move leaves the train's tail.
 pub fn Move.stop(self) -> Int { length_of(@path[..@stand]) + @past }

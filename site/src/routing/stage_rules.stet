@@ -36,6 +36,7 @@ spec fn parks(route: Route, after: Scene) -> Bool {
   route.last_move().couples_to() is none
     and after.is_parked()
     and after.cut() == arrival.parked_train(route)
+    and after.cut().track == route.destination()
     and leaves_the_rest(route.scene, after, none)
 }
 

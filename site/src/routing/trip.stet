@@ -251,6 +251,7 @@ fn Trip.come_up(self, purpose: Purpose) -> Route? {
   prove rules.reach(@scene, move) == length_of(@path[..stand]) + way.far
   prove rules.hits_nothing(@scene, move)
   prove rules.is_safe(@scene, move)
+  proof one_more_is_sound(@scene, @moves, move)
 
   Route { scene: @scene, moves: @moves + [move] }
 }
