@@ -1,7 +1,7 @@
 // What the page says when there's no route. The cases are the owner's.
 import test_tabs { css, open_tab }
 import /site/src/model/sketch { Sketch }
-import /site/src/routing/yards { with_van_train }
+import /site/src/routing/yards { harbor_with_spur, with_van_train }
 import ./steps { open_yard, text_of }
 
 with test_tabs
@@ -67,4 +67,19 @@ test "a lone locomotive that can't reach the wagons to fetch is given no remedy"
   tab.click("Fetch")
   expect text_of(tab, ".no-route p") == "The train can't reach the wagons."
   expect tab.count(css(".no-route h3, .no-route li")) == 0
+}
+
+test "the page says which part of a job can't be done" {
+  tab = open_yard(harbor_with_spur(21))
+  tab.click("Deliver")
+  expect text_of(tab, ".no-route p")
+    .ends_with("There's nowhere for the locomotive to run round its wagons.")
+
+  tab.click("Fetch")
+  tab.type("Wagons to fetch", "Fish vans, on Cold store")
+  expect text_of(tab, ".no-route p")
+    .starts_with("The train can reach the wagons, but can't take them there.")
+  tab.type("Destination", "Quay lead")
+  expect text_of(tab, ".summary") == "From Siding 2 · 2 reversals · 987 m"
+  expect text_of(tab, ".place") == "Do it on Cold store. Don't change switch 8 under the train."
 }

@@ -4,7 +4,7 @@ import /site/src/model/examples { Example }
 import /site/src/model/sketch { track_named }
 import /site/src/model/track { Point, Track }
 import /site/src/routing/yards { with_van_train }
-import ./steps { open_yard }
+import ./steps { open_with, open_yard, text_of }
 
 with test_tabs
 
@@ -127,4 +127,10 @@ test "in a yard that has no quay, the page waits for a destination to be chosen"
 
   tab.type("Destination", "Quay")
   expect tab.texts(css(".summary")) == ["From Siding · 1 reversal · 145 m"]
+}
+
+test "a request that an older page saved is a Move" {
+  tab = open_with("request", `{"train":2,"destination":18,"lead":"rear"}`)
+  expect text_of(tab, ".move-card h2") == "Harbor pilot to Grain quay"
+  expect text_of(tab, "[aria-pressed=true]") == "Move | Wagons"
 }

@@ -66,3 +66,21 @@ pub fn open_file(tab: BrowserTab, text: Str) {
 }
 
 pub fn text_of(tab: BrowserTab, selector: Str) -> Text { tab.texts(css(selector)).join(" | ") }
+
+pub const leave_them = "Mark as done, and leave the wagons there"
+pub const park_it = "Mark as done, and park the train there"
+pub const couple_on = "Couple on to what's there"
+
+pub fn ask_to_couple_on(tab: BrowserTab, train: Str, destination: Str) {
+  tab.click("Deliver")
+  tab.type("Train", train)
+  tab.type("Destination", destination)
+  tab.click(couple_on)
+}
+
+pub fn cars_of(tab: BrowserTab, name: Str) -> Text { text_of(tab, "[data-name='{name}'] text") }
+
+// Where each of North Harbor's 14 vehicles is drawn, in order of number.
+pub fn places(tab: BrowserTab) -> List<Text> {
+  List.filled_by(14, n => tab.attribute(css(".car text", text: "{n + 1}"), "transform") else "")
+}
