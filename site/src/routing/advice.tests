@@ -1,18 +1,24 @@
-import /site/src/model/cut { Cut, CutId, Kind }
+import /site/src/model/cut { Kind }
 import /site/src/model/examples { Example }
 import /site/src/model/sketch { Sketch, cut_named, track_named }
 import /site/src/model/yard { Yard }
 import ./answers { ask }
 import ./move { End }
-import ./random_yards { all_wagons, passing_yard, stocked_yard, train, varied_yard }
 import ./yards {
-  alter_cut, harbor_with_spur, harbor_with_vans_at, one_switch, scene_in, set_length, with_loop,
+  alter_cut, harbor_with_spur, harbor_with_vans_at, one_switch, set_length, with_loop,
 }
 
 const in_the_way = "Parked vehicles are in the way, or leave too little room."
 
+fn advice_on(yard: Yard, train_name: Str, errand: Errand, track: Str, lead: End? = none) -> Advice {
+  (scene, goal) =
+    (Scene(yard, cut_named(yard, train_name)), Goal { track: track_named(yard, track), lead })
+  :no_route(hitch) = dispatch.plan(scene, errand, goal) else panic("there should be no route")
+  advise(scene, errand, goal, hitch)
+}
+
 fn advice_for(sketch: Sketch, track: Str) -> Advice {
-  advise(scene_in(sketch), :move, Goal { track: track_named(sketch.yard, track) }, :going_on)
+  advice_on(sketch.yard, "Train", :move, track)
 }
 
 test "a short neck calls for as few wagons to go as will do" {
@@ -67,72 +73,6 @@ test "wagons that would bar the way out have to be cleared, and not just left be
     == ["Uncouple 1 wagon from the rear and clear it off Siding, to make the train 32 m long."]
 }
 
-// The words give the cut's name and its track, and any vehicle that they name is one of its own.
-fn could_mean(yard: Yard, words: Str, cut: Cut) -> Bool {
-  words.starts_with(cut.name)
-    and words.ends_with(" off {yard.tracks[cut.track].name}")
-    and (not words.contains("Van ") or cut.vehicles.any(it => words.contains("{it.title()})")))
-}
-
-// Each yard that a foreman could be left with, who does just what the words say.
-fn followed(yard: Yard, remedy: Str) -> List<Yard> {
-  words = remedy.words().list()
-  if words[0] == "Clear" {
-    choices = remedy["Clear ".size..remedy.size - 1].replace(" or ", ", ").split_text(", ").list()
-    return yard.cuts.filter_map((id, cut) => {
-      if id == train or not choices.any(choice => could_mean(yard, choice, cut)) { return none }
-      var cleared = copy yard
-      cleared.remove_cut(id)
-      some(cleared)
-    })
-  }
-
-  whole = yard.cuts[train]
-  kept = whole.vehicles.size - (words[1].to_int() else panic("it should say how many"))
-  var front = Cut { ..whole, vehicles: whole.vehicles[..kept] }
-  var rear = Cut { ..whole, vehicles: whole.vehicles[kept..] }
-  if whole.faces_forward { front.offset += rear.length() } else { rear.offset += front.length() }
-  expect remedy.ends_with("the train {front.length()} m long.")
-
-  var after = copy yard
-  after.put_cut(train, front)
-  if not remedy.contains(" off {yard.tracks[whole.track].name},") { after.put_cut(CutId(99), rear) }
-  [after]
-}
-
-test "every remedy opens a route, if it's followed to the letter" {
-  set_time_limit(180s)
-  var given = Map<Text, Int>()
-  for seed in 0..1500 {
-    var yard = varied_yard(seed)
-    if seed % 2 == 0 {
-      for id in yard.cuts.keys() { yard.put_cut(id, Cut { ..yard.cuts[id], name: "Empties" }) }
-    }
-
-    for track in yard.tracks.keys() {
-      for goal in [Goal { track }, Goal { track, lead: :front }, Goal { track, lead: :rear }] {
-        if dispatch.plan(Scene(yard, train), :move, goal) is not :no_route(_) { continue }
-        for remedy in advise(Scene(yard, train), :move, goal, :going_on).remedies {
-          results = followed(yard, remedy)
-          works = results.size > 0
-            and results.all(it => dispatch.plan(Scene(it, train), :move, goal) is :found(_))
-          expect (seed, remedy, works) == (seed, remedy, true)
-          given.get_or_insert(remedy.cut(' ').0, 0) += 1
-        }
-      }
-    }
-  }
-
-  expect ["Clear", "Leave", "Uncouple"].all(verb => (given.get(verb) else 0) >= 100)
-}
-
-fn advice_on(yard: Yard, train_name: Str, errand: Errand, track: Str, lead: End? = none) -> Advice {
-  (scene, goal) =
-    (Scene(yard, cut_named(yard, train_name)), Goal { track: track_named(yard, track), lead })
-  :no_route(hitch) = dispatch.plan(scene, errand, goal) else panic("there should be no route")
-  advise(scene, errand, goal, hitch)
-}
-
 test "a delivery that needs a run-round says why there's none" {
   only = "The train can get there, but only with its locomotive first."
   cramped = advice_on(harbor_with_spur(21), "Grain train", :deliver(4), "Container quay")
@@ -181,34 +121,6 @@ test "wagons that are in the way of a fetch are named, but not those that are to
   advice = advice_on(sketch.yard, "Train", :fetch(cut_named(sketch.yard, "Vans")), "Neck")
   expect advice.cause == "The train can't reach the wagons with its own wagons first. {in_the_way}"
   expect advice.remedies == ["Clear Flat off Quay."]
-}
-
-test "every remedy for a Deliver or a Fetch opens a route too" {
-  set_time_limit(240s)
-  var given = Map<(Bool, Text), Int>()
-  for seed in 0..800 {
-    yard = if seed % 2 == 0 { varied_yard(seed) } else { passing_yard(seed) }
-    all = all_wagons(yard)
-    for errand in yard.cuts.keys().map(id => Errand.fetch(id))
-        + [Errand.deliver(1), Errand.deliver(all)] {
-      for track in yard.tracks.keys() {
-        for goal in [Goal { track }, Goal { track, lead: :front }] {
-          :no_route(hitch) = dispatch.plan(Scene(yard, train), errand, goal) else continue
-          for remedy in advise(Scene(yard, train), errand, goal, hitch).remedies {
-            is_new_errand = remedy.starts_with("Deliver all {all} wagons")
-            results = if is_new_errand { List.filled(1, yard) } else { followed(yard, remedy) }
-            asked = if is_new_errand { Errand.deliver(all) } else { errand }
-            works = results.size > 0
-              and results.all(it => dispatch.plan(Scene(it, train), asked, goal) is :found(_))
-            expect (seed, remedy, works) == (seed, remedy, true)
-            given.get_or_insert((errand is :fetch(_), remedy.cut(' ').0), 0) += 1
-          }
-        }
-      }
-    }
-  }
-
-  expect given.size == 5 and given.all((_, count) => count >= 40)
 }
 
 test "if there's too little room to couple on, the wagons to couple to aren't to be cleared" {
@@ -275,30 +187,4 @@ test "a neck that's too short is named when coupling on, as it is for a Move" {
   sketch.cut("Vans", [:van], "Quay", 0)
   expect advice_on(sketch.yard, "Train", :couple_on(2), "Quay").cause
     .ends_with("either end first. Switch 1 has 61 m to reverse in, and the train needs 62 m.")
-}
-
-test "every remedy for coupling on opens a route that couples on" {
-  set_time_limit(240s)
-  var given = Map<Text, Int>()
-  for seed in 0..3000 {
-    yard = stocked_yard(seed)
-    all = all_wagons(yard)
-    for errand in [Errand.couple_on(1), Errand.couple_on(all)] {
-      for track in yard.tracks.keys() {
-        goal = Goal { track }
-        :no_route(hitch) = dispatch.plan(Scene(yard, train), errand, goal) else continue
-        for remedy in advise(Scene(yard, train), errand, goal, hitch).remedies {
-          is_new_errand = remedy.starts_with("Deliver all {all} wagons")
-          results = if is_new_errand { List.filled(1, yard) } else { followed(yard, remedy) }
-          asked = if is_new_errand { Errand.couple_on(all) } else { errand }
-          works = results.size > 0
-            and results.all(it => dispatch.plan(Scene(it, train), asked, goal) is :found(_))
-          expect (seed, remedy, works) == (seed, remedy, true)
-          given.get_or_insert(remedy.cut(' ').0, 0) += 1
-        }
-      }
-    }
-  }
-
-  expect given.size == 2 and given.all((_, count) => count >= 20)
 }

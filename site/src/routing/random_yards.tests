@@ -5,10 +5,19 @@ import /site/src/model/sketch { Sketch, track_named }
 import /site/src/model/track { Point, PointId, Spot, Track, TrackId }
 import /site/src/model/wiring
 import /site/src/model/yard { Yard }
+import ./yards { set_length }
 
 pub const train = CutId(0)
 
 pub fn all_wagons(yard: Yard) -> Int { yard.cuts[train].vehicles.size - 1 }
+
+// Lays a track of this length, unless the editor would refuse it.
+fn try_to_lay(edit yard: Yard, from: Spot, to: Spot, length: Int) {
+  var laid = copy yard
+  id = wiring.lay(edit laid, from, to) catch _ { return }
+  laid.put_track(id, Track { ..laid.tracks[id], length })
+  yard = laid
+}
 
 // A single locomotive, short tracks and a clearance of 1 or 2 m.
 pub fn small_yard(seed: Int) -> Yard {
@@ -75,10 +84,7 @@ pub fn varied_yard(seed: Int) -> Yard {
       else => room - 1 + rng.below(12)
     }
 
-    var laid = copy yard
-    id = wiring.lay(edit laid, spots[from], spots[to]) catch _ { continue }
-    laid.put_track(id, Track { ..laid.tracks[id], length })
-    yard = laid
+    try_to_lay(edit yard, spots[from], spots[to], length)
   }
 
   for id in yard.points.keys() {
@@ -130,12 +136,7 @@ pub fn looped_yard(seed: Int) -> Yard {
     }
   }
 
-  for (from, to, meters) in ways {
-    var laid = copy yard
-    id = wiring.lay(edit laid, from, to) catch _ { continue }
-    laid.put_track(id, Track { ..laid.tracks[id], length: meters })
-    yard = laid
-  }
+  for (from, to, meters) in ways { try_to_lay(edit yard, from, to, meters) }
 
   for id in yard.points.keys() {
     tracks = yard.tracks_at(id)
@@ -187,11 +188,8 @@ pub fn passing_yard(seed: Int) -> Yard {
       else => room + rng.below(10)
     }
 
-    var laid = copy yard
     (from, to) = if rng.below(2) == 0 { (a, b) } else { (b, a) }
-    id = wiring.lay(edit laid, from, to) catch _ { continue }
-    laid.put_track(id, Track { ..laid.tracks[id], length })
-    yard = laid
+    try_to_lay(edit yard, from, to, length)
   }
 
   for n, vehicles in consists {
@@ -272,8 +270,7 @@ pub fn tangled_yard(seed: Int, shortest: Int, can_turn: Bool) -> Yard {
   }
 
   sketch.track("Quay", spots[33], (140, 4), 200)
-  first = track_named(sketch.yard, "Line 0")
-  sketch.yard.put_track(first, Track { ..sketch.yard.tracks[first], length: 200 })
+  set_length(edit sketch.yard, "Line 0", 200)
   sketch.cut("Train", [:locomotive, :van, :van, :van], "Line 0", 10)
   sketch.yard
 }
