@@ -1,16 +1,13 @@
 // Has a crew drive a train by its card alone, a meter at a time. They never see the route. A switch
 // stays as they last set it, which is how the ones that are under the train at a reversal are left.
-import /site/src/drawing/curve { Curve, Pose }
-import /site/src/drawing/layout { Layout }
-import /site/src/drawing/sides { Side }
+import /site/src/drawing/drawn_sides
 import /site/src/model/cut { Cut, CutId, Vehicle }
 import /site/src/model/track { PointId, TrackId }
 import /site/src/model/yard { Yard }
-import ./answers { route_in }
-import ./arrival
 import ./card { Card, Step }
 import ./crawl { Meter, is_fouling, is_taken, next_meters, point_ahead, turn }
 import ./dispatch { Errand }
+import ./job { Job }
 import ./job_card { Coupling, JobCard }
 import ./move { End }
 import ./random_yards { looped_yard, passing_yard, stocked_yard, train, varied_yard }
@@ -108,50 +105,6 @@ fn switches_on(yard: Yard, line: [Meter]) -> List<(PointId, Meter, Meter)> {
   found
 }
 
-// The side that each branch of each switch is drawn on, where the drawing leaves no doubt.
-fn drawn_sides(yard: Yard) -> Map<(PointId, TrackId), Side> {
-  drawn = Layout(yard)
-  var found = Map<(PointId, TrackId), Side>()
-  for id, point in yard.points {
-    [a, b] = yard.tracks_at(id).filter(track => point.toe != track) else continue
-    if not yard.is_switch(id) { continue }
-    lines = [a, b].map(track => {
-      corners = drawn.curves[track].part(0.0, 1.0)
-      Curve.through(if yard.tracks[track].from == id { corners } else { corners.reversed() })
-    })
-
-    (some(first), some(second)) =
-      (veers(lines[0], lines[1]), veers(lines[1], lines[0])) else continue
-    if first == second { continue }
-    found[(id, a)] = first
-    found[(id, b)] = second
-  }
-
-  found
-}
-
-// The side of another line that this one moves off to. It's none if it strays to both, or doubles
-// straight back on itself, as a branch does that ends directly behind its switch.
-fn veers(line: Curve, other: Curve) -> Side? {
-  var side: Side? = none, last_heading = other.pose(0.0).heading
-  for tenths in 1..(line.length * 10.0).to_int_clamped() {
-    Pose { at, heading } = line.pose(F64(tenths) / 10.0 / line.length)
-    if heading.dot(last_heading) < 0.0 { return none }
-    last_heading = heading
-
-    nearest = other.nearest(at)
-    if nearest.distance < 0.05 { continue }
-
-    rail = other.pose(nearest.fraction)
-    now = if rail.heading.cross(at.minus(rail.at)) < 0.0 { Side.left } else { Side.right }
-    if (side else now) != now { return none }
-    if nearest.distance > 0.5 { return now }
-    side = now
-  }
-
-  none
-}
-
 // The names of the tracks under the train, from its tail.
 fn Crew.stands_on(self, yard: Yard) -> Text {
   var tracks = List<TrackId>()
@@ -160,72 +113,6 @@ fn Crew.stands_on(self, yard: Yard) -> Text {
   }
 
   tracks.map(id => "{yard.tracks[id].name}").join(", ")
-}
-
-fn drive(yard: Yard, written: Card) -> Crew {
-  var crew = Crew(yard.cuts[train])
-  for step in written.steps {
-    crew.follow(yard, step)
-    expect step.stop.replace(" and ", ", ").starts_with("Stop on {crew.stands_on(yard)}, tail")
-  }
-
-  crew
-}
-
-test "a crew that follows the card arrives as it says, just where the page then parks the train" {
-  set_time_limit(180s)
-  var reversals = 0, repeats = 0, sides_seen = 0
-  for seed in 0..8000 {
-    yard = varied_yard(seed)
-    drawn = drawn_sides(yard)
-    for track in yard.tracks.keys() {
-      for lead in End.all {
-        route =
-          route_in(dispatch.plan(Scene(yard, train), :move, Goal { track, lead })) else continue
-        written = Card(route)
-        var crew = drive(yard, written)
-        expect crew.body.all(meter => meter.track == track)
-        expect crew.is_front_first == (lead == :front)
-        expect written.order.flat_map(it => List.filled(it.length, it.number))
-          == crew.numbers.reversed()
-
-        for setting in written.steps.flat_map(step => step.settings) {
-          side = drawn.get((setting.switch, setting.branch)) else continue
-          expect (seed, setting.side) == (seed, side)
-          sides_seen += 1
-        }
-
-        var after = copy yard
-        arrival.carry_out(edit after, route)
-        parked = Crew(after.cuts[train])
-        crew.face(true)
-        expect (crew.body, crew.numbers) == (parked.body, parked.numbers)
-
-        reversals += written.steps.size - 1
-        repeats += written.steps.sum(step => step.settings.count(it => it.is_repeat))
-      }
-    }
-  }
-
-  expect reversals >= 2000 and repeats >= 400 and sides_seen >= 10_000
-}
-
-test "it does so on a loop that the train almost fills, where a lap could pass for progress" {
-  set_time_limit(180s)
-  var routes = 0
-  for seed in List.filled_by(8000, n => n) + [11_885, 38_324, 89_532, 129_504] {
-    yard = looped_yard(seed)
-    for track in yard.tracks.keys() {
-      for lead in End.all {
-        route =
-          route_in(dispatch.plan(Scene(yard, train), :move, Goal { track, lead })) else continue
-        expect drive(yard, Card(route)).body.all(meter => meter.track == track)
-        routes += 1
-      }
-    }
-  }
-
-  expect routes >= 2000
 }
 
 // The vehicle on each meter of track that has one, leaving out the train's own cut.
@@ -292,8 +179,8 @@ fn Crew.uncouple(edit self, edit yard: Yard, stock: Map<u32, Vehicle>, coupling:
   @numbers.remove_range(0, behind)
 }
 
-// Where every vehicle is, once they've done all that the card says.
-fn work(start: Yard, written: JobCard) -> Map<(TrackId, Int), u32> {
+// They do all that the card says. This gives them as they're left, and the vehicle on each meter.
+fn work(start: Yard, written: JobCard) -> (Crew, Map<(TrackId, Int), u32>) {
   stock = Map.of(start.cuts.values().flat_map(cut => cut.vehicles), it => (it.number, it))
   var crew = Crew(start.cuts[train]), yard = copy start
   yard.remove_cut(train)
@@ -301,7 +188,10 @@ fn work(start: Yard, written: JobCard) -> Map<(TrackId, Int), u32> {
     var ahead: Meter? = none
     for step in part.route?.steps else [] {
       ahead = crew.follow(yard, step)
-      expect step.stop.replace(" and ", ", ").starts_with("Stop on {crew.stands_on(yard)}, ")
+      words = step.stop.replace(" and ", ", ")
+      expect ["tail", "head", "touching"].any(
+        how => words.starts_with("Stop on {crew.stands_on(yard)}, {how} ")
+      )
     }
 
     coupling = part.coupling else continue
@@ -319,39 +209,113 @@ fn work(start: Yard, written: JobCard) -> Map<(TrackId, Int), u32> {
 
   var numbers = parked_numbers(yard)
   crew.mark(edit numbers)
+  (crew, numbers)
+}
+
+// The vehicle on each meter of track that has one.
+fn all_numbers(yard: Yard) -> Map<(TrackId, Int), u32> {
+  var numbers = parked_numbers(yard)
+  Crew(yard.cuts[train]).mark(edit numbers)
   numbers
 }
 
-test "a crew that follows a job's card leaves every vehicle just where the page then parks it" {
+// They work a job's card, and have to leave every vehicle just where the page then parks it.
+fn expect_worked(seed: Int, job: Job, written: JobCard) -> ignorable Crew {
+  (crew, numbers) = work(job.first.yard, written)
+  expect (seed, numbers) == (seed, all_numbers(job.last.yard))
+  crew
+}
+
+// Each job that an errand has, to any track and with either end first.
+fn jobs_for(yard: Yard, errand: Errand) -> List<(Goal, Job)> {
+  var found = List<(Goal, Job)>()
+  for track in yard.tracks.keys() {
+    for lead in End.all {
+      goal = Goal { track, lead }
+      if dispatch.plan(Scene(yard, train), errand, goal) is :found(job) { found.push((goal, job)) }
+    }
+  }
+
+  found
+}
+
+// They work a Move's card, which this returns, and have to arrive as it says.
+fn expect_arrival(seed: Int, goal: Goal, job: Job) -> ignorable Card {
+  written = JobCard(job)
+  card = written.last_route() else panic("a Move has a route")
+  var crew = expect_worked(seed, job, written)
+  expect card.steps.all(step => step.stop.contains(", tail "))
+  expect crew.body.all(meter => meter.track == goal.track)
+  expect crew.is_front_first == (goal.lead == :front)
+  expect card.order.flat_map(it => List.filled(it.length, it.number)) == crew.numbers.reversed()
+
+  parked = Crew(job.last.cut())
+  crew.face(true)
+  expect (crew.body, crew.numbers) == (parked.body, parked.numbers)
+  card
+}
+
+test "a crew that follows a Move's card arrives as it says, just where the page parks the train" {
+  set_time_limit(180s)
+  var reversals = 0, repeats = 0, sides_seen = 0
+  for seed in 0..8000 {
+    yard = varied_yard(seed)
+    drawn = drawn_sides.sides_in(yard)
+    for (goal, job) in jobs_for(yard, :move) {
+      steps = expect_arrival(seed, goal, job).steps
+      for setting in steps.flat_map(step => step.settings) {
+        side = drawn.get((setting.switch, setting.branch)) else continue
+        expect (seed, setting.side) == (seed, side)
+        sides_seen += 1
+      }
+
+      reversals += steps.size - 1
+      repeats += steps.sum(step => step.settings.count(it => it.is_repeat))
+    }
+  }
+
+  expect reversals >= 2000 and repeats >= 400 and sides_seen >= 10_000
+}
+
+// A far longer run found these yards. In each, a card once took the train round the loop, and back
+// to a spot that it had already left.
+const lapping_seeds: List<Int> = [11_885, 38_324, 89_532, 129_504]
+
+test "on a loop that the train almost fills, a Move's card has no lap that passes for progress" {
+  set_time_limit(180s)
+  var routes = 0
+  for seed in List.filled_by(8000, n => n) + lapping_seeds {
+    for (goal, job) in jobs_for(looped_yard(seed), :move) {
+      expect_arrival(seed, goal, job)
+      routes += 1
+    }
+  }
+
+  expect routes >= 2000
+}
+
+test "a crew that delivers or fetches by the card leaves every vehicle where the page parks it" {
   set_time_limit(240s)
   var jobs = 0, run_rounds = 0, over_switches = 0, across_points = 0
   for seed in 0..6000 {
     yard = if seed % 2 == 0 { varied_yard(seed) } else { passing_yard(seed) }
     errands = yard.cuts.keys().map(id => Errand.fetch(id))
       + List.filled_by(yard.cuts[train].vehicles.size, n => Errand.deliver(n))
-    for errand in errands {
-      for track in yard.tracks.keys() {
-        for lead in End.all {
-          :found(job) =
-            dispatch.plan(Scene(yard, train), errand, Goal { track, lead }) else continue
-          written = JobCard(job)
-          var parked = parked_numbers(job.last.yard)
-          Crew(job.last.cut()).mark(edit parked)
-          expect (seed, work(yard, written)) == (seed, parked)
-          expect job.last.cut().track == track and job.last.cut().is_train()
+    for (goal, job) in errands.flat_map(errand => jobs_for(yard, errand)) {
+      written = JobCard(job)
+      expect_worked(seed, job, written)
+      expect job.last.cut().track == goal.track and job.last.cut().is_train()
 
-          jobs += 1
-          if written.parts.size > 3 { run_rounds += 1 }
-          if written.parts.any(it => it.coupling is some(c) and c.place.contains("switch")) {
-            over_switches += 1
-          }
+      jobs += 1
+      if written.parts.size > 3 { run_rounds += 1 }
+      if written.parts.any(it => it.coupling is some(c) and c.place.contains("switch")) {
+        over_switches += 1
+      }
 
-          if job.stages[0].route() is some(route)
-              and route.distance() == 0
-              and route.last_move().stand > 0 {
-            across_points += 1
-          }
-        }
+      if job.stages[0].route() is some(route)
+          and route.distance() == 0
+          and route.last_move().stand > 0 {
+        across_points += 1
       }
     }
   }
@@ -359,7 +323,7 @@ test "a crew that follows a job's card leaves every vehicle just where the page 
   expect jobs >= 40_000 and run_rounds >= 500 and over_switches >= 1000 and across_points >= 100
 }
 
-test "so does one that couples on, and what was standing there hasn't moved" {
+test "a crew that couples on by the card leaves the cut that it gives, and moves nothing that was there" {
   set_time_limit(240s)
   var jobs = 0, run_rounds = 0
   for seed in 0..10_000 {
@@ -369,9 +333,8 @@ test "so does one that couples on, and what was standing there hasn't moved" {
         :found(job) =
           dispatch.plan(Scene(yard, train), :couple_on(wagons), Goal { track }) else continue
         (written, after) = (JobCard(job), job.last.yard)
-        var parked = parked_numbers(after)
-        Crew(job.last.cut()).mark(edit parked)
-        expect (seed, work(yard, written)) == (seed, parked)
+        expect_worked(seed, job, written)
+        parked = all_numbers(after)
         expect parked_numbers(yard).all((meter, number) => parked.get(meter) == number)
         expect after.cut_ids() == yard.cut_ids()
         expect yard.cuts.all((id, cut) => after.cuts[id].name == cut.name)
