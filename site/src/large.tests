@@ -37,7 +37,7 @@ test "a yard of 143 tracks gets its route" with test_tabs {
   expect open_yard(lattice(40, 400).yard).texts(css(".summary b")) == ["1 reversal"]
 }
 
-test "the whole of that yard is searched when there's no route" with test_tabs {
+test "a yard of 143 tracks is searched in full when there's no route" with test_tabs {
   set_time_limit(120s)
   expect open_yard(lattice(40, 100).yard).texts(css(".no-route li"))
     == ["Leave 15 wagons from the rear standing on Siding, to make the train 82 m long."]
@@ -51,7 +51,7 @@ test "a tangle of 50 tracks gets its run-round" with test_tabs {
   expect tab.count(css(".coupling")) == 3
 }
 
-test "every run-round in such a tangle is tried when there's no route" with test_tabs {
+test "every run-round in a tangle of 50 tracks is tried when there's no route" with test_tabs {
   set_time_limit(120s)
   var yard = tangled_yard(1, 100, true)
   _ = parking.park(edit yard, :van, track_named(yard, "Quay"), 20)
@@ -60,7 +60,7 @@ test "every run-round in such a tangle is tried when there's no route" with test
   expect tab.texts(css(".no-route li")) == ["Clear Wagons 1 off Quay."]
 }
 
-test "such a tangle is answered for coupling on, with a run-round or with no route" with test_tabs {
+test "coupling on in a tangle of 50 tracks gets a run-round, or no route" with test_tabs {
   set_time_limit(120s)
   (middle, couplings) = each((190, 4), (20, 0))
   var yard = tangled_yard(1, 100, couplings == 0)

@@ -156,7 +156,7 @@ test "the whole train counts toward the 40 vehicles that can be coupled" {
     == "The train and Vans have 41 vehicles, and no more than 40 can be coupled together."
 }
 
-test "each end of a through track has its own reason" {
+test "each end of a through track has its own reason why wagons can't be coupled on" {
   var sketch = one_switch(100)
   sketch.track("Beyond", (20, 0), (30, 0), 100)
   sketch.cut("Vans", [:van], "Neck", 10)

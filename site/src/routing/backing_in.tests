@@ -16,7 +16,7 @@ test "the Grain train runs through the Middle road, and pushes its wagons back i
   expect wagons.offset == 5 and wagons.faces_forward and numbers(wagons.vehicles) == [2, 3, 4, 5]
 }
 
-test "it backs into the Quay lead only if the locomotive has to arrive first" {
+test "the Grain train backs into the Quay lead only if the locomotive has to arrive first" {
   yard = harbor_with_length("Dock road", each(50, 76, 79))
   job = planned(ask(yard, "Grain train", :move, "Quay lead", lead: :front))
   expect cost(job) == (3, 887)
@@ -43,7 +43,7 @@ test "a train isn't sent round an oval to the very spot where it reversed" {
     == ["front 95 at 1", "rear 362"]
 }
 
-test "it takes the next best way instead, even if that ends along the same rails" {
+test "a train that may not lap an oval takes the next best way, even along the same rails" {
   var sketch = oval(100)
   sketch.track("Spur", (10, 8), (0, 4), 100)
   switch = sketch.yard.tracks[track_named(sketch.yard, "Spur")].to

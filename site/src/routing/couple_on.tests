@@ -10,7 +10,7 @@ fn numbers_from_buffer(job: Job, track: Str) -> List<Int> {
   from_buffer(job.last.yard, track).map(it => it.0)
 }
 
-test "the Harbor pilot's wagons join the Fish vans, and all five can then be fetched" {
+test "the Harbor pilot couples on to the Fish vans, and all five wagons can then be fetched" {
   yard = Example.harbor.yard()
   expect ask(yard, "Harbor pilot", :deliver(2), "Cold store") is :no_route(_)
 
@@ -25,7 +25,7 @@ test "the Harbor pilot's wagons join the Fish vans, and all five can then be fet
   expect cost(back) == (0, 150) and numbers(back.last.cut().vehicles) == [6, 7, 8, 11, 12, 13]
 }
 
-test "its last wagon can join them alone" {
+test "the Harbor pilot's last wagon can be coupled on to the Fish vans alone" {
   job = planned(ask(Example.harbor.yard(), "Harbor pilot", :couple_on(1), "Cold store"))
   expect cost(job) == (3, 866)
   expect cut_in(job, "Fish vans").length() == 56 and job.last.cut().length() == 32
@@ -37,7 +37,7 @@ test "to couple on, the train needs its length and one clearance" {
   expect ask(harbor_with_vans_at(28), "Harbor pilot", :couple_on(2), "Cold store") is :no_route(_)
 }
 
-test "two tanks join those at the Wagon works, and one Fetch clears it" {
+test "two tanks are coupled on at the Wagon works, and one Fetch clears it" {
   yard = Example.oil_terminal.yard()
   apart = planned(ask(yard, "Fuel train", :deliver(2), "Wagon works"))
   expect cost(apart) == (1, 262) and apart.last.yard.cuts.size == 3

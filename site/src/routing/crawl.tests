@@ -226,7 +226,7 @@ fn compare(seed: Int, yard: Yard, setting_back: SettingBack) -> Int {
   hard_routes
 }
 
-test "the search finds what the model does, for every request" {
+test "a lone locomotive's Move is as good as the model's, for every request" {
   set_time_limit(120s)
   var hard_routes = 0
   for seed in 0..8000 { hard_routes += compare(seed, small_yard(seed), :from_toe) }
@@ -234,7 +234,7 @@ test "the search finds what the model does, for every request" {
   expect hard_routes >= 20
 }
 
-test "it does so with longer trains, closed joints and any clearance" {
+test "a Move is as good as the model's with longer trains, closed joints and any clearance" {
   set_time_limit(180s)
   var hard_routes = 0
   for seed in 0..8000 { hard_routes += compare(seed, varied_yard(seed), :from_toe) }
@@ -242,7 +242,7 @@ test "it does so with longer trains, closed joints and any clearance" {
   expect hard_routes >= 20
 }
 
-test "it does so for a train that's parked on a loop that it almost fills" {
+test "a Move is as good as the model's for a train that's parked on a loop that it almost fills" {
   set_time_limit(120s)
   for seed in 0..4000 { _ = compare(seed, looped_yard(seed), :from_toe) }
 }

@@ -245,7 +245,7 @@ test "a Fetch is as good as the model's, for every request" {
   expect routes >= 5000
 }
 
-test "so is a Deliver, which only runs round if it has to" {
+test "a Deliver is as good as the model's, and only runs round if it has to" {
   set_time_limit(480s)
   var turned = 0
   for seed in 0..3000 {
@@ -256,7 +256,7 @@ test "so is a Deliver, which only runs round if it has to" {
   expect turned >= 1500
 }
 
-test "so is a Deliver that couples on" {
+test "a Deliver that couples on is as good as the model's" {
   set_time_limit(240s)
   var direct = 0, turned = 0
   for seed in 0..6000 {

@@ -16,7 +16,7 @@ test "the Grain train pushes its wagons onto the Grain quay" {
   expect numbers(after.cuts[cut_named(after, "Grain train")].vehicles) == [1]
 }
 
-test "for the Container quay, its locomotive runs round them by the triangle" {
+test "for the Container quay, the Grain train's locomotive runs round by the triangle" {
   job = planned(ask(Example.harbor.yard(), "Grain train", :deliver(4), "Container quay"))
   expect cost(job) == (6, 1267) and route_lengths(job) == [419, 247, 601]
 

@@ -33,7 +33,7 @@ test "a tangle of 50 tracks is searched in full for a run-round, on half the bud
   ) is :no_route(:going_on)
 }
 
-test "a tangle of 50 tracks is searched in full to couple on, too" {
+test "a tangle of 50 tracks is searched in full to couple on, on half the budget" {
   set_time_limit(120s)
   var yard = tangled_yard(each(0..3), each(1, 100), each(false, true))
   quay = track_named(yard, "Quay")

@@ -23,25 +23,25 @@ test "a train that couples close past a switch draws clear before it takes the o
   expect cost(job) == (reversals, 115) and moves(job) == expected
 }
 
-test "it needs the usual room for that, but none to go back the way that it came" {
+test "drawing clear after coupling takes the usual room, but going back the same way takes none" {
   expect fetch_vans(with_vans(49, 12), "Quay") is :no_route(:going_on)
   expect cost(planned(fetch_vans(with_vans(each(100, 49), 12), "Siding"))) == (0, 105)
 }
 
-test "a joint between the switch and the train makes no difference" {
+test "a train that couples close past a switch draws clear even if there's a joint in between" {
   (offset, reversals) = each((14, 1), (15, 0))
   var sketch = with_vans(100, offset + 2)
   wiring.split(edit sketch.yard, track_named(sketch.yard, "Neck"), 2, Spot { x: 12, y: 0 })
   expect cost(planned(fetch_vans(sketch, "Quay"))) == (reversals, 115)
 }
 
-test "a train that was parked that close takes either branch, even once it has coupled" {
+test "a train that was parked close to a switch takes either branch, even once it has coupled" {
   var sketch = with_vans(49, each(13, 15))
   replace_train(edit sketch, [:locomotive], "Neck", 1)
   expect planned(fetch_vans(sketch, each("Siding", "Quay"))).reversal_count() == 0
 }
 
-test "a locomotive that runs round has to be clear of the switch too, or go back round the oval" {
+test "a locomotive that runs round has to be clear of the switch, or go back round the oval" {
   (offset, expected) =
     each<(Int, List<Text>)>((16, ["front 166", "front 317"]), (17, ["front 167", "front 100"]))
   var yard = oval(offset + 52).yard

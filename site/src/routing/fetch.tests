@@ -6,7 +6,7 @@ import ./answers { ask, cost, fetching, from_buffer, numbers, planned, route_len
 import ./job
 import ./yards { one_switch }
 
-test "the Harbor pilot pushes up to the Empty tanks, and draws them out" {
+test "the Harbor pilot couples to the Empty tanks, and draws them out" {
   yard = Example.harbor.yard()
   job = planned(ask(yard, "Harbor pilot", fetching(yard, "Empty tanks"), "West neck"))
   expect cost(job) == (0, 184) and route_lengths(job)[0] == 11
@@ -27,7 +27,7 @@ test "the Grain train couples to the Fish vans while it stands over a switch" {
   expect coupled.place.runs[0].length - coupled.place.start == 16
 }
 
-test "the lone locomotive can then fetch the Fish vans" {
+test "once it has delivered its wagons, the Grain train's locomotive can fetch the Fish vans" {
   yard = planned(ask(Example.harbor.yard(), "Grain train", :deliver(4), "Container quay")).last.yard
   job = planned(ask(yard, "Grain train", fetching(yard, "Fish vans"), "Grain quay"))
   expect cost(job) == (1, 463) and route_lengths(job)[0] == 229

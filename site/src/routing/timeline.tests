@@ -60,7 +60,7 @@ test "no vehicle jumps or vanishes as a job is played, or when it's marked as do
   expect changes >= 1000
 }
 
-test "nor does one when wagons are coupled on" {
+test "no vehicle jumps or vanishes as wagons are coupled on" {
   set_time_limit(120s)
   var jobs = 0
   for seed in 0..1000 {

@@ -71,7 +71,7 @@ test "wagons beyond a joint foul a switch, unless they keep the clearance" {
   expect (drive(sketch, ["Neck"]) is none) == (offset < 2)
 }
 
-test "wagons beyond a joint and another switch foul it too, on either of that one's tracks" {
+test "wagons foul a switch from beyond a joint and a second switch, on either of its tracks" {
   (spur, offset) = (each("Upper", "Lower"), each(85, 86))
   var sketch = with_stub()
   sketch.track("Link", (5, 3), (7, 2), 1)
@@ -110,7 +110,7 @@ test "a train that stands over a switch sets off either way along the rails that
   expect back.enter(track_named(sketch.yard, "Quay")) is none
 }
 
-test "it has to draw clear of that switch before it can take the other branch" {
+test "a train that stands over a switch has to draw clear before it can take the other branch" {
   sketch = one_switch(100)
   ahead = Trip.set_off(over_the_switch(sketch), :front) else panic("it should set off")
   [same, other] = ahead.reversals() else panic("it should set back onto each branch")
@@ -129,7 +129,7 @@ test "a train draws up to the clearance short of the first parked vehicle, or th
   expect drive(sketch, ["Neck"])?.draw_up(track_named(sketch.yard, "Neck"))?.distance() == meters
 }
 
-test "it needs as much room to draw up as to arrive" {
+test "a train needs as much room to draw up as to arrive" {
   sketch = one_switch(61)
   expect drive(sketch, ["Neck"])?.draw_up(track_named(sketch.yard, "Neck")) is none
 }

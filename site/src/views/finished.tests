@@ -22,7 +22,7 @@ test "a Deliver is still done after a reload and in a second tab, until the fore
   expect text_of(tab, ".move-card h2") == "Harbor pilot: deliver 1 wagon to Grain quay"
 }
 
-test "so is a Fetch" {
+test "a Fetch is still done after a reload" {
   tab = open_tab("/")
   tab.click("Fetch")
   tab.type("Wagons to fetch", "Fish vans, on Cold store")

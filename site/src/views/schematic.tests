@@ -242,7 +242,7 @@ test "a switch's number chooses no track while a move is being planned" {
   expect tab.texts(css(".move-card h2")) == ["Grain train to Container quay"]
 }
 
-test "the space between a name and its length chooses their track too" {
+test "the space between a name and its length chooses their track" {
   tab = open_editor()
   (frame, name) = (
     tab.bounding_box(css(".schematic")),
