@@ -2,7 +2,6 @@
 import /site/src/drawing/sides { Side }
 import /site/src/model/cut { Vehicle }
 import /site/src/model/track { PointId, TrackId }
-import /site/src/model/yard
 import ./card_rules
 import ./consist
 import ./move { End, Move, Run, length_of }

@@ -2,7 +2,6 @@
 import /site/src/model/examples { Example }
 import /site/src/model/sketch { cut_named, track_named }
 import ./answers { ask, cost, from_buffer, numbers, planned, route_lengths }
-import ./job
 import ./move { End }
 import ./yards { harbor_with_spur }
 

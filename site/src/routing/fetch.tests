@@ -3,7 +3,6 @@ import /site/src/model/cut { Kind }
 import /site/src/model/examples { Example }
 import /site/src/model/sketch { track_named }
 import ./answers { ask, cost, fetching, from_buffer, numbers, planned, route_lengths }
-import ./job
 import ./yards { one_switch }
 
 test "the Harbor pilot couples to the Empty tanks, and draws them out" {
