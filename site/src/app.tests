@@ -51,3 +51,26 @@ test "no run of clicks and keys makes the page panic" {
   tab = open_tab("/")
   tab.run_random_steps(40)
 }
+
+test "README.md's first move goes as it's shown" {
+  tab = open_tab("/")
+  tab.type("Destination", "Cold store")
+  expect tab.texts(css(".no-route li")) is ["Clear Fish vans off Cold store.", _]
+
+  tab.type("Destination", "Grain quay")
+  expect tab.texts(css(".summary, .arrives h3"))
+    == ["From Siding 2 · 2 reversals · 928 m", "The wagons arrive first, led by Tank 5"]
+  expect tab.count(css(".steps > li")) == 3
+  expect tab.texts(css(".steps > li:first-child :is(h3, li, p)")) == [
+    "Wagons first, 190 m",
+    "Switch 2 left, for Siding 2",
+    "Switch 1 left, for Ladder",
+    "Stop on West neck, tail 5 m past switch 1. Reverse.",
+    "Needs 79 m, and has 100 m up to the buffer stop.",
+  ]
+
+  tab.click("Mark as done, and park the train there")
+  expect tab.is_visible("The train is standing at its destination.")
+  tab.click("Undo")
+  expect tab.texts(css(".summary")) == ["From Siding 2 · 2 reversals · 928 m"]
+}
