@@ -129,6 +129,7 @@ fn Trip.reverse(self, stand: Size) -> List<Trip> {
 
   // The new tail is where the old head stopped.
   prove start == length_of(move.path) - move.stop() - @scene.train.length()
+  prove switch == move.cleared_point() and toe == move.path[move.stand].track
   proof one_more_is_sound(@scene, @moves, move)
 
   var found = List<Trip>()
